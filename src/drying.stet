@@ -1,0 +1,83 @@
+// Learns how fast one pot dries at each temperature. Rates are in milligrams an hour.
+import ./reading { Celsius }
+
+// Temperatures are grouped in bands. The first is all below 10 °C, and the last is 35 °C and up.
+pub const band_count = 7
+pub const band_degrees = 5
+pub type Band = Int where 0 <= it < band_count
+
+// A night by itself would make any plant look frugal, so a forecast waits for a whole day.
+const time_to_learn = 24h
+const time_to_learn_band = 2h
+
+// Plants grow, so what was seen counts for half each time that this much has been watched.
+const memory = 96h
+
+data Tally { milligrams: Int = 0, watched: Duration = 0s }
+
+pub type Drying { overall: Tally = Tally {}, bands: [Tally; band_count] = [Tally {}; band_count] }
+
+pub Drying is Equal
+
+pub fn Drying.new() -> Drying { Drying {} }
+
+pub fn band_of(celsius: Int) -> Band {
+  (celsius.floor_div(band_degrees) - 1).clamp(0, band_count - 1)
+}
+
+// `grams` is negative if noise made the pot look heavier, which cancels out the opposite noise.
+pub fn Drying.observe(edit self, grams: Int, duration: Duration, celsius: Celsius?) {
+  @overall.add(grams, duration)
+  if celsius is some(degrees) { @bands[band_of(degrees)].add(grams, duration) }
+}
+
+pub fn Drying.is_learned(self) -> Bool { @overall.watched >= time_to_learn }
+
+// The rate over all temperatures, which is 0 until there's something to go on.
+pub fn Drying.average_rate(self) -> Int { @overall.rate() else 0 }
+
+// Returns none if the pot hasn't spent long enough in this band.
+pub fn Drying.seen_rate(self, band: Band) -> Int? { @bands[band].rate() }
+
+pub fn Drying.fastest_rate(self) -> Int {
+  max(@average_rate(), @bands.filter_map(tally => tally.rate()).max() else 0)
+}
+
+// The rate to expect if it's `warmer` degrees above `celsius`. Where that hasn't been seen, the
+// guess errs on the thirsty side: it goes up with the heat, and doesn't go down with the cold.
+pub fn Drying.rate_at(self, celsius: Celsius?, warmer: Int = 0) -> Int {
+  from_average = heated(@average_rate(), warmer.ceil_div(band_degrees))
+  degrees = celsius else return from_average
+  band = band_of(degrees + warmer)
+  for cooler in reverse 0..=band {
+    if @seen_rate(cooler) is some(rate) { return heated(rate, band - cooler) }
+  }
+
+  for hotter in band..band_count {
+    if @seen_rate(hotter) is some(rate) { return rate }
+  }
+
+  from_average
+}
+
+// Air takes up about a third more water for each 5 °C.
+fn heated(rate: Int, bands: Int) -> Int {
+  var result_rate = rate
+  for _ in 0..bands { result_rate += result_rate / 3 }
+  result_rate
+}
+
+fn Tally.add(edit self, grams: Int, duration: Duration) {
+  if @watched >= memory {
+    self = Tally { milligrams: @milligrams / 2, watched: @watched / 2 }
+  }
+
+  @milligrams += grams * 1000
+  @watched += duration
+}
+
+// A pot that only took up dew has a rate of 0.
+fn Tally.rate(self) -> Int? {
+  if @watched < time_to_learn_band { return none }
+  max(@milligrams, 0) * 3600 / @watched.seconds()
+}

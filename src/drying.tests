@@ -1,0 +1,51 @@
+// It loses 6 g an hour at 12 °C, and 30 g an hour at 27 °C.
+fn tomato() -> Drying {
+  var drying = Drying.new()
+  drying.observe(72, 12h, 12)
+  drying.observe(360, 12h, 27)
+  drying
+}
+
+test "bands are five degrees wide, and open at both ends" {
+  expect [-40, 9, 10, 14, 15, 34, 35, 70].map(degrees => Int(band_of(degrees)))
+    == [0, 0, 1, 1, 2, 5, 6, 6]
+}
+
+test "each temperature has its own rate" {
+  expect tomato().rate_at(10) == 6000 and tomato().rate_at(29) == 30_000
+  expect tomato().rate_at(12, warmer: 15) == 30_000
+  expect tomato().fastest_rate() == 30_000
+}
+
+test "heat that hasn't been seen is thirstier, and cold is no less so" {
+  expect tomato().rate_at(32) == 40_000 and tomato().rate_at(17) == 8000
+  expect tomato().rate_at(2) == 6000
+}
+
+test "with no thermometer, the average is used" {
+  expect tomato().rate_at(none) == 18_000
+  expect tomato().rate_at(none, warmer: 5) == 24_000
+  expect tomato().rate_at(none, warmer: -5) == 18_000
+}
+
+test "it takes a day to learn, and two hours to learn a temperature" {
+  var drying = Drying.new()
+  drying.observe(220, 22h, 12)
+  drying.observe(90, 1h, 30)
+  expect not drying.is_learned() and drying.seen_rate(band_of(30)) is none
+  drying.observe(90, 1h, 30)
+  expect drying.is_learned() and drying.seen_rate(band_of(30)) == 90_000
+}
+
+test "the rate follows a plant that has grown" {
+  var drying = Drying.new()
+  for _ in 0..2000 { drying.observe(10, 1h, 20) }
+  for _ in 0..240 { drying.observe(30, 1h, 20) }
+  expect 29_000 <= drying.rate_at(20) <= 30_000
+}
+
+test "dew doesn't make a rate negative" {
+  var drying = Drying.new()
+  drying.observe(-5, 3h, 8)
+  expect drying.rate_at(8) == 0
+}
