@@ -1,0 +1,24 @@
+// Returns the margin after these steps have been repeated many times.
+fn margin_after(steps: [Int]) -> Int {
+  var noise = Noise.new()
+  for _ in 0..200 {
+    for step in steps { noise.observe(step) }
+  }
+
+  noise.margin()
+}
+
+test "a steady scale gets the least margin, however fast its pot dries" {
+  expect margin_after([-1, 0]) == 10
+  expect margin_after([-2] + List.filled(200, -40)) == 10
+}
+
+test "a jittery scale's margin covers its jitter" { expect margin_after([30, -30]) > 60 }
+
+test "one step of a coarse scale is within the margin" {
+  expect margin_after([-20] + List.filled(60, 0)) == 30
+}
+
+test "waterings and pickings hardly widen it" {
+  expect margin_after([600, -150] + List.filled(30, -1)) == 10
+}
