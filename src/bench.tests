@@ -1,0 +1,61 @@
+// A make-believe pot on a scale, which knows the truth that the panel has to work out.
+import random
+import ./pot { Pot }
+import ./reading { Celsius, Grams, Reading }
+
+pub const dawn_of_test = Moment.from_seconds(1_799_020_800)  // Monday 2027-01-04 00:00 UTC
+
+// The pot weighs 1,000 g when it's bone dry and holds 800 g of water. It uses 30 g an hour from
+// 08:00 to 20:00, when it's 27 °C, and 6 g an hour at night, when it's 12 °C.
+pub data Bench {
+  now: Moment = dawn_of_test,
+  interval: Duration = 5m,
+  // Each reading is off by up to this many grams.
+  jitter: Int = 0,
+  solid: F64 = 1000.0,
+  water: F64 = 800.0,
+  used: F64 = 0.0,
+  // What the scale shows while the pot is off it.
+  saucer: Int? = none,
+  rng: random.Rng = random.new(7),
+  readings: List<Reading> = [],
+}
+
+const capacity = 800.0
+const minutes_to_drain = 12.0
+
+// Lets time pass, with a reading at the end of each interval.
+pub fn Bench.wait(edit self, duration: Duration) {
+  for _ in 0..duration / @interval {
+    is_day = 8 <= @now.seconds() / 3600 % 24 < 20
+    minutes = @interval.float_seconds() / 60.0
+    drunk = min(@water, minutes / 60.0 * if is_day { 30.0 } else { 6.0 })
+    @used += drunk
+    @water -= drunk
+    if @water > capacity {
+      @water = capacity + (@water - capacity) * (-minutes / minutes_to_drain).exp()
+    }
+
+    @now += @interval
+    weight = @saucer else ((@solid + @water).round().to_int() else panic("it's a small number"))
+    grams = Grams(weight + @rng.below(2 * @jitter + 1) - @jitter)
+    @readings.push(Reading { at: @now, grams, celsius: Celsius(if is_day { 27 } else { 12 }) })
+  }
+}
+
+pub fn Bench.lift(edit self, duration: Duration, saucer: Int = 0) {
+  @saucer = saucer
+  @wait(duration)
+  @saucer = none
+}
+
+// What the panel makes of the readings so far.
+pub fn Bench.pot(self) -> Pot {
+  var pot = Pot.new(@readings[0]) else panic("it starts on the scale")
+  for reading in @readings[1..] { pot.record(reading) }
+  pot
+}
+
+pub fn is_near(found: Int, truth: Int, within_grams: Int) -> Bool {
+  (found - truth).abs() <= within_grams
+}
