@@ -1,4 +1,5 @@
 // Follows one pot's readings, and tells slow drying apart from everything else that moves a scale.
+import ./capacity { Capacity, Watering }
 import ./drying { Drying }
 import ./noise { Noise }
 import ./reading { Celsius, Reading }
@@ -15,16 +16,42 @@ pub const longest_gap = 6h
 // A pot that was disturbed has to hold its weight for this long before that's believed.
 const time_to_steady = 2m
 
+// What's lost this soon after a watering is drainage, and so is the rest until the flow dies down.
+const least_drain_time = 1h
+
+// A rise this soon after a sudden drop of the same size is the same thing being put back.
+const time_to_put_back = 24h
+
 const events_kept = 20
 
 pub type Phase =
   | drying(start: Reading)  // The span that's being measured began at `start`.
   | unsteady(Disturbance)
+  | draining(Pour)
 
 // `before` is the last calm reading, and `still` is the first since the weight last jumped.
 pub data Disturbance { before: Reading, still: Reading }
 
-pub type Happening = changed(grams: Int) | lifted(Duration)
+// A rise in weight that hasn't settled yet.
+pub data Pour {
+  before: Reading,
+  began_at: Moment,
+  // The last time that the weight rose, or that the pot was put back on its scale.
+  poured_at: Moment,
+  peak: Int,
+  // The flow is measured over spans too. This one began at `start`, and `last_flow` is the
+  // milligrams an hour that were lost in the one before.
+  start: Reading,
+  last_flow: Int? = none,
+  // The readings may begin just after a watering that wasn't seen.
+  is_unseen: Bool = false,
+}
+
+pub type Happening =
+  | watered(kept: Int, drained: Int)
+  | added(grams: Int)
+  | removed(grams: Int)
+  | lifted(Duration)
 
 pub data Event { at: Moment, happening: Happening }
 
@@ -37,6 +64,7 @@ pub type Pot {
   // The grams that the plant has been seen to use.
   pub readonly used: Int = 0,
   pub readonly drying: Drying = Drying.new(),
+  pub readonly capacity: Capacity = Capacity.new(),
   // The latest temperature in each hour of the day, in UTC.
   pub readonly temperatures: [Celsius?; 24] = [none; 24],
   pub readonly events: List<Event> = [],
@@ -48,7 +76,8 @@ pub type Pot {
 // Returns none if the scale is empty.
 pub fn Pot.new(first: Reading) -> Pot? {
   if first.grams <= empty_scale { return none }
-  Pot { last: first, heard_at: first.at, phase: :drying(first), unladen: first.grams }
+  pour = Pour { ..Pour.new(first, first), is_unseen: true }
+  Pot { last: first, heard_at: first.at, phase: :draining(pour), unladen: first.grams }
 }
 
 pub fn Pot.record(edit self, reading: Reading) {
@@ -63,10 +92,29 @@ pub fn Pot.record(edit self, reading: Reading) {
   match copy @phase {
     :drying(start) => @watch_drying(start, reading)
     :unsteady(disturbance) => @wait_until_steady(disturbance, reading, was_lifted)
+    :draining(pour) => @wait_until_drained(pour, reading, was_lifted)
   }
 
   @noise.observe(reading.grams - @last.grams)
   @last = reading
+}
+
+// How far below its full weight the pot is, as of the latest reading that can be believed. Returns
+// none until a watering has been seen.
+pub fn Pot.grams_below_full(self) -> Int? {
+  max((try @capacity.full()) - @last_believed().grams, 0)
+}
+
+// Water counts as soon as it's poured, so that the gardener doesn't water the same pot twice.
+pub fn Pot.last_believed(self) -> Reading {
+  if @phase is :draining(pour)
+      and @last.grams > pour.before.grams
+      and not @is_put_back(pour.before, @last) {
+    watering = Watering { before: pour.before.grams, after: @last.grams, has_drained: true }
+    if @capacity.could_be_water(watering) { return @last }
+  }
+
+  @last_calm()
 }
 
 pub fn hour_of_day(at: Moment) -> Int { at.seconds().floor_div(3600).floor_mod(24) }
@@ -76,6 +124,7 @@ fn Pot.last_calm(self) -> Reading {
   match @phase {
     :drying(_) => @last
     :unsteady(disturbance) => disturbance.before
+    :draining(pour) => pour.before
   }
 }
 
@@ -92,7 +141,12 @@ fn Pot.lift(edit self, at: Moment) {
 }
 
 fn Pot.watch_drying(edit self, start: Reading, reading: Reading) {
-  if @is_jump(@last, reading) {
+  if @is_rise(@last, reading) {
+    @phase = :draining(Pour.new(@last, reading))
+  } else if @is_rise(start, reading) {
+    // A drip is too slow to show from one reading to the next, but it shows over a span.
+    @phase = :draining(Pour.new(start, reading))
+  } else if @is_sudden_drop(@last, reading) {
     @phase = :unsteady(Disturbance { before: @last, still: reading })
   } else if reading.at - @last.at > longest_gap {
     @phase = :drying(reading)
@@ -109,23 +163,85 @@ fn Pot.watch_drying(edit self, start: Reading, reading: Reading) {
 
 fn Pot.wait_until_steady(edit self, disturbance: Disturbance, reading: Reading, was_lifted: Bool) {
   Disturbance { before, still } = disturbance
-  if was_lifted or @is_jump(still, reading) {
+  if @is_rise(before, reading) {
+    @phase = :draining(Pour.new(before, reading))
+  } else if was_lifted or @is_rise(still, reading) or @is_sudden_drop(still, reading) {
     @phase = :unsteady(Disturbance { before, still: reading })
   } else if reading.at - still.at >= time_to_steady {
-    if @is_jump(before, still) { @change_suddenly(before, still, still.at) }
+    if @is_sudden_drop(before, still) { @change_suddenly(before, still, still.at) }
     @phase = :drying(reading)
   }
+}
+
+fn Pour.new(before: Reading, reading: Reading) -> Pour {
+  Pour { before, began_at: reading.at, poured_at: reading.at, peak: reading.grams, start: reading }
+}
+
+fn Pot.wait_until_drained(edit self, pour: Pour, reading: Reading, was_lifted: Bool) {
+  if was_lifted or @is_rise(@last, reading) or @is_rise(pour.start, reading) {
+    peak = max(pour.peak, reading.grams)
+    @phase =
+      :draining(Pour { ..pour, poured_at: reading.at, peak, start: reading, last_flow: none })
+  } else if reading.at - pour.start.at >= span {
+    flow = (pour.start.grams - reading.grams) * 3_600_000 / (reading.at - pour.start.at).seconds()
+    if reading.at - pour.poured_at >= least_drain_time and @has_stopped(pour, reading, flow) {
+      @settle(pour, reading, flow)
+      @phase = :drying(reading)
+    } else {
+      @phase = :draining(Pour { ..pour, start: reading, last_flow: flow })
+    }
+  }
+}
+
+// Drainage keeps slowing down. So it's over once the loss is about what drying accounts for, or has
+// leveled off at a pace that drying could keep up.
+fn Pot.has_stopped(self, pour: Pour, reading: Reading, flow: Int) -> Bool {
+  lost = pour.start.grams - reading.grams
+  if 2 * lost <= 3 * @expected_loss(pour.start, reading) + @noise.margin() { return true }
+  pour.last_flow is some(last_flow)
+    and 10 * flow >= 9 * last_flow
+    and not @is_sudden_drop(pour.start, reading)
+}
+
+// Decides what a rise was, now that its drainage is over. What still flows out is drying.
+fn Pot.settle(edit self, pour: Pour, after: Reading, flow: Int) {
+  dried = grams_lost(max(flow, @drying.rate_at(after.celsius)), after.at - pour.before.at)
+  if not @is_rise(pour.before, after) {
+    // Nothing stayed. If the pot ended up lighter, the rise was a hand that picked something.
+    is_lighter = pour.before.grams - after.grams > @noise.margin() + 2 * dried
+    if is_lighter and not pour.is_unseen { @change_suddenly(pour.before, after, pour.began_at) }
+    return
+  }
+
+  drained = pour.peak - after.grams - dried
+  has_drained = drained > 2 * @noise.margin()
+  watering = Watering { before: pour.before.grams, after: after.grams, has_drained }
+  if @capacity.could_be_water(watering) and (has_drained or not @is_put_back(pour.before, after)) {
+    @capacity.water(watering)
+    @log(
+      pour.began_at,
+      :watered(after.grams - pour.before.grams, if has_drained { drained } else { 0 }),
+    )
+  } else {
+    @change_suddenly(pour.before, after, pour.began_at)
+  }
+
+  @unladen = pour.before.grams
+}
+
+fn Pot.is_put_back(self, before: Reading, after: Reading) -> Bool {
+  latest = @events.last_where(event => event.happening is not :lifted(_)) else return false
+  :removed(grams) = latest.happening else return false
+  dried = @expected_loss(before, after)
+  before.at - latest.at <= time_to_put_back
+    and (after.grams - before.grams + dried - grams).abs() <= @noise.margin() + dried
 }
 
 // The pot went on drying meanwhile, and that part of the difference is still missing water.
 fn Pot.change_suddenly(edit self, before: Reading, after: Reading, at: Moment) {
   grams = after.grams - before.grams + @expected_loss(before, after)
-  if grams > 0 { @unladen = before.grams }
-  @log(at, :changed(grams))
-}
-
-fn Pot.is_jump(self, from: Reading, to: Reading) -> Bool {
-  @is_rise(from, to) or @is_sudden_drop(from, to)
+  @capacity.shift(grams)
+  @log(at, if grams > 0 { :added(grams) } else { :removed(-grams) })
 }
 
 fn Pot.is_rise(self, from: Reading, to: Reading) -> Bool { to.grams > from.grams + @noise.margin() }

@@ -9,8 +9,22 @@ fn after_a_day(interval: Duration = 5m, jitter: Int = 0) -> Bench {
 }
 
 fn changes(pot: Pot) -> List<Int> {
-  pot.events.filter_map(event => if event.happening is :changed(grams) { grams } else { none })
+  pot.events.filter_map(event => match event.happening {
+    :added(grams) => grams
+    :removed(grams) => -grams
+    :watered(_, _) | :lifted(_) => none
+  })
 }
+
+// It was soaked at 02:00, and it's 02:00 again.
+fn after_a_soak(interval: Duration = 5m, jitter: Int = 0) -> Bench {
+  var bench = after_a_day(interval, jitter)
+  bench.water += 700.0
+  bench.wait(24h)
+  bench
+}
+
+fn below_full(bench: Bench) -> Int { bench.pot().grams_below_full() else panic("it was watered") }
 
 test "an empty scale isn't a pot" {
   expect Pot.new(Reading { at: dawn_of_test, grams: each(-300, 0, 20) }) is none
@@ -80,6 +94,131 @@ test "nothing is learned from a long silence" {
   bench.interval = 12h
   bench.wait(12h)
   expect bench.pot().used == before.used and bench.pot().events.is_empty()
+}
+
+test "a soaking shows the full weight, and what drains isn't use" {
+  var bench = after_a_day(each(10s, 5m, 15m), jitter: each(0, 3))
+  used = bench.pot().used
+  bench.water += each(700.0, 1400.0)
+  bench.wait(5h)
+  pot = bench.pot()
+  expect pot.used - used <= 30  // It really used 30 g.
+  expect pot.capacity.full() is some(full) and 1780 <= full <= 1805
+  expect 425 <= pot.capacity.most_held <= 450 and pot.capacity.has_overflowed
+  expect pot.events.size == 1 and pot.events[0].happening is :watered(_, drained) and drained > 50
+}
+
+test "drainage is told from drying in the midday sun, before any rate is known" {
+  var bench = Bench { now: dawn_of_test + 8h, water: 300.0 }
+  bench.wait(30m)
+  bench.water += 900.0
+  bench.wait(10h)
+  expect bench.pot().phase is :drying(_) and is_near(bench.pot().drying.rate_at(27), 30_000, 1000)
+}
+
+test "readings that begin while it's draining don't count that as use" {
+  var bench = Bench { water: 1300.0 }
+  bench.wait(6h)
+  expect bench.pot().used <= 36 and bench.pot().events.is_empty()
+}
+
+test "a top-up doesn't drain, and leaves the full weight alone" {
+  var bench = after_a_soak()
+  full = bench.pot().capacity.full()
+  bench.water += 200.0
+  bench.wait(2h)
+  expect bench.pot().capacity.full() == full
+  expect bench.pot().events.last()?.happening is some(:watered(kept, 0)) and is_near(kept, 195, 5)
+}
+
+test "water counts as soon as it's poured" {
+  var bench = after_a_soak()
+  expect is_near(below_full(bench), 425, 15)
+  bench.water += 700.0
+  bench.wait(5m)
+  expect below_full(bench) == 0
+}
+
+test "a pot that's soaked at the sink was watered, and what drips afterward isn't use" {
+  var bench = after_a_day()
+  used = bench.pot().used
+  bench.lift(10m)
+  bench.water = 950.0
+  bench.wait(15m)
+  bench.lift(5m)  // The saucer is emptied.
+  bench.wait(3h)
+  expect bench.pot().used - used <= 18 and is_near(bench.pot().capacity.most_held, 440, 15)
+}
+
+test "a slow drip is a watering" {
+  var bench = after_a_day(1m)
+  for _ in 0..100 {
+    bench.water += 3.0
+    bench.wait(1m)
+  }
+
+  bench.wait(2h)
+  expect bench.pot().events.size == 1 and is_near(bench.pot().capacity.most_held, 280, 20)
+}
+
+test "picking doesn't make the pot look thirstier, even with a hand leaning on it" {
+  var bench = after_a_soak(10s)
+  before = below_full(bench)
+  bench.lift(10s, saucer: bench.pot().last.grams + each(0, 500))
+  bench.solid -= 150.0
+  for _ in 0..20 {
+    bench.wait(10s)
+    expect is_near(below_full(bench), before, 2)
+  }
+
+  bench.wait(90m)
+  expect is_near(below_full(bench), before + 9, 2)
+  expect changes(bench.pot()).size == 1 and is_near(changes(bench.pot())[0], -150, 2)
+}
+
+test "drainage isn't use, even if more is picked than was poured" {
+  var bench = after_a_soak(1m)
+  used = bench.pot().used
+  bench.water += 700.0
+  bench.wait(10m)
+  bench.solid -= 600.0
+  bench.wait(3h)
+  expect bench.pot().used - used <= 19
+}
+
+test "a pot that dries while it's off the scale comes back drier, though that isn't learned from" {
+  var bench = after_a_soak()
+  before = bench.pot()
+  bench.lift(12h)
+  bench.wait(10m)
+  expect bench.pot().used == before.used and bench.pot().drying == before.drying
+  expect is_near(below_full(bench) - (before.grams_below_full() else 0), 221, 3)
+}
+
+test "a sleeping cat isn't water, and its leaving isn't a lift" {
+  var bench = after_a_soak()
+  before = bench.pot()
+  bench.solid += 4000.0
+  bench.wait(10m)
+  expect bench.pot().grams_below_full() == before.grams_below_full()
+  bench.wait(each(10m, 3h))
+  bench.solid -= 4000.0
+  bench.wait(2h)
+  pot = bench.pot()
+  expect pot.lifted_at is none and pot.capacity.most_held == before.capacity.most_held
+  expect is_near(pot.capacity.full() else 0, before.capacity.full() else 0, 3)
+}
+
+test "a pot that was propped on the bench's edge isn't watered by being put straight" {
+  var bench = after_a_soak()
+  before = below_full(bench)
+  bench.solid -= 300.0
+  bench.wait(30m)
+  bench.solid += 300.0
+  for _ in 0..24 {
+    bench.wait(5m)
+    expect is_near(below_full(bench), before + 8, 10)
+  }
 }
 
 test "no readings make it panic" (first: Reading, steps: List<(u32, Grams, Celsius?)>) {
