@@ -72,9 +72,15 @@ pub type Pot {
   // Its weight before it last got heavier. If a cat jumps off, that isn't the pot being lifted.
   unladen: Int,
 }
+  // No drying is being measured while the pot is off its scale.
+  claim if @lifted_at is not none { @phase is not :drying(_) }
 
 // Returns none if the scale is empty.
 pub fn Pot.new(first: Reading) -> Pot? {
+  claim if result is some(pot) {
+    pot.used == 0 and pot.capacity.most_held == 0 and pot.phase is :draining(_)
+  }
+
   if first.grams <= empty_scale { return none }
   pour = Pour { ..Pour.new(first, first), is_unseen: true }
   Pot { last: first, heard_at: first.at, phase: :draining(pour), unladen: first.grams }
@@ -82,6 +88,42 @@ pub fn Pot.new(first: Reading) -> Pot? {
 
 pub fn Pot.record(edit self, reading: Reading) {
   require reading.at > @heard_at
+
+  // Use is only counted over a span in which the pot did nothing but dry. A span begins at a
+  // reading, and can't be taken up again after any other phase.
+  claim counts_nothing(old self, self)
+    or (old @phase is :drying(start)
+      and @phase == :drying(reading)
+      and @used == old @used + start.grams - reading.grams)
+  claim if @phase is :drying(start) { start == reading or @phase == old @phase }
+
+  // **Lifting.** Neither going off the scale nor coming back counts.
+  claim (@lifted_at is not none) == (old self).is_off_scale(reading)
+  claim if reading.grams <= 20 { @lifted_at is not none }
+  claim if @lifted_at is not none or old @lifted_at is not none { counts_nothing(old self, self) }
+  claim if @lifted_at is not none { @last == old @last and identical(@capacity, old @capacity) }
+
+  // **Drainage.** A rise starts it, it lasts at least an hour, and none of it counts.
+  claim if reading.grams > (old self).last_calm().grams + (old @noise).margin()
+      and reading.grams > (old @last).grams + (old @noise).margin()
+      and @lifted_at is none {
+    @phase is :draining(pour) and pour.poured_at == reading.at
+  }
+
+  claim if old @phase is :draining(pour) and reading.at - pour.poured_at < 1h {
+    @phase is :draining(next) and (next.poured_at == pour.poured_at or next.poured_at == reading.at)
+  }
+
+  claim if old @phase is :draining(_) or @phase is :draining(_) { counts_nothing(old self, self) }
+
+  // **Holding.** What it can hold only ever changes to what it kept once its drainage was over.
+  claim @capacity.most_held == (old @capacity).most_held
+    or (old @phase is :draining(pour)
+      and @phase is :drying(_)
+      and @capacity.most_held == reading.grams - pour.before.grams)
+
+  // **Picking.** A sudden drop doesn't count.
+  claim if (old self).is_sudden_drop(old @last, reading) { counts_nothing(old self, self) }
 
   @heard_at = reading.at
   @temperatures[hour_of_day(reading.at)] = reading.celsius
@@ -97,6 +139,10 @@ pub fn Pot.record(edit self, reading: Reading) {
 
   @noise.observe(reading.grams - @last.grams)
   @last = reading
+}
+
+spec fn counts_nothing(before: Pot, after: Pot) -> Bool {
+  after.used == before.used and identical(after.drying, before.drying)
 }
 
 // How far below its full weight the pot is, as of the latest reading that can be believed. Returns
@@ -141,6 +187,8 @@ fn Pot.lift(edit self, at: Moment) {
 }
 
 fn Pot.watch_drying(edit self, start: Reading, reading: Reading) {
+  proved require @lifted_at is none
+
   if @is_rise(@last, reading) {
     @phase = :draining(Pour.new(@last, reading))
   } else if @is_rise(start, reading) {
@@ -162,6 +210,8 @@ fn Pot.watch_drying(edit self, start: Reading, reading: Reading) {
 }
 
 fn Pot.wait_until_steady(edit self, disturbance: Disturbance, reading: Reading, was_lifted: Bool) {
+  proved require @lifted_at is none
+
   Disturbance { before, still } = disturbance
   if @is_rise(before, reading) {
     @phase = :draining(Pour.new(before, reading))
@@ -178,6 +228,8 @@ fn Pour.new(before: Reading, reading: Reading) -> Pour {
 }
 
 fn Pot.wait_until_drained(edit self, pour: Pour, reading: Reading, was_lifted: Bool) {
+  proved require @lifted_at is none
+
   if was_lifted or @is_rise(@last, reading) or @is_rise(pour.start, reading) {
     peak = max(pour.peak, reading.grams)
     @phase =
@@ -239,6 +291,11 @@ fn Pot.is_put_back(self, before: Reading, after: Reading) -> Bool {
 
 // The pot went on drying meanwhile, and that part of the difference is still missing water.
 fn Pot.change_suddenly(edit self, before: Reading, after: Reading, at: Moment) {
+  claim if (old @capacity).full() is some(was) {
+    @capacity.full() is some(full)
+      and full - after.grams == was - before.grams + (old self).expected_loss(before, after)
+  }
+
   grams = after.grams - before.grams + @expected_loss(before, after)
   @capacity.shift(grams)
   @log(at, if grams > 0 { :added(grams) } else { :removed(-grams) })
