@@ -59,3 +59,18 @@ pub fn Bench.pot(self) -> Pot {
 pub fn is_near(found: Int, truth: Int, within_grams: Int) -> Bool {
   (found - truth).abs() <= within_grams
 }
+
+// It's 02:00, and the panel has watched for a day.
+pub fn after_a_day(interval: Duration = 5m, jitter: Int = 0) -> Bench {
+  var bench = Bench { interval, jitter }
+  bench.wait(26h)
+  bench
+}
+
+// It was soaked at 02:00, and it's 02:00 again.
+pub fn after_a_soak(interval: Duration = 5m, jitter: Int = 0) -> Bench {
+  var bench = after_a_day(interval, jitter)
+  bench.water += 700.0
+  bench.wait(24h)
+  bench
+}

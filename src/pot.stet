@@ -19,9 +19,6 @@ const time_to_steady = 2m
 // What's lost this soon after a watering is drainage, and so is the rest until the flow dies down.
 const least_drain_time = 1h
 
-// A rise this soon after a sudden drop of the same size is the same thing being put back.
-const time_to_put_back = 24h
-
 const events_kept = 20
 
 pub type Phase =
@@ -281,12 +278,15 @@ fn Pot.settle(edit self, pour: Pour, after: Reading, flow: Int) {
   @unladen = pour.before.grams
 }
 
+// A rise soon after a sudden drop of the same size is the same thing being put back. Small ones
+// often match by chance, as a picking and a top-up may, so they're given less time.
 fn Pot.is_put_back(self, before: Reading, after: Reading) -> Bool {
   latest = @events.last_where(event => event.happening is not :lifted(_)) else return false
   :removed(grams) = latest.happening else return false
   dried = @expected_loss(before, after)
+  time_to_put_back = if 10 * grams >= before.grams { 24h } else { 1h }
   before.at - latest.at <= time_to_put_back
-    and (after.grams - before.grams + dried - grams).abs() <= @noise.margin() + dried
+    and (after.grams - before.grams + dried - grams).abs() <= @noise.margin() + dried / 4
 }
 
 // The pot went on drying meanwhile, and that part of the difference is still missing water.

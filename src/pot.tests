@@ -1,12 +1,5 @@
-import ./bench { Bench, dawn_of_test, is_near }
+import ./bench { Bench, after_a_day, after_a_soak, dawn_of_test, is_near }
 import ./reading { Grams }
-
-// It's 02:00, and the panel has watched for a day.
-fn after_a_day(interval: Duration = 5m, jitter: Int = 0) -> Bench {
-  var bench = Bench { interval, jitter }
-  bench.wait(26h)
-  bench
-}
 
 fn changes(pot: Pot) -> List<Int> {
   pot.events.filter_map(event => match event.happening {
@@ -14,14 +7,6 @@ fn changes(pot: Pot) -> List<Int> {
     :removed(grams) => -grams
     :watered(_, _) | :lifted(_) => none
   })
-}
-
-// It was soaked at 02:00, and it's 02:00 again.
-fn after_a_soak(interval: Duration = 5m, jitter: Int = 0) -> Bench {
-  var bench = after_a_day(interval, jitter)
-  bench.water += 700.0
-  bench.wait(24h)
-  bench
 }
 
 fn below_full(bench: Bench) -> Int { bench.pot().grams_below_full() else panic("it was watered") }
@@ -219,6 +204,16 @@ test "a pot that was propped on the bench's edge isn't watered by being put stra
     bench.wait(5m)
     expect is_near(below_full(bench), before + 8, 10)
   }
+}
+
+test "a top-up some hours after a picking is water, even if they weigh the same" {
+  var bench = after_a_soak(10m)
+  bench.wait(9h)
+  bench.solid -= 80.0
+  bench.wait(3h)
+  bench.water += each(80.0, 100.0)
+  bench.wait(3h)
+  expect changes(bench.pot()) == [-80]
 }
 
 test "no readings make it panic" (first: Reading, steps: List<(u32, Grams, Celsius?)>) {

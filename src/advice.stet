@@ -1,0 +1,86 @@
+// Says whether a pot will last until the gardener is back, and how much water it can take.
+import ./forecast { Forecast }
+import ./pot { Pot, longest_gap }
+
+// Amounts are rounded down to this many milliliters. One of those weighs a gram.
+const measure = 5
+
+// With no trip planned, `back` is `now`. `warmer` is added to the forecast's temperatures.
+pub data Trip { now: Moment, back: Moment, warmer: Int = 0 }
+
+pub table Doubt | message: Str {
+  off_scale     | "off its scale"
+  silent        | "scale is silent"
+  never_watered | "no watering seen yet"
+  learning      | "still learning"
+}
+
+pub type Verdict =
+  | lasts
+  | check(Doubt)
+  | water(milliliters: Int)
+  | cannot_last(milliliters: Int)  // It will be dry even if it's given all that it can take.
+
+// Where a pot stands now. Its dry point is `depth` grams below its full weight.
+pub data Gauge { below_full: Int, depth: Int }
+
+// Returns none until a watering has been seen. If the gardener hasn't chosen a depth, it's the one
+// at which they usually water.
+pub fn gauge(pot: Pot, chosen_depth: Int?, now: Moment) -> Gauge? {
+  since_reading = Forecast.new(pot, 0).loss(pot.last_believed().at, now)
+  Gauge {
+    below_full: (try pot.grams_below_full()) + since_reading,
+    depth: try (chosen_depth else pot.capacity.usual_depth()),
+  }
+}
+
+pub fn Gauge.grams_left(self) -> Int { @depth - @below_full }
+
+pub fn doubt(pot: Pot, now: Moment) -> Doubt? {
+  if now - pot.heard_at > longest_gap { return :silent }
+  if pot.lifted_at is not none { return :off_scale }
+  if pot.capacity.full() is none { return :never_watered }
+  if not pot.drying.is_learned() { return :learning }
+  none
+}
+
+pub fn judge(pot: Pot, chosen_depth: Int?, trip: Trip) -> Verdict {
+  // Never more than it has been seen to hold, or than it has room for.
+  claim if result is :water(amount) | :cannot_last(amount) {
+    0 <= amount <= pot.capacity.most_held
+      and gauge(pot, chosen_depth, trip.now) is some(level)
+      and amount <= level.below_full
+  }
+
+  // It's listed exactly if the forecast takes it to its dry point.
+  claim (result is :water(_) | :cannot_last(_))
+    == (gauge(pot, chosen_depth, trip.now) is some(level)
+      and level.below_full + Forecast.new(pot, trip.warmer).loss(trip.now, trip.back)
+        >= level.depth)
+
+  // An amount that's offered as enough is enough, by that forecast.
+  claim if result is :water(amount) and gauge(pot, chosen_depth, trip.now) is some(level) {
+    level.below_full - amount + Forecast.new(pot, trip.warmer).loss(trip.now, trip.back)
+      < level.depth
+  }
+
+  // The gardener isn't reassured about a pot that's out of sight or unknown, or that already weighs
+  // no more than the dry point that they chose.
+  claim if result is :lasts {
+    pot.lifted_at is none
+      and trip.now - pot.heard_at <= 6h
+      and pot.drying.is_learned()
+      and pot.capacity.full() is some(full)
+      and if chosen_depth is some(depth) { pot.last_believed().grams > full - depth }
+  }
+
+  level =
+    gauge(pot, chosen_depth, trip.now) else return :check(doubt(pot, trip.now) else :never_watered)
+  needed = Forecast.new(pot, trip.warmer).loss(trip.now, trip.back)
+  if needed < level.grams_left() {
+    return if doubt(pot, trip.now) is some(reason) { :check(reason) } else { :lasts }
+  }
+
+  amount = min(level.below_full, pot.capacity.most_held) / measure * measure
+  if needed < level.grams_left() + amount { :water(amount) } else { :cannot_last(amount) }
+}
