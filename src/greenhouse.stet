@@ -1,0 +1,46 @@
+// Every pot, as learned from the lines of the scales' file.
+import zone { Zone }
+import ./pot { Pot }
+import ./reading { Line, parse_line }
+
+// A reading from the future would hold back all of its pot's real ones until that time.
+const clock_error_allowed = 2h
+
+pub data Skipped { count: Int, last_line: Int, last_reason: Text }
+
+pub type Greenhouse {
+  pub readonly pots: Map<Text, Pot> = Map(),
+  pub readonly skipped: Skipped? = none,
+  line_count: Int = 0,
+}
+
+pub fn Greenhouse.new() -> Greenhouse { Greenhouse {} }
+
+// Takes the next whole lines of the file.
+pub fn Greenhouse.read_lines(edit self, lines: [u8], local: Zone, now: Moment) {
+  if lines.is_empty() { return }
+  for bytes in (lines.strip_suffix("\n") else lines).split('\n') {
+    @line_count += 1
+    parsed = parse_line(bytes, local) catch problem {
+      @skip(problem.message)
+      continue
+    }
+
+    if parsed is some(line) { @record(line, now) }
+  }
+}
+
+fn Greenhouse.record(edit self, line: Line, now: Moment) {
+  if line.reading.at > now + clock_error_allowed { return @skip("its time is in the future") }
+  if edit @pots.get(line.pot) is some(known) {
+    if line.reading.at <= known.heard_at { return @skip("it's no later than its pot's last") }
+    known.record(line.reading)
+  } else if Pot.new(line.reading) is some(first) {
+    @pots[line.pot] = first
+  }
+}
+
+fn Greenhouse.skip(edit self, reason: Str) {
+  count = (@skipped?.count else 0) + 1
+  @skipped = Skipped { count, last_line: @line_count, last_reason: reason }
+}
