@@ -74,3 +74,10 @@ pub fn after_a_soak(interval: Duration = 5m, jitter: Int = 0) -> Bench {
   bench.wait(24h)
   bench
 }
+
+// The readings so far, as the scale would write them.
+pub fn Bench.lines(self, name: Str) -> Text {
+  @readings
+    .map(reading => "{reading.at},{name},{reading.grams},{reading.celsius else 0}\n")
+    .join("")
+}
