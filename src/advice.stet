@@ -8,6 +8,8 @@ const measure = 5
 // With no trip planned, `back` is `now`. `warmer` is added to the forecast's temperatures.
 pub data Trip { now: Moment, back: Moment, warmer: Int = 0 }
 
+pub fn Trip.is_planned(self) -> Bool { @back > @now }
+
 pub table Doubt | message: Str {
   off_scale     | "off its scale"
   silent        | "scale is silent"
@@ -20,6 +22,13 @@ pub type Verdict =
   | check(Doubt)
   | water(milliliters: Int)
   | cannot_last(milliliters: Int)  // It will be dry even if it's given all that it can take.
+
+pub fn Verdict.milliliters(self) -> Int {
+  match self {
+    :water(amount) | :cannot_last(amount) => amount
+    :check(_) | :lasts => 0
+  }
+}
 
 // Where a pot stands now. Its dry point is `depth` grams below its full weight.
 pub data Gauge { below_full: Int, depth: Int }

@@ -1,8 +1,10 @@
 // What the screen shows, and what each key does.
 import extra/term_ui as ui
-import extra/tui { Color, Style }
+import extra/tui { Style }
 import ./advice { Gauge, Verdict }
 import ./app { App, Row }
+import ./dialogs
+import ./watering_list
 import ./words
 
 const bar_width = 10
@@ -20,6 +22,7 @@ const pot_columns = [
 // This runs again after every key or timer, so the state changes only inside a handler.
 pub fn show(edit state: App, now: Moment) {
   heading(state, now)
+  if ui.is_pressed(:char('r'), help: "return time") { state.ask(:return_time) }
   if state.percent_loaded is some(percent) {
     ui.panel("Reading the history", height: :fill, () => ui.label("{percent}%"))
   } else if state.greenhouse.pots.is_empty() {
@@ -28,20 +31,45 @@ pub fn show(edit state: App, now: Moment) {
       ui.text("{state.local.format("%Y-%m-%d %H:%M:%S", now)},Basil,1480,21.5", style: muted)
     })
   } else {
-    pot_table(edit state, state.rows(now))
+    match state.screen {
+      :pots => pots_screen(edit state, now)
+      :watering_list => watering_screen(edit state, now)
+    }
   }
 
+  if ui.is_pressed(:char('+')) or ui.is_pressed(:char('=')) { state.warm_forecast(1) }
+  if ui.is_pressed(:char('-')) { state.warm_forecast(-1) }
   if ui.is_pressed(:char('q'), help: "quit") { ui.quit() }
   problems(state)
   ui.key_help()
+  if state.question is some(question) { dialogs.show(edit state, question, now) }
 }
 
 fn heading(state: App, now: Moment) {
+  trip = state.trip(now)
   ui.row(padding: (1, 0), () => {
     ui.label("Thirsty Pot Panel", style: Style { color: :green, bold: true })
     ui.spacer()
     ui.label(words.day_and_time(now, state.local))
   })
+
+  ui.row(gap: 2, padding: (1, 0), () => {
+    if trip.is_planned() {
+      ui.label("Back {words.time_and_countdown(trip.back, now, state.local)}", style: Style {
+        bold: true,
+      })
+    } else {
+      ui.label("No return time", style: muted)
+    }
+
+    ui.spacer()
+    ui.label("+/- Weather: {weather_text(trip.warmer)}", style: Style { dim: trip.warmer == 0 })
+  })
+}
+
+fn weather_text(warmer: Int) -> Text {
+  if warmer == 0 { return "like the last day" }
+  "{warmer.abs()} °C {if warmer > 0 { "warmer" } else { "cooler" }}"
 }
 
 fn problems(state: App) {
@@ -52,33 +80,35 @@ fn problems(state: App) {
   }
 }
 
-fn pot_table(edit state: App, rows: [Row]) {
+fn watering_screen(edit state: App, now: Moment) {
+  watering_list.show(state.rows(now), state.trip(now), state.local)
+  if ui.is_pressed(:char('w'), help: "all pots") or ui.is_pressed(:escape) { state.screen = :pots }
+}
+
+fn pots_screen(edit state: App, now: Moment) {
+  rows = state.rows(now)
+  is_away = state.trip(now).is_planned()
   current = rows.find_where(row => state.selected == some(row.name)) else 0
   ui.panel("Pots", height: :fill, () => {
     chosen = ui.table_list("pots", pot_columns, rows.size, current, (index, column) => {
-      pot_cell(rows[index], column)
+      pot_cell(rows[index], column, is_away)
     })
 
     if chosen != current { state.selected = rows[chosen].name }
   })
+
+  if ui.is_pressed(:char('w'), help: "watering list") { state.screen = :watering_list }
 }
 
-fn pot_cell(row: Row, column: Size) {
-  style = Style { color: color_of(row.verdict) }
+fn pot_cell(row: Row, column: Size, is_away: Bool) {
+  style = Style { color: watering_list.section_of(row.verdict).color }
   match column {
     0 => ui.label(row.name)
     1 => ui.label(weight_text(row), align: :right)
     2 => ui.label(if row.gauge is some(gauge) { water_bar(gauge) } else { "" }, style: style)
     3 => ui.label(dry_in_text(row), align: :right)
-    else => ui.label(advice_text(row.verdict), style: style)
+    else => ui.label(advice_text(row.verdict, is_away), style: style)
   }
-}
-
-table color_of(verdict: Verdict) -> Color {
-  :lasts          => :green
-  :check(_)       => :magenta
-  :water(_)       => :yellow
-  :cannot_last(_) => :red
 }
 
 fn weight_text(row: Row) -> Text {
@@ -103,9 +133,9 @@ fn dry_in_text(row: Row) -> Text {
   }
 }
 
-fn advice_text(verdict: Verdict) -> Text {
+fn advice_text(verdict: Verdict, is_away: Bool) -> Text {
   match verdict {
-    :lasts => "fine for now"
+    :lasts => if is_away { "will last" } else { "fine for now" }
     :check(doubt) => doubt.message
     :water(amount) => "give {words.milliliters(amount)}"
     :cannot_last(0) => "full, but won't last"

@@ -37,7 +37,7 @@ fn three_pots() -> Panel {
 
 test "each pot has a countdown, and the first to go dry is at the top" {
   var panel = three_pots()
-  expect panel.press("").lines()[3..6] == [
+  expect panel.press("").lines()[4..7] == [
     "│Tomato 1,375 g █░░░░░░░░░ 4% 3h 1m fine for now │",
     "│Basil 1,795 g ██████████ 99% 1d 20h fine for now │",
     "│Fig 1,000 g ? no watering seen yet │",
@@ -72,4 +72,52 @@ test "a file with no readings says what's expected, and what was skipped" {
   var panel = Panel("Basil 1480\n")
   expect panel.press("").contains("2027-01-06 02:00:00,Basil,1480,21.5")
   expect panel.press("").contains("Skipped 1 line. Line 1: expected time,pot,grams,celsius")
+}
+
+test "entering a return time lists the pots to water, and how much" {
+  var panel = three_pots()
+  expect panel.press("r20h").contains("Wed 6 Jan 22:00, in 20h 0m")
+  expect panel.press("\r").lines()[3..11] == [
+    "│ Water now │",
+    "│ Tomato 420 ml or it's dry Wed 6 Jan 05:01 │",
+    "│ │",
+    "│ Check by hand │",
+    "│ Fig no watering seen yet │",
+    "│ │",
+    "│ No need to water │",
+    "│ Basil lasts until Thu 7 Jan 22:21 │",
+  ]
+  expect panel.press("").contains("Watering list: 420 ml for 1 pot")
+}
+
+test "a trip that's too long for a full pot says when it will be dry anyway" {
+  var panel = three_pots()
+  expect panel.press("r3d\r").lines()[3..6] == [
+    "│ Water now, and find a helper or some shade │",
+    "│ Tomato 420 ml even then, dry Thu 7 Jan 03:01 │",
+    "│ Basil full even then, dry Thu 7 Jan 22:21 │",
+  ]
+}
+
+test "a return time that's refused stays to be corrected, and Esc keeps the old one" {
+  var panel = three_pots()
+  _ = panel.press("r2d\r")
+  expect panel.press("rq\r").contains("Try 3d") and not panel.session.has_quit()
+  expect panel.press("\x1b").contains("Back Fri 8 Jan 02:00")
+  expect panel.app.unsaved == [:back(now + 48h)]
+}
+
+test "a trip ends when it's called off, or its time has passed" {
+  var panel = three_pots()
+  expect panel.press("r2d\rr\r").contains("No return time")
+  panel.app.choices.back = now - 1h
+  expect panel.press("").contains("No return time")
+}
+
+test "warmer weather can put a pot on the list" {
+  var panel = three_pots()
+  expect panel.press("r36h\rw").contains("1d 20h will last")
+  expect not panel.press("+").contains("will last")
+  expect panel.press("++++").contains("15 °C warmer")
+  expect panel.press("----").contains("5 °C cooler")
 }

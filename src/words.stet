@@ -15,6 +15,10 @@ pub fn countdown(duration: Duration) -> Text {
 
 pub fn day_and_time(at: Moment, local: Zone) -> Text { local.format("%a %-d %b %H:%M", at) }
 
+pub fn time_and_countdown(at: Moment, now: Moment, local: Zone) -> Text {
+  "{day_and_time(at, local)}, in {countdown(at - now)}"
+}
+
 expect [59s, 59m, 61m, 47h + 59m].map(duration => countdown(duration))
   == ["0m", "59m", "1h 1m", "1d 23h"]
 

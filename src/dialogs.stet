@@ -1,0 +1,40 @@
+// The questions that the panel asks. Each shows what its answer would mean as it's typed.
+import extra/term_ui as ui
+import extra/tui { Style }
+import ./app { App, Question }
+import ./return_time
+import ./words
+
+const width = 60
+const hint = Style { color: :yellow }
+const preview = Style { color: :green }
+
+pub fn show(edit state: App, question: Question, now: Moment) {
+  match question {
+    :return_time => ask_return_time(edit state, now)
+  }
+}
+
+fn ask_return_time(edit state: App, now: Moment) {
+  dialog(edit state, "When will you be back?", (edit asking) => {
+    if ui.text_input("answer", edit asking.typed, placeholder: "3d, fri 18:00 or 2027-01-12") {
+      // The reason for a refusal is already on the screen.
+      asking.enter_return_time(now) catch _ {}
+    }
+
+    if asking.typed.is_blank() { return ui.label("Leave it empty if you're staying home.") }
+    back = return_time.parse(asking.typed, now, asking.local) catch problem {
+      return ui.label(problem.message, style: hint)
+    }
+
+    ui.label(words.time_and_countdown(back, now, asking.local), style: preview)
+  })
+}
+
+fn dialog(edit state: App, title: Str, body: fn(edit App)) {
+  ui.dialog("question", title, width: :fixed(width), gap: 1, () => {
+    body(edit state)
+    if ui.is_pressed(:escape, help: "cancel") { state.question = none }
+    ui.key_help()
+  })
+}

@@ -1,0 +1,80 @@
+// The list to carry round with the watering can. Every pot is in exactly one of its sections.
+import zone { Zone }
+import extra/term_ui as ui
+import extra/tui { Color, Style }
+import ./advice { Trip, Verdict }
+import ./app { Row }
+import ./words
+
+pub table Section | title: Str                                   | color: Color {
+  water           | "Water now"                                  | :yellow
+  cannot_last     | "Water now, and find a helper or some shade" | :red
+  check           | "Check by hand"                              | :magenta
+  lasts           | "No need to water"                           | :green
+}
+
+pub table section_of(verdict: Verdict) -> Section {
+  :water(_)       => :water
+  :cannot_last(_) => :cannot_last
+  :check(_)       => :check
+  :lasts          => :lasts
+}
+
+type Line = heading(Section) | pot(Row) | gap
+
+pub fn show(rows: [Row], trip: Trip, local: Zone) {
+  var lines = List<Line>()
+  for section in Section.all {
+    members = rows.filter(row => section_of(row.verdict) == section)
+    if members.is_empty() { continue }
+    if not lines.is_empty() { lines.push(:gap) }
+    lines.push(:heading(section))
+    for row in members { lines.push(:pot(row)) }
+  }
+
+  ui.panel(title(rows), height: :fill, padding: (1, 0), () => {
+    ui.scroll_list("list", lines.size, index => match lines[index] {
+      :heading(section) =>
+        ui.label(section.title, style: Style { color: section.color, bold: true })
+      :pot(row) => pot_line(row, trip, local)
+      :gap => ui.label("")
+    })
+  })
+}
+
+fn title(rows: [Row]) -> Text {
+  amounts = rows.map(row => row.verdict.milliliters()).filter(amount => amount > 0)
+  if amounts.is_empty() { return "Watering list" }
+  "Watering list: {words.milliliters(amounts.sum())} for {amounts.size.with_noun("pot", "pots")}"
+}
+
+fn pot_line(row: Row, trip: Trip, local: Zone) {
+  amount = match row.verdict {
+    :cannot_last(0) => "full"
+    :water(given) | :cannot_last(given) => words.milliliters(given)
+    :check(_) | :lasts => ""
+  }
+
+  ui.row(gap: 2, padding: (2, 0), () => {
+    ui.label(row.name, width: :percent(26))
+    ui.label(amount, style: Style { bold: true }, align: :right, width: :fixed(9))
+    ui.label(remark(row, trip, local), width: :fill)
+  })
+}
+
+// A date would be a guess for a pot that's in doubt, so the doubt is given in its place.
+fn remark(row: Row, trip: Trip, local: Zone) -> Text {
+  if row.doubt is some(doubt) { return doubt.message }
+  if row.verdict is :water(_) and row.dry_in == 0s { return "dry now" }
+  (prefix, left) = match row.verdict {
+    :cannot_last(_) => ("even then, dry", row.dry_in_if_watered)
+    :water(_) => ("or it's dry", row.dry_in)
+    :check(_) | :lasts => ("lasts until", row.dry_in)
+  }
+
+  match left {
+    none => "lasts over a year"
+    some(time) =>
+      "{prefix} {if time > 0s { words.day_and_time(trip.now + time, local) } else { "now" }}"
+  }
+}
