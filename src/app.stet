@@ -25,6 +25,7 @@ pub data App {
   // Advice from part of the file would be out of date, so none is shown until this is none.
   percent_loaded: Int? = 0,
   read_problem: Text? = none,
+  save_problem: Text? = none,
   // The rows change places as pots dry, so this is a name.
   selected: Text? = none,
   screen: Screen = :pots,

@@ -1,21 +1,27 @@
-// thirsty READINGS
+// thirsty READINGS [--choices FILE]
 //
 // Follows the file that the greenhouse's scales add to, and shows which pots need water.
 import cli
 import io
 import screen_io { ScreenIo }
+import settings
 import system
 import terminal
 import zone
 import extra/term_ui as ui
 import ./app { App }
+import ./choices_file
 import ./feed { Feed }
 import ./view
 
 // Says which pots won't last until you're back. READINGS has lines of time,pot,grams,celsius.
-data Options { readings: cli.File }
+data Options {
+  readings: cli.File,
+  // where to keep dry points and the return time (default: in ~/.local/state/thirsty)
+  choices: cli.File?,
+}
 
-Options is cli.Cli { readings as "READINGS" }
+Options is cli.Cli { readings as "READINGS", choices as "--choices FILE" }
 
 // How long the program has to finish after a signal such as SIGTERM.
 const time_to_stop = 5s
@@ -39,15 +45,50 @@ fn follow(path: Path, edit state: State) {
   }
 }
 
-fn run(readings: Path) -> ui.Ending {
+fn default_choices_path() -> Path {
+  folder = settings.path("XDG_STATE_HOME/thirsty")
+    else settings.path("HOME/.local/state/thirsty")
+    else fail settings.invalid("HOME", "it isn't set")
+  io.make_private_folders(folder)
+  "{folder}/choices.json"
+}
+
+fn save_choices(path: Path, edit panel: App) {
+  if panel.unsaved.is_empty() { return }
+  choices_file.save(path, panel.unsaved)
+  panel.unsaved.clear()
+  panel.save_problem = none
+}
+
+// The panel is still of use with a full disk, so it carries on, and the save is tried again.
+fn autosave(path: Path, edit panel: App) {
+  if panel.unsaved.is_empty() { return }
+  if ui.every("save", if panel.save_problem is none { 1ms } else { 5s }) {
+    save_choices(path, edit panel) catch e { panel.save_problem = "Your choices aren't saved: {e}" }
+  }
+}
+
+fn run(options: Options) -> ui.Ending {
+  readings = options.readings.path()
+  choices_path = if options.choices is some(file) {
+    file.path()
+  } else {
+    default_choices_path() catch e { fail Failure { message: "can't keep your choices: {e}" } }
+  }
+
+  choices = choices_file.load(choices_path) catch e {
+    fail Failure { message: "can't read your choices from {choices_path.display()}: {e}" }
+  }
+
   local = zone.local(system.time_zone()) catch e { fail Failure { message: "{e}" } }
-  var state = State { app: App { local }, feed: Feed.new() }
+  var state = State { app: App { local, choices }, feed: Feed.new() }
   read_more(readings, edit state) catch e { fail Failure { message: "can't read {e}" } }
 
   (ending, received) = terminal.full_screen(time_to_stop, screen => with ScreenIo = screen.io() {
     ui.run(edit state, (edit draft, edit provider) => with ui.View = edit provider {
       follow(readings, edit draft)
       view.show(edit draft.app, Clock.now())
+      autosave(choices_path, edit draft.app)
     })
   }) catch e {
     fail Failure { message: "can't use the terminal: {e}" }
@@ -55,14 +96,17 @@ fn run(readings: Path) -> ui.Ending {
 
   // If a signal stopped the program, it exits by that signal once main has returned.
   if received is some(signal) { Signals.exit_with_signal(signal) }
+
+  save_choices(choices_path, edit state.app) catch e {
+    fail Failure { message: "your latest choices weren't saved: {e}" }
+  }
+
   ending
 }
 
 fn main() -> u8 {
   options = cli.read<Options>("thirsty") catch e { return cli.report(e) }
-  ending = run(options.readings.path()) catch failure {
-    return io.report(1, "thirsty: {failure.message}")
-  }
+  ending = run(options) catch failure { return io.report(1, "thirsty: {failure.message}") }
 
   match ending {
     :quit => 0

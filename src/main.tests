@@ -10,8 +10,8 @@ fn disk_with_readings() -> FakeDisk {
   disk
 }
 
-with Env = FakeEnv { vars: Map(), arguments: ["scales.csv"] },
-  Fs, Disk = disk_with_readings(),
+with Env = FakeEnv { vars: Map.of_pairs([("HOME", "/home/sam")]), arguments: ["scales.csv"] },
+  Fs, Disk, FileInfo, FileControl = disk_with_readings(),
   Log = FakeLog.new(),
   Signals = FakeSignals.new(),
   Stdin = FakeStdin { input: [], stays_open: true },
@@ -64,4 +64,45 @@ test "the terminal is put back after SIGTERM" {
 test "it says so if there's no terminal" {
   Terminal.attached = false
   expect main() == 1 and Log.lines.any(line => line.contains("can't use the terminal"))
+}
+
+const default_choices = "/home/sam/.local/state/thirsty/choices.json"
+
+test "the return time is remembered, however the panel was closed" {
+  run_as_written()
+  Stdin.after(1s, "r3d\r" + each("q", "\x03", ""))
+  Signals.after(2s, :term)
+  _ = main()
+  expect choices_file.load(default_choices).back is some(back) and 71h < back - Clock.now() <= 72h
+}
+
+test "saved choices are shown at the start" {
+  run_as_written()
+  Env.arguments = ["scales.csv", "--choices", "shed.json"]
+  Fs.write_file("shed.json", `{"warmer":10}`)
+  Stdin.after(1s, "q")
+  expect main() == 0 and Stdout.out.contains("10 °C warmer")
+}
+
+test "choices that can't be saved are reported, on the screen and at the end" {
+  run_as_written()
+  Fs.free_bytes = 0
+  Stdin.after(1s, "+")
+  Stdin.after(2s, "q")
+  expect main() == 1 and Stdout.out.contains("aren't saved")
+  expect Log.lines.any(line => line.contains("weren't saved"))
+}
+
+test "a choice is saved once there's room again" {
+  Fs.free_bytes = 0
+  Stdin.after(1s, "+")
+  run_panel_while(() => Fs.free_bytes = 1_000_000)
+  expect choices_file.load(default_choices).warmer == 5
+}
+
+test "the readings can't be given as the place for choices" {
+  run_as_written()
+  Env.arguments = ["scales.csv", "--choices", "scales.csv"]
+  Stdin.after(1s, "+q")
+  expect main() == 1 and Fs.files["scales.csv"].is_empty()
 }

@@ -74,6 +74,7 @@ fn weather_text(warmer: Int) -> Text {
 
 fn problems(state: App) {
   if state.read_problem is some(problem) { ui.label(problem, style: alarming) }
+  if state.save_problem is some(problem) { ui.label(problem, style: alarming) }
   if state.greenhouse.skipped is some(skipped) {
     count = skipped.count.with_noun("line", "lines")
     ui.label("Skipped {count}. Line {skipped.last_line}: {skipped.last_reason}", style: muted)
