@@ -3,7 +3,7 @@
 import unicode
 import zone { Zone }
 import ./advice { Doubt, Gauge, Trip, Verdict }
-import ./choices { Change, Choices, Warmer }
+import ./choices { Change, Choices, Depth, Warmer }
 import ./drying { band_degrees }
 import ./feed { Batch }
 import ./forecast { Forecast }
@@ -14,7 +14,13 @@ import ./return_time
 pub type Screen = pots | watering_list
 
 // What an open dialog is asking for.
-pub type Question = return_time
+pub type Question = return_time | dry_point(pot: Text)
+
+pub table BadDryPoint | message: Str {
+  unreadable          | "Type a weight in grams, such as 1350."
+  never_watered       | "Water it well first, so that its full weight is known."
+  too_heavy           | "That isn't below its full weight."
+}
 
 pub data App {
   local: Zone,
@@ -71,6 +77,22 @@ pub fn App.enter_return_time(edit self, now: Moment) {
   @question = none
 }
 
+// The depth that the typed weight would give this pot.
+pub fn App.typed_depth(self, name: Str) -> Depth {
+  full = @greenhouse.pots.get(name)?.capacity.full() else fail BadDryPoint.never_watered
+  grams =
+    @typed.trim().trim_suffix("g").trim().replace(",", "").to_int() else fail BadDryPoint.unreadable
+  if grams <= 0 { fail BadDryPoint.unreadable }
+  if grams >= full { fail BadDryPoint.too_heavy }
+  Depth(full - grams)
+}
+
+// An empty answer goes back to the depth at which the pot is usually watered.
+pub fn App.enter_dry_point(edit self, name: Str) {
+  @choose(:depth(name, if @typed.is_blank() { none } else { @typed_depth(name) }))
+  @question = none
+}
+
 // Moves the forecast by a number of temperature bands, unless that's past its limit.
 pub fn App.warm_forecast(edit self, bands: Int) {
   if Warmer.of(@choices.warmer + bands * band_degrees) is some(warmer) { @choose(:warmer(warmer)) }
@@ -84,7 +106,7 @@ pub fn App.trip(self, now: Moment) -> Trip {
 // A row for each pot, with the first to go dry at the top.
 pub fn App.rows(self, now: Moment) -> List<Row> {
   trip = @trip(now)
-  var rows = @greenhouse.pots.map((name, pot) => row_for(name, pot, none, trip))
+  var rows = @greenhouse.pots.map((name, pot) => row_for(name, pot, @choices.depth_of(name), trip))
   rows.sort_by(row => (row.dry_in is none, row.dry_in else 0s, unicode.name_key(row.name)))
   rows
 }

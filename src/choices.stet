@@ -5,16 +5,25 @@ import json { Json }
 // The degrees by which the coming days will be warmer than the latest.
 pub type Warmer = Int where -15 <= it <= 15
 
-pub data Choices { back: Moment? = none, warmer: Warmer = 0 }
+// A dry point is kept as grams below the full weight, so that it follows a plant that grows or is
+// picked.
+pub type Depth = Int where 0 < it < 1 << 32
+
+pub data PotChoices { depth: Depth? = none }
+
+pub data Choices { back: Moment? = none, warmer: Warmer = 0, pots: Map<Text, PotChoices> = Map() }
 
 pub Choices is Json { is_saved = true }
 
 // Applying a change twice does no harm, so a save that may have failed can be tried again.
-pub type Change = back(Moment?) | warmer(Warmer)
+pub type Change = back(Moment?) | warmer(Warmer) | depth(pot: Text, Depth?)
 
 pub fn Choices.apply(edit self, change: Change) {
   match change {
     :back(at) => @back = at
     :warmer(degrees) => @warmer = degrees
+    :depth(pot, depth) => @pots.get_or_insert(pot, PotChoices {}).depth = depth
   }
 }
+
+pub fn Choices.depth_of(self, pot: Str) -> Depth? { @pots.get(pot)?.depth }

@@ -12,6 +12,7 @@ const preview = Style { color: :green }
 pub fn show(edit state: App, question: Question, now: Moment) {
   match question {
     :return_time => ask_return_time(edit state, now)
+    :dry_point(name) => ask_dry_point(edit state, name)
   }
 }
 
@@ -31,10 +32,30 @@ fn ask_return_time(edit state: App, now: Moment) {
   })
 }
 
+fn ask_dry_point(edit state: App, name: Str) {
+  dialog(edit state, "At what weight is {name} dry?", (edit asking) => {
+    if asking.greenhouse.pots.get(name) is some(pot) and pot.capacity.full() is some(full) {
+      ui.label(
+        "It weighs {words.grams(pot.last.grams)} now, and {words.grams(full)} when it's full."
+      )
+    }
+
+    if ui.text_input("answer", edit asking.typed, placeholder: "grams") {
+      asking.enter_dry_point(name) catch _ {}
+    }
+
+    if asking.typed.is_blank() {
+      return ui.label("Leave it empty for where you usually water it.")
+    }
+
+    depth = asking.typed_depth(name) catch problem { return ui.label(problem.message, style: hint) }
+    ui.label("{words.grams(depth)} below full", style: preview)
+  })
+}
+
 fn dialog(edit state: App, title: Str, body: fn(edit App)) {
   ui.dialog("question", title, width: :fixed(width), gap: 1, () => {
     body(edit state)
     if ui.is_pressed(:escape, help: "cancel") { state.question = none }
-    ui.key_help()
   })
 }

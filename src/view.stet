@@ -89,15 +89,18 @@ fn watering_screen(edit state: App, now: Moment) {
 fn pots_screen(edit state: App, now: Moment) {
   rows = state.rows(now)
   is_away = state.trip(now).is_planned()
-  current = rows.find_where(row => state.selected == some(row.name)) else 0
+  var current = rows.find_where(row => state.selected == some(row.name)) else 0
   ui.panel("Pots", height: :fill, () => {
     chosen = ui.table_list("pots", pot_columns, rows.size, current, (index, column) => {
       pot_cell(rows[index], column, is_away)
     })
 
     if chosen != current { state.selected = rows[chosen].name }
+    current = chosen
   })
 
+  name = rows[current].name
+  if ui.is_pressed(:char('d'), help: "dry point") { state.ask(:dry_point(name)) }
   if ui.is_pressed(:char('w'), help: "watering list") { state.screen = :watering_list }
 }
 

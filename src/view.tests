@@ -121,3 +121,30 @@ test "warmer weather can put a pot on the list" {
   expect panel.press("++++").contains("15 °C warmer")
   expect panel.press("----").contains("5 °C cooler")
 }
+
+test "a chosen dry point moves the countdown, until it's cleared" {
+  var panel = three_pots()
+  expect panel.press("d1,197 g").contains("600 g below full")
+  expect panel.press("\r").contains("Tomato 1,375 g ███░░░░░░░ 29% 10h")
+  expect panel.app.unsaved == [:depth("Tomato", 600)]
+  expect panel.press("d\r").contains("4% 3h 1m")
+}
+
+test "a dry point that makes no sense is refused" {
+  var panel = three_pots()
+  (keys, reason) = each(
+    ("d1797", "isn't below its full weight"),
+    ("d0", "Type a weight"),
+    ("dwet", "Type a weight"),
+    (down + down + "d900", "Water it well first"),
+  )
+  expect panel.press(keys + "\r").contains(reason) and panel.app.unsaved.is_empty()
+}
+
+test "picking a tomato leaves the countdown to a chosen dry point alone" {
+  var panel = three_pots()
+  _ = panel.press("d1197\r")
+  lines = "{now + 5m},Tomato,1225,12\n{now + 10m},Tomato,1224,12\n"
+  panel.app.take_in(Batch { is_fresh: false, lines: copy lines.bytes }, now)
+  expect panel.press("").contains("Tomato 1,224 g ███░░░░░░░ 29% 10h")
+}
