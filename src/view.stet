@@ -3,11 +3,13 @@ import extra/term_ui as ui
 import extra/tui { Style }
 import ./advice { Gauge, Verdict }
 import ./app { App, Row }
+import ./details
 import ./dialogs
 import ./watering_list
 import ./words
 
 const bar_width = 10
+const rows_for_details = 14
 const muted = Style { dim: true }
 const alarming = Style { color: :red, bold: true }
 
@@ -32,7 +34,7 @@ pub fn show(edit state: App, now: Moment) {
     })
   } else {
     match state.screen {
-      :pots => pots_screen(edit state, now)
+      :pots => ui.with_size((_, rows) => pots_screen(edit state, now, rows))
       :watering_list => watering_screen(edit state, now)
     }
   }
@@ -86,11 +88,16 @@ fn watering_screen(edit state: App, now: Moment) {
   if ui.is_pressed(:char('w'), help: "all pots") or ui.is_pressed(:escape) { state.screen = :pots }
 }
 
-fn pots_screen(edit state: App, now: Moment) {
+// The table has a border and a header. It takes up to half of the screen, or all of a short one.
+fn table_height(pot_count: Size, screen_rows: Size) -> Size {
+  if screen_rows < rows_for_details { screen_rows } else { min(pot_count + 3, screen_rows / 2) }
+}
+
+fn pots_screen(edit state: App, now: Moment, screen_rows: Size) {
   rows = state.rows(now)
   is_away = state.trip(now).is_planned()
   var current = rows.find_where(row => state.selected == some(row.name)) else 0
-  ui.panel("Pots", height: :fill, () => {
+  ui.panel("Pots", height: :fixed(table_height(rows.size, screen_rows)), () => {
     chosen = ui.table_list("pots", pot_columns, rows.size, current, (index, column) => {
       pot_cell(rows[index], column, is_away)
     })
@@ -100,6 +107,11 @@ fn pots_screen(edit state: App, now: Moment) {
   })
 
   name = rows[current].name
+  if screen_rows >= rows_for_details {
+    is_depth_chosen = state.choices.depth_of(name) is not none
+    details.show(state.greenhouse.pots[name], rows[current], is_depth_chosen, state.local)
+  }
+
   if ui.is_pressed(:char('d'), help: "dry point") { state.ask(:dry_point(name)) }
   if ui.is_pressed(:char('w'), help: "watering list") { state.screen = :watering_list }
 }

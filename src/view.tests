@@ -148,3 +148,23 @@ test "picking a tomato leaves the countdown to a chosen dry point alone" {
   panel.app.take_in(Batch { is_fresh: false, lines: copy lines.bytes }, now)
   expect panel.press("").contains("Tomato 1,224 g ███░░░░░░░ 29% 10h")
 }
+
+test "the selected pot shows what has been learned about it" {
+  var panel = three_pots()
+  screen = panel.press("")
+  expect screen.contains("Full 1,797 g · Dry 1,356 g (usual) · Holds 441 ml · Used 855 ml")
+  expect screen.contains("Dries g/h: 6.0 at 10-14° · 18.0 at 15-19° · 30.0 at 25-29°")
+  expect screen.contains("05 Jan 02:05 kept 441 ml, 162 drained")
+  expect panel.press(down + down).contains("Water it until it drains")
+}
+
+test "lifts and pickings are in the pot's diary" {
+  var fig = after_a_day()
+  fig.lift(20m)
+  fig.wait(1h)
+  fig.solid -= 90.0
+  fig.wait(1h)
+  var panel = Panel(fig.lines("Fig"))
+  expect panel.press("").contains("02:05 lifted for 20m")
+  expect panel.press("").contains("03:25 90 g taken off")
+}

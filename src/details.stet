@@ -1,0 +1,93 @@
+// What the panel has learned about one pot, and what has lately happened to it.
+import zone { Zone }
+import extra/term_ui as ui
+import extra/tui { Color, Style }
+import ./app { Row }
+import ./drying { Band, Drying, band_count, band_degrees }
+import ./pot { Happening, Pot }
+import ./words
+
+const events_width = 38
+const muted = Style { dim: true }
+
+pub fn show(pot: Pot, row: Row, is_depth_chosen: Bool, local: Zone) {
+  ui.panel(row.name, height: :fill, padding: (1, 0), () => {
+    ui.label(weights(pot, row, is_depth_chosen))
+    ui.text(rates(pot.drying))
+    ui.row(height: :fill, gap: 2, () => {
+      ui.column(width: :fixed(events_width), () => diary(pot, local))
+    })
+  })
+}
+
+fn weights(pot: Pot, row: Row, is_depth_chosen: Bool) -> Text {
+  (some(full), some(gauge)) = (pot.capacity.full(), row.gauge)
+    else return "Water it until it drains, to show the panel its full weight."
+  [
+    "Full {if pot.capacity.has_overflowed { "" } else { "≥ " }}{words.grams(full)}",
+    "Dry {words.grams(full - gauge.depth)} ({if is_depth_chosen { "chosen" } else { "usual" }})",
+    "Holds {words.milliliters(pot.capacity.most_held)}",
+    "Used {words.milliliters(max(pot.used, 0))}",
+  ].join(" · ")
+}
+
+fn rates(drying: Drying) -> Text {
+  if not drying.is_learned() {
+    return "It takes a day of readings to learn how fast it dries."
+  }
+
+  var parts = List<Text>()
+  for band in 0..band_count {
+    if drying.seen_rate(band) is some(rate) { parts.push("{per_hour(rate)} at {band_name(band)}") }
+  }
+
+  if parts.is_empty() {
+    return "Dries {per_hour(drying.average_rate())} g/h, with no thermometer"
+  }
+
+  "Dries g/h: {parts.join(" · ")}"
+}
+
+fn band_name(band: Band) -> Text {
+  low = (band + 1) * band_degrees
+  if band == 0 { return "<{low + band_degrees}°" }
+  if band == band_count - 1 { "{low}°+" } else { "{low}-{low + band_degrees - 1}°" }
+}
+
+fn per_hour(milligrams: Int) -> Text { (F64(milligrams) / 1000.0).to_fixed(1) }
+
+// The latest is at the top.
+fn diary(pot: Pot, local: Zone) {
+  if pot.lifted_at is some(since) {
+    entry(since, "off its scale", :usual, local)
+  } else if pot.phase is :draining(pour) and not pour.is_unseen {
+    entry(pour.began_at, "heavier, still settling", :blue, local)
+  }
+
+  for event in pot.events.sorted_by(each => each.at).reversed() {
+    entry(event.at, describe(event.happening), color_of(event.happening), local)
+  }
+}
+
+fn entry(at: Moment, text: Str, color: Color, local: Zone) {
+  ui.row(gap: 1, () => {
+    ui.label(local.format("%d %b %H:%M", at), style: muted)
+    ui.label(text, style: Style { color })
+  })
+}
+
+fn describe(happening: Happening) -> Text {
+  match happening {
+    :watered(kept, 0) => "kept {words.milliliters(kept)}"
+    :watered(kept, drained) => "kept {words.milliliters(kept)}, {drained.with_commas()} drained"
+    :added(grams) => "{words.grams(grams)} put on"
+    :removed(grams) => "{words.grams(grams)} taken off"
+    :lifted(duration) => "lifted for {words.countdown(max(duration, 1m))}"
+  }
+}
+
+table color_of(happening: Happening) -> Color {
+  :watered(_, _)           => :blue
+  :added(_) or :removed(_) => :magenta
+  :lifted(_)               => :usual
+}
