@@ -2,20 +2,23 @@
 import zone { Zone }
 import extra/term_ui as ui
 import extra/tui { Color, Style }
+import ./advice { Trip }
 import ./app { Row }
+import ./chart { color_of }
 import ./drying { Band, Drying, band_count, band_degrees }
 import ./pot { Happening, Pot }
 import ./words
 
-const events_width = 38
+const events_width = 36
 const muted = Style { dim: true }
 
-pub fn show(pot: Pot, row: Row, is_depth_chosen: Bool, local: Zone) {
+pub fn show(pot: Pot, row: Row, is_depth_chosen: Bool, trip: Trip, local: Zone) {
   ui.panel(row.name, height: :fill, padding: (1, 0), () => {
     ui.label(weights(pot, row, is_depth_chosen))
     ui.text(rates(pot.drying))
     ui.row(height: :fill, gap: 2, () => {
-      ui.column(width: :fixed(events_width), () => diary(pot, local))
+      ui.canvas((edit frame) => chart.draw(edit frame, pot, row.gauge, trip))
+      ui.column(width: :fixed(events_width), () => diary(pot, trip.now, local))
     })
   })
 }
@@ -57,21 +60,25 @@ fn band_name(band: Band) -> Text {
 fn per_hour(milligrams: Int) -> Text { (F64(milligrams) / 1000.0).to_fixed(1) }
 
 // The latest is at the top.
-fn diary(pot: Pot, local: Zone) {
+fn diary(pot: Pot, now: Moment, local: Zone) {
   if pot.lifted_at is some(since) {
-    entry(since, "off its scale", :usual, local)
+    entry(since, "off its scale", :cyan, now, local)
   } else if pot.phase is :draining(pour) and not pour.is_unseen {
-    entry(pour.began_at, "heavier, still settling", :blue, local)
+    entry(pour.began_at, "heavier, still settling", :blue, now, local)
   }
 
   for event in pot.events.sorted_by(each => each.at).reversed() {
-    entry(event.at, describe(event.happening), color_of(event.happening), local)
+    entry(event.at, describe(event.happening), color_of(event.happening), now, local)
   }
 }
 
-fn entry(at: Moment, text: Str, color: Color, local: Zone) {
+fn entry(at: Moment, text: Str, color: Color, now: Moment, local: Zone) {
   ui.row(gap: 1, () => {
-    ui.label(local.format("%d %b %H:%M", at), style: muted)
+    ui.label(
+      local.format(if now - at < 6 * 24h { "%a %H:%M" } else { "%e %b" }, at),
+      style: muted,
+      width: :fixed(9),
+    )
     ui.label(text, style: Style { color })
   })
 }
@@ -84,10 +91,4 @@ fn describe(happening: Happening) -> Text {
     :removed(grams) => "{words.grams(grams)} taken off"
     :lifted(duration) => "lifted for {words.countdown(max(duration, 1m))}"
   }
-}
-
-table color_of(happening: Happening) -> Color {
-  :watered(_, _)           => :blue
-  :added(_) or :removed(_) => :magenta
-  :lifted(_)               => :usual
 }

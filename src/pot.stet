@@ -1,6 +1,7 @@
 // Follows one pot's readings, and tells slow drying apart from everything else that moves a scale.
 import ./capacity { Capacity, Watering }
 import ./drying { Drying }
+import ./history { History }
 import ./noise { Noise }
 import ./reading { Celsius, Reading }
 
@@ -65,6 +66,7 @@ pub type Pot {
   // The latest temperature in each hour of the day, in UTC.
   pub readonly temperatures: [Celsius?; 24] = [none; 24],
   pub readonly events: List<Event> = [],
+  pub readonly history: History = History.new(),
   noise: Noise = Noise.new(),
   // Its weight before it last got heavier. If a cat jumps off, that isn't the pot being lifted.
   unladen: Int,
@@ -136,6 +138,7 @@ pub fn Pot.record(edit self, reading: Reading) {
 
   @noise.observe(reading.grams - @last.grams)
   @last = reading
+  @history.add(reading.at, @last_believed().grams)
 }
 
 spec fn counts_nothing(before: Pot, after: Pot) -> Bool {

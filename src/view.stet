@@ -109,7 +109,13 @@ fn pots_screen(edit state: App, now: Moment, screen_rows: Size) {
   name = rows[current].name
   if screen_rows >= rows_for_details {
     is_depth_chosen = state.choices.depth_of(name) is not none
-    details.show(state.greenhouse.pots[name], rows[current], is_depth_chosen, state.local)
+    details.show(
+      state.greenhouse.pots[name],
+      rows[current],
+      is_depth_chosen,
+      state.trip(now),
+      state.local,
+    )
   }
 
   if ui.is_pressed(:char('d'), help: "dry point") { state.ask(:dry_point(name)) }

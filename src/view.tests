@@ -154,7 +154,7 @@ test "the selected pot shows what has been learned about it" {
   screen = panel.press("")
   expect screen.contains("Full 1,797 g · Dry 1,356 g (usual) · Holds 441 ml · Used 855 ml")
   expect screen.contains("Dries g/h: 6.0 at 10-14° · 18.0 at 15-19° · 30.0 at 25-29°")
-  expect screen.contains("05 Jan 02:05 kept 441 ml, 162 drained")
+  expect screen.contains("Tue 02:05 kept 441 ml, 162 drained")
   expect panel.press(down + down).contains("Water it until it drains")
 }
 
