@@ -8,13 +8,16 @@ import ./drying { band_degrees }
 import ./feed { Batch }
 import ./forecast { Forecast }
 import ./greenhouse { Greenhouse }
-import ./pot { Pot }
+import ./pot { Pot, Ruling }
 import ./return_time
 
 pub type Screen = pots | watering_list
 
 // What an open dialog is asking for.
-pub type Question = return_time | dry_point(pot: Text)
+pub type Question =
+  | return_time
+  | dry_point(pot: Text)
+  | was_it_water(pot: Text, at: Moment, grams: Int)
 
 pub table BadDryPoint | message: Str {
   unreadable          | "Type a weight in grams, such as 1350."
@@ -30,6 +33,7 @@ pub data App {
   greenhouse: Greenhouse = Greenhouse.new(),
   // Advice from part of the file would be out of date, so none is shown until this is none.
   percent_loaded: Int? = 0,
+  must_reread: Bool = false,
   read_problem: Text? = none,
   save_problem: Text? = none,
   // The rows change places as pots dry, so this is a name.
@@ -51,7 +55,11 @@ pub data Row {
 }
 
 pub fn App.take_in(edit self, batch: Batch, now: Moment) {
-  if batch.is_fresh { @greenhouse = Greenhouse.new() }
+  if batch.is_fresh {
+    @greenhouse = Greenhouse.new(@choices.pots)
+    @must_reread = false
+  }
+
   @greenhouse.read_lines(batch.lines, @local, now)
 }
 
@@ -91,6 +99,16 @@ pub fn App.typed_depth(self, name: Str) -> Depth {
 pub fn App.enter_dry_point(edit self, name: Str) {
   @choose(:depth(name, if @typed.is_blank() { none } else { @typed_depth(name) }))
   @question = none
+}
+
+pub fn App.rule(edit self, name: Str, ruling: Ruling) { @correct(:ruling(name, ruling)) }
+
+// Everything since depends on what's corrected, so it's all learned again.
+fn App.correct(edit self, change: Change) {
+  @choose(change)
+  @question = none
+  @must_reread = true
+  @percent_loaded = 0
 }
 
 // Moves the forecast by a number of temperature bands, unless that's past its limit.

@@ -1,6 +1,7 @@
 // What the gardener has told the panel. This is all that it saves, since the rest is learned again
 // from the readings.
 import json { Json }
+import ./pot { Ruling }
 
 // The degrees by which the coming days will be warmer than the latest.
 pub type Warmer = Int where -15 <= it <= 15
@@ -9,21 +10,30 @@ pub type Warmer = Int where -15 <= it <= 15
 // picked.
 pub type Depth = Int where 0 < it < 1 << 32
 
-pub data PotChoices { depth: Depth? = none }
+pub data PotChoices { depth: Depth? = none, rulings: List<Ruling> = [] }
 
 pub data Choices { back: Moment? = none, warmer: Warmer = 0, pots: Map<Text, PotChoices> = Map() }
 
 pub Choices is Json { is_saved = true }
 
 // Applying a change twice does no harm, so a save that may have failed can be tried again.
-pub type Change = back(Moment?) | warmer(Warmer) | depth(pot: Text, Depth?)
+pub type Change =
+  | back(Moment?)
+  | warmer(Warmer)
+  | depth(pot: Text, Depth?)
+  | ruling(pot: Text, Ruling)
 
 pub fn Choices.apply(edit self, change: Change) {
   match change {
     :back(at) => @back = at
     :warmer(degrees) => @warmer = degrees
-    :depth(pot, depth) => @pots.get_or_insert(pot, PotChoices {}).depth = depth
+    :depth(name, depth) => @pots.get_or_insert(name, PotChoices {}).depth = depth
+    :ruling(name, ruling) => {
+      edit rulings = @pots.get_or_insert(name, PotChoices {}).rulings
+      rulings.retain(earlier => earlier.at != ruling.at)
+      rulings.push(ruling)
+    }
   }
 }
 
-pub fn Choices.depth_of(self, pot: Str) -> Depth? { @pots.get(pot)?.depth }
+pub fn Choices.depth_of(self, name: Str) -> Depth? { @pots.get(name)?.depth }

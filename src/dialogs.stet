@@ -2,6 +2,7 @@
 import extra/term_ui as ui
 import extra/tui { Style }
 import ./app { App, Question }
+import ./pot { Ruling }
 import ./return_time
 import ./words
 
@@ -13,6 +14,7 @@ pub fn show(edit state: App, question: Question, now: Moment) {
   match question {
     :return_time => ask_return_time(edit state, now)
     :dry_point(name) => ask_dry_point(edit state, name)
+    :was_it_water(name, at, grams) => ask_if_water(edit state, name, at, grams)
   }
 }
 
@@ -50,6 +52,19 @@ fn ask_dry_point(edit state: App, name: Str) {
 
     depth = asking.typed_depth(name) catch problem { return ui.label(problem.message, style: hint) }
     ui.label("{words.grams(depth)} below full", style: preview)
+  })
+}
+
+fn ask_if_water(edit state: App, name: Str, at: Moment, grams: Int) {
+  dialog(edit state, "Was that water? (y/n)", (edit asking) => {
+    ui.text("{name} gained {words.grams(grams)} on {words.day_and_time(at, asking.local)}.")
+    if ui.is_pressed(:char('y'), help: "it was water") {
+      asking.rule(name, Ruling { at, is_water: true })
+    }
+
+    if ui.is_pressed(:char('n'), help: "it was a cane, mulch or the like") {
+      asking.rule(name, Ruling { at, is_water: false })
+    }
   })
 }
 

@@ -1,5 +1,6 @@
 // Every pot, as learned from the lines of the scales' file.
 import zone { Zone }
+import ./choices { PotChoices }
 import ./pot { Pot }
 import ./reading { Line, parse_line }
 
@@ -12,9 +13,13 @@ pub type Greenhouse {
   pub readonly pots: Map<Text, Pot> = Map(),
   pub readonly skipped: Skipped? = none,
   line_count: Int = 0,
+  choices: Map<Text, PotChoices>,
 }
 
-pub fn Greenhouse.new() -> Greenhouse { Greenhouse {} }
+// The choices affect what's learned, so a correction needs a new Greenhouse.
+pub fn Greenhouse.new(take choices: Map<Text, PotChoices> = Map()) -> Greenhouse {
+  Greenhouse { choices }
+}
 
 // Takes the next whole lines of the file.
 pub fn Greenhouse.read_lines(edit self, lines: [u8], local: Zone, now: Moment) {
@@ -35,7 +40,7 @@ fn Greenhouse.record(edit self, line: Line, now: Moment) {
   if edit @pots.get(line.pot) is some(known) {
     if line.reading.at <= known.heard_at { return @skip("it's no later than its pot's last") }
     known.record(line.reading)
-  } else if Pot.new(line.reading) is some(first) {
+  } else if Pot.new(line.reading, @choices.get(line.pot)?.rulings else []) is some(first) {
     @pots[line.pot] = first
   }
 }

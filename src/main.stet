@@ -31,6 +31,7 @@ type Failure { message: LogLine }
 type State { app: App, feed: Feed }
 
 fn read_more(path: Path, edit state: State) {
+  if state.app.must_reread { state.feed = Feed.new() }
   batch = state.feed.next(path)
   state.app.take_in(batch, Clock.now())
   state.app.percent_loaded = state.feed.percent_loaded

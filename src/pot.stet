@@ -53,6 +53,9 @@ pub type Happening =
 
 pub data Event { at: Moment, happening: Happening }
 
+// The gardener's word on whether the rise that began at that time was water.
+pub data Ruling { at: Moment, is_water: Bool }
+
 pub type Pot {
   // The latest reading with the pot on its scale.
   pub readonly last: Reading,
@@ -67,6 +70,7 @@ pub type Pot {
   pub readonly temperatures: [Celsius?; 24] = [none; 24],
   pub readonly events: List<Event> = [],
   pub readonly history: History = History.new(),
+  rulings: List<Ruling>,
   noise: Noise = Noise.new(),
   // Its weight before it last got heavier. If a cat jumps off, that isn't the pot being lifted.
   unladen: Int,
@@ -75,14 +79,14 @@ pub type Pot {
   claim if @lifted_at is not none { @phase is not :drying(_) }
 
 // Returns none if the scale is empty.
-pub fn Pot.new(first: Reading) -> Pot? {
+pub fn Pot.new(first: Reading, take rulings: List<Ruling> = []) -> Pot? {
   claim if result is some(pot) {
     pot.used == 0 and pot.capacity.most_held == 0 and pot.phase is :draining(_)
   }
 
   if first.grams <= empty_scale { return none }
   pour = Pour { ..Pour.new(first, first), is_unseen: true }
-  Pot { last: first, heard_at: first.at, phase: :draining(pour), unladen: first.grams }
+  Pot { last: first, heard_at: first.at, phase: :draining(pour), rulings, unladen: first.grams }
 }
 
 pub fn Pot.record(edit self, reading: Reading) {
@@ -161,6 +165,15 @@ pub fn Pot.last_believed(self) -> Reading {
   }
 
   @last_calm()
+}
+
+// Returns when the latest rise that has settled began, and how many grams of it stayed.
+pub fn Pot.latest_rise(self) -> (Moment, Int)? {
+  for event in @events.reversed() {
+    if event.happening is :watered(grams, _) | :added(grams) { return (event.at, grams) }
+  }
+
+  none
 }
 
 pub fn hour_of_day(at: Moment) -> Int { at.seconds().floor_div(3600).floor_mod(24) }
@@ -268,7 +281,9 @@ fn Pot.settle(edit self, pour: Pour, after: Reading, flow: Int) {
   drained = pour.peak - after.grams - dried
   has_drained = drained > 2 * @noise.margin()
   watering = Watering { before: pour.before.grams, after: after.grams, has_drained }
-  if @capacity.could_be_water(watering) and (has_drained or not @is_put_back(pour.before, after)) {
+  looks_like_water =
+    @capacity.could_be_water(watering) and (has_drained or not @is_put_back(pour.before, after))
+  if @rulings.last_where(ruling => ruling.at == pour.began_at)?.is_water else looks_like_water {
     @capacity.water(watering)
     @log(
       pour.began_at,

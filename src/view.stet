@@ -119,6 +119,11 @@ fn pots_screen(edit state: App, now: Moment, screen_rows: Size) {
   }
 
   if ui.is_pressed(:char('d'), help: "dry point") { state.ask(:dry_point(name)) }
+  if state.greenhouse.pots[name].latest_rise() is some((at, grams))
+      and ui.is_pressed(:char('x'), help: "water?") {
+    state.ask(:was_it_water(name, at, grams))
+  }
+
   if ui.is_pressed(:char('w'), help: "watering list") { state.screen = :watering_list }
 }
 

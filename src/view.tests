@@ -6,12 +6,12 @@ import ./feed { Batch }
 const down = "\x1b[B"
 const now = dawn_of_test + 50h  // Wednesday 6 January, 02:00
 
-type Panel { app: App, session: ui.Session }
+type Panel { lines: Text, app: App, session: ui.Session }
 
 fn Panel.new(lines: Str) -> Panel {
   var app = App { local: Zone.new_utc(), percent_loaded: none }
   app.take_in(Batch { is_fresh: true, lines: copy lines.bytes }, now)
-  Panel { app, session: ui.Session.new((80, 24)) }
+  Panel { lines, app, session: ui.Session.new((80, 24)) }
 }
 
 fn Panel.render(edit self) -> tui.Frame {
@@ -22,6 +22,12 @@ fn Panel.render(edit self) -> tui.Frame {
 fn Panel.press(edit self, keys: Str) -> Text {
   _ = @render()
   @session.send_keys(keys)
+  _ = @render()
+  if @app.must_reread {
+    @app.take_in(Batch { is_fresh: true, lines: copy @lines.bytes }, now)
+    @app.percent_loaded = none
+  }
+
   @render().text().lines().map(line => line.words().list().join(" ")).join("\n")
 }
 
@@ -167,4 +173,18 @@ test "lifts and pickings are in the pot's diary" {
   var panel = Panel(fig.lines("Fig"))
   expect panel.press("").contains("02:05 lifted for 20m")
   expect panel.press("").contains("03:25 90 g taken off")
+}
+
+test "a cane that was taken for water can be put right, and back again" {
+  var tomato = after_a_day()
+  tomato.water += 700.0
+  tomato.wait(21h)
+  tomato.solid += 200.0
+  tomato.wait(3h)
+  var panel = Panel(tomato.lines("Tomato"))
+  expect panel.press("").contains("1,575 g █████░░░░░ 45%")
+  expect panel.press("x").contains("Tomato gained 193 g on Tue 5 Jan 23:05.")
+  expect panel.press("n").contains("1,575 g █░░░░░░░░░ 4%") and panel.press("").contains("put on")
+  expect panel.press("xy").contains("1,575 g █████░░░░░ 45%")
+  expect panel.app.choices.pots["Tomato"].rulings.size == 1
 }
