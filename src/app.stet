@@ -18,6 +18,7 @@ pub type Question =
   | return_time
   | dry_point(pot: Text)
   | was_it_water(pot: Text, at: Moment, grams: Int)
+  | forget(pot: Text, until: Moment)
 
 pub table BadDryPoint | message: Str {
   unreadable          | "Type a weight in grams, such as 1350."
@@ -102,6 +103,8 @@ pub fn App.enter_dry_point(edit self, name: Str) {
 }
 
 pub fn App.rule(edit self, name: Str, ruling: Ruling) { @correct(:ruling(name, ruling)) }
+
+pub fn App.forget(edit self, name: Str, until: Moment) { @correct(:forget(name, until)) }
 
 // Everything since depends on what's corrected, so it's all learned again.
 fn App.correct(edit self, change: Change) {

@@ -10,7 +10,12 @@ pub type Warmer = Int where -15 <= it <= 15
 // picked.
 pub type Depth = Int where 0 < it < 1 << 32
 
-pub data PotChoices { depth: Depth? = none, rulings: List<Ruling> = [] }
+pub data PotChoices {
+  depth: Depth? = none,
+  rulings: List<Ruling> = [],
+  // Readings up to this time were of a pot that has gone.
+  forgotten_until: Moment? = none,
+}
 
 pub data Choices { back: Moment? = none, warmer: Warmer = 0, pots: Map<Text, PotChoices> = Map() }
 
@@ -22,6 +27,7 @@ pub type Change =
   | warmer(Warmer)
   | depth(pot: Text, Depth?)
   | ruling(pot: Text, Ruling)
+  | forget(pot: Text, until: Moment)
 
 pub fn Choices.apply(edit self, change: Change) {
   match change {
@@ -33,6 +39,7 @@ pub fn Choices.apply(edit self, change: Change) {
       rulings.retain(earlier => earlier.at != ruling.at)
       rulings.push(ruling)
     }
+    :forget(name, until) => @pots[name] = PotChoices { forgotten_until: until }
   }
 }
 

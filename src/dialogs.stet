@@ -15,6 +15,7 @@ pub fn show(edit state: App, question: Question, now: Moment) {
     :return_time => ask_return_time(edit state, now)
     :dry_point(name) => ask_dry_point(edit state, name)
     :was_it_water(name, at, grams) => ask_if_water(edit state, name, at, grams)
+    :forget(name, until) => ask_to_forget(edit state, name, until)
   }
 }
 
@@ -65,6 +66,16 @@ fn ask_if_water(edit state: App, name: Str, at: Moment, grams: Int) {
     if ui.is_pressed(:char('n'), help: "it was a cane, mulch or the like") {
       asking.rule(name, Ruling { at, is_water: false })
     }
+  })
+}
+
+fn ask_to_forget(edit state: App, name: Str, until: Moment) {
+  dialog(edit state, "Forget {name}? (y/n)", (edit asking) => {
+    ui.text(
+      "Do this if it was repotted or has gone. Its dry point and all that was learned are dropped, and its scale's next reading starts afresh."
+    )
+    if ui.is_pressed(:char('y'), help: "forget it") { asking.forget(name, until) }
+    if ui.is_pressed(:char('n'), help: "keep it") { asking.question = none }
   })
 }
 

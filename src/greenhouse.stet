@@ -37,6 +37,7 @@ pub fn Greenhouse.read_lines(edit self, lines: [u8], local: Zone, now: Moment) {
 
 fn Greenhouse.record(edit self, line: Line, now: Moment) {
   if line.reading.at > now + clock_error_allowed { return @skip("its time is in the future") }
+  if @choices.get(line.pot)?.forgotten_until is some(until) and line.reading.at <= until { return }
   if edit @pots.get(line.pot) is some(known) {
     if line.reading.at <= known.heard_at { return @skip("it's no later than its pot's last") }
     known.record(line.reading)

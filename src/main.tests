@@ -106,3 +106,15 @@ test "the readings can't be given as the place for choices" {
   Stdin.after(1s, "+q")
   expect main() == 1 and Fs.files["scales.csv"].is_empty()
 }
+
+test "a correction takes effect at once, and is still there the next time" {
+  run_as_written()
+  Fs.write_file("scales.csv", "{Clock.now()},Fig,1480,21\n")
+  Stdin.after(1s, "fy")
+  Stdin.after(3s, "q")
+  expect main() == 0 and Stdout.out.contains("No pots yet")
+
+  Stdout.out.clear()
+  Stdin.after(1s, "q")
+  expect main() == 0 and not Stdout.out.contains("Fig")
+}

@@ -2,9 +2,10 @@
 import extra/term_ui as ui
 import extra/tui { Style }
 import ./advice { Gauge, Verdict }
-import ./app { App, Row }
+import ./app { App, Question, Row }
 import ./details
 import ./dialogs
+import ./pot { Pot }
 import ./watering_list
 import ./words
 
@@ -106,25 +107,26 @@ fn pots_screen(edit state: App, now: Moment, screen_rows: Size) {
     current = chosen
   })
 
+  if ui.is_pressed(:char('w'), help: "watering list") { state.screen = :watering_list }
   name = rows[current].name
+  pot = state.greenhouse.pots[name]
   if screen_rows >= rows_for_details {
     is_depth_chosen = state.choices.depth_of(name) is not none
-    details.show(
-      state.greenhouse.pots[name],
-      rows[current],
-      is_depth_chosen,
-      state.trip(now),
-      state.local,
-    )
+    details.show(pot, rows[current], is_depth_chosen, state.trip(now), state.local)
   }
 
-  if ui.is_pressed(:char('d'), help: "dry point") { state.ask(:dry_point(name)) }
-  if state.greenhouse.pots[name].latest_rise() is some((at, grams))
-      and ui.is_pressed(:char('x'), help: "water?") {
-    state.ask(:was_it_water(name, at, grams))
+  if question_for(name, pot) is some(question) { state.ask(question) }
+}
+
+// Handles the keys that act on the selected pot.
+fn question_for(name: Str, pot: Pot) -> Question? {
+  if ui.is_pressed(:char('d'), help: "dry point") { return :dry_point(name) }
+  if pot.latest_rise() is some((at, grams)) and ui.is_pressed(:char('x'), help: "not water?") {
+    return :was_it_water(name, at, grams)
   }
 
-  if ui.is_pressed(:char('w'), help: "watering list") { state.screen = :watering_list }
+  if ui.is_pressed(:char('f'), help: "forget") { return :forget(name, pot.heard_at) }
+  none
 }
 
 fn pot_cell(row: Row, column: Size, is_away: Bool) {

@@ -188,3 +188,27 @@ test "a cane that was taken for water can be put right, and back again" {
   expect panel.press("xy").contains("1,575 g █████░░░░░ 45%")
   expect panel.app.choices.pots["Tomato"].rulings.size == 1
 }
+
+test "a forgotten pot leaves the list, and starts afresh at its next reading" {
+  var panel = three_pots()
+  expect panel.press("d1197\rfn").contains("Tomato")
+  expect not panel.press("fy").contains("Tomato") and panel.press("").contains("Basil")
+  panel.app.take_in(Batch { is_fresh: false, lines: copy "{now + 1m},Tomato,400,12\n".bytes }, now)
+  expect panel.press("").contains("Tomato 400 g ? no watering seen yet")
+  expect panel.app.choices.depth_of("Tomato") is none
+}
+
+test "no keys or clicks make it panic, on a screen of any size" (
+  columns: u8,
+  rows: u8,
+  steps: [u8; 12],
+) {
+  var panel = three_pots()
+  panel.session.resize((columns, rows / 4))
+  for step in steps {
+    _ = panel.press("")
+    events = panel.session.active_events()
+    if events.is_empty() { break }
+    panel.session.send_event(events[step % events.size])
+  }
+}
