@@ -213,13 +213,24 @@ fn Pot.watch_drying(edit self, start: Reading, reading: Reading) {
     @phase = :drying(reading)
   } else if reading.at - start.at >= span {
     @used += start.grams - reading.grams
-    @drying.observe(
-      start.grams - reading.grams,
-      reading.at - start.at,
-      mean_celsius(start, reading),
-    )
+    if not @may_be_wilting() {
+      @drying.observe(
+        start.grams - reading.grams,
+        reading.at - start.at,
+        mean_celsius(start, reading),
+      )
+    }
+
     @phase = :drying(reading)
   }
+}
+
+// A plant that's short of water uses less, and that says nothing about its thirst after a watering.
+fn Pot.may_be_wilting(self) -> Bool {
+  @drying.is_learned()
+    and @grams_below_full() is some(depth)
+    and @capacity.usual_depth() is some(usual)
+    and 4 * depth > 5 * usual
 }
 
 fn Pot.wait_until_steady(edit self, disturbance: Disturbance, reading: Reading, was_lifted: Bool) {

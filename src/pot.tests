@@ -223,3 +223,9 @@ test "no readings make it panic" (first: Reading, steps: List<(u32, Grams, Celsi
     if at > pot.heard_at { pot.record(Reading { at, grams, celsius }) }
   }
 }
+
+test "days spent wilting don't make the plant look frugal" {
+  var bench = after_a_soak()
+  bench.wait(96h)  // It runs out of water on the first of these days.
+  expect is_near(bench.pot().drying.rate_at(27), 30_000, 1500)
+}
