@@ -57,7 +57,9 @@ fn band_name(band: Band) -> Text {
   if band == band_count - 1 { "{low}°+" } else { "{low}-{low + band_degrees - 1}°" }
 }
 
-fn per_hour(milligrams: Int) -> Text { (F64(milligrams) / 1000.0).to_fixed(1) }
+fn per_hour(milligrams: Int) -> Text {
+  (F64(milligrams) / 1000.0).to_fixed(if milligrams < 10_000 { 1 } else { 0 })
+}
 
 // The latest is at the top.
 fn diary(pot: Pot, now: Moment, local: Zone) {

@@ -15,11 +15,11 @@ const muted = Style { dim: true }
 const alarming = Style { color: :red, bold: true }
 
 const pot_columns = [
-  ui.TableColumn { title: "Pot" },
+  ui.TableColumn { title: "Pot", width: :percent(21) },
   ui.TableColumn { title: "Weight", width: :fixed(9), align: :right },
   ui.TableColumn { title: "Water left", width: :fixed(bar_width + 5) },
   ui.TableColumn { title: "Dry in", width: :fixed(8), align: :right },
-  ui.TableColumn { title: "Advice", width: :fixed(26) },
+  ui.TableColumn { title: "Advice" },
 ]
 
 // This runs again after every key or timer, so the state changes only inside a handler.
@@ -168,6 +168,6 @@ fn advice_text(verdict: Verdict, is_away: Bool) -> Text {
     :check(doubt) => doubt.message
     :water(amount) => "give {words.milliliters(amount)}"
     :cannot_last(0) => "full, but won't last"
-    :cannot_last(amount) => "{words.milliliters(amount)} won't be enough"
+    :cannot_last(amount) => "give {words.milliliters(amount)}, won't last"
   }
 }

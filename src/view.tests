@@ -159,7 +159,7 @@ test "the selected pot shows what has been learned about it" {
   var panel = three_pots()
   screen = panel.press("")
   expect screen.contains("Full 1,797 g · Dry 1,356 g (usual) · Holds 441 ml · Used 855 ml")
-  expect screen.contains("Dries g/h: 6.0 at 10-14° · 18.0 at 15-19° · 30.0 at 25-29°")
+  expect screen.contains("Dries g/h: 6.0 at 10-14° · 18 at 15-19° · 30 at 25-29°")
   expect screen.contains("Tue 02:05 kept 441 ml, 162 drained")
   expect panel.press(down + down).contains("Water it until it drains")
 }
@@ -211,4 +211,9 @@ test "no keys or clicks make it panic, on a screen of any size" (
     if events.is_empty() { break }
     panel.session.send_event(events[step % events.size])
   }
+}
+
+test "a pot that only just lasts says so" {
+  var panel = three_pots()
+  expect panel.press("r43h\r").contains("Basil only just: dry Thu 7 Jan 22:21")
 }

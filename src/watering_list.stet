@@ -69,6 +69,7 @@ fn remark(row: Row, trip: Trip, local: Zone) -> Text {
   (prefix, left) = match row.verdict {
     :cannot_last(_) => ("even then, dry", row.dry_in_if_watered)
     :water(_) => ("or it's dry", row.dry_in)
+    _ if is_close_call(row, trip) => ("only just: dry", row.dry_in)
     :check(_) | :lasts => ("lasts until", row.dry_in)
   }
 
@@ -77,4 +78,9 @@ fn remark(row: Row, trip: Trip, local: Zone) -> Text {
     some(time) =>
       "{prefix} {if time > 0s { words.day_and_time(trip.now + time, local) } else { "now" }}"
   }
+}
+
+// The forecast could easily be out by a tenth.
+fn is_close_call(row: Row, trip: Trip) -> Bool {
+  row.dry_in is some(left) and left * 10 < (trip.back - trip.now) * 11
 }
