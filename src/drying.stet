@@ -39,10 +39,6 @@ pub fn Drying.average_rate(self) -> Int { @overall.rate() else 0 }
 // Returns none if the pot hasn't spent long enough in this band.
 pub fn Drying.seen_rate(self, band: Band) -> Int? { @bands[band].rate() }
 
-pub fn Drying.fastest_rate(self) -> Int {
-  max(@average_rate(), @bands.filter_map(tally => tally.rate()).max() else 0)
-}
-
 // The rate to expect if it's `warmer` degrees above `celsius`. Where that hasn't been seen, the
 // guess errs on the thirsty side: it goes up with the heat, and doesn't go down with the cold.
 pub fn Drying.rate_at(self, celsius: Celsius?, warmer: Int = 0) -> Int {

@@ -14,7 +14,6 @@ test "bands are five degrees wide, and open at both ends" {
 test "each temperature has its own rate" {
   expect tomato().rate_at(10) == 6000 and tomato().rate_at(29) == 30_000
   expect tomato().rate_at(12, warmer: 15) == 30_000
-  expect tomato().fastest_rate() == 30_000
 }
 
 test "heat that hasn't been seen is thirstier, and cold is no less so" {

@@ -332,17 +332,19 @@ fn Pot.change_suddenly(edit self, before: Reading, after: Reading, at: Moment) {
 
 fn Pot.is_rise(self, from: Reading, to: Reading) -> Bool { to.grams > from.grams + @noise.margin() }
 
-// Returns true if more went than could have dried, even in a burst of sun. Until that's known, a
-// pot may lose 5% of its weight in an hour.
+// Returns true if more went than could have dried.
 fn Pot.is_sudden_drop(self, from: Reading, to: Reading) -> Bool {
-  one_percent = from.grams * 10
-  fastest = if @drying.is_learned() {
-    one_percent + 3 * @drying.fastest_rate()
-  } else {
-    5 * one_percent
-  }
+  lost = from.grams - to.grams
+  lost > @noise.margin()
+    and lost > @noise.margin() + grams_lost(@fastest_rate(from, to), to.at - from.at)
+}
 
-  from.grams - to.grams > @noise.margin() + grams_lost(fastest, to.at - from.at)
+// The most that it might dry in a burst of sun. Until that's known, it's 5% of its weight an hour.
+fn Pot.fastest_rate(self, from: Reading, to: Reading) -> Int {
+  one_percent = from.grams * 10
+  if not @drying.is_learned() { return 5 * one_percent }
+  usual = max(@drying.rate_at(from.celsius), @drying.rate_at(to.celsius))
+  one_percent + 3 * max(usual, @drying.average_rate())
 }
 
 fn Pot.expected_loss(self, from: Reading, to: Reading) -> Int {

@@ -229,3 +229,22 @@ test "days spent wilting don't make the plant look frugal" {
   bench.wait(96h)  // It runs out of water on the first of these days.
   expect is_near(bench.pot().drying.rate_at(27), 30_000, 1500)
 }
+
+test "a picking in the cool of the night is noticed by a scale that reports hourly" {
+  var bench = after_a_day(1h)
+  bench.wait(1h)
+  bench.solid -= 100.0
+  bench.wait(2h)
+  expect changes(bench.pot()) == [-100]
+}
+
+test "a burst of sun at three times the usual rate is still drying" {
+  var bench = after_a_soak(each(5m, 1h))
+  bench.wait(7h)
+  for _ in 0..3h / bench.interval {
+    bench.water -= bench.interval.float_seconds() / 60.0
+    bench.wait(bench.interval)
+  }
+
+  expect changes(bench.pot()) == []
+}
