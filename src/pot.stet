@@ -281,7 +281,7 @@ fn Pot.has_stopped(self, pour: Pour, reading: Reading, flow: Int) -> Bool {
 
 // Decides what a rise was, now that its drainage is over. What still flows out is drying.
 fn Pot.settle(edit self, pour: Pour, after: Reading, flow: Int) {
-  dried = grams_lost(max(flow, @drying.rate_at(after.celsius)), after.at - pour.before.at)
+  dried = max(grams_lost(flow, after.at - pour.began_at), @expected_loss(pour.before, after))
   if not @is_rise(pour.before, after) {
     // Nothing stayed. If the pot ended up lighter, the rise was a hand that picked something.
     is_lighter = pour.before.grams - after.grams > @noise.margin() + 2 * dried

@@ -248,3 +248,15 @@ test "a burst of sun at three times the usual rate is still drying" {
 
   expect changes(bench.pot()) == []
 }
+
+test "what dries during an outage that began just after a watering isn't taken for a picking" {
+  var bench = after_a_soak()
+  bench.water += 20.0
+  bench.wait(5m)
+  bench.interval = 24h
+  bench.water -= 288.0  // The bench takes the whole interval for night.
+  bench.wait(24h)
+  bench.interval = 5m
+  bench.wait(2h)
+  expect changes(bench.pot()) == [] and is_near(below_full(bench), 797, 5)
+}
