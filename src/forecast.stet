@@ -1,5 +1,4 @@
 // How much a pot will dry, if each coming day's temperatures are like the latest day's.
-import arrays
 import ./pot { Pot, hour_of_day }
 
 // A countdown looks no further ahead than this.
@@ -10,7 +9,9 @@ pub data Forecast { hourly: [Int; 24] }
 
 // `warmer` is added to every temperature.
 pub fn Forecast.new(pot: Pot, warmer: Int) -> Forecast {
-  Forecast { hourly: arrays.map(pot.temperatures, celsius => pot.drying.rate_at(celsius, warmer)) }
+  var hourly = [0; 24]
+  for hour, celsius in pot.temperatures { hourly[hour] = pot.drying.rate_at(celsius, warmer) }
+  Forecast { hourly }
 }
 
 // The grams that it will lose, rounded up.

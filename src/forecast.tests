@@ -1,4 +1,3 @@
-import arrays
 import ./bench { Bench, dawn_of_test, is_near }
 
 fn learned(warmer: Int = 0) -> Forecast {
@@ -28,7 +27,8 @@ test "a pot that doesn't dry has no countdown, unless it's dry already" {
 }
 
 test "it agrees with adding up each minute" (rates: [u8; 24], start: u16, minutes: u16) {
-  forecast = Forecast { hourly: arrays.map(rates, rate => Int(rate) * 60_000) }
+  var forecast = Forecast { hourly: [0; 24] }
+  for hour, rate in rates { forecast.hourly[hour] = Int(rate) * 60_000 }
   var grams = 0
   for minute in Int(start)..Int(start) + minutes { grams += rates[minute / 60 % 24] }
   from = Moment.epoch() + 1m * Int(start)
