@@ -260,3 +260,12 @@ test "what dries during an outage that began just after a watering isn't taken f
   bench.wait(2h)
   expect changes(bench.pot()) == [] and is_near(below_full(bench), 797, 5)
 }
+
+test "what dries during a day indoors that began just after a watering isn't taken for a picking" {
+  var bench = after_a_soak()
+  bench.water += 20.0
+  bench.wait(5m)
+  bench.lift(24h)
+  bench.wait(2h)
+  expect changes(bench.pot()) == [] and is_near(below_full(bench), 797, 5)
+}
