@@ -101,8 +101,8 @@ pub fn Pot.record(edit self, reading: Reading) {
   claim if @phase is :drying(start) { start == reading or @phase == old @phase }
 
   // **Lifting.** Neither going off the scale nor coming back counts.
-  claim (@lifted_at is not none) == (old self).is_off_scale(reading)
-  claim if reading.grams <= 20 { @lifted_at is not none }
+  claim (@lifted_at is not none)
+    == (reading.grams <= 20 or 2 * reading.grams < min(old @unladen, (old self).last_calm().grams))
   claim if @lifted_at is not none or old @lifted_at is not none { counts_nothing(old self, self) }
   claim if @lifted_at is not none { @last == old @last and identical(@capacity, old @capacity) }
 
@@ -122,6 +122,7 @@ pub fn Pot.record(edit self, reading: Reading) {
   // **Holding.** What it can hold only ever changes to what it kept once its drainage was over.
   claim @capacity.most_held == (old @capacity).most_held
     or (old @phase is :draining(pour)
+      and reading.at - pour.poured_at >= 1h
       and @phase is :drying(_)
       and @capacity.most_held == reading.grams - pour.before.grams)
 
