@@ -2,8 +2,9 @@
 
 ## Open questions
 - **What do the scales write?** SPEC.md doesn't say. The panel reads one file of `time,pot,grams,celsius` lines.
-- **Is every rise in weight water?** A scale can't tell a small drink from a cane of the same weight. A rise counts as water unless it can't be.
+- **Is every rise in weight water?** A scale can't tell a small drink from a cane of the same weight. A rise counts as water unless it can't be (see below), and `x` overrules that either way. Until then, a cane makes its pot look wetter than it is.
 - **What has a pot "been seen to hold"?** Here it's the most that one watering added to its weight, once the drainage had stopped.
+- **What about fruit that's picked while the pot is still draining?** It can't be told from an emptied saucer, and to call it fruit would overstate what the pot holds. So it counts as drainage, and the pot looks that much thirstier for up to three soakings. That bends rule 4 to keep rule 3.
 
 ## Rules that must always hold
 1. Lifting a pot off its scale never counts as drying.
@@ -12,3 +13,30 @@
 4. Picking a tomato doesn't make a pot look thirstier, or its plant look greedier.
 5. A pot that won't last until I'm back is never left off the list, and one that the panel can't judge is never called safe.
 6. The panel never changes my readings, and never loses a choice that I made without telling me.
+
+## Other rules
+### Readings
+- Blank lines, lines that begin with `#` and a heading that begins with `time` are ignored. A line isn't read until its newline is written.
+- A line is skipped, and counted on the screen, if it's damaged, weighs over a tonne, is no later than its pot's last, or is over two hours in the future.
+- A temperature of `nan`, or outside -40 to 70 °C, counts as missing. Weights and temperatures are rounded to whole numbers.
+- A pot's name is matched exactly, apart from the spaces around it. A scale that has only ever been empty isn't listed.
+- A file that's replaced, cut or rewritten is learned from afresh. One that's missing is an error at the start, and a warning later.
+
+### Telling changes apart
+- A change within the scale's noise, which is learned and is at least 10 g, isn't noticed.
+- A drop is sudden if it's faster than three times the usual rate plus 1% of the pot's weight an hour, or 5% on its first day. So the less often a scale reports, the larger a picking has to be.
+- A pot that loses over half of its weight for good is shown as lifted until it's forgotten.
+- What a pot loses while it's lifted, or during a silence of over six hours, leaves it drier. It isn't counted as use or learned from.
+- A rise isn't water if it more than doubles the pot's full weight. Nor is one that doesn't drain, if it goes far past a full weight at which the pot has drained, or matches the latest sudden drop. That drop has to be within a day, or an hour if it was under a tenth of the pot's weight.
+- The first hour of a pot's readings is treated as drainage, in case it was just watered.
+
+### Learning and advice
+- The full weight is the highest of the last three waterings that drained or set a record. It's shown with ≥ until one has drained.
+- The usual dry point is the median of how far below full the pot was before its last five waterings.
+- A chosen dry point is kept as a distance below the full weight, so it moves as the plant grows or is picked.
+- Rates are learned in bands of 5 °C, and recent days count for more. Nothing is learned while a pot is over a quarter deeper than its usual dry point, since it may be wilting.
+- A temperature that hasn't been seen takes the nearest cooler rate plus a third for each 5 °C, or else the nearest warmer rate.
+- The forecast repeats the latest day's temperatures, and goes on counting down while a scale is silent or its pot is lifted.
+- Amounts are rounded down to 5 ml. A pot that lasts with under a tenth of the trip to spare is marked "only just".
+- A day with no time means 23:59, and today's weekday means next week's. An empty or passed return time means no trip, and the list then has the pots that are dry now. The warmer or cooler weather stays until it's changed.
+- If the choices can't be saved, the panel says so and keeps trying, and exits with 1 if they still aren't. It won't start on a choices file that it can't read.
