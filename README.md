@@ -8,9 +8,9 @@ A full-screen terminal panel for greenhouse pots that stand on scales. It follow
 
 That shows twelve made-up days. Press `r`, type `2d` and press Enter. For your own scales, run `tmp/main FILE`, where each line of FILE is `time,pot,grams,celsius`:
 
-    2027-01-08T09:30:00Z,Basil,1480.5,21.3
-    2027-01-08 09:35,Sweet pepper,3120,21
-    1799400900,Aloe,1302
+    2027-01-07T09:30:00Z,Basil,1480.5,21.3
+    2027-01-07 09:35,Sweet pepper,3120,21
+    1799314500,Aloe,1302
 
 The time is ISO 8601 (local, if it has no offset) or Unix seconds, and the temperature may be left out. A reading every few minutes works best. A pot gets its countdown after a day of readings and one watering, and it's best to water it until it drains.
 
@@ -31,7 +31,7 @@ In the chart, green is drying, blue a watering, magenta a sudden change and cyan
 
 ## What's proved
 - **Lifting.** While a scale reads 20 g or less, or under half of what its pot weighed (now, and before its last gain), and at the reading when the pot comes back, nothing is added to the plant's use or its drying rates. No later measurement of drying reaches back across the lift.
-- **Drainage.** Once a rise in weight is noticed, nothing counts as use or drying for at least an hour. Noticing when a longer flow has died down is only tested.
+- **Drainage.** After a jump in weight that is beyond the scale's noise, nothing counts as use or drying for at least an hour. Noticing a slow drip, and when a longer flow has died down, is only tested.
 - **The amount.** It's never more than the pot has gained from one watering, as weighed at least an hour after it, nor more than the room that the pot is reckoned to have.
 - **Picking.** A drop that's judged too fast for drying isn't counted as use. When it's recorded as a sudden change, the full weight moves by as much, less the drying expected meanwhile.
 - **The list.** A pot is marked for watering exactly if the forecast takes it to its dry point by your return, and an amount that's offered as enough is enough by that forecast. A pot is never marked as lasting if it's off its scale, silent for over six hours, or not yet learned.
