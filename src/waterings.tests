@@ -1,0 +1,58 @@
+// Everyday waterings that a scale can't always settle: into a saucer, just after a picking, and of
+// a light pot.
+import ./advice { Trip, Verdict, judge }
+import ./bench { is_near }
+import ./pot { Happening, Pot }
+import ./weights { fall, now, pot_of, soaked_to, thrice, tomato }
+
+fn is_about(found: Int?, truth: Int) -> Bool { found is some(grams) and is_near(grams, truth, 20) }
+
+fn expect_learned(pot: Pot, full: Int, dry: Int, holds: Int) {
+  expect is_about(pot.capacity.full(), full)
+  expect is_about((pot.capacity.full() else 0) - (pot.capacity.usual_depth() else 0), dry)
+  expect is_about(pot.capacity.most_held, holds)
+}
+
+// Checks the whole diary, apart from its first `skipping` entries.
+fn expect_diary(pot: Pot, entries: [Happening], skipping: Size = 0) {
+  diary = pot.events.sorted_by(event => event.at)[skipping..].map(event => event.happening)
+  rounded = List.filled_by(diary.size, index => {
+    if entries.get(index) is some(entry) and is_like(diary[index], entry) {
+      entry
+    } else {
+      diary[index]
+    }
+  })
+
+  expect rounded == entries
+}
+
+fn is_like(found: Happening, truth: Happening) -> Bool {
+  match (found, truth) {
+    (:watered(kept, drained), :watered(true_kept, true_drained)) =>
+      is_about(kept, true_kept) and is_about(drained, true_drained)
+    (:added(grams), :added(true_grams)) | (:removed(grams), :removed(true_grams)) =>
+      is_about(grams, true_grams)
+    else => found == truth
+  }
+}
+
+fn for_a_day(pot: Pot) -> Verdict { judge(pot, none, Trip { now, back: now + 24h }) }
+
+test "run-off that's tipped out of the saucer isn't held" {
+  pot = pot_of(fall(4200, 3700) + thrice(fall(4900, 4865) + fall(4464, 3700)))
+  expect_diary(pot, [:watered(790, 400), :watered(790, 400), :watered(790, 400)])
+  expect_learned(pot, 4490, 3700, 790)
+  expect pot.capacity.has_overflowed and pot.used <= 2900
+  expect for_a_day(pot) is :water(amount) and 770 <= amount <= 800
+}
+
+test "a drop after a top-up, or after a soaking that drained, is a picking" {
+  (weights, watering) = each(
+    (fall(4100, 4065) + fall(3764, 3700), Happening.watered(390, 0)),
+    (soaked_to(4500) + fall(4499, 4465) + fall(4164, 3800), Happening.watered(790, 250)),
+  )
+  pot = pot_of(tomato() + weights)
+  expect_diary(pot, [watering, :removed(300)], skipping: 3)
+  expect_learned(pot, 4190, 3400, 790)
+}

@@ -1,0 +1,32 @@
+// Builds a pot from a list of weights, which are read every five minutes at 20 °C.
+import ./bench { dawn_of_test }
+import ./pot { Pot, Ruling }
+import ./reading { Grams, Reading }
+
+// The last reading is made now.
+pub const now = dawn_of_test + 50h  // Wednesday 6 January, 02:00
+
+// It loses 1 g at each reading, which is 12 g an hour.
+pub fn fall(from: Int, to: Int) -> List<Int> { List.filled_by(from - to + 1, step => from - step) }
+
+pub fn soaked_to(grams: Int) -> List<Int> { [grams + 250, grams + 100, grams + 30, grams] }
+
+pub fn thrice(weights: List<Int>) -> List<Int> { weights + weights + weights }
+
+// It's full at about 4,490 g, and is now at its dry point of 3,700 g.
+pub fn tomato() -> List<Int> { fall(4200, 3700) + thrice(soaked_to(4500) + fall(4499, 3700)) }
+
+pub fn readings_of(weights: [Int]) -> List<Reading> {
+  List.filled_by(weights.size, index => Reading {
+    at: now - 5m * (weights.size - 1 - index),
+    grams: Grams(weights[index]),
+    celsius: 20,
+  })
+}
+
+pub fn pot_of(weights: [Int], rulings: List<Ruling> = []) -> Pot {
+  readings = readings_of(weights)
+  var pot = Pot.new(readings[0], rulings) else panic("it starts on the scale")
+  for reading in readings[1..] { pot.record(reading) }
+  pot
+}
