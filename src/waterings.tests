@@ -1,7 +1,7 @@
 // Everyday waterings that a scale can't always settle: into a saucer, just after a picking, and of
 // a light pot.
 import ./advice { Trip, Verdict, judge }
-import ./bench { is_near }
+import ./bench { Bench, after_a_day, after_a_soak, is_near }
 import ./pot { Happening, Pot }
 import ./weights { fall, now, pot_of, soaked_to, thrice, tomato }
 
@@ -55,4 +55,45 @@ test "a drop after a top-up, or after a soaking that drained, is a picking" {
   pot = pot_of(tomato() + weights)
   expect_diary(pot, [watering, :removed(300)], skipping: 3)
   expect_learned(pot, 4190, 3400, 790)
+}
+
+type Handling = neatly | in_stages | leaning_on_it | lifting_it
+type Jitter = Int where 0 <= it <= 3
+
+// Takes something other than the pot's own water off the scale. It hasn't steadied afterward.
+fn Bench.take_off(edit self, grams: Int, handling: Handling) {
+  weight = @readings[@readings.size - 1].grams
+  match handling {
+    :neatly => {}
+    :in_stages => @lift(@interval, saucer: weight - grams / 2)
+    :leaning_on_it => @lift(@interval, saucer: weight + 100)
+    :lifting_it => @lift(@interval)
+  }
+
+  @solid -= F64(grams)
+  @wait(@interval)
+}
+
+type RunOff = Int where 100 <= it <= 1200
+type HoursInSaucer = Int where 2 <= it <= 17
+
+test "however a saucer is emptied, the panel learns what the pot really holds" (
+  has_drained_before: Bool,
+  jitter: Jitter,
+  days: [(RunOff, HoursInSaucer, Handling); 3],
+) {
+  var bench = if has_drained_before { after_a_soak(5m, jitter) } else { after_a_day(5m, jitter) }
+  for (run_off, hours, handling) in days {
+    next_day = bench.now + 24h
+    bench.water = 800.0
+    bench.solid += F64(run_off)
+    bench.wait(1h * hours)
+    bench.take_off(run_off, handling)
+    bench.wait(next_day - bench.now)
+
+    pot = bench.pot()
+    expect_learned(pot, 1795, 1360, 435)
+    expect pot.capacity.has_overflowed and F64(pot.used) <= bench.used + 20.0
+    expect pot.events.all(event => event.happening is :watered(_, _) | :lifted(_))
+  }
 }
