@@ -1,16 +1,13 @@
 # Notes
 
 ## Open questions
-- **What do the scales write?** SPEC.md doesn't say. The panel reads one file of `time,pot,grams,celsius` lines.
-- **Is every rise in weight water?** A scale can't tell a small drink from a cane of the same weight. A rise counts as water unless it can't be (see below), and `x` overrules that either way. Until then, a cane makes its pot look wetter than it is.
-- **What has a pot "been seen to hold"?** Here it's the most that one watering added to its weight, once the drainage had stopped.
-- **What about fruit that's picked while the pot is still draining?** It can't be told from an emptied saucer, and to call it fruit would overstate what the pot holds. So it counts as drainage, and the pot looks that much thirstier for up to three soakings. That bends rule 4 to keep rule 3.
+- **Which limit does a rise have to pass "without the run-off"?** Here it's the one for a rise that doesn't drain. With the looser one, a picking after a brick would turn the brick into water.
 
 ## Rules that must always hold
 1. Lifting a pot off its scale never counts as drying.
-2. Water that drains straight out isn't counted as used by the plant.
-3. I'm never told to give a pot more than it has been seen to hold.
-4. Picking a tomato doesn't make a pot look thirstier, or its plant look greedier.
+2. Water that drains straight out isn't counted as used by the plant. Run-off that I've emptied, by README.md's rule, never counts as held by the pot or used by the plant.
+3. I'm never told to give a pot more than it has been seen to hold, which is the most that one watering left in it, without drainage or emptied run-off.
+4. Picking a tomato doesn't make a pot look thirstier, or its plant look greedier. Only where a picking can't be told from lost water may the pot look thirstier.
 5. A pot that won't last until I'm back is never left off the list, and one that the panel can't judge is never called safe.
 6. The panel never changes my readings, and never loses a choice that I made without telling me.
 
@@ -27,7 +24,9 @@
 - A drop is sudden if it's faster than three times the usual rate plus 1% of the pot's weight an hour, or 5% on its first day. So the less often a scale reports, the larger a picking has to be.
 - A pot that loses over half of its weight for good is shown as lifted until it's forgotten.
 - What a pot loses while it's lifted, or during a silence of over six hours, leaves it drier. It isn't counted as use or learned from.
-- A rise isn't water if it more than doubles the pot's full weight. Nor is one that doesn't drain, if it goes far past a full weight at which the pot has drained, or matches the latest sudden drop. That drop has to be within a day, or an hour if it was under a tenth of the pot's weight.
+- A rise isn't water if it more than doubles the pot's full weight. Nor is one that doesn't drain, if it goes far past a full weight at which the pot has drained, or matches the latest sudden drop that wasn't run-off. That drop has to be within a day, or an hour if it was under a tenth of the pot's weight.
+- The 18 hours for emptying a saucer run between the two times that the diary would give. A heft or a lift that leaves the weight unchanged isn't the first drop.
+- Run-off is matched to the latest rise that qualifies, back to the latest watering. Something that was put back doesn't qualify.
 - The first hour of a pot's readings is treated as drainage, in case it was just watered.
 
 ### Learning and advice

@@ -29,11 +29,22 @@ All of that is learned again from the file at each start, so keep the old lines.
 
 In the chart, green is drying, blue a watering, magenta a sudden change and cyan a lift. Gray is the forecast, and red is where that reaches the dry point.
 
+## Where it has to guess
+A scale can't settle everything, so these get simple rules. Your word by `x` outranks them.
+
+- **Run-off in the saucer.** The first sudden drop within 18 hours of the latest watering is emptied run-off if that watering showed no drainage, was the pot's first or went past its full weight, and added more than the drop. The watering then counts as having drained that much. So does a rise that was too heavy to pass for water, if it passes without the run-off.
+  - Fruit that's picked before you empty the saucer, or after such a watering with no saucer, is taken for run-off. The pot then seems to hold less, or to be thirstier.
+  - Run-off that's emptied late, in a second go, after a picking or a further top-up, or after a watering that also drained away, is taken for a picking. The pot then seems to hold too much, and may be left off the list when it's dry.
+  - Until the saucer is emptied, its water counts as held, or the whole watering shows as "put on".
+- **Fruit that's picked while the pot is draining** counts as drainage. Where a picking can't be told from lost water, the pot may look that much thirstier, for up to three soakings.
+- **A cane** may pass for water, and make its pot look wetter, until you correct it.
+
 ## What's proved
 - **Lifting.** While a scale reads 20 g or less, or under half of what its pot weighed (now, and before its last gain), and at the reading when the pot comes back, nothing is added to the plant's use or its drying rates. No later measurement of drying reaches back across the lift.
 - **Drainage.** After a jump in weight that is beyond the scale's noise, nothing counts as use or drying for at least an hour. Noticing a slow drip, and when a longer flow has died down, is only tested.
 - **The amount.** It's never more than the pot has gained from one watering, as weighed at least an hour after it, nor more than the room that the pot is reckoned to have.
-- **Picking.** A drop that's judged too fast for drying isn't counted as use. When it's recorded as a sudden change, the full weight moves by as much, less the drying expected meanwhile.
+- **Run-off.** When a drop is taken for run-off, what the pot holds goes back to what it was before that watering, or to what the watering added less the run-off, if that's more. Recognizing the drop is only tested.
+- **Picking.** A drop that's judged too fast for drying isn't counted as use. When it has steadied and isn't taken for run-off, the full weight moves by as much, less the drying expected meanwhile.
 - **The list.** A pot is marked for watering exactly if the forecast takes it to its dry point by your return, and an amount that's offered as enough is enough by that forecast. A pot is never marked as lasting if it's off its scale, silent for over six hours, or not yet learned.
 
 ## What's only tested

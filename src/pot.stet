@@ -4,6 +4,7 @@ import ./drying { Drying }
 import ./history { History }
 import ./noise { Noise }
 import ./reading { Celsius, Reading }
+import ./saucer { Rise, Saucer }
 
 // A scale that reads this many grams or fewer has nothing on it.
 const empty_scale = 20
@@ -74,6 +75,7 @@ pub type Pot {
   noise: Noise = Noise.new(),
   // Its weight before it last got heavier. If a cat jumps off, that isn't the pot being lifted.
   unladen: Int,
+  saucer: Saucer = Saucer.new(),
 }
   // No drying is being measured while the pot is off its scale.
   claim if @lifted_at is not none { @phase is not :drying(_) }
@@ -119,12 +121,17 @@ pub fn Pot.record(edit self, reading: Reading) {
 
   claim if old @phase is :draining(_) or @phase is :draining(_) { counts_nothing(old self, self) }
 
-  // **Holding.** What it can hold only ever changes to what it kept once its drainage was over.
+  // **Holding.** What it can hold only ever changes to what it kept once its drainage was over, or
+  // to less than that when run-off is emptied.
   claim @capacity.most_held == (old @capacity).most_held
     or (old @phase is :draining(pour)
       and reading.at - pour.poured_at >= 1h
       and @phase is :drying(_)
       and @capacity.most_held == reading.grams - pour.before.grams)
+    or any rise in (old @saucer).rises {
+      @capacity.most_held == rise.known.most_held
+        or rise.known.most_held < @capacity.most_held < rise.watering.after - rise.watering.before
+    }
 
   // **Picking.** A sudden drop doesn't count.
   claim if (old self).is_sudden_drop(old @last, reading) { counts_nothing(old self, self) }
@@ -170,7 +177,7 @@ pub fn Pot.last_believed(self) -> Reading {
 
 // Returns when the latest rise that has settled began, and how many grams of it stayed.
 pub fn Pot.latest_rise(self) -> (Moment, Int)? {
-  for event in @events.reversed() {
+  for event in @events.sorted_by(each => each.at).reversed() {
     if event.happening is :watered(grams, _) | :added(grams) { return (event.at, grams) }
   }
 
@@ -293,19 +300,23 @@ fn Pot.settle(edit self, pour: Pour, after: Reading, flow: Int) {
   drained = pour.peak - after.grams - dried
   has_drained = drained > 2 * @noise.margin()
   watering = Watering { before: pour.before.grams, after: after.grams, has_drained }
-  looks_like_water =
-    @capacity.could_be_water(watering) and (has_drained or not @is_put_back(pour.before, after))
-  if @rulings.last_where(ruling => ruling.at == pour.began_at)?.is_water else looks_like_water {
-    @capacity.water(watering)
-    @log(
-      pour.began_at,
-      :watered(after.grams - pour.before.grams, if has_drained { drained } else { 0 }),
-    )
+  ruling = @rulings.last_where(each => each.at == pour.began_at)?.is_water
+  may_be_water = ruling else (has_drained or not @is_put_back(pour.before, after))
+  is_water = ruling else (may_be_water and @capacity.could_be_water(watering))
+  rise = Rise { began_at: pour.began_at, watering, known: @capacity, is_water }
+  if is_water {
+    @water(watering, if has_drained { drained } else { 0 }, pour.began_at)
   } else {
     @change_suddenly(pour.before, after, pour.began_at)
   }
 
+  if may_be_water { @saucer.add(rise) }
   @unladen = pour.before.grams
+}
+
+fn Pot.water(edit self, watering: Watering, drained: Int, at: Moment) {
+  @capacity.water(watering)
+  @log(at, :watered(watering.after - watering.before, drained))
 }
 
 // A rise soon after a sudden drop of the same size is the same thing being put back. Small ones
@@ -321,12 +332,46 @@ fn Pot.is_put_back(self, before: Reading, after: Reading) -> Bool {
 
 // The pot went on drying meanwhile, and that part of the difference is still missing water.
 fn Pot.change_suddenly(edit self, before: Reading, after: Reading, at: Moment) {
-  claim if (old @capacity).full() is some(was) {
-    @capacity.full() is some(full)
-      and full - after.grams == was - before.grams + (old self).expected_loss(before, after)
+  spec lost = before.grams - after.grams - (old self).expected_loss(before, after)
+  spec is_run_off = (old @saucer).source_of(lost, at, (old @noise).margin()) is not none
+  claim if not is_run_off and (old @capacity).full() is some(was) {
+    @capacity.full() is some(full) and full == was - lost
   }
 
   grams = after.grams - before.grams + @expected_loss(before, after)
+  if grams > 0 {
+    @shift(grams, at)
+    @saucer.note_put_on(grams)
+  } else {
+    @take_off(-grams, at)
+  }
+}
+
+fn Pot.take_off(edit self, grams: Int, at: Moment) {
+  match @saucer.source_of(grams, at, @noise.margin()) {
+    some(rise) => @count_as_drained(rise, grams)
+    none => @shift(-grams, at)
+  }
+
+  // Only the first drop after a watering can be its run-off.
+  @saucer = Saucer.new()
+}
+
+// Goes back to what was known before the rise, and learns from it again without its run-off.
+fn Pot.count_as_drained(edit self, rise: Rise, run_off: Int) {
+  // The run-off isn't held, whatever was believed while it stood in the saucer.
+  claim @capacity.most_held
+    == max(rise.known.most_held, rise.watering.after - rise.watering.before - run_off)
+
+  @capacity = rise.known
+  @events.retain(event => event.at != rise.began_at)
+  watering = Watering { ..rise.watering, after: rise.watering.after - run_off, has_drained: true }
+  @water(watering, run_off, rise.began_at)
+  @capacity.shift(rise.put_on_since)
+}
+
+// Something other than water was put on or taken off.
+fn Pot.shift(edit self, grams: Int, at: Moment) {
   @capacity.shift(grams)
   @log(at, if grams > 0 { :added(grams) } else { :removed(-grams) })
 }

@@ -1,10 +1,10 @@
 // A Session runs the view with no terminal.
 import zone { Zone }
-import ./bench { after_a_day, after_a_soak, dawn_of_test }
+import ./bench { after_a_day, after_a_soak }
 import ./feed { Batch }
+import ./weights { fall, now, readings_of, thrice }
 
 const down = "\x1b[B"
-const now = dawn_of_test + 50h  // Wednesday 6 January, 02:00
 
 type Panel { lines: Text, app: App, session: ui.Session }
 
@@ -216,4 +216,16 @@ test "no keys or clicks make it panic, on a screen of any size" (
 test "a pot that only just lasts says so" {
   var panel = three_pots()
   expect panel.press("r43h\r").contains("Basil only just: dry Thu 7 Jan 22:21")
+}
+
+fn panel_of(weights: [Int]) -> Panel {
+  Panel(readings_of(weights).map(reading => "{reading.at},Pot,{reading.grams},20\n").join(""))
+}
+
+test "an emptied saucer shows as drainage" {
+  var panel = panel_of(fall(4200, 3700) + thrice(fall(4900, 4865) + fall(4464, 3700)))
+  screen = panel.press("")
+  expect screen.contains("Full 4,488 g · Dry 3,700 g (usual) · Holds 788 ml")
+  expect screen.count("kept 788 ml, 400 drained") == 3 and not screen.contains("taken off")
+  expect panel.press("r24h\r").lines()[3..5] == ["│ Water now │", "│ Pot 785 ml dry now │"]
 }

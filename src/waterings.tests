@@ -2,15 +2,19 @@
 // a light pot.
 import ./advice { Trip, Verdict, judge }
 import ./bench { Bench, after_a_day, after_a_soak, is_near }
-import ./pot { Happening, Pot }
+import ./pot { Happening, Pot, Ruling }
 import ./weights { fall, now, pot_of, soaked_to, thrice, tomato }
 
-fn is_about(found: Int?, truth: Int) -> Bool { found is some(grams) and is_near(grams, truth, 20) }
+const about = 20
 
-fn expect_learned(pot: Pot, full: Int, dry: Int, holds: Int) {
-  expect is_about(pot.capacity.full(), full)
-  expect is_about((pot.capacity.full() else 0) - (pot.capacity.usual_depth() else 0), dry)
-  expect is_about(pot.capacity.most_held, holds)
+fn is_about(found: Int, truth: Int) -> Bool { is_near(found, truth, about) }
+
+fn expect_learned(pot: Pot, full: Int, dry: Int, holds: Int, within_grams: Int = about) {
+  (some(learned_full), some(depth)) =
+    (pot.capacity.full(), pot.capacity.usual_depth()) else panic("no watering was seen")
+  expect is_near(learned_full, full, within_grams)
+  expect is_near(learned_full - depth, dry, within_grams)
+  expect is_near(pot.capacity.most_held, holds, within_grams)
 }
 
 // Checks the whole diary, apart from its first `skipping` entries.
@@ -39,6 +43,11 @@ fn is_like(found: Happening, truth: Happening) -> Bool {
 
 fn for_a_day(pot: Pot) -> Verdict { judge(pot, none, Trip { now, back: now + 24h }) }
 
+// The gardener has said whether the rise that begins `rest` was water.
+fn ruled(first: List<Int>, rest: List<Int>, is_water: Bool) -> Pot {
+  pot_of(first + rest, [Ruling { at: now - 5m * (rest.size - 1), is_water }])
+}
+
 test "run-off that's tipped out of the saucer isn't held" {
   pot = pot_of(fall(4200, 3700) + thrice(fall(4900, 4865) + fall(4464, 3700)))
   expect_diary(pot, [:watered(790, 400), :watered(790, 400), :watered(790, 400)])
@@ -55,6 +64,56 @@ test "a drop after a top-up, or after a soaking that drained, is a picking" {
   pot = pot_of(tomato() + weights)
   expect_diary(pot, [watering, :removed(300)], skipping: 3)
   expect_learned(pot, 4190, 3400, 790)
+}
+
+test "run-off has to be emptied within 18 hours" {
+  expect_diary(pot_of(fall(4200, 3700) + fall(4900, 4685) + fall(4284, 4280)), [:watered(790, 400)])
+  late = pot_of(fall(4200, 3700) + fall(4900, 4684) + fall(4283, 4280))
+  expect_diary(late, [:watered(1190, 0), :removed(400)])
+}
+
+test "only the first drop can be run-off, and a heft or a lift isn't one" {
+  watered = fall(4200, 3700) + fall(4900, 4866) + [each(4865, 4000, 0)] + fall(4864, 4860)
+  twice = pot_of(watered + fall(4459, 4450) + fall(4349, 4340))
+  expect_diary(twice, [:removed(100)], skipping: twice.events.size - 1)
+  expect_learned(twice, 4390, 3600, 790)
+  expect_learned(pot_of(watered + fall(3559, 3550) + fall(3449, 3440)), 3490, 2300, 1190)
+}
+
+test "a drop that takes all that was added, to within the noise, isn't run-off" {
+  watered = fall(4200, 3700) + fall(4112, 4090)  // It settles 400 g heavier.
+  expect_diary(pot_of(watered + fall(3699, 3690)), [:watered(400, 0), :removed(390)])
+  expect_diary(pot_of(watered + fall(3700, 3690)), [:watered(11, 389)])
+}
+
+test "run-off belongs to the latest watering" {
+  pot = pot_of(fall(4200, 3700) + fall(4900, 4750) + fall(4850, 4820) + fall(4419, 4400))
+  expect_diary(pot, [:watered(1190, 0), :watered(90, 0), :removed(400)])
+}
+
+test "a picking doesn't turn a brick into water" {
+  pot = pot_of(tomato() + fall(5700, 5665) + fall(5364, 5300))
+  expect_diary(pot, [:added(2000), :removed(300)], skipping: 3)
+  expect_learned(pot, 6190, 5400, 790)
+}
+
+test "a brick that's put on before the saucer is emptied stays in the full weight" {
+  pot = pot_of(tomato() + fall(4800, 4770) + fall(6769, 6740) + fall(6439, 6400))
+  expect_diary(pot, [:watered(790, 300), :added(2000)], skipping: 3)
+  expect_learned(pot, 6490, 5700, 790)
+  expect pot.latest_rise() is some((_, 2000))
+}
+
+test "a top-up that weighs the same as the run-off is still water" {
+  pot = pot_of(tomato() + fall(4900, 4865) + fall(4464, 4460) + fall(4859, 4830))
+  expect_diary(pot, [:watered(790, 400), :watered(390, 0)], skipping: 3)
+}
+
+test "the gardener's word decides whether a rise can have run-off" {
+  cane = ruled(tomato(), fall(4900, 4865) + fall(4464, 4400), false)
+  expect_diary(cane, [:added(1200), :removed(400)], skipping: 3)
+  flood = ruled(tomato(), fall(5700, 5665) + fall(5364, 5300), true)
+  expect_diary(flood, [:watered(1690, 300)], skipping: 3)
 }
 
 type Handling = neatly | in_stages | leaning_on_it | lifting_it
@@ -83,7 +142,10 @@ test "however a saucer is emptied, the panel learns what the pot really holds" (
   days: [(RunOff, HoursInSaucer, Handling); 3],
 ) {
   var bench = if has_drained_before { after_a_soak(5m, jitter) } else { after_a_day(5m, jitter) }
+  var within_grams = about
   for (run_off, hours, handling) in days {
+    // A hand takes an hour to settle, and that hour's drying, of up to 30 g, is only estimated.
+    if handling is :leaning_on_it { within_grams = about + 30 }
     next_day = bench.now + 24h
     bench.water = 800.0
     bench.solid += F64(run_off)
@@ -92,7 +154,7 @@ test "however a saucer is emptied, the panel learns what the pot really holds" (
     bench.wait(next_day - bench.now)
 
     pot = bench.pot()
-    expect_learned(pot, 1795, 1360, 435)
+    expect_learned(pot, 1795, 1360, 435, within_grams)
     expect pot.capacity.has_overflowed and F64(pot.used) <= bench.used + 20.0
     expect pot.events.all(event => event.happening is :watered(_, _) | :lifted(_))
   }

@@ -14,7 +14,9 @@ pub fn soaked_to(grams: Int) -> List<Int> { [grams + 250, grams + 100, grams + 3
 pub fn thrice(weights: List<Int>) -> List<Int> { weights + weights + weights }
 
 // It's full at about 4,490 g, and is now at its dry point of 3,700 g.
-pub fn tomato() -> List<Int> { fall(4200, 3700) + thrice(soaked_to(4500) + fall(4499, 3700)) }
+pub fn tomato() -> List<Int> {
+  fall(4200, 3700) + thrice(soaked_to(4500) + fall(4499, 3700))
+}
 
 pub fn readings_of(weights: [Int]) -> List<Reading> {
   List.filled_by(weights.size, index => Reading {

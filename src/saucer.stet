@@ -1,0 +1,53 @@
+// Run-off that stands in a saucer is still on the scale, so it shows only when it's tipped out.
+// This keeps the rises that may have left some, and says whether a sudden drop was theirs.
+import ./capacity { Capacity, Watering }
+
+const time_to_empty = 18h
+
+// A rise that has settled, with all that's needed to judge it again.
+pub data Rise {
+  began_at: Moment,
+  watering: Watering,
+  // What had been learned before it.
+  known: Capacity,
+  // If this is false, it went too far past full to pass for water.
+  is_water: Bool,
+  // The grams of other things that have been put on the pot since.
+  put_on_since: Int = 0,
+}
+
+// These are the latest watering and the rises after it, until there's a sudden drop.
+pub type Saucer { pub readonly rises: List<Rise> = [] }
+
+pub fn Saucer.new() -> Saucer { Saucer {} }
+
+pub fn Saucer.add(edit self, take rise: Rise) {
+  if rise.is_water { @rises.clear() }
+  @rises.retain(earlier => rise.began_at - earlier.began_at <= time_to_empty)
+  @rises.push(rise)
+}
+
+pub fn Saucer.note_put_on(edit self, grams: Int) {
+  for edit rise in @rises { rise.put_on_since += grams }
+}
+
+// Returns the rise whose run-off this drop was, if any. `margin` is the scale's noise.
+pub fn Saucer.source_of(self, grams: Int, at: Moment, margin: Int) -> Rise? {
+  // Nothing that's picked after a top-up, a watering that drained or 18 hours is taken for water.
+  claim if result is some(rise) {
+    at - rise.began_at <= 18h
+      and not rise.watering.has_drained
+      and if rise.known.full() is some(full) { rise.watering.after > full }
+  }
+
+  @rises.last_where(rise => at - rise.began_at <= time_to_empty and rise.could_shed(grams, margin))
+}
+
+fn Rise.could_shed(self, grams: Int, margin: Int) -> Bool {
+  Watering { before, after, has_drained } = @watering
+  if has_drained or (@known.full() is some(full) and after <= full) { return false }
+
+  // The limits are those of a rise that doesn't drain, or any picking could make a brick water.
+  0 < grams < after - before - margin
+    and (@is_water or @known.could_be_water(Watering { ..@watering, after: after - grams }))
+}
