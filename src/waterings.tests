@@ -159,3 +159,24 @@ test "however a saucer is emptied, the panel learns what the pot really holds" (
     expect pot.events.all(event => event.happening is :watered(_, _) | :lifted(_))
   }
 }
+
+test "a picking just before a soaking is still a picking" {
+  picking: List<Int> = each([3600, 3500, 3400], [3400])
+  pot = pot_of(tomato() + picking + soaked_to(4200) + fall(4199, 3800))
+  expect_diary(pot, [:removed(300), :watered(790, 250)], skipping: 3)
+  expect_learned(pot, 4190, 3400, 790)
+  expect for_a_day(pot) is :lasts
+}
+
+test "a heft just before a soaking isn't a picking" {
+  pot = pot_of(tomato() + [3400] + soaked_to(4500) + fall(4499, 4100))
+  expect_diary(pot, [:watered(790, 250)], skipping: 3)
+  expect_learned(pot, 4490, 3700, 790)
+}
+
+test "a drop just before a watering that doesn't drain is ignored" {
+  pot = pot_of(tomato() + [3400] + fall(3900, 3800))
+  expect_diary(pot, [:watered(190, 0)], skipping: 3)
+  expect_learned(pot, 4490, 3700, 790)
+  expect for_a_day(pot) is :water(_)
+}
