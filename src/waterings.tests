@@ -180,3 +180,35 @@ test "a drop just before a watering that doesn't drain is ignored" {
   expect_learned(pot, 4490, 3700, 790)
   expect for_a_day(pot) is :water(_)
 }
+
+// The largest of these outweigh the water that follows them.
+type Fruit = Int where 80 <= it <= 650
+type Excess = Int where 200 <= it <= 400
+type Splashes = Int where 1 <= it <= 3
+
+test "however a pot is picked or hefted before a soaking, the panel learns its real full weight" (
+  is_scale_quick: Bool,
+  jitter: Jitter,
+  is_hefted: Bool,
+  picking: (Fruit, Handling)?,
+  excess: Excess,
+  splashes: Splashes,
+) {
+  var bench = after_a_soak(if is_scale_quick { 1m } else { 5m }, jitter)
+  weight = bench.pot().last.grams
+  if is_hefted { bench.lift(bench.interval, saucer: weight - 670) }
+  if picking is some((fruit, handling)) { bench.take_off(fruit, handling) }
+
+  splash = (800.0 + F64(excess) - bench.water) / F64(splashes)
+  for _ in 0..splashes {
+    bench.water += splash
+    bench.wait(bench.interval)
+
+    // A scale that shows the old weight again can't tell the picking from a heft that's over.
+    if picking is not none and is_near(bench.pot().last.grams, weight, 30) { return }
+  }
+
+  bench.wait(4h)
+  full = bench.pot().capacity.full() else panic("it was soaked")
+  expect (F64(full) - (bench.solid + 800.0)).abs() <= F64(about)
+}
