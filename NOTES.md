@@ -27,6 +27,9 @@
 - A rise isn't water if it more than doubles the pot's full weight. Nor is one that doesn't drain, if it goes far past a full weight at which the pot has drained, or matches the latest sudden drop that wasn't run-off. That drop has to be within a day, or an hour if it was under a tenth of the pot's weight.
 - The 18 hours for emptying a saucer run between the two times that the diary would give. A heft or a lift that leaves the weight unchanged isn't the first drop.
 - Run-off is matched to the latest rise that qualifies, back to the latest watering. Something that was put back doesn't qualify.
+- A drop that hadn't steadied is measured at its deepest, or else at the first step back up that the watering bears out. It's forgotten if the scale showed the old weight again before the watering. One that's borne out is run-off if it fits that rule.
+- Emptied run-off also bears out a drop just before its own watering, which is then a picking.
+- A pour that never takes the pot above its weight before the drop is only noticed if it ends about full, for the picked weight.
 - The first hour of a pot's readings is treated as drainage, in case it was just watered.
 
 ### Learning and advice

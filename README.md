@@ -35,16 +35,20 @@ A scale can't settle everything, so these get simple rules. Your word by `x` out
 - **Run-off in the saucer.** The first sudden drop within 18 hours of the latest watering is emptied run-off if that watering showed no drainage, was the pot's first or went past its full weight, and added more than the drop. The watering then counts as having drained that much. So does a rise that was too heavy to pass for water, if it passes without the run-off.
   - Fruit that's picked before you empty the saucer, or after such a watering with no saucer, is taken for run-off. The pot then seems to hold less, or to be thirstier.
   - Run-off that's emptied late, in a second go, after a picking or a further top-up, or after a watering that also drained away, is taken for a picking. The pot then seems to hold too much, and may be left off the list when it's dry.
+  - Run-off that's emptied just before a watering that doesn't drain is taken for a heft, and still counts as held.
   - Until the saucer is emptied, its water counts as held, or the whole watering shows as "put on".
+- **Picking just before watering.** A sudden drop that hadn't steadied when a watering began is a picking, if that watering drains and settles short of the full weight by at least half of the drop. The picking weighs the drop or the shortfall, whichever is less. Otherwise the drop is taken for a heft, and ignored.
+  - A heft is taken for a picking if the water then runs straight past dry compost, or if a hand that leans on the pot looks like a soaking. The pot then looks wetter than it is.
+  - A picking is missed if the watering doesn't drain or is the pot's first, and may be if it outweighs all that you pour. The pot then looks thirstier.
 - **Fruit that's picked while the pot is draining** counts as drainage. Where a picking can't be told from lost water, the pot may look that much thirstier, for up to three soakings.
 - **A cane** may pass for water, and make its pot look wetter, until you correct it.
 
 ## What's proved
 - **Lifting.** While a scale reads 20 g or less, or under half of what its pot weighed (now, and before its last gain), and at the reading when the pot comes back, nothing is added to the plant's use or its drying rates. No later measurement of drying reaches back across the lift.
 - **Drainage.** After a jump in weight that is beyond the scale's noise, nothing counts as use or drying for at least an hour. Noticing a slow drip, and when a longer flow has died down, is only tested.
-- **The amount.** It's never more than the pot has gained from one watering, as weighed at least an hour after it, nor more than the room that the pot is reckoned to have.
-- **Run-off.** When a drop is taken for run-off, what the pot holds goes back to what it was before that watering, or to what the watering added less the run-off, if that's more. Recognizing the drop is only tested.
-- **Picking.** A drop that's judged too fast for drying isn't counted as use. When it has steadied and isn't taken for run-off, the full weight moves by as much, less the drying expected meanwhile.
+- **The amount.** It's never more than the pot has gained from one watering, from its lowest reading just before it to its weight at least an hour after it, nor more than the room that the pot is reckoned to have.
+- **Run-off.** When a drop is taken for run-off, what the pot holds goes back to what it was before that watering, or to no more than that watering's gain less the run-off. Recognizing the drop is only tested.
+- **Picking.** A drop that's judged too fast for drying isn't counted as use. When it has steadied and isn't taken for run-off, the full weight moves by as much, less the drying expected meanwhile. A picking just before a watering is never reckoned at more than the drop or the shortfall, and needs drainage.
 - **The list.** A pot is marked for watering exactly if the forecast takes it to its dry point by your return, and an amount that's offered as enough is enough by that forecast. A pot is never marked as lasting if it's off its scale, silent for over six hours, or not yet learned.
 
 ## What's only tested

@@ -1,5 +1,6 @@
 // Follows one pot's readings, and tells slow drying apart from everything else that moves a scale.
 import ./capacity { Capacity, Watering }
+import ./dips { Dip, Dips }
 import ./drying { Drying }
 import ./history { History }
 import ./noise { Noise }
@@ -28,12 +29,18 @@ pub type Phase =
   | unsteady(Disturbance)
   | draining(Pour)
 
-// `before` is the last calm reading, and `still` is the first since the weight last jumped.
-pub data Disturbance { before: Reading, still: Reading }
+pub data Disturbance {
+  // The last calm reading, the first since the weight last jumped, and its latest jump upward.
+  before: Reading,
+  still: Reading,
+  rebound: Reading? = none,
+  dips: Dips = Dips.new(),
+}
 
 // A rise in weight that hasn't settled yet.
 pub data Pour {
   before: Reading,
+  dips: Dips,
   began_at: Moment,
   // The last time that the weight rose, or that the pot was put back on its scale.
   poured_at: Moment,
@@ -127,10 +134,16 @@ pub fn Pot.record(edit self, reading: Reading) {
     or (old @phase is :draining(pour)
       and reading.at - pour.poured_at >= 1h
       and @phase is :drying(_)
-      and @capacity.most_held == reading.grams - pour.before.grams)
+      and @capacity.most_held >= reading.grams - pour.before.grams
+      and could_have_kept(@capacity.most_held, reading.grams - pour.before.grams, pour.dips))
     or any rise in (old @saucer).rises {
       @capacity.most_held == rise.known.most_held
-        or rise.known.most_held < @capacity.most_held < rise.watering.after - rise.watering.before
+        or (@capacity.most_held > rise.known.most_held
+          and could_have_kept(
+            @capacity.most_held + 1,
+            rise.watering.after - rise.watering.before,
+            rise.dips,
+          ))
     }
 
   // **Picking.** A sudden drop doesn't count.
@@ -155,6 +168,11 @@ pub fn Pot.record(edit self, reading: Reading) {
 
 spec fn counts_nothing(before: Pot, after: Pot) -> Bool {
   after.used == before.used and identical(after.drying, before.drying)
+}
+
+// A watering can't have added more than the pot gained from its lowest reading just before it.
+spec fn could_have_kept(grams: Int, gain: Int, dips: Dips) -> Bool {
+  grams <= gain or any dip in dips.steps { grams <= gain + dip.grams }
 }
 
 // How far below its full weight the pot is, as of the latest reading that can be believed. Returns
@@ -216,7 +234,8 @@ fn Pot.watch_drying(edit self, start: Reading, reading: Reading) {
     // A drip is too slow to show from one reading to the next, but it shows over a span.
     @phase = :draining(Pour.new(start, reading))
   } else if @is_sudden_drop(@last, reading) {
-    @phase = :unsteady(Disturbance { before: @last, still: reading })
+    dips = @with_dip(Dips.new(), @last, reading)
+    @phase = :unsteady(Disturbance { before: @last, still: reading, dips })
   } else if reading.at - @last.at > longest_gap {
     @phase = :drying(reading)
   } else if reading.at - start.at >= span {
@@ -244,19 +263,54 @@ fn Pot.may_be_wilting(self) -> Bool {
 fn Pot.wait_until_steady(edit self, disturbance: Disturbance, reading: Reading, was_lifted: Bool) {
   proved require @lifted_at is none
 
-  Disturbance { before, still } = disturbance
+  Disturbance { before, still, rebound, dips } = disturbance
   if @is_rise(before, reading) {
-    @phase = :draining(Pour.new(before, reading))
+    @phase = :draining(Pour.new(before, reading, dips))
   } else if was_lifted or @is_rise(still, reading) or @is_sudden_drop(still, reading) {
-    @phase = :unsteady(Disturbance { before, still: reading })
+    is_back = @sudden_loss(before, reading) <= @noise.margin()
+    @phase = :unsteady(Disturbance {
+      before,
+      still: reading,
+      rebound: if @is_rise(still, reading) { reading } else { rebound },
+      dips: if is_back { Dips.new() } else { @with_dip(dips, before, reading) },
+    })
   } else if reading.at - still.at >= time_to_steady {
-    if @is_sudden_drop(before, still) { @change_suddenly(before, still, still.at) }
-    @phase = :drying(reading)
+    if rebound is some(peak) and @is_refilled(disturbance) {
+      @phase = :draining(Pour.new(before, peak, dips))
+    } else {
+      if @is_sudden_drop(before, still) { @change_suddenly(before, still, still.at) }
+      @phase = :drying(reading)
+    }
   }
 }
 
-fn Pour.new(before: Reading, reading: Reading) -> Pour {
-  Pour { before, began_at: reading.at, poured_at: reading.at, peak: reading.grams, start: reading }
+fn Pot.with_dip(self, dips: Dips, before: Reading, reading: Reading) -> Dips {
+  if not @is_sudden_drop(before, reading) { return dips }
+  dips.followed_by(Dip { at: reading.at, grams: @sudden_loss(before, reading) })
+}
+
+// If more is picked than poured, the scale never gets back to where it was. That's told from a tug
+// at the fruit by the weight that came back, which is about what the pot had room for.
+fn Pot.is_refilled(self, disturbance: Disturbance) -> Bool {
+  Disturbance { before, still, dips, .. } = disturbance
+  full = @capacity.full() else return false
+  margin = @noise.margin()
+  dips.steps.any(dip => {
+    // A quick scale looks steady while some water has yet to drain.
+    surplus = still.grams - (full - dip.grams)
+    dip.grams > before.grams - still.grams + margin and -2 * margin <= surplus <= 12 * margin
+  })
+}
+
+fn Pour.new(before: Reading, reading: Reading, take dips: Dips = Dips.new()) -> Pour {
+  Pour {
+    before,
+    dips,
+    began_at: reading.at,
+    poured_at: reading.at,
+    peak: reading.grams,
+    start: reading,
+  }
 }
 
 fn Pot.wait_until_drained(edit self, pour: Pour, reading: Reading, was_lifted: Bool) {
@@ -264,8 +318,11 @@ fn Pot.wait_until_drained(edit self, pour: Pour, reading: Reading, was_lifted: B
 
   if was_lifted or @is_rise(@last, reading) or @is_rise(pour.start, reading) {
     peak = max(pour.peak, reading.grams)
+
+    // What has risen so far may only have been the hand that picked.
+    dips = @with_dip(pour.dips, pour.before, @last)
     @phase =
-      :draining(Pour { ..pour, poured_at: reading.at, peak, start: reading, last_flow: none })
+      :draining(Pour { ..pour, dips, poured_at: reading.at, peak, start: reading, last_flow: none })
   } else if reading.at - pour.start.at >= span {
     flow = (pour.start.grams - reading.grams) * 3_600_000 / (reading.at - pour.start.at).seconds()
     if reading.at - pour.poured_at >= least_drain_time and @has_stopped(pour, reading, flow) {
@@ -290,20 +347,23 @@ fn Pot.has_stopped(self, pour: Pour, reading: Reading, flow: Int) -> Bool {
 // Decides what a rise was, now that its drainage is over. What still flows out is drying.
 fn Pot.settle(edit self, pour: Pour, after: Reading, flow: Int) {
   dried = max(grams_lost(flow, after.at - pour.began_at), @expected_loss(pour.before, after))
-  if not @is_rise(pour.before, after) {
+  drained = pour.peak - after.grams - dried
+  has_drained = drained > 2 * @noise.margin()
+  seen = Watering { before: pour.before.grams, after: after.grams, has_drained }
+  ruling = @rulings.last_where(each => each.at == pour.began_at)?.is_water
+  may_be_water = ruling else (has_drained or not @is_put_back(pour.before, after))
+  is_water = ruling else (may_be_water and @capacity.could_be_water(seen))
+  picking = if is_water { pour.dips.picking(seen, @capacity.full()) } else { none }
+  watering = Watering { ..seen, before: seen.before - (picking?.grams else 0) }
+  if watering.after <= watering.before + @noise.margin() {
     // Nothing stayed. If the pot ended up lighter, the rise was a hand that picked something.
     is_lighter = pour.before.grams - after.grams > @noise.margin() + 2 * dried
     if is_lighter and not pour.is_unseen { @change_suddenly(pour.before, after, pour.began_at) }
     return
   }
 
-  drained = pour.peak - after.grams - dried
-  has_drained = drained > 2 * @noise.margin()
-  watering = Watering { before: pour.before.grams, after: after.grams, has_drained }
-  ruling = @rulings.last_where(each => each.at == pour.began_at)?.is_water
-  may_be_water = ruling else (has_drained or not @is_put_back(pour.before, after))
-  is_water = ruling else (may_be_water and @capacity.could_be_water(watering))
-  rise = Rise { began_at: pour.began_at, watering, known: @capacity, is_water }
+  if picking is some(dip) { @take_off(dip.grams, dip.at) }
+  rise = Rise { began_at: pour.began_at, watering, dips: pour.dips, known: @capacity, is_water }
   if is_water {
     @water(watering, if has_drained { drained } else { 0 }, pour.began_at)
   } else {
@@ -311,7 +371,7 @@ fn Pot.settle(edit self, pour: Pour, after: Reading, flow: Int) {
   }
 
   if may_be_water { @saucer.add(rise) }
-  @unladen = pour.before.grams
+  @unladen = watering.before
 }
 
 fn Pot.water(edit self, watering: Watering, drained: Int, at: Moment) {
@@ -330,7 +390,6 @@ fn Pot.is_put_back(self, before: Reading, after: Reading) -> Bool {
     and (after.grams - before.grams + dried - grams).abs() <= @noise.margin() + dried / 4
 }
 
-// The pot went on drying meanwhile, and that part of the difference is still missing water.
 fn Pot.change_suddenly(edit self, before: Reading, after: Reading, at: Moment) {
   spec lost = before.grams - after.grams - (old self).expected_loss(before, after)
   spec is_run_off = (old @saucer).source_of(lost, at, (old @noise).margin()) is not none
@@ -338,7 +397,7 @@ fn Pot.change_suddenly(edit self, before: Reading, after: Reading, at: Moment) {
     @capacity.full() is some(full) and full == was - lost
   }
 
-  grams = after.grams - before.grams + @expected_loss(before, after)
+  grams = -@sudden_loss(before, after)
   if grams > 0 {
     @shift(grams, at)
     @saucer.note_put_on(grams)
@@ -359,13 +418,26 @@ fn Pot.take_off(edit self, grams: Int, at: Moment) {
 
 // Goes back to what was known before the rise, and learns from it again without its run-off.
 fn Pot.count_as_drained(edit self, rise: Rise, run_off: Int) {
+  spec kept = rise.watering.after - rise.watering.before - run_off
+
   // The run-off isn't held, whatever was believed while it stood in the saucer.
-  claim @capacity.most_held
-    == max(rise.known.most_held, rise.watering.after - rise.watering.before - run_off)
+  claim @capacity.most_held >= max(rise.known.most_held, kept)
+  claim @capacity.most_held == rise.known.most_held
+    or could_have_kept(@capacity.most_held, kept, rise.dips)
 
   @capacity = rise.known
   @events.retain(event => event.at != rise.began_at)
-  watering = Watering { ..rise.watering, after: rise.watering.after - run_off, has_drained: true }
+  var watering = Watering {
+    ..rise.watering,
+    after: rise.watering.after - run_off,
+    has_drained: true,
+  }
+
+  if rise.dips.picking(watering, @capacity.full()) is some(dip) {
+    @shift(-dip.grams, dip.at)
+    watering.before -= dip.grams
+  }
+
   @water(watering, run_off, rise.began_at)
   @capacity.shift(rise.put_on_since)
 }
@@ -391,6 +463,11 @@ fn Pot.fastest_rate(self, from: Reading, to: Reading) -> Int {
   if not @drying.is_learned() { return 5 * one_percent }
   usual = max(@drying.rate_at(from.celsius), @drying.rate_at(to.celsius))
   one_percent + 3 * max(usual, @drying.average_rate())
+}
+
+// The pot went on drying meanwhile, and that part of the difference is still missing water.
+fn Pot.sudden_loss(self, from: Reading, to: Reading) -> Int {
+  from.grams - to.grams - @expected_loss(from, to)
 }
 
 fn Pot.expected_loss(self, from: Reading, to: Reading) -> Int {

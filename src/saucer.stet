@@ -1,6 +1,7 @@
 // Run-off that stands in a saucer is still on the scale, so it shows only when it's tipped out.
 // This keeps the rises that may have left some, and says whether a sudden drop was theirs.
 import ./capacity { Capacity, Watering }
+import ./dips { Dips }
 
 const time_to_empty = 18h
 
@@ -8,6 +9,7 @@ const time_to_empty = 18h
 pub data Rise {
   began_at: Moment,
   watering: Watering,
+  dips: Dips,
   // What had been learned before it.
   known: Capacity,
   // If this is false, it went too far past full to pass for water.

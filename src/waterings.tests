@@ -121,7 +121,7 @@ type Jitter = Int where 0 <= it <= 3
 
 // Takes something other than the pot's own water off the scale. It hasn't steadied afterward.
 fn Bench.take_off(edit self, grams: Int, handling: Handling) {
-  weight = @readings[@readings.size - 1].grams
+  weight = (@solid + @water).round().to_int() else panic("it's a small number")
   match handling {
     :neatly => {}
     :in_stages => @lift(@interval, saucer: weight - grams / 2)
@@ -179,6 +179,55 @@ test "a drop just before a watering that doesn't drain is ignored" {
   expect_diary(pot, [:watered(190, 0)], skipping: 3)
   expect_learned(pot, 4490, 3700, 790)
   expect for_a_day(pot) is :water(_)
+}
+
+test "the picking is the lesser of the drop and the shortfall, which has to be half of the drop" {
+  // It was full at 4,491 g, and the drop is 300 g. A soaking settles 9 g below where it's soaked
+  // to.
+  (shortfall, picked) = each((149, 0), (150, 150), (299, 299), (500, 300))
+  pot = pot_of(tomato() + [3399] + soaked_to(4500 - shortfall) + fall(4499 - shortfall, 3950))
+  expect pot.capacity.full() == 4491 - picked
+  expect pot.latest_rise() is some((_, kept)) and kept == 791 - shortfall + picked
+}
+
+test "a picking can outweigh the water that's kept, or all that's poured" {
+  picked = each(790, 900, 1200)
+  full = 4500 - picked
+  pot = pot_of(tomato() + [3700 - picked] + soaked_to(full) + fall(full - 1, full - 50))
+  expect_diary(pot, [:removed(picked), :watered(790, 250)], skipping: 3)
+  expect_learned(pot, 4490 - picked, 3700 - picked, 790)
+}
+
+test "a slow pour that passes close to the old weight doesn't hide the picking" {
+  pot = pot_of(tomato() + [3600, 3500, 3400, 3550, 3675] + soaked_to(4200) + fall(4199, 4100))
+  expect_diary(pot, [:removed(300), :watered(790, 250)], skipping: 3)
+}
+
+test "tugging at the fruit isn't a watering" {
+  pot = pot_of(tomato() + [each(2200, 2900, 3200), 3600, 3500] + fall(3400, 3398))
+  expect_diary(pot, [:removed(300)], skipping: 3)
+}
+
+test "a heft that was over isn't blamed for a soaking that falls short" {
+  pot = pot_of(tomato() + [3400, 3698] + soaked_to(4200) + fall(4199, 4100))
+  expect_diary(pot, [:watered(490, 250)], skipping: 3)
+}
+
+test "a rise that the gardener says wasn't water doesn't settle a drop" {
+  pot = ruled(tomato() + [3400], soaked_to(4200) + fall(4199, 4100), false)
+  expect_diary(pot, [:added(500)], skipping: 3)
+}
+
+test "a picking before a watering is noticed once its saucer is emptied" {
+  pot = pot_of(tomato() + [3400] + fall(4600, 4565) + fall(4164, 3800))
+  expect_diary(pot, [:removed(300), :watered(790, 400)], skipping: 3)
+  expect_learned(pot, 4190, 3400, 790)
+}
+
+test "a saucer that's emptied just before the next soaking held run-off" {
+  pot = pot_of(fall(4200, 3700) + fall(4900, 4700) + [4300] + soaked_to(4500) + fall(4499, 4400))
+  expect_diary(pot, [:watered(790, 400), :watered(190, 250)])
+  expect is_about(pot.capacity.most_held, 790)
 }
 
 // The largest of these outweigh the water that follows them.
