@@ -261,3 +261,28 @@ test "however a pot is picked or hefted before a soaking, the panel learns its r
   full = bench.pot().capacity.full() else panic("it was soaked")
   expect (F64(full) - (bench.solid + 800.0)).abs() <= F64(about)
 }
+
+// It's full at about 1,390 g, and is now at its dry point of 600 g.
+fn light_pot() -> List<Int> { fall(1000, 600) + thrice(soaked_to(1400) + fall(1399, 600)) }
+
+test "a light pot is seen to be watered" {
+  pot = pot_of(light_pot())
+  expect_diary(pot, [:watered(790, 250), :watered(790, 250), :watered(790, 250)])
+  expect_learned(pot, 1390, 600, 790)
+  expect for_a_day(pot) is :water(amount) and 770 <= amount <= 800
+}
+
+test "lifting a light pot isn't drying" {
+  pot = pot_of(
+    light_pot() + soaked_to(1400) + fall(1399, 1100) + List.filled(12, 40) + fall(1087, 1000)
+  )
+  expect_diary(pot, [:watered(790, 250), :lifted(1h)], skipping: 3)
+  expect_learned(pot, 1390, 600, 790)
+  expect pot.used <= 3200 and pot.drying.rate_at(20) == 12_000
+}
+
+test "a brick on a light pot isn't water, and taking it off isn't run-off" {
+  pot = pot_of(fall(1000, 600) + fall(2600, 2564) + fall(563, 500))
+  expect_diary(pot, [:added(2000), :removed(2000)])
+  expect for_a_day(pot) == :check(:never_watered)
+}
