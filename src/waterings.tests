@@ -286,3 +286,27 @@ test "a brick on a light pot isn't water, and taking it off isn't run-off" {
   expect_diary(pot, [:added(2000), :removed(2000)])
   expect for_a_day(pot) == :check(:never_watered)
 }
+
+type DryWeight = Int where 200 <= it <= 5000
+type PercentOfDry = Int where 150 <= it <= 400
+type PercentLeft = Int where 0 <= it <= 49
+
+test "a pot of any build is learned from one soaking, and lifting it isn't drying" (
+  dry: DryWeight,
+  soaked: PercentOfDry,
+  had_a_sip: Bool,
+  saucer: PercentLeft,
+) {
+  full = dry * soaked / 100
+  var weights = fall(dry + 300, dry)
+  if had_a_sip { weights += fall(dry + 50, dry) }
+  weights += soaked_to(full) + fall(full - 1, full - 50)
+  pot = pot_of(weights)
+  expect is_about(pot.capacity.most_held, full - dry)
+  expect pot.capacity.full() is some(learned) and is_about(learned, full)
+
+  lifted = pot_of(weights + List.filled(12, dry * saucer / 100) + fall(full - 63, full - 65))
+  expect lifted.used == pot.used and lifted.drying == pot.drying
+  expect lifted.capacity.full() == pot.capacity.full()
+  expect_diary(lifted, [:lifted(1h)], skipping: pot.events.size)
+}
