@@ -1,10 +1,11 @@
 # Notes
 
 ## Open questions
-- **Which limit does a rise have to pass "without the run-off"?** Here it's the one for a rise that doesn't drain. With the looser one, a picking after a brick would turn the brick into water.
+- **Which limit does a rise have to pass "without the run-off"?** Here it's the one for a rise that doesn't drain. With the looser one, a picking after a brick would turn the brick into water. So a light pot whose first soaking all stays in its saucer needs `x` once.
+- **What if a light pot's saucer is over half of the dry weight on the scale?** Lifting the pot off it can't be told from a picking or a cat leaving, so it's logged as taken off. The lost weight isn't counted as drying, but the time away is learned as a spell in which nothing dried, which falls short of rule 1.
 
 ## Rules that must always hold
-1. Lifting a pot off its scale never counts as drying.
+1. Lifting a pot off its scale never counts as drying, however light the pot is.
 2. Water that drains straight out isn't counted as used by the plant. Run-off that I've emptied, by README.md's rule, never counts as held by the pot or used by the plant.
 3. I'm never told to give a pot more than it has been seen to hold, which is the most that one watering left in it, without drainage or emptied run-off.
 4. Picking a tomato doesn't make a pot look thirstier, or its plant look greedier. Only where a picking can't be told from lost water may the pot look thirstier.
@@ -24,7 +25,7 @@
 - A drop is sudden if it's faster than three times the usual rate plus 1% of the pot's weight an hour, or 5% on its first day. So the less often a scale reports, the larger a picking has to be.
 - A pot that loses over half of its weight for good is shown as lifted until it's forgotten.
 - What a pot loses while it's lifted, or during a silence of over six hours, leaves it drier. It isn't counted as use or learned from.
-- A rise isn't water if it more than doubles the pot's full weight. Nor is one that doesn't drain, if it goes far past a full weight at which the pot has drained, or matches the latest sudden drop that wasn't run-off. That drop has to be within a day, or an hour if it was under a tenth of the pot's weight.
+- A rise isn't water if it more than doubles the pot's full weight, apart from README.md's rule for a light pot. Nor is one that doesn't drain, if it goes far past a full weight at which the pot has drained, or matches the latest sudden drop that wasn't run-off. That drop has to be within a day, or an hour if it was under a tenth of the pot's weight.
 - The 18 hours for emptying a saucer run between the two times that the diary would give. A heft or a lift that leaves the weight unchanged isn't the first drop.
 - Run-off is matched to the latest rise that qualifies, back to the latest watering. Something that was put back doesn't qualify.
 - A drop that hadn't steadied is measured at its deepest, or else at the first step back up that the watering bears out. It's forgotten if the scale showed the old weight again before the watering. One that's borne out is run-off if it fits that rule.

@@ -40,6 +40,10 @@ A scale can't settle everything, so these get simple rules. Your word by `x` out
 - **Picking just before watering.** A sudden drop that hadn't steadied when a watering began is a picking, if that watering drains and settles short of the full weight by at least half of the drop. The picking weighs the drop or the shortfall, whichever is less. Otherwise the drop is taken for a heft, and ignored.
   - A heft is taken for a picking if the water then runs straight past dry compost, or if a hand that leans on the pot looks like a soaking. The pot then looks wetter than it is.
   - A picking is missed if the watering doesn't drain or is the pot's first, and may be if it outweighs all that you pour. The pot then looks thirstier.
+- **A light pot.** Until a pot has been seen to drain, a rise that drains is water if it leaves the pot at up to four times its weight. Otherwise water can at most double its full weight.
+  - Something heavy that lands hard or is pressed down looks like a rise that drains, and is taken for water.
+  - A first soaking shows as "put on" if it leaves the pot over four times as heavy, or over twice with all of its run-off in the saucer. Press `x` once.
+  - If the saucer weighs more than the dry pot, lifting the pot off it shows as a picking, and a long spell away makes it seem to dry more slowly. Lift both together.
 - **Fruit that's picked while the pot is draining** counts as drainage. Where a picking can't be told from lost water, the pot may look that much thirstier, for up to three soakings.
 - **A cane** may pass for water, and make its pot look wetter, until you correct it.
 

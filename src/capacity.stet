@@ -37,6 +37,10 @@ pub fn Capacity.usual_depth(self) -> Int? {
 
 // Returns false if the pot couldn't have kept that much, so something was put on it.
 pub fn Capacity.could_be_water(self, watering: Watering) -> Bool {
+  // A light pot's water can outweigh it, and its full weight isn't known until it has drained.
+  is_first_soaking = watering.has_drained and not @has_overflowed
+  if is_first_soaking and watering.after <= 4 * watering.before { return true }
+
   full = max(@full() else watering.before, watering.before)
   if @has_overflowed and not watering.has_drained {
     watering.after <= full + @most_held / 2

@@ -36,8 +36,17 @@ test "a pot that's known to overflow can't go far past full without draining" {
   expect capacity.could_be_water(soak(1500, 2500))
 }
 
-test "water doesn't more than double a pot's weight" {
+test "water doesn't more than double a pot's full weight, apart from its first soaking" {
   expect Capacity.new().could_be_water(sip(1000, 2000))
+  expect not Capacity.new().could_be_water(sip(1000, 2001))
+  expect not after_waterings([soak(1000, 1200)]).could_be_water(soak(1000, 2401))
+  expect after_waterings([sip(1500, 3000)]).could_be_water(soak(1000, 6000))
+}
+
+test "a first soaking may leave a pot four times as heavy" {
+  expect Capacity.new().could_be_water(soak(1000, 4000))
+  expect after_waterings([sip(1000, 1200)]).could_be_water(soak(1000, 4000))
+  expect not Capacity.new().could_be_water(soak(1000, 4001))
   expect not Capacity.new().could_be_water(soak(1000, 5000))
 }
 

@@ -186,7 +186,10 @@ pub fn Pot.last_believed(self) -> Reading {
   if @phase is :draining(pour)
       and @last.grams > pour.before.grams
       and not @is_put_back(pour.before, @last) {
-    watering = Watering { before: pour.before.grams, after: @last.grams, has_drained: true }
+    // It may yet drain, but the wide limit for a first soaking waits until that shows.
+    has_drained = @capacity.has_overflowed
+      or pour.peak - @last.grams > 2 * @noise.margin() + @expected_loss(pour.before, @last)
+    watering = Watering { before: pour.before.grams, after: @last.grams, has_drained }
     if @capacity.could_be_water(watering) { return @last }
   }
 

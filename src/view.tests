@@ -2,7 +2,7 @@
 import zone { Zone }
 import ./bench { after_a_day, after_a_soak }
 import ./feed { Batch }
-import ./weights { fall, now, readings_of, thrice }
+import ./weights { fall, now, readings_of, soaked_to, thrice }
 
 const down = "\x1b[B"
 
@@ -228,4 +228,9 @@ test "an emptied saucer shows as drainage" {
   expect screen.contains("Full 4,488 g · Dry 3,700 g (usual) · Holds 788 ml")
   expect screen.count("kept 788 ml, 400 drained") == 3 and not screen.contains("taken off")
   expect panel.press("r24h\r").lines()[3..5] == ["│ Water now │", "│ Pot 785 ml dry now │"]
+}
+
+test "a light pot gets a countdown from its first soaking" {
+  var panel = panel_of(fall(1000, 600) + soaked_to(1400) + fall(1399, 1000))
+  expect panel.press("").contains("Pot 1,000 g █████░░░░░ 50% 1d 9h fine for now")
 }

@@ -287,6 +287,20 @@ test "a brick on a light pot isn't water, and taking it off isn't run-off" {
   expect for_a_day(pot) == :check(:never_watered)
 }
 
+test "a light pot's soaking counts as soon as it's draining, and a brick never does" {
+  sipped = fall(1000, 600) + fall(700, 600)
+  expect pot_of(sipped + [1900, 1750]).grams_below_full() == 0
+  expect pot_of(sipped + [1900, 1899]).grams_below_full() == pot_of(sipped).grams_below_full()
+}
+
+test "the gardener's word outranks the limits for a light pot" {
+  expect_diary(ruled(fall(1000, 600), soaked_to(1400) + fall(1399, 1300), false), [:added(800)])
+
+  into_saucer = fall(1800, 1765) + fall(1364, 1300)
+  expect_diary(pot_of(fall(1000, 600) + into_saucer), [:added(1200), :removed(400)])
+  expect_diary(ruled(fall(1000, 600), into_saucer, true), [:watered(790, 400)])
+}
+
 type DryWeight = Int where 200 <= it <= 5000
 type PercentOfDry = Int where 150 <= it <= 400
 type PercentLeft = Int where 0 <= it <= 49
