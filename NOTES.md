@@ -30,7 +30,7 @@
 - Run-off is matched to the latest rise that qualifies, back to the latest watering. Something that was put back doesn't qualify.
 - A drop that hadn't steadied is measured at its deepest, or else at the first step back up that the watering bears out. It's forgotten if the scale showed the old weight again before the watering. One that's borne out is run-off if it fits that rule.
 - Emptied run-off also bears out a drop just before its own watering, which is then a picking.
-- A pour that never takes the pot above its weight before the drop is only noticed if it ends about full, for the picked weight.
+- A soaking that leaves the pot no heavier than before the drop has to be seen still draining two minutes on, or it's taken for a hand. One that never even passes that weight has to end about full, for the picked weight.
 - The first hour of a pot's readings is treated as drainage, in case it was just watered.
 
 ### Learning and advice

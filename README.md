@@ -38,8 +38,8 @@ A scale can't settle everything, so these get simple rules. Your word by `x` out
   - Run-off that's emptied just before a watering that doesn't drain is taken for a heft, and still counts as held.
   - Until the saucer is emptied, its water counts as held, or the whole watering shows as "put on".
 - **Picking just before watering.** A sudden drop that hadn't steadied when a watering began is a picking, if that watering drains and settles short of the full weight by at least half of the drop. The picking weighs the drop or the shortfall, whichever is less. Otherwise the drop is taken for a heft, and ignored.
-  - A heft is taken for a picking if the water then runs straight past dry compost, or if a hand that leans on the pot looks like a soaking. The pot then looks wetter than it is.
-  - A picking is missed if the watering doesn't drain or is the pot's first, and may be if it outweighs all that you pour. The pot then looks thirstier.
+  - A heft is taken for a picking if the water then runs straight past dry compost, or if a bump makes a top-up look as if it drained. The pot then looks wetter than it is.
+  - A picking is missed if the watering doesn't drain or is the pot's first, and may be if it outweighs the water. The pot then looks thirstier.
 - **A light pot.** Until a pot has been seen to drain, a rise that drains is water if it leaves the pot at up to four times its weight. Otherwise water can at most double its full weight.
   - Something heavy that lands hard or is pressed down looks like a rise that drains, and is taken for water.
   - A first soaking shows as "put on" if it leaves the pot over four times as heavy, or over twice with all of its run-off in the saucer. Press `x` once.

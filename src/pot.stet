@@ -45,6 +45,8 @@ pub data Pour {
   // The last time that the weight rose, or that the pot was put back on its scale.
   poured_at: Moment,
   peak: Int,
+  // The most that it weighed once a hand would have let go. Water takes longer than that to leave.
+  lingering: Int = 0,
   // The flow is measured over spans too. This one began at `start`, and `last_flow` is the
   // milligrams an hour that were lost in the one before.
   start: Reading,
@@ -279,7 +281,7 @@ fn Pot.wait_until_steady(edit self, disturbance: Disturbance, reading: Reading, 
     })
   } else if reading.at - still.at >= time_to_steady {
     if rebound is some(peak) and @is_refilled(disturbance) {
-      @phase = :draining(Pour.new(before, peak, dips))
+      @phase = :draining(Pour { ..Pour.new(before, peak, dips), lingering: peak.grams })
     } else {
       if @is_sudden_drop(before, still) { @change_suddenly(before, still, still.at) }
       @phase = :drying(reading)
@@ -316,17 +318,27 @@ fn Pour.new(before: Reading, reading: Reading, take dips: Dips = Dips.new()) -> 
   }
 }
 
-fn Pot.wait_until_drained(edit self, pour: Pour, reading: Reading, was_lifted: Bool) {
+fn Pot.wait_until_drained(edit self, take pour: Pour, reading: Reading, was_lifted: Bool) {
   proved require @lifted_at is none
 
   if was_lifted or @is_rise(@last, reading) or @is_rise(pour.start, reading) {
-    peak = max(pour.peak, reading.grams)
+    // If nothing has lingered, the rise so far may only have been the hand that picked.
+    if pour.lingering <= pour.before.grams + @noise.margin() {
+      pour.dips = @with_dip(pour.dips, pour.before, @last)
+    }
 
-    // What has risen so far may only have been the hand that picked.
-    dips = @with_dip(pour.dips, pour.before, @last)
+    peak = max(pour.peak, reading.grams)
     @phase =
-      :draining(Pour { ..pour, dips, poured_at: reading.at, peak, start: reading, last_flow: none })
-  } else if reading.at - pour.start.at >= span {
+      :draining(Pour { ..pour, poured_at: reading.at, peak, start: reading, last_flow: none })
+    return
+  }
+
+  if reading.at - pour.poured_at >= time_to_steady and reading.grams > pour.lingering {
+    pour.lingering = reading.grams
+    @phase = :draining(pour)
+  }
+
+  if reading.at - pour.start.at >= span {
     flow = (pour.start.grams - reading.grams) * 3_600_000 / (reading.at - pour.start.at).seconds()
     if reading.at - pour.poured_at >= least_drain_time and @has_stopped(pour, reading, flow) {
       @settle(pour, reading, flow)
@@ -356,7 +368,11 @@ fn Pot.settle(edit self, pour: Pour, after: Reading, flow: Int) {
   ruling = @rulings.last_where(each => each.at == pour.began_at)?.is_water
   may_be_water = ruling else (has_drained or not @is_put_back(pour.before, after))
   is_water = ruling else (may_be_water and @capacity.could_be_water(seen))
-  picking = if is_water { pour.dips.picking(seen, @capacity.full()) } else { none }
+
+  // A heft and a bump can look like a picking and a soaking, but nothing stays or trickles away.
+  was_poured =
+    @is_rise(pour.before, after) or pour.lingering - after.grams - dried > @noise.margin()
+  picking = if is_water and was_poured { pour.dips.picking(seen, @capacity.full()) } else { none }
   watering = Watering { ..seen, before: seen.before - (picking?.grams else 0) }
   if watering.after <= watering.before + @noise.margin() {
     // Nothing stayed. If the pot ended up lighter, the rise was a hand that picked something.

@@ -230,6 +230,30 @@ test "a saucer that's emptied just before the next soaking held run-off" {
   expect is_about(pot.capacity.most_held, 790)
 }
 
+test "a heft and a bump, with no water, don't make a dry pot look full" {
+  pot = pot_of(tomato() + [2500, 3900] + fall(3697, 3670))
+  expect_diary(pot, [], skipping: 3)
+  expect for_a_day(pot) is :water(_)
+}
+
+test "fruit that's picked while the pot drains is drainage, however hard it's tugged" {
+  pot = pot_of(tomato() + [4750, 4600, 3300, 4210] + fall(4200, 4100))
+  expect_diary(pot, [:watered(490, 550)], skipping: 3)
+}
+
+type Push = Int where -1800 <= it <= 1800
+
+test "handling a pot that ends up as it was teaches nothing" (pushes: [Push; 4]) {
+  // A hand doesn't stay pressed on the pot for five minutes, or hold it steady for that long.
+  for index in 1..pushes.size {
+    (first, second) = (pushes[index - 1], pushes[index])
+    if (first > 0 and second > 0) or is_near(first, second, 40) { return }
+  }
+
+  pot = pot_of(tomato() + pushes.map(push => 3698 + push) + fall(3695, 3670))
+  expect pot.grams_below_full() is some(room) and is_about(room, 820)
+}
+
 // The largest of these outweigh the water that follows them.
 type Fruit = Int where 80 <= it <= 650
 type Excess = Int where 200 <= it <= 400
