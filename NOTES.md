@@ -2,7 +2,7 @@
 
 ## Open questions
 - **Which limit does a rise have to pass "without the run-off"?** Here it's the one for a rise that doesn't drain. With the looser one, a picking after a brick would turn the brick into water. So a light pot whose first soaking all stays in its saucer needs `x` once.
-- **What if a light pot's saucer is over half of the dry weight on the scale?** Lifting the pot off it can't be told from a picking or a cat leaving, so it's logged as taken off. The lost weight isn't counted as drying, but the time away is learned as a spell in which nothing dried, which falls short of rule 1.
+- **What if a light pot's saucer is over half of the dry weight on the scale?** A lift is still seen if the scale reads under half of the present weight, and under three quarters of the weight before a watering that more than doubled it. Otherwise it can't be told from a picking or a cat leaving, so it's logged as taken off. The lost weight isn't counted as drying, but the time away is learned as a spell in which nothing dried, which falls short of rule 1.
 
 ## Rules that must always hold
 1. Lifting a pot off its scale never counts as drying, however light the pot is.

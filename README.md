@@ -43,7 +43,7 @@ A scale can't settle everything, so these get simple rules. Your word by `x` out
 - **A light pot.** Until a pot has been seen to drain, a rise that drains is water if it leaves the pot at up to four times its weight. Otherwise water can at most double its full weight.
   - Something heavy that lands hard or is pressed down looks like a rise that drains, and is taken for water.
   - A first soaking shows as "put on" if it leaves the pot over four times as heavy, or over twice with all of its run-off in the saucer. Press `x` once.
-  - If the saucer weighs more than the dry pot, lifting the pot off it shows as a picking, and a long spell away makes it seem to dry more slowly. Lift both together.
+  - If the saucer weighs more than the dry pot, lifting the pot off it can show as a picking, and a long spell away makes it seem to dry more slowly. Lift both together.
 - **Fruit that's picked while the pot is draining** counts as drainage. Where a picking can't be told from lost water, the pot may look that much thirstier, for up to three soakings.
 - **A cane** may pass for water, and make its pot look wetter, until you correct it.
 
@@ -51,9 +51,9 @@ A scale can't settle everything, so these get simple rules. Your word by `x` out
 - **Lifting.** While a scale reads 20 g or less, or under half of what its pot weighed (now, and before its last gain), and at the reading when the pot comes back, nothing is added to the plant's use or its drying rates. No later measurement of drying reaches back across the lift.
 - **Drainage.** After a jump in weight that is beyond the scale's noise, nothing counts as use or drying for at least an hour. Noticing a slow drip, and when a longer flow has died down, is only tested.
 - **The amount.** It's never more than the pot has gained from one watering, from its lowest reading just before it to its weight at least an hour after it, nor more than the room that the pot is reckoned to have.
-- **Run-off.** When a drop is taken for run-off, what the pot holds goes back to what it was before that watering, or to no more than that watering's gain less the run-off. Recognizing the drop is only tested.
+- **Run-off.** When a drop is taken for run-off, what the pot holds goes back to what it was before that watering, or to no more than that watering's gain less the run-off. Recognizing the drop is only tested, as is keeping track of the earlier weights that this and the amount rest on.
 - **Picking.** A drop that's judged too fast for drying isn't counted as use. When it has steadied and isn't taken for run-off, the full weight moves by as much, less the drying expected meanwhile. A picking just before a watering is never reckoned at more than the drop or the shortfall, and needs drainage.
 - **The list.** A pot is marked for watering exactly if the forecast takes it to its dry point by your return, and an amount that's offered as enough is enough by that forecast. A pot is never marked as lasting if it's off its scale, silent for over six hours, or not yet learned.
 
 ## What's only tested
-Telling a real change from noise, a watering from a cane, and a picking from fast drying are judgments. They, the learned weights and rates, and the forecast are tested against a simulated pot whose true water is known, and haven't met a real scale. Reading the file, return times, saving (with a failing disk, a power cut and two panels at once) and the screens are tested too. The limits in package.stet, which are enforced as it runs, let it write only its choices.
+Telling a real change from noise, a watering from a cane, and a picking from fast drying, a heft or run-off are judgments. They, the learned weights and rates, and the forecast are tested against a simulated pot whose true water is known, and haven't met a real scale. Reading the file, return times, saving (with a failing disk, a power cut and two panels at once) and the screens are tested too. The limits in package.stet, which are enforced as it runs, let it write only its choices.

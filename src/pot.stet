@@ -82,7 +82,8 @@ pub type Pot {
   pub readonly history: History = History.new(),
   rulings: List<Ruling>,
   noise: Noise = Noise.new(),
-  // Its weight before it last got heavier. If a cat jumps off, that isn't the pot being lifted.
+  // Its weight before it last got heavier, or more for a light pot. A lift has to read under half
+  // of this, so that a cat jumping off isn't one.
   unladen: Int,
   saucer: Saucer = Saucer.new(),
 }
@@ -390,7 +391,10 @@ fn Pot.settle(edit self, pour: Pour, after: Reading, flow: Int) {
   }
 
   if may_be_water { @saucer.add(rise) }
-  @unladen = watering.before
+
+  // A light pot's saucer can be much of its dry weight, so only a quarter of that has to go.
+  is_light = is_water and watering.after > 2 * watering.before
+  @unladen = if is_light { watering.before * 3 / 2 } else { watering.before }
 }
 
 fn Pot.water(edit self, watering: Watering, drained: Int, at: Moment) {

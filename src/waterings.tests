@@ -298,7 +298,11 @@ test "a light pot is seen to be watered" {
 
 test "lifting a light pot isn't drying" {
   pot = pot_of(
-    light_pot() + soaked_to(1400) + fall(1399, 1100) + List.filled(12, 40) + fall(1087, 1000)
+    light_pot()
+      + soaked_to(1400)
+      + fall(1399, 1100)
+      + List.filled(12, each(40, 350, 440))
+      + fall(1087, 1000)
   )
   expect_diary(pot, [:watered(790, 250), :lifted(1h)], skipping: 3)
   expect_learned(pot, 1390, 600, 790)
@@ -323,6 +327,10 @@ test "the gardener's word outranks the limits for a light pot" {
   into_saucer = fall(1800, 1765) + fall(1364, 1300)
   expect_diary(pot_of(fall(1000, 600) + into_saucer), [:added(1200), :removed(400)])
   expect_diary(ruled(fall(1000, 600), into_saucer, true), [:watered(790, 400)])
+}
+
+test "a cat that passed for a light pot's soaking doesn't leave it lifted" {
+  expect pot_of(fall(1000, 600) + [2500] + fall(2200, 2140) + fall(539, 530)).lifted_at is none
 }
 
 type DryWeight = Int where 200 <= it <= 5000
