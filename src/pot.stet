@@ -384,6 +384,7 @@ fn Pot.settle(edit self, pour: Pour, after: Reading, flow: Int) {
 
   if picking is some(dip) { @take_off(dip.grams, dip.at) }
   rise = Rise { began_at: pour.began_at, watering, dips: pour.dips, known: @capacity, is_water }
+  @unladen = watering.before
   if is_water {
     @water(watering, if has_drained { drained } else { 0 }, pour.began_at)
   } else {
@@ -391,13 +392,12 @@ fn Pot.settle(edit self, pour: Pour, after: Reading, flow: Int) {
   }
 
   if may_be_water { @saucer.add(rise) }
-
-  // A light pot's saucer can be much of its dry weight, so only a quarter of that has to go.
-  is_light = is_water and watering.after > 2 * watering.before
-  @unladen = if is_light { watering.before * 3 / 2 } else { watering.before }
 }
 
 fn Pot.water(edit self, watering: Watering, drained: Int, at: Moment) {
+  // A light pot's saucer can be much of its dry weight, so only a quarter of that has to go.
+  if watering.after > 2 * watering.before { @unladen = max(@unladen, watering.before * 3 / 2) }
+
   @capacity.water(watering)
   @log(at, :watered(watering.after - watering.before, drained))
 }

@@ -309,6 +309,15 @@ test "lifting a light pot isn't drying" {
   expect pot.used <= 3200 and pot.drying.rate_at(20) == 12_000
 }
 
+test "a light pot is seen to be lifted after a soaking whose run-off was emptied" {
+  // With 500 g of run-off it's too heavy to pass for water, until the saucer is emptied.
+  run_off = each(300, 500)
+  soaked = light_pot() + fall(1400 + run_off, 1365 + run_off) + fall(1364, 1100)
+  pot = pot_of(soaked + List.filled(12, each(40, 350, 440)) + fall(1087, 1000))
+  expect_diary(pot, [:lifted(1h)], skipping: 4)
+  expect pot.drying.rate_at(20) == 12_000
+}
+
 test "a brick on a light pot isn't water, and taking it off isn't run-off" {
   pot = pot_of(fall(1000, 600) + fall(2600, 2564) + fall(563, 500))
   expect_diary(pot, [:added(2000), :removed(2000)])
