@@ -18,25 +18,99 @@ pub type Capacity {
   // The most grams that it has kept from one watering.
   pub readonly most_held: Int = 0,
 }
-  claim @most_held >= 0
+  claim @most_held >= 0 and @fills.size <= 3 and @depths.size <= 5
+  // The first watering gives it a full weight, a dry point below that, and an amount that it holds.
+  claim (@fills.size > 0) == (@most_held > 0) and (@depths.size > 0) == (@most_held > 0)
+  claim every depth in @depths { depth > 0 }
+
+// The rules for what's learned, apart from the code that follows them. Claims use this to say what
+// several steps in a row come to, as when a watering is learned from again without its run-off.
+pub spec data Learned { fills: List<Int>, depths: List<Int>, has_overflowed: Bool, most_held: Int }
+
+pub spec fn Capacity.learned(self) -> Learned {
+  Learned { fills: @fills, depths: @depths, has_overflowed: @has_overflowed, most_held: @most_held }
+}
+
+// The full weight is the highest of the last three waterings that drained or set a record.
+pub spec fn Learned.full(self) -> Int? {
+  if @fills.size == 0 { none } else { highest(@fills) }
+}
+
+pub spec fn Learned.watered(self, before: Int, after: Int, has_drained: Bool) -> Learned {
+  full = max(@full() else after, after)
+  Learned {
+    fills: if has_drained or after == full { latest(@fills + [after], 3) } else { @fills },
+    depths: latest(@depths + [full - before], 5),
+    has_overflowed: @has_overflowed or has_drained,
+    most_held: max(@most_held, after - before),
+  }
+}
+
+pub spec fn Learned.moved(self, grams: Int) -> Learned {
+  Learned { ..self, fills: @fills.map(fill => fill + grams) }
+}
+
+// The limits on a rise that the gardener hasn't ruled on.
+pub spec fn Learned.allows(self, before: Int, after: Int, has_drained: Bool) -> Bool {
+  full = max(@full() else before, before)
+  if @has_overflowed and not has_drained {
+    2 * (after - full) <= @most_held
+  } else {
+    after <= 2 * full or (has_drained and not @has_overflowed and after <= 4 * before)
+  }
+}
+
+spec fn highest(values: [Int]) -> Int {
+  claim values.size == 0 or any value in values { value == result }
+  claim every value in values { value <= result }
+
+  last = values.last() else return 0
+  if values.size == 1 { last } else { max(highest(values[..values.size - 1]), last) }
+}
+
+spec fn latest(values: [Int], count: Int) -> [Int] { values[max(values.size - count, 0)..] }
+
+// Of an even number of values, it's the lesser of the middle two.
+spec fn is_median(middle: Int, values: [Int]) -> Bool {
+  2 * values.count(value => value < middle) < values.size
+    and 2 * values.count(value => value > middle) <= values.size
+}
 
 pub fn Capacity.new() -> Capacity {
-  claim result.most_held == 0
+  claim result.most_held == 0 and not result.has_overflowed
 
   Capacity {}
 }
 
 // Returns none until a watering has been seen.
-pub fn Capacity.full(self) -> Int? { @fills.max() }
+pub fn Capacity.full(self) -> Int? {
+  claim result == @learned().full()
+
+  @fills.max()
+}
 
 // How far below full the gardener usually lets it get.
 pub fn Capacity.usual_depth(self) -> Int? {
+  claim (result is none) == (@full() is none)
+  claim if result is some(depth) {
+    any middle in @depths {
+      is_median(middle, @depths) and depth == min(middle, @most_held)
+    }
+  }
+
+  // A full pot isn't dry, and a dry one is never missing more than it has been seen to hold.
+  claim if result is some(depth) { 0 < depth <= @most_held }
+
   if @depths.is_empty() { return none }
-  min(@depths.sorted()[(@depths.size - 1) / 2], @most_held)
+  sorted = @depths.sorted()
+  proof middle_is_median(sorted, @depths)
+  min(sorted[(@depths.size - 1) / 2], @most_held)
 }
 
 // Returns false if the pot couldn't have kept that much, so something was put on it.
 pub fn Capacity.could_be_water(self, watering: Watering) -> Bool {
+  claim result == @learned().allows(watering.before, watering.after, watering.has_drained)
+
   // A light pot's water can outweigh it, and its full weight isn't known until it has drained.
   is_first_soaking = watering.has_drained and not @has_overflowed
   if is_first_soaking and watering.after <= 4 * watering.before { return true }
@@ -52,7 +126,17 @@ pub fn Capacity.could_be_water(self, watering: Watering) -> Bool {
 pub fn Capacity.water(edit self, watering: Watering) {
   require watering.after > watering.before
 
+  claim @learned()
+    == (old self).learned().watered(watering.before, watering.after, watering.has_drained)
   claim @most_held == max(old @most_held, watering.after - watering.before)
+
+  // The full weight is one that the pot has had. A top-up can't lower it, which would make a dry
+  // pot look wet.
+  claim @full() is some(now)
+    and watering.after <= now <= max((old self).full() else watering.after, watering.after)
+  claim if not watering.has_drained and (old self).full() is some(was) {
+    @full() == max(was, watering.after)
+  }
 
   full = max(@full() else watering.after, watering.after)
   if watering.has_drained or watering.after == full {
@@ -66,6 +150,7 @@ pub fn Capacity.water(edit self, watering: Watering) {
 
 // Something other than water was added or taken away, so the full weight moves by as much.
 pub fn Capacity.shift(edit self, grams: Int) {
+  claim @learned() == (old self).learned().moved(grams)
   claim @most_held == old @most_held and @depths == old @depths
   claim (@full() is none) == ((old self).full() is none)
   claim if (old self).full() is some(full) { @full() == some(full + grams) }
@@ -76,4 +161,22 @@ pub fn Capacity.shift(edit self, grams: Int) {
 fn push_latest(edit latest: List<Int>, value: Int, limit: Size) {
   latest.push(value)
   if latest.size > limit { _ = latest.remove(0) }
+}
+
+proof fn middle_is_median(sorted: [Int], values: [Int]) {
+  require values.size > 0, is_permutation(sorted, values)
+  require every i in 0..sorted.size {
+    every j in i..sorted.size { sorted[i] <= sorted[j] }
+  }
+
+  claim is_median(sorted[(values.size - 1) / 2], values)
+
+  at = (values.size - 1) / 2
+  middle = sorted[at]
+  prove sorted[at..].count(value => value < middle) == 0
+  prove sorted[..at + 1].count(value => value > middle) == 0
+  prove sorted.count(value => value < middle) <= at
+  prove sorted.count(value => value > middle) <= values.size - at - 1
+  prove sorted.count(value => value < middle) == values.count(value => value < middle)
+  prove sorted.count(value => value > middle) == values.count(value => value > middle)
 }
