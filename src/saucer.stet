@@ -21,15 +21,46 @@ pub data Rise {
 // These are the latest watering and the rises after it, until there's a sudden drop.
 pub type Saucer { pub readonly rises: List<Rise> = [] }
 
-pub fn Saucer.new() -> Saucer { Saucer {} }
+// The rule for whether a sudden drop can be this rise's run-off.
+pub spec fn Rise.explains(self, grams: Int, at: Moment, margin: Int) -> Bool {
+  known = @known.learned()
+  at - @began_at <= 18h
+    and not @watering.has_drained
+    and (if known.full() is some(full) { @watering.after > full } else { true })
+    and grams > 0
+    and @watering.after - @watering.before > grams + margin
+    and (@is_water or known.allows(@watering.before, @watering.after - grams, false))
+}
+
+pub spec fn Saucer.latest_to_explain(self, grams: Int, at: Moment, margin: Int) -> Rise? {
+  @rises.last_where(rise => rise.explains(grams, at, margin))
+}
+
+pub fn Saucer.new() -> Saucer {
+  claim result.rises.is_empty()
+
+  Saucer {}
+}
 
 pub fn Saucer.add(edit self, take rise: Rise) {
+  // A rise is only forgotten for a later watering, or once it's too late for its run-off.
+  claim identical(
+    @rises,
+    (old @rises).filter(earlier => not rise.is_water and rise.began_at - earlier.began_at <= 18h)
+      + [rise],
+  )
+
   if rise.is_water { @rises.clear() }
   @rises.retain(earlier => rise.began_at - earlier.began_at <= time_to_empty)
   @rises.push(rise)
 }
 
 pub fn Saucer.note_put_on(edit self, grams: Int) {
+  claim identical(@rises, (old @rises).map(rise => Rise {
+    ..rise,
+    put_on_since: rise.put_on_since + grams,
+  }))
+
   for edit rise in @rises { rise.put_on_since += grams }
 }
 
@@ -41,6 +72,10 @@ pub fn Saucer.source_of(self, grams: Int, at: Moment, margin: Int) -> Rise? {
       and not rise.watering.has_drained
       and if rise.known.full() is some(full) { rise.watering.after > full }
   }
+
+  // And no run-off that fits the rule is missed.
+  claim (result is not none) == any rise in @rises { rise.explains(grams, at, margin) }
+  claim identical(result, @latest_to_explain(grams, at, margin))
 
   @rises.last_where(rise => at - rise.began_at <= time_to_empty and rise.could_shed(grams, margin))
 }
