@@ -19,7 +19,11 @@ pub type Drying { overall: Tally = Tally {}, bands: [Tally; band_count] = [Tally
 
 pub Drying is Equal
 
-pub fn Drying.new() -> Drying { Drying {} }
+pub fn Drying.new() -> Drying {
+  claim result.overall == Tally {} and result.bands.all(tally => tally == Tally {})
+
+  Drying {}
+}
 
 pub fn band_of(celsius: Int) -> Band {
   (celsius.floor_div(band_degrees) - 1).clamp(0, band_count - 1)
@@ -27,21 +31,72 @@ pub fn band_of(celsius: Int) -> Band {
 
 // `grams` is negative if noise made the pot look heavier, which cancels out the opposite noise.
 pub fn Drying.observe(edit self, grams: Int, duration: Duration, celsius: Celsius?) {
+  // It's counted overall and at its own temperature, and at no other.
+  claim is_counted(old @overall, @overall, grams, duration)
+  claim every band in 0..band_count {
+    if celsius is some(degrees) and band == band_of(degrees) {
+      is_counted(old @bands[band], @bands[band], grams, duration)
+    } else {
+      @bands[band] == old @bands[band]
+    }
+  }
+
   @overall.add(grams, duration)
   if celsius is some(degrees) { @bands[band_of(degrees)].add(grams, duration) }
 }
 
-pub fn Drying.is_learned(self) -> Bool { @overall.watched >= time_to_learn }
+spec fn is_counted(was: Tally, now: Tally, grams: Int, duration: Duration) -> Bool {
+  if was.watched < 96h {
+    now.milligrams == was.milligrams + 1000 * grams and now.watched == was.watched + duration
+  } else {
+    now.milligrams == was.milligrams / 2 + 1000 * grams
+      and now.watched == was.watched / 2 + duration
+  }
+}
+
+pub fn Drying.is_learned(self) -> Bool {
+  claim result == (@overall.watched >= 24h)
+
+  @overall.watched >= time_to_learn
+}
 
 // The rate over all temperatures, which is 0 until there's something to go on.
-pub fn Drying.average_rate(self) -> Int { @overall.rate() else 0 }
+pub fn Drying.average_rate(self) -> Int {
+  claim result == (rate_of(@overall) else 0)
+
+  @overall.rate() else 0
+}
 
 // Returns none if the pot hasn't spent long enough in this band.
-pub fn Drying.seen_rate(self, band: Band) -> Int? { @bands[band].rate() }
+pub fn Drying.seen_rate(self, band: Band) -> Int? {
+  claim result == rate_of(@bands[band])
+
+  @bands[band].rate()
+}
+
+spec fn rate_of(tally: Tally) -> Int? {
+  if tally.watched < 2h { return none }
+  if tally.milligrams <= 0 { 0 } else { 3600 * tally.milligrams / tally.watched.seconds() }
+}
 
 // The rate to expect if it's `warmer` degrees above `celsius`. Where that hasn't been seen, the
 // guess errs on the thirsty side: it goes up with the heat, and doesn't go down with the cold.
 pub fn Drying.rate_at(self, celsius: Celsius?, warmer: Int = 0) -> Int {
+  claim result >= 0
+  claim if celsius is none {
+    result >= @average_rate() and (warmer > 0 or result == @average_rate())
+  }
+
+  claim if celsius is some(degrees) {
+    if @seen_rate(band_of(degrees + warmer)) is some(rate) {
+      result == rate
+    } else {
+      // It's no slower than at some temperature that has been seen, or else than the average.
+      any band in 0..band_count { @seen_rate(band) is some(rate) and result >= rate }
+        or (result >= @average_rate() and every band in 0..band_count { @seen_rate(band) is none })
+    }
+  }
+
   from_average = heated(@average_rate(), warmer.ceil_div(band_degrees))
   degrees = celsius else return from_average
   band = band_of(degrees + warmer)
@@ -58,6 +113,9 @@ pub fn Drying.rate_at(self, celsius: Celsius?, warmer: Int = 0) -> Int {
 
 // Air takes up about a third more water for each 5 °C.
 fn heated(rate: Int, bands: Int) -> Int {
+  claim if rate >= 0 { result >= rate }
+  claim if bands <= 0 { result == rate }
+
   var result_rate = rate
   for _ in 0..bands { result_rate += result_rate / 3 }
   result_rate
