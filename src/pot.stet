@@ -1,4 +1,6 @@
 // Follows one pot's readings, and tells slow drying apart from everything else that moves a scale.
+part pot_rules
+
 import ./capacity { Capacity, Watering }
 import ./dips { Dip, Dips }
 import ./drying { Drying }
@@ -112,6 +114,21 @@ pub fn Pot.record(edit self, reading: Reading) {
       and @used == old @used + start.grams - reading.grams)
   claim if @phase is :drying(start) { start == reading or @phase == old @phase }
 
+  // And a span like that does count, once it has lasted for half an hour.
+  claim if old @phase is :drying(start)
+      and @lifted_at is none
+      and not (old self).has_risen(start, reading)
+      and not (old self).has_risen(old @last, reading)
+      and not (old self).is_too_fast(old @last, reading) {
+    if reading.at - (old @last).at > 6h {
+      @phase == :drying(reading) and counts_nothing(old self, self)
+    } else if reading.at - start.at >= 30m {
+      @phase == :drying(reading) and @used == old @used + start.grams - reading.grams
+    } else {
+      @phase == old @phase and counts_nothing(old self, self)
+    }
+  }
+
   // **Lifting.** Neither going off the scale nor coming back counts.
   claim (@lifted_at is not none)
     == (reading.grams <= 20 or 2 * reading.grams < min(old @unladen, (old self).last_calm().grams))
@@ -149,8 +166,10 @@ pub fn Pot.record(edit self, reading: Reading) {
           ))
     }
 
-  // **Picking.** A sudden drop doesn't count.
-  claim if (old self).is_sudden_drop(old @last, reading) { counts_nothing(old self, self) }
+  // **Picking.** A drop that's too fast for drying doesn't count, and ends the span that it's in.
+  claim if (old self).is_too_fast(old @last, reading) {
+    counts_nothing(old self, self) and (old @phase is not :drying(_) or @phase is not :drying(_))
+  }
 
   @heard_at = reading.at
   @temperatures[hour_of_day(reading.at)] = reading.celsius
@@ -167,15 +186,6 @@ pub fn Pot.record(edit self, reading: Reading) {
   @noise.observe(reading.grams - @last.grams)
   @last = reading
   @history.add(reading.at, @last_believed().grams)
-}
-
-spec fn counts_nothing(before: Pot, after: Pot) -> Bool {
-  after.used == before.used and identical(after.drying, before.drying)
-}
-
-// A watering can't have added more than the pot gained from its lowest reading just before it.
-spec fn could_have_kept(grams: Int, gain: Int, dips: Dips) -> Bool {
-  grams <= gain or any dip in dips.steps { grams <= gain + dip.grams }
 }
 
 // How far below its full weight the pot is, as of the latest reading that can be believed. Returns
@@ -414,8 +424,8 @@ fn Pot.is_put_back(self, before: Reading, after: Reading) -> Bool {
 }
 
 fn Pot.change_suddenly(edit self, before: Reading, after: Reading, at: Moment) {
-  spec lost = before.grams - after.grams - (old self).expected_loss(before, after)
-  spec is_run_off = (old @saucer).source_of(lost, at, (old @noise).margin()) is not none
+  spec lost = (old self).missing(before, after)
+  spec is_run_off = (old @saucer).latest_to_explain(lost, at, (old @noise).margin()) is not none
   claim if not is_run_off and (old @capacity).full() is some(was) {
     @capacity.full() is some(full) and full == was - lost
   }
@@ -475,6 +485,8 @@ fn Pot.is_rise(self, from: Reading, to: Reading) -> Bool { to.grams > from.grams
 
 // Returns true if more went than could have dried.
 fn Pot.is_sudden_drop(self, from: Reading, to: Reading) -> Bool {
+  claim result == @is_too_fast(from, to)
+
   lost = from.grams - to.grams
   lost > @noise.margin()
     and lost > @noise.margin() + grams_lost(@fastest_rate(from, to), to.at - from.at)
@@ -494,6 +506,8 @@ fn Pot.sudden_loss(self, from: Reading, to: Reading) -> Int {
 }
 
 fn Pot.expected_loss(self, from: Reading, to: Reading) -> Int {
+  claim result == @dries(from, to)
+
   duration = to.at - from.at
   celsius = if duration <= longest_gap { mean_celsius(from, to) } else { none }
   grams_lost(@drying.rate_at(celsius), duration)
