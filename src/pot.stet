@@ -1,7 +1,7 @@
 // Follows one pot's readings, and tells slow drying apart from everything else that moves a scale.
 part pot_rules
 
-import ./capacity { Capacity, Watering }
+import ./capacity { Capacity, Learned, Watering }
 import ./dips { Dip, Dips }
 import ./drying { Drying }
 import ./history { History }
@@ -91,6 +91,7 @@ pub type Pot {
 }
   // No drying is being measured while the pot is off its scale.
   claim if @lifted_at is not none { @phase is not :drying(_) }
+  claim @last.at <= @heard_at and @phase.is_in_order(@heard_at)
 
 // Returns none if the scale is empty.
 pub fn Pot.new(first: Reading, take rulings: List<Ruling> = []) -> Pot? {
@@ -147,6 +148,21 @@ pub fn Pot.record(edit self, reading: Reading) {
   }
 
   claim if old @phase is :draining(_) or @phase is :draining(_) { counts_nothing(old self, self) }
+
+  // **Learning.** The full weight, the usual dry point and what it holds change only when a drop
+  // steadies or a rise settles, and then exactly by the rules.
+  claim if (old self).drop_that_steadies(@phase) is some((grams, at)) {
+    @capacity.learned() == (old self).learned_from_drop(grams, at)
+  }
+
+  claim if (old self).rise_that_settles(@phase) is some(pour) {
+    @capacity.learned() == (old self).learned_from_rise(pour, reading)
+  }
+
+  claim if (old self).drop_that_steadies(@phase) is none
+      and (old self).rise_that_settles(@phase) is none {
+    identical(@capacity, old @capacity)
+  }
 
   // **Holding.** What it can hold only ever changes to what it kept once its drainage was over, or
   // to less than that when run-off is emptied.
@@ -242,7 +258,7 @@ fn Pot.lift(edit self, at: Moment) {
 }
 
 fn Pot.watch_drying(edit self, start: Reading, reading: Reading) {
-  proved require @lifted_at is none
+  proved require @lifted_at is none and @phase == :drying(start) and reading.at == @heard_at
 
   if @is_rise(@last, reading) {
     @phase = :draining(Pour.new(@last, reading))
@@ -277,7 +293,7 @@ fn Pot.may_be_wilting(self) -> Bool {
 }
 
 fn Pot.wait_until_steady(edit self, disturbance: Disturbance, reading: Reading, was_lifted: Bool) {
-  proved require @lifted_at is none
+  proved require @lifted_at is none and @phase == :unsteady(disturbance) and reading.at == @heard_at
 
   Disturbance { before, still, rebound, dips } = disturbance
   if @is_rise(before, reading) {
@@ -330,7 +346,7 @@ fn Pour.new(before: Reading, reading: Reading, take dips: Dips = Dips.new()) -> 
 }
 
 fn Pot.wait_until_drained(edit self, take pour: Pour, reading: Reading, was_lifted: Bool) {
-  proved require @lifted_at is none
+  proved require @lifted_at is none and @phase == :draining(pour) and reading.at == @heard_at
 
   if was_lifted or @is_rise(@last, reading) or @is_rise(pour.start, reading) {
     // If nothing has lingered, the rise so far may only have been the hand that picked.
@@ -372,6 +388,12 @@ fn Pot.has_stopped(self, pour: Pour, reading: Reading, flow: Int) -> Bool {
 
 // Decides what a rise was, now that its drainage is over. What still flows out is drying.
 fn Pot.settle(edit self, pour: Pour, after: Reading, flow: Int) {
+  proved require after.at >= pour.before.at and after.at - pour.start.at >= 30m
+  proved require flow
+    == (pour.start.grams - after.grams) * 3_600_000 / (after.at - pour.start.at).seconds()
+
+  claim @capacity.learned() == (old self).learned_from_rise(pour, after)
+
   dried = max(grams_lost(flow, after.at - pour.began_at), @expected_loss(pour.before, after))
   drained = pour.peak - after.grams - dried
   has_drained = drained > 2 * @noise.margin()
@@ -385,6 +407,12 @@ fn Pot.settle(edit self, pour: Pour, after: Reading, flow: Int) {
     @is_rise(pour.before, after) or pour.lingering - after.grams - dried > @noise.margin()
   picking = if is_water and was_poured { pour.dips.picking(seen, @capacity.full()) } else { none }
   watering = Watering { ..seen, before: seen.before - (picking?.grams else 0) }
+  spec found = @finding(pour, after)
+  prove found.dried == dried
+  prove found.has_drained == has_drained
+  prove found.may_be_water == may_be_water and found.is_water == is_water
+  prove found.picking == picking
+  prove found.before == watering.before
   if watering.after <= watering.before + @noise.margin() {
     // Nothing stayed. If the pot ended up lighter, the rise was a hand that picked something.
     is_lighter = pour.before.grams - after.grams > @noise.margin() + 2 * dried
@@ -393,6 +421,8 @@ fn Pot.settle(edit self, pour: Pour, after: Reading, flow: Int) {
   }
 
   if picking is some(dip) { @take_off(dip.grams, dip.at) }
+  prove @capacity.learned() == (old self).learned_before_rise(pour, after)
+  prove @missing(pour.before, after) == (old self).missing(pour.before, after)
   rise = Rise { began_at: pour.began_at, watering, dips: pour.dips, known: @capacity, is_water }
   @unladen = watering.before
   if is_water {
@@ -415,6 +445,8 @@ fn Pot.water(edit self, watering: Watering, drained: Int, at: Moment) {
 // A rise soon after a sudden drop of the same size is the same thing being put back. Small ones
 // often match by chance, as a picking and a top-up may, so they're given less time.
 fn Pot.is_put_back(self, before: Reading, after: Reading) -> Bool {
+  claim result == @matches_latest_drop(before, after)
+
   latest = @events.last_where(event => event.happening is not :lifted(_)) else return false
   :removed(grams) = latest.happening else return false
   dried = @expected_loss(before, after)
@@ -425,6 +457,8 @@ fn Pot.is_put_back(self, before: Reading, after: Reading) -> Bool {
 
 fn Pot.change_suddenly(edit self, before: Reading, after: Reading, at: Moment) {
   spec lost = (old self).missing(before, after)
+  claim @capacity.learned() == (old self).learned_from_drop(lost, at)
+
   spec is_run_off = (old @saucer).latest_to_explain(lost, at, (old @noise).margin()) is not none
   claim if not is_run_off and (old @capacity).full() is some(was) {
     @capacity.full() is some(full) and full == was - lost
@@ -440,6 +474,8 @@ fn Pot.change_suddenly(edit self, before: Reading, after: Reading, at: Moment) {
 }
 
 fn Pot.take_off(edit self, grams: Int, at: Moment) {
+  claim @capacity.learned() == (old self).learned_from_drop(grams, at)
+
   match @saucer.source_of(grams, at, @noise.margin()) {
     some(rise) => @count_as_drained(rise, grams)
     none => @shift(-grams, at)
@@ -507,6 +543,7 @@ fn Pot.sudden_loss(self, from: Reading, to: Reading) -> Int {
 
 fn Pot.expected_loss(self, from: Reading, to: Reading) -> Int {
   claim result == @dries(from, to)
+  claim if from.at <= to.at { result >= 0 }
 
   duration = to.at - from.at
   celsius = if duration <= longest_gap { mean_celsius(from, to) } else { none }

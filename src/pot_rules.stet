@@ -2,6 +2,15 @@
 // with their own numbers, so that a slip in pot.stet can't change them too. None of this is built.
 part of pot
 
+// The readings that it remembers were made in order, and by that time.
+spec fn Phase.is_in_order(self, latest: Moment) -> Bool {
+  match self {
+    :drying(start) => start.at <= latest
+    :unsteady(disturbance) => disturbance.before.at <= disturbance.still.at <= latest
+    :draining(pour) => pour.before.at <= latest
+  }
+}
+
 spec fn counts_nothing(before: Pot, after: Pot) -> Bool {
   after.used == before.used and identical(after.drying, before.drying)
 }
@@ -47,4 +56,123 @@ spec fn Pot.dries(self, from: Reading, to: Reading) -> Int {
 // The grams that went between two readings, and that drying doesn't account for.
 spec fn Pot.missing(self, from: Reading, to: Reading) -> Int {
   from.grams - to.grams - @dries(from, to)
+}
+
+// The grams that were taken off and when, if the scale steadies after a sudden drop at this
+// reading.
+spec fn Pot.drop_that_steadies(self, next: Phase) -> (Int, Moment)? {
+  :unsteady(Disturbance { before, still, .. }) = @phase else return none
+  if next is :drying(_) and @is_too_fast(before, still) {
+    (@missing(before, still), still.at)
+  } else {
+    none
+  }
+}
+
+spec fn Pot.rise_that_settles(self, next: Phase) -> Pour? {
+  if @phase is :draining(pour) and next is :drying(_) { pour } else { none }
+}
+
+// What's known once `grams` have been taken off the pot, or put on if that's negative.
+spec fn Pot.learned_from_drop(self, grams: Int, at: Moment) -> Learned {
+  rise = @saucer.latest_to_explain(grams, at, @noise.margin())
+    else return @capacity.learned().moved(-grams)
+
+  // It's as if the run-off had drained away by itself.
+  after = rise.watering.after - grams
+  picked = picked_before(rise, grams)
+  rise.known.learned()
+    .moved(-picked)
+    .watered(rise.watering.before - picked, after, true)
+    .moved(rise.put_on_since)
+}
+
+// The grams of a picking just before this rise, which its run-off bears out.
+spec fn picked_before(rise: Rise, run_off: Int) -> Int {
+  rise.dips.borne_out(rise.watering.after - run_off, rise.known.learned().full())?.grams else 0
+}
+
+// What a rise turns out to be, once its drainage is over.
+spec data Finding {
+  dried: Int,
+  has_drained: Bool,
+  // This is false for something that was put back, or that the gardener says wasn't water.
+  may_be_water: Bool,
+  is_water: Bool,
+  picking: Dip?,
+  // The weight that the rise began from, which is less any picking.
+  before: Int,
+  has_stayed: Bool,
+}
+
+spec fn Pot.finding(self, pour: Pour, after: Reading) -> Finding {
+  margin = @noise.margin()
+  flow = 3_600_000 * (pour.start.grams - after.grams) / max((after.at - pour.start.at).seconds(), 1)
+  dried = max(flow * (after.at - pour.began_at).seconds() / 3_600_000, @dries(pour.before, after))
+  has_drained = pour.peak - after.grams > dried + 2 * margin
+  (may_be_water, is_water) = match @rulings.last_where(ruling => ruling.at == pour.began_at) {
+    some(ruling) => (ruling.is_water, ruling.is_water)
+    none if not has_drained and @matches_latest_drop(pour.before, after) => (false, false)
+    none => (true, @capacity.learned().allows(pour.before.grams, after.grams, has_drained))
+  }
+
+  // A dip is only a heft, unless water stayed or trickled away, and drained short of full.
+  was_poured = @has_risen(pour.before, after) or pour.lingering - after.grams > dried + margin
+  picking = if is_water and has_drained and was_poured {
+    pour.dips.borne_out(after.grams, @capacity.learned().full())
+  } else {
+    none
+  }
+
+  before = pour.before.grams - (picking?.grams else 0)
+  Finding {
+    dried,
+    has_drained,
+    may_be_water,
+    is_water,
+    picking,
+    before,
+    has_stayed: after.grams - before > margin,
+  }
+}
+
+// The rise is as large as a sudden drop within the last day, or hour if that was a small one.
+spec fn Pot.matches_latest_drop(self, before: Reading, after: Reading) -> Bool {
+  latest = @events.last_where(event => event.happening is not :lifted(_)) else return false
+  :removed(grams) = latest.happening else return false
+  before.at - latest.at <= (if 10 * grams < before.grams { 1h } else { 24h })
+    and (grams + @missing(before, after)).abs() <= @noise.margin() + @dries(before, after) / 4
+}
+
+// The grams that were taken off and when, if a rise turns out to have hidden that.
+spec fn Pot.drop_under_rise(self, pour: Pour, after: Reading) -> (Int, Moment)? {
+  found = @finding(pour, after)
+  if found.has_stayed {
+    dip = try found.picking
+    return (dip.grams, dip.at)
+  }
+
+  is_lighter = pour.before.grams - after.grams > @noise.margin() + 2 * found.dried
+  if is_lighter and not pour.is_unseen {
+    (@missing(pour.before, after), pour.began_at)
+  } else {
+    none
+  }
+}
+
+// What's known once a rise has settled, before anything is learned from what stayed of it.
+spec fn Pot.learned_before_rise(self, pour: Pour, after: Reading) -> Learned {
+  (grams, at) = @drop_under_rise(pour, after) else return @capacity.learned()
+  @learned_from_drop(grams, at)
+}
+
+spec fn Pot.learned_from_rise(self, pour: Pour, after: Reading) -> Learned {
+  found = @finding(pour, after)
+  known = @learned_before_rise(pour, after)
+  if not found.has_stayed { return known }
+  if found.is_water {
+    known.watered(found.before, after.grams, found.has_drained)
+  } else {
+    known.moved(-@missing(pour.before, after))
+  }
 }
