@@ -164,27 +164,42 @@ pub fn Pot.record(edit self, reading: Reading) {
     identical(@capacity, old @capacity)
   }
 
-  // **Holding.** What it can hold only ever changes to what it kept once its drainage was over, or
-  // to less than that when run-off is emptied.
+  // **Holding.** What it can hold only ever changes to what a watering left in it once its drainage
+  // was over, or once its run-off was emptied.
   claim @capacity.most_held == (old @capacity).most_held
-    or (old @phase is :draining(pour)
+    or ((old self).rise_that_settles(@phase) is some(pour)
       and reading.at - pour.poured_at >= 1h
-      and @phase is :drying(_)
-      and @capacity.most_held >= reading.grams - pour.before.grams
-      and could_have_kept(@capacity.most_held, reading.grams - pour.before.grams, pour.dips))
-    or any rise in (old @saucer).rises {
-      @capacity.most_held == rise.known.most_held
-        or (@capacity.most_held > rise.known.most_held
-          and could_have_kept(
-            @capacity.most_held + 1,
-            rise.watering.after - rise.watering.before,
-            rise.dips,
-          ))
-    }
+      and (old self).is_left_by_watering(@capacity.most_held, pour, reading))
+    or ((old self).drop_taken(@phase, reading) is some((grams, at))
+      and (old self).run_off_source(grams, at) is some(rise)
+      and @capacity.most_held == max(rise.known.most_held, kept_without(rise, grams)))
+
+  // **Run-off.** It's neither held nor used, and isn't in the full weight. That's no more than the
+  // pot weighed without it, unless it had been heavier before.
+  claim if (old self).drop_that_steadies(@phase) is some((grams, at))
+      and (old self).run_off_source(grams, at) is some(rise) {
+    counts_nothing(old self, self)
+      and @capacity.most_held == max(rise.known.most_held, kept_without(rise, grams))
+      and @capacity.has_overflowed
+      and @capacity.full() is some(full)
+      and full - rise.put_on_since >= rise.watering.after - grams
+      and full - rise.put_on_since <= max(rise.known.full() else 0, rise.watering.after - grams)
+  }
 
   // **Picking.** A drop that's too fast for drying doesn't count, and ends the span that it's in.
   claim if (old self).is_too_fast(old @last, reading) {
     counts_nothing(old self, self) and (old @phase is not :drying(_) or @phase is not :drying(_))
+  }
+
+  // The pot looks no thirstier while it's handled, or for what turns out to have been taken off.
+  claim if @phase is :unsteady(_) { @grams_below_full() == (old self).grams_below_full() }
+  claim if (old self).drop_that_steadies(@phase) is some((grams, at))
+      and (old self).run_off_source(grams, at) is none {
+    counts_nothing(old self, self)
+      and @capacity.usual_depth() == (old @capacity).usual_depth()
+      and if (old @capacity).full() is some(was) {
+        @capacity.full() is some(full) and full == was - grams
+      }
   }
 
   @heard_at = reading.at
@@ -207,11 +222,29 @@ pub fn Pot.record(edit self, reading: Reading) {
 // How far below its full weight the pot is, as of the latest reading that can be believed. Returns
 // none until a watering has been seen.
 pub fn Pot.grams_below_full(self) -> Int? {
+  claim result == @capacity.full().map(full => max(full - @last_believed().grams, 0))
+
   max((try @capacity.full()) - @last_believed().grams, 0)
 }
 
 // Water counts as soon as it's poured, so that the gardener doesn't water the same pot twice.
 pub fn Pot.last_believed(self) -> Reading {
+  claim if @phase is :drying(_) { result == @last }
+  claim if @phase is :unsteady(disturbance) { result == disturbance.before }
+
+  // A gain is only believed before it has settled if it could be water, so a brick hides no thirst.
+  claim if @phase is :draining(pour) {
+    result == pour.before
+      or (result == @last
+        and @last.grams > pour.before.grams
+        and @capacity.learned().allows(
+          pour.before.grams,
+          @last.grams,
+          @capacity.has_overflowed
+            or pour.peak - @last.grams > @dries(pour.before, @last) + 2 * @noise.margin(),
+        ))
+  }
+
   if @phase is :draining(pour)
       and @last.grams > pour.before.grams
       and not @is_put_back(pour.before, @last) {
@@ -459,7 +492,7 @@ fn Pot.change_suddenly(edit self, before: Reading, after: Reading, at: Moment) {
   spec lost = (old self).missing(before, after)
   claim @capacity.learned() == (old self).learned_from_drop(lost, at)
 
-  spec is_run_off = (old @saucer).latest_to_explain(lost, at, (old @noise).margin()) is not none
+  spec is_run_off = (old self).run_off_source(lost, at) is not none
   claim if not is_run_off and (old @capacity).full() is some(was) {
     @capacity.full() is some(full) and full == was - lost
   }
@@ -487,12 +520,8 @@ fn Pot.take_off(edit self, grams: Int, at: Moment) {
 
 // Goes back to what was known before the rise, and learns from it again without its run-off.
 fn Pot.count_as_drained(edit self, rise: Rise, run_off: Int) {
-  spec kept = rise.watering.after - rise.watering.before - run_off
-
   // The run-off isn't held, whatever was believed while it stood in the saucer.
-  claim @capacity.most_held >= max(rise.known.most_held, kept)
-  claim @capacity.most_held == rise.known.most_held
-    or could_have_kept(@capacity.most_held, kept, rise.dips)
+  claim @capacity.most_held == max(rise.known.most_held, kept_without(rise, run_off))
 
   @capacity = rise.known
   @events.retain(event => event.at != rise.began_at)

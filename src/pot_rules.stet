@@ -15,11 +15,6 @@ spec fn counts_nothing(before: Pot, after: Pot) -> Bool {
   after.used == before.used and identical(after.drying, before.drying)
 }
 
-// A watering can't have added more than the pot gained from its lowest reading just before it.
-spec fn could_have_kept(grams: Int, gain: Int, dips: Dips) -> Bool {
-  grams <= gain or any dip in dips.steps { grams <= gain + dip.grams }
-}
-
 spec fn Pot.has_risen(self, from: Reading, to: Reading) -> Bool {
   to.grams - from.grams > @noise.margin()
 }
@@ -73,10 +68,13 @@ spec fn Pot.rise_that_settles(self, next: Phase) -> Pour? {
   if @phase is :draining(pour) and next is :drying(_) { pour } else { none }
 }
 
+spec fn Pot.run_off_source(self, grams: Int, at: Moment) -> Rise? {
+  @saucer.latest_to_explain(grams, at, @noise.margin())
+}
+
 // What's known once `grams` have been taken off the pot, or put on if that's negative.
 spec fn Pot.learned_from_drop(self, grams: Int, at: Moment) -> Learned {
-  rise = @saucer.latest_to_explain(grams, at, @noise.margin())
-    else return @capacity.learned().moved(-grams)
+  rise = @run_off_source(grams, at) else return @capacity.learned().moved(-grams)
 
   // It's as if the run-off had drained away by itself.
   after = rise.watering.after - grams
@@ -90,6 +88,11 @@ spec fn Pot.learned_from_drop(self, grams: Int, at: Moment) -> Learned {
 // The grams of a picking just before this rise, which its run-off bears out.
 spec fn picked_before(rise: Rise, run_off: Int) -> Int {
   rise.dips.borne_out(rise.watering.after - run_off, rise.known.learned().full())?.grams else 0
+}
+
+// The grams that a rise left in the pot, now that its run-off is known.
+spec fn kept_without(rise: Rise, run_off: Int) -> Int {
+  rise.watering.after - run_off - (rise.watering.before - picked_before(rise, run_off))
 }
 
 // What a rise turns out to be, once its drainage is over.
@@ -160,6 +163,12 @@ spec fn Pot.drop_under_rise(self, pour: Pour, after: Reading) -> (Int, Moment)? 
   }
 }
 
+// The drop that this reading settles, whether it steadied by itself or was under a rise.
+spec fn Pot.drop_taken(self, next: Phase, reading: Reading) -> (Int, Moment)? {
+  pour = @rise_that_settles(next) else return @drop_that_steadies(next)
+  @drop_under_rise(pour, reading)
+}
+
 // What's known once a rise has settled, before anything is learned from what stayed of it.
 spec fn Pot.learned_before_rise(self, pour: Pour, after: Reading) -> Learned {
   (grams, at) = @drop_under_rise(pour, after) else return @capacity.learned()
@@ -175,4 +184,21 @@ spec fn Pot.learned_from_rise(self, pour: Pour, after: Reading) -> Learned {
   } else {
     known.moved(-@missing(pour.before, after))
   }
+}
+
+// The gardener's side of it, with none of the judgments in `finding`. The rise could be water, and
+// `grams` is what stayed of it. More is only added for a dip that it drained short of full by.
+spec fn Pot.is_left_by_watering(self, grams: Int, pour: Pour, after: Reading) -> Bool {
+  known = @capacity.learned()
+  has_fallen = pour.peak - after.grams > 2 * @noise.margin()
+  could_be_water = @rulings.last_where(ruling => ruling.at == pour.began_at)?.is_water
+    else (known.allows(pour.before.grams, after.grams, false)
+      or (has_fallen and known.allows(pour.before.grams, after.grams, true)))
+  picked = grams - (after.grams - pour.before.grams)
+  could_be_water
+    and (picked == 0
+      or (has_fallen
+        and known.full() is some(full)
+        and 0 < picked <= full - after.grams
+        and any dip in pour.dips.steps { picked <= dip.grams <= 2 * picked }))
 }
