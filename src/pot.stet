@@ -88,10 +88,14 @@ pub type Pot {
   // of this, so that a cat jumping off isn't one.
   unladen: Int,
   saucer: Saucer = Saucer.new(),
+  // The least that it has ever weighed on its scale.
+  lightest: ProofOnly<Int>,
 }
   // No drying is being measured while the pot is off its scale.
   claim if @lifted_at is not none { @phase is not :drying(_) }
   claim @last.at <= @heard_at and @phase.is_in_order(@heard_at)
+  // Every weight that a lift is judged by is one that the pot has really had, or more.
+  claim 20 < @lightest <= min(@last.grams, @unladen) and @phase.is_no_lighter_than(@lightest)
 
 // Returns none if the scale is empty.
 pub fn Pot.new(first: Reading, take rulings: List<Ruling> = []) -> Pot? {
@@ -99,9 +103,29 @@ pub fn Pot.new(first: Reading, take rulings: List<Ruling> = []) -> Pot? {
     pot.used == 0 and pot.capacity.most_held == 0 and pot.phase is :draining(_)
   }
 
+  claim (result is none) == (first.grams <= 20)
+  claim if result is some(pot) {
+    pot.last == first
+      and pot.last_calm() == first
+      and pot.unladen == first.grams
+      and pot.lightest == first.grams
+      and pot.drying == Drying.new()
+      and pot.saucer.rises.is_empty()
+      and pot.phase.dips().is_empty()
+      and pot.heard_at == first.at
+      and pot.rulings == rulings
+  }
+
   if first.grams <= empty_scale { return none }
   pour = Pour { ..Pour.new(first, first), is_unseen: true }
-  Pot { last: first, heard_at: first.at, phase: :draining(pour), rulings, unladen: first.grams }
+  Pot {
+    last: first,
+    heard_at: first.at,
+    phase: :draining(pour),
+    rulings,
+    unladen: first.grams,
+    lightest: proof_only(first.grams),
+  }
 }
 
 pub fn Pot.record(edit self, reading: Reading) {
@@ -135,6 +159,16 @@ pub fn Pot.record(edit self, reading: Reading) {
     == (reading.grams <= 20 or 2 * reading.grams < min(old @unladen, (old self).last_calm().grams))
   claim if @lifted_at is not none or old @lifted_at is not none { counts_nothing(old self, self) }
   claim if @lifted_at is not none { @last == old @last and identical(@capacity, old @capacity) }
+
+  // Whatever it has learned, a scale that reads under half of the least that the pot ever weighed
+  // has had it lifted off.
+  claim if 2 * reading.grams < old @lightest { @lifted_at is not none }
+  claim @lightest
+    == if @lifted_at is none { min(old @lightest, reading.grams) } else { old @lightest }
+
+  // `unladen` is its weight before its latest gain, or half as much again if that was a watering
+  // that more than doubled it.
+  claim @unladen == (old self).unladen_after(@phase, reading)
 
   // **Drainage.** A rise starts it, it lasts at least an hour, and none of it counts.
   claim if reading.grams > (old self).last_calm().grams + (old @noise).margin()
@@ -206,6 +240,7 @@ pub fn Pot.record(edit self, reading: Reading) {
   @temperatures[hour_of_day(reading.at)] = reading.celsius
   if @is_off_scale(reading) { return @lift(reading.at) }
 
+  @lightest = proof_only(min(@lightest, reading.grams))
   was_lifted = @lifted_at is not none
   if @lifted_at.take() is some(since) { @log(since, :lifted(reading.at - since)) }
   match copy @phase {
@@ -291,7 +326,7 @@ fn Pot.lift(edit self, at: Moment) {
 }
 
 fn Pot.watch_drying(edit self, start: Reading, reading: Reading) {
-  proved require @lifted_at is none and @phase == :drying(start) and reading.at == @heard_at
+  proved require @phase == :drying(start) and @is_taking_in(reading)
 
   if @is_rise(@last, reading) {
     @phase = :draining(Pour.new(@last, reading))
@@ -326,7 +361,7 @@ fn Pot.may_be_wilting(self) -> Bool {
 }
 
 fn Pot.wait_until_steady(edit self, disturbance: Disturbance, reading: Reading, was_lifted: Bool) {
-  proved require @lifted_at is none and @phase == :unsteady(disturbance) and reading.at == @heard_at
+  proved require @phase == :unsteady(disturbance) and @is_taking_in(reading)
 
   Disturbance { before, still, rebound, dips } = disturbance
   if @is_rise(before, reading) {
@@ -350,6 +385,8 @@ fn Pot.wait_until_steady(edit self, disturbance: Disturbance, reading: Reading, 
 }
 
 fn Pot.with_dip(self, dips: Dips, before: Reading, reading: Reading) -> Dips {
+  require before.at <= reading.at
+
   if not @is_sudden_drop(before, reading) { return dips }
   dips.followed_by(Dip { at: reading.at, grams: @sudden_loss(before, reading) })
 }
@@ -379,7 +416,7 @@ fn Pour.new(before: Reading, reading: Reading, take dips: Dips = Dips.new()) -> 
 }
 
 fn Pot.wait_until_drained(edit self, take pour: Pour, reading: Reading, was_lifted: Bool) {
-  proved require @lifted_at is none and @phase == :draining(pour) and reading.at == @heard_at
+  proved require @phase == :draining(pour) and @is_taking_in(reading)
 
   if was_lifted or @is_rise(@last, reading) or @is_rise(pour.start, reading) {
     // If nothing has lingered, the rise so far may only have been the hand that picked.
@@ -421,11 +458,14 @@ fn Pot.has_stopped(self, pour: Pour, reading: Reading, flow: Int) -> Bool {
 
 // Decides what a rise was, now that its drainage is over. What still flows out is drying.
 fn Pot.settle(edit self, pour: Pour, after: Reading, flow: Int) {
-  proved require after.at >= pour.before.at and after.at - pour.start.at >= 30m
+  proved require @phase == :draining(pour)
+    and after.at == @heard_at
+    and after.at - pour.start.at >= 30m
   proved require flow
     == (pour.start.grams - after.grams) * 3_600_000 / (after.at - pour.start.at).seconds()
 
   claim @capacity.learned() == (old self).learned_from_rise(pour, after)
+  claim @unladen == (old self).unladen_after_rise(pour, after)
 
   dried = max(grams_lost(flow, after.at - pour.began_at), @expected_loss(pour.before, after))
   drained = pour.peak - after.grams - dried
@@ -508,6 +548,7 @@ fn Pot.change_suddenly(edit self, before: Reading, after: Reading, at: Moment) {
 
 fn Pot.take_off(edit self, grams: Int, at: Moment) {
   claim @capacity.learned() == (old self).learned_from_drop(grams, at)
+  claim @unladen == (old self).unladen_after_drop(grams, at)
 
   match @saucer.source_of(grams, at, @noise.margin()) {
     some(rise) => @count_as_drained(rise, grams)

@@ -11,6 +11,30 @@ spec fn Phase.is_in_order(self, latest: Moment) -> Bool {
   }
 }
 
+spec fn Phase.dips(self) -> [Dip] {
+  match self {
+    :drying(_) => []
+    :unsteady(disturbance) => disturbance.dips.steps
+    :draining(pour) => pour.dips.steps
+  }
+}
+
+// No weight that a rise could be measured from is below `grams`, even at the bottom of a dip.
+spec fn Phase.is_no_lighter_than(self, grams: Int) -> Bool {
+  before = match self {
+    :drying(start) => start
+    :unsteady(disturbance) => disturbance.before
+    :draining(pour) => pour.before
+  }
+
+  before.grams >= grams and every dip in @dips() { before.grams - dip.grams >= grams }
+}
+
+// Pot.record is partway through this reading, and has found the pot on its scale.
+spec fn Pot.is_taking_in(self, reading: Reading) -> Bool {
+  @lifted_at is none and reading.at == @heard_at and reading.grams >= @lightest
+}
+
 spec fn counts_nothing(before: Pot, after: Pot) -> Bool {
   after.used == before.used and identical(after.drying, before.drying)
 }
@@ -201,4 +225,27 @@ spec fn Pot.is_left_by_watering(self, grams: Int, pour: Pour, after: Reading) ->
         and known.full() is some(full)
         and 0 < picked <= full - after.grams
         and any dip in pour.dips.steps { picked <= dip.grams <= 2 * picked }))
+}
+
+spec fn Pot.unladen_after(self, next: Phase, reading: Reading) -> Int {
+  if @rise_that_settles(next) is some(pour) { return @unladen_after_rise(pour, reading) }
+  (grams, at) = @drop_that_steadies(next) else return @unladen
+  @unladen_after_drop(grams, at)
+}
+
+spec fn Pot.unladen_after_rise(self, pour: Pour, after: Reading) -> Int {
+  Finding { has_stayed, is_water, before, .. } = @finding(pour, after)
+  if has_stayed {
+    return if is_water and after.grams > 2 * before { 3 * before / 2 } else { before }
+  }
+
+  (grams, at) = @drop_under_rise(pour, after) else return @unladen
+  @unladen_after_drop(grams, at)
+}
+
+// A rise may only turn out to have been a light pot's soaking once its run-off is emptied.
+spec fn Pot.unladen_after_drop(self, grams: Int, at: Moment) -> Int {
+  rise = @run_off_source(grams, at) else return @unladen
+  before = rise.watering.before - picked_before(rise, grams)
+  if kept_without(rise, grams) > before { max(@unladen, 3 * before / 2) } else { @unladen }
 }
