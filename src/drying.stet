@@ -31,18 +31,27 @@ pub fn band_of(celsius: Int) -> Band {
 
 // `grams` is negative if noise made the pot look heavier, which cancels out the opposite noise.
 pub fn Drying.observe(edit self, grams: Int, duration: Duration, celsius: Celsius?) {
-  // It's counted overall and at its own temperature, and at no other.
-  claim is_counted(old @overall, @overall, grams, duration)
-  claim every band in 0..band_count {
-    if celsius is some(degrees) and band == band_of(degrees) {
-      is_counted(old @bands[band], @bands[band], grams, duration)
-    } else {
-      @bands[band] == old @bands[band]
-    }
-  }
+  claim @has_counted(old self, grams, duration, celsius)
 
   @overall.add(grams, duration)
   if celsius is some(degrees) { @bands[band_of(degrees)].add(grams, duration) }
+}
+
+// A span is counted overall and at its own temperature, and at no other.
+pub spec fn Drying.has_counted(
+  self,
+  was: Drying,
+  grams: Int,
+  duration: Duration,
+  celsius: Celsius?,
+) -> Bool {
+  is_counted(was.overall, @overall, grams, duration) and every band in 0..band_count {
+    if celsius is some(degrees) and band == band_of(degrees) {
+      is_counted(was.bands[band], @bands[band], grams, duration)
+    } else {
+      @bands[band] == was.bands[band]
+    }
+  }
 }
 
 spec fn is_counted(was: Tally, now: Tally, grams: Int, duration: Duration) -> Bool {

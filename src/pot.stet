@@ -7,7 +7,7 @@ import ./drying { Drying }
 import ./history { History }
 import ./noise { Noise }
 import ./reading { Celsius, Reading }
-import ./saucer { Rise, Saucer }
+import ./saucer { Rise, Saucer, all_follow }
 
 // A scale that reads this many grams or fewer has nothing on it.
 const empty_scale = 20
@@ -148,7 +148,9 @@ pub fn Pot.record(edit self, reading: Reading) {
     if reading.at - (old @last).at > 6h {
       @phase == :drying(reading) and counts_nothing(old self, self)
     } else if reading.at - start.at >= 30m {
-      @phase == :drying(reading) and @used == old @used + start.grams - reading.grams
+      @phase == :drying(reading)
+        and @used == old @used + start.grams - reading.grams
+        and (old self).learns_rate(@drying, start, reading)
     } else {
       @phase == old @phase and counts_nothing(old self, self)
     }
@@ -234,6 +236,20 @@ pub fn Pot.record(edit self, reading: Reading) {
       and if (old @capacity).full() is some(was) {
         @capacity.full() is some(full) and full == was - grams
       }
+  }
+
+  // **Keeping track.** The claims above rest on what it remembers, so none of that is made up or
+  // lost.
+  claim @heard_at == reading.at and @rulings == old @rulings
+  claim if @lifted_at is none { @last == reading }
+  claim keeps_calm_reading(old self, self, reading)
+  claim keeps_dips(old self, self, reading)
+  claim keeps_peak(old @phase, @phase, reading)
+  claim keeps_rises(old self, self, reading)
+
+  // A pot that holds its weight is calm again in two minutes, or an hour after a watering.
+  claim if @lifted_at is none and old @lifted_at is none and (old self).is_at_rest(reading) {
+    @phase == :drying(reading)
   }
 
   @heard_at = reading.at
@@ -466,6 +482,7 @@ fn Pot.settle(edit self, pour: Pour, after: Reading, flow: Int) {
 
   claim @capacity.learned() == (old self).learned_from_rise(pour, after)
   claim @unladen == (old self).unladen_after_rise(pour, after)
+  claim (old self).leaves_in_saucer(@saucer.rises, pour, after)
 
   dried = max(grams_lost(flow, after.at - pour.began_at), @expected_loss(pour.before, after))
   drained = pour.peak - after.grams - dried
@@ -531,6 +548,7 @@ fn Pot.is_put_back(self, before: Reading, after: Reading) -> Bool {
 fn Pot.change_suddenly(edit self, before: Reading, after: Reading, at: Moment) {
   spec lost = (old self).missing(before, after)
   claim @capacity.learned() == (old self).learned_from_drop(lost, at)
+  claim (old self).leaves_after_drop(@saucer.rises, lost)
 
   spec is_run_off = (old self).run_off_source(lost, at) is not none
   claim if not is_run_off and (old @capacity).full() is some(was) {
@@ -549,6 +567,7 @@ fn Pot.change_suddenly(edit self, before: Reading, after: Reading, at: Moment) {
 fn Pot.take_off(edit self, grams: Int, at: Moment) {
   claim @capacity.learned() == (old self).learned_from_drop(grams, at)
   claim @unladen == (old self).unladen_after_drop(grams, at)
+  claim @saucer.rises.is_empty()
 
   match @saucer.source_of(grams, at, @noise.margin()) {
     some(rise) => @count_as_drained(rise, grams)

@@ -6,8 +6,9 @@ part of pot
 spec fn Phase.is_in_order(self, latest: Moment) -> Bool {
   match self {
     :drying(start) => start.at <= latest
-    :unsteady(disturbance) => disturbance.before.at <= disturbance.still.at <= latest
-    :draining(pour) => pour.before.at <= latest
+    :unsteady(Disturbance { before, still, rebound, .. }) =>
+      before.at <= still.at <= latest and (rebound?.at else latest) <= latest
+    :draining(pour) => pour.before.at <= latest and pour.poured_at <= latest
   }
 }
 
@@ -58,9 +59,7 @@ spec fn Pot.is_too_fast(self, from: Reading, to: Reading) -> Bool {
   3_600_000 * beyond_noise > hourly_milligrams * (to.at - from.at).seconds()
 }
 
-// The temperature between two readings, which isn't known across a long silence.
 spec fn celsius_between(from: Reading, to: Reading) -> Celsius? {
-  if to.at - from.at > 6h { return none }
   match (from.celsius, to.celsius) {
     (some(first), some(second)) => Celsius((first + second) / 2)
     else => to.celsius
@@ -69,7 +68,26 @@ spec fn celsius_between(from: Reading, to: Reading) -> Celsius? {
 
 // The grams that it dries between two readings, at the rate that has been learned.
 spec fn Pot.dries(self, from: Reading, to: Reading) -> Int {
-  @drying.rate_at(celsius_between(from, to)) * (to.at - from.at).seconds() / 3_600_000
+  celsius = if to.at - from.at > 6h { none } else { celsius_between(from, to) }
+  @drying.rate_at(celsius) * (to.at - from.at).seconds() / 3_600_000
+}
+
+// A span of drying is learned from, unless the pot is over a quarter deeper than its usual dry
+// point.
+spec fn Pot.learns_rate(self, next: Drying, start: Reading, end: Reading) -> Bool {
+  if @drying.is_learned()
+      and @capacity.full() is some(full)
+      and @capacity.usual_depth() is some(usual)
+      and 4 * (full - @last.grams - usual) > usual {
+    identical(next, @drying)
+  } else {
+    next.has_counted(
+      @drying,
+      start.grams - end.grams,
+      end.at - start.at,
+      celsius_between(start, end),
+    )
+  }
 }
 
 // The grams that went between two readings, and that drying doesn't account for.
@@ -248,4 +266,131 @@ spec fn Pot.unladen_after_drop(self, grams: Int, at: Moment) -> Int {
   rise = @run_off_source(grams, at) else return @unladen
   before = rise.watering.before - picked_before(rise, grams)
   if kept_without(rise, grams) > before { max(@unladen, 3 * before / 2) } else { @unladen }
+}
+
+// A change is measured from the last reading before it, or for a drip, from the start of its span.
+spec fn keeps_calm_reading(was: Pot, now: Pot, reading: Reading) -> Bool {
+  before = match now.phase {
+    :drying(_) => return now.last_calm() == reading
+    :unsteady(disturbance) => disturbance.before
+    :draining(pour) => pour.before
+  }
+
+  now.last_calm() == before
+    and if was.phase is :drying(start)
+        and now.phase is :draining(_)
+        and not was.has_risen(was.last, reading) {
+          before == start and was.has_risen(start, reading)
+        } else {
+          before == was.last_calm()
+        }
+}
+
+// Each dip is a sudden drop that the scale showed. The first is always noted, and they're all
+// handed on to a watering that follows.
+spec fn keeps_dips(was: Pot, now: Pot, reading: Reading) -> Bool {
+  dips = now.phase.dips()
+  (every dip in dips {
+    was.phase.dips().has(dip) or was.is_dip_at(dip, reading) or was.is_dip_at(dip, was.last)
+  })
+    and match (was.phase, now.phase) {
+      (:drying(_), :unsteady(_)) =>
+        now.lifted_at is not none or (dips.size == 1 and was.is_dip_at(dips[0], reading))
+      (:unsteady(_), :draining(_)) => dips == was.phase.dips()
+      else => true
+    }
+}
+
+spec fn Pot.is_dip_at(self, dip: Dip, reading: Reading) -> Bool {
+  dip.at == reading.at
+    and @is_too_fast(@last_calm(), reading)
+    and dip.grams == @missing(@last_calm(), reading)
+}
+
+// The top of a rise and the bottom of a drop are weights that the scale showed.
+spec fn keeps_peak(was: Phase, now: Phase, reading: Reading) -> Bool {
+  match (was, now) {
+    (_, :drying(_)) => true
+    (:drying(_), :unsteady(next)) =>
+      next.rebound is none and (next.still == reading or next.still == next.before)
+    (:unsteady(disturbance), :unsteady(next)) => next == disturbance
+      or (next.still == reading
+        and (next.rebound == reading or next.rebound == disturbance.rebound))
+    (:draining(_), :unsteady(_)) => false
+    (:draining(pour), :draining(next)) => next.began_at == pour.began_at
+      and next.is_unseen == pour.is_unseen
+      and next.peak
+        == if next.poured_at == reading.at { max(pour.peak, reading.grams) } else { pour.peak }
+    (:drying(_), :draining(next)) => next.begins_with(reading)
+    (:unsteady(disturbance), :draining(next)) =>
+      next.begins_with(reading) or (disturbance.rebound is some(peak) and next.begins_with(peak))
+  }
+}
+
+spec fn Pour.begins_with(self, reading: Reading) -> Bool {
+  @began_at == reading.at and @poured_at == reading.at and @peak == reading.grams and not @is_unseen
+}
+
+// Only the first sudden drop after a rise can be its run-off.
+spec fn keeps_rises(was: Pot, now: Pot, reading: Reading) -> Bool {
+  if was.rise_that_settles(now.phase) is some(pour) {
+    return was.leaves_in_saucer(now.saucer.rises, pour, reading)
+  }
+
+  (grams, _) = was.drop_that_steadies(now.phase) else return identical(now.saucer, was.saucer)
+  was.leaves_after_drop(now.saucer.rises, grams)
+}
+
+spec fn Pot.leaves_after_drop(self, rises: [Rise], grams: Int) -> Bool {
+  if grams >= 0 { rises.size == 0 } else { all_follow(rises, @saucer.rises, -grams) }
+}
+
+// Whatever may have been water is kept as it was seen, with what was known just before it.
+spec fn Pot.leaves_in_saucer(self, rises: [Rise], pour: Pour, after: Reading) -> Bool {
+  found = @finding(pour, after)
+  if not found.has_stayed {
+    (grams, _) = @drop_under_rise(pour, after) else return identical(rises, @saucer.rises)
+    return @leaves_after_drop(rises, grams)
+  }
+
+  put_on = -@missing(pour.before, after)
+  if not found.may_be_water { return all_follow(rises, @saucer.rises, put_on) }
+  rise = rises.last() else return false
+  earlier = rises[..rises.size - 1]
+  keeps_earlier = if found.is_water {
+    earlier.size == 0
+  } else {
+    (every kept in earlier {
+      any was in @saucer.rises { kept.follows(was, put_on) }
+    })
+      and every was in @saucer.rises {
+        pour.began_at - was.began_at > 18h or any kept in earlier { kept.follows(was, put_on) }
+      }
+  }
+
+  keeps_earlier
+    and rise.began_at == pour.began_at
+    and rise.watering.before == found.before
+    and rise.watering.after == after.grams
+    and rise.watering.has_drained == found.has_drained
+    and rise.dips == pour.dips
+    and rise.known.learned() == @learned_before_rise(pour, after)
+    and rise.is_water == found.is_water
+    and rise.put_on_since == 0
+}
+
+spec fn Pot.is_at_rest(self, reading: Reading) -> Bool {
+  match @phase {
+    :drying(_) => false
+    :unsteady(Disturbance { before, still, rebound, .. }) => rebound is none
+      and reading.at - still.at >= 2m
+      and not @is_too_fast(still, reading)
+      and not @has_risen(still, reading)
+      and not @has_risen(before, reading)
+    :draining(pour) => reading.at - pour.poured_at >= 1h
+      and reading.at - pour.start.at >= 30m
+      and pour.start.grams - reading.grams <= @dries(pour.start, reading)
+      and not @has_risen(pour.start, reading)
+      and not @has_risen(@last, reading)
+  }
 }

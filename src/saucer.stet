@@ -36,6 +36,16 @@ pub spec fn Saucer.latest_to_explain(self, grams: Int, at: Moment, margin: Int) 
   @rises.last_where(rise => rise.explains(grams, at, margin))
 }
 
+// It's the same rise, with `grams` more put on the pot since.
+pub spec fn Rise.follows(self, was: Rise, grams: Int) -> Bool {
+  identical(self, Rise { ..was, put_on_since: @put_on_since })
+    and @put_on_since == was.put_on_since + grams
+}
+
+pub spec fn all_follow(rises: [Rise], were: [Rise], grams: Int) -> Bool {
+  rises.size == were.size and every i in 0..rises.size { rises[i].follows(were[i], grams) }
+}
+
 pub fn Saucer.new() -> Saucer {
   claim result.rises.is_empty()
 
@@ -56,10 +66,7 @@ pub fn Saucer.add(edit self, take rise: Rise) {
 }
 
 pub fn Saucer.note_put_on(edit self, grams: Int) {
-  claim identical(@rises, (old @rises).map(rise => Rise {
-    ..rise,
-    put_on_since: rise.put_on_since + grams,
-  }))
+  claim all_follow(@rises, old @rises, grams)
 
   for edit rise in @rises { rise.put_on_since += grams }
 }
