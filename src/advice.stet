@@ -1,5 +1,5 @@
 // Says whether a pot will last until the gardener is back, and how much water it can take.
-import ./forecast { Forecast }
+import ./forecast { Forecast, loss_grows }
 import ./pot { Pot, longest_gap }
 
 // Amounts are rounded down to this many milliliters. One of those weighs a gram.
@@ -36,6 +36,15 @@ pub data Gauge { below_full: Int, depth: Int }
 // Returns none until a watering has been seen. If the gardener hasn't chosen a depth, it's the one
 // at which they usually water.
 pub fn gauge(pot: Pot, chosen_depth: Int?, now: Moment) -> Gauge? {
+  claim (result is none) == (pot.capacity.full() is none)
+
+  // It goes on drying after its latest reading, and a weight over full is no store of water.
+  claim if result is some(level) and pot.capacity.full() is some(full) {
+    seen = pot.last_believed()
+    level.below_full == max(full - seen.grams, 0) + Forecast.new(pot, 0).loss(seen.at, now)
+      and level.depth == (chosen_depth else pot.capacity.usual_depth())
+  }
+
   since_reading = Forecast.new(pot, 0).loss(pot.last_believed().at, now)
   Gauge {
     below_full: (try pot.grams_below_full()) + since_reading,
@@ -73,14 +82,36 @@ pub fn judge(pot: Pot, chosen_depth: Int?, trip: Trip) -> Verdict {
       < level.depth
   }
 
+  // It's offered all that it can take, to within 5 ml, and only given up on if that's too little.
+  claim if result is :water(amount) | :cannot_last(amount)
+      and gauge(pot, chosen_depth, trip.now) is some(level) {
+    amount + 5 > min(level.below_full, pot.capacity.most_held)
+  }
+
+  claim if result is :cannot_last(amount) and gauge(pot, chosen_depth, trip.now) is some(level) {
+    level.below_full - amount + Forecast.new(pot, trip.warmer).loss(trip.now, trip.back)
+      >= level.depth
+  }
+
+  // A pot is only left to be checked by hand for a reason that's true.
+  claim if result is :check(reason) {
+    match reason {
+      :off_scale => pot.lifted_at is not none
+      :silent => trip.now - pot.heard_at > 6h
+      :never_watered => pot.capacity.full() is none
+      :learning => not pot.drying.is_learned()
+    }
+  }
+
   // The gardener isn't reassured about a pot that's out of sight or unknown, or that already weighs
-  // no more than the dry point that they chose.
+  // no more than its dry point.
   claim if result is :lasts {
     pot.lifted_at is none
       and trip.now - pot.heard_at <= 6h
       and pot.drying.is_learned()
       and pot.capacity.full() is some(full)
-      and if chosen_depth is some(depth) { pot.last_believed().grams > full - depth }
+      and (chosen_depth else pot.capacity.usual_depth()) is some(depth)
+      and pot.last_believed().grams > full - depth
   }
 
   level =
@@ -92,4 +123,15 @@ pub fn judge(pot: Pot, chosen_depth: Int?, trip: Trip) -> Verdict {
 
   amount = min(level.below_full, pot.capacity.most_held) / measure * measure
   if needed < level.grams_left() + amount { :water(amount) } else { :cannot_last(amount) }
+}
+
+// Coming back later never takes a pot off the list.
+pub proof fn stays_listed(pot: Pot, chosen_depth: Int?, trip: Trip, later: Moment) {
+  require trip.back <= later
+
+  claim if judge(pot, chosen_depth, trip) is :water(_) | :cannot_last(_) {
+    judge(pot, chosen_depth, Trip { ..trip, back: later }) is :water(_) | :cannot_last(_)
+  }
+
+  loss_grows(Forecast.new(pot, trip.warmer), trip.now, trip.back, later)
 }

@@ -242,6 +242,15 @@ pub fn Pot.record(edit self, reading: Reading) {
   // lost.
   claim @heard_at == reading.at and @rulings == old @rulings
   claim if @lifted_at is none { @last == reading }
+  claim every hour in 0..24 {
+    @temperatures[hour]
+      == if hour == reading.at.seconds().floor_mod(86_400) / 3600 {
+        reading.celsius
+      } else {
+        old @temperatures[hour]
+      }
+  }
+
   claim keeps_calm_reading(old self, self, reading)
   claim keeps_dips(old self, self, reading)
   claim keeps_peak(old @phase, @phase, reading)
