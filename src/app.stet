@@ -121,11 +121,23 @@ pub fn App.warm_forecast(edit self, bands: Int) {
 
 // A trip is over once its return time has passed.
 pub fn App.trip(self, now: Moment) -> Trip {
+  claim result.now == now and result.warmer == @choices.warmer
+  claim result.back == if @choices.back is some(back) and back > now { back } else { now }
+
   Trip { now, back: max(@choices.back else now, now), warmer: @choices.warmer }
 }
 
 // A row for each pot, with the first to go dry at the top.
 pub fn App.rows(self, now: Moment) -> List<Row> {
+  // No pot is left out, and each is judged by its own dry point and the gardener's trip.
+  claim result.size == @greenhouse.pots.size
+  claim every name, pot in @greenhouse.pots {
+    any row in result {
+      row.name == name
+        and row.verdict == advice.judge(pot, @choices.pots.get(name)?.depth, @trip(now))
+    }
+  }
+
   trip = @trip(now)
   var rows = @greenhouse.pots.map((name, pot) => row_for(name, pot, @choices.depth_of(name), trip))
   rows.sort_by(row => (row.dry_in is none, row.dry_in else 0s, unicode.name_key(row.name)))
@@ -133,6 +145,8 @@ pub fn App.rows(self, now: Moment) -> List<Row> {
 }
 
 fn row_for(name: Str, pot: Pot, chosen_depth: Int?, trip: Trip) -> Row {
+  claim result.name == name and result.verdict == advice.judge(pot, chosen_depth, trip)
+
   gauge = advice.gauge(pot, chosen_depth, trip.now)
   verdict = advice.judge(pot, chosen_depth, trip)
   Row {

@@ -36,6 +36,19 @@ pub fn Greenhouse.read_lines(edit self, lines: [u8], local: Zone, now: Moment) {
 }
 
 fn Greenhouse.record(edit self, line: Line, now: Moment) {
+  // A reading only reaches its own pot, and no pot is ever dropped.
+  claim every name: Text {
+    name == line.pot or identical(@pots.get(name), (old @pots).get(name))
+  }
+
+  claim if (old @pots).has(line.pot) { @pots.has(line.pot) }
+
+  // It's taken in or counted as skipped, unless it's of a forgotten pot or a scale that's unused.
+  claim @pots.get(line.pot)?.heard_at == some(line.reading.at)
+    or (@skipped?.count else 0) > ((old @skipped)?.count else 0)
+    or (@choices.get(line.pot)?.forgotten_until is some(until) and line.reading.at <= until)
+    or (not @pots.has(line.pot) and line.reading.grams <= 20)
+
   if line.reading.at > now + clock_error_allowed { return @skip("its time is in the future") }
   if @choices.get(line.pot)?.forgotten_until is some(until) and line.reading.at <= until { return }
   if edit @pots.get(line.pot) is some(known) {

@@ -22,16 +22,47 @@ pub table section_of(verdict: Verdict) -> Section {
 
 type Line = heading(Section) | pot(Row) | gap
 
-pub fn show(rows: [Row], trip: Trip, local: Zone) {
+// Only a pot that's judged to last is under "No need to water".
+claim every verdict: Verdict { (section_of(verdict) == :lasts) == (verdict is :lasts) }
+
+fn lines_of(rows: [Row]) -> List<Line> {
+  // Every pot is there, and follows its own heading or another pot of that section.
+  claim every row in rows { result.has(:pot(row)) }
+  claim is_under_headings(result)
+
   var lines = List<Line>()
-  for section in Section.all {
+  for done, section in Section.all {
+    invariant is_under_headings(lines)
+    invariant every row in rows { Int(section_of(row.verdict)) >= done or lines.has(:pot(row)) }
+
     members = rows.filter(row => section_of(row.verdict) == section)
     if members.is_empty() { continue }
     if not lines.is_empty() { lines.push(:gap) }
     lines.push(:heading(section))
-    for row in members { lines.push(:pot(row)) }
+    lines += members.map(row => Line.pot(row))
   }
 
+  lines
+}
+
+spec fn is_under_headings(lines: [Line]) -> Bool {
+  every at, line in lines {
+    if line is :pot(row) {
+      at > 0 and section_at(lines[at - 1]) == some(section_of(row.verdict))
+    }
+  }
+}
+
+spec fn section_at(line: Line) -> Section? {
+  match line {
+    :heading(section) => section
+    :pot(row) => section_of(row.verdict)
+    :gap => none
+  }
+}
+
+pub fn show(rows: [Row], trip: Trip, local: Zone) {
+  lines = lines_of(rows)
   ui.panel(title(rows), height: :fill, padding: (1, 0), () => {
     ui.scroll_list("list", lines.size, index => match lines[index] {
       :heading(section) =>
