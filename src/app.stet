@@ -65,6 +65,8 @@ pub fn App.take_in(edit self, batch: Batch, now: Moment) {
 }
 
 fn App.choose(edit self, change: Change) {
+  claim @unsaved == old @unsaved + [change]
+
   @choices.apply(change)
   @unsaved.push(change)
 }

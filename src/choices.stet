@@ -30,6 +30,13 @@ pub type Change =
   | forget(pot: Text, until: Moment)
 
 pub fn Choices.apply(edit self, change: Change) {
+  // The change takes effect, and no other choice is lost by it.
+  claim @back == if change is :back(at) { at } else { old @back }
+  claim @warmer == if change is :warmer(degrees) { degrees } else { old @warmer }
+  claim every name: Text {
+    follows(change, name, (old self).of_pot(name), @of_pot(name))
+  }
+
   match change {
     :back(at) => @back = at
     :warmer(degrees) => @warmer = degrees
@@ -40,6 +47,18 @@ pub fn Choices.apply(edit self, change: Change) {
       rulings.push(ruling)
     }
     :forget(name, until) => @pots[name] = PotChoices { forgotten_until: until }
+  }
+}
+
+spec fn Choices.of_pot(self, name: Text) -> PotChoices { @pots.get(name) else PotChoices {} }
+
+spec fn follows(change: Change, name: Text, was: PotChoices, now: PotChoices) -> Bool {
+  match change {
+    :depth(pot, depth) if pot == name => now == PotChoices { ..was, depth }
+    :ruling(pot, ruling) if pot == name => now == PotChoices { ..was, rulings: now.rulings }
+      and now.rulings == was.rulings.filter(earlier => earlier.at != ruling.at) + [ruling]
+    :forget(pot, until) if pot == name => now == PotChoices { forgotten_until: until }
+    else => now == was
   }
 }
 

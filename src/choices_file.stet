@@ -13,6 +13,9 @@ pub fn load(path: Path) -> Choices {
 
 // Applies the changes to what the file holds now, so that another panel's choices aren't lost.
 pub fn save(path: Path, changes: [Change]) {
+  claim if succeeds { io.update returned _ }
+  claim never uses files except [io.update]
+
   io.update(path, wait: longest_wait, contents => {
     var choices = if contents is some(saved) {
       json.decode_saved<Choices>(saved)

@@ -1,6 +1,8 @@
 import sim
 import system { FakeDisk }
 import tasks
+import ./choices { Depth, Warmer }
+import ./pot { Ruling }
 
 with Fs, Disk, FileInfo, FileControl = FakeDisk.new()
 
@@ -35,4 +37,41 @@ test "a failing disk or a power cut leaves the old choices or the new, and new i
   Disk.restart(Sim.below(9))
   warmer = load("choices.json").warmer
   expect warmer == 10 or (warmer == 5 and not is_saved)
+}
+
+test "any choices are read back exactly, whatever the pot's name or the time" (
+  changes: List<Change>,
+) {
+  var chosen = Choices {}
+  for change in changes {
+    chosen.apply(change)
+    save("choices.json", [change])
+  }
+
+  expect load("choices.json") == chosen
+}
+
+// With so few names and times, changes often meet.
+type Name = fig | mint
+type Hour = Int where 0 <= it <= 2
+type Choice = warmer(Warmer) | depth(Name, Depth?) | ruling(Name, Hour, Bool) | forget(Name, Hour)
+
+fn change_of(choice: Choice) -> Change {
+  match choice {
+    :warmer(degrees) => :warmer(degrees)
+    :depth(pot, depth) => :depth(pot.name, depth)
+    :ruling(pot, hour, is_water) => :ruling(pot.name, Ruling { at: monday + 1h * hour, is_water })
+    :forget(pot, hour) => :forget(pot.name, monday + 1h * hour)
+  }
+}
+
+test "a save that seemed to fail can be tried again, with later choices added" (
+  first: [Choice; 4],
+  later: [Choice; 2],
+) {
+  changes = (first[..] + later[..]).map(choice => change_of(choice))
+  save("once.json", changes)
+  save("twice.json", changes[..first.size])
+  save("twice.json", changes)
+  expect load("twice.json") == load("once.json")
 }

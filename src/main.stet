@@ -26,6 +26,9 @@ Options is cli.Cli { readings as "READINGS", choices as "--choices FILE" }
 // How long the program has to finish after a signal such as SIGTERM.
 const time_to_stop = 5s
 
+// All that it ever changes is its choices and their folder, and never the readings.
+claim never uses files except [files.read, choices_file.save, io.make_private_folders]
+
 type Failure { message: LogLine }
 
 type State { app: App, feed: Feed }
@@ -55,6 +58,13 @@ fn default_choices_path() -> Path {
 }
 
 fn save_choices(path: Path, edit panel: App) {
+  // A choice only stops being unsaved once a save of it has succeeded.
+  claim before choices_file.save(_, changes) { changes == old panel.unsaved }
+  claim if fails { panel.unsaved == old panel.unsaved }
+  claim if succeeds {
+    panel.unsaved.is_empty() and ((old panel.unsaved).is_empty() or choices_file.save returned _)
+  }
+
   if panel.unsaved.is_empty() { return }
   choices_file.save(path, panel.unsaved)
   panel.unsaved.clear()
@@ -69,7 +79,21 @@ fn autosave(path: Path, edit panel: App) {
   }
 }
 
+fn save_at_end(path: Path, edit panel: App) {
+  claim if succeeds { panel.unsaved.is_empty() and save_choices returned _ }
+
+  save_choices(path, edit panel) catch e {
+    fail Failure { message: "your latest choices weren't saved: {e}" }
+  }
+}
+
 fn run(options: Options) -> ui.Ending {
+  // However the screen ends, the choices that are still unsaved get one more try, and it's an error
+  // if that fails.
+  claim after terminal.full_screen returned _ { save_at_end called }
+  claim after terminal.full_screen failed _ { save_at_end called }
+  claim if succeeds { save_at_end never failed }
+
   readings = options.readings.path()
   choices_path = if options.choices is some(file) {
     file.path()
@@ -92,16 +116,14 @@ fn run(options: Options) -> ui.Ending {
       autosave(choices_path, edit draft.app)
     })
   }) catch e {
+    save_at_end(choices_path, edit state.app)
     fail Failure { message: "can't use the terminal: {e}" }
   }
 
   // If a signal stopped the program, it exits by that signal once main has returned.
   if received is some(signal) { Signals.exit_with_signal(signal) }
 
-  save_choices(choices_path, edit state.app) catch e {
-    fail Failure { message: "your latest choices weren't saved: {e}" }
-  }
-
+  save_at_end(choices_path, edit state.app)
   ending
 }
 

@@ -118,3 +118,23 @@ test "a correction takes effect at once, and is still there the next time" {
   Stdin.after(1s, "q")
   expect main() == 0 and not Stdout.out.contains("Fig")
 }
+
+test "a choice isn't lost without a word if the terminal breaks" {
+  Fs.free_bytes = 0
+  Stdin.after(1s, "+")
+  Stdin.after(4s, "q")
+  run_as_written()
+  (has_room, is_output_lost) = (each(true, false), each(true, false))
+  _ = tasks.all(
+    () => expect main() == if has_room { 0 } else { 1 },
+    () => {
+      _ = tasks.sleep(2s)
+      if has_room { Fs.free_bytes = 1_000_000 }
+      Stdout.lost = is_output_lost
+      Terminal.set_input_mode.answer_next(:failed(:other))
+    },
+  )
+
+  expect choices_file.load(default_choices).warmer == if has_room { 5 } else { 0 }
+  expect Log.lines.any(line => line.contains("weren't saved")) == not has_room
+}
