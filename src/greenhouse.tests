@@ -16,3 +16,8 @@ test "damaged, repeated, late and future lines are counted, and the rest are sti
   expect greenhouse.pots["Fig"].last.grams == 899 and greenhouse.pots["Fig"].events.is_empty()
   expect greenhouse.skipped is some(Skipped { count: 1, last_line: 3, .. })
 }
+
+test "each skipped line adds to the count" {
+  expect after_reading("a\n120,Fig,900\nb\nc\n").skipped
+    is some(Skipped { count: 3, last_line: 4, .. })
+}

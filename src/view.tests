@@ -234,3 +234,19 @@ test "a light pot gets a countdown from its first soaking" {
   var panel = panel_of(fall(1000, 600) + soaked_to(1400) + fall(1399, 1000))
   expect panel.press("").contains("Pot 1,000 g █████░░░░░ 50% 1d 9h fine for now")
 }
+
+test "a pot on its first day gets no countdown, and its full weight is only a lower limit" {
+  var panel = panel_of(fall(1000, 970) + fall(1300, 1270))
+  screen = panel.press("")
+  expect screen.contains("? still learning") and screen.contains("Full ≥ 1,288 g")
+  expect panel.press("r2h\r").lines()[3..5] == ["│ Check by hand │", "│ Pot still learning │"]
+}
+
+test "a pot with no thermometer is listed by its average rate" {
+  weights = fall(1000, 600) + soaked_to(1400) + fall(1399, 1000)
+  var panel = Panel(readings_of(weights).map(each => "{each.at},Pot,{each.grams}\n").join(""))
+  expect panel.press("").contains("Dries 12 g/h, with no thermometer")
+  expect panel.press("r33h\r").contains("No need to water")
+  expect panel.press("r34h\r").lines()[3..5]
+    == ["│ Water now │", "│ Pot 390 ml or it's dry Thu 7 Jan 11:16 │"]
+}
