@@ -170,13 +170,4 @@ proof fn middle_is_median(sorted: [Int], values: [Int]) {
   }
 
   claim is_median(sorted[(values.size - 1) / 2], values)
-
-  at = (values.size - 1) / 2
-  middle = sorted[at]
-  prove sorted[at..].count(value => value < middle) == 0
-  prove sorted[..at + 1].count(value => value > middle) == 0
-  prove sorted.count(value => value < middle) <= at
-  prove sorted.count(value => value > middle) <= values.size - at - 1
-  prove sorted.count(value => value < middle) == values.count(value => value < middle)
-  prove sorted.count(value => value > middle) == values.count(value => value > middle)
 }

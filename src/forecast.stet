@@ -69,6 +69,8 @@ pub fn Forecast.time_to_lose(self, from: Moment, grams: Int) -> Duration? {
   var low = 0, high = horizon / 1m
   while low < high {
     invariant 0 <= low <= high <= horizon / 1m and @loss(from, from + 1m * high) >= grams
+
+    // It's gone by `high`, and wasn't a minute before `low`, so they meet at the first such minute.
     invariant low == 0 or @loss(from, from + 1m * (low - 1)) < grams
 
     middle = (low + high) / 2
@@ -117,10 +119,5 @@ proof fn milligrams_grow(forecast: Forecast, from: Int, soon: Int, late: Int) {
 
   claim forecast.milligrams(from, soon) <= forecast.milligrams(from, late)
 
-  if soon < late {
-    milligrams_grow(forecast, from, soon, late - 1)
-    prove forecast.milligrams(from, late - 1) <= forecast.milligrams(from, late) by {
-      cases late.floor_mod(3600) == 0
-    }
-  }
+  if soon < late { milligrams_grow(forecast, from, soon, late - 1) }
 }

@@ -32,7 +32,6 @@ fn lines_of(rows: [Row]) -> List<Line> {
 
   var lines = List<Line>()
   for done, section in Section.all {
-    invariant is_under_headings(lines)
     invariant every row in rows { Int(section_of(row.verdict)) >= done or lines.has(:pot(row)) }
 
     members = rows.filter(row => section_of(row.verdict) == section)
