@@ -26,6 +26,8 @@ pub fn Drying.new() -> Drying {
 }
 
 pub fn band_of(celsius: Int) -> Band {
+  claim (result == 0 or celsius >= 5 + 5 * result) and (result == 6 or celsius < 10 + 5 * result)
+
   (celsius.floor_div(band_degrees) - 1).clamp(0, band_count - 1)
 }
 

@@ -179,6 +179,13 @@ pub fn Pot.record(edit self, reading: Reading) {
     @phase is :draining(pour) and pour.poured_at == reading.at
   }
 
+  // So does a drip, once it adds up over a span.
+  claim if old @phase is :drying(start)
+      and (old self).has_risen(start, reading)
+      and @lifted_at is none {
+    @phase is :draining(pour) and pour.poured_at == reading.at
+  }
+
   claim if old @phase is :draining(pour) and reading.at - pour.poured_at < 1h {
     @phase is :draining(next) and (next.poured_at == pour.poured_at or next.poured_at == reading.at)
   }
@@ -227,6 +234,21 @@ pub fn Pot.record(edit self, reading: Reading) {
     counts_nothing(old self, self) and (old @phase is not :drying(_) or @phase is not :drying(_))
   }
 
+  // It's only measured once it has held for two minutes, so one that comes in stages counts whole.
+  claim if old @phase is :drying(_) and @phase is :unsteady(next) and @lifted_at is none {
+    next.still == reading
+  }
+
+  claim if old @phase is :unsteady(Disturbance { still, .. }) and @lifted_at is none {
+    if old @lifted_at is not none
+        or (old self).is_too_fast(still, reading)
+        or (old self).has_risen(still, reading) {
+      @phase is :draining(_) or (@phase is :unsteady(next) and next.still == reading)
+    } else {
+      @phase is not :drying(_) or reading.at - still.at >= 2m
+    }
+  }
+
   // The pot looks no thirstier while it's handled, or for what turns out to have been taken off.
   claim if @phase is :unsteady(_) { @grams_below_full() == (old self).grams_below_full() }
   claim if (old self).drop_that_steadies(@phase) is some((grams, at))
@@ -242,6 +264,7 @@ pub fn Pot.record(edit self, reading: Reading) {
   // lost.
   claim @heard_at == reading.at and @rulings == old @rulings
   claim if @lifted_at is none { @last == reading }
+  claim 10 * @noise.margin() <= 11 * (old @noise).margin() + 10
   claim every hour in 0..24 {
     @temperatures[hour]
       == if hour == reading.at.seconds().floor_mod(86_400) / 3600 {
