@@ -35,7 +35,7 @@
 
 ### Learning and advice
 - The full weight is the highest of the last three waterings that drained or set a record. It's shown with ≥ until one has drained.
-- The usual dry point is the median of how far below full the pot was before its last five waterings.
+- The usual dry point is the median of how far below full the pot was before its last five waterings, or the lesser of the middle two. It's never further below full than the pot has been seen to hold.
 - A chosen dry point is kept as a distance below the full weight, so it moves as the plant grows or is picked.
 - Rates are learned in bands of 5 °C, and recent days count for more. Nothing is learned while a pot is over a quarter deeper than its usual dry point, since it may be wilting.
 - A temperature that hasn't been seen takes the nearest cooler rate plus a third for each 5 °C, or else the nearest warmer rate.

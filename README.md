@@ -48,12 +48,28 @@ A scale can't settle everything, so these get simple rules. Your word by `x` out
 - **A cane** may pass for water, and make its pot look wetter, until you correct it.
 
 ## What's proved
-- **Lifting.** While a scale reads 20 g or less, or under half of what its pot weighed (now, and before its last gain), and at the reading when the pot comes back, nothing is added to the plant's use or its drying rates. No later measurement of drying reaches back across the lift.
-- **Drainage.** After a jump in weight that is beyond the scale's noise, nothing counts as use or drying for at least an hour. Noticing a slow drip, and when a longer flow has died down, is only tested.
-- **The amount.** It's never more than the pot has gained from one watering, from its lowest reading just before it to its weight at least an hour after it, nor more than the room that the pot is reckoned to have.
-- **Run-off.** When a drop is taken for run-off, what the pot holds goes back to what it was before that watering, or to no more than that watering's gain less the run-off. Recognizing the drop is only tested, as is keeping track of the earlier weights that this and the amount rest on.
-- **Picking.** A drop that's judged too fast for drying isn't counted as use. When it has steadied and isn't taken for run-off, the full weight moves by as much, less the drying expected meanwhile. A picking just before a watering is never reckoned at more than the drop or the shortfall, and needs drainage.
-- **The list.** A pot is marked for watering exactly if the forecast takes it to its dry point by your return, and an amount that's offered as enough is enough by that forecast. A pot is never marked as lasting if it's off its scale, silent for over six hours, or not yet learned.
+These hold for any readings, in each call that returns. They say that the panel keeps to its rules, here and in NOTES.md, and not that its guesses are right. "Noise" is the margin that it has learned for a scale.
+
+- **Lifting.** A pot is lifted exactly while its scale reads 20 g or less, or under half of both its last calm weight and its weight before its latest gain. That last weight counts half as much again if the gain was a watering that more than doubled it, or turns out to have been once its run-off is emptied. So a reading under half of the least that the pot has ever weighed on its scale is always a lift. During a lift, and at the reading when the pot comes back, nothing is added to the plant's use or its drying rates, and no later measurement of drying reaches back across it. A lift that leaves more on the scale is treated as any other drop.
+- **Drainage.** After a jump in weight that's beyond the noise, nothing counts as use or drying for at least an hour. The same goes for a drip, once it adds up to that much within one half-hour span. When a longer flow has died down is only tested.
+- **Drying.** Half an hour in which the pot did nothing but dry, with no long silence, is counted as use. Unless the plant may be wilting, it's also learned from, at its own temperature.
+- **Picking.** A drop that's too fast for drying, by the limits in NOTES.md, isn't counted as use, and the pot looks no thirstier while it steadies. If it isn't run-off, the full weight and the usual dry point then move by as much, less the drying expected meanwhile. A dip just before a watering is a picking only if that watering drains short of full by half of it, and never weighs more than the dip or the shortfall. Of the dips that were noted, one that fits the rule is never missed. Which later dips are noted while a pot is being handled is only tested, though each is a drop that the scale showed.
+- **Run-off.** A sudden drop that fits the rule for run-off is always taken for it, and no other is. The full weight, the usual dry point and what the pot holds are then what they'd be if that much had drained away by itself.
+- **The full weight and the usual dry point** change only when a drop steadies or a rise settles, and then exactly by the rules in NOTES.md. A top-up never lowers the full weight, and the usual dry point is always below it, by no more than the pot holds.
+- **The amount.** It's never more than the pot holds, or than the room that it's reckoned to have, and it's within 5 ml of the lesser. What it holds is only ever what one rise left in it an hour or more later, less any emptied run-off, plus a picking as above. That rise has to be within the limits for water, without its run-off, or be one that you said was water.
+- **The list.** Every pot is on it, under the heading for its own verdict. A pot is marked for watering exactly if the forecast takes it to its dry point by your return, and a later return never unmarks it. The forecast counts every hour at the rate for its temperature. An amount is offered as enough exactly if it is, by that forecast. A pot is never marked as lasting if it's off its scale, silent for over six hours, not yet learned, or already reckoned to be at its dry point. Drawing the list is only tested.
+- **Your choices.** Making one changes no other, except that forgetting a pot drops its own. A save only marks choices as saved once it has succeeded. When the screen closes there's a last try, and the panel fails if that does. It changes files only to save the choices and to make their folder. That each key makes the right choice, and that the file reads back the same, is only tested.
 
 ## What's only tested
-Telling a real change from noise, a watering from a cane, and a picking from fast drying, a heft or run-off are judgments. They, the learned weights and rates, and the forecast are tested against a simulated pot whose true water is known, and haven't met a real scale. Reading the file, return times, saving (with a failing disk, a power cut and two panels at once) and the screens are tested too. The limits in package.stet, which are enforced as it runs, let it write only its choices.
+Whether those rules tell a watering from a cane, and a picking from fast drying, a heft or run-off, and whether the learned weights, rates and forecast are near the truth, is tested against a simulated pot whose true water is known. None of it has met a real scale.
+
+The proofs also stop short of these, which are tested:
+- How the noise is learned. One reading is proved to widen it by no more than about a tenth.
+- The guess at the rate for a temperature that hasn't been seen, which is only proved to be no slower than some rate that has, or than the average.
+- The diary, from which something that's put back is recognized.
+- A soaking that never takes a picked pot back past its old weight, and telling that from a hand.
+- Reading the file, return times, getting your word by `x` to its pot, the screens, and saving, with a failing disk, a power cut, a broken terminal and two panels at once.
+- That no readings or keys make it panic.
+
+## What's checked as it runs
+The limits in package.stet let it write only its choices, or in their default folder. A pot's readings are checked to be in order, and a watering to have added weight.
