@@ -99,3 +99,11 @@ test "after any chores, the advice matches what really happens" (
     :check(_) => panic("it has seen enough to judge")
   }
 }
+
+test "expecting warmer weather doesn't take a pot off the list" {
+  // Its first night was hot and muggy, so it used less at 32 °C than it does at 27 °C.
+  var bench = after_a_soak()
+  for edit reading in bench.readings[..90] { reading.celsius = 32 }
+  expect verdict(bench, 800, 24h) is :water(_)
+  expect verdict(bench, 800, 24h, warmer: 5) is :water(_)
+}
