@@ -13,6 +13,11 @@ pub fn Forecast.new(pot: Pot, warmer: Int) -> Forecast {
     result.hourly[hour] == pot.drying.rate_at(pot.temperatures[hour], warmer)
   }
 
+  // Expecting warmer weather never makes a pot look as if it will last longer.
+  claim every hour in 0..24 {
+    warmer < 0 or result.hourly[hour] >= pot.drying.rate_at(pot.temperatures[hour])
+  }
+
   var hourly = [0; 24]
   for hour, celsius in pot.temperatures { hourly[hour] = pot.drying.rate_at(celsius, warmer) }
   Forecast { hourly }
