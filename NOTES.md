@@ -39,6 +39,7 @@
 - A chosen dry point is kept as a distance below the full weight, so it moves as the plant grows or is picked.
 - Rates are learned in bands of 5 °C, and recent days count for more. Nothing is learned while a pot is over a quarter deeper than its usual dry point, since it may be wilting.
 - A temperature that hasn't been seen takes the nearest cooler rate plus a third for each 5 °C, or else the nearest warmer rate.
+- Warmer weather takes the fastest rate on the way up from the latest day's temperature, so it never slows a forecast.
 - The forecast repeats the latest day's temperatures, and goes on counting down while a scale is silent or its pot is lifted.
 - Amounts are rounded down to 5 ml. A pot that lasts with under a tenth of the trip to spare is marked "only just".
 - A day with no time means 23:59, and today's weekday means next week's. An empty or passed return time means no trip, and the list then has the pots that are dry now. The warmer or cooler weather stays until it's changed.

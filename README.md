@@ -57,7 +57,7 @@ These hold for any readings, in each call that returns. They say that the panel 
 - **Run-off.** A sudden drop that fits the rule for run-off is always taken for it, and no other is. The full weight, the usual dry point and what the pot holds are then what they'd be if that much had drained away by itself.
 - **The full weight and the usual dry point** change only when a drop steadies or a rise settles, and then exactly by the rules in NOTES.md. A top-up never lowers the full weight, and the usual dry point is always below it, by no more than the pot holds.
 - **The amount.** It's never more than the pot holds, or than the room that it's reckoned to have, and it's within 5 ml of the lesser. What it holds is only ever what one rise left in it an hour or more later, less any emptied run-off, plus a picking as above. That rise has to be within the limits for water, without its run-off, or be one that you said was water.
-- **The list.** Every pot is on it, under the heading for its own verdict. A pot is marked for watering exactly if the forecast takes it to its dry point by your return, and a later return never unmarks it. The forecast counts every hour at the rate for its temperature. An amount is offered as enough exactly if it is, by that forecast. A pot is never marked as lasting if it's off its scale, silent for over six hours, not yet learned, or already reckoned to be at its dry point. Drawing the list is only tested.
+- **The list.** Every pot is on it, under the heading for its own verdict. A pot is marked for watering exactly if the forecast takes it to its dry point by your return, and a later return never unmarks it. The forecast counts every hour at the rate for its temperature, and expecting warmer weather never makes an hour's rate slower than the last day's weather would. An amount is offered as enough exactly if it is, by that forecast. A pot is never marked as lasting if it's off its scale, silent for over six hours, not yet learned, or already reckoned to be at its dry point. Drawing the list is only tested.
 - **Your choices.** Making one changes no other, except that forgetting a pot drops its own. A save only marks choices as saved once it has succeeded. When the screen closes there's a last try, and the panel fails if that does. It changes files only to save the choices and to make their folder. That each key makes the right choice, and that the file reads back the same, is only tested.
 
 ## What's only tested

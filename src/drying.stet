@@ -90,27 +90,43 @@ spec fn rate_of(tally: Tally) -> Int? {
   if tally.milligrams <= 0 { 0 } else { 3600 * tally.milligrams / tally.watched.seconds() }
 }
 
-// The rate to expect if it's `warmer` degrees above `celsius`. Where that hasn't been seen, the
-// guess errs on the thirsty side: it goes up with the heat, and doesn't go down with the cold.
+// The rate to expect if it's `warmer` degrees above `celsius`.
 pub fn Drying.rate_at(self, celsius: Celsius?, warmer: Int = 0) -> Int {
   claim result >= 0
-  claim if celsius is none {
+  claim if celsius is some(degrees) and @has_seen_a_band() {
+    // It's the fastest on the way up, so that each step of warmth can only add thirst.
+    top = band_of(degrees + warmer)
+    bottom = min(band_of(degrees), top)
+    (every band in bottom..=top { result >= @rate_in(band) })
+      and any band in bottom..=top { result == @rate_in(band) }
+  } else {
     result >= @average_rate() and (warmer > 0 or result == @average_rate())
   }
 
-  claim if celsius is some(degrees) {
-    if @seen_rate(band_of(degrees + warmer)) is some(rate) {
-      result == rate
-    } else {
-      // It's no slower than at some temperature that has been seen, or else than the average.
-      any band in 0..band_count { @seen_rate(band) is some(rate) and result >= rate }
-        or (result >= @average_rate() and every band in 0..band_count { @seen_rate(band) is none })
-    }
+  if celsius is some(degrees) and @has_seen_a_band() {
+    top = band_of(degrees + warmer)
+    var fastest = @rate_in(top)
+    for band in band_of(degrees)..top { fastest = max(fastest, @rate_in(band)) }
+    return fastest
   }
 
-  from_average = heated(@average_rate(), warmer.ceil_div(band_degrees))
-  degrees = celsius else return from_average
-  band = band_of(degrees + warmer)
+  heated(@average_rate(), warmer.ceil_div(band_degrees))
+}
+
+fn Drying.has_seen_a_band(self) -> Bool { @bands.any(tally => tally.rate() is not none) }
+
+// Where a band hasn't been seen, the guess errs on the thirsty side: it goes up with the heat, and
+// doesn't go down with the cold.
+fn Drying.rate_in(self, band: Band) -> Int {
+  claim result >= 0
+  claim if @seen_rate(band) is some(rate) {
+    result == rate
+  } else {
+    // It's no slower than at some temperature that has been seen, or else than the average.
+    any other in 0..band_count { @seen_rate(other) is some(rate) and result >= rate }
+      or (result >= @average_rate() and every other in 0..band_count { @seen_rate(other) is none })
+  }
+
   for cooler in reverse 0..=band {
     if @seen_rate(cooler) is some(rate) { return heated(rate, band - cooler) }
   }
@@ -119,7 +135,7 @@ pub fn Drying.rate_at(self, celsius: Celsius?, warmer: Int = 0) -> Int {
     if @seen_rate(hotter) is some(rate) { return rate }
   }
 
-  from_average
+  @average_rate()
 }
 
 // Air takes up about a third more water for each 5 °C.
