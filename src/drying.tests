@@ -48,3 +48,10 @@ test "dew doesn't make a rate negative" {
   drying.observe(-5, 3h, 8)
   expect drying.rate_at(8) == 0
 }
+
+test "the rates follow a plant that has grown, though each temperature only comes now and then" {
+  var drying = Drying.new()
+  for hour in 0..24 * 60 { drying.observe(10, 1h, 12 + hour % 24) }
+  for hour in 0..24 * 10 { drying.observe(30, 1h, 12 + hour % 24) }
+  expect 29_000 <= drying.rate_at(each(12, 22, 32)) <= 30_000
+}
