@@ -55,3 +55,24 @@ test "the rates follow a plant that has grown, though each temperature only come
   for hour in 0..24 * 10 { drying.observe(30, 1h, 12 + hour % 24) }
   expect 29_000 <= drying.rate_at(each(12, 22, 32)) <= 30_000
 }
+
+type GramsAnHour = Int where 1 <= it <= 100
+type Degrees = Int where 5 <= it <= 39
+
+test "whatever a plant used weeks ago, no forecast is much slower than what it uses now" (
+  was: GramsAnHour,
+  is_now: GramsAnHour,
+  old_days: [Degrees; 24],
+  new_days: [Degrees; 24],
+  next: Degrees,
+) {
+  var drying = Drying.new()
+  for hour in 0..24 * 60 { drying.observe(was, 1h, old_days[hour % 24]) }
+  for hour in 0..24 * 21 { drying.observe(is_now, 1h, new_days[hour % 24]) }
+  expect drying.rate_at(next) >= 900 * is_now
+
+  // Nor is a temperature that it has spent long at lately held to its old thirst.
+  if new_days.count(degrees => band_of(degrees) == band_of(next)) >= 4 {
+    expect drying.rate_at(next) <= 1000 * is_now + 50 * was
+  }
+}
