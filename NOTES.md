@@ -37,8 +37,8 @@
 - The full weight is the highest of the last three waterings that drained or set a record. It's shown with ≥ until one has drained.
 - The usual dry point is the median of how far below full the pot was before its last five waterings, or the lesser of the middle two. It's never further below full than the pot has been seen to hold.
 - A chosen dry point is kept as a distance below the full weight, so it moves as the plant grows or is picked.
-- Rates are learned in bands of 5 °C, and recent days count for more. Nothing is learned while a pot is over a quarter deeper than its usual dry point, since it may be wilting.
-- A temperature that hasn't been seen takes the nearest cooler rate plus a third for each 5 °C, or else the nearest warmer rate.
+- Rates are learned in bands of 5 °C, and every two days all that has been learned counts for half, at every temperature. Nothing is learned while a pot is over a quarter deeper than its usual dry point, since it may be wilting.
+- A temperature with under two hours to its name takes the nearest cooler rate plus a third for each 5 °C, or else the nearest warmer rate. It keeps its own old rate if that's faster.
 - Warmer weather takes the fastest rate on the way up from the latest day's temperature, so it never slows a forecast.
 - The forecast repeats the latest day's temperatures, and goes on counting down while a scale is silent or its pot is lifted.
 - Amounts are rounded down to 5 ml. A pot that lasts with under a tenth of the trip to spare is marked "only just".

@@ -65,7 +65,7 @@ Whether those rules tell a watering from a cane, and a picking from fast drying,
 
 The proofs also stop short of these, which are tested:
 - How the noise is learned. One reading is proved to widen it by no more than about a tenth.
-- The guess at the rate for a temperature that hasn't been seen, which is only proved to be no slower than some rate that has, or than the average.
+- The guess at the rate for a temperature that hasn't lately been seen, which is only proved to be no slower than some rate that has, or than the average.
 - The diary, from which something that's put back is recognized.
 - A soaking that never takes a picked pot back past its old weight, and telling that from a hand.
 - Reading the file, return times, getting your word by `x` to its pot, the screens, and saving, with a failing disk, a power cut, a broken terminal and two panels at once.

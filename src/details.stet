@@ -41,7 +41,9 @@ fn rates(drying: Drying) -> Text {
 
   var parts = List<Text>()
   for band in 0..band_count {
-    if drying.seen_rate(band) is some(rate) { parts.push("{per_hour(rate)} at {band_name(band)}") }
+    if drying.learned_rate(band) is some(rate) {
+      parts.push("{per_hour(rate)} at {band_name(band)}")
+    }
   }
 
   if parts.is_empty() {

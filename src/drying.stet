@@ -10,12 +10,18 @@ pub type Band = Int where 0 <= it < band_count
 const time_to_learn = 24h
 const time_to_learn_band = 2h
 
-// Plants grow, so what was seen counts for half each time that this much has been watched.
+// Plants grow, so all that was seen, at any temperature, counts for half each time that it adds up
+// to this much.
 const memory = 96h
 
 data Tally { milligrams: Int = 0, watched: Duration = 0s }
 
-pub type Drying { overall: Tally = Tally {}, bands: [Tally; band_count] = [Tally {}; band_count] }
+pub type Drying {
+  overall: Tally = Tally {},
+  bands: [Tally; band_count] = [Tally {}; band_count],
+  // Each band's rate when it was last faded, which outlasts its tally.
+  remembered: [Int?; band_count] = [none; band_count],
+}
 
 pub Drying is Equal
 
@@ -35,11 +41,20 @@ pub fn band_of(celsius: Int) -> Band {
 pub fn Drying.observe(edit self, grams: Int, duration: Duration, celsius: Celsius?) {
   claim @has_counted(old self, grams, duration, celsius)
 
+  if @overall.watched >= memory { @fade() }
   @overall.add(grams, duration)
   if celsius is some(degrees) { @bands[band_of(degrees)].add(grams, duration) }
 }
 
-// A span is counted overall and at its own temperature, and at no other.
+fn Drying.fade(edit self) {
+  @overall = @overall.halved()
+  for band in 0..band_count {
+    @remembered[band] = @bands[band].rate() else @remembered[band]
+    @bands[band] = @bands[band].halved()
+  }
+}
+
+// A span is counted overall and at its own temperature, and at no other. All of them fade together.
 pub spec fn Drying.has_counted(
   self,
   was: Drying,
@@ -47,22 +62,19 @@ pub spec fn Drying.has_counted(
   duration: Duration,
   celsius: Celsius?,
 ) -> Bool {
-  is_counted(was.overall, @overall, grams, duration) and every band in 0..band_count {
+  share = if was.overall.watched < 96h { 1 } else { 2 }
+  is_counted(was.overall, @overall, share, grams, duration) and every band in 0..band_count {
     if celsius is some(degrees) and band == band_of(degrees) {
-      is_counted(was.bands[band], @bands[band], grams, duration)
+      is_counted(was.bands[band], @bands[band], share, grams, duration)
     } else {
-      @bands[band] == was.bands[band]
+      is_counted(was.bands[band], @bands[band], share, 0, 0s)
     }
   }
 }
 
-spec fn is_counted(was: Tally, now: Tally, grams: Int, duration: Duration) -> Bool {
-  if was.watched < 96h {
-    now.milligrams == was.milligrams + 1000 * grams and now.watched == was.watched + duration
-  } else {
-    now.milligrams == was.milligrams / 2 + 1000 * grams
-      and now.watched == was.watched / 2 + duration
-  }
+spec fn is_counted(was: Tally, now: Tally, share: Int, grams: Int, duration: Duration) -> Bool {
+  now.milligrams == was.milligrams / share + 1000 * grams
+    and now.watched == was.watched / share + duration
 }
 
 pub fn Drying.is_learned(self) -> Bool {
@@ -78,7 +90,7 @@ pub fn Drying.average_rate(self) -> Int {
   @overall.rate() else 0
 }
 
-// Returns none if the pot hasn't spent long enough in this band.
+// Returns none if the pot hasn't lately spent long enough in this band.
 pub fn Drying.seen_rate(self, band: Band) -> Int? {
   claim result == rate_of(@bands[band])
 
@@ -115,8 +127,13 @@ pub fn Drying.rate_at(self, celsius: Celsius?, warmer: Int = 0) -> Int {
 
 fn Drying.has_seen_a_band(self) -> Bool { @bands.any(tally => tally.rate() is not none) }
 
-// Where a band hasn't been seen, the guess errs on the thirsty side: it goes up with the heat, and
-// doesn't go down with the cold.
+// Returns none if the pot has never spent long enough in this band.
+pub fn Drying.learned_rate(self, band: Band) -> Int? {
+  if @seen_rate(band) is none and @remembered[band] is none { return none }
+  @rate_in(band)
+}
+
+// The plant may have grown since it was last in this band, so an old rate can only raise the guess.
 fn Drying.rate_in(self, band: Band) -> Int {
   claim result >= 0
   claim if @seen_rate(band) is some(rate) {
@@ -127,7 +144,12 @@ fn Drying.rate_in(self, band: Band) -> Int {
       or (result >= @average_rate() and every other in 0..band_count { @seen_rate(other) is none })
   }
 
-  for cooler in reverse 0..=band {
+  @seen_rate(band) else max(@guess_in(band), @remembered[band] else 0)
+}
+
+// This errs on the thirsty side: it goes up with the heat, and doesn't go down with the cold.
+fn Drying.guess_in(self, band: Band) -> Int {
+  for cooler in reverse 0..band {
     if @seen_rate(cooler) is some(rate) { return heated(rate, band - cooler) }
   }
 
@@ -148,11 +170,9 @@ fn heated(rate: Int, bands: Int) -> Int {
   result_rate
 }
 
-fn Tally.add(edit self, grams: Int, duration: Duration) {
-  if @watched >= memory {
-    self = Tally { milligrams: @milligrams / 2, watched: @watched / 2 }
-  }
+fn Tally.halved(self) -> Tally { Tally { milligrams: @milligrams / 2, watched: @watched / 2 } }
 
+fn Tally.add(edit self, grams: Int, duration: Duration) {
   @milligrams += grams * 1000
   @watched += duration
 }

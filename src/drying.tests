@@ -76,3 +76,12 @@ test "whatever a plant used weeks ago, no forecast is much slower than what it u
     expect drying.rate_at(next) <= 1000 * is_now + 50 * was
   }
 }
+
+test "a heat wave is remembered, unless the plant has outgrown it" {
+  var drying = Drying.new()
+  drying.observe(450, 5h, 32)
+  (grams, expected) = each((30, 90_000), (120, 160_000))
+  for _ in 0..24 * 30 { drying.observe(grams, 1h, 27) }
+  expect drying.rate_at(32) == expected and drying.learned_rate(band_of(32)) == expected
+  expect drying.learned_rate(band_of(37)) is none
+}
