@@ -328,6 +328,14 @@ pub fn Pot.last_believed(self) -> Reading {
         ))
   }
 
+  // A weight that just sits there is never believed far past a full weight at which it has drained.
+  claim if @phase is :draining(pour)
+      and @capacity.has_overflowed
+      and @capacity.full() is some(full)
+      and pour.peak - @last.grams <= @noise.margin() {
+    result.grams <= max(full, pour.before.grams) + @capacity.most_held / 2
+  }
+
   if @phase is :draining(pour)
       and @last.grams > pour.before.grams
       and not @is_put_back(pour.before, @last) {
