@@ -315,7 +315,8 @@ pub fn Pot.last_believed(self) -> Reading {
   claim if @phase is :drying(_) { result == @last }
   claim if @phase is :unsteady(disturbance) { result == disturbance.before }
 
-  // A gain is only believed before it has settled if it could be water, so a brick hides no thirst.
+  // A gain is only believed before it has settled if it could be water, by what it has shown so
+  // far.
   claim if @phase is :draining(pour) {
     result == pour.before
       or (result == @last
@@ -323,8 +324,7 @@ pub fn Pot.last_believed(self) -> Reading {
         and @capacity.learned().allows(
           pour.before.grams,
           @last.grams,
-          @capacity.has_overflowed
-            or pour.peak - @last.grams > @dries(pour.before, @last) + 2 * @noise.margin(),
+          pour.peak - @last.grams > @dries(pour.before, @last) + 2 * @noise.margin(),
         ))
   }
 
@@ -339,9 +339,8 @@ pub fn Pot.last_believed(self) -> Reading {
   if @phase is :draining(pour)
       and @last.grams > pour.before.grams
       and not @is_put_back(pour.before, @last) {
-    // It may yet drain, but the wide limit for a first soaking waits until that shows.
-    has_drained = @capacity.has_overflowed
-      or pour.peak - @last.grams > 2 * @noise.margin() + @expected_loss(pour.before, @last)
+    // It may yet drain, but the wider limits for a soaking wait until that shows.
+    has_drained = pour.peak - @last.grams > 2 * @noise.margin() + @expected_loss(pour.before, @last)
     watering = Watering { before: pour.before.grams, after: @last.grams, has_drained }
     if @capacity.could_be_water(watering) { return @last }
   }

@@ -101,6 +101,10 @@ test "a brick doesn't hide a dry pot while it settles" {
   expect for_a_day(pot_of(tomato() + fall(5700, 5700 - each(0, 5, 11)))) is :water(_)
 }
 
+test "a flood that goes as far past full as a brick counts as soon as it's draining" {
+  expect pot_of(tomato() + [5700, 5200]).grams_below_full() == 0
+}
+
 test "a brick that's put on before the saucer is emptied stays in the full weight" {
   pot = pot_of(tomato() + fall(4800, 4770) + fall(6769, 6740) + fall(6439, 6400))
   expect_diary(pot, [:watered(790, 300), :added(2000)], skipping: 3)
