@@ -304,6 +304,11 @@ test "a light pot is seen to be watered" {
   expect for_a_day(pot) is :water(amount) and 770 <= amount <= 800
 }
 
+test "a light pot that comes back soaked from a day off its scale is seen to drain" {
+  pot = pot_of(fall(1000, 600) + List.filled(288, 0) + soaked_to(1400) + fall(1399, 1380))
+  expect_diary(pot, [:lifted(24h), :watered(790, 250)])
+}
+
 test "lifting a light pot isn't drying" {
   pot = pot_of(
     light_pot()
