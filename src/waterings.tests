@@ -379,6 +379,26 @@ test "a pot of any build is learned from one soaking, and lifting it isn't dryin
   expect_diary(lifted, [:lifted(1h)], skipping: pot.events.size)
 }
 
+type HoursUnseen = Int where 0 <= it <= 48
+
+test "however long a pot was unseen before a soaking, all that drains is drainage" (
+  hours: HoursUnseen,
+  was_lifted: Bool,
+  excess: Excess,
+) {
+  var bench = after_a_day()
+  bench.lift(1h * hours)
+  if not was_lifted { bench.readings.retain(reading => reading.grams > 0) }
+  bench.water = 800.0 + F64(excess)
+  bench.wait(5m)
+  seen_to_drain = (bench.water - 800.0).to_int() else panic("it's a small number")
+  bench.wait(4h)
+
+  // The drying that goes on meanwhile is an estimate, which can be 30 g out at dawn or dusk.
+  expect bench.pot().events.last()?.happening is some(:watered(_, drained))
+    and is_near(drained, seen_to_drain, about + 30)
+}
+
 type Way = soaked | hefted_first | picked_first | at_the_sink | into_saucer(RunOff, Handling)
 type Chore = nothing | pick(Handling) | carry_off | visit_from_cat
 type HoursLeft = Int where 0 <= it <= 12
