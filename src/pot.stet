@@ -324,12 +324,13 @@ pub fn Pot.last_believed(self) -> Reading {
         and @capacity.learned().allows(
           pour.before.grams,
           @last.grams,
-          pour.peak - @last.grams > @dries(pour.before, @last) + 2 * @noise.margin(),
+          pour.peak - @last.grams > @dries_since_rise(pour, @last) + 2 * @noise.margin(),
         ))
   }
 
   // A weight that just sits there is never believed far past a full weight at which it has drained.
   claim if @phase is :draining(pour)
+      and pour.began_at <= @last.at
       and @capacity.has_overflowed
       and @capacity.full() is some(full)
       and pour.peak - @last.grams <= @noise.margin() {
@@ -340,7 +341,8 @@ pub fn Pot.last_believed(self) -> Reading {
       and @last.grams > pour.before.grams
       and not @is_put_back(pour.before, @last) {
     // It may yet drain, but the wider limits for a soaking wait until that shows.
-    has_drained = pour.peak - @last.grams > 2 * @noise.margin() + @expected_loss(pour.before, @last)
+    has_drained =
+      pour.peak - @last.grams > 2 * @noise.margin() + @expected_loss(pour.first(), @last)
     watering = Watering { before: pour.before.grams, after: @last.grams, has_drained }
     if @capacity.could_be_water(watering) { return @last }
   }
@@ -470,6 +472,9 @@ fn Pour.new(before: Reading, reading: Reading, take dips: Dips = Dips.new()) -> 
   }
 }
 
+// Drainage is measured from here, since whatever dried before the rise was already gone.
+fn Pour.first(self) -> Reading { Reading { ..@before, at: @began_at } }
+
 fn Pot.wait_until_drained(edit self, take pour: Pour, reading: Reading, was_lifted: Bool) {
   proved require @phase == :draining(pour) and @is_taking_in(reading)
 
@@ -523,7 +528,7 @@ fn Pot.settle(edit self, pour: Pour, after: Reading, flow: Int) {
   claim @unladen == (old self).unladen_after_rise(pour, after)
   claim (old self).leaves_in_saucer(@saucer.rises, pour, after)
 
-  dried = max(grams_lost(flow, after.at - pour.began_at), @expected_loss(pour.before, after))
+  dried = max(grams_lost(flow, after.at - pour.began_at), @expected_loss(pour.first(), after))
   drained = pour.peak - after.grams - dried
   has_drained = drained > 2 * @noise.margin()
   seen = Watering { before: pour.before.grams, after: after.grams, has_drained }
@@ -544,7 +549,8 @@ fn Pot.settle(edit self, pour: Pour, after: Reading, flow: Int) {
   prove found.before == watering.before
   if watering.after <= watering.before + @noise.margin() {
     // Nothing stayed. If the pot ended up lighter, the rise was a hand that picked something.
-    is_lighter = pour.before.grams - after.grams > @noise.margin() + 2 * dried
+    is_lighter = pour.before.grams - after.grams
+      > @noise.margin() + 2 * max(dried, @expected_loss(pour.before, after))
     if is_lighter and not pour.is_unseen { @change_suddenly(pour.before, after, pour.began_at) }
     return
   }

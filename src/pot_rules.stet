@@ -8,7 +8,7 @@ spec fn Phase.is_in_order(self, latest: Moment) -> Bool {
     :drying(start) => start.at <= latest
     :unsteady(Disturbance { before, still, rebound, .. }) =>
       before.at <= still.at <= latest and (rebound?.at else latest) <= latest
-    :draining(pour) => pour.before.at <= latest and pour.poured_at <= latest
+    :draining(pour) => pour.before.at <= latest and pour.began_at <= pour.poured_at <= latest
   }
 }
 
@@ -70,6 +70,10 @@ spec fn celsius_between(from: Reading, to: Reading) -> Celsius? {
 spec fn Pot.dries(self, from: Reading, to: Reading) -> Int {
   celsius = if to.at - from.at > 6h { none } else { celsius_between(from, to) }
   @drying.rate_at(celsius) * (to.at - from.at).seconds() / 3_600_000
+}
+
+spec fn Pot.dries_since_rise(self, pour: Pour, to: Reading) -> Int {
+  @dries(Reading { ..pour.before, at: pour.began_at }, to)
 }
 
 // A span of drying is learned from, unless the pot is over a quarter deeper than its usual dry
@@ -153,7 +157,8 @@ spec data Finding {
 spec fn Pot.finding(self, pour: Pour, after: Reading) -> Finding {
   margin = @noise.margin()
   flow = 3_600_000 * (pour.start.grams - after.grams) / max((after.at - pour.start.at).seconds(), 1)
-  dried = max(flow * (after.at - pour.began_at).seconds() / 3_600_000, @dries(pour.before, after))
+  dried =
+    max(flow * (after.at - pour.began_at).seconds() / 3_600_000, @dries_since_rise(pour, after))
   has_drained = pour.peak - after.grams > dried + 2 * margin
   (may_be_water, is_water) = match @rulings.last_where(ruling => ruling.at == pour.began_at) {
     some(ruling) => (ruling.is_water, ruling.is_water)
@@ -197,7 +202,8 @@ spec fn Pot.drop_under_rise(self, pour: Pour, after: Reading) -> (Int, Moment)? 
     return (dip.grams, dip.at)
   }
 
-  is_lighter = pour.before.grams - after.grams > @noise.margin() + 2 * found.dried
+  dried = max(found.dried, @dries(pour.before, after))
+  is_lighter = pour.before.grams - after.grams > @noise.margin() + 2 * dried
   if is_lighter and not pour.is_unseen {
     (@missing(pour.before, after), pour.began_at)
   } else {
