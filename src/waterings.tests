@@ -249,6 +249,18 @@ test "fruit that's picked while the pot drains is drainage, however hard it's tu
   expect_diary(pot, [:watered(490, 550)], skipping: 3)
 }
 
+test "a day out in the sun isn't a picking, though a hand pressed on the pot as it was lifted" {
+  pressed = tomato() + soaked_to(4500) + fall(4499, 4200) + [4300]
+  pot = pot_of(pressed + List.filled(96, 0) + fall(3900, 3880))
+  expect_diary(pot, [:lifted(8h)], skipping: 4)
+  expect pot.grams_below_full() == 611
+}
+
+test "a day's drying off the scale doesn't turn a heft before a soaking into a picking" {
+  pot = pot_of(tomato() + [3400] + soaked_to(4500) + List.filled(288, 0) + fall(4212, 4190))
+  expect pot.capacity.full() == 4491 and pot.grams_below_full() == 301
+}
+
 type Push = Int where -1800 <= it <= 1800
 
 test "handling a pot that ends up as it was teaches nothing" (pushes: [Push; 4]) {
