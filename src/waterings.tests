@@ -261,6 +261,30 @@ test "a day's drying off the scale doesn't turn a heft before a soaking into a p
   expect pot.capacity.full() == 4491 and pot.grams_below_full() == 301
 }
 
+type Parting = cleanly | pressed | soaked | hefted_and_soaked
+type HoursOut = Int where 4 <= it <= 16
+type TimesUsual = Int where 1 <= it <= 3
+
+test "however a pot leaves and comes back, what it dried meanwhile is missing water" (
+  parting: Parting,
+  hours: HoursOut,
+  pace: TimesUsual,
+  lands_hard: Bool,
+) {
+  (leaving, left_at): (List<Int>, Int) = match parting {
+    :cleanly => ([], 4200)
+    :pressed => ([4300], 4200)
+    :soaked => (soaked_to(4500), 4500)
+    :hefted_and_soaked => ([3900] + soaked_to(4500), 4500)
+  }
+
+  back = left_at - 12 * pace * hours
+  var weights = tomato() + soaked_to(4500) + fall(4499, 4200) + leaving + List.filled(12 * hours, 0)
+  if lands_hard { weights.push(back + 600) }
+  pot = pot_of(weights + fall(back, back - 20))
+  expect pot.grams_below_full() is some(room) and is_about(room, 4491 - (back - 20))
+}
+
 type Push = Int where -1800 <= it <= 1800
 
 test "handling a pot that ends up as it was teaches nothing" (pushes: [Push; 4]) {
