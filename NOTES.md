@@ -29,9 +29,10 @@
 - A rise counts as water before it has settled, if it's within those limits by what it has shown so far.
 - The 18 hours for emptying a saucer run between the two times that the diary would give. A heft or a lift that leaves the weight unchanged isn't the first drop.
 - Run-off is matched to the latest rise that qualifies, back to the latest watering. Something that was put back doesn't qualify.
-- A drop that hadn't steadied is measured at its deepest, or else at the first step back up that the watering bears out. It's forgotten if the scale showed the old weight again before the watering. One that's borne out is run-off if it fits that rule.
+- A drop that hadn't steadied is measured at its deepest, or else at the first step back up that the watering bears out. It's forgotten if the scale showed the old weight again before the watering, or if the pot goes out of sight for over three hours while the watering settles. One that's borne out is run-off if it fits that rule.
 - Emptied run-off also bears out a drop just before its own watering, which is then a picking.
 - A soaking that leaves the pot no heavier than before the drop has to be seen still draining two minutes on, or it's taken for a hand. One that never even passes that weight has to end about full, for the picked weight.
+- A rise that leaves the pot lighter, by over twice the drying expected, was a hand that picked. If that took over three hours, the loss also has to be fast enough to be sudden.
 - The first hour of a pot's readings is treated as drainage, in case it was just watered.
 
 ### Learning and advice

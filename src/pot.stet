@@ -24,6 +24,9 @@ const time_to_steady = 2m
 // What's lost this soon after a watering is drainage, and so is the rest until the flow dies down.
 const least_drain_time = 1h
 
+// A pot can dry enough in this time to pass for a picking, if it's out in the sun.
+const long_spell = 3h
+
 const events_kept = 20
 
 pub type Phase =
@@ -478,6 +481,12 @@ fn Pour.first(self) -> Reading { Reading { ..@before, at: @began_at } }
 fn Pot.wait_until_drained(edit self, take pour: Pour, reading: Reading, was_lifted: Bool) {
   proved require @phase == :draining(pour) and @is_taking_in(reading)
 
+  // What it dried while it was out of sight would be taken for a shortfall.
+  if reading.at - @last.at > long_spell {
+    pour.dips = Dips.new()
+    @phase = :draining(pour)
+  }
+
   if was_lifted or @is_rise(@last, reading) or @is_rise(pour.start, reading) {
     // If nothing has lingered, the rise so far may only have been the hand that picked.
     if pour.lingering <= pour.before.grams + @noise.margin() {
@@ -549,9 +558,7 @@ fn Pot.settle(edit self, pour: Pour, after: Reading, flow: Int) {
   prove found.before == watering.before
   if watering.after <= watering.before + @noise.margin() {
     // Nothing stayed. If the pot ended up lighter, the rise was a hand that picked something.
-    is_lighter = pour.before.grams - after.grams
-      > @noise.margin() + 2 * max(dried, @expected_loss(pour.before, after))
-    if is_lighter and not pour.is_unseen { @change_suddenly(pour.before, after, pour.began_at) }
+    if @hid_a_drop(pour, after, dried) { @change_suddenly(pour.before, after, pour.began_at) }
     return
   }
 
@@ -567,6 +574,17 @@ fn Pot.settle(edit self, pour: Pour, after: Reading, flow: Int) {
   }
 
   if may_be_water { @saucer.add(rise) }
+}
+
+// `dried` is what it has lost to drying since the rise began.
+fn Pot.hid_a_drop(self, pour: Pour, after: Reading, dried: Int) -> Bool {
+  if pour.is_unseen { return false }
+  if after.at - pour.before.at > long_spell and not @is_sudden_drop(pour.before, after) {
+    return false
+  }
+
+  pour.before.grams - after.grams
+    > @noise.margin() + 2 * max(dried, @expected_loss(pour.before, after))
 }
 
 fn Pot.water(edit self, watering: Watering, drained: Int, at: Moment) {

@@ -204,7 +204,8 @@ spec fn Pot.drop_under_rise(self, pour: Pour, after: Reading) -> (Int, Moment)? 
 
   dried = max(found.dried, @dries(pour.before, after))
   is_lighter = pour.before.grams - after.grams > @noise.margin() + 2 * dried
-  if is_lighter and not pour.is_unseen {
+  may_have_dried = after.at - pour.before.at > 3h and not @is_too_fast(pour.before, after)
+  if is_lighter and not may_have_dried and not pour.is_unseen {
     (@missing(pour.before, after), pour.began_at)
   } else {
     none
