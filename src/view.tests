@@ -189,6 +189,16 @@ test "a cane that was taken for water can be put right, and back again" {
   expect panel.app.choices.pots["Tomato"].rulings.size == 1
 }
 
+test "a cane can be put right as soon as it's in" {
+  var tomato = after_a_soak()
+  tomato.solid += 200.0
+  tomato.wait(10m)
+  var panel = Panel(tomato.lines("Tomato"))
+  expect panel.press("x").contains("Tomato gained 199 g on Wed 6 Jan 02:05.")
+  expect panel.press("n").contains("1,574 g █░░░░░░░░░ 4%")
+  expect panel.press("").contains("kept 441 ml")
+}
+
 test "a forgotten pot leaves the list, and starts afresh at its next reading" {
   var panel = three_pots()
   expect panel.press("d1197\rfn").contains("Tomato")
