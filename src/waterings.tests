@@ -124,6 +124,27 @@ test "the gardener's word decides whether a rise can have run-off" {
   expect_diary(flood, [:watered(1690, 300)], skipping: 3)
 }
 
+type Gain = Int where 50 <= it <= 2500
+type ReadingsSince = Int where 0 <= it <= 30
+
+test "the gardener's word on the latest gain counts at once, however lately it came" (
+  gain: Gain,
+  since: ReadingsSince,
+  is_water: Bool,
+) {
+  weights = tomato() + fall(3700 + gain, 3700 + gain - since)
+  (at, grams) = pot_of(weights).latest_rise() else panic("it has gained weight")
+  expect at == now - 5m * since and is_near(grams, gain, about + 15)
+
+  ruled_on = pot_of(weights, [Ruling { at, is_water }])
+  room = ruled_on.grams_below_full() else panic("it was watered")
+  if is_water {
+    expect is_about(room, max(791 - gain + since, 0))
+  } else {
+    expect 791 <= room <= 792 + since and ruled_on.capacity.most_held == 791
+  }
+}
+
 type Handling = neatly | in_stages | leaning_on_it | lifting_it
 type Jitter = Int where 0 <= it <= 3
 
