@@ -26,7 +26,7 @@
 - A pot that loses over half of its weight for good is shown as lifted until it's forgotten.
 - What a pot loses while it's lifted, or during a silence of over six hours, leaves it drier. It isn't counted as use or learned from.
 - A rise isn't water if it more than doubles the pot's full weight, apart from README.md's rule for a light pot. Nor is one that doesn't drain, if it goes far past a full weight at which the pot has drained, or matches the latest sudden drop that wasn't run-off. That drop has to be within a day, or an hour if it was under a tenth of the pot's weight.
-- A rise counts as water before it has settled, if it's within those limits by what it has shown so far.
+- A rise counts as water before it has settled, if it's within those limits by what it has shown so far. `x` asks about it from the start, and outranks that.
 - The 18 hours for emptying a saucer run between the two times that the diary would give. A heft or a lift that leaves the weight unchanged isn't the first drop.
 - Run-off is matched to the latest rise that qualifies, back to the latest watering. Something that was put back doesn't qualify.
 - A drop that hadn't steadied is measured at its deepest, or else at the first step back up that the watering bears out. It's forgotten if the scale showed the old weight again before the watering, or if the pot goes out of sight for over three hours while the watering settles. One that's borne out is run-off if it fits that rule.

@@ -318,22 +318,22 @@ pub fn Pot.last_believed(self) -> Reading {
   claim if @phase is :drying(_) { result == @last }
   claim if @phase is :unsteady(disturbance) { result == disturbance.before }
 
-  // A gain is only believed before it has settled if it could be water, by what it has shown so
-  // far.
+  // A gain is only believed before it has settled if the gardener says that it's water, or else if
+  // it could be, by what it has shown so far.
   claim if @phase is :draining(pour) {
-    result == pour.before
-      or (result == @last
-        and @last.grams > pour.before.grams
-        and @capacity.learned().allows(
-          pour.before.grams,
-          @last.grams,
-          pour.peak - @last.grams > @dries_since_rise(pour, @last) + 2 * @noise.margin(),
-        ))
+    could_be_water = @capacity.learned().allows(
+      pour.before.grams,
+      @last.grams,
+      pour.peak - @last.grams > @dries_since_rise(pour, @last) + 2 * @noise.margin(),
+    )
+    is_water = @word_on(pour) else (could_be_water and not @matches_latest_drop(pour.before, @last))
+    result == if @last.grams > pour.before.grams and is_water { @last } else { pour.before }
   }
 
   // A weight that just sits there is never believed far past a full weight at which it has drained.
   claim if @phase is :draining(pour)
       and pour.began_at <= @last.at
+      and @word_on(pour) is none
       and @capacity.has_overflowed
       and @capacity.full() is some(full)
       and pour.peak - @last.grams <= @noise.margin() {
@@ -342,19 +342,30 @@ pub fn Pot.last_believed(self) -> Reading {
 
   if @phase is :draining(pour)
       and @last.grams > pour.before.grams
-      and not @is_put_back(pour.before, @last) {
-    // It may yet drain, but the wider limits for a soaking wait until that shows.
-    has_drained =
-      pour.peak - @last.grams > 2 * @noise.margin() + @expected_loss(pour.first(), @last)
-    watering = Watering { before: pour.before.grams, after: @last.grams, has_drained }
-    if @capacity.could_be_water(watering) { return @last }
+      and (@ruling_on(pour) else @looks_like_water(pour)) {
+    return @last
   }
 
   @last_calm()
 }
 
-// Returns when the latest rise that has settled began, and how many grams of it stayed.
+fn Pot.ruling_on(self, pour: Pour) -> Bool? {
+  @rulings.last_where(each => each.at == pour.began_at)?.is_water
+}
+
+// It may yet drain, but the wider limits for a soaking wait until that shows.
+fn Pot.looks_like_water(self, pour: Pour) -> Bool {
+  has_drained = pour.peak - @last.grams > 2 * @noise.margin() + @expected_loss(pour.first(), @last)
+  watering = Watering { before: pour.before.grams, after: @last.grams, has_drained }
+  not @is_put_back(pour.before, @last) and @capacity.could_be_water(watering)
+}
+
+// Returns when the latest rise began, and how many grams of it have stayed.
 pub fn Pot.latest_rise(self) -> (Moment, Int)? {
+  if @phase is :draining(pour) and @is_rise(pour.before, @last) {
+    return (pour.began_at, @last.grams - pour.before.grams)
+  }
+
   for event in @events.sorted_by(each => each.at).reversed() {
     if event.happening is :watered(grams, _) | :added(grams) { return (event.at, grams) }
   }
@@ -541,7 +552,7 @@ fn Pot.settle(edit self, pour: Pour, after: Reading, flow: Int) {
   drained = pour.peak - after.grams - dried
   has_drained = drained > 2 * @noise.margin()
   seen = Watering { before: pour.before.grams, after: after.grams, has_drained }
-  ruling = @rulings.last_where(each => each.at == pour.began_at)?.is_water
+  ruling = @ruling_on(pour)
   may_be_water = ruling else (has_drained or not @is_put_back(pour.before, after))
   is_water = ruling else (may_be_water and @capacity.could_be_water(seen))
 

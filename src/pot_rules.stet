@@ -141,6 +141,11 @@ spec fn kept_without(rise: Rise, run_off: Int) -> Int {
   rise.watering.after - run_off - (rise.watering.before - picked_before(rise, run_off))
 }
 
+// Whether the gardener has said that this rise was water.
+spec fn Pot.word_on(self, pour: Pour) -> Bool? {
+  @rulings.last_where(ruling => ruling.at == pour.began_at)?.is_water
+}
+
 // What a rise turns out to be, once its drainage is over.
 spec data Finding {
   dried: Int,
@@ -240,7 +245,7 @@ spec fn Pot.learned_from_rise(self, pour: Pour, after: Reading) -> Learned {
 spec fn Pot.is_left_by_watering(self, grams: Int, pour: Pour, after: Reading) -> Bool {
   known = @capacity.learned()
   has_fallen = pour.peak - after.grams > 2 * @noise.margin()
-  could_be_water = @rulings.last_where(ruling => ruling.at == pour.began_at)?.is_water
+  could_be_water = @word_on(pour)
     else (known.allows(pour.before.grams, after.grams, false)
       or (has_fallen and known.allows(pour.before.grams, after.grams, true)))
   picked = grams - (after.grams - pour.before.grams)
