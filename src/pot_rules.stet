@@ -110,8 +110,10 @@ spec fn Pot.drop_that_steadies(self, next: Phase) -> (Int, Moment)? {
   }
 }
 
+// Its dips are forgotten if the pot was out of sight for over three hours until this reading.
 spec fn Pot.rise_that_settles(self, next: Phase) -> Pour? {
-  if @phase is :draining(pour) and next is :drying(_) { pour } else { none }
+  (:draining(pour), :drying(reading)) = (@phase, next) else return none
+  if reading.at - @last.at > 3h { Pour { ..pour, dips: Dips.new() } } else { pour }
 }
 
 spec fn Pot.run_off_source(self, grams: Int, at: Moment) -> Rise? {
