@@ -161,6 +161,18 @@ test "picking doesn't make the pot look thirstier, even with a hand leaning on i
   expect changes(bench.pot()).size == 1 and is_near(changes(bench.pot())[0], -150, 2)
 }
 
+test "cherry tomatoes that are picked one at a time aren't drying, on a quick scale" {
+  var bench = after_a_soak(10s)
+  (room, used) = (below_full(bench), bench.pot().used)
+  for _ in 0..25 {
+    bench.solid -= 8.0
+    bench.wait(10s)
+  }
+
+  bench.wait(1h)
+  expect is_near(below_full(bench), room + 6, 20) and bench.pot().used - used <= 26
+}
+
 test "drainage isn't use, even if more is picked than was poured" {
   var bench = after_a_soak(1m)
   used = bench.pot().used
