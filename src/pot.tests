@@ -173,6 +173,32 @@ test "cherry tomatoes that are picked one at a time aren't drying, on a quick sc
   expect is_near(below_full(bench), room + 6, 20) and bench.pot().used - used <= 26
 }
 
+type Seconds = Int where 1 <= it <= 60
+type Harvest = Int where 100 <= it <= 500
+type Minutes = Int where 1 <= it <= 4
+type MinutesPast = Int where 0 <= it <= 30
+
+test "however often a scale reports, a few minutes of picking aren't drying" (
+  seconds: Seconds,
+  harvest: Harvest,
+  minutes: Minutes,
+  past: MinutesPast,
+) {
+  var bench = after_a_soak()
+  bench.interval = 1s * seconds
+  bench.wait(1m * past)
+  (room, used) = (below_full(bench), bench.pot().used)
+  steps = 1m * minutes / bench.interval
+  for _ in 0..steps {
+    bench.solid -= F64(harvest) / F64(steps)
+    bench.wait(bench.interval)
+  }
+
+  // It dries 6 g meanwhile, and up to 10 g of fruit is lost in the noise at each end.
+  bench.wait(1h)
+  expect is_near(below_full(bench), room + 6, 22) and bench.pot().used - used <= 22
+}
+
 test "drainage isn't use, even if more is picked than was poured" {
   var bench = after_a_soak(1m)
   used = bench.pot().used
