@@ -22,7 +22,7 @@
 
 ### Telling changes apart
 - A change within the scale's noise, which is learned and is at least 10 g, isn't noticed.
-- A drop is sudden if it's faster than three times the usual rate plus 1% of the pot's weight an hour, or 5% on its first day. So the less often a scale reports, the larger a picking has to be.
+- A drop is sudden if it's faster than three times the usual rate plus 1% of the pot's weight an hour, or 5% on its first day. Smaller steps are added up for five minutes at a time. So the less often a scale reports, the larger a picking has to be, and a very slow one counts as drying.
 - A pot that loses over half of its weight for good is shown as lifted until it's forgotten.
 - What a pot loses while it's lifted, or during a silence of over six hours, leaves it drier. It isn't counted as use or learned from.
 - A rise isn't water if it more than doubles the pot's full weight, apart from README.md's rule for a light pot. Nor is one that doesn't drain, if it goes far past a full weight at which the pot has drained, or matches the latest sudden drop that wasn't run-off. That drop has to be within a day, or an hour if it was under a tenth of the pot's weight.

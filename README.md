@@ -53,7 +53,7 @@ These hold for any readings, in each call that returns. They say that the panel 
 - **Lifting.** A pot is lifted exactly while its scale reads 20 g or less, or under half of both its last calm weight and its weight before its latest gain. That last weight counts half as much again if the gain was a watering that more than doubled it, or turns out to have been once its run-off is emptied. So a reading under half of the least that the pot has ever weighed on its scale is always a lift. During a lift, and at the reading when the pot comes back, nothing is added to the plant's use or its drying rates, and no later measurement of drying reaches back across it. A lift that leaves more on the scale is treated as any other drop.
 - **Drainage.** After a jump in weight that's beyond the noise, nothing counts as use or drying for at least an hour. The same goes for a drip, once it adds up to that much within one half-hour span. When a longer flow has died down is only tested.
 - **Drying.** Half an hour in which the pot did nothing but dry, with no long silence, is counted as use. Unless the plant may be wilting, it's also learned from, at its own temperature.
-- **Picking.** A drop that's too fast for drying, by the limits in NOTES.md, isn't counted as use, and the pot looks no thirstier while it steadies. If it isn't run-off, the full weight and the usual dry point then move by as much, less the drying expected meanwhile. A dip just before a watering is a picking only if that watering drains short of full by half of it, and never weighs more than the dip or the shortfall. Of the dips that were noted, one that fits the rule is never missed. Which later dips are noted while a pot is being handled is only tested, though each is a drop that the scale showed.
+- **Picking.** A drop that's too fast for drying, by the limits in NOTES.md, isn't counted as use, even if it's made of small steps within five minutes of one span. While it steadies, the pot looks as it did just before. If it isn't run-off, the full weight and the usual dry point then move by as much, less the drying expected meanwhile. A dip just before a watering is a picking only if that watering drains short of full by half of it, and never weighs more than the dip or the shortfall. Of the dips that were noted, one that fits the rule is never missed. Which later dips are noted while a pot is being handled is only tested, though each is a drop that the scale showed.
 - **Run-off.** A sudden drop that fits the rule for run-off is always taken for it, and no other is. The full weight, the usual dry point and what the pot holds are then what they'd be if that much had drained away by itself.
 - **The full weight and the usual dry point** change only when a drop steadies or a rise settles, and then exactly by the rules in NOTES.md. A top-up never lowers the full weight, and the usual dry point is always below it, by no more than the pot holds.
 - **The amount.** It's never more than the pot holds, or than the room that it's reckoned to have, and it's within 5 ml of the lesser. What it holds is only ever what one rise left in it an hour or more later, less any emptied run-off, plus a picking as above. That rise has to be within the limits for water, without its run-off, or be one that you said was water.

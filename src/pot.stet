@@ -15,6 +15,10 @@ const empty_scale = 20
 // Drying is measured over spans at least this long, since a single step is mostly noise.
 const span = 30m
 
+// Small steps are added up for this long, so that a quick scale sees any drop that a slow one
+// would.
+const time_to_add_up = 5m
+
 // After a longer silence, anything may have happened, so nothing is learned from it.
 pub const longest_gap = 6h
 
@@ -85,6 +89,8 @@ pub type Pot {
   pub readonly temperatures: [Celsius?; 24] = [none; 24],
   pub readonly events: List<Event> = [],
   pub readonly history: History = History.new(),
+  // A reading of the last few minutes, from which small drops are added up while it's drying.
+  recent: Reading,
   rulings: List<Ruling>,
   noise: Noise = Noise.new(),
   // Its weight before it last got heavier, or more for a light pot. A lift has to read under half
@@ -96,9 +102,10 @@ pub type Pot {
 }
   // No drying is being measured while the pot is off its scale.
   claim if @lifted_at is not none { @phase is not :drying(_) }
-  claim @last.at <= @heard_at and @phase.is_in_order(@heard_at)
+  claim @recent.at <= @last.at <= @heard_at and @phase.is_in_order(@heard_at)
   // Every weight that a lift is judged by is one that the pot has really had, or more.
   claim 20 < @lightest <= min(@last.grams, @unladen) and @phase.is_no_lighter_than(@lightest)
+  claim @lightest <= @recent.grams
 
 // Returns none if the scale is empty.
 pub fn Pot.new(first: Reading, take rulings: List<Ruling> = []) -> Pot? {
@@ -125,6 +132,7 @@ pub fn Pot.new(first: Reading, take rulings: List<Ruling> = []) -> Pot? {
     last: first,
     heard_at: first.at,
     phase: :draining(pour),
+    recent: first,
     rulings,
     unladen: first.grams,
     lightest: proof_only(first.grams),
@@ -147,7 +155,8 @@ pub fn Pot.record(edit self, reading: Reading) {
       and @lifted_at is none
       and not (old self).has_risen(start, reading)
       and not (old self).has_risen(old @last, reading)
-      and not (old self).is_too_fast(old @last, reading) {
+      and not (old self).is_too_fast(old @last, reading)
+      and not (old self).is_too_fast(old @recent, reading) {
     if reading.at - (old @last).at > 6h {
       @phase == :drying(reading) and counts_nothing(old self, self)
     } else if reading.at - start.at >= 30m {
@@ -237,6 +246,17 @@ pub fn Pot.record(edit self, reading: Reading) {
     counts_nothing(old self, self) and (old @phase is not :drying(_) or @phase is not :drying(_))
   }
 
+  // Nor does one that's made of small steps. They're added up for five minutes, or to the end of
+  // the span.
+  claim if (old self).is_too_fast(old @recent, reading) and old @phase is :drying(_) {
+    counts_nothing(old self, self) and @phase is not :drying(_)
+  }
+
+  claim if @lifted_at is none and @phase is :drying(start) {
+    @recent
+      == if start == reading or reading.at - (old @recent).at >= 5m { reading } else { old @recent }
+  }
+
   // It's only measured once it has held for two minutes, so one that comes in stages counts whole.
   claim if old @phase is :drying(_) and @phase is :unsteady(next) and @lifted_at is none {
     next.still == reading
@@ -253,7 +273,10 @@ pub fn Pot.record(edit self, reading: Reading) {
   }
 
   // The pot looks no thirstier while it's handled, or for what turns out to have been taken off.
-  claim if @phase is :unsteady(_) { @grams_below_full() == (old self).grams_below_full() }
+  claim if @phase is :unsteady(_) {
+    @grams_below_full() == (old self).grams_below_full() or @last_believed() == old @recent
+  }
+
   claim if (old self).drop_that_steadies(@phase) is some((grams, at))
       and (old self).run_off_source(grams, at) is none {
     counts_nothing(old self, self)
@@ -302,6 +325,7 @@ pub fn Pot.record(edit self, reading: Reading) {
 
   @noise.observe(reading.grams - @last.grams)
   @last = reading
+  if @phase == :drying(reading) or reading.at - @recent.at >= time_to_add_up { @recent = reading }
   @history.add(reading.at, @last_believed().grams)
 }
 
@@ -405,8 +429,9 @@ fn Pot.watch_drying(edit self, start: Reading, reading: Reading) {
     // A drip is too slow to show from one reading to the next, but it shows over a span.
     @phase = :draining(Pour.new(start, reading))
   } else if @is_sudden_drop(@last, reading) {
-    dips = @with_dip(Dips.new(), @last, reading)
-    @phase = :unsteady(Disturbance { before: @last, still: reading, dips })
+    @phase = :unsteady(@disturbance_from(@last, reading))
+  } else if @is_sudden_drop(@recent, reading) {
+    @phase = :unsteady(@disturbance_from(@recent, reading))
   } else if reading.at - @last.at > longest_gap {
     @phase = :drying(reading)
   } else if reading.at - start.at >= span {
@@ -421,6 +446,10 @@ fn Pot.watch_drying(edit self, start: Reading, reading: Reading) {
 
     @phase = :drying(reading)
   }
+}
+
+fn Pot.disturbance_from(self, before: Reading, reading: Reading) -> Disturbance {
+  Disturbance { before, still: reading, dips: @with_dip(Dips.new(), before, reading) }
 }
 
 // A plant that's short of water uses less, and that says nothing about its thirst after a watering.

@@ -282,43 +282,40 @@ spec fn Pot.unladen_after_drop(self, grams: Int, at: Moment) -> Int {
   if kept_without(rise, grams) > before { max(@unladen, 3 * before / 2) } else { @unladen }
 }
 
-// A change is measured from the last reading before it, or for a drip, from the start of its span.
+// A change is measured from the last reading before it. A drip is measured from the start of its
+// span, and a drop in small steps from a few minutes back.
 spec fn keeps_calm_reading(was: Pot, now: Pot, reading: Reading) -> Bool {
-  before = match now.phase {
-    :drying(_) => return now.last_calm() == reading
-    :unsteady(disturbance) => disturbance.before
-    :draining(pour) => pour.before
+  match (was.phase, now.phase) {
+    (_, :drying(_)) => now.last_calm() == reading
+    (:drying(start), :draining(pour)) if not was.has_risen(was.last, reading) =>
+      now.last_calm() == pour.before and pour.before == start and was.has_risen(start, reading)
+    (:drying(_), :unsteady(next))
+      if now.lifted_at is none and not was.is_too_fast(was.last, reading) => now.last_calm()
+          == next.before
+        and next.before == was.recent
+        and was.is_too_fast(was.recent, reading)
+    (_, :draining(pour)) => now.last_calm() == pour.before and pour.before == was.last_calm()
+    (_, :unsteady(next)) => now.last_calm() == next.before and next.before == was.last_calm()
   }
-
-  now.last_calm() == before
-    and if was.phase is :drying(start)
-        and now.phase is :draining(_)
-        and not was.has_risen(was.last, reading) {
-          before == start and was.has_risen(start, reading)
-        } else {
-          before == was.last_calm()
-        }
 }
 
 // Each dip is a sudden drop that the scale showed. The first is always noted, and they're all
 // handed on to a watering that follows.
 spec fn keeps_dips(was: Pot, now: Pot, reading: Reading) -> Bool {
-  dips = now.phase.dips()
+  (dips, calm) = (now.phase.dips(), now.last_calm())
   (every dip in dips {
-    was.phase.dips().has(dip) or was.is_dip_at(dip, reading) or was.is_dip_at(dip, was.last)
+    was.phase.dips().has(dip) or was.is_dip(dip, calm, reading) or was.is_dip(dip, calm, was.last)
   })
     and match (was.phase, now.phase) {
       (:drying(_), :unsteady(_)) =>
-        now.lifted_at is not none or (dips.size == 1 and was.is_dip_at(dips[0], reading))
+        now.lifted_at is not none or (dips.size == 1 and was.is_dip(dips[0], calm, reading))
       (:unsteady(_), :draining(_)) => dips == was.phase.dips()
       else => true
     }
 }
 
-spec fn Pot.is_dip_at(self, dip: Dip, reading: Reading) -> Bool {
-  dip.at == reading.at
-    and @is_too_fast(@last_calm(), reading)
-    and dip.grams == @missing(@last_calm(), reading)
+spec fn Pot.is_dip(self, dip: Dip, calm: Reading, reading: Reading) -> Bool {
+  dip.at == reading.at and @is_too_fast(calm, reading) and dip.grams == @missing(calm, reading)
 }
 
 // The top of a rise and the bottom of a drop are weights that the scale showed.
