@@ -40,6 +40,18 @@ test "lifting a pot isn't drying, with or without a saucer left behind" {
   expect pot.events.map(event => event.happening) == [:lifted(away)]
 }
 
+test "lifting a pot off a saucer that's over half of its weight isn't drying, or a watering" {
+  var bench = after_a_soak()
+  bench.water = 1100.0
+  bench.wait(6h)
+  before = bench.pot()
+  bench.lift(12h, saucer: 900)
+  expect bench.pot().drying == before.drying
+  bench.wait(2h)
+  expect is_near(below_full(bench), 396, 10)
+  expect bench.pot().capacity.most_held == before.capacity.most_held
+}
+
 test "readings that catch the pot halfway off the scale aren't drying" {
   var bench = after_a_day(10s)
   used = bench.pot().used
