@@ -52,6 +52,32 @@ test "lifting a pot off a saucer that's over half of its weight isn't drying, or
   expect bench.pot().capacity.most_held == before.capacity.most_held
 }
 
+// The pot and its saucer weigh 1,356 g when it's watered, so this is up to 73% of that.
+type SaucerWeight = Int where 0 <= it <= 990
+type HoursSince = Int where 0 <= it <= 8
+type HoursAway = Int where 1 <= it <= 20
+
+test "whatever saucer stays behind, a lift teaches nothing and hides no thirst" (
+  saucer: SaucerWeight,
+  since_soak: HoursSince,
+  away: HoursAway,
+  is_pressed: Bool,
+  comes_back_soaked: Bool,
+) {
+  var bench = after_a_soak(5m, jitter: 2)
+  bench.water = 1100.0
+  bench.wait(30m + 1h * since_soak)
+  if is_pressed { bench.lift(5m, saucer: bench.pot().last.grams + 100) }
+  before = bench.pot()
+  bench.lift(1h * away, saucer: saucer)
+  expect bench.pot().drying == before.drying and bench.pot().used == before.used
+
+  if comes_back_soaked { bench.water = 1100.0 }
+  bench.wait(4h)
+  expect (F64(below_full(bench)) - (800.0 - bench.water)).abs() <= 50.0
+  expect changes(bench.pot()) == [] and bench.pot().capacity.most_held <= 620
+}
+
 test "readings that catch the pot halfway off the scale aren't drying" {
   var bench = after_a_day(10s)
   used = bench.pot().used
