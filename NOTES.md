@@ -2,7 +2,7 @@
 
 ## Open questions
 - **Which limit does a rise have to pass "without the run-off"?** Here it's the one for a rise that doesn't drain. With the looser one, a picking after a brick would turn the brick into water. So a light pot whose first soaking all stays in its saucer needs `x` once.
-- **What if a light pot's saucer is over half of the dry weight on the scale?** A lift is still seen if the scale reads under half of the present weight, and under three quarters of the weight before a watering that more than doubled it. Otherwise it can't be told from a picking or a cat leaving, so it's logged as taken off. The lost weight isn't counted as drying, but the time away is learned as a spell in which nothing dried, which falls short of rule 1.
+- **What if a saucer is over three quarters of the dry weight on the scale?** Lifting the pot off it can't be told from a picking, so it's logged as taken off. The time away is then learned as a spell in which nothing dried, and the pot comes back looking wetter than it is, which falls short of rules 1 and 5. The same can happen with a lighter saucer whose run-off evaporates meanwhile. Holding back smaller drops too would delay ordinary pickings.
 
 ## Rules that must always hold
 1. Lifting a pot off its scale never counts as drying, however light the pot is.
@@ -24,6 +24,8 @@
 - A change within the scale's noise, which is learned and is at least 10 g, isn't noticed.
 - A drop is sudden if it's faster than three times the usual rate plus 1% of the pot's weight an hour, or 5% on its first day. Smaller steps are added up for five minutes at a time. So the less often a scale reports, the larger a picking has to be, and a very slow one counts as drying.
 - A pot that loses over half of its weight for good is shown as lifted until it's forgotten.
+- A sudden drop to under three quarters of both the pot's weight and its weight before its latest gain may be a lift off a heavy saucer. It's only a picking once what's left has dried by more than the noise. Until then nothing is learned, and the countdown goes on.
+- A pot whose latest believed weight is over six hours old shows "weight hasn't settled", unless it's listed for watering.
 - What a pot loses while it's lifted, or during a silence of over six hours, leaves it drier. It isn't counted as use or learned from.
 - A rise isn't water if it more than doubles the pot's full weight, apart from README.md's rule for a light pot. Nor is one that doesn't drain, if it goes far past a full weight at which the pot has drained, or matches the latest sudden drop that wasn't run-off. That drop has to be within a day, or an hour if it was under a tenth of the pot's weight.
 - A rise counts as water before it has settled, if it's within those limits by what it has shown so far. `x` asks about it from the start, and outranks that.

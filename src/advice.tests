@@ -107,3 +107,11 @@ test "expecting warmer weather doesn't take a pot off the list" {
   expect verdict(bench, 800, 24h) is :water(_)
   expect verdict(bench, 800, 24h, warmer: 5) is :water(_)
 }
+
+test "a pot that may be off a heavy saucer goes on counting down, and isn't called safe for long" {
+  var bench = after_a_soak()
+  bench.lift(7h, saucer: 900)
+  expect verdict(bench, 600, 0s) == :check(:unsettled)
+  bench.lift(7h, saucer: 900)
+  expect verdict(bench, 600, 0s) is :water(_)
+}

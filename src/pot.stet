@@ -96,6 +96,9 @@ pub type Pot {
   // Its weight before it last got heavier, or more for a light pot. A lift has to read under half
   // of this, so that a cat jumping off isn't one.
   unladen: Int,
+  // It has dropped so far that the pot may be off a heavy saucer. A saucer doesn't dry, so that's
+  // only taken for a picking once what's left has been seen to.
+  may_have_left: Bool = false,
   saucer: Saucer = Saucer.new(),
   // The least that it has ever weighed on its scale.
   lightest: ProofOnly<Int>,
@@ -179,6 +182,22 @@ pub fn Pot.record(edit self, reading: Reading) {
   claim if 2 * reading.grams < old @lightest { @lifted_at is not none }
   claim @lightest
     == if @lifted_at is none { min(old @lightest, reading.grams) } else { old @lightest }
+
+  // A sudden drop to under three quarters of its weight may be a lift off a heavy saucer. While it
+  // stays that low, it's not believed and nothing is learned, until what's left has lost weight
+  // too.
+  claim @may_have_left
+    == if @lifted_at is none {
+      4 * reading.grams < 3 * min(old @unladen, (old self).last_calm().grams)
+        and (old @may_have_left or (old self).is_too_fast((old self).last_calm(), reading))
+    } else {
+      old @may_have_left
+    }
+
+  claim if @may_have_left and old @phase is not :drying(_) {
+    counts_nothing(old self, self)
+      and ((old self).has_dried_since_drop(reading) or @phase is not :drying(_))
+  }
 
   // `unladen` is its weight before its latest gain, or half as much again if that was a watering
   // that more than doubled it.
@@ -273,7 +292,7 @@ pub fn Pot.record(edit self, reading: Reading) {
   }
 
   // The pot looks no thirstier while it's handled, or for what turns out to have been taken off.
-  claim if @phase is :unsteady(_) {
+  claim if @phase is :unsteady(_) and old @phase is not :draining(_) {
     @grams_below_full() == (old self).grams_below_full() or @last_believed() == old @recent
   }
 
@@ -305,8 +324,12 @@ pub fn Pot.record(edit self, reading: Reading) {
   claim keeps_peak(old @phase, @phase, reading)
   claim keeps_rises(old self, self, reading)
 
-  // A pot that holds its weight is calm again in two minutes, or an hour after a watering.
-  claim if @lifted_at is none and old @lifted_at is none and (old self).is_at_rest(reading) {
+  // A pot that holds its weight is calm again in two minutes, or an hour after a watering, unless
+  // that may only be its saucer.
+  claim if @lifted_at is none
+      and old @lifted_at is none
+      and (old self).is_at_rest(reading)
+      and (not @may_have_left or (old self).has_dried_since_drop(reading)) {
     @phase == :drying(reading)
   }
 
@@ -315,6 +338,7 @@ pub fn Pot.record(edit self, reading: Reading) {
   if @is_off_scale(reading) { return @lift(reading.at) }
 
   @lightest = proof_only(min(@lightest, reading.grams))
+  @may_have_left = @may_be_saucer(reading)
   was_lifted = @lifted_at is not none
   if @lifted_at.take() is some(since) { @log(since, :lifted(reading.at - since)) }
   match copy @phase {
@@ -413,6 +437,12 @@ fn Pot.is_off_scale(self, reading: Reading) -> Bool {
   reading.grams <= empty_scale or 2 * reading.grams < min(@unladen, @last_calm().grams)
 }
 
+fn Pot.may_be_saucer(self, reading: Reading) -> Bool {
+  calm = @last_calm()
+  4 * reading.grams < 3 * min(@unladen, calm.grams)
+    and (@may_have_left or @is_sudden_drop(calm, reading))
+}
+
 fn Pot.lift(edit self, at: Moment) {
   if @lifted_at is none { @lifted_at = at }
   if @phase is :drying(_) {
@@ -477,7 +507,7 @@ fn Pot.wait_until_steady(edit self, disturbance: Disturbance, reading: Reading, 
   } else if reading.at - still.at >= time_to_steady {
     if rebound is some(peak) and @is_refilled(disturbance) {
       @phase = :draining(Pour { ..Pour.new(before, peak, dips), lingering: peak.grams })
-    } else {
+    } else if not @may_have_left or still.grams - reading.grams > @noise.margin() {
       if @is_sudden_drop(before, still) { @change_suddenly(before, still, still.at) }
       @phase = :drying(reading)
     }
@@ -546,11 +576,13 @@ fn Pot.wait_until_drained(edit self, take pour: Pour, reading: Reading, was_lift
 
   if reading.at - pour.start.at >= span {
     flow = (pour.start.grams - reading.grams) * 3_600_000 / (reading.at - pour.start.at).seconds()
-    if reading.at - pour.poured_at >= least_drain_time and @has_stopped(pour, reading, flow) {
+    if reading.at - pour.poured_at < least_drain_time or not @has_stopped(pour, reading, flow) {
+      @phase = :draining(Pour { ..pour, start: reading, last_flow: flow })
+    } else if @may_have_left {
+      @phase = :unsteady(Disturbance { before: pour.before, still: reading })
+    } else {
       @settle(pour, reading, flow)
       @phase = :drying(reading)
-    } else {
-      @phase = :draining(Pour { ..pour, start: reading, last_flow: flow })
     }
   }
 }

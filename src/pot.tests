@@ -96,6 +96,17 @@ test "picking a tomato is a sudden change, and not drying" {
   expect is_near(picked, -60, 5) and bench.pot().used - used <= 15
 }
 
+test "a harvest of a third of the weight is a picking, once the pot is seen to go on drying" {
+  var bench = after_a_soak()
+  room = below_full(bench)
+  bench.solid -= 450.0
+  bench.wait(1h)
+  expect changes(bench.pot()) == [] and below_full(bench) == room
+  bench.wait(2h)
+  [picked] = changes(bench.pot()) else panic("there should be one change")
+  expect is_near(picked, -450, 1) and is_near(below_full(bench), room + 18, 1)
+}
+
 test "a pot that comes back lighter was pruned" {
   var bench = after_a_day()
   bench.lift(20m)

@@ -59,6 +59,10 @@ spec fn Pot.is_too_fast(self, from: Reading, to: Reading) -> Bool {
   3_600_000 * beyond_noise > hourly_milligrams * (to.at - from.at).seconds()
 }
 
+spec fn Pot.has_dried_since_drop(self, reading: Reading) -> Bool {
+  @phase is :unsteady(Disturbance { still, .. }) and still.grams - reading.grams > @noise.margin()
+}
+
 spec fn celsius_between(from: Reading, to: Reading) -> Celsius? {
   match (from.celsius, to.celsius) {
     (some(first), some(second)) => Celsius((first + second) / 2)
@@ -294,6 +298,8 @@ spec fn keeps_calm_reading(was: Pot, now: Pot, reading: Reading) -> Bool {
           == next.before
         and next.before == was.recent
         and was.is_too_fast(was.recent, reading)
+    (:draining(pour), :unsteady(next)) =>
+      now.last_calm() == next.before and next.before == pour.before and now.may_have_left
     (_, :draining(pour)) => now.last_calm() == pour.before and pour.before == was.last_calm()
     (_, :unsteady(next)) => now.last_calm() == next.before and next.before == was.last_calm()
   }
@@ -327,7 +333,7 @@ spec fn keeps_peak(was: Phase, now: Phase, reading: Reading) -> Bool {
     (:unsteady(disturbance), :unsteady(next)) => next == disturbance
       or (next.still == reading
         and (next.rebound == reading or next.rebound == disturbance.rebound))
-    (:draining(_), :unsteady(_)) => false
+    (:draining(_), :unsteady(next)) => next.still == reading and next.rebound is none
     (:draining(pour), :draining(next)) => next.began_at == pour.began_at
       and next.is_unseen == pour.is_unseen
       and next.peak
