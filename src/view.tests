@@ -240,6 +240,22 @@ test "an emptied saucer shows as drainage" {
   expect panel.press("r24h\r").lines()[3..5] == ["│ Water now │", "│ Pot 785 ml dry now │"]
 }
 
+// Adds these weights to the file, and has the panel read them. The first is five minutes from now.
+fn Panel.follow(edit self, weights: [Int]) {
+  for index, grams in weights {
+    line = "{now + 5m * (index + 1)},Pot,{grams},20\n"
+    @lines.add(line)
+    @app.take_in(Batch { is_fresh: false, lines: copy line.bytes }, now + 5m * index)
+  }
+}
+
+test "a dry point that's chosen while run-off stands in the saucer stays when that's emptied" {
+  var panel = panel_of(fall(4200, 3700) + fall(4900, 4865))
+  expect panel.press("d3700\r").contains("Dry 3,700 g (chosen)")
+  panel.follow(fall(4464, 4460))
+  expect panel.press("").contains("Full 4,488 g · Dry 3,700 g (chosen)")
+}
+
 test "a light pot gets a countdown from its first soaking" {
   var panel = panel_of(fall(1000, 600) + soaked_to(1400) + fall(1399, 1000))
   expect panel.press("").contains("Pot 1,000 g █████░░░░░ 50% 1d 9h fine for now")
