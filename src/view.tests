@@ -256,6 +256,33 @@ test "a dry point that's chosen while run-off stands in the saucer stays when th
   expect panel.press("").contains("Full 4,488 g · Dry 3,700 g (chosen)")
 }
 
+// The larger of these are too heavy to pass for water until they're emptied.
+type RunOff = Int where 100 <= it <= 1500
+type Readings = Int where 13 <= it <= 60
+type Fruit = Int where 50 <= it <= 300
+
+test "a chosen dry point is the weight that was typed, less only what's picked since" (
+  was_soaked_before: Bool,
+  run_off: RunOff,
+  wait: Readings,
+  is_emptied_first: Bool,
+  fruit: Fruit,
+  is_restarted: Bool,
+) {
+  soaked = 4500 + run_off
+  var weights = fall(4200, 3700)
+  if was_soaked_before { weights += soaked_to(4500) + fall(4499, 3700) }
+  weights += fall(soaked, soaked - wait)
+  emptied = fall(4499 - wait, 4495 - wait)
+  var panel = panel_of(if is_emptied_first { weights + emptied } else { weights })
+  _ = panel.press("d3650\r")
+
+  picked = fall(4494 - wait - fruit, 4490 - wait - fruit)
+  panel.follow(if is_emptied_first { picked } else { emptied + picked })
+  panel.app.must_reread = is_restarted
+  expect panel.press("").contains("Dry {(3650 - fruit).with_commas()} g (chosen)")
+}
+
 test "a light pot gets a countdown from its first soaking" {
   var panel = panel_of(fall(1000, 600) + soaked_to(1400) + fall(1399, 1000))
   expect panel.press("").contains("Pot 1,000 g █████░░░░░ 50% 1d 9h fine for now")
