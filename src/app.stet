@@ -3,7 +3,7 @@
 import unicode
 import zone { Zone }
 import ./advice { Doubt, Gauge, Trip, Verdict }
-import ./choices { Change, Choices, Depth, Warmer }
+import ./choices { Change, Choices, Depth, TypedWeight, Warmer }
 import ./drying { band_degrees }
 import ./feed { Batch }
 import ./forecast { Forecast }
@@ -88,19 +88,26 @@ pub fn App.enter_return_time(edit self, now: Moment) {
   @question = none
 }
 
-// The depth that the typed weight would give this pot.
-pub fn App.typed_depth(self, name: Str) -> Depth {
-  full = @greenhouse.pots.get(name)?.capacity.full() else fail BadDryPoint.never_watered
+// The typed weight, and the depth that it would give this pot.
+pub fn App.typed_dry_point(self, name: Str) -> (Depth, TypedWeight) {
+  pot = @greenhouse.pots.get(name) else fail BadDryPoint.never_watered
+  full = pot.capacity.full() else fail BadDryPoint.never_watered
   grams =
     @typed.trim().trim_suffix("g").trim().replace(",", "").to_int() else fail BadDryPoint.unreadable
   if grams <= 0 { fail BadDryPoint.unreadable }
   if grams >= full { fail BadDryPoint.too_heavy }
-  Depth(full - grams)
+  (Depth(full - grams), TypedWeight { grams, at: pot.heard_at })
 }
 
 // An empty answer goes back to the depth at which the pot is usually watered.
 pub fn App.enter_dry_point(edit self, name: Str) {
-  @choose(:depth(name, if @typed.is_blank() { none } else { @typed_depth(name) }))
+  if @typed.is_blank() {
+    @choose(:depth(name, none, none))
+  } else {
+    (depth, typed) = @typed_dry_point(name)
+    @choose(:depth(name, depth, typed))
+  }
+
   @question = none
 }
 
@@ -136,12 +143,13 @@ pub fn App.rows(self, now: Moment) -> List<Row> {
   claim every name, pot in @greenhouse.pots {
     any row in result {
       row.name == name
-        and row.verdict == advice.judge(pot, @choices.pots.get(name)?.depth, @trip(now))
+        and row.verdict == advice.judge(pot, @choices.depth_of(name, pot), @trip(now))
     }
   }
 
   trip = @trip(now)
-  var rows = @greenhouse.pots.map((name, pot) => row_for(name, pot, @choices.depth_of(name), trip))
+  var rows =
+    @greenhouse.pots.map((name, pot) => row_for(name, pot, @choices.depth_of(name, pot), trip))
   rows.sort_by(row => (row.dry_in is none, row.dry_in else 0s, unicode.name_key(row.name)))
   rows
 }

@@ -1,7 +1,7 @@
 // What the gardener has told the panel. This is all that it saves, since the rest is learned again
 // from the readings.
 import json { Json }
-import ./pot { Ruling }
+import ./pot { Pot, Ruling }
 
 // The degrees by which the coming days will be warmer than the latest.
 pub type Warmer = Int where -15 <= it <= 15
@@ -10,8 +10,13 @@ pub type Warmer = Int where -15 <= it <= 15
 // picked.
 pub type Depth = Int where 0 < it < 1 << 32
 
+// The weight that was typed for a dry point, and the time of its pot's latest reading.
+pub data TypedWeight { grams: Int, at: Moment }
+
 pub data PotChoices {
+  // This is only used if the readings don't go back as far as `typed`.
   depth: Depth? = none,
+  typed: TypedWeight? = none,
   rulings: List<Ruling> = [],
   // Readings up to this time were of a pot that has gone.
   forgotten_until: Moment? = none,
@@ -25,7 +30,7 @@ pub Choices is Json { is_saved = true }
 pub type Change =
   | back(Moment?)
   | warmer(Warmer)
-  | depth(pot: Text, Depth?)
+  | depth(pot: Text, Depth?, TypedWeight?)
   | ruling(pot: Text, Ruling)
   | forget(pot: Text, until: Moment)
 
@@ -40,7 +45,11 @@ pub fn Choices.apply(edit self, change: Change) {
   match change {
     :back(at) => @back = at
     :warmer(degrees) => @warmer = degrees
-    :depth(name, depth) => @pots.get_or_insert(name, PotChoices {}).depth = depth
+    :depth(name, depth, typed) => {
+      edit chosen = @pots.get_or_insert(name, PotChoices {})
+      chosen.depth = depth
+      chosen.typed = typed
+    }
     :ruling(name, ruling) => {
       edit rulings = @pots.get_or_insert(name, PotChoices {}).rulings
       rulings.retain(earlier => earlier.at != ruling.at)
@@ -54,7 +63,7 @@ spec fn Choices.of_pot(self, name: Text) -> PotChoices { @pots.get(name) else Po
 
 spec fn follows(change: Change, name: Text, was: PotChoices, now: PotChoices) -> Bool {
   match change {
-    :depth(pot, depth) if pot == name => now == PotChoices { ..was, depth }
+    :depth(pot, depth, typed) if pot == name => now == PotChoices { ..was, depth, typed }
     :ruling(pot, ruling) if pot == name => now == PotChoices { ..was, rulings: now.rulings }
       and now.rulings == was.rulings.filter(earlier => earlier.at != ruling.at) + [ruling]
     :forget(pot, until) if pot == name => now == PotChoices { forgotten_until: until }
@@ -62,4 +71,9 @@ spec fn follows(change: Change, name: Text, was: PotChoices, now: PotChoices) ->
   }
 }
 
-pub fn Choices.depth_of(self, name: Str) -> Depth? { @pots.get(name)?.depth }
+// How far below full this pot's dry point is, if one was chosen.
+pub fn Choices.depth_of(self, name: Str, pot: Pot) -> Int? {
+  chosen = try @pots.get(name)
+  typed = chosen.typed else return chosen.depth
+  pot.full_weights.depth_of(typed.grams, typed.at) else chosen.depth
+}

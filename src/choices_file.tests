@@ -1,7 +1,7 @@
 import sim
 import system { FakeDisk }
 import tasks
-import ./choices { Depth, Warmer }
+import ./choices { Depth, TypedWeight, Warmer }
 import ./pot { Ruling }
 
 with Fs, Disk, FileInfo, FileControl = FakeDisk.new()
@@ -12,6 +12,11 @@ test "choices are read back as they were saved" {
   expect load("choices.json") == Choices {}
   save("choices.json", [:back(monday), :warmer(5), :warmer(10)])
   expect load("choices.json") == Choices { back: monday, warmer: 10 }
+}
+
+test "a dry point that was saved with no typed weight is still read" {
+  Fs.write_file("choices.json", `{"warmer":0,"pots":{"Fig":{"depth":600,"rulings":[]}}}`)
+  expect load("choices.json").pots["Fig"].depth == 600
 }
 
 test "two panels that save at once both keep their choices" {
@@ -59,7 +64,8 @@ type Choice = warmer(Warmer) | depth(Name, Depth?) | ruling(Name, Hour, Bool) | 
 fn change_of(choice: Choice) -> Change {
   match choice {
     :warmer(degrees) => :warmer(degrees)
-    :depth(pot, depth) => :depth(pot.name, depth)
+    :depth(pot, depth) =>
+      :depth(pot.name, depth, depth.map(grams => TypedWeight { grams, at: monday }))
     :ruling(pot, hour, is_water) => :ruling(pot.name, Ruling { at: monday + 1h * hour, is_water })
     :forget(pot, hour) => :forget(pot.name, monday + 1h * hour)
   }

@@ -51,7 +51,10 @@ fn ask_dry_point(edit state: App, name: Str) {
       return ui.label("Leave it empty for where you usually water it.")
     }
 
-    depth = asking.typed_depth(name) catch problem { return ui.label(problem.message, style: hint) }
+    (depth, _) = asking.typed_dry_point(name) catch problem {
+      return ui.label(problem.message, style: hint)
+    }
+
     ui.label("{words.grams(depth)} below full", style: preview)
   })
 }

@@ -4,6 +4,7 @@ part pot_rules
 import ./capacity { Capacity, Learned, Watering }
 import ./dips { Dip, Dips }
 import ./drying { Drying }
+import ./full_weights { FullWeights }
 import ./history { History }
 import ./noise { Noise }
 import ./reading { Celsius, Reading }
@@ -85,6 +86,7 @@ pub type Pot {
   pub readonly used: Int = 0,
   pub readonly drying: Drying = Drying.new(),
   pub readonly capacity: Capacity = Capacity.new(),
+  pub readonly full_weights: FullWeights = FullWeights.new(),
   // The latest temperature in each hour of the day, in UTC.
   pub readonly temperatures: [Celsius?; 24] = [none; 24],
   pub readonly events: List<Event> = [],
@@ -350,6 +352,7 @@ pub fn Pot.record(edit self, reading: Reading) {
   @noise.observe(reading.grams - @last.grams)
   @last = reading
   if @phase == :drying(reading) or reading.at - @recent.at >= time_to_add_up { @recent = reading }
+  if @capacity.full() is some(full) { @full_weights.note(reading.at, full) }
   @history.add(reading.at, @last_believed().grams)
 }
 
@@ -718,6 +721,7 @@ fn Pot.count_as_drained(edit self, rise: Rise, run_off: Int) {
   // The run-off isn't held, whatever was believed while it stood in the saucer.
   claim @capacity.most_held == max(rise.known.most_held, kept_without(rise, run_off))
 
+  with_run_off = @capacity.full()
   @capacity = rise.known
   @events.retain(event => event.at != rise.began_at)
   var watering = Watering {
@@ -733,6 +737,9 @@ fn Pot.count_as_drained(edit self, rise: Rise, run_off: Int) {
 
   @water(watering, run_off, rise.began_at)
   @capacity.shift(rise.put_on_since)
+  if with_run_off is some(was) and @capacity.full() is some(full) {
+    @full_weights.correct(rise.began_at, full - was)
+  }
 }
 
 // Something other than water was put on or taken off.

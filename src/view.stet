@@ -111,7 +111,7 @@ fn pots_screen(edit state: App, now: Moment, screen_rows: Size) {
   name = rows[current].name
   pot = state.greenhouse.pots[name]
   if screen_rows >= rows_for_details {
-    is_depth_chosen = state.choices.depth_of(name) is not none
+    is_depth_chosen = state.choices.depth_of(name, pot) is not none
     details.show(pot, rows[current], is_depth_chosen, state.trip(now), state.local)
   }
 

@@ -1,6 +1,7 @@
 // A Session runs the view with no terminal.
 import zone { Zone }
 import ./bench { after_a_day, after_a_soak }
+import ./choices { TypedWeight }
 import ./feed { Batch }
 import ./weights { fall, now, readings_of, soaked_to, thrice }
 
@@ -132,7 +133,7 @@ test "a chosen dry point moves the countdown, until it's cleared" {
   var panel = three_pots()
   expect panel.press("d1,197 g").contains("600 g below full")
   expect panel.press("\r").contains("Tomato 1,375 g ███░░░░░░░ 29% 10h")
-  expect panel.app.unsaved == [:depth("Tomato", 600)]
+  expect panel.app.unsaved == [:depth("Tomato", 600, TypedWeight { grams: 1197, at: now })]
   expect panel.press("d\r").contains("4% 3h 1m")
 }
 
@@ -205,7 +206,7 @@ test "a forgotten pot leaves the list, and starts afresh at its next reading" {
   expect not panel.press("fy").contains("Tomato") and panel.press("").contains("Basil")
   panel.app.take_in(Batch { is_fresh: false, lines: copy "{now + 1m},Tomato,400,12\n".bytes }, now)
   expect panel.press("").contains("Tomato 400 g ? no watering seen yet")
-  expect panel.app.choices.depth_of("Tomato") is none
+  expect panel.app.choices.depth_of("Tomato", panel.app.greenhouse.pots["Tomato"]) is none
 }
 
 test "no keys or clicks make it panic, on a screen of any size" (
@@ -281,6 +282,19 @@ test "a chosen dry point is the weight that was typed, less only what's picked s
   panel.follow(if is_emptied_first { picked } else { emptied + picked })
   panel.app.must_reread = is_restarted
   expect panel.press("").contains("Dry {(3650 - fruit).with_commas()} g (chosen)")
+}
+
+test "a dry point keeps its distance below full if it's older than the readings, or has no time" {
+  var panel = panel_of(fall(4200, 3700) + soaked_to(4500) + fall(4499, 4400))
+  typed: TypedWeight? = each(none, TypedWeight { grams: 3000, at: now - 1000h })
+  panel.app.choices.apply(:depth("Pot", 600, typed))
+  expect panel.press("").contains("Full 4,491 g · Dry 3,891 g (chosen)")
+}
+
+test "a dry point stays where it was typed when an earlier rise is corrected" {
+  var panel = panel_of(fall(4200, 3700) + soaked_to(4500) + fall(4499, 3700) + fall(5700, 5680))
+  expect panel.press("d3700\r").contains("Dry 3,700 g (chosen)")
+  expect panel.press("xy").contains("Full 5,688 g · Dry 3,700 g (chosen)")
 }
 
 test "a light pot gets a countdown from its first soaking" {
