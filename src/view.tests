@@ -297,6 +297,14 @@ test "a dry point stays where it was typed when an earlier rise is corrected" {
   expect panel.press("xy").contains("Full 5,688 g · Dry 3,700 g (chosen)")
 }
 
+test "top-ups that look as if they drained don't lower a chosen dry point" {
+  var panel = panel_of(fall(4200, 3700) + soaked_to(4500) + fall(4499, 3700))
+  _ = panel.press("d3650\r")
+  (afterward, full) = each((List<Int>(), "4,089"), (soaked_to(4500) + fall(4499, 4400), "4,491"))
+  panel.follow(thrice([4200] + fall(4100, 3700)) + afterward)
+  expect panel.press("").contains("Full {full} g · Dry 3,650 g (chosen)")
+}
+
 test "a light pot gets a countdown from its first soaking" {
   var panel = panel_of(fall(1000, 600) + soaked_to(1400) + fall(1399, 1000))
   expect panel.press("").contains("Pot 1,000 g █████░░░░░ 50% 1d 9h fine for now")

@@ -66,6 +66,13 @@ test "a drop after a top-up, or after a soaking that drained, is a picking" {
   expect_learned(pot, 4190, 3400, 790)
 }
 
+test "top-ups that look as if they drained don't lower the usual dry point" {
+  // The can rests on the rim for a reading, or the water runs straight past dry compost.
+  pot = pot_of(tomato() + thrice([4200] + fall(4100, 3700)))
+  expect_learned(pot, 4090, 3700, 790)
+  expect for_a_day(pot) is :water(_)
+}
+
 test "run-off has to be emptied within 18 hours" {
   expect_diary(pot_of(fall(4200, 3700) + fall(4900, 4685) + fall(4284, 4280)), [:watered(790, 400)])
   late = pot_of(fall(4200, 3700) + fall(4900, 4684) + fall(4283, 4280))
