@@ -55,3 +55,19 @@ test "a picking moves the full weight and nothing else" {
   capacity.shift(-120)
   expect capacity.full() == 1680 and capacity.most_held == 400 and capacity.usual_depth() == 400
 }
+
+type Weight = Int where 1000 <= it <= 2000
+type Gain = Int where 11 <= it <= 800
+
+test "no watering leaves the usual dry point below both where it was and where that one began" (
+  waterings: [(Weight, Gain, Bool); 9],
+) {
+  var capacity = Capacity.new(), was = 0
+  for (before, gain, has_drained) in waterings {
+    capacity.water(Watering { before, after: before + gain, has_drained })
+    (some(full), some(depth)) =
+      (capacity.full(), capacity.usual_depth()) else panic("it was watered")
+    expect full - depth >= if was == 0 { before } else { min(was, before) }
+    was = full - depth
+  }
+}

@@ -305,6 +305,26 @@ test "top-ups that look as if they drained don't lower a chosen dry point" {
   expect panel.press("").contains("Full {full} g · Dry 3,650 g (chosen)")
 }
 
+type Fill = Int where 3900 <= it <= 4700
+
+test "however a pot is watered, its dry point never sinks below the weight that was typed" (
+  waterings: [(Fill, Bool); 5],
+) {
+  var panel = panel_of(fall(4200, 3700) + soaked_to(4500) + fall(4499, 3700))
+  _ = panel.press("d3650\r")
+  panel.follow(waterings.flat_map(((fill, drains)) => {
+    (if drains { soaked_to(fill) } else { [fill] }) + fall(fill - 1, 3700)
+  }))
+
+  pot = panel.app.greenhouse.pots["Pot"]
+  (some(full), some(depth)) =
+    (pot.capacity.full(), panel.app.choices.depth_of("Pot", pot)) else panic("it was chosen")
+
+  // It goes up by as much as the plant may have grown.
+  grown = max(waterings.map(watering => watering.0 - 4500).max() else 0, 0)
+  expect 3650 <= full - depth <= 3650 + grown
+}
+
 test "a light pot gets a countdown from its first soaking" {
   var panel = panel_of(fall(1000, 600) + soaked_to(1400) + fall(1399, 1000))
   expect panel.press("").contains("Pot 1,000 g █████░░░░░ 50% 1d 9h fine for now")
