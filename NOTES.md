@@ -39,8 +39,8 @@
 
 ### Learning and advice
 - The full weight is the highest of the last three waterings that drained or set a record. It's shown with ≥ until one has drained.
-- The usual dry point is the median of how far below full the pot was before its last five waterings, or the lesser of the middle two. It's never further below full than the pot has been seen to hold.
-- A chosen dry point is kept as a distance below the full weight, so it moves as the plant grows or is picked. It's measured from the full weight when it was typed, as that's known now, so emptying a saucer or correcting an earlier rise doesn't move it.
+- The usual dry point is the median of how far below full the pot was before its last five waterings, or the lesser of the middle two. It's never further below full than the pot has been seen to hold. If a watering lowers the full weight, those distances shrink by as much, so the dry point stays where it was.
+- A chosen dry point starts at the weight that was typed. It moves with whatever is put on or taken off, and rises as the full weight sets records. Emptied run-off, a correction of an earlier rise and a fall in the full weight don't move it. If the readings don't go back to when it was typed, it's the distance below full that it was then.
 - Rates are learned in bands of 5 °C, and every two days all that has been learned counts for half, at every temperature. Nothing is learned while a pot is over a quarter deeper than its usual dry point, since it may be wilting.
 - A temperature with under two hours to its name takes the nearest cooler rate plus a third for each 5 °C, or else the nearest warmer rate. It keeps its own old rate if that's faster.
 - Warmer weather takes the fastest rate on the way up from the latest day's temperature, so it never slows a forecast.

@@ -46,7 +46,7 @@ A scale can't settle everything, so these get simple rules. Your word by `x` out
 - **A heavy saucer.** A drop of over a quarter of the weight may be the pot leaving its saucer, so it's only a picking once what's left is seen to dry.
   - A harvest that large is missed if a top-up follows before then. The pot then looks thirstier.
   - If the saucer weighs over three times the dry pot, or its run-off evaporates meanwhile, a lift shows as a picking. A long spell away then makes the pot look wetter, and seem to dry more slowly. Lift both together.
-- **Fruit that's picked while the pot is draining** counts as drainage. Where a picking can't be told from lost water, the pot may look that much thirstier, for up to three soakings.
+- **Fruit that's picked while the pot is draining** counts as drainage. Where a picking can't be told from lost water, the pot may look that much thirstier, for up to four soakings. A chosen dry point stays that much too high until the plant has grown back, or you choose it again.
 - **A cane** may pass for water, and make its pot look wetter, until you correct it.
 
 ## What's proved

@@ -1,4 +1,5 @@
 // Learns what one pot weighs when it's fully watered, and how much water it can hold.
+import ./full_weights { FullWeight }
 
 // Water can run straight past dry compost and leave it far from full, so one fill isn't trusted to
 // lower the full weight. It takes this many in a row.
@@ -11,12 +12,15 @@ pub data Watering { before: Int, after: Int, has_drained: Bool }
 pub type Capacity {
   // Its weight after each of the latest waterings that drained, or left it heavier than ever.
   fills: List<Int> = [],
-  // How far below full it was before each of the latest waterings.
+  // How far below full it was before each of the latest waterings. These shrink if the full weight
+  // falls, since the pot was no lighter then for that.
   depths: List<Int> = [],
   // Until water has run out of the pot, its full weight may be more than has been seen.
   pub readonly has_overflowed: Bool = false,
   // The most grams that it has kept from one watering.
   pub readonly most_held: Int = 0,
+  // The grams of other things that have been put on the pot, less those taken off.
+  moved: Int = 0,
 }
   claim @most_held >= 0 and @fills.size <= 3 and @depths.size <= 5
   // The first watering gives it a full weight, a dry point below that, and an amount that it holds.
@@ -38,9 +42,11 @@ pub spec fn Learned.full(self) -> Int? {
 
 pub spec fn Learned.watered(self, before: Int, after: Int, has_drained: Bool) -> Learned {
   full = max(@full() else after, after)
+  fills = if has_drained or after == full { latest(@fills + [after], 3) } else { @fills }
+  fall = full - highest(fills)
   Learned {
-    fills: if has_drained or after == full { latest(@fills + [after], 3) } else { @fills },
-    depths: latest(@depths + [full - before], 5),
+    fills,
+    depths: latest(@depths + [full - before], 5).map(depth => max(depth - fall, 1)),
     has_overflowed: @has_overflowed or has_drained,
     most_held: max(@most_held, after - before),
   }
@@ -87,6 +93,10 @@ pub fn Capacity.full(self) -> Int? {
   claim result == @learned().full()
 
   @fills.max()
+}
+
+pub fn Capacity.full_weight(self) -> FullWeight? {
+  FullWeight { grams: try @full(), moved: @moved }
 }
 
 // How far below full the gardener usually lets it get.
@@ -144,6 +154,8 @@ pub fn Capacity.water(edit self, watering: Watering) {
   }
 
   push_latest(edit @depths, full - watering.before, depths_kept)
+  fall = full - (@fills.max() else panic("a first watering sets a record"))
+  @depths = @depths.map(depth => max(depth - fall, 1))
   @has_overflowed = @has_overflowed or watering.has_drained
   @most_held = max(@most_held, watering.after - watering.before)
 }
@@ -156,6 +168,7 @@ pub fn Capacity.shift(edit self, grams: Int) {
   claim if (old self).full() is some(full) { @full() == some(full + grams) }
 
   @fills = @fills.map(fill => fill + grams)
+  @moved += grams
 }
 
 fn push_latest(edit latest: List<Int>, value: Int, limit: Size) {

@@ -59,15 +59,23 @@ test "a picking moves the full weight and nothing else" {
 type Weight = Int where 1000 <= it <= 2000
 type Gain = Int where 11 <= it <= 800
 
-test "no watering leaves the usual dry point below both where it was and where that one began" (
+test "the usual dry point is never below where the pot has usually been watered" (
   waterings: [(Weight, Gain, Bool); 9],
 ) {
-  var capacity = Capacity.new(), was = 0
+  var capacity = Capacity.new(), watered_at = List<Int>(), was: Int? = none
   for (before, gain, has_drained) in waterings {
+    was_capped = capacity.usual_depth() == some(capacity.most_held)
     capacity.water(Watering { before, after: before + gain, has_drained })
+    watered_at.push(before)
+    latest = watered_at.last_items(5).sorted()
     (some(full), some(depth)) =
       (capacity.full(), capacity.usual_depth()) else panic("it was watered")
-    expect full - depth >= if was == 0 { before } else { min(was, before) }
+
+    // A full pot isn't dry, however heavy it was when it was watered before.
+    expect full - depth >= min(latest[latest.size / 2], full - 1)
+
+    // Nor does it sink, unless it was only that high because of how little the pot has held.
+    expect was_capped or full - depth >= min(was else before, before)
     was = full - depth
   }
 }

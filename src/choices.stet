@@ -6,8 +6,7 @@ import ./pot { Pot, Ruling }
 // The degrees by which the coming days will be warmer than the latest.
 pub type Warmer = Int where -15 <= it <= 15
 
-// A dry point is kept as grams below the full weight, so that it follows a plant that grows or is
-// picked.
+// A dry point, as grams below the full weight.
 pub type Depth = Int where 0 < it < 1 << 32
 
 // The weight that was typed for a dry point, and the time of its pot's latest reading.

@@ -320,9 +320,10 @@ test "however a pot is watered, its dry point never sinks below the weight that 
   (some(full), some(depth)) =
     (pot.capacity.full(), panel.app.choices.depth_of("Pot", pot)) else panic("it was chosen")
 
-  // It goes up by as much as the plant may have grown.
+  // It goes up by as much as the plant may have grown, and by any rise too heavy to pass for water.
+  put_on = pot.events.sum(event => if event.happening is :added(grams) { grams } else { 0 })
   grown = max(waterings.map(watering => watering.0 - 4500).max() else 0, 0)
-  expect 3650 <= full - depth <= 3650 + grown
+  expect 3650 <= full - depth <= 3650 + grown + put_on
 }
 
 test "a light pot gets a countdown from its first soaking" {
