@@ -3,6 +3,9 @@
 ## Open questions
 - **Which limit does a rise have to pass "without the run-off"?** Here it's the one for a rise that doesn't drain. With the looser one, a picking after a brick would turn the brick into water. So a light pot whose first soaking all stays in its saucer needs `x` once.
 - **What if a saucer is over three quarters of the dry weight on the scale?** Lifting the pot off it can't be told from a picking, so it's logged as taken off. The time away is then learned as a spell in which nothing dried, and the pot comes back looking wetter than it is, which falls short of rules 1 and 5. The same can happen with a lighter saucer whose run-off evaporates meanwhile. Holding back smaller drops too would delay ordinary pickings.
+- **Should a weight that passed for water be undone if it's taken off again?** An 800 g can that stands on a dry pot for over an hour is a watering, and then a picking, since it's no smaller than the rise. The pot looks full until `x` corrects it, which falls short of rule 5. Treating a matching drop as the end of the rise would mend that, but would also undo a real top-up that a picking happens to match. `x` only reaches the latest rise, so a watering in between hides it.
+- **Should a scale that stops changing be doubted?** One that's stuck, or has only a saucer on it before its pot comes, is learned as a plant that uses nothing, and its pot can be called safe. A dormant or wilted plant reads the same. Today `f` clears it. The alternative is "Check by hand" once a day's expected drying hasn't shown.
+- **Should a chosen dry point rise with a full weight that's still shown with ≥?** It does, as if the plant had grown, so 3,700 g that's typed after a light watering can become 4,090 g after the first soaking. That errs on the thirsty side. Holding it still would stop it following a plant that's never watered until it drains.
 
 ## Rules that must always hold
 1. Lifting a pot off its scale never counts as drying, however light the pot is.
@@ -16,6 +19,7 @@
 ### Readings
 - Blank lines, lines that begin with `#` and a heading that begins with `time` are ignored. A line isn't read until its newline is written.
 - A line is skipped, and counted on the screen, if it's damaged, weighs over a tonne, is no later than its pot's last, or is over two hours in the future.
+- So times with no offset lose the hour that's repeated when the clocks go back. And a line with a wrong, future time is believed if the file is learned afresh once that time has come, which skips its pot's lines up to then.
 - A temperature of `nan`, or outside -40 to 70 °C, counts as missing. Weights and temperatures are rounded to whole numbers.
 - A pot's name is matched exactly, apart from the spaces around it. A scale that has only ever been empty isn't listed.
 - A file that's replaced, cut or rewritten is learned from afresh. One that's missing is an error at the start, and a warning later.

@@ -47,7 +47,10 @@ A scale can't settle everything, so these get simple rules. Your word by `x` out
   - A harvest that large is missed if a top-up follows before then. The pot then looks thirstier.
   - If the saucer weighs over three times the dry pot, or its run-off evaporates meanwhile, a lift shows as a picking. A long spell away then makes the pot look wetter, and seem to dry more slowly. Lift both together.
 - **Fruit that's picked while the pot is draining** counts as drainage. Where a picking can't be told from lost water, the pot may look that much thirstier, for up to four soakings. A chosen dry point stays that much too high until the plant has grown back, or you choose it again.
-- **A cane** may pass for water, and make its pot look wetter, until you correct it.
+- **A cane** may pass for water, and make its pot look wetter, until you correct it. So may something that stands on the pot for over an hour, even once it's taken off again.
+- **Sun, on a slow scale.** With hourly readings, drying at over three times the usual rate can be taken for a picking. The pot then looks wetter than it is.
+- **A clogged pot.** Drainage that takes most of a day partly counts as held, and then as used.
+- **A scale that's stuck, or has only a saucer on it,** looks like a plant that uses nothing. Press `f` once it's weighing its pot.
 
 ## What's proved
 These hold for any readings, in each call that returns. They say that the panel keeps to its rules, here and in NOTES.md, and not that its guesses are right. "Noise" is the margin that it has learned for a scale.
@@ -55,11 +58,11 @@ These hold for any readings, in each call that returns. They say that the panel 
 - **Lifting.** A pot is lifted exactly while its scale reads 20 g or less, or under half of both its last calm weight and its weight before its latest gain. That last weight counts half as much again if the gain was a watering that more than doubled it, or turns out to have been once its run-off is emptied. So a reading under half of the least that the pot has ever weighed on its scale is always a lift. During a lift, and at the reading when the pot comes back, nothing is added to the plant's use or its drying rates, and no later measurement of drying reaches back across it. Nothing is learned after a sudden drop to under three quarters of those two weights either, until the weight comes back or falls further. A lift that leaves more on the scale is treated as any other drop.
 - **Drainage.** After a jump in weight that's beyond the noise, nothing counts as use or drying for at least an hour. The same goes for a drip, once it adds up to that much within one half-hour span. When a longer flow has died down is only tested.
 - **Drying.** Half an hour in which the pot did nothing but dry, with no long silence, is counted as use. Unless the plant may be wilting, it's also learned from, at its own temperature.
-- **Picking.** A drop that's too fast for drying, by the limits in NOTES.md, isn't counted as use, even if it's made of small steps within five minutes of one span. While it steadies, the pot looks as it did just before. If it isn't run-off, the full weight and the usual dry point then move by as much, less the drying expected meanwhile. A dip just before a watering is a picking only if that watering drains short of full by half of it, and never weighs more than the dip or the shortfall. Of the dips that were noted, one that fits the rule is never missed. Which later dips are noted while a pot is being handled is only tested, though each is a drop that the scale showed.
+- **Picking.** A drop that's too fast for drying, by the limits in NOTES.md, isn't counted as use, whether it's measured from the last reading or from one that's noted every five minutes. While it steadies, the pot looks as it did at that reading. If it isn't run-off, the full weight and the usual dry point then move by as much, less the drying expected meanwhile. A dip just before a watering is a picking only if that watering drains short of full by half of it, and never weighs more than the dip or the shortfall. Of the dips that were noted and haven't been forgotten, one that fits the rule is never missed. Which later dips are noted or forgotten while a pot is being handled is only tested, though each is a drop that the scale showed.
 - **Run-off.** A sudden drop that fits the rule for run-off is always taken for it, and no other is. The full weight, the usual dry point and what the pot holds are then what they'd be if that much had drained away by itself.
-- **The full weight and the usual dry point** change only when a drop steadies or a rise settles, and then exactly by the rules in NOTES.md. A top-up never lowers the full weight, and the usual dry point is always below it, by no more than the pot holds.
+- **The full weight and the usual dry point** change only when a drop steadies or a rise settles, and then exactly by the rules in NOTES.md. A watering that shows no drainage never lowers the full weight, and the usual dry point is always below it, by no more than the pot holds.
 - **The amount.** It's never more than the pot holds, or than the room that it's reckoned to have, and it's within 5 ml of the lesser. What it holds is only ever what one rise left in it an hour or more later, less any emptied run-off, plus a picking as above. That rise has to be within the limits for water, without its run-off, or be one that you said was water.
-- **The list.** Every pot is on it, under the heading for its own verdict. A pot is marked for watering exactly if the forecast takes it to its dry point by your return, and a later return never unmarks it. The forecast counts every hour at the rate for its temperature, and expecting warmer weather never makes an hour's rate slower than the last day's weather would. An amount is offered as enough exactly if it is, by that forecast. A pot is never marked as lasting if it's seen to be off its scale, silent or unsettled for over six hours, not yet learned, or already reckoned to be at its dry point. Drawing the list is only tested.
+- **The list.** Every pot is on it, under the heading for its own verdict. A pot is marked for watering exactly if the forecast takes it to its dry point by your return, and a later return never unmarks it. The forecast counts every hour at the rate for its temperature, or for warmer weather at the fastest on the way up to it, so no hour is slower than in the last day's weather. An amount is offered as enough exactly if it is, by that forecast. A pot is never marked as lasting if it's seen to be off its scale, silent or unsettled for over six hours, not yet learned, or already reckoned to be at its dry point. Drawing the list is only tested.
 - **Your choices.** Making one changes no other, except that forgetting a pot drops its own. A save only marks choices as saved once it has succeeded. When the screen closes there's a last try, and the panel fails if that does. It changes files only to save the choices and to make their folder. That each key makes the right choice, and that the file reads back the same, is only tested.
 
 ## What's only tested
@@ -68,6 +71,8 @@ Whether those rules tell a watering from a cane, and a picking from fast drying,
 The proofs also stop short of these, which are tested:
 - How the noise is learned. One reading is proved to widen it by no more than about a tenth.
 - The guess at the rate for a temperature that hasn't lately been seen, which is only proved to be no slower than some rate that has, or than the average.
+- Where a chosen dry point stands after later pickings, waterings and emptied run-off, and that a fall in the full weight leaves the usual one where the pot was watered.
+- That the rates keep up with a growing plant. The proofs only say that all of them fade together.
 - The diary, from which something that's put back is recognized.
 - A soaking that never takes a picked pot back past its old weight, and telling that from a hand.
 - Reading the file, return times, getting your word by `x` to its pot, the screens, and saving, with a failing disk, a power cut, a broken terminal and two panels at once.
