@@ -125,7 +125,11 @@ pub fn Drying.rate_at(self, celsius: Celsius?, warmer: Int = 0) -> Int {
   heated(@average_rate(), warmer.ceil_div(band_degrees))
 }
 
-fn Drying.has_seen_a_band(self) -> Bool { @bands.any(tally => tally.rate() is not none) }
+fn Drying.has_seen_a_band(self) -> Bool {
+  claim result == any band in 0..band_count { @bands[band].watched >= 2h }
+
+  @bands.any(tally => tally.rate() is not none)
+}
 
 // Returns none if the pot has never spent long enough in this band.
 pub fn Drying.learned_rate(self, band: Band) -> Int? {
