@@ -7,7 +7,7 @@ import ./weights { fall, now, readings_of, soaked_to, thrice }
 
 const down = "\x1b[B"
 
-type Panel { lines: Text, app: App, session: ui.Session }
+type Panel { lines: Text, app: App, session: ui.Session, now: Moment = now }
 
 fn Panel.new(lines: Str) -> Panel {
   var app = App { local: Zone.new_utc(), percent_loaded: none }
@@ -16,7 +16,7 @@ fn Panel.new(lines: Str) -> Panel {
 }
 
 fn Panel.render(edit self) -> tui.Frame {
-  @session.render((edit provider) => with ui.View = edit provider { show(edit @app, now) })
+  @session.render((edit provider) => with ui.View = edit provider { show(edit @app, @now) })
 }
 
 // Returns the screen after these keys, with each run of spaces as one.
@@ -25,7 +25,7 @@ fn Panel.press(edit self, keys: Str) -> Text {
   @session.send_keys(keys)
   _ = @render()
   if @app.must_reread {
-    @app.take_in(Batch { is_fresh: true, lines: copy @lines.bytes }, now)
+    @app.take_in(Batch { is_fresh: true, lines: copy @lines.bytes }, @now)
     @app.percent_loaded = none
   }
 
@@ -241,12 +241,13 @@ test "an emptied saucer shows as drainage" {
   expect panel.press("r24h\r").lines()[3..5] == ["│ Water now │", "│ Pot 785 ml dry now │"]
 }
 
-// Adds these weights to the file, and has the panel read them. The first is five minutes from now.
+// Adds one of these weights to the file every five minutes, and has the panel read it.
 fn Panel.follow(edit self, weights: [Int]) {
-  for index, grams in weights {
-    line = "{now + 5m * (index + 1)},Pot,{grams},20\n"
+  for grams in weights {
+    @now += 5m
+    line = "{@now},Pot,{grams},20\n"
     @lines.add(line)
-    @app.take_in(Batch { is_fresh: false, lines: copy line.bytes }, now + 5m * index)
+    @app.take_in(Batch { is_fresh: false, lines: copy line.bytes }, @now)
   }
 }
 
@@ -324,6 +325,18 @@ test "however a pot is watered, its dry point never sinks below the weight that 
   put_on = pot.events.sum(event => if event.happening is :added(grams) { grams } else { 0 })
   grown = max(waterings.map(watering => watering.0 - 4500).max() else 0, 0)
   expect 3650 <= full - depth <= 3650 + grown + put_on
+}
+
+test "a dry point that's typed after a light watering stays at the first soaking" {
+  var panel = panel_of(fall(4200, 3700) + fall(4100, 4000))
+  _ = panel.press("d3700\r")
+  panel.follow(fall(3999, 3700) + soaked_to(4500) + fall(4499, 4050))
+  panel.app.must_reread = each(false, true)
+  expect panel.press("").contains("Dry 3,700 g (chosen)")
+  expect panel.press("r24h\r").contains("No need to water")
+
+  panel.follow(fall(4049, 3700) + soaked_to(4560) + fall(4559, 4200))
+  expect panel.press("w").contains("Dry 3,760 g (chosen)")
 }
 
 test "a light pot gets a countdown from its first soaking" {
