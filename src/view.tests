@@ -339,6 +339,46 @@ test "a dry point that's typed after a light watering stays at the first soaking
   expect panel.press("w").contains("Dry 3,760 g (chosen)")
 }
 
+// Each of these waterings settles at `grams`, and the pot then dries down to 3,700 g.
+fn sip_to(grams: Int) -> List<Int> { fall(grams + 12, 3700) }
+
+fn drain_to(grams: Int, run_off: RunOff?) -> List<Int> {
+  extra = run_off else return soaked_to(grams + 9) + fall(grams + 8, 3700)
+  fall(grams + extra + 12, grams + extra - 20) + fall(grams - 21, 3700)
+}
+
+type Sip = Int where 3800 <= it <= 4300
+type Soak = Int where 4400 <= it <= 4700
+type Stage = Int where 0 <= it <= 3
+
+test "whenever a dry point is typed, it rises with each later record but the first that drains" (
+  sip: Sip,
+  first: Soak,
+  run_off: RunOff?,
+  second: Soak,
+  typed_before: Stage,
+  is_restarted: Bool,
+) {
+  // The first soaking is split, so that the dry point can be typed while it's settling.
+  soaking = drain_to(first, run_off)
+  stages: [(List<Int>, Int); 4] = [
+    (sip_to(sip), max(sip - 4000, 0)),
+    (copy soaking[..3], 0),
+    (copy soaking[3..], 0),
+    (drain_to(second, none), max(second - first, 0)),
+  ]
+
+  var panel = panel_of(fall(4200, 3700) + sip_to(4000)), dry = 3650
+  for stage, (weights, growth) in stages {
+    if stage == typed_before { _ = panel.press("d3650\r") }
+    panel.follow(weights)
+    if stage >= typed_before { dry += growth }
+  }
+
+  panel.app.must_reread = is_restarted
+  expect panel.press("").contains("Dry {dry.with_commas()} g (chosen)")
+}
+
 test "a light pot gets a countdown from its first soaking" {
   var panel = panel_of(fall(1000, 600) + soaked_to(1400) + fall(1399, 1000))
   expect panel.press("").contains("Pot 1,000 g █████░░░░░ 50% 1d 9h fine for now")
