@@ -5,7 +5,6 @@
 - **What if a saucer is over three quarters of the dry weight on the scale?** Lifting the pot off it can't be told from a picking, so it's logged as taken off. The time away is then learned as a spell in which nothing dried, and the pot comes back looking wetter than it is, which falls short of rules 1 and 5. The same can happen with a lighter saucer whose run-off evaporates meanwhile. Holding back smaller drops too would delay ordinary pickings.
 - **Should a weight that passed for water be undone if it's taken off again?** An 800 g can that stands on a dry pot for over an hour is a watering, and then a picking, since it's no smaller than the rise. The pot looks full until `x` corrects it, which falls short of rule 5. Treating a matching drop as the end of the rise would mend that, but would also undo a real top-up that a picking happens to match. `x` only reaches the latest rise, so a watering in between hides it.
 - **Should a scale that stops changing be doubted?** One that's stuck, or has only a saucer on it before its pot comes, is learned as a plant that uses nothing, and its pot can be called safe. A dormant or wilted plant reads the same. Today `f` clears it. The alternative is "Check by hand" once a day's expected drying hasn't shown.
-- **Should a chosen dry point rise with a full weight that's still shown with ≥?** It does, as if the plant had grown, so 3,700 g that's typed after a light watering can become 4,090 g after the first soaking. That errs on the thirsty side. Holding it still would stop it following a plant that's never watered until it drains.
 
 ## Rules that must always hold
 1. Lifting a pot off its scale never counts as drying, however light the pot is.
@@ -44,7 +43,7 @@
 ### Learning and advice
 - The full weight is the highest of the last three waterings that drained or set a record. It's shown with ≥ until one has drained.
 - The usual dry point is the median of how far below full the pot was before its last five waterings, or the lesser of the middle two. It's never further below full than the pot has been seen to hold. If a watering lowers the full weight, those distances shrink by as much, so the dry point stays where it was.
-- A chosen dry point starts at the weight that was typed. It moves with whatever is put on or taken off, and rises as the full weight sets records. Emptied run-off, a correction of an earlier rise and a fall in the full weight don't move it. If the readings don't go back to when it was typed, it's the distance below full that it was then.
+- A chosen dry point starts at the weight that was typed. It moves with whatever is put on or taken off, and rises as the full weight sets records, apart from the pot's first watering that drains. Emptied run-off, a correction of an earlier rise and a fall in the full weight don't move it. If the readings don't go back to when it was typed, it's the distance below full that it was then.
 - Rates are learned in bands of 5 °C, and every two days all that has been learned counts for half, at every temperature. Nothing is learned while a pot is over a quarter deeper than its usual dry point, since it may be wilting.
 - A temperature with under two hours to its name takes the nearest cooler rate plus a third for each 5 °C, or else the nearest warmer rate. It keeps its own old rate if that's faster.
 - Warmer weather takes the fastest rate on the way up from the latest day's temperature, so it never slows a forecast.

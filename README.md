@@ -43,6 +43,9 @@ A scale can't settle everything, so these get simple rules. Your word by `x` out
 - **A light pot.** Until a pot has been seen to drain, a rise that drains is water if it leaves the pot at up to four times its weight. Otherwise water can at most double its full weight.
   - Something heavy that lands hard or is pressed down looks like a rise that drains, and is taken for water.
   - A first soaking shows as "put on" if it leaves the pot over four times as heavy, or over twice with all of its run-off in the saucer. Press `x` once.
+- **An early dry point.** A pot's first watering that drains, also into a saucer that you then empty, doesn't move a dry point that you chose. It shows room that hadn't been seen. Any other watering that sets a record is taken for growth, and raises it by as much.
+  - If the plant has grown since you chose it, and that only shows at the first soaking, the dry point is that much too low. The pot may then be left off the list, so choose it again.
+  - Larger and larger waterings that don't drain raise it, and so does the second soaking if the first ran straight past dry compost. The pot then looks thirstier, as it does until the saucer is emptied.
 - **A heavy saucer.** A drop of over a quarter of the weight may be the pot leaving its saucer, so it's only a picking once what's left is seen to dry.
   - A harvest that large is missed if a top-up follows before then. The pot then looks thirstier.
   - If the saucer weighs over three times the dry pot, or its run-off evaporates meanwhile, a lift shows as a picking. A long spell away then makes the pot look wetter, and seem to dry more slowly. Lift both together.

@@ -1,5 +1,5 @@
 // Learns what one pot weighs when it's fully watered, and how much water it can hold.
-import ./full_weights { FullWeight }
+import ./full_weights { Drift }
 
 // Water can run straight past dry compost and leave it far from full, so one fill isn't trusted to
 // lower the full weight. It takes this many in a row.
@@ -19,8 +19,7 @@ pub type Capacity {
   pub readonly has_overflowed: Bool = false,
   // The most grams that it has kept from one watering.
   pub readonly most_held: Int = 0,
-  // The grams of other things that have been put on the pot, less those taken off.
-  moved: Int = 0,
+  pub readonly drift: Drift = Drift {},
 }
   claim @most_held >= 0 and @fills.size <= 3 and @depths.size <= 5
   // The first watering gives it a full weight, a dry point below that, and an amount that it holds.
@@ -95,10 +94,6 @@ pub fn Capacity.full(self) -> Int? {
   @fills.max()
 }
 
-pub fn Capacity.full_weight(self) -> FullWeight? {
-  FullWeight { grams: try @full(), moved: @moved }
-}
-
 // How far below full the gardener usually lets it get.
 pub fn Capacity.usual_depth(self) -> Int? {
   claim (result is none) == (@full() is none)
@@ -148,7 +143,16 @@ pub fn Capacity.water(edit self, watering: Watering) {
     @full() == max(was, watering.after)
   }
 
-  full = max(@full() else watering.after, watering.after)
+  // The first watering that drains shows room that hadn't been seen, and not growth.
+  claim @drift.moved == (old @drift).moved
+  claim if (old self).full() is some(was) and (old @has_overflowed or not watering.has_drained) {
+    @full() is some(now) and @drift.grown == (old @drift).grown + now - was
+  } else {
+    @drift.grown == (old @drift).grown
+  }
+
+  known = @full() else watering.after
+  full = max(known, watering.after)
   if watering.has_drained or watering.after == full {
     push_latest(edit @fills, watering.after, fills_kept)
   }
@@ -156,6 +160,7 @@ pub fn Capacity.water(edit self, watering: Watering) {
   push_latest(edit @depths, full - watering.before, depths_kept)
   fall = full - (@fills.max() else panic("a first watering sets a record"))
   @depths = @depths.map(depth => max(depth - fall, 1))
+  if @has_overflowed or not watering.has_drained { @drift.grown += full - fall - known }
   @has_overflowed = @has_overflowed or watering.has_drained
   @most_held = max(@most_held, watering.after - watering.before)
 }
@@ -164,11 +169,12 @@ pub fn Capacity.water(edit self, watering: Watering) {
 pub fn Capacity.shift(edit self, grams: Int) {
   claim @learned() == (old self).learned().moved(grams)
   claim @most_held == old @most_held and @depths == old @depths
+  claim @drift.grown == (old @drift).grown and @drift.moved == (old @drift).moved + grams
   claim (@full() is none) == ((old self).full() is none)
   claim if (old self).full() is some(full) { @full() == some(full + grams) }
 
   @fills = @fills.map(fill => fill + grams)
-  @moved += grams
+  @drift.moved += grams
 }
 
 fn push_latest(edit latest: List<Int>, value: Int, limit: Size) {

@@ -70,9 +70,11 @@ spec fn follows(change: Change, name: Text, was: PotChoices, now: PotChoices) ->
   }
 }
 
-// How far below full this pot's dry point is, if one was chosen.
+// How far below full this pot's dry point is, if one was chosen. One that isn't below full any
+// more is only just.
 pub fn Choices.depth_of(self, name: Str, pot: Pot) -> Int? {
   chosen = try @pots.get(name)
   typed = chosen.typed else return chosen.depth
-  pot.full_weights.depth_of(typed.grams, typed.at) else chosen.depth
+  dry = pot.full_weights.dry_point(typed.grams, typed.at) else return chosen.depth
+  max((try pot.capacity.full()) - dry, 1)
 }

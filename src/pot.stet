@@ -352,7 +352,7 @@ pub fn Pot.record(edit self, reading: Reading) {
   @noise.observe(reading.grams - @last.grams)
   @last = reading
   if @phase == :drying(reading) or reading.at - @recent.at >= time_to_add_up { @recent = reading }
-  if @capacity.full_weight() is some(full) { @full_weights.note(reading.at, full) }
+  if @capacity.full() is not none { @full_weights.note(reading.at, @capacity.drift) }
   @history.add(reading.at, @last_believed().grams)
 }
 
@@ -721,7 +721,7 @@ fn Pot.count_as_drained(edit self, rise: Rise, run_off: Int) {
   // The run-off isn't held, whatever was believed while it stood in the saucer.
   claim @capacity.most_held == max(rise.known.most_held, kept_without(rise, run_off))
 
-  with_run_off = @capacity.full_weight()
+  with_run_off = @capacity.drift
   @capacity = rise.known
   @events.retain(event => event.at != rise.began_at)
   var watering = Watering {
@@ -737,9 +737,7 @@ fn Pot.count_as_drained(edit self, rise: Rise, run_off: Int) {
 
   @water(watering, run_off, rise.began_at)
   @capacity.shift(rise.put_on_since)
-  if with_run_off is some(was) and @capacity.full_weight() is some(full) {
-    @full_weights.correct(rise.began_at, was, full)
-  }
+  @full_weights.correct(rise.began_at, with_run_off, @capacity.drift)
 }
 
 // Something other than water was put on or taken off.
