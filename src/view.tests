@@ -3,7 +3,7 @@ import zone { Zone }
 import ./bench { after_a_day, after_a_soak }
 import ./choices { TypedWeight }
 import ./feed { Batch }
-import ./weights { fall, now, readings_of, soaked_to, thrice }
+import ./weights { fall, now, readings_of, soaked_to, thrice, tomato }
 
 const down = "\x1b[B"
 
@@ -377,6 +377,18 @@ test "whenever a dry point is typed, it rises with each later record but the fir
 
   panel.app.must_reread = is_restarted
   expect panel.press("").contains("Dry {dry.with_commas()} g (chosen)")
+}
+
+test "a can that stood on a pot doesn't keep it off the list, unless it's said to be water" {
+  var panel = panel_of(tomato() + soaked_to(4500) + fall(4499, 3800))
+  panel.follow(fall(4599, 4576) + fall(3775, 3750))
+  screen = panel.press("")
+  expect screen.contains("Full 4,491 g · Dry 3,700 g (usual) · Holds 791 ml")
+  expect screen.contains("800 g put on") and screen.contains("800 g taken off")
+  expect panel.press("r24h\r").lines()[3..5]
+    == ["│ Water now │", "│ Pot 740 ml or it's dry Wed 6 Jan 10:20 │"]
+
+  expect panel.press("wxy").contains("Full 3,787 g") and panel.press("").contains("kept 787 ml")
 }
 
 test "a light pot gets a countdown from its first soaking" {

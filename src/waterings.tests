@@ -547,3 +547,35 @@ test "fruit that's picked before a hand on the saucer has settled is run-off, on
   room = (800.0 - bench.water).round().to_int() else panic("it's a small number")
   expect bench.pot().grams_below_full() is some(reckoned) and is_about(reckoned, room + 80)
 }
+
+// The tomato is soaked once more, and dries down to this weight.
+fn tomato_at(grams: Int) -> List<Int> { tomato() + soaked_to(4500) + fall(4499, grams) }
+
+test "a can or a cat that passed for water wasn't, once it's taken off again" {
+  (weights, load) = each(
+    (tomato_at(3800) + fall(4599, 4576) + fall(3775, 3750), 800),
+    (tomato_at(3800) + [7400] + fall(7298, 7264) + fall(3763, 3750), 3500),
+    (tomato_at(4000) + fall(4799, 4560) + fall(3759, 3750), 800),
+  )
+  pot = pot_of(weights)
+  expect_diary(pot, List.filled(4, Happening.watered(790, 250)) + [:added(load), :removed(load)])
+  expect_learned(pot, 4490, 3700, 790)
+  expect for_a_day(pot) is :water(amount) and is_about(amount, 740)
+}
+
+test "a gain that the gardener says was water isn't undone by a drop of its size" {
+  pot = ruled(tomato_at(3800), fall(4599, 4576) + fall(3775, 3750), true)
+  expect_diary(pot, [:watered(790, 0), :removed(800)], skipping: 4)
+  expect pot.capacity.full() is some(full) and is_about(full, 3790)
+}
+
+test "a drop that's smaller than the watering, or over a day after it, is a picking" {
+  (weights, kept, picked) = each(
+    (tomato_at(3700) + fall(4100, 4065) + fall(3764, 3700), 390, 300),
+    (tomato_at(4100) + fall(4799, 4500) + fall(3799, 3750), 690, 700),
+  )
+  pot = pot_of(weights)
+  expect_diary(pot, [:watered(kept, 0), :removed(picked)], skipping: 4)
+  expect pot.capacity.full() is some(full)
+    and is_about(full, if picked == 300 { 4190 } else { 4090 })
+}
