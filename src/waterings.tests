@@ -579,3 +579,51 @@ test "a drop that's smaller than the watering, or over a day after it, is a pick
   expect pot.capacity.full() is some(full)
     and is_about(full, if picked == 300 { 4190 } else { 4090 })
 }
+
+type Past = never_watered | sipped | soaked
+type Load = Int where 100 <= it <= 4000
+type HourOfDay = Int where 0 <= it <= 23
+type HoursOn = Int where 2 <= it <= 23
+
+test "whatever stands on a pot for under a day, all is as if it had never come" (
+  past: Past,
+  jitter: Jitter,
+  load: Load,
+  lands_hard: Bool,
+  hour: HourOfDay,
+  stays: HoursOn,
+) {
+  var bench = Bench { jitter, solid: 2000.0 }
+  bench.wait(26h)
+  match past {
+    :never_watered => {}
+    :sipped => bench.water += 300.0
+    :soaked => bench.water = 1100.0
+  }
+
+  bench.wait(2h + 1h * hour)
+  (before, came_at) = (bench.pot(), bench.now)
+  if lands_hard { bench.lift(5m, saucer: before.last.grams + load + 200) }
+  bench.solid += F64(load)
+  bench.wait(1h * stays)
+  passed_for_water = bench.pot().events.last()?.happening is some(:watered(_, _))
+  bench.solid -= F64(load)
+  bench.wait(10m)
+
+  pot = bench.pot()
+  expect pot.capacity.most_held == before.capacity.most_held
+  expect pot.capacity.usual_depth() == before.capacity.usual_depth()
+  expect pot.capacity.has_overflowed == before.capacity.has_overflowed
+
+  // One that's too heavy for water is weighed as it comes and as it goes. The first of those takes
+  // an hour, whose drying is an estimate.
+  within_grams = if passed_for_water { 0 } else { about + 30 }
+  expect is_near(pot.capacity.full() else 0, before.capacity.full() else 0, within_grams)
+  if pot.full_weights.dry_point(2300, came_at) is some(chosen) {
+    expect is_near(chosen, 2300, within_grams)
+  }
+
+  [:added(put_on), :removed(taken_off)] =
+    pot.events[before.events.size..].map(event => event.happening) else panic("it came and went")
+  expect is_near(put_on, load, about + within_grams) and is_about(taken_off, load)
+}
