@@ -243,9 +243,10 @@ test "however often a scale reports, a few minutes of picking aren't drying" (
     bench.wait(bench.interval)
   }
 
-  // It dries 6 g meanwhile, and up to 10 g of fruit is lost in the noise at each end.
+  // It dries 6 g meanwhile. Up to 10 g of fruit is lost in the noise at each end, and once more if
+  // the five minutes begin anew. So is the 7 g that could have dried in those and the two after.
   bench.wait(1h)
-  expect is_near(below_full(bench), room + 6, 22) and bench.pot().used - used <= 22
+  expect is_near(below_full(bench), room + 6, 37) and bench.pot().used - used <= 22
 }
 
 test "drainage isn't use, even if more is picked than was poured" {
