@@ -1,18 +1,19 @@
 # Notes
 
 ## Open questions
+- **Is a drop that never steadied "the first sudden drop" after a load?** Here it isn't, just as a heft isn't the first drop for run-off. So a can that's picked up and poured into the same pot before the scale has steadied isn't undone, and README.md gives that as a limit. Counting such a drop would let a heft before a top-up undo a real watering.
 - **Which limit does a rise have to pass "without the run-off"?** Here it's the one for a rise that doesn't drain. With the looser one, a picking after a brick would turn the brick into water. So a light pot whose first soaking all stays in its saucer needs `x` once.
 - **What if a saucer is over three quarters of the dry weight on the scale?** Lifting the pot off it can't be told from a picking, so it's logged as taken off. The time away is then learned as a spell in which nothing dried, and the pot comes back looking wetter than it is, which falls short of rules 1 and 5. The same can happen with a lighter saucer whose run-off evaporates meanwhile. Holding back smaller drops too would delay ordinary pickings.
-- **Should a weight that passed for water be undone if it's taken off again?** An 800 g can that stands on a dry pot for over an hour is a watering, and then a picking, since it's no smaller than the rise. The pot looks full until `x` corrects it, which falls short of rule 5. Treating a matching drop as the end of the rise would mend that, but would also undo a real top-up that a picking happens to match. `x` only reaches the latest rise, so a watering in between hides it.
 - **Should a scale that stops changing be doubted?** One that's stuck, or has only a saucer on it before its pot comes, is learned as a plant that uses nothing, and its pot can be called safe. A dormant or wilted plant reads the same. Today `f` clears it. The alternative is "Check by hand" once a day's expected drying hasn't shown.
 
 ## Rules that must always hold
 1. Lifting a pot off its scale never counts as drying, however light the pot is.
 2. Water that drains straight out isn't counted as used by the plant. Run-off that I've emptied, by README.md's rule, never counts as held by the pot or used by the plant.
 3. I'm never told to give a pot more than it has been seen to hold, which is the most that one watering left in it, without drainage or emptied run-off.
-4. Picking a tomato doesn't make a pot look thirstier, or its plant look greedier. Only where a picking can't be told from lost water may the pot look thirstier.
-5. A pot that won't last until I'm back is never left off the list, and one that the panel can't judge is never called safe.
+4. Picking a tomato doesn't make a pot look thirstier, or its plant look greedier. Only where a picking can't be told from lost water, or from a load that's taken off again, may the pot look thirstier.
+5. A pot that won't last until I'm back is never left off the list, apart from the limits that README.md gives, and one that the panel can't judge is never called safe.
 6. The panel never changes my readings, and never loses a choice that I made without telling me.
+7. A load that's taken off again, by README.md's rule, never counts as water that the pot holds.
 
 ## Other rules
 ### Readings
@@ -32,7 +33,8 @@
 - What a pot loses while it's lifted, or during a silence of over six hours, leaves it drier. It isn't counted as use or learned from.
 - A rise isn't water if it more than doubles the pot's full weight, apart from README.md's rule for a light pot. Nor is one that doesn't drain, if it goes far past a full weight at which the pot has drained, or matches the latest sudden drop that wasn't run-off. That drop has to be within a day, or an hour if it was under a tenth of the pot's weight.
 - A rise counts as water before it has settled, if it's within those limits by what it has shown so far. `x` asks about it from the start, and outranks that.
-- The 18 hours for emptying a saucer run between the two times that the diary would give. A heft or a lift that leaves the weight unchanged isn't the first drop.
+- The 18 hours for emptying a saucer, and the 24 for taking off a load, run between the two times that the diary would give. A heft or a lift that leaves the weight unchanged isn't the first drop.
+- A drop undoes a rise if it's no less than what the diary says was kept, and no more than that plus what may have dried since the last reading before the rise, give or take the noise. The diary then gives the drop's weight for both. Anything that's put on in between is the latest rise, even if it's too heavy to pass for water.
 - Run-off is matched to the latest rise that qualifies, back to the latest watering. Something that was put back doesn't qualify.
 - A drop that hadn't steadied is measured at its deepest, or else at the first step back up that the watering bears out. It's forgotten if the scale showed the old weight again before the watering, or if the pot goes out of sight for over three hours while the watering settles. One that's borne out is run-off if it fits that rule.
 - Emptied run-off also bears out a drop just before its own watering, which is then a picking.
@@ -43,7 +45,7 @@
 ### Learning and advice
 - The full weight is the highest of the last three waterings that drained or set a record. It's shown with ≥ until one has drained.
 - The usual dry point is the median of how far below full the pot was before its last five waterings, or the lesser of the middle two. It's never further below full than the pot has been seen to hold. If a watering lowers the full weight, those distances shrink by as much, so the dry point stays where it was.
-- A chosen dry point starts at the weight that was typed. It moves with whatever is put on or taken off, and rises as the full weight sets records, apart from the pot's first watering that drains. Emptied run-off, a correction of an earlier rise and a fall in the full weight don't move it. If the readings don't go back to when it was typed, it's the distance below full that it was then.
+- A chosen dry point starts at the weight that was typed. It moves with whatever is put on or taken off, and rises as the full weight sets records, apart from the pot's first watering that drains. Emptied run-off, a rise that's corrected or undone, and a fall in the full weight don't move it. If the readings don't go back to when it was typed, it's the distance below full that it was then.
 - Rates are learned in bands of 5 °C, and every two days all that has been learned counts for half, at every temperature. Nothing is learned while a pot is over a quarter deeper than its usual dry point, since it may be wilting.
 - A temperature with under two hours to its name takes the nearest cooler rate plus a third for each 5 °C, or else the nearest warmer rate. It keeps its own old rate if that's faster.
 - Warmer weather takes the fastest rate on the way up from the latest day's temperature, so it never slows a forecast.

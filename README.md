@@ -37,6 +37,10 @@ A scale can't settle everything, so these get simple rules. Your word by `x` out
   - Run-off that's emptied late, in a second go, after a picking or a further top-up, or after a watering that also drained away, is taken for a picking. The pot then seems to hold too much, and may be left off the list when it's dry.
   - Run-off that's emptied just before a watering that doesn't drain is taken for a heft, and still counts as held.
   - Until the saucer is emptied, its water counts as held, or the whole watering shows as "put on".
+- **A can or a cat.** A rise that passed for water wasn't, if the first sudden drop after it comes within 24 hours and is as large as what stayed of it. That's to within the scale's noise, allowing for drying while it settled, and whether or not it seemed to drain. The diary then has it as put on and taken off, and the full weight, the dry point and what the pot holds are as if it had never come. Only the latest rise is undone.
+  - A picking that happens to match a watering undoes it. The pot then looks thirstier, and if that was its only watering, it loses its countdown.
+  - A load still counts as water while it's there. It goes on counting if it stays over a day, leaves lighter or heavier than it came or in two goes, or if a watering, a picking or another load comes first. The same goes if you water the pot as you take it off, before the scale has steadied. The pot then seems to hold too much or looks wetter than it is, and may be left off the list. Press `x` while it's still the latest gain.
+  - A load that more than doubled the pot's weight may only be undone once the pot is seen to dry again, as for a heavy saucer below.
 - **Picking just before watering.** A sudden drop that hadn't steadied when a watering began is a picking, if that watering drains and settles short of the full weight by at least half of the drop. The picking weighs the drop or the shortfall, whichever is less. Otherwise the drop is taken for a heft, and ignored.
   - A heft is taken for a picking if the water then runs straight past dry compost, or if a bump makes a top-up look as if it drained. The pot then looks wetter than it is.
   - A picking is missed if the watering doesn't drain or is the pot's first, and may be if it outweighs the water. The pot then looks thirstier.
@@ -50,7 +54,7 @@ A scale can't settle everything, so these get simple rules. Your word by `x` out
   - A harvest that large is missed if a top-up follows before then. The pot then looks thirstier.
   - If the saucer weighs over three times the dry pot, or its run-off evaporates meanwhile, a lift shows as a picking. A long spell away then makes the pot look wetter, and seem to dry more slowly. Lift both together.
 - **Fruit that's picked while the pot is draining** counts as drainage. Where a picking can't be told from lost water, the pot may look that much thirstier, for up to four soakings. A chosen dry point stays that much too high until the plant has grown back, or you choose it again.
-- **A cane** may pass for water, and make its pot look wetter, until you correct it. So may something that stands on the pot for over an hour, even once it's taken off again.
+- **A cane** may pass for water, and make its pot look wetter, until you correct it.
 - **Sun, on a slow scale.** With hourly readings, drying at over three times the usual rate can be taken for a picking. The pot then looks wetter than it is.
 - **A clogged pot.** Drainage that takes most of a day partly counts as held, and then as used.
 - **A scale that's stuck, or has only a saucer on it,** looks like a plant that uses nothing. Press `f` once it's weighing its pot.

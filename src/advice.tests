@@ -71,7 +71,11 @@ test "after any chores, the advice matches what really happens" (
   away: Hours,
 ) {
   var bench = after_a_soak(10m, jitter)
+
+  // A picking that's about the size of the watering just before it may be taken to undo that.
+  var matched_until = Moment.epoch(), too_thirsty = 0.0
   for (chore, hours) in chores {
+    (water, solid) = (bench.water, bench.solid)
     match chore {
       // A plant that runs out of water stops using it, which would muddle the truth.
       _ if bench.water < 420.0 => bench.water = 1100.0
@@ -80,6 +84,15 @@ test "after any chores, the advice matches what really happens" (
       :pick => bench.solid -= 80.0
       :carry_off => bench.lift(40m, saucer: 200)
       :leave_alone => {}
+    }
+
+    // A watering that leaves less than this can be lost in the noise, and isn't the latest then.
+    kept = min(bench.water, 800.0) - water
+    if kept > 20.0 {
+      matched_until = bench.now + if kept <= 140.0 { 24h } else { 0s }
+    } else if bench.solid < solid and bench.now <= matched_until {
+      too_thirsty += 80.0
+      matched_until = Moment.epoch()
     }
 
     bench.wait(1h * hours)
@@ -95,7 +108,7 @@ test "after any chores, the advice matches what really happens" (
   match given {
     :lasts => expect bench.water > 400.0 - 60.0
     :water(amount) | :cannot_last(amount) =>
-      expect bench.water < 400.0 + 60.0 and F64(amount) <= room + 30.0
+      expect bench.water < 400.0 + 60.0 + too_thirsty and F64(amount) <= room + 30.0 + too_thirsty
     :check(_) => panic("it has seen enough to judge")
   }
 }

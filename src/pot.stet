@@ -640,7 +640,16 @@ fn Pot.settle(edit self, pour: Pour, after: Reading, flow: Int) {
   if picking is some(dip) { @take_off(dip.grams, dip.at) }
   prove @capacity.learned() == (old self).learned_before_rise(pour, after)
   prove @missing(pour.before, after) == (old self).missing(pour.before, after)
-  rise = Rise { began_at: pour.began_at, watering, dips: pour.dips, known: @capacity, is_water }
+  rise = Rise {
+    began_at: pour.began_at,
+    watering,
+    dried: @most_dried(pour, after, dried),
+    dips: pour.dips,
+    known: @capacity,
+    is_water,
+    is_ruled_on: ruling is not none,
+  }
+
   @unladen = watering.before
   if is_water {
     @water(watering, if has_drained { drained } else { 0 }, pour.began_at)
@@ -649,6 +658,14 @@ fn Pot.settle(edit self, pour: Pour, after: Reading, flow: Int) {
   }
 
   if may_be_water { @saucer.add(rise) }
+}
+
+// The most that drying may have hidden of a rise. `dried` is the estimate since it began, which
+// falls short if the sun went down meanwhile. On a pot's first day it rests on two noisy readings.
+fn Pot.most_dried(self, pour: Pour, after: Reading, dried: Int) -> Int {
+  at_first = @expected_loss(pour.first(), Reading { ..pour.before, at: after.at })
+  error = if @drying.is_learned() { 0 } else { @noise.margin() }
+  @expected_loss(pour.before, pour.first()) + max(dried, at_first) + error
 }
 
 // `dried` is what it has lost to drying since the rise began.
@@ -707,13 +724,25 @@ fn Pot.take_off(edit self, grams: Int, at: Moment) {
   claim @unladen == (old self).unladen_after_drop(grams, at)
   claim @saucer.rises.is_empty()
 
-  match @saucer.source_of(grams, at, @noise.margin()) {
-    some(rise) => @count_as_drained(rise, grams)
-    none => @shift(-grams, at)
+  if @saucer.undone_by(grams, at, @noise.margin()) is some(rise) {
+    @count_as_load(rise, grams, at)
+  } else if @saucer.source_of(grams, at, @noise.margin()) is some(rise) {
+    @count_as_drained(rise, grams)
+  } else {
+    @shift(-grams, at)
   }
 
-  // Only the first drop after a watering can be its run-off.
+  // Only the first drop after a watering can undo it, or be its run-off.
   @saucer = Saucer.new()
+}
+
+// Goes back to what was known before the rise, which was only something that stood on the pot.
+fn Pot.count_as_load(edit self, rise: Rise, grams: Int, taken_off_at: Moment) {
+  @full_weights.correct(rise.began_at, @capacity.drift, rise.known.drift)
+  @capacity = rise.known
+  @events.retain(event => event.at != rise.began_at or event.happening is not :watered(_, _))
+  @log(rise.began_at, :added(grams))
+  @log(taken_off_at, :removed(grams))
 }
 
 // Goes back to what was known before the rise, and learns from it again without its run-off.

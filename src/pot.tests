@@ -98,6 +98,7 @@ test "picking a tomato is a sudden change, and not drying" {
 
 test "a harvest of a third of the weight is a picking, once the pot is seen to go on drying" {
   var bench = after_a_soak()
+  bench.wait(10m)  // Within a day of the soaking, a harvest of its size would undo it.
   room = below_full(bench)
   bench.solid -= 450.0
   bench.wait(1h)
@@ -234,6 +235,7 @@ test "however often a scale reports, a few minutes of picking aren't drying" (
   past: MinutesPast,
 ) {
   var bench = after_a_soak()
+  bench.wait(10m)  // Within a day of the soaking, a harvest of its size would undo it.
   bench.interval = 1s * seconds
   bench.wait(1m * past)
   (room, used) = (below_full(bench), bench.pot().used)

@@ -1,19 +1,25 @@
-// Run-off that stands in a saucer is still on the scale, so it shows only when it's tipped out.
-// This keeps the rises that may have left some, and says whether a sudden drop was theirs.
+// Run-off that stands in a saucer is still on the scale, so it shows only when it's tipped out. A
+// can that passed for water shows only when it's taken off, too. This keeps the rises that may have
+// to be judged again, and says whether a sudden drop was theirs.
 import ./capacity { Capacity, Watering }
 import ./dips { Dips }
 
 const time_to_empty = 18h
+const time_to_unload = 24h
 
 // A rise that has settled, with all that's needed to judge it again.
 pub data Rise {
   began_at: Moment,
   watering: Watering,
+  // The most that the pot may have dried between those two weights.
+  dried: Int,
   dips: Dips,
   // What had been learned before it.
   known: Capacity,
   // If this is false, it went too far past full to pass for water.
   is_water: Bool,
+  // It's the gardener who said whether it was.
+  is_ruled_on: Bool,
   // The grams of other things that have been put on the pot since.
   put_on_since: Int = 0,
 }
@@ -85,6 +91,17 @@ pub fn Saucer.source_of(self, grams: Int, at: Moment, margin: Int) -> Rise? {
   claim identical(result, @latest_to_explain(grams, at, margin))
 
   @rises.last_where(rise => at - rise.began_at <= time_to_empty and rise.could_shed(grams, margin))
+}
+
+// Returns the latest rise, if it passed for water and this drop takes all of it off again.
+pub fn Saucer.undone_by(self, grams: Int, at: Moment, margin: Int) -> Rise? {
+  rise = try @rises.last()
+  if not rise.is_water or rise.is_ruled_on or rise.put_on_since != 0 { return none }
+  if at - rise.began_at > time_to_unload { return none }
+
+  // The drying is an estimate, and a plant that's short of water may have done none of it.
+  stayed = rise.watering.after - rise.watering.before
+  if stayed - margin <= grams <= stayed + rise.dried + margin { rise } else { none }
 }
 
 fn Rise.could_shed(self, grams: Int, margin: Int) -> Bool {

@@ -386,9 +386,20 @@ test "a can that stood on a pot doesn't keep it off the list, unless it's said t
   expect screen.contains("Full 4,491 g · Dry 3,700 g (usual) · Holds 791 ml")
   expect screen.contains("800 g put on") and screen.contains("800 g taken off")
   expect panel.press("r24h\r").lines()[3..5]
-    == ["│ Water now │", "│ Pot 740 ml or it's dry Wed 6 Jan 10:20 │"]
+    == ["│ Water now │", "│ Pot 740 ml or it's dry Wed 6 Jan 10:16 │"]
 
   expect panel.press("wxy").contains("Full 3,787 g") and panel.press("").contains("kept 787 ml")
+}
+
+test "a dry point that's typed before a cat comes, or while it sleeps, stays when it has gone" {
+  (was_soaked, is_typed_first) = each((true, true), (true, false), (false, false))
+  var panel = panel_of(if was_soaked { tomato() } else { fall(4200, 3700) })
+  if is_typed_first { _ = panel.press("d3650\r") }
+  panel.follow([7300] + fall(7198, 7164))
+  if not is_typed_first { _ = panel.press("d3650\r") }
+  panel.follow(fall(3663, 3660) + soaked_to(4500) + fall(4499, 4400))
+  panel.app.must_reread = each(false, true)
+  expect panel.press("").contains("Full 4,491 g · Dry 3,650 g (chosen)")
 }
 
 test "a light pot gets a countdown from its first soaking" {

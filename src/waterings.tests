@@ -1,7 +1,7 @@
 // Everyday waterings that a scale can't always settle: into a saucer, just after a picking, and of
 // a light pot.
 import ./advice { Trip, Verdict, judge }
-import ./bench { Bench, after_a_day, after_a_soak, is_near }
+import ./bench { Bench, after_a_day, after_a_soak, dawn_of_test, is_near }
 import ./pot { Happening, Pot, Ruling }
 import ./weights { fall, now, pot_of, soaked_to, thrice, tomato }
 
@@ -89,7 +89,7 @@ test "only the first drop can be run-off, and a heft or a lift isn't one" {
 
 test "a drop that takes all that was added, to within the noise, isn't run-off" {
   watered = fall(4200, 3700) + fall(4112, 4090)  // It settles 400 g heavier.
-  expect_diary(pot_of(watered + fall(3699, 3690)), [:watered(400, 0), :removed(390)])
+  expect_diary(pot_of(watered + fall(3699, 3690)), [:added(390), :removed(390)])
   expect_diary(pot_of(watered + fall(3700, 3690)), [:watered(11, 389)])
 }
 
@@ -563,6 +563,45 @@ test "a can or a cat that passed for water wasn't, once it's taken off again" {
   expect for_a_day(pot) is :water(amount) and is_about(amount, 740)
 }
 
+test "a drop undoes a watering from what stayed of it up to what was poured, give or take noise" {
+  // It settles 387 g heavier, and dries 13 g meanwhile.
+  (drop, is_undone) = each((376, false), (377, true), (410, true), (411, false))
+  pot = pot_of(tomato() + fall(4099, 4080) + fall(4079 - drop, 4070 - drop))
+  expect pot.capacity.full() == if is_undone { 4491 } else { 4491 - drop }
+}
+
+test "a load has to be taken off within 24 hours" {
+  (readings, full) = each((288, 4491), (289, 3991))
+  weights = fall(4499, 4500 - readings) + fall(3999 - readings, 3990 - readings)
+  expect pot_of(tomato_at(4000) + weights).capacity.full() == full
+}
+
+test "only the latest rise is undone, and only by the first drop after it" {
+  (rest, entries): (List<Int>, List<Happening>) = each(
+    (fall(4275, 4250) + fall(3849, 3840), [:watered(90, 0), :removed(400)]),
+    (fall(6175, 6150) + fall(5749, 5740), [:added(2000), :removed(400)]),
+    (fall(4075, 4050) + fall(3649, 3640), [:removed(100), :removed(400)]),
+    (
+      fall(4575, 4550) + fall(4149, 4140) + fall(3739, 3730),
+      [:added(400), :removed(400), :removed(400)],
+    ),
+  )
+  pot = pot_of(tomato_at(3800) + fall(4199, 4176) + rest)
+  expect_diary(pot, [Happening.watered(390, 0)] + entries, skipping: 4)
+}
+
+test "a can is undone after a heft or a lift, and however it's taken off" {
+  leaving: List<Int> = each([3000, 4574], [0, 4574], [4200], [4800], [0])
+  pot = pot_of(tomato_at(3800) + fall(4599, 4576) + leaving + fall(3773, 3750))
+  expect pot.capacity.full() == 4491 and pot.grams_below_full() == 741
+}
+
+test "a picking just before a load is still a picking once that's taken off" {
+  pot = pot_of(tomato() + [3400] + soaked_to(4200) + fall(4199, 4170) + fall(3364, 3360))
+  expect_diary(pot, [:removed(300), :added(800), :removed(800)], skipping: 3)
+  expect_learned(pot, 4190, 3400, 790)
+}
+
 test "a gain that the gardener says was water isn't undone by a drop of its size" {
   pot = ruled(tomato_at(3800), fall(4599, 4576) + fall(3775, 3750), true)
   expect_diary(pot, [:watered(790, 0), :removed(800)], skipping: 4)
@@ -580,6 +619,28 @@ test "a drop that's smaller than the watering, or over a day after it, is a pick
     and is_about(full, if picked == 300 { 4190 } else { 4090 })
 }
 
+test "a load that's put on just before dusk is undone, though the drying slowed as it settled" {
+  var bench = after_a_soak()
+  bench.wait(17h)
+  full = bench.pot().capacity.full()
+  bench.solid += 100.0
+  bench.wait(2h)
+  bench.solid -= 100.0
+  bench.wait(10m)
+  expect bench.pot().capacity.full() == full
+}
+
+test "a load on a pot's first day is undone, though noise made its drying look slow" {
+  var bench = Bench { now: dawn_of_test + 5h, jitter: 2, solid: 2000.0 }
+  bench.wait(4h)
+  bench.lift(5m, saucer: bench.pot().last.grams + 300)
+  bench.solid += 100.0
+  bench.wait(16h)
+  bench.solid -= 100.0
+  bench.wait(10m)
+  expect bench.pot().capacity.full() is none
+}
+
 type Past = never_watered | sipped | soaked
 type Load = Int where 100 <= it <= 4000
 type HourOfDay = Int where 0 <= it <= 23
@@ -593,22 +654,22 @@ test "whatever stands on a pot for under a day, all is as if it had never come" 
   hour: HourOfDay,
   stays: HoursOn,
 ) {
-  var bench = Bench { jitter, solid: 2000.0 }
-  bench.wait(26h)
-  match past {
-    :never_watered => {}
-    :sipped => bench.water += 300.0
-    :soaked => bench.water = 1100.0
+  var bench = Bench { now: dawn_of_test + 1h * hour, jitter, solid: 2000.0 }
+  if past is not :never_watered {
+    bench.wait(26h)
+    bench.water = if past is :soaked { 1100.0 } else { 750.0 }
   }
 
-  bench.wait(2h + 1h * hour)
+  bench.wait(4h)
   (before, came_at) = (bench.pot(), bench.now)
   if lands_hard { bench.lift(5m, saucer: before.last.grams + load + 200) }
   bench.solid += F64(load)
   bench.wait(1h * stays)
   passed_for_water = bench.pot().events.last()?.happening is some(:watered(_, _))
   bench.solid -= F64(load)
-  bench.wait(10m)
+
+  // A drop of over a quarter may be a lift off a heavy saucer, until what's left is seen to dry.
+  bench.wait(if 4 * load > 3 * before.last.grams { 4h } else { 10m })
 
   pot = bench.pot()
   expect pot.capacity.most_held == before.capacity.most_held
