@@ -422,3 +422,50 @@ test "a pot with no thermometer is listed by its average rate" {
   expect panel.press("r34h\r").lines()[3..5]
     == ["│ Water now │", "│ Pot 390 ml or it's dry Thu 7 Jan 11:16 │"]
 }
+
+// The tomato's scale shows 4,200 g, and then repeats that this many times.
+fn frozen(repeats: Size) -> List<Int> {
+  tomato() + soaked_to(4500) + fall(4499, 4200) + List.filled(repeats, 4200)
+}
+
+fn expect_usual_figures(screen: Str) {
+  expect screen.contains("Full 4,491 g · Dry 3,700 g (usual) · Holds 791 ml")
+  expect screen.contains("Dries g/h: 12 at 20-24°")
+}
+
+test "a scale that has shown one weight for five hours is still believed" {
+  var panel = panel_of(frozen(60))
+  expect panel.press("r24h\r").lines()[3] == "│ No need to water │"
+}
+
+test "a pot whose scale is stuck isn't called safe, and its countdown goes on" {
+  (repeats, heading, line) = each(
+    (84, "│ Check by hand │", "│ Pot scale seems stuck │"),
+    (864, "│ Water now │", "│ Pot 790 ml scale seems stuck │"),
+  )
+  var panel = panel_of(frozen(repeats))
+  expect panel.press("r24h\r").lines()[3..5] == [heading, line]
+  expect panel.press("w").contains("│Pot stuck ")
+  expect_usual_figures(panel.press(""))
+}
+
+test "what a pot lost while its scale was stuck is missing water" {
+  var panel = panel_of(frozen(360) + fall(3839, 3800))
+  screen = panel.press("")
+  expect not screen.contains("taken off") and screen.contains("Used 3,1")
+  expect_usual_figures(screen)
+  expect panel.press("r24h\r").lines()[3..5]
+    == ["│ Water now │", "│ Pot 690 ml or it's dry Wed 6 Jan 10:16 │"]
+}
+
+// A scale that counts in steps of 10 g shows each of them for ten hours.
+fn creep(from: Int, to: Int) -> List<Int> {
+  List.filled_by(((from - to) / 10 + 1) * 120, index => from - index / 120 * 10)
+}
+
+test "a slow plant on a coarse scale isn't stuck" {
+  var panel = panel_of(creep(4200, 4150) + [4750, 4600, 4530] + creep(4500, 4400))
+  screen = panel.press("")
+  expect screen.contains("Dries g/h: 0.9 at") and not screen.contains("stuck")
+  expect panel.press("r24h\r").lines()[3] == "│ No need to water │"
+}
