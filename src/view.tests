@@ -3,16 +3,17 @@ import zone { Zone }
 import ./bench { after_a_day, after_a_soak }
 import ./choices { TypedWeight }
 import ./feed { Batch }
+import ./reading { Reading }
 import ./weights { fall, now, readings_of, soaked_to, thrice, tomato }
 
 const down = "\x1b[B"
 
 type Panel { lines: Text, app: App, session: ui.Session, now: Moment = now }
 
-fn Panel.new(lines: Str) -> Panel {
+fn Panel.new(lines: Str, at: Moment = now) -> Panel {
   var app = App { local: Zone.new_utc(), percent_loaded: none }
-  app.take_in(Batch { is_fresh: true, lines: copy lines.bytes }, now)
-  Panel { lines, app, session: ui.Session.new((80, 24)) }
+  app.take_in(Batch { is_fresh: true, lines: copy lines.bytes }, at)
+  Panel { lines, app, session: ui.Session.new((80, 24)), now: at }
 }
 
 fn Panel.render(edit self) -> tui.Frame {
@@ -468,4 +469,43 @@ test "a slow plant on a coarse scale isn't stuck" {
   screen = panel.press("")
   expect screen.contains("Dries g/h: 0.9 at") and not screen.contains("stuck")
   expect panel.press("r24h\r").lines()[3] == "│ No need to water │"
+}
+
+type Jitter = Int where 0 <= it <= 3
+type MinutesSince = Int where 180 <= it <= 1620
+type HoursStuck = Int where 7 <= it <= 72
+type Sequel = still_stuck | freed | lifted | soaked
+
+test "whenever a scale sticks, and whatever follows, the panel shows what it would for a silence" (
+  jitter: Jitter,
+  since_soak: MinutesSince,
+  hours: HoursStuck,
+  is_thermometer_stuck: Bool,
+  sequel: Sequel,
+) {
+  var bench = after_a_soak(5m, jitter)
+  bench.water = 1100.0
+  bench.wait(1m * since_soak)
+  (start, first) = (bench.readings.size, bench.readings[bench.readings.size - 1])
+  bench.wait(1h * hours)
+  end = bench.readings.size
+  if sequel is :lifted { bench.lift(10m) }
+  if sequel is :soaked { bench.water = 1100.0 }
+  if sequel is not :still_stuck { bench.wait(3h) }
+
+  // A true reading that happens to match would be one of the stuck ones.
+  if [start - 2, end].any(index => bench.readings.get(index)?.grams == some(first.grams)) { return }
+
+  for edit reading in bench.readings[start..end] {
+    celsius = if is_thermometer_stuck { first.celsius } else { reading.celsius }
+    reading = Reading { at: reading.at, grams: first.grams, celsius }
+  }
+
+  var stuck = Panel(bench.lines("Pot"), bench.now)
+  bench.readings.remove_range(start, end)
+  var silent = Panel(bench.lines("Pot"), bench.now)
+  for keys in ["", "r6h\r"] {
+    expect stuck.press(keys)
+      == silent.press(keys).replace("is silent", "seems stuck").replace("silent", "stuck")
+  }
 }
