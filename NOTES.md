@@ -2,9 +2,7 @@
 
 ## Open questions
 - **Is a drop that never steadied "the first sudden drop" after a load?** Here it isn't, just as a heft isn't the first drop for run-off. So a can that's picked up and poured into the same pot before the scale has steadied isn't undone, and README.md gives that as a limit. Counting such a drop would let a heft before a top-up undo a real watering.
-- **Which limit does a rise have to pass "without the run-off"?** Here it's the one for a rise that doesn't drain. With the looser one, a picking after a brick would turn the brick into water. So a light pot whose first soaking all stays in its saucer needs `x` once.
-- **What if a saucer is over three quarters of the dry weight on the scale?** Lifting the pot off it can't be told from a picking, so it's logged as taken off. The time away is then learned as a spell in which nothing dried, and the pot comes back looking wetter than it is, which falls short of rules 1 and 5. The same can happen with a lighter saucer whose run-off evaporates meanwhile. Holding back smaller drops too would delay ordinary pickings.
-- **Should a scale that stops changing be doubted?** One that's stuck, or has only a saucer on it before its pot comes, is learned as a plant that uses nothing, and its pot can be called safe. A dormant or wilted plant reads the same. Today `f` clears it. The alternative is "Check by hand" once a day's expected drying hasn't shown.
+- **What if a scale sticks before its pot has settled?** The ticket has such a pot judged as today, but also as silent since the first stuck reading. Here the six hours run from that reading, so it's never called safe after them, but the watering or picking that settled meanwhile stands. A scale that sticks in mid-drainage therefore sets too high a full weight, on the thirsty side.
 
 ## Rules that must always hold
 1. Lifting a pot off its scale never counts as drying, however light the pot is.
@@ -14,6 +12,7 @@
 5. A pot that won't last until I'm back is never left off the list, apart from the limits that README.md gives, and one that the panel can't judge is never called safe.
 6. The panel never changes my readings, and never loses a choice that I made without telling me.
 7. A load that's taken off again, by README.md's rule, never counts as water that the pot holds.
+8. A pot whose scale is stuck, by README.md's rule, is never called safe, and its stuck hours never slow its forecast.
 
 ## Other rules
 ### Readings
@@ -31,11 +30,14 @@
 - A sudden drop to under three quarters of both the pot's weight and its weight before its latest gain may be a lift off a heavy saucer. It's only a picking once what's left has dried by more than the noise. Until then nothing is learned, and the countdown goes on.
 - A pot whose latest believed weight is over six hours old shows "weight hasn't settled", unless it's listed for watering.
 - What a pot loses while it's lifted, or during a silence of over six hours, leaves it drier. It isn't counted as use or learned from.
+- What a stuck scale's pot was expected to lose is added up at the temperatures that the scale went on reporting. It's compared with the noise as that stands now, so a wobbly scale that freezes is doubted no later than a steady one.
+- A pot that only gets its countdown from stuck hours is stuck too, and loses it again. A lift ends a run of equal readings.
+- A stuck scale's temperatures are ignored too. Its pot's weight is shown as "stuck", and its chart has a gap.
 - A rise isn't water if it more than doubles the pot's full weight, apart from README.md's rule for a light pot. Nor is one that doesn't drain, if it goes far past a full weight at which the pot has drained, or matches the latest sudden drop that wasn't run-off. That drop has to be within a day, or an hour if it was under a tenth of the pot's weight.
 - A rise counts as water before it has settled, if it's within those limits by what it has shown so far. `x` asks about it from the start, and outranks that.
 - The 18 hours for emptying a saucer, and the 24 for taking off a load, run between the two times that the diary would give. A heft or a lift that leaves the weight unchanged isn't the first drop.
 - A drop undoes a rise if it's no less than what the diary says was kept, and no more than that plus what may have dried since the last reading before the rise, give or take the noise. The diary then gives the drop's weight for both. Anything that's put on in between is the latest rise, even if it's too heavy to pass for water.
-- Run-off is matched to the latest rise that qualifies, back to the latest watering. Something that was put back doesn't qualify.
+- Run-off is matched to the latest rise that qualifies, back to the latest watering. Something that was put back doesn't qualify. Without its run-off, the rise has to pass the limits for one that doesn't drain, or a picking would turn a brick into water.
 - A drop that hadn't steadied is measured at its deepest, or else at the first step back up that the watering bears out. It's forgotten if the scale showed the old weight again before the watering, or if the pot goes out of sight for over three hours while the watering settles. One that's borne out is run-off if it fits that rule.
 - Emptied run-off also bears out a drop just before its own watering, which is then a picking.
 - A soaking that leaves the pot no heavier than before the drop has to be seen still draining two minutes on, or it's taken for a hand. One that never even passes that weight has to end about full, for the picked weight.

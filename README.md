@@ -57,7 +57,12 @@ A scale can't settle everything, so these get simple rules. Your word by `x` out
 - **A cane** may pass for water, and make its pot look wetter, until you correct it.
 - **Sun, on a slow scale.** With hourly readings, drying at over three times the usual rate can be taken for a picking. The pot then looks wetter than it is.
 - **A clogged pot.** Drainage that takes most of a day partly counts as held, and then as used.
-- **A scale that's stuck, or has only a saucer on it,** looks like a plant that uses nothing. Press `f` once it's weighing its pot.
+- **A stuck scale.** A drying pot that has its countdown is stuck once its scale has shown exactly the same weight for over six hours, if the rates known at the first of those readings expected it to lose over three times the scale's noise by then. Until the weight changes, it's judged as if its scale had been silent since that reading, and shows "scale seems stuck". Those hours teach nothing, the countdown goes on, and what it lost is missing water.
+  - A scale that wobbles while it's stuck isn't noticed. Nor is one that frees itself before the rule is met, which takes longer for a slow plant, or if the thermometer sticks in the cold too. Those hours slow the rates, and the lost water may pass for a picking, so the pot may be left off the list.
+  - A scale that goes back to its stuck weight after a lift is believed for another six hours.
+  - A scale that sticks while the pot drains gives it too high a full weight, and the pot seems to hold too much.
+  - A plant that stops drinking, because it's wilted or dormant, looks stuck on a steady scale, and thirstier than it is. Its slower rates aren't learned from those hours, so press `f` if it goes on.
+  - A scale that's stuck from its first hours, or has only a saucer on it, looks like a plant that uses nothing. Press `f` once it's weighing its pot.
 
 ## What's proved
 These hold for any readings, in each call that returns. They say that the panel keeps to its rules, here and in NOTES.md, and not that its guesses are right. "Noise" is the margin that it has learned for a scale.

@@ -13,6 +13,7 @@ pub fn Trip.is_planned(self) -> Bool { @back > @now }
 pub table Doubt | message: Str {
   off_scale     | "off its scale"
   silent        | "scale is silent"
+  stuck         | "scale seems stuck"
   unsettled     | "weight hasn't settled"
   never_watered | "no watering seen yet"
   learning      | "still learning"
@@ -57,6 +58,7 @@ pub fn Gauge.grams_left(self) -> Int { @depth - @below_full }
 
 pub fn doubt(pot: Pot, now: Moment) -> Doubt? {
   if now - pot.heard_at > longest_gap { return :silent }
+  if pot.is_stuck { return :stuck }
   if pot.lifted_at is not none { return :off_scale }
   if now - pot.last_believed().at > longest_gap { return :unsettled }
   if pot.capacity.full() is none { return :never_watered }
@@ -100,16 +102,18 @@ pub fn judge(pot: Pot, chosen_depth: Int?, trip: Trip) -> Verdict {
     match reason {
       :off_scale => pot.lifted_at is not none
       :silent => trip.now - pot.heard_at > 6h
+      :stuck => pot.is_stuck and trip.now - pot.heard_at <= 6h
       :unsettled => trip.now - pot.last_believed().at > 6h
       :never_watered => pot.capacity.full() is none
       :learning => not pot.drying.is_learned()
     }
   }
 
-  // The gardener isn't reassured about a pot that's out of sight or unknown, or that already weighs
-  // no more than its dry point.
+  // The gardener isn't reassured about a pot that's out of sight, unknown or on a stuck scale, or
+  // that already weighs no more than its dry point.
   claim if result is :lasts {
     pot.lifted_at is none
+      and not pot.is_stuck
       and trip.now - pot.heard_at <= 6h
       and trip.now - pot.last_believed().at <= 6h
       and pot.drying.is_learned()

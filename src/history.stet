@@ -16,6 +16,11 @@ pub fn History.add(edit self, at: Moment, grams: Int) {
   @samples.push(sample)
 }
 
+// The hour that `at` is in is kept.
+pub fn History.forget_after(edit self, at: Moment) {
+  @samples.retain(sample => sample.hour <= hour_number(at))
+}
+
 pub fn History.latest_in(self, first_hour: Int, last_hour: Int) -> Int? {
   @samples.last_where(sample => first_hour <= sample.hour <= last_hour)?.grams
 }

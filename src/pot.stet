@@ -65,6 +65,18 @@ pub data Pour {
   is_unseen: Bool = false,
 }
 
+// A run of readings of exactly the same weight, and what had been learned as of the first of them.
+data Plateau {
+  first: Reading,
+  used: Int,
+  drying: Drying,
+  noise: Noise,
+  temperatures: [Celsius?; 24],
+  // What those rates expected the pot to lose since. It's in milligrams an hour times seconds, so
+  // that a quick scale's steps aren't rounded away.
+  expected: i128 = 0,
+}
+
 pub type Happening =
   | watered(kept: Int, drained: Int)
   | added(grams: Int)
@@ -77,10 +89,11 @@ pub data Event { at: Moment, happening: Happening }
 pub data Ruling { at: Moment, is_water: Bool }
 
 pub type Pot {
-  // The latest reading with the pot on its scale.
+  // The latest reading with the pot on its scale, or the first that a stuck scale has repeated.
   pub readonly last: Reading,
   pub readonly heard_at: Moment,
   pub readonly lifted_at: Moment? = none,
+  pub readonly is_stuck: Bool = false,
   pub readonly phase: Phase,
   // The grams that the plant has been seen to use.
   pub readonly used: Int = 0,
@@ -102,6 +115,7 @@ pub type Pot {
   // only taken for a picking once what's left has been seen to.
   may_have_left: Bool = false,
   saucer: Saucer = Saucer.new(),
+  plateau: Plateau? = none,
   // The least that it has ever weighed on its scale.
   lightest: ProofOnly<Int>,
 }
@@ -146,6 +160,51 @@ pub fn Pot.new(first: Reading, take rulings: List<Ruling> = []) -> Pot? {
 
 pub fn Pot.record(edit self, reading: Reading) {
   require reading.at > @heard_at
+
+  if @lifted_at is not none or reading.grams != @last.grams {
+    @plateau = none
+    @is_stuck = false
+    @follow(reading)
+  } else if @is_stuck {
+    @heard_at = reading.at
+  } else {
+    var plateau = @plateau else @new_plateau()
+    rate = rate_between(plateau.drying, @last, reading)
+    plateau.expected += i128(rate) * i128((reading.at - @last.at).seconds())
+    @follow(reading)
+    if @seems_stuck(plateau) { @go_back_to(plateau) }
+    @plateau = plateau
+  }
+}
+
+fn Pot.new_plateau(self) -> Plateau {
+  Plateau { first: @last, used: @used, drying: @drying, noise: @noise, temperatures: @temperatures }
+}
+
+fn Pot.seems_stuck(self, plateau: Plateau) -> Bool {
+  @heard_at - plateau.first.at > longest_gap
+    and @phase is :drying(_)
+    and @drying.is_learned()
+    and @capacity.full() is not none
+    and plateau.expected > i128(3 * @noise.margin()) * 3_600_000
+}
+
+// Leaves the pot as if its scale had been silent since the plateau's first reading.
+fn Pot.go_back_to(edit self, plateau: Plateau) {
+  @is_stuck = true
+  @last = plateau.first
+  @recent = plateau.first
+  @phase = :drying(plateau.first)
+  @used = plateau.used
+  @drying = plateau.drying
+  @noise = plateau.noise
+  @temperatures = plateau.temperatures
+  @history.forget_after(plateau.first.at)
+}
+
+// Takes a reading at its word.
+fn Pot.follow(edit self, reading: Reading) {
+  proved require reading.at > @heard_at
 
   // Use is only counted over a span in which the pot did nothing but dry. A span begins at a
   // reading, and can't be taken up again after any other phase.
@@ -803,9 +862,11 @@ fn Pot.expected_loss(self, from: Reading, to: Reading) -> Int {
   claim result == @dries(from, to)
   claim if from.at <= to.at { result >= 0 }
 
-  duration = to.at - from.at
-  celsius = if duration <= longest_gap { mean_celsius(from, to) } else { none }
-  grams_lost(@drying.rate_at(celsius), duration)
+  grams_lost(rate_between(@drying, from, to), to.at - from.at)
+}
+
+fn rate_between(drying: Drying, from: Reading, to: Reading) -> Int {
+  drying.rate_at(if to.at - from.at <= longest_gap { mean_celsius(from, to) } else { none })
 }
 
 fn Pot.log(edit self, at: Moment, happening: Happening) {

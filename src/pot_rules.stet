@@ -1,4 +1,4 @@
-// The terms in which Pot.record's claims are stated. They're written from README.md and NOTES.md,
+// The terms in which Pot's claims are stated. They're written from README.md and NOTES.md,
 // with their own numbers, so that a slip in pot.stet can't change them too. None of this is built.
 part of pot
 
@@ -31,7 +31,7 @@ spec fn Phase.is_no_lighter_than(self, grams: Int) -> Bool {
   before.grams >= grams and every dip in @dips() { before.grams - dip.grams >= grams }
 }
 
-// Pot.record is partway through this reading, and has found the pot on its scale.
+// Pot.follow is partway through this reading, and has found the pot on its scale.
 spec fn Pot.is_taking_in(self, reading: Reading) -> Bool {
   @lifted_at is none and reading.at == @heard_at and reading.grams >= @lightest
 }

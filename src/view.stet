@@ -144,6 +144,7 @@ fn weight_text(row: Row) -> Text {
   match row.doubt {
     some(:off_scale) => "lifted"
     some(:silent) => "silent"
+    some(:stuck) => "stuck"
     else => words.grams(row.grams)
   }
 }

@@ -4,7 +4,7 @@ import ./bench { after_a_day, after_a_soak }
 import ./choices { TypedWeight }
 import ./feed { Batch }
 import ./reading { Reading }
-import ./weights { fall, now, readings_of, soaked_to, thrice, tomato }
+import ./weights { fall, frozen, now, readings_of, soaked_to, thrice, tomato }
 
 const down = "\x1b[B"
 
@@ -422,11 +422,6 @@ test "a pot with no thermometer is listed by its average rate" {
   expect panel.press("r33h\r").contains("No need to water")
   expect panel.press("r34h\r").lines()[3..5]
     == ["│ Water now │", "│ Pot 390 ml or it's dry Thu 7 Jan 11:16 │"]
-}
-
-// The tomato's scale shows 4,200 g, and then repeats that this many times.
-fn frozen(repeats: Size) -> List<Int> {
-  tomato() + soaked_to(4500) + fall(4499, 4200) + List.filled(repeats, 4200)
 }
 
 fn expect_usual_figures(screen: Str) {

@@ -18,6 +18,11 @@ pub fn tomato() -> List<Int> {
   fall(4200, 3700) + thrice(soaked_to(4500) + fall(4499, 3700))
 }
 
+// The tomato is soaked and dries down to 4,200 g, and its scale then repeats that this many times.
+pub fn frozen(repeats: Size) -> List<Int> {
+  tomato() + soaked_to(4500) + fall(4499, 4200) + List.filled(repeats, 4200)
+}
+
 pub fn readings_of(weights: [Int]) -> List<Reading> {
   List.filled_by(weights.size, index => Reading {
     at: now - 5m * (weights.size - 1 - index),
