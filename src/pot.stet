@@ -168,17 +168,19 @@ pub fn Pot.record(edit self, reading: Reading) {
   } else if @is_stuck {
     @heard_at = reading.at
   } else {
-    var plateau = @plateau else @new_plateau()
-    rate = rate_between(plateau.drying, @last, reading)
-    plateau.expected += i128(rate) * i128((reading.at - @last.at).seconds())
+    if @plateau is none { @plateau = @new_plateau() }
+    if edit @plateau is some(plateau) { plateau.extend(@last, reading) }
     @follow(reading)
-    if @seems_stuck(plateau) { @go_back_to(plateau) }
-    @plateau = plateau
+    if @plateau is some(plateau) and @seems_stuck(plateau) { @go_back_to(plateau) }
   }
 }
 
 fn Pot.new_plateau(self) -> Plateau {
   Plateau { first: @last, used: @used, drying: @drying, noise: @noise, temperatures: @temperatures }
+}
+
+fn Plateau.extend(edit self, from: Reading, to: Reading) {
+  @expected += i128(rate_between(@drying, from, to)) * i128((to.at - from.at).seconds())
 }
 
 fn Pot.seems_stuck(self, plateau: Plateau) -> Bool {
