@@ -70,8 +70,9 @@ These hold for any readings, in each call that returns. They say that the panel 
 - **Lifting.** A pot is lifted exactly while its scale reads 20 g or less, or under half of both its last calm weight and its weight before its latest gain. That last weight counts half as much again if the gain was a watering that more than doubled it, or turns out to have been once its run-off is emptied. So a reading under half of the least that the pot has ever weighed on its scale is always a lift. During a lift, and at the reading when the pot comes back, nothing is added to the plant's use or its drying rates, and no later measurement of drying reaches back across it. Nothing is learned after a sudden drop to under three quarters of those two weights either, until the weight comes back or falls further. A lift that leaves more on the scale is treated as any other drop.
 - **Drainage.** After a jump in weight that's beyond the noise, nothing counts as use or drying for at least an hour. The same goes for a drip, once it adds up to that much within one half-hour span. When a longer flow has died down is only tested.
 - **Drying.** Half an hour in which the pot did nothing but dry, with no long silence, is counted as use. Unless the plant may be wilting, it's also learned from, at its own temperature.
-- **Picking.** A drop that's too fast for drying, by the limits in NOTES.md, isn't counted as use, whether it's measured from the last reading or from one that's noted every five minutes. While it steadies, the pot looks as it did at that reading. If it isn't run-off, the full weight and the usual dry point then move by as much, less the drying expected meanwhile. A dip just before a watering is a picking only if that watering drains short of full by half of it, and never weighs more than the dip or the shortfall. Of the dips that were noted and haven't been forgotten, one that fits the rule is never missed. Which later dips are noted or forgotten while a pot is being handled is only tested, though each is a drop that the scale showed.
+- **Picking.** A drop that's too fast for drying, by the limits in NOTES.md, isn't counted as use, whether it's measured from the last reading or from one that's noted every five minutes. While it steadies, the pot looks as it did at that reading. If it isn't run-off or a load, the full weight and the usual dry point then move by as much, less the drying expected meanwhile. A dip just before a watering is a picking only if that watering drains short of full by half of it, and never weighs more than the dip or the shortfall. Of the dips that were noted and haven't been forgotten, one that fits the rule is never missed. Which later dips are noted or forgotten while a pot is being handled is only tested, though each is a drop that the scale showed.
 - **Run-off.** A sudden drop that fits the rule for run-off is always taken for it, and no other is. The full weight, the usual dry point and what the pot holds are then what they'd be if that much had drained away by itself.
+- **Loads.** A sudden drop that fits the rule for a can or a cat always undoes the latest rise, and no other does, nor any after your word by `x`. The full weight, the usual dry point and what the pot holds are then exactly what they were before it, less any picking that it bore out. Its lines in the diary, and a chosen dry point, are only tested.
 - **The full weight and the usual dry point** change only when a drop steadies or a rise settles, and then exactly by the rules in NOTES.md. A watering that shows no drainage never lowers the full weight, and the usual dry point is always below it, by no more than the pot holds.
 - **The amount.** It's never more than the pot holds, or than the room that it's reckoned to have, and it's within 5 ml of the lesser. What it holds is only ever what one rise left in it an hour or more later, less any emptied run-off, plus a picking as above. That rise has to be within the limits for water, without its run-off, or be one that you said was water.
 - **The list.** Every pot is on it, under the heading for its own verdict. A pot is marked for watering exactly if the forecast takes it to its dry point by your return, and a later return never unmarks it. The forecast counts every hour at the rate for its temperature, or for warmer weather at the fastest on the way up to it, so no hour is slower than in the last day's weather. An amount is offered as enough exactly if it is, by that forecast. A pot is never marked as lasting if it's seen to be off its scale, silent or unsettled for over six hours, not yet learned, or already reckoned to be at its dry point. Drawing the list is only tested.
@@ -83,7 +84,7 @@ Whether those rules tell a watering from a cane, and a picking from fast drying,
 The proofs also stop short of these, which are tested:
 - How the noise is learned. One reading is proved to widen it by no more than about a tenth.
 - The guess at the rate for a temperature that hasn't lately been seen, which is only proved to be no slower than some rate that has, or than the average.
-- Where a chosen dry point stands after later pickings, waterings and emptied run-off, and that a fall in the full weight leaves the usual one where the pot was watered.
+- Where a chosen dry point stands after later pickings, waterings, loads and emptied run-off, and that a fall in the full weight leaves the usual one where the pot was watered.
 - That the rates keep up with a growing plant. The proofs only say that all of them fade together.
 - The diary, from which something that's put back is recognized.
 - A soaking that never takes a picked pot back past its old weight, and telling that from a hand.

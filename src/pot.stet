@@ -125,6 +125,9 @@ pub type Pot {
   // Every weight that a lift is judged by is one that the pot has really had, or more.
   claim 20 < @lightest <= min(@last.grams, @unladen) and @phase.is_no_lighter_than(@lightest)
   claim @lightest <= @recent.grams
+  claim if @plateau is some(plateau) {
+    plateau.first.at <= @heard_at and @lightest <= plateau.first.grams
+  }
 
 // Returns none if the scale is empty.
 pub fn Pot.new(first: Reading, take rulings: List<Ruling> = []) -> Pot? {
@@ -161,6 +164,8 @@ pub fn Pot.new(first: Reading, take rulings: List<Ruling> = []) -> Pot? {
 pub fn Pot.record(edit self, reading: Reading) {
   require reading.at > @heard_at
 
+  claim @heard_at == reading.at
+
   if @lifted_at is not none or reading.grams != @last.grams {
     @plateau = none
     @is_stuck = false
@@ -193,6 +198,8 @@ fn Pot.seems_stuck(self, plateau: Plateau) -> Bool {
 
 // Leaves the pot as if its scale had been silent since the plateau's first reading.
 fn Pot.go_back_to(edit self, plateau: Plateau) {
+  proved require identical(@plateau, some(plateau)) and @lifted_at is none
+
   @is_stuck = true
   @last = plateau.first
   @recent = plateau.first
@@ -302,7 +309,7 @@ fn Pot.follow(edit self, reading: Reading) {
   }
 
   // **Holding.** What it can hold only ever changes to what a watering left in it once its drainage
-  // was over, or once its run-off was emptied.
+  // was over, or once its run-off was emptied, or back to what it was before a load.
   claim @capacity.most_held == (old @capacity).most_held
     or ((old self).rise_that_settles(@phase) is some(pour)
       and reading.at - pour.poured_at >= 1h
@@ -310,6 +317,15 @@ fn Pot.follow(edit self, reading: Reading) {
     or ((old self).drop_taken(@phase, reading) is some((grams, at))
       and (old self).run_off_source(grams, at) is some(rise)
       and @capacity.most_held == max(rise.known.most_held, kept_without(rise, grams)))
+    or ((old self).drop_taken(@phase, reading) is some((grams, at))
+      and (old self).load_that_left(grams, at) is some(load)
+      and @capacity.most_held == load.known.most_held)
+
+  // **Loads.** Once one is taken off, all that's known of the pot's water is as before it came.
+  claim if (old self).drop_that_steadies(@phase) is some((grams, at))
+      and (old self).load_that_left(grams, at) is some(load) {
+    counts_nothing(old self, self) and identical(@capacity, load.known)
+  }
 
   // **Run-off.** It's neither held nor used, and isn't in the full weight. That's no more than the
   // pot weighed without it, unless it had been heavier before.
@@ -360,7 +376,8 @@ fn Pot.follow(edit self, reading: Reading) {
   }
 
   claim if (old self).drop_that_steadies(@phase) is some((grams, at))
-      and (old self).run_off_source(grams, at) is none {
+      and (old self).run_off_source(grams, at) is none
+      and (old self).load_that_left(grams, at) is none {
     counts_nothing(old self, self)
       and @capacity.usual_depth() == (old @capacity).usual_depth()
       and if (old @capacity).full() is some(was) {
@@ -767,7 +784,9 @@ fn Pot.change_suddenly(edit self, before: Reading, after: Reading, at: Moment) {
   claim (old self).leaves_after_drop(@saucer.rises, lost)
 
   spec is_run_off = (old self).run_off_source(lost, at) is not none
-  claim if not is_run_off and (old @capacity).full() is some(was) {
+  spec load = (old self).load_that_left(lost, at)
+  claim if load is some(rise) { identical(@capacity, rise.known) }
+  claim if not is_run_off and load is none and (old @capacity).full() is some(was) {
     @capacity.full() is some(full) and full == was - lost
   }
 
@@ -782,6 +801,7 @@ fn Pot.change_suddenly(edit self, before: Reading, after: Reading, at: Moment) {
 
 fn Pot.take_off(edit self, grams: Int, at: Moment) {
   claim @capacity.learned() == (old self).learned_from_drop(grams, at)
+  claim if (old self).load_that_left(grams, at) is some(load) { identical(@capacity, load.known) }
   claim @unladen == (old self).unladen_after_drop(grams, at)
   claim @saucer.rises.is_empty()
 

@@ -124,8 +124,13 @@ spec fn Pot.run_off_source(self, grams: Int, at: Moment) -> Rise? {
   @saucer.latest_to_explain(grams, at, @noise.margin())
 }
 
+spec fn Pot.load_that_left(self, grams: Int, at: Moment) -> Rise? {
+  @saucer.load_that_left(grams, at, @noise.margin())
+}
+
 // What's known once `grams` have been taken off the pot, or put on if that's negative.
 spec fn Pot.learned_from_drop(self, grams: Int, at: Moment) -> Learned {
+  if @load_that_left(grams, at) is some(load) { return load.known.learned() }
   rise = @run_off_source(grams, at) else return @capacity.learned().moved(-grams)
 
   // It's as if the run-off had drained away by itself.
@@ -390,10 +395,21 @@ spec fn Pot.leaves_in_saucer(self, rises: [Rise], pour: Pour, after: Reading) ->
     and rise.watering.before == found.before
     and rise.watering.after == after.grams
     and rise.watering.has_drained == found.has_drained
+    and rise.dried == @may_have_dried(pour, after)
     and rise.dips == pour.dips
     and rise.known.learned() == @learned_before_rise(pour, after)
     and rise.is_water == found.is_water
+    and rise.is_ruled_on == (@word_on(pour) is not none)
     and rise.put_on_since == 0
+}
+
+// It's what dried before the rise began, and the more of two estimates for the time since. One is
+// at the temperature that it began with. A pot's first day is allowed the noise as well.
+spec fn Pot.may_have_dried(self, pour: Pour, after: Reading) -> Int {
+  began = Reading { ..pour.before, at: pour.began_at }
+  @dries(pour.before, began)
+    + max(@finding(pour, after).dried, @dries(began, Reading { ..began, at: after.at }))
+    + if @drying.is_learned() { 0 } else { @noise.margin() }
 }
 
 spec fn Pot.is_at_rest(self, reading: Reading) -> Bool {

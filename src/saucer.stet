@@ -26,6 +26,7 @@ pub data Rise {
 
 // These are the latest watering and the rises after it, until there's a sudden drop.
 pub type Saucer { pub readonly rises: List<Rise> = [] }
+  claim every i in 1..@rises.size { not @rises[i].is_water }
 
 // The rule for whether a sudden drop can be this rise's run-off.
 pub spec fn Rise.explains(self, grams: Int, at: Moment, margin: Int) -> Bool {
@@ -40,6 +41,19 @@ pub spec fn Rise.explains(self, grams: Int, at: Moment, margin: Int) -> Bool {
 
 pub spec fn Saucer.latest_to_explain(self, grams: Int, at: Moment, margin: Int) -> Rise? {
   @rises.last_where(rise => rise.explains(grams, at, margin))
+}
+
+// The rule for whether a sudden drop shows that the latest rise was only a load.
+pub spec fn Saucer.load_that_left(self, grams: Int, at: Moment, margin: Int) -> Rise? {
+  @rises.last_items(1).first_where(rise => {
+    beyond_kept = grams - (rise.watering.after - rise.watering.before)
+    rise.is_water
+      and not rise.is_ruled_on
+      and rise.put_on_since == 0
+      and at - rise.began_at <= 24h
+      and grams > 0
+      and -margin <= beyond_kept <= rise.dried + margin
+  })
 }
 
 // It's the same rise, with `grams` more put on the pot since.
@@ -95,9 +109,14 @@ pub fn Saucer.source_of(self, grams: Int, at: Moment, margin: Int) -> Rise? {
 
 // Returns the latest rise, if it passed for water and this drop takes all of it off again.
 pub fn Saucer.undone_by(self, grams: Int, at: Moment, margin: Int) -> Rise? {
+  claim identical(result, @load_that_left(grams, at, margin))
+
+  // No drop fits both rules, so it doesn't matter which is tried first.
+  claim result is none or @latest_to_explain(grams, at, margin) is none
+
   rise = try @rises.last()
   if not rise.is_water or rise.is_ruled_on or rise.put_on_since != 0 { return none }
-  if at - rise.began_at > time_to_unload { return none }
+  if grams <= 0 or at - rise.began_at > time_to_unload { return none }
 
   // The drying is an estimate, and a plant that's short of water may have done none of it.
   stayed = rise.watering.after - rise.watering.before
