@@ -40,6 +40,7 @@ A scale can't settle everything, so these get simple rules. Your word by `x` out
 - **A can or a cat.** A rise that passed for water wasn't, if the first sudden drop after it comes within 24 hours and is as large as what stayed of it. That's to within the scale's noise, allowing for drying while it settled, and whether or not it seemed to drain. The diary then has it as put on and taken off, and the full weight, the dry point and what the pot holds are as if it had never come. Only the latest rise is undone.
   - A picking that happens to match a watering undoes it. The pot then looks thirstier, and if that was its only watering, it loses its countdown.
   - A load still counts as water while it's there. It goes on counting if it stays over a day, leaves lighter or heavier than it came or in two goes, or if a watering, a picking or another load comes first. The same goes if you water the pot as you take it off, before the scale has steadied. The pot then seems to hold too much or looks wetter than it is, and may be left off the list. Press `x` while it's still the latest gain.
+  - A top-up of the load's own weight, soon after it, may be taken for the load being put back. The pot then looks thirstier.
   - A load that more than doubled the pot's weight may only be undone once the pot is seen to dry again, as for a heavy saucer below.
 - **Picking just before watering.** A sudden drop that hadn't steadied when a watering began is a picking, if that watering drains and settles short of the full weight by at least half of the drop. The picking weighs the drop or the shortfall, whichever is less. Otherwise the drop is taken for a heft, and ignored.
   - A heft is taken for a picking if the water then runs straight past dry compost, or if a bump makes a top-up look as if it drained. The pot then looks wetter than it is.
@@ -67,6 +68,7 @@ A scale can't settle everything, so these get simple rules. Your word by `x` out
 ## What's proved
 These hold for any readings, in each call that returns. They say that the panel keeps to its rules, here and in NOTES.md, and not that its guesses are right. "Noise" is the margin that it has learned for a scale.
 
+- **A stuck scale.** A scale is taken to be stuck exactly when the rule above is met, and until its weight changes. The pot's use, rates, temperatures, noise and last weight then go back to what they were at the first of those readings, and further readings of that weight change nothing but when it was last heard. That comes before the claims below, which are about all other readings.
 - **Lifting.** A pot is lifted exactly while its scale reads 20 g or less, or under half of both its last calm weight and its weight before its latest gain. That last weight counts half as much again if the gain was a watering that more than doubled it, or turns out to have been once its run-off is emptied. So a reading under half of the least that the pot has ever weighed on its scale is always a lift. During a lift, and at the reading when the pot comes back, nothing is added to the plant's use or its drying rates, and no later measurement of drying reaches back across it. Nothing is learned after a sudden drop to under three quarters of those two weights either, until the weight comes back or falls further. A lift that leaves more on the scale is treated as any other drop.
 - **Drainage.** After a jump in weight that's beyond the noise, nothing counts as use or drying for at least an hour. The same goes for a drip, once it adds up to that much within one half-hour span. When a longer flow has died down is only tested.
 - **Drying.** Half an hour in which the pot did nothing but dry, with no long silence, is counted as use. Unless the plant may be wilting, it's also learned from, at its own temperature.
@@ -75,7 +77,7 @@ These hold for any readings, in each call that returns. They say that the panel 
 - **Loads.** A sudden drop that fits the rule for a can or a cat always undoes the latest rise, and no other does, nor any after your word by `x`. The full weight, the usual dry point and what the pot holds are then exactly what they were before it, less any picking that it bore out. Its lines in the diary, and a chosen dry point, are only tested.
 - **The full weight and the usual dry point** change only when a drop steadies or a rise settles, and then exactly by the rules in NOTES.md. A watering that shows no drainage never lowers the full weight, and the usual dry point is always below it, by no more than the pot holds.
 - **The amount.** It's never more than the pot holds, or than the room that it's reckoned to have, and it's within 5 ml of the lesser. What it holds is only ever what one rise left in it an hour or more later, less any emptied run-off, plus a picking as above. That rise has to be within the limits for water, without its run-off, or be one that you said was water.
-- **The list.** Every pot is on it, under the heading for its own verdict. A pot is marked for watering exactly if the forecast takes it to its dry point by your return, and a later return never unmarks it. The forecast counts every hour at the rate for its temperature, or for warmer weather at the fastest on the way up to it, so no hour is slower than in the last day's weather. An amount is offered as enough exactly if it is, by that forecast. A pot is never marked as lasting if it's seen to be off its scale, silent or unsettled for over six hours, not yet learned, or already reckoned to be at its dry point. Drawing the list is only tested.
+- **The list.** Every pot is on it, under the heading for its own verdict. A pot is marked for watering exactly if the forecast takes it to its dry point by your return, and a later return never unmarks it. The forecast counts every hour at the rate for its temperature, or for warmer weather at the fastest on the way up to it, so no hour is slower than in the last day's weather. An amount is offered as enough exactly if it is, by that forecast. A pot is never marked as lasting if it's seen to be off its scale, silent or unsettled for over six hours, on a stuck scale, not yet learned, or already reckoned to be at its dry point. Drawing the list is only tested.
 - **Your choices.** Making one changes no other, except that forgetting a pot drops its own. A save only marks choices as saved once it has succeeded. When the screen closes there's a last try, and the panel fails if that does. It changes files only to save the choices and to make their folder. That each key makes the right choice, and that the file reads back the same, is only tested.
 
 ## What's only tested
@@ -86,6 +88,7 @@ The proofs also stop short of these, which are tested:
 - The guess at the rate for a temperature that hasn't lately been seen, which is only proved to be no slower than some rate that has, or than the average.
 - Where a chosen dry point stands after later pickings, waterings, loads and emptied run-off, and that a fall in the full weight leaves the usual one where the pot was watered.
 - That the rates keep up with a growing plant. The proofs only say that all of them fade together.
+- That the whole screen is the same for a stuck scale as for a silent one, also once it's freed.
 - The diary, from which something that's put back is recognized.
 - A soaking that never takes a picked pot back past its old weight, and telling that from a hand.
 - Reading the file, return times, getting your word by `x` to its pot, the screens, and saving, with a failing disk, a power cut, a broken terminal and two panels at once.

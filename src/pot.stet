@@ -145,6 +145,8 @@ pub fn Pot.new(first: Reading, take rulings: List<Ruling> = []) -> Pot? {
       and pot.saucer.rises.is_empty()
       and pot.phase.dips().is_empty()
       and pot.heard_at == first.at
+      and pot.plateau is none
+      and not pot.is_stuck
       and pot.rulings == rulings
   }
 
@@ -165,6 +167,29 @@ pub fn Pot.record(edit self, reading: Reading) {
   require reading.at > @heard_at
 
   claim @heard_at == reading.at
+
+  // **A stuck scale.** All through a run of equal readings, it keeps what it knew at the first.
+  claim keeps_plateau(old self, self, reading)
+
+  // It's stuck as soon as the rule is met, and only then. Until that, it follows every reading.
+  claim if not (old @is_stuck and (old self).is_repeated_by(reading)) {
+    believed = Pot { ..old self, plateau: @plateau, is_stuck: false }.having_followed(reading)
+    @is_stuck == believed.meets_rule_for_stuck()
+      and if @is_stuck {
+        identical(@capacity, believed.capacity) and @lifted_at is none
+      } else {
+        identical(self, believed)
+      }
+  }
+
+  // The stuck hours then count for nothing, so the forecast is the one from before them.
+  claim if @is_stuck and not old @is_stuck {
+    @plateau is some(plateau) and plateau.is_as_known_by(self) and @phase == :drying(plateau.first)
+  }
+
+  claim if old @is_stuck and (old self).is_repeated_by(reading) {
+    identical(self, Pot { ..old self, heard_at: reading.at })
+  }
 
   if @lifted_at is not none or reading.grams != @last.grams {
     @plateau = none

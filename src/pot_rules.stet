@@ -36,6 +36,50 @@ spec fn Pot.is_taking_in(self, reading: Reading) -> Bool {
   @lifted_at is none and reading.at == @heard_at and reading.grams >= @lightest
 }
 
+spec fn Pot.is_repeated_by(self, reading: Reading) -> Bool {
+  @lifted_at is none and reading.grams == @last.grams
+}
+
+spec fn Plateau.is_as_known_by(self, pot: Pot) -> Bool {
+  @first == pot.last
+    and @used == pot.used
+    and identical(@drying, pot.drying)
+    and identical(@noise, pot.noise)
+    and @temperatures == pot.temperatures
+}
+
+// Each step of a plateau is expected to lose what it would by the rates at its first reading.
+spec fn keeps_plateau(was: Pot, now: Pot, reading: Reading) -> Bool {
+  if not was.is_repeated_by(reading) { return now.plateau is none }
+  if was.is_stuck { return identical(now.plateau, was.plateau) }
+  plateau = now.plateau else return false
+  time = reading.at - was.last.at
+  celsius = if time > 6h { none } else { celsius_between(was.last, reading) }
+  step = plateau.drying.rate_at(celsius) * time.seconds()
+  earlier = was.plateau else return plateau.is_as_known_by(was) and plateau.expected == step
+  identical(plateau, Plateau { ..earlier, expected: plateau.expected })
+    and plateau.expected == earlier.expected + step
+}
+
+// It's drying and has its countdown. Its weight has been the same for over six hours, in which it
+// should have lost over three times the noise.
+spec fn Pot.meets_rule_for_stuck(self) -> Bool {
+  @phase is :drying(_)
+    and @drying.is_learned()
+    and @capacity.learned().full() is not none
+    and @plateau is some(plateau)
+    and @heard_at - plateau.first.at > 6h
+    and plateau.expected > 3 * @noise.margin() * 1000 * 3600
+}
+
+// A claim can't make a call that edits.
+fn Pot.having_followed(take self, reading: Reading) -> Pot {
+  require reading.at > @heard_at
+
+  @follow(reading)
+  self
+}
+
 spec fn counts_nothing(before: Pot, after: Pot) -> Bool {
   after.used == before.used and identical(after.drying, before.drying)
 }
