@@ -1,8 +1,8 @@
 # Notes
 
 ## Open questions
-- **Is a drop that never steadied "the first sudden drop" after a load?** Here it isn't, just as a heft isn't the first drop for run-off. So a can that's picked up and poured into the same pot before the scale has steadied isn't undone, and README.md gives that as a limit. Counting such a drop would let a heft before a top-up undo a real watering.
-- **What if a scale sticks before its pot has settled?** The ticket has such a pot judged as today, but also as silent since the first stuck reading. Here the six hours run from that reading, so it's never called safe after them, but the watering or picking that settled meanwhile stands. A scale that sticks in mid-drainage therefore sets too high a full weight, on the thirsty side.
+- **Does a pot that's "still learning" have a forecast?** Here it does once it has been watered, as on the watering list. So the helper is sent to it by the rates seen so far, and it's also under "Check by hand". Leaving it out could leave it dry for the whole trip.
+- **When did a trip begin, if an older version saved its return time?** That wasn't kept. Here it counts from when the panel is next opened, so waterings before then still count as habit.
 
 ## Rules that must always hold
 1. Lifting a pot off its scale never counts as drying, however light the pot is.
@@ -13,6 +13,9 @@
 6. The panel never changes my readings, and never loses a choice that I made without telling me.
 7. A load that's taken off again, by README.md's rule, never counts as water that the pot holds.
 8. A pot whose scale is stuck, by README.md's rule, is never called safe, and its stuck hours never slow its forecast.
+9. If the helper's plan is followed, no pot reaches its dry point before I'm back, by the forecast, unless the plan names it under "Dry anyway" or "Check by hand".
+10. Nobody is told to give a pot more than it has been seen to hold, or than the forecast gives it room for then.
+11. Watering during a trip never counts as my habit, apart from a pot's first watering.
 
 ## Other rules
 ### Readings
@@ -46,7 +49,7 @@
 
 ### Learning and advice
 - The full weight is the highest of the last three waterings that drained or set a record. It's shown with ≥ until one has drained.
-- The usual dry point is the median of how far below full the pot was before its last five waterings, or the lesser of the middle two. It's never further below full than the pot has been seen to hold. If a watering lowers the full weight, those distances shrink by as much, so the dry point stays where it was.
+- The usual dry point is the median of how far below full the pot was before its last five waterings, or the lesser of the middle two. Those during a trip are left out, apart from the pot's first. It's never further below full than the pot has been seen to hold. If a watering lowers the full weight, those distances shrink by as much, so the dry point stays where it was.
 - A chosen dry point starts at the weight that was typed. It moves with whatever is put on or taken off, and rises as the full weight sets records, apart from the pot's first watering that drains. Emptied run-off, a rise that's corrected or undone, and a fall in the full weight don't move it. If the readings don't go back to when it was typed, it's the distance below full that it was then.
 - Rates are learned in bands of 5 °C, and every two days all that has been learned counts for half, at every temperature. Nothing is learned while a pot is over a quarter deeper than its usual dry point, since it may be wilting.
 - A temperature with under two hours to its name takes the nearest cooler rate plus a third for each 5 °C, or else the nearest warmer rate. It keeps its own old rate if that's faster.
@@ -54,4 +57,13 @@
 - The forecast repeats the latest day's temperatures, and goes on counting down while a scale is silent or its pot is lifted.
 - Amounts are rounded down to 5 ml. A pot that lasts with under a tenth of the trip to spare is marked "only just".
 - A day with no time means 23:59, and today's weekday means next week's. An empty or passed return time means no trip, and the list then has the pots that are dry now. The warmer or cooler weather stays until it's changed.
+- A trip runs from the moment that its return time is entered, up to but not including the moment that it passes, is called off or is replaced. Every trip is kept, even for a pot that's forgotten.
 - If the choices can't be saved, the panel says so and keeps trying, and exits with 1 if they still aren't. It won't start on a choices file that it can't read.
+
+### The helper's plan
+- The helper's times are hours and minutes, such as `8:00` or `18:30`, and a weekday is three or more letters of its name. A time that the clocks show twice is the second, and one that they skip moves on by as much as they do.
+- A pot that reaches its dry point just as the helper comes, or just as I'm back, hasn't lasted.
+- A pot that won't last, but has no room for 5 ml, is shown as "full". "Now" is left out if it has no pots.
+- If a pot won't last and none of the helper's times falls in the trip, the plan says that the helper can't come, and not "No visits needed".
+- The plan stays open when a return time is entered. Pots are in order of name under every heading, whatever their case.
+- `--plan` replaces any control characters in a name, and counts skipped lines on standard error.

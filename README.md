@@ -39,7 +39,7 @@ A scale can't settle everything, so these get simple rules. Your word by `x` out
   - Until the saucer is emptied, its water counts as held, or the whole watering shows as "put on".
 - **A can or a cat.** A rise that passed for water wasn't, if the first sudden drop after it comes within 24 hours and is as large as what stayed of it. That's to within the scale's noise, allowing for drying while it settled, and whether or not it seemed to drain. The diary then has it as put on and taken off, and the full weight, the dry point and what the pot holds are as if it had never come. Only the latest rise is undone.
   - A picking that happens to match a watering undoes it. The pot then looks thirstier, and if that was its only watering, it loses its countdown.
-  - A load still counts as water while it's there. It goes on counting if it stays over a day, leaves lighter or heavier than it came or in two goes, or if a watering, a picking or another load comes first. The same goes if you water the pot as you take it off, before the scale has steadied. The pot then seems to hold too much or looks wetter than it is, and may be left off the list. Press `x` while it's still the latest gain.
+  - A load still counts as water while it's there. It goes on counting if it stays over a day, leaves lighter or heavier than it came or in two goes, or if a watering, a picking or another load comes first. The same goes if you water the pot as you take it off, before the scale has steadied, as when you pick up the can and pour it, since that drop can't be told from a heft. The pot then seems to hold too much or looks wetter than it is, and may be left off the list. Press `x` while it's still the latest gain.
   - A top-up of the load's own weight, soon after it, may be taken for the load being put back. The pot then looks thirstier.
   - A load that more than doubled the pot's weight may only be undone once the pot is seen to dry again, as for a heavy saucer below.
 - **Picking just before watering.** A sudden drop that hadn't steadied when a watering began is a picking, if that watering drains and settles short of the full weight by at least half of the drop. The picking weighs the drop or the shortfall, whichever is less. Otherwise the drop is taken for a heft, and ignored.
@@ -61,7 +61,7 @@ A scale can't settle everything, so these get simple rules. Your word by `x` out
 - **A stuck scale.** A drying pot that has its countdown is stuck once its scale has shown exactly the same weight for over six hours, if the rates known at the first of those readings expected it to lose over three times the scale's noise by then. Until the weight changes, it's judged as if its scale had been silent since that reading, and shows "scale seems stuck". Those hours teach nothing, the countdown goes on, and what it lost is missing water.
   - A scale that wobbles while it's stuck isn't noticed. Nor is one that frees itself before the rule is met, which takes longer for a slow plant, or if the thermometer sticks in the cold too. Those hours slow the rates, and the lost water may pass for a picking, so the pot may be left off the list.
   - A scale that goes back to its stuck weight after a lift is believed for another six hours.
-  - A scale that sticks while the pot drains gives it too high a full weight, and the pot seems to hold too much.
+  - A scale that sticks while the pot drains gives it too high a full weight, and the pot seems to hold too much. It's still doubted six hours from its first stuck reading, but a watering or a picking that settled meanwhile stands.
   - A plant that stops drinking, because it's wilted or dormant, looks stuck on a steady scale, and thirstier than it is. Its slower rates aren't learned from those hours, so press `f` if it goes on.
   - A scale that's stuck from its first hours, or has only a saucer on it, looks like a plant that uses nothing. Press `f` once it's weighing its pot.
 
