@@ -245,10 +245,14 @@ test "however often a scale reports, a few minutes of picking aren't drying" (
     bench.wait(bench.interval)
   }
 
-  // It dries 6 g meanwhile. Up to 10 g of fruit is lost in the noise at each end, and once more if
-  // the five minutes begin anew. So is the 7 g that could have dried in those and the two after.
+  // The noise is 10 g, so it can hide any step that the scale doesn't show as 11 g. One can then be
+  // lost at each end, and another if the five minutes begin anew. So can the 7 g that could have
+  // dried in those and the two after.
+  tolerance = if harvest < 11 * steps { 37 } else { 22 }
+
+  // It dries 6 g meanwhile.
   bench.wait(1h)
-  expect is_near(below_full(bench), room + 6, 37) and bench.pot().used - used <= 22
+  expect is_near(below_full(bench), room + 6, tolerance) and bench.pot().used - used <= 22
 }
 
 test "drainage isn't use, even if more is picked than was poured" {
