@@ -7,13 +7,13 @@ const fills_kept = 3
 const depths_kept = 5
 
 // The pot's weight in grams before a watering, and after its drainage had stopped.
-pub data Watering { before: Int, after: Int, has_drained: Bool }
+pub data Watering { before: Int, after: Int, has_drained: Bool, is_on_trip: Bool = false }
 
 pub type Capacity {
   // Its weight after each of the latest waterings that drained, or left it heavier than ever.
   fills: List<Int> = [],
-  // How far below full it was before each of the latest waterings. These shrink if the full weight
-  // falls, since the pot was no lighter then for that.
+  // How far below full it was before each of the latest waterings at home, or its first. These
+  // shrink if the full weight falls, since the pot was no lighter then for that.
   depths: List<Int> = [],
   // Until water has run out of the pot, its full weight may be more than has been seen.
   pub readonly has_overflowed: Bool = false,
@@ -39,13 +39,25 @@ pub spec fn Learned.full(self) -> Int? {
   if @fills.size == 0 { none } else { highest(@fills) }
 }
 
-pub spec fn Learned.watered(self, before: Int, after: Int, has_drained: Bool) -> Learned {
+pub spec fn Learned.watered(
+  self,
+  before: Int,
+  after: Int,
+  has_drained: Bool,
+  is_on_trip: Bool,
+) -> Learned {
   full = max(@full() else after, after)
   fills = if has_drained or after == full { latest(@fills + [after], 3) } else { @fills }
   fall = full - highest(fills)
+  depths = if is_on_trip and @full() is not none {
+    @depths
+  } else {
+    latest(@depths + [full - before], 5)
+  }
+
   Learned {
     fills,
-    depths: latest(@depths + [full - before], 5).map(depth => max(depth - fall, 1)),
+    depths: depths.map(depth => max(depth - fall, 1)),
     has_overflowed: @has_overflowed or has_drained,
     most_held: max(@most_held, after - before),
   }
@@ -131,8 +143,8 @@ pub fn Capacity.could_be_water(self, watering: Watering) -> Bool {
 pub fn Capacity.water(edit self, watering: Watering) {
   require watering.after > watering.before
 
-  claim @learned()
-    == (old self).learned().watered(watering.before, watering.after, watering.has_drained)
+  claim @learned() == (old self).learned()
+    .watered(watering.before, watering.after, watering.has_drained, watering.is_on_trip)
   claim @most_held == max(old @most_held, watering.after - watering.before)
 
   // The full weight is one that the pot has had. A top-up can't lower it, which would make a dry
@@ -151,13 +163,21 @@ pub fn Capacity.water(edit self, watering: Watering) {
     @drift.grown == (old @drift).grown
   }
 
+  // However early a pot is watered on a trip, it's no sooner dry for that, unless it's fuller.
+  claim if watering.is_on_trip and (old self).full() is some(was) and @full() is some(now) {
+    @depths == (old @depths).map(depth => max(depth - max(was - now, 0), 1))
+  }
+
   known = @full() else watering.after
   full = max(known, watering.after)
   if watering.has_drained or watering.after == full {
     push_latest(edit @fills, watering.after, fills_kept)
   }
 
-  push_latest(edit @depths, full - watering.before, depths_kept)
+  if not watering.is_on_trip or @depths.is_empty() {
+    push_latest(edit @depths, full - watering.before, depths_kept)
+  }
+
   fall = full - (@fills.max() else panic("a first watering sets a record"))
   @depths = @depths.map(depth => max(depth - fall, 1))
   if @has_overflowed or not watering.has_drained { @drift.grown += full - fall - known }

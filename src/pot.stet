@@ -9,6 +9,7 @@ import ./history { History }
 import ./noise { Noise }
 import ./reading { Celsius, Reading }
 import ./saucer { Rise, Saucer, all_follow }
+import ./trips { Entry, is_during }
 
 // A scale that reads this many grams or fewer has nothing on it.
 const empty_scale = 20
@@ -107,6 +108,7 @@ pub type Pot {
   // A reading of the last few minutes, from which small drops are added up while it's drying.
   recent: Reading,
   rulings: List<Ruling>,
+  trips: List<Entry> = [],
   noise: Noise = Noise.new(),
   // Its weight before it last got heavier, or more for a light pot. A lift has to read under half
   // of this, so that a cat jumping off isn't one.
@@ -162,6 +164,9 @@ pub fn Pot.new(first: Reading, take rulings: List<Ruling> = []) -> Pot? {
     lightest: proof_only(first.grams),
   }
 }
+
+// This is for the waterings that have yet to settle.
+pub fn Pot.set_trips(edit self, take trips: List<Entry>) { @trips = trips }
 
 pub fn Pot.record(edit self, reading: Reading) {
   require reading.at > @heard_at
@@ -412,7 +417,7 @@ fn Pot.follow(edit self, reading: Reading) {
 
   // **Keeping track.** The claims above rest on what it remembers, so none of that is made up or
   // lost.
-  claim @heard_at == reading.at and @rulings == old @rulings
+  claim @heard_at == reading.at and @rulings == old @rulings and @trips == old @trips
   claim if @lifted_at is none { @last == reading }
   claim 10 * @noise.margin() <= 11 * (old @noise).margin() + 10
   claim every hour in 0..24 {
@@ -718,7 +723,8 @@ fn Pot.settle(edit self, pour: Pour, after: Reading, flow: Int) {
   dried = max(grams_lost(flow, after.at - pour.began_at), @expected_loss(pour.first(), after))
   drained = pour.peak - after.grams - dried
   has_drained = drained > 2 * @noise.margin()
-  seen = Watering { before: pour.before.grams, after: after.grams, has_drained }
+  is_on_trip = is_during(@trips, pour.began_at)
+  seen = Watering { before: pour.before.grams, after: after.grams, has_drained, is_on_trip }
   ruling = @ruling_on(pour)
   may_be_water = ruling else (has_drained or not @is_put_back(pour.before, after))
   is_water = ruling else (may_be_water and @capacity.could_be_water(seen))

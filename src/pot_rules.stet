@@ -182,7 +182,7 @@ spec fn Pot.learned_from_drop(self, grams: Int, at: Moment) -> Learned {
   picked = picked_before(rise, grams)
   rise.known.learned()
     .moved(-picked)
-    .watered(rise.watering.before - picked, after, true)
+    .watered(rise.watering.before - picked, after, true, rise.watering.is_on_trip)
     .moved(rise.put_on_since)
 }
 
@@ -289,7 +289,7 @@ spec fn Pot.learned_from_rise(self, pour: Pour, after: Reading) -> Learned {
   known = @learned_before_rise(pour, after)
   if not found.has_stayed { return known }
   if found.is_water {
-    known.watered(found.before, after.grams, found.has_drained)
+    known.watered(found.before, after.grams, found.has_drained, is_during(@trips, pour.began_at))
   } else {
     known.moved(-@missing(pour.before, after))
   }
@@ -439,6 +439,7 @@ spec fn Pot.leaves_in_saucer(self, rises: [Rise], pour: Pour, after: Reading) ->
     and rise.watering.before == found.before
     and rise.watering.after == after.grams
     and rise.watering.has_drained == found.has_drained
+    and rise.watering.is_on_trip == is_during(@trips, pour.began_at)
     and rise.dried == @may_have_dried(pour, after)
     and rise.dips == pour.dips
     and rise.known.learned() == @learned_before_rise(pour, after)

@@ -124,7 +124,7 @@ pub fn Saucer.undone_by(self, grams: Int, at: Moment, margin: Int) -> Rise? {
 }
 
 fn Rise.could_shed(self, grams: Int, margin: Int) -> Bool {
-  Watering { before, after, has_drained } = @watering
+  Watering { before, after, has_drained, .. } = @watering
   if has_drained or (@known.full() is some(full) and after <= full) { return false }
 
   // The limits are those of a rise that doesn't drain, or any picking could make a brick water.

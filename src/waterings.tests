@@ -3,7 +3,8 @@
 import ./advice { Trip, Verdict, judge }
 import ./bench { Bench, after_a_day, after_a_soak, dawn_of_test, is_near }
 import ./pot { Happening, Pot, Ruling }
-import ./weights { fall, now, pot_of, soaked_to, thrice, tomato }
+import ./trips { Entry }
+import ./weights { fall, moist_tomato, now, pot_of, soaked_to, thrice, tomato }
 
 const about = 20
 
@@ -687,4 +688,56 @@ test "whatever stands on a pot for under a day, all is as if it had never come" 
   [:added(put_on), :removed(taken_off)] =
     pot.events[before.events.size..].map(event => event.happening) else panic("it came and went")
   expect is_near(put_on, load, about + within_grams) and is_about(taken_off, load)
+}
+
+// The return time is entered at the last of the `at_home` readings, and is still to come.
+fn after_leaving(at_home: [Int], away: [Int]) -> Pot {
+  pot_of(at_home + away, trips: [Entry { at: now - 5m * away.size, back: now + 1h }])
+}
+
+test "early waterings during a trip teach all but the usual dry point" {
+  (third, full, dry) = each((4500, 4490, 3700), (4560, 4550, 3760))
+  early = soaked_to(4500) + fall(4499, 3900)
+  away = fall(4199, 3900) + early + early + soaked_to(third) + fall(third - 1, 3900)
+  pot = after_leaving(moist_tomato(), away)
+  expect_learned(pot, full, dry, 790)
+
+  at_home = pot_of(moist_tomato() + away)
+  expect_learned(at_home, full, 3900, 790)
+  expect pot.events == at_home.events and pot.drying == at_home.drying and pot.used == at_home.used
+}
+
+test "a pot's first watering sets its dry point, even during a trip" {
+  soaking = soaked_to(1500) + fall(1499, 1400)
+  expect_learned(after_leaving(fall(1500, 1200), each(soaking, thrice(soaking))), 1490, 1200, 290)
+}
+
+test "a watering is part of a trip by its time in the diary, however late it's judged" {
+  // It may only be seen to have drained when its saucer is emptied, three hours on.
+  watering = each(soaked_to(4500) + fall(4499, 4400), fall(4900, 4865) + fall(4464, 4400))
+  weights = fall(4200, 3700) + soaked_to(4500) + fall(4499, 3900) + watering
+  poured_at = now - 5m * (watering.size - 1)
+  (from, until, dry) = each((0s, 1s, 3700), (1s, 99h, 3900), (-1h, 0s, 3900))
+  pot = pot_of(weights, trips: [Entry { at: poured_at + from, back: poured_at + until }])
+  expect_learned(pot, 4490, dry, 790)
+}
+
+type EarlyWeight = Int where 3750 <= it <= 4200
+type HelpersWay = soaking | top_up | into_saucer
+
+test "however early and in whatever way a helper waters, the usual dry point stays" (
+  waterings: [(EarlyWeight, HelpersWay); 5],
+) {
+  var away = List<Int>(), grams = 4199
+  for (before, way) in waterings {
+    away += fall(grams, min(before, grams)) + match way {
+      :soaking => soaked_to(4500) + fall(4499, 4300)
+      :top_up => fall(4400, 4300)
+      :into_saucer => fall(4900, 4865) + fall(4464, 4300)
+    }
+
+    grams = 4299
+  }
+
+  expect_learned(after_leaving(moist_tomato(), away), 4490, 3700, 790, within_grams: 5)
 }

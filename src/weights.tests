@@ -2,6 +2,7 @@
 import ./bench { dawn_of_test }
 import ./pot { Pot, Ruling }
 import ./reading { Grams, Reading }
+import ./trips { Entry }
 
 // The last reading is made now.
 pub const now = dawn_of_test + 50h  // Wednesday 6 January, 02:00
@@ -18,10 +19,11 @@ pub fn tomato() -> List<Int> {
   fall(4200, 3700) + thrice(soaked_to(4500) + fall(4499, 3700))
 }
 
-// The tomato is soaked and dries down to 4,200 g, and its scale then repeats that this many times.
-pub fn frozen(repeats: Size) -> List<Int> {
-  tomato() + soaked_to(4500) + fall(4499, 4200) + List.filled(repeats, 4200)
-}
+// The tomato is soaked again, and dries down to 4,200 g.
+pub fn moist_tomato() -> List<Int> { tomato() + soaked_to(4500) + fall(4499, 4200) }
+
+// Its scale then repeats that this many times.
+pub fn frozen(repeats: Size) -> List<Int> { moist_tomato() + List.filled(repeats, 4200) }
 
 pub fn readings_of(weights: [Int]) -> List<Reading> {
   List.filled_by(weights.size, index => Reading {
@@ -31,9 +33,10 @@ pub fn readings_of(weights: [Int]) -> List<Reading> {
   })
 }
 
-pub fn pot_of(weights: [Int], rulings: List<Ruling> = []) -> Pot {
+pub fn pot_of(weights: [Int], rulings: List<Ruling> = [], trips: List<Entry> = []) -> Pot {
   readings = readings_of(weights)
   var pot = Pot.new(readings[0], rulings) else panic("it starts on the scale")
+  pot.set_trips(trips)
   for reading in readings[1..] { pot.record(reading) }
   pot
 }

@@ -1,0 +1,43 @@
+// When the gardener has been away, or about to leave. Pots are watered early then, which says
+// nothing about how dry they're usually allowed to get.
+
+// A return time that was entered at `at`. It's none if the trip was called off.
+pub data Entry { at: Moment, back: Moment? }
+
+// Each entry stands until the next, so a trip ends when it's called off or replaced, or has passed.
+pub fn is_during(entries: [Entry], at: Moment) -> Bool {
+  // It's part of a trip only if a return time had been entered and hadn't passed.
+  claim if result {
+    any entry in entries { entry.is_latest_by(at, entries) and entry.is_pending(at) }
+  }
+
+  // And it's at home only if none had been, or the latest had passed or been called off.
+  claim if not result {
+    (every entry in entries { entry.at > at })
+      or any entry in entries { entry.is_latest_by(at, entries) and not entry.is_pending(at) }
+  }
+
+  latest = entries.filter(entry => entry.at <= at).max_by(entry => entry.at) else return false
+  latest.back is some(back) and at < back
+}
+
+spec fn Entry.is_latest_by(self, at: Moment, entries: [Entry]) -> Bool {
+  @at <= at and every other in entries { other.at <= @at or other.at > at }
+}
+
+spec fn Entry.is_pending(self, at: Moment) -> Bool { @back is some(back) and back > at }
+
+fn hour(count: Int) -> Moment { Moment.epoch() + 1h * count }
+
+test "a trip lasts until it passes, is called off or is replaced, in whatever order it was saved" {
+  entries = [
+    Entry { at: hour(1), back: hour(3) },
+    Entry { at: hour(4), back: hour(99) },
+    Entry { at: hour(6), back: none },
+    Entry { at: hour(7), back: hour(99) },
+    Entry { at: hour(8), back: hour(10) },
+  ]
+  saved = each(copy entries[..], entries.reversed())
+  expect List.filled_by(12, at => at).filter(at => is_during(saved, hour(at)))
+    == [1, 2, 4, 5, 7, 8, 9]
+}
