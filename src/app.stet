@@ -10,6 +10,7 @@ import ./forecast { Forecast }
 import ./greenhouse { Greenhouse }
 import ./pot { Pot, Ruling }
 import ./return_time
+import ./trips { Entry }
 
 pub type Screen = pots | watering_list
 
@@ -57,7 +58,7 @@ pub data Row {
 
 pub fn App.take_in(edit self, batch: Batch, now: Moment) {
   if batch.is_fresh {
-    @greenhouse = Greenhouse.new(@choices.pots)
+    @greenhouse = Greenhouse.new(@choices.pots, @choices.trips)
     @must_reread = false
   }
 
@@ -79,13 +80,28 @@ pub fn App.ask(edit self, question: Question) {
 // An empty answer calls the trip off.
 pub fn App.enter_return_time(edit self, now: Moment) {
   if @typed.is_blank() {
-    @choose(:back(none))
+    @choose_trip(none, now)
   } else {
-    @choose(:back(return_time.parse(@typed, now, @local)))
+    @choose_trip(return_time.parse(@typed, now, @local), now)
     @screen = :watering_list
   }
 
   @question = none
+}
+
+fn App.choose_trip(edit self, back: Moment?, now: Moment) {
+  @choose(:back(Entry { at: now, back }))
+  @greenhouse.set_trips(@choices.trips)
+
+  // If a scale's clock is fast, a watering that has already been learned from may be dated later.
+  if @greenhouse.pots.any((_, pot) => pot.heard_at > now) { @relearn() }
+}
+
+// Older versions didn't save when a return time was entered, so such a trip counts from now.
+pub fn App.resume_trip(edit self, now: Moment) {
+  if @trip(now).is_planned() and not trips.is_during(@choices.trips, now) {
+    @choose_trip(@choices.back, now)
+  }
 }
 
 // The typed weight, and the depth that it would give this pot.
@@ -119,6 +135,10 @@ pub fn App.forget(edit self, name: Str, until: Moment) { @correct(:forget(name, 
 fn App.correct(edit self, change: Change) {
   @choose(change)
   @question = none
+  @relearn()
+}
+
+fn App.relearn(edit self) {
   @must_reread = true
   @percent_loaded = 0
 }

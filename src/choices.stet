@@ -2,6 +2,7 @@
 // from the readings.
 import json { Json }
 import ./pot { Pot, Ruling }
+import ./trips { Entry }
 
 // The degrees by which the coming days will be warmer than the latest.
 pub type Warmer = Int where -15 <= it <= 15
@@ -21,13 +22,19 @@ pub data PotChoices {
   forgotten_until: Moment? = none,
 }
 
-pub data Choices { back: Moment? = none, warmer: Warmer = 0, pots: Map<Text, PotChoices> = Map() }
+pub data Choices {
+  back: Moment? = none,
+  // Every return time so far, since a pot's waterings are learned again at each start.
+  trips: List<Entry> = [],
+  warmer: Warmer = 0,
+  pots: Map<Text, PotChoices> = Map(),
+}
 
 pub Choices is Json { is_saved = true }
 
 // Applying a change twice does no harm, so a save that may have failed can be tried again.
 pub type Change =
-  | back(Moment?)
+  | back(Entry)
   | warmer(Warmer)
   | depth(pot: Text, Depth?, TypedWeight?)
   | ruling(pot: Text, Ruling)
@@ -35,14 +42,25 @@ pub type Change =
 
 pub fn Choices.apply(edit self, change: Change) {
   // The change takes effect, and no other choice is lost by it.
-  claim @back == if change is :back(at) { at } else { old @back }
+  claim @back == if change is :back(entry) { entry.back } else { old @back }
+  claim @trips
+    == if change is :back(entry) {
+      (old @trips).filter(earlier => earlier.at != entry.at) + [entry]
+    } else {
+      old @trips
+    }
+
   claim @warmer == if change is :warmer(degrees) { degrees } else { old @warmer }
   claim every name: Text {
     follows(change, name, (old self).of_pot(name), @of_pot(name))
   }
 
   match change {
-    :back(at) => @back = at
+    :back(entry) => {
+      @back = entry.back
+      @trips.retain(earlier => earlier.at != entry.at)
+      @trips.push(entry)
+    }
     :warmer(degrees) => @warmer = degrees
     :depth(name, depth, typed) => {
       edit chosen = @pots.get_or_insert(name, PotChoices {})

@@ -3,15 +3,17 @@ import system { FakeDisk }
 import tasks
 import ./choices { Depth, TypedWeight, Warmer }
 import ./pot { Ruling }
+import ./trips { Entry }
 
 with Fs, Disk, FileInfo, FileControl = FakeDisk.new()
 
 const monday = Moment.from_seconds(1_799_020_800)
+const trip = Entry { at: monday - 72h, back: monday }
 
 test "choices are read back as they were saved" {
   expect load("choices.json") == Choices {}
-  save("choices.json", [:back(monday), :warmer(5), :warmer(10)])
-  expect load("choices.json") == Choices { back: monday, warmer: 10 }
+  save("choices.json", [:back(trip), :warmer(5), :warmer(10)])
+  expect load("choices.json") == Choices { back: monday, trips: [trip], warmer: 10 }
 }
 
 test "a dry point that was saved with no typed weight is still read" {
@@ -20,11 +22,8 @@ test "a dry point that was saved with no typed weight is still read" {
 }
 
 test "two panels that save at once both keep their choices" {
-  _ = tasks.all(
-    () => save("choices.json", [:back(monday)]),
-    () => save("choices.json", [:warmer(5)]),
-  )
-  expect load("choices.json") == Choices { back: monday, warmer: 5 }
+  _ = tasks.all(() => save("choices.json", [:back(trip)]), () => save("choices.json", [:warmer(5)]))
+  expect load("choices.json") == Choices { back: monday, trips: [trip], warmer: 5 }
 }
 
 test "a file that holds something else is left alone" {
@@ -59,10 +58,18 @@ test "any choices are read back exactly, whatever the pot's name or the time" (
 // With so few names and times, changes often meet.
 type Name = fig | mint
 type Hour = Int where 0 <= it <= 2
-type Choice = warmer(Warmer) | depth(Name, Depth?) | ruling(Name, Hour, Bool) | forget(Name, Hour)
+
+type Choice =
+  | back(Hour, Hour?)
+  | warmer(Warmer)
+  | depth(Name, Depth?)
+  | ruling(Name, Hour, Bool)
+  | forget(Name, Hour)
 
 fn change_of(choice: Choice) -> Change {
   match choice {
+    :back(hour, back) =>
+      :back(Entry { at: monday + 1h * hour, back: back.map(days => monday + 24h * days) })
     :warmer(degrees) => :warmer(degrees)
     :depth(pot, depth) =>
       :depth(pot.name, depth, depth.map(grams => TypedWeight { grams, at: monday }))

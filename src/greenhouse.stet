@@ -3,6 +3,7 @@ import zone { Zone }
 import ./choices { PotChoices }
 import ./pot { Pot }
 import ./reading { Line, parse_line }
+import ./trips { Entry }
 
 // A reading from the future would hold back all of its pot's real ones until that time.
 const clock_error_allowed = 2h
@@ -14,11 +15,21 @@ pub type Greenhouse {
   pub readonly skipped: Skipped? = none,
   line_count: Int = 0,
   choices: Map<Text, PotChoices>,
+  trips: List<Entry>,
 }
 
 // The choices affect what's learned, so a correction needs a new Greenhouse.
-pub fn Greenhouse.new(take choices: Map<Text, PotChoices> = Map()) -> Greenhouse {
-  Greenhouse { choices }
+pub fn Greenhouse.new(
+  take choices: Map<Text, PotChoices> = Map(),
+  take trips: List<Entry> = [],
+) -> Greenhouse {
+  Greenhouse { choices, trips }
+}
+
+// What has been learned so far stands.
+pub fn Greenhouse.set_trips(edit self, trips: List<Entry>) {
+  @trips = trips
+  for _, edit pot in @pots { pot.set_trips(trips) }
 }
 
 // Takes the next whole lines of the file.
@@ -54,7 +65,7 @@ fn Greenhouse.record(edit self, line: Line, now: Moment) {
   if edit @pots.get(line.pot) is some(known) {
     if line.reading.at <= known.heard_at { return @skip("it's no later than its pot's last") }
     known.record(line.reading)
-  } else if Pot.new(line.reading, @choices.get(line.pot)?.rulings else []) is some(first) {
+  } else if Pot.new(line.reading, @choices.get(line.pot)?.rulings else [], @trips) is some(first) {
     @pots[line.pot] = first
   }
 }

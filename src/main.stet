@@ -107,6 +107,7 @@ fn run(options: Options) -> ui.Ending {
 
   local = zone.local(system.time_zone()) catch e { fail Failure { message: "{e}" } }
   var state = State { app: App { local, choices }, feed: Feed.new() }
+  state.app.resume_trip(Clock.now())
   read_more(readings, edit state) catch e { fail Failure { message: "can't read {e}" } }
 
   (ending, received) = terminal.full_screen(time_to_stop, screen => with ScreenIo = screen.io() {

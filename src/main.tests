@@ -1,8 +1,11 @@
 // These tests run the real main on a fake terminal. Time is simulated, so waiting takes no time.
+import json
+import sim
 import sockets { FakeSignals }
 import system { FakeDisk, FakeEnv, FakeLog, FakeStdin, FakeStdout }
 import tasks
 import unix { FakeTerminal }
+import ./trips { Entry }
 
 fn disk_with_readings() -> FakeDisk {
   var disk = FakeDisk.new()
@@ -74,6 +77,20 @@ test "the return time is remembered, however the panel was closed" {
   Signals.after(2s, :term)
   _ = main()
   expect choices_file.load(default_choices).back is some(back) and 71h < back - Clock.now() <= 72h
+}
+
+test "a trip that an older version saved counts from the first start" {
+  run_as_written()
+  sim.set_max_delay(0ms)
+  Env.arguments = ["scales.csv", "--choices", "shed.json"]
+  (start, back) = (Clock.now(), Clock.now() + 72h)
+  Fs.write_file("shed.json", "\{\"back\":{json.encode(back)}}")
+  for _ in 0..2 {
+    Stdin.after(1s, "q")
+    expect main() == 0
+  }
+
+  expect choices_file.load("shed.json").trips == [Entry { at: start, back }]
 }
 
 test "saved choices are shown at the start" {

@@ -108,7 +108,7 @@ pub type Pot {
   // A reading of the last few minutes, from which small drops are added up while it's drying.
   recent: Reading,
   rulings: List<Ruling>,
-  trips: List<Entry> = [],
+  trips: List<Entry>,
   noise: Noise = Noise.new(),
   // Its weight before it last got heavier, or more for a light pot. A lift has to read under half
   // of this, so that a cat jumping off isn't one.
@@ -132,7 +132,11 @@ pub type Pot {
   }
 
 // Returns none if the scale is empty.
-pub fn Pot.new(first: Reading, take rulings: List<Ruling> = []) -> Pot? {
+pub fn Pot.new(
+  first: Reading,
+  take rulings: List<Ruling> = [],
+  take trips: List<Entry> = [],
+) -> Pot? {
   claim if result is some(pot) {
     pot.used == 0 and pot.capacity.most_held == 0 and pot.phase is :draining(_)
   }
@@ -150,6 +154,7 @@ pub fn Pot.new(first: Reading, take rulings: List<Ruling> = []) -> Pot? {
       and pot.plateau is none
       and not pot.is_stuck
       and pot.rulings == rulings
+      and pot.trips == trips
   }
 
   if first.grams <= empty_scale { return none }
@@ -160,6 +165,7 @@ pub fn Pot.new(first: Reading, take rulings: List<Ruling> = []) -> Pot? {
     phase: :draining(pour),
     recent: first,
     rulings,
+    trips,
     unladen: first.grams,
     lightest: proof_only(first.grams),
   }

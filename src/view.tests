@@ -4,7 +4,8 @@ import ./bench { after_a_day, after_a_soak }
 import ./choices { TypedWeight }
 import ./feed { Batch }
 import ./reading { Reading }
-import ./weights { fall, frozen, now, readings_of, soaked_to, thrice, tomato }
+import ./trips { Entry }
+import ./weights { fall, frozen, moist_tomato, now, readings_of, soaked_to, thrice, tomato }
 
 const down = "\x1b[B"
 
@@ -112,7 +113,7 @@ test "a return time that's refused stays to be corrected, and Esc keeps the old 
   _ = panel.press("r2d\r")
   expect panel.press("rq\r").contains("Try 3d") and not panel.session.has_quit()
   expect panel.press("\x1b").contains("Back Fri 8 Jan 02:00")
-  expect panel.app.unsaved == [:back(now + 48h)]
+  expect panel.app.unsaved == [:back(Entry { at: now, back: now + 48h })]
 }
 
 test "a trip ends when it's called off, or its time has passed" {
@@ -503,4 +504,55 @@ test "whenever a scale sticks, and whatever follows, the panel shows what it wou
     expect stuck.press(keys)
       == silent.press(keys).replace("is silent", "seems stuck").replace("silent", "stuck")
   }
+}
+
+fn watered_early() -> List<Int> { thrice(soaked_to(4500) + fall(4499, 3900)) }
+
+fn Panel.restart(edit self) {
+  @app = App { local: @app.local, choices: @app.choices, must_reread: true }
+  @session = ui.Session.new((80, 24))
+}
+
+test "the usual dry point survives a trip, a restart and the next trip" {
+  var panel = panel_of(moist_tomato())
+  _ = panel.press("r8d\rw")
+  panel.follow(fall(4199, 3900) + watered_early())
+  expect panel.press("").contains("Dry 3,700 g (usual)")
+  panel.restart()
+  expect panel.press("").contains("Dry 3,700 g (usual)")
+
+  panel.now += 24h
+  expect panel.press("").contains("No return time")
+  _ = panel.press("r3d\r")
+  panel.restart()
+  expect panel.press("").contains("Dry 3,700 g (usual)")
+}
+
+test "waterings before a trip is entered, or after it's called off, still set the dry point" {
+  (at_first, before, after) = each(("", "", ""), ("r8d\rw", "r\r", ""), ("", "", "r8d\rw"))
+  var panel = panel_of(moist_tomato())
+  _ = panel.press(at_first)
+  panel.follow(fall(4199, 3900))
+  _ = panel.press(before)
+  panel.follow(watered_early())
+  _ = panel.press(after)
+  if each(false, true) { panel.restart() }
+  expect panel.press("").contains("Dry 3,900 g (usual)")
+}
+
+test "a pot that's new during a trip gets its dry point from its first watering alone" {
+  var panel = Panel("")
+  _ = panel.press("r8d\r")
+  panel.follow(fall(1500, 1200) + thrice(soaked_to(1500) + fall(1499, 1400)))
+  expect panel.press("w").contains("Dry 1,200 g (usual)")
+}
+
+test "a watering on a scale whose clock is fast is judged as it will be after a restart" {
+  var panel = panel_of(
+    fall(4200, 3700) + soaked_to(4500) + fall(4499, 3900) + soaked_to(4500) + fall(4499, 4480)
+  )
+  panel.now -= 2h
+  expect panel.press("").contains("Dry 3,900 g (usual)")
+  _ = panel.press("r8d\r")
+  expect panel.press("w").contains("Dry 3,700 g (usual)")
 }

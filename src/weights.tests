@@ -35,8 +35,7 @@ pub fn readings_of(weights: [Int]) -> List<Reading> {
 
 pub fn pot_of(weights: [Int], rulings: List<Ruling> = [], trips: List<Entry> = []) -> Pot {
   readings = readings_of(weights)
-  var pot = Pot.new(readings[0], rulings) else panic("it starts on the scale")
-  pot.set_trips(trips)
+  var pot = Pot.new(readings[0], rulings, trips) else panic("it starts on the scale")
   for reading in readings[1..] { pot.record(reading) }
   pot
 }
