@@ -1,6 +1,7 @@
 // What the gardener has told the panel. This is all that it saves, since the rest is learned again
 // from the readings.
 import json { Json }
+import ./helper { Schedule }
 import ./pot { Pot, Ruling }
 import ./trips { Entry }
 
@@ -27,6 +28,7 @@ pub data Choices {
   // Every return time so far, since a pot's waterings are learned again at each start.
   trips: List<Entry> = [],
   warmer: Warmer = 0,
+  helper: Schedule = Schedule {},
   pots: Map<Text, PotChoices> = Map(),
 }
 
@@ -36,6 +38,7 @@ pub Choices is Json { is_saved = true }
 pub type Change =
   | back(Entry)
   | warmer(Warmer)
+  | helper(Schedule)
   | depth(pot: Text, Depth?, TypedWeight?)
   | ruling(pot: Text, Ruling)
   | forget(pot: Text, until: Moment)
@@ -51,6 +54,7 @@ pub fn Choices.apply(edit self, change: Change) {
     }
 
   claim @warmer == if change is :warmer(degrees) { degrees } else { old @warmer }
+  claim @helper == if change is :helper(schedule) { schedule } else { old @helper }
   claim every name: Text {
     follows(change, name, (old self).of_pot(name), @of_pot(name))
   }
@@ -62,6 +66,7 @@ pub fn Choices.apply(edit self, change: Change) {
       @trips.push(entry)
     }
     :warmer(degrees) => @warmer = degrees
+    :helper(schedule) => @helper = schedule
     :depth(name, depth, typed) => {
       edit chosen = @pots.get_or_insert(name, PotChoices {})
       chosen.depth = depth

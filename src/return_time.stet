@@ -3,7 +3,7 @@
 import time { Date, TimeOfDay }
 import zone { LocalTime, Zone }
 
-const weekdays: [Str; 7] = [
+pub const weekdays: [Str; 7] = [
   "monday", "tuesday", "wednesday", "thursday", "friday", "saturday", "sunday",
 ]
 
@@ -72,16 +72,22 @@ fn clock_time(words: [Str], now: Moment, local: Zone) -> Moment? {
 fn date_of(word: Str, today: Date) -> Date? {
   if word == "today" { return today }
   if word == "tomorrow" { return today.plus_days(1) }
-  if word.size >= 3 and weekdays.find_where(name => name.starts_with(word)) is some(index) {
-    return today.plus_days((index - today.weekday()).floor_mod(7) + 1)
+  if weekday_of(word) is some(day) {
+    return today.plus_days((day - 1 - today.weekday()).floor_mod(7) + 1)
   }
 
   Date.parse(word)
 }
 
-fn time_of_day(word: Str) -> TimeOfDay? { TimeOfDay.parse(word.pad_start(5, '0')) }
+// Monday is 1.
+pub fn weekday_of(word: Str) -> Int? {
+  if word.size < 3 { return none }
+  (try weekdays.find_where(name => name.starts_with(word))) + 1
+}
 
-fn moment_of(date: Date, clock: TimeOfDay, local: Zone) -> Moment {
+pub fn time_of_day(word: Str) -> TimeOfDay? { TimeOfDay.parse(word.pad_start(5, '0')) }
+
+pub fn moment_of(date: Date, clock: TimeOfDay, local: Zone) -> Moment {
   match local.to_moment(LocalTime { date, time: clock }) {
     :unique(at) | :ambiguous(_, at) | :skipped(_, at) => at
   }
