@@ -129,8 +129,13 @@ pub fn judge(pot: Pot, chosen_depth: Int?, trip: Trip) -> Verdict {
     return if doubt(pot, trip.now) is some(reason) { :check(reason) } else { :lasts }
   }
 
-  amount = min(level.below_full, pot.capacity.most_held) / measure * measure
+  amount = amount_to_give(level.below_full, pot.capacity.most_held)
   if needed < level.grams_left() + amount { :water(amount) } else { :cannot_last(amount) }
+}
+
+// All that a pot can take, in milliliters.
+pub fn amount_to_give(below_full: Int, most_held: Int) -> Int {
+  min(below_full, most_held) / measure * measure
 }
 
 // Coming back later never takes a pot off the list.
