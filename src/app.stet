@@ -8,6 +8,7 @@ import ./drying { band_degrees }
 import ./feed { Batch }
 import ./forecast { Forecast }
 import ./greenhouse { Greenhouse }
+import ./plan { Plan }
 import ./pot { Pot, Ruling }
 import ./return_time
 import ./trips { Entry }
@@ -155,6 +156,8 @@ pub fn App.trip(self, now: Moment) -> Trip {
 
   Trip { now, back: max(@choices.back else now, now), warmer: @choices.warmer }
 }
+
+pub fn App.plan(self, now: Moment) -> Plan { Plan(@greenhouse.pots, @choices, @trip(now), @local) }
 
 // A row for each pot, with the first to go dry at the top.
 pub fn App.rows(self, now: Moment) -> List<Row> {

@@ -66,13 +66,8 @@ fn heading(state: App, now: Moment) {
     }
 
     ui.spacer()
-    ui.label("+/- Weather: {weather_text(trip.warmer)}", style: Style { dim: trip.warmer == 0 })
+    ui.label("+/- Weather: {words.weather(trip.warmer)}", style: Style { dim: trip.warmer == 0 })
   })
-}
-
-fn weather_text(warmer: Int) -> Text {
-  if warmer == 0 { return "like the last day" }
-  "{warmer.abs()} °C {if warmer > 0 { "warmer" } else { "cooler" }}"
 }
 
 fn problems(state: App) {

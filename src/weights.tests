@@ -39,3 +39,25 @@ pub fn pot_of(weights: [Int], rulings: List<Ruling> = [], trips: List<Entry> = [
   for reading in readings[1..] { pot.record(reading) }
   pot
 }
+
+// The helper's plan is made at noon on Monday 11 January.
+pub const monday = dawn_of_test + 7 * 24h + 12h
+
+pub fn lines_of(
+  name: Str,
+  weights: [Int],
+  until: Moment = monday,
+  interval: Duration = 5m,
+) -> Text {
+  List
+    .filled_by(weights.size, index => {
+      "{until - interval * (weights.size - 1 - index)},{name},{weights[index]},20\n"
+    })
+    .join("")
+}
+
+pub fn tomato_lines() -> Text { lines_of("Tomato", moist_tomato()) }
+
+pub fn lemon_lines() -> Text { lines_of("Lemon", moist_tomato(), interval: 10m) }
+
+pub fn aloe_lines() -> Text { lines_of("Aloe", fall(1500, 1200)) }

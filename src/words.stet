@@ -5,6 +5,11 @@ pub fn grams(amount: Int) -> Text { "{amount.with_commas()} g" }
 
 pub fn milliliters(amount: Int) -> Text { "{amount.with_commas()} ml" }
 
+pub fn weather(warmer: Int) -> Text {
+  if warmer == 0 { return "like the last day" }
+  "{warmer.abs()} °C {if warmer > 0 { "warmer" } else { "cooler" }}"
+}
+
 // Rounds down, so that a countdown never promises too much.
 pub fn countdown(duration: Duration) -> Text {
   minutes = duration / 1m
