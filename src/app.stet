@@ -8,6 +8,7 @@ import ./drying { band_degrees }
 import ./feed { Batch }
 import ./forecast { Forecast }
 import ./greenhouse { Greenhouse }
+import ./helper
 import ./plan { Plan }
 import ./pot { Pot, Ruling }
 import ./return_time
@@ -18,6 +19,7 @@ pub type Screen = pots | watering_list
 // What an open dialog is asking for.
 pub type Question =
   | return_time
+  | helper_times
   | dry_point(pot: Text)
   | was_it_water(pot: Text, at: Moment, grams: Int)
   | forget(pot: Text, until: Moment)
@@ -42,6 +44,8 @@ pub data App {
   // The rows change places as pots dry, so this is a name.
   selected: Text? = none,
   screen: Screen = :pots,
+  // The helper's plan covers that screen until it's closed.
+  is_plan_open: Bool = false,
   question: Question? = none,
   typed: Text = "",
 }
@@ -103,6 +107,11 @@ pub fn App.resume_trip(edit self, now: Moment) {
   if @trip(now).is_planned() and not trips.is_during(@choices.trips, now) {
     @choose_trip(@choices.back, now)
   }
+}
+
+pub fn App.enter_helper_times(edit self) {
+  @choose(:helper(helper.parse(@typed)))
+  @question = none
 }
 
 // The typed weight, and the depth that it would give this pot.

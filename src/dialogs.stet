@@ -2,6 +2,7 @@
 import extra/term_ui as ui
 import extra/tui { Style }
 import ./app { App, Question }
+import ./helper
 import ./pot { Ruling }
 import ./return_time
 import ./words
@@ -13,6 +14,7 @@ const preview = Style { color: :green }
 pub fn show(edit state: App, question: Question, now: Moment) {
   match question {
     :return_time => ask_return_time(edit state, now)
+    :helper_times => ask_helper_times(edit state)
     :dry_point(name) => ask_dry_point(edit state, name)
     :was_it_water(name, at, grams) => ask_if_water(edit state, name, at, grams)
     :forget(name, until) => ask_to_forget(edit state, name, until)
@@ -32,6 +34,21 @@ fn ask_return_time(edit state: App, now: Moment) {
     }
 
     ui.label(words.time_and_countdown(back, now, asking.local), style: preview)
+  })
+}
+
+fn ask_helper_times(edit state: App) {
+  dialog(edit state, "When can your helper come?", (edit asking) => {
+    if ui.text_input("answer", edit asking.typed, placeholder: "08:00 20:00 or tue sat 18:00") {
+      asking.enter_helper_times() catch _ {}
+    }
+
+    if asking.typed.is_blank() { return ui.label("Leave it empty for 18:00 every day.") }
+    schedule = helper.parse(asking.typed) catch problem {
+      return ui.label(problem.message, style: hint)
+    }
+
+    ui.label(schedule.text(), style: preview)
   })
 }
 

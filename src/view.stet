@@ -5,6 +5,7 @@ import ./advice { Gauge, Verdict }
 import ./app { App, Question, Row }
 import ./details
 import ./dialogs
+import ./plan_screen
 import ./pot { Pot }
 import ./watering_list
 import ./words
@@ -33,11 +34,15 @@ pub fn show(edit state: App, now: Moment) {
       ui.text("Waiting for the scales to add lines like this one to the file:")
       ui.text("{state.local.format("%Y-%m-%d %H:%M:%S", now)},Basil,1480,21.5", style: muted)
     })
+  } else if state.is_plan_open {
+    helper_screen(edit state, now)
   } else {
     match state.screen {
       :pots => ui.with_size((_, rows) => pots_screen(edit state, now, rows))
       :watering_list => watering_screen(edit state, now)
     }
+
+    if ui.is_pressed(:char('h'), help: "helper") { state.is_plan_open = true }
   }
 
   if ui.is_pressed(:char('+')) or ui.is_pressed(:char('=')) { state.warm_forecast(1) }
@@ -84,6 +89,19 @@ fn watering_screen(edit state: App, now: Moment) {
   if ui.is_pressed(:char('w'), help: "all pots") or ui.is_pressed(:escape) { state.screen = :pots }
 }
 
+fn helper_screen(edit state: App, now: Moment) {
+  plan_screen.show(state, now)
+  if ui.is_pressed(:char('t'), help: "helper's times") { state.ask(:helper_times) }
+  if ui.is_pressed(:char('w'), help: "list") {
+    state.screen = :watering_list
+    state.is_plan_open = false
+  }
+
+  if ui.is_pressed(:char('h'), help: "close") or ui.is_pressed(:escape) {
+    state.is_plan_open = false
+  }
+}
+
 // The table has a border and a header. It takes up to half of the screen, or all of a short one.
 fn table_height(pot_count: Size, screen_rows: Size) -> Size {
   if screen_rows < rows_for_details { screen_rows } else { min(pot_count + 3, screen_rows / 2) }
@@ -102,7 +120,7 @@ fn pots_screen(edit state: App, now: Moment, screen_rows: Size) {
     current = chosen
   })
 
-  if ui.is_pressed(:char('w'), help: "watering list") { state.screen = :watering_list }
+  if ui.is_pressed(:char('w'), help: "list") { state.screen = :watering_list }
   name = rows[current].name
   pot = state.greenhouse.pots[name]
   if screen_rows >= rows_for_details {

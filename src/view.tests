@@ -3,9 +3,13 @@ import zone { Zone }
 import ./bench { after_a_day, after_a_soak }
 import ./choices { TypedWeight }
 import ./feed { Batch }
+import ./helper { Schedule }
 import ./reading { Reading }
 import ./trips { Entry }
-import ./weights { fall, frozen, moist_tomato, now, readings_of, soaked_to, thrice, tomato }
+import ./weights {
+  aloe_lines, fall, frozen, lemon_lines, lines_of, moist_tomato, monday, now, readings_of,
+  soaked_to, thrice, tomato, tomato_lines,
+}
 
 const down = "\x1b[B"
 
@@ -211,19 +215,23 @@ test "a forgotten pot leaves the list, and starts afresh at its next reading" {
   expect panel.app.choices.depth_of("Tomato", panel.app.greenhouse.pots["Tomato"]) is none
 }
 
+fn Panel.press_any(edit self, size: (u8, u8), steps: [u8]) {
+  @session.resize((size.0, size.1))
+  for step in steps {
+    _ = @press("")
+    events = @session.active_events()
+    if events.is_empty() { break }
+    @session.send_event(events[step % events.size])
+  }
+}
+
 test "no keys or clicks make it panic, on a screen of any size" (
   columns: u8,
   rows: u8,
   steps: [u8; 12],
 ) {
   var panel = three_pots()
-  panel.session.resize((columns, rows / 4))
-  for step in steps {
-    _ = panel.press("")
-    events = panel.session.active_events()
-    if events.is_empty() { break }
-    panel.session.send_event(events[step % events.size])
-  }
+  panel.press_any((columns, rows / 4), steps)
 }
 
 test "a pot that only just lasts says so" {
@@ -555,4 +563,71 @@ test "a watering on a scale whose clock is fast is judged as it will be after a 
   expect panel.press("").contains("Dry 3,900 g (usual)")
   _ = panel.press("r8d\r")
   expect panel.press("w").contains("Dry 3,700 g (usual)")
+}
+
+test "h opens the helper's plan, and goes back to the screen that it covered" {
+  var panel = Panel(tomato_lines() + lemon_lines() + aloe_lines(), monday)
+  expect panel.press("").lines()[23].ends_with("h helper q quit")
+  listed = panel.press("r8d\r")
+  expect panel.press("h").lines()[3..21].filter(line => line != "│ │") == [
+    "│ Helper can come: 18:00 │",
+    "│ Check by hand │",
+    "│ Aloe no watering seen yet │",
+    "│ Now │",
+    "│ Lemon 295 ml │",
+    "│ Tomato 290 ml │",
+    "│ Wed 13 Jan 18:00 │",
+    "│ Tomato 645 ml │",
+    "│ Fri 15 Jan 18:00 │",
+    "│ Lemon 610 ml │",
+    "│ Tomato 580 ml │",
+    "│ Sun 17 Jan 18:00 │",
+    "│ Tomato 575 ml │",
+  ]
+  expect panel.press(each("h", "\x1b", "w")) == listed
+  pots = panel.press("w")
+  expect panel.press("hh") == pots
+}
+
+test "the helper's times are shown and kept, and an answer that's refused changes nothing" {
+  var panel = Panel(tomato_lines(), monday)
+  screen = panel.press("r8d\rht08:00 20:00\r")
+  expect screen.contains("Helper can come: 08:00 20:00") and screen.contains("Sat 16 Jan 08:00")
+  panel.restart()
+  _ = panel.press("")
+  expect panel.press("h") == screen
+
+  expect panel.press("t{each("tue", "25:00", "soon")}\r").contains("Try 18:00")
+  expect panel.press("\x1b") == screen and panel.app.unsaved.is_empty()
+  expect panel.press("t\r").contains("Helper can come: 18:00")
+  expect panel.app.unsaved == [:helper(Schedule {})]
+}
+
+test "an open plan follows the weather, the return time and the readings" {
+  var panel = Panel(lines_of("Pot", moist_tomato()), monday)
+  expect panel.press("hr4d\r").contains("│ Wed 13 Jan 18:00 │")
+  expect panel.press("+").contains("│ Tue 12 Jan 18:00 │")
+  expect panel.press("r1d\r-").contains("│ No visits needed │")
+  expect not panel.press("").contains("│ Now │")
+  panel.follow(fall(4199, 3900))
+  expect panel.press("r1d\r").contains("│ Now │\n│ Pot 590 ml │")
+}
+
+test "a long plan scrolls to its last visit, and a longer trip or none has no plan" {
+  var panel = Panel(tomato_lines() + aloe_lines(), monday)
+  last_visit = "│ Fri 9 Apr 18:00 ┃ │\n│ Tomato 575 ml ┃ │\n╰"
+  expect not panel.press("r90d\rh").contains("Fri 9 Apr")
+  expect panel.press(each("\x1b[F", down.repeat(200))).contains(last_visit)
+  expect panel.press("r91d\r").contains("│ Too long to plan │")
+  expect panel.press("r\r").contains("│ No return time │")
+}
+
+test "no keys or clicks in the helper's plan make it panic, on a screen of any size" (
+  columns: u8,
+  rows: u8,
+  steps: [u8; 12],
+) {
+  var panel = three_pots()
+  _ = panel.press("r8d\rh")
+  panel.press_any((columns, rows / 4), steps)
 }
