@@ -10,6 +10,10 @@ const clock_error_allowed = 2h
 
 pub data Skipped { count: Int, last_line: Int, last_reason: Text }
 
+pub fn Skipped.text(self) -> Text {
+  "Skipped {@count.with_noun("line", "lines")}. Line {@last_line}: {@last_reason}"
+}
+
 pub type Greenhouse {
   pub readonly pots: Map<Text, Pot> = Map(),
   pub readonly skipped: Skipped? = none,

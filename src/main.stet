@@ -1,4 +1,4 @@
-// thirsty READINGS [--choices FILE]
+// thirsty READINGS [--choices FILE] [--plan]
 //
 // Follows the file that the greenhouse's scales add to, and shows which pots need water.
 import cli
@@ -12,6 +12,7 @@ import extra/term_ui as ui
 import ./app { App }
 import ./choices_file
 import ./feed { Feed }
+import ./sheet
 import ./view
 
 // Says which pots won't last until you're back. READINGS has lines of time,pot,grams,celsius.
@@ -19,6 +20,8 @@ data Options {
   readings: cli.File,
   // where to keep dry points and the return time (default: in ~/.local/state/thirsty)
   choices: cli.File?,
+  // print the helper's plan and exit
+  plan: Bool,
 }
 
 Options is cli.Cli { readings as "READINGS", choices as "--choices FILE" }
@@ -49,12 +52,49 @@ fn follow(path: Path, edit state: State) {
   }
 }
 
-fn default_choices_path() -> Path {
+fn path_of_choices(options: Options) -> Path {
+  if options.choices is some(file) { return file.path() }
   folder = settings.path("XDG_STATE_HOME/thirsty")
     else settings.path("HOME/.local/state/thirsty")
     else fail settings.invalid("HOME", "it isn't set")
-  io.make_private_folders(folder)
+  if not options.plan { io.make_private_folders(folder) }
   "{folder}/choices.json"
+}
+
+// Returns where the choices are kept, and a panel that has them but has read no readings yet.
+fn start(options: Options) -> (Path, State) {
+  path = path_of_choices(options) catch e {
+    fail Failure { message: "can't keep your choices: {e}" }
+  }
+
+  choices = choices_file.load(path) catch e {
+    fail Failure { message: "can't read your choices from {path.display()}: {e}" }
+  }
+
+  local = zone.local(system.time_zone()) catch e { fail Failure { message: "{e}" } }
+  (path, State { app: App { local, choices }, feed: Feed.new() })
+}
+
+fn print_plan(options: Options) {
+  claim choices_file.save never called
+  claim if options.plan { io.make_private_folders never called }
+
+  var state = start(options).1
+  while state.app.percent_loaded is not none {
+    read_more(options.readings.path(), edit state) catch e {
+      fail Failure { message: "can't read {e}" }
+    }
+  }
+
+  if state.app.greenhouse.skipped is some(skipped) {
+    Log.line("thirsty: {system.unquoted_line(skipped.text())}")
+  }
+
+  text = sheet.text_of(state.app, Clock.now()) catch reason {
+    fail Failure { message: "{system.unquoted_line(reason.message)}" }
+  }
+
+  io.write_stdout(text) catch e { fail Failure { message: "can't print the plan: {e}" } }
 }
 
 fn save_choices(path: Path, edit panel: App) {
@@ -95,18 +135,7 @@ fn run(options: Options) -> ui.Ending {
   claim if succeeds { save_at_end never failed }
 
   readings = options.readings.path()
-  choices_path = if options.choices is some(file) {
-    file.path()
-  } else {
-    default_choices_path() catch e { fail Failure { message: "can't keep your choices: {e}" } }
-  }
-
-  choices = choices_file.load(choices_path) catch e {
-    fail Failure { message: "can't read your choices from {choices_path.display()}: {e}" }
-  }
-
-  local = zone.local(system.time_zone()) catch e { fail Failure { message: "{e}" } }
-  var state = State { app: App { local, choices }, feed: Feed.new() }
+  var (choices_path, state) = start(options)
   state.app.resume_trip(Clock.now())
   read_more(readings, edit state) catch e { fail Failure { message: "can't read {e}" } }
 
@@ -130,6 +159,11 @@ fn run(options: Options) -> ui.Ending {
 
 fn main() -> u8 {
   options = cli.read<Options>("thirsty") catch e { return cli.report(e) }
+  if options.plan {
+    print_plan(options) catch failure { return io.report(1, "thirsty: {failure.message}") }
+    return 0
+  }
+
   ending = run(options) catch failure { return io.report(1, "thirsty: {failure.message}") }
 
   match ending {

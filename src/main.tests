@@ -6,6 +6,7 @@ import system { FakeDisk, FakeEnv, FakeLog, FakeStdin, FakeStdout }
 import tasks
 import unix { FakeTerminal }
 import ./trips { Entry }
+import ./weights { lines_of, moist_tomato }
 
 fn disk_with_readings() -> FakeDisk {
   var disk = FakeDisk.new()
@@ -154,4 +155,58 @@ test "a choice isn't lost without a word if the terminal breaks" {
 
   expect choices_file.load(default_choices).warmer == if has_room { 5 } else { 0 }
   expect Log.lines.any(line => line.contains("weren't saved")) == not has_room
+}
+
+// Leaves the choices that these keys make, and gets ready for a run with no terminal.
+fn before_printing(keys: Str) {
+  run_as_written()
+  Fs.write_file("scales.csv", lines_of("Tomato", moist_tomato(), until: Clock.now()))
+  Stdin.after(1s, keys + "q")
+  expect main() == 0
+  Stdout.out.clear()
+  Terminal.attached = false
+  Env.arguments = ["scales.csv", "--plan"]
+}
+
+test "--plan prints what was chosen in the panel, needs no terminal and changes no file" {
+  before_printing("r4d\r+httue wed 8:00\r")  // It's Monday 1 March, 09:00.
+  files = copy Fs.files
+  expect main() == 0 and Log.lines.is_empty() and Fs.files == files
+  expect Stdout.out == """
+    Helper's plan, made Mon 1 Mar 09:00
+    Back Fri 5 Mar 09:00, in 3d 23h
+    Weather: 5 °C warmer
+    Helper can come: tue wed 08:00
+
+    Now
+      Tomato  290 ml
+
+    Wed 3 Mar 08:00
+      Tomato  750 ml
+
+    """
+}
+
+test "--plan reads all of a long file, and says what it skipped" {
+  before_printing("r2d\r")
+  filler = "# {"-".repeat(1000)}\n".repeat(2500)
+  Fs.write_file(
+    "scales.csv",
+    filler + lines_of("Fig", moist_tomato(), until: Clock.now()) + "oops\n",
+  )
+  expect main() == 0 and Stdout.out.contains("Fig  290 ml")
+  expect Log.lines.size == 1 and Log.lines[0].starts_with("thirsty: Skipped 1 line.")
+}
+
+test "--plan gives only the reason if there's no plan" {
+  (keys, reason) =
+    each(("", "No return time"), ("r8d\rr\r", "No return time"), ("r91d\r", "Too long to plan"))
+  before_printing(keys)
+  expect main() == 1 and Stdout.out.is_empty() and Log.lines == ["thirsty: {reason}"]
+}
+
+test "--plan fails if it can't read the file or print the sheet" {
+  before_printing("r8d\r")
+  if each(true, false) { _ = Fs.files.swap_remove("scales.csv") } else { Stdout.lost = true }
+  expect main() == 1 and Log.lines.size == 1 and Log.lines[0].starts_with("thirsty: can't")
 }

@@ -78,10 +78,7 @@ fn heading(state: App, now: Moment) {
 fn problems(state: App) {
   if state.read_problem is some(problem) { ui.label(problem, style: alarming) }
   if state.save_problem is some(problem) { ui.label(problem, style: alarming) }
-  if state.greenhouse.skipped is some(skipped) {
-    count = skipped.count.with_noun("line", "lines")
-    ui.label("Skipped {count}. Line {skipped.last_line}: {skipped.last_reason}", style: muted)
-  }
+  if state.greenhouse.skipped is some(skipped) { ui.label(skipped.text(), style: muted) }
 }
 
 fn watering_screen(edit state: App, now: Moment) {

@@ -1,5 +1,6 @@
 #!/usr/bin/env python3
-"""Gives the built program a year of readings, plans a trip, and checks what it shows and saves."""
+"""Gives the built program a year of readings, plans a trip, and checks what it shows, saves
+and prints."""
 import fcntl
 import json
 import os
@@ -38,6 +39,8 @@ try:
     wait_for(b"Cucumber")
     os.write(keyboard, b"r4d\r")
     wait_for(b"even then")
+    os.write(keyboard, b"r90d\rh")
+    wait_for(b"can come")
     os.write(keyboard, b"q")
     try:
         while os.read(keyboard, 65536):
@@ -51,3 +54,11 @@ finally:
 assert b"\x1b]0;Rogue" not in output, "a pot's name reached the terminal as a command"
 assert "back" in json.loads(Path("choices.json").read_text())
 assert Path("scales.csv").read_bytes() == before
+
+saved = Path("choices.json").read_bytes()
+sheet = subprocess.run(
+    [command[0], "--plan", *command[1:]], stdin=subprocess.DEVNULL, capture_output=True, check=True
+)
+assert sheet.stderr == b"" and b"\x1b" not in sheet.stdout and b"\x07" not in sheet.stdout
+assert b"Rogue" in sheet.stdout and sheet.stdout.count(b" 18:00\n  ") >= 89, sheet.stdout
+assert Path("choices.json").read_bytes() == saved
