@@ -163,7 +163,7 @@ pub fn Capacity.water(edit self, watering: Watering) {
     @drift.grown == (old @drift).grown
   }
 
-  // However early a pot is watered on a trip, it's no sooner dry for that, unless it's fuller.
+  // How early a pot is watered on a trip leaves no trace in its usual depths.
   claim if watering.is_on_trip and (old self).full() is some(was) and @full() is some(now) {
     @depths == (old @depths).map(depth => max(depth - max(was - now, 0), 1))
   }

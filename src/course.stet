@@ -1,6 +1,6 @@
 // Follows one pot through a trip, by its forecast and the water that it's to be given.
 import ./advice { Gauge, Trip, amount_to_give }
-import ./forecast { Forecast }
+import ./forecast { Forecast, loss_grows }
 import ./pot { Pot }
 
 // What's known of a pot at `start`, before it's given anything.
@@ -17,9 +17,52 @@ pub type Course {
   pub readonly dry_at: Moment? = none,
   given: Int = 0,
 }
+  claim @outlook.most_held >= 0 and every rate in @outlook.forecast.hourly { rate >= 0 }
+  claim @outlook.start <= @at and every dose in @doses { @outlook.start <= dose.at <= @at }
+  claim @given == total(@doses) and @outlook.missing(@at, @given) >= 0
+  // No dose is more than the pot has been seen to hold, or than it has room for after those before.
+  // Each is within 5 ml of the lesser.
+  claim every index, dose in @doses {
+    limit = min(@outlook.most_held, @outlook.missing(dose.at, total(@doses[..index])))
+    0 <= dose.milliliters <= limit < dose.milliliters + 5
+  }
+  // Unless it's named as dry, it's above its dry point at every moment so far.
+  claim if @dry_at is none {
+    every moment: Moment {
+      if @outlook.start < moment <= @at { not @is_dry(moment) }
+    }
+  }
+
+spec fn total(doses: [Dose]) -> Int { doses.sum(dose => dose.milliliters) }
+
+// The grams that it's below full at that time, if it has been given so much by then.
+pub spec fn Outlook.missing(self, at: Moment, given: Int) -> Int {
+  @gauge.below_full + @forecast.hour_by_hour(@start, at) - given
+}
+
+// Water that's given at that very moment comes too late.
+pub spec fn Course.is_dry(self, at: Moment) -> Bool {
+  @outlook.missing(at, total(@doses.filter(dose => dose.at < at))) >= @outlook.gauge.depth
+}
+
+pub spec fn Outlook.is_of(self, name: Str, pot: Pot, chosen_depth: Int?, trip: Trip) -> Bool {
+  @name == name
+    and @start == trip.now
+    and advice.gauge(pot, chosen_depth, trip.now) == some(@gauge)
+    and @most_held == pot.capacity.most_held
+    and @forecast == Forecast.new(pot, trip.warmer)
+}
 
 // Returns none until a watering has been seen.
 pub fn Course.new(name: Str, pot: Pot, chosen_depth: Int?, trip: Trip) -> Course? {
+  claim (result is none) == (pot.capacity.full() is none)
+  claim if result is some(course) {
+    course.outlook.is_of(name, pot, chosen_depth, trip)
+      and course.at == trip.now
+      and course.doses.is_empty()
+      and course.dry_at is none
+  }
+
   outlook = Outlook {
     name,
     start: trip.now,
@@ -33,11 +76,21 @@ pub fn Course.new(name: Str, pot: Pot, chosen_depth: Int?, trip: Trip) -> Course
 
 // Whether it would stay above its dry point until then, if it got all that it can take.
 pub fn Course.could_last(self, until: Moment) -> Bool {
+  spec room = min(@outlook.missing(@at, total(@doses)), @outlook.most_held)
+  claim result == (@outlook.missing(until, total(@doses) + room - room % 5) < @outlook.gauge.depth)
+
   @below_full(until) - @can_take() < @outlook.gauge.depth
 }
 
 // Gives it all that it can take, unless it would last until then without.
 pub fn Course.water_to_last(edit self, until: Moment) {
+  claim @outlook == old @outlook and @at == old @at and @dry_at == old @dry_at
+  claim if @outlook.missing(until, total(old @doses)) < @outlook.gauge.depth {
+    @doses == old @doses
+  } else {
+    @doses.last() is some(dose) and dose.at == @at and @doses == old @doses + [dose]
+  }
+
   if @lasts(until) { return }
   milliliters = @can_take()
   @doses.push(Dose { at: @at, milliliters })
@@ -45,6 +98,24 @@ pub fn Course.water_to_last(edit self, until: Moment) {
 }
 
 pub fn Course.wait(edit self, until: Moment) {
+  require until > @at
+
+  claim @outlook == old @outlook and @at == until and @doses == old @doses
+
+  // It's only named if it does go dry, and then keeps the first such time.
+  claim if old @dry_at is none {
+    (@dry_at is not none) == @is_dry(until)
+  } else {
+    @dry_at == old @dry_at
+  }
+
+  prove every moment: Moment {
+    if moment <= until { @outlook.missing(moment, 0) <= @outlook.missing(until, 0) }
+  } by {
+    if moment <= until { loss_grows(@outlook.forecast, @outlook.start, moment, until) }
+  }
+
+  proof loss_grows(@outlook.forecast, @outlook.start, @at, until)
   if @dry_at is none and not @lasts(until) {
     Outlook { start, gauge, forecast, .. } = @outlook
     time =

@@ -18,6 +18,40 @@ pub data Doubted { name: Text, doubt: Doubt }
 pub data Plan { now: Moment, visits: List<Moment>, courses: List<Course>, doubted: List<Doubted> }
 
 pub fn Plan.new(pots: Map<Text, Pot>, choices: Choices, trip: Trip, local: Zone) -> Plan {
+  claim succeeds == (0s < trip.back - trip.now <= 2160h)
+
+  // Every pot that's in doubt is named. Every pot that has been watered is followed to the return,
+  // so Course's claims hold for it all through the trip, and one that hasn't is in doubt.
+  claim if succeeds {
+    every name, pot in pots {
+      (if advice.doubt(pot, trip.now) is some(doubt) {
+        any each in result.doubted { each.name == name and each.doubt == doubt }
+      })
+        and if pot.capacity.full() is none {
+          advice.doubt(pot, trip.now) is not none
+        } else {
+          any course in result.courses {
+            course.outlook.is_of(name, pot, choices.depth_of(name, pot), trip)
+          }
+        }
+    }
+  }
+
+  claim if succeeds {
+    every course in result.courses {
+      course.at == trip.back and any name, pot in pots {
+        course.outlook.is_of(name, pot, choices.depth_of(name, pot), trip)
+      }
+    }
+  }
+
+  // No water is counted on that nobody is there to give.
+  claim if succeeds {
+    result.now == trip.now
+      and (every at in result.visits { trip.now < at < trip.back })
+      and every course in result.courses { is_given_at(course, trip.now, result.visits) }
+  }
+
   if not trip.is_planned() { fail NoPlan.no_trip }
   if trip.back - trip.now > longest_trip { fail NoPlan.too_long }
 
@@ -30,29 +64,76 @@ pub fn Plan.new(pots: Map<Text, Pot>, choices: Choices, trip: Trip, local: Zone)
     if advice.doubt(pot, trip.now) is some(doubt) { doubted.push(Doubted { name, doubt }) }
   }
 
-  visits = plan_visits(edit courses, choices.helper.between(trip.now, trip.back, local), trip.back)
+  visits = plan_visits(edit courses, choices.helper.between(trip.now, trip.back, local), trip)
   Plan { now: trip.now, visits, courses, doubted }
 }
 
 // Takes each course to `back`, and returns those of the helper's `times` at which they're to come.
-fn plan_visits(edit courses: List<Course>, times: [Moment], back: Moment) -> List<Moment> {
+fn plan_visits(edit courses: List<Course>, times: [Moment], trip: Trip) -> List<Moment> {
+  proved require every course in courses { course.at == trip.now and course.doses.is_empty() }
+
+  claim courses.size == (old courses).size
+  claim every index, course in courses {
+    course.outlook == (old courses)[index].outlook
+      and course.at == trip.back
+      and is_given_at(course, trip.now, result)
+  }
+
+  claim every at in result { times.has(at) }
+
+  back = trip.back
   var visits = List<Moment>(), passed = 0
   loop {
-    next = next_visit(courses, times[passed..], back)
-    until = if next is some(index) { times[passed + index] } else { back }
-    for edit course in courses {
-      // "Now" is the watering list, which looks all the way to the return.
-      course.water_to_last(if visits.is_empty() { back } else { until })
-      course.wait(until)
+    invariant courses.size == (old courses).size and every at in visits { times.has(at) }
+    invariant every index, course in courses {
+      course.outlook == (old courses)[index].outlook
+        and course.at == (visits.last() else trip.now)
+        and is_given_at(course, trip.now, visits)
     }
 
+    next = next_visit(courses, times[passed..], back)
+    until = if next is some(index) { times[passed + index] } else { back }
+
+    // "Now" is the watering list, which looks all the way to the return.
+    water_and_wait(edit courses, if visits.is_empty() { back } else { until }, until)
     passed += (next else return visits) + 1
     visits.push(until)
   }
 }
 
+fn water_and_wait(edit courses: List<Course>, to_last: Moment, until: Moment) {
+  claim courses.size == (old courses).size
+  claim every index, course in courses {
+    was = (old courses)[index]
+    course.outlook == was.outlook
+      and course.at == until
+      and every dose in course.doses { dose.at == was.at or was.doses.has(dose) }
+  }
+
+  for edit course in courses {
+    course.water_to_last(to_last)
+    course.wait(until)
+  }
+}
+
+spec fn is_given_at(course: Course, now: Moment, visits: [Moment]) -> Bool {
+  every dose in course.doses { dose.at == now or visits.has(dose.at) }
+}
+
 // Which of `times` the next visit would be at, if all of the pots were watered at this one.
 fn next_visit(courses: [Course], times: [Moment], back: Moment) -> Int? {
+  claim (result is none)
+    == (times.is_empty() or every course in courses { course.could_last(back) })
+
+  // It's the last time before any pot would be dry, or the very next if one would be by then.
+  claim if result is some(chosen) {
+    0 <= chosen < times.size
+      and (chosen == 0 or every course in courses { course.could_last(times[chosen]) })
+      and (chosen + 1 == times.size or any course in courses {
+        not course.could_last(times[chosen + 1]) or not course.could_last(times[0])
+      })
+  }
+
   if times.is_empty() or could_all_last(courses, back) { return none }
   too_late = times.find_where(at => not could_all_last(courses, at)) else times.size
   max(too_late - 1, 0)
