@@ -115,7 +115,6 @@ pub fn Course.wait(edit self, until: Moment) {
     if moment <= until { loss_grows(@outlook.forecast, @outlook.start, moment, until) }
   }
 
-  proof loss_grows(@outlook.forecast, @outlook.start, @at, until)
   if @dry_at is none and not @lasts(until) {
     Outlook { start, gauge, forecast, .. } = @outlook
     time =

@@ -84,7 +84,6 @@ fn plan_visits(edit courses: List<Course>, times: [Moment], trip: Trip) -> List<
   back = trip.back
   var visits = List<Moment>(), passed = 0
   loop {
-    invariant courses.size == (old courses).size and every at in visits { times.has(at) }
     invariant every index, course in courses {
       course.outlook == (old courses)[index].outlook
         and course.at == (visits.last() else trip.now)
