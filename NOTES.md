@@ -57,7 +57,7 @@
 - The forecast repeats the latest day's temperatures, and goes on counting down while a scale is silent or its pot is lifted.
 - Amounts are rounded down to 5 ml. A pot that lasts with under a tenth of the trip to spare is marked "only just".
 - A day with no time means 23:59, and today's weekday means next week's. An empty or passed return time means no trip, and the list then has the pots that are dry now. The warmer or cooler weather stays until it's changed.
-- A trip runs from the moment that its return time is entered, up to but not including the moment that it passes, is called off or is replaced. Every trip is kept, even for a pot that's forgotten.
+- A trip runs from the moment that its return time is entered, up to but not including the moment that it passes, is called off or is replaced. Every trip is kept, unless the clock is put back and a return time is then entered or called off, which replaces those that are dated later.
 - If the choices can't be saved, the panel says so and keeps trying, and exits with 1 if they still aren't. It won't start on a choices file that it can't read.
 
 ### The helper's plan

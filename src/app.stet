@@ -104,9 +104,7 @@ fn App.choose_trip(edit self, back: Moment?, now: Moment) {
 
 // Older versions didn't save when a return time was entered, so such a trip counts from now.
 pub fn App.resume_trip(edit self, now: Moment) {
-  if @trip(now).is_planned() and not trips.is_during(@choices.trips, now) {
-    @choose_trip(@choices.back, now)
-  }
+  if @trip(now).is_planned() and @choices.trips.is_empty() { @choose_trip(@choices.back, now) }
 }
 
 pub fn App.enter_helper_times(edit self) {

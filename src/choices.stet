@@ -48,7 +48,7 @@ pub fn Choices.apply(edit self, change: Change) {
   claim @back == if change is :back(entry) { entry.back } else { old @back }
   claim @trips
     == if change is :back(entry) {
-      (old @trips).filter(earlier => earlier.at != entry.at) + [entry]
+      (old @trips).filter(earlier => earlier.at < entry.at) + [entry]
     } else {
       old @trips
     }
@@ -62,7 +62,9 @@ pub fn Choices.apply(edit self, change: Change) {
   match change {
     :back(entry) => {
       @back = entry.back
-      @trips.retain(earlier => earlier.at != entry.at)
+
+      // The latest word stands, even if the clock has been put back since the one before.
+      @trips.retain(earlier => earlier.at < entry.at)
       @trips.push(entry)
     }
     :warmer(degrees) => @warmer = degrees

@@ -548,6 +548,23 @@ test "waterings before a trip is entered, or after it's called off, still set th
   expect panel.press("").contains("Dry 3,900 g (usual)")
 }
 
+test "a trip that's called off stays off, even if the clock was put back meanwhile" {
+  var panel = panel_of(moist_tomato())
+  panel.now += 1h
+  _ = panel.press("r8d\rw")
+  panel.now -= 1h
+  _ = panel.press("r\r")
+  panel.follow(fall(4199, 3900) + watered_early())
+  expect panel.press("").contains("Dry 3,900 g (usual)")
+}
+
+test "starting with a clock that hasn't been set doesn't change when the trips were" {
+  var panel = panel_of(moist_tomato())
+  _ = panel.press("r8d\r")
+  panel.app.resume_trip(Moment.epoch())
+  expect panel.app.choices.trips == [Entry { at: now, back: now + 8 * 24h }]
+}
+
 test "a pot that's new during a trip gets its dry point from its first watering alone" {
   var panel = Panel("")
   _ = panel.press("r8d\r")
