@@ -1,5 +1,5 @@
 # Thirsty Pot Panel
-A full-screen terminal panel for greenhouse pots that stand on scales. It follows the file that the scales add to, and tells watering, drainage, slow drying, lifts and pickings apart. It learns each pot's full weight and how fast it dries at each temperature, and counts down to its dry point. Say when you'll be back, and it lists the pots to water now and how much each can take.
+A full-screen terminal panel for greenhouse pots that stand on scales. It follows the file that the scales add to, and tells watering, drainage, slow drying, lifts and pickings apart. It learns each pot's full weight and how fast it dries at each temperature, and counts down to its dry point. Say when you'll be back, and it lists the pots to water now and how much each can take. For a longer trip, it plans a helper's visits.
 
 ## Running it
     stet build
@@ -21,6 +21,8 @@ All of that is learned again from the file at each start, so keep the old lines.
 | ↑ ↓ | Select a pot |
 | `r` | Enter your return time: `3d`, `1w 12h`, `18:00`, `fri 18:00`, `tomorrow` or `2027-01-12` |
 | `w` | Switch between the pots and the watering list |
+| `h` | Open or close the helper's plan |
+| `t` | In that plan, say when the helper can come: `08:00 20:00` or `tue sat 18:00`. Until then, it's 18:00 every day |
 | `+` `-` | Expect weather that's 5 °C warmer or cooler than the last day's |
 | `d` | Choose the weight at which this pot is dry. Until then, it's where you usually water it |
 | `x` | Say whether its latest gain in weight was water, or something like a cane |
@@ -28,6 +30,17 @@ All of that is learned again from the file at each start, so keep the old lines.
 | `q` | Quit |
 
 In the chart, green is drying, blue a watering, magenta a sudden change and cyan a lift. Gray is the forecast, and red is where that reaches the dry point.
+
+## A plan for a helper
+Enter a return time of up to 90 days, such as `8d`, and press `h`. The plan starts with "Now", which has the watering list's amounts, and assumes that you give them. Each visit is at the helper's last time before any pot would go dry, had all of them been watered the time before, or else at their next. It waters only the pots that wouldn't last until the visit after, or until you're back, and each gets all that it can take.
+
+Above those, "Dry anyway" says which pots still reach their dry point, and when they first do. "Check by hand" says which are in doubt, and why. One that has never been watered gets no amounts.
+
+    tmp/main tmp/sample.csv --choices tmp/choices.json --plan > tmp/plan.txt
+
+That prints the same plan as plain text, by the choices that you made in the panel, and saves nothing. If there's no return time, or the trip is too long, it says so on standard error and exits with 1.
+
+You and a helper both water early for a trip. So from when you enter a return time until it passes or you call it off, waterings don't count toward a pot's usual dry point, unless it's the pot's first. They teach everything else. A return time that's entered weeks ahead therefore leaves out those weeks too.
 
 ## Where it has to guess
 A scale can't settle everything, so these get simple rules. Your word by `x` outranks them.
@@ -78,7 +91,9 @@ These hold for any readings, in each call that returns. They say that the panel 
 - **The full weight and the usual dry point** change only when a drop steadies or a rise settles, and then exactly by the rules in NOTES.md. A watering that shows no drainage never lowers the full weight, and the usual dry point is always below it, by no more than the pot holds.
 - **The amount.** It's never more than the pot holds, or than the room that it's reckoned to have, and it's within 5 ml of the lesser. What it holds is only ever what one rise left in it an hour or more later, less any emptied run-off, plus a picking as above. That rise has to be within the limits for water, without its run-off, or be one that you said was water.
 - **The list.** Every pot is on it, under the heading for its own verdict. A pot is marked for watering exactly if the forecast takes it to its dry point by your return, and a later return never unmarks it. The forecast counts every hour at the rate for its temperature, or for warmer weather at the fastest on the way up to it, so no hour is slower than in the last day's weather. An amount is offered as enough exactly if it is, by that forecast. A pot is never marked as lasting if it's seen to be off its scale, silent or unsettled for over six hours, on a stuck scale, not yet learned, or already reckoned to be at its dry point. Drawing the list is only tested.
-- **Your choices.** Making one changes no other, except that forgetting a pot drops its own. A save only marks choices as saved once it has succeeded. When the screen closes there's a last try, and the panel fails if that does. It changes files only to save the choices and to make their folder. That each key makes the right choice, and that the file reads back the same, is only tested.
+- **Trips.** A watering doesn't count toward the usual dry point if its pot has had one before and, when it began, the latest return time that the pot has been told of was still to come. All other waterings do count, also when they're learned from again without their run-off. Telling each pot of your return times, at once and after a restart, is only tested.
+- **The helper's plan.** There's one exactly if your return is still to come, and no more than 90 days off. Every pot that's in doubt is listed to be checked, with its reason. Every pot that has been watered is followed until you're back, and unless it's marked as dry anyway, it's above its dry point at every moment until then, by the forecast and the water that it's given now or at a visit. No amount is more than the pot holds, or than it has room for after the earlier ones, and each is within 5 ml of the lesser. Visits are after now and before your return. That they're at the right times and water the right pots, that "Now" matches the list, and the time at which a pot goes dry, are only tested, against a slow model. So is putting the plan on the screen or on paper, against examples.
+- **Your choices.** Making one changes no other, except that forgetting a pot drops its own, and a return time replaces the record of any that isn't dated earlier. A save only marks choices as saved once it has succeeded. When the screen closes there's a last try, and the panel fails if that does. It changes files only to save the choices and to make their folder, and `--plan` does neither. That each key makes the right choice, and that the file reads back the same, is only tested.
 
 ## What's only tested
 Whether those rules tell a watering from a cane, and a picking from fast drying, a heft or run-off, and whether the learned weights, rates and forecast are near the truth, is tested against a simulated pot whose true water is known. None of it has met a real scale.
@@ -91,8 +106,8 @@ The proofs also stop short of these, which are tested:
 - That the whole screen is the same for a stuck scale as for a silent one, also once it's freed.
 - The diary, from which something that's put back is recognized.
 - A soaking that never takes a picked pot back past its old weight, and telling that from a hand.
-- Reading the file, return times, getting your word by `x` to its pot, the screens, and saving, with a failing disk, a power cut, a broken terminal and two panels at once.
+- Reading the file, return times, the helper's times, getting your word by `x` to its pot, the screens, and saving, with a failing disk, a power cut, a broken terminal and two panels at once.
 - That no readings or keys make it panic.
 
 ## What's checked as it runs
-The limits in package.stet let it write only its choices, or in their default folder. A pot's readings are checked to be in order, and a watering to have added weight.
+The limits in package.stet let it write only its choices, or in their default folder. A pot's readings are checked to be in order, a watering to have added weight, and each of a helper's visits to be later than the one before.
