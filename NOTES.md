@@ -1,8 +1,8 @@
 # Notes
 
 ## Open questions
-- **Does a pot that's "still learning" have a forecast?** Here it does once it has been watered, as on the watering list. So the helper is sent to it by the rates seen so far, and it's also under "Check by hand". Leaving it out could leave it dry for the whole trip.
-- **When did a trip begin, if an older version saved its return time?** That wasn't kept. Here it counts from when the panel is next opened, so waterings before then still count as habit.
+- **May an amount be rounded up to a whole measure, where that's closer?** Here it never is, since rules 3 and 10 outrank it. A pot with room for 645 ml gets one measure of 350 ml, and not two.
+- **What if a pot has no room for even one measure?** Here it gets nothing, and the helper isn't sent for it until it has room, which is never if it holds less than a measure. It's then under "Dry anyway". A part of a measure would break rule 12, and a whole one rule 10.
 
 ## Rules that must always hold
 1. Lifting a pot off its scale never counts as drying, however light the pot is.
@@ -16,6 +16,8 @@
 9. If the helper's plan is followed, no pot reaches its dry point before I'm back, by the forecast, unless the plan names it under "Dry anyway" or "Check by hand".
 10. Nobody is told to give a pot more than it has been seen to hold, or than the forecast gives it room for then.
 11. Watering during a trip never counts as my habit, apart from a pot's first watering.
+12. With a measure, every amount that the helper is given is a whole number of measures.
+13. With no measure, amounts are in steps of 5 ml, and nothing in a plan depends on the rules for a measure.
 
 ## Other rules
 ### Readings
@@ -55,7 +57,7 @@
 - A temperature with under two hours to its name takes the nearest cooler rate plus a third for each 5 °C, or else the nearest warmer rate. It keeps its own old rate if that's faster.
 - Warmer weather takes the fastest rate on the way up from the latest day's temperature, so it never slows a forecast.
 - The forecast repeats the latest day's temperatures, and goes on counting down while a scale is silent or its pot is lifted.
-- Amounts are rounded down to 5 ml. A pot that lasts with under a tenth of the trip to spare is marked "only just".
+- Amounts are rounded down to 5 ml, unless they're in the helper's measure. A pot that lasts with under a tenth of the trip to spare is marked "only just".
 - A day with no time means 23:59, and today's weekday means next week's. An empty or passed return time means no trip, and the list then has the pots that are dry now. The warmer or cooler weather stays until it's changed.
 - A trip runs from the moment that its return time is entered, up to but not including the moment that it passes, is called off or is replaced. Every trip is kept, unless the clock is put back and a return time is then entered or called off, which replaces those that are dated later.
 - If the choices can't be saved, the panel says so and keeps trying, and exits with 1 if they still aren't. It won't start on a choices file that it can't read.
@@ -65,5 +67,7 @@
 - A pot that reaches its dry point just as the helper comes, or just as I'm back, hasn't lasted.
 - A pot that won't last, but has no room for 5 ml, is shown as "full". "Now" is left out if it has no pots.
 - If a pot won't last and none of the helper's times falls in the trip, the plan says that the helper can't come, and not "No visits needed".
+- A measure is typed in digits alone, so `200 ml` and `1,000` are refused. Measures are counted from the pot's room to the gram, and not from the nearest 5 ml.
+- With a measure, a pot that wouldn't last until the next visit, but can't take one at this, is shown as "no room for a measure". If a pot won't last and the measure rules out every visit, the plan says that.
 - The plan stays open when a return time is entered. Pots are in order of name under every heading, whatever their case.
 - `--plan` replaces any control characters in a name, and counts skipped lines on standard error.

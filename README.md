@@ -34,13 +34,13 @@ In the chart, green is drying, blue a watering, magenta a sudden change and cyan
 ## A plan for a helper
 Enter a return time of up to 90 days, such as `8d`, and press `h`. The plan starts with "Now", which has the watering list's amounts, and assumes that you give them. Each visit is at the helper's last time before any pot would go dry, had all of them been watered the time before, or else at their next. It waters only the pots that wouldn't last until the visit after, or until you're back, and each gets all that it can take.
 
-Above those, "Dry anyway" says which pots still reach their dry point, and when they first do. "Check by hand" says which are in doubt, and why. One that has never been watered gets no amounts.
+Above those, "Dry anyway" says which pots still reach their dry point, and when they first do. "Check by hand" says which are in doubt, and why. One that has never been watered gets no amounts. One that's still learning gets visits by its rates so far, and is also under "Check by hand".
 
     tmp/main tmp/sample.csv --choices tmp/choices.json --plan > tmp/plan.txt
 
 That prints the same plan as plain text, by the choices that you made in the panel, and saves nothing. If there's no return time, or the trip is too long, it says so on standard error and exits with 1.
 
-You and a helper both water early for a trip. So from when you enter a return time until it passes or you call it off, waterings don't count toward a pot's usual dry point, unless it's the pot's first. They teach everything else. A return time that's entered weeks ahead therefore leaves out those weeks too.
+You and a helper both water early for a trip. So from when you enter a return time until it passes or you call it off, waterings don't count toward a pot's usual dry point, unless it's the pot's first. They teach everything else. A return time that's entered weeks ahead therefore leaves out those weeks too. A trip that an older version saved counts from when the panel is next opened.
 
 ## Where it has to guess
 A scale can't settle everything, so these get simple rules. Your word by `x` outranks them.
