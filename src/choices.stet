@@ -1,7 +1,7 @@
 // What the gardener has told the panel. This is all that it saves, since the rest is learned again
 // from the readings.
 import json { Json }
-import ./helper { Schedule }
+import ./helper { Measure, Schedule }
 import ./pot { Pot, Ruling }
 import ./trips { Entry }
 
@@ -29,6 +29,7 @@ pub data Choices {
   trips: List<Entry> = [],
   warmer: Warmer = 0,
   helper: Schedule = Schedule {},
+  measure: Measure? = none,
   pots: Map<Text, PotChoices> = Map(),
 }
 
@@ -39,6 +40,7 @@ pub type Change =
   | back(Entry)
   | warmer(Warmer)
   | helper(Schedule)
+  | measure(Measure?)
   | depth(pot: Text, Depth?, TypedWeight?)
   | ruling(pot: Text, Ruling)
   | forget(pot: Text, until: Moment)
@@ -55,6 +57,7 @@ pub fn Choices.apply(edit self, change: Change) {
 
   claim @warmer == if change is :warmer(degrees) { degrees } else { old @warmer }
   claim @helper == if change is :helper(schedule) { schedule } else { old @helper }
+  claim @measure == if change is :measure(measure) { measure } else { old @measure }
   claim every name: Text {
     follows(change, name, (old self).of_pot(name), @of_pot(name))
   }
@@ -69,6 +72,7 @@ pub fn Choices.apply(edit self, change: Change) {
     }
     :warmer(degrees) => @warmer = degrees
     :helper(schedule) => @helper = schedule
+    :measure(measure) => @measure = measure
     :depth(name, depth, typed) => {
       edit chosen = @pots.get_or_insert(name, PotChoices {})
       chosen.depth = depth

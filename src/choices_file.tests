@@ -2,6 +2,7 @@ import sim
 import system { FakeDisk }
 import tasks
 import ./choices { Depth, TypedWeight, Warmer }
+import ./helper { Measure }
 import ./pot { Ruling }
 import ./trips { Entry }
 
@@ -19,6 +20,25 @@ test "choices are read back as they were saved" {
 test "a dry point that was saved with no typed weight is still read" {
   Fs.write_file("choices.json", `{"warmer":0,"pots":{"Fig":{"depth":600,"rulings":[]}}}`)
   expect load("choices.json").pots["Fig"].depth == 600
+}
+
+test "choices that were saved before there was a measure have none, and keep all else" {
+  Fs.write_file(
+    "choices.json",
+    `{"back":"2027-01-04T00:00:00.000Z","trips":[{"at":"2027-01-01T00:00:00.000Z","back":"2027-01-04T00:00:00.000Z"}],"warmer":5,"helper":{"days":[2],"times":["08:00:00"]},"pots":{"Fig":{"depth":600,"typed":{"grams":900,"at":"2027-01-04T00:00:00.000Z"},"rulings":[]}}}`,
+  )
+  var expected = Choices {}
+  changes: List<Change> = [
+    :back(trip),
+    :warmer(5),
+    :helper(helper.parse("tue 08:00")),
+    :depth("Fig", 600, TypedWeight { grams: 900, at: monday }),
+  ]
+  for change in changes { expected.apply(change) }
+  expect load("choices.json") == expected and expected.measure is none
+
+  save("choices.json", [:measure(200)])
+  expect load("choices.json") == Choices { ..expected, measure: 200 }
 }
 
 test "two panels that save at once both keep their choices" {
@@ -62,6 +82,7 @@ type Hour = Int where 0 <= it <= 2
 type Choice =
   | back(Hour, Hour?)
   | warmer(Warmer)
+  | measure(Measure?)
   | depth(Name, Depth?)
   | ruling(Name, Hour, Bool)
   | forget(Name, Hour)
@@ -71,6 +92,7 @@ fn change_of(choice: Choice) -> Change {
     :back(hour, back) =>
       :back(Entry { at: monday + 1h * hour, back: back.map(days => monday + 24h * days) })
     :warmer(degrees) => :warmer(degrees)
+    :measure(measure) => :measure(measure)
     :depth(pot, depth) =>
       :depth(pot.name, depth, depth.map(grams => TypedWeight { grams, at: monday }))
     :ruling(pot, hour, is_water) => :ruling(pot.name, Ruling { at: monday + 1h * hour, is_water })

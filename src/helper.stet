@@ -1,4 +1,5 @@
-// When the helper can come, from text such as `08:00 20:00` or `tue sat 18:00`.
+// When the helper can come, from text such as `08:00 20:00` or `tue sat 18:00`, and what they
+// measure water with.
 import time { TimeOfDay }
 import zone { Zone }
 import ./return_time { moment_of, time_of_day, weekday_of, weekdays }
@@ -61,4 +62,19 @@ pub fn Schedule.between(self, after: Moment, before: Moment, local: Zone) -> Lis
   moments.sort()
   moments.dedup()
   moments
+}
+
+// The milliliters in the one cup or can that the helper goes round with.
+pub type Measure = Int where 10 <= it <= 5000
+
+pub table BadMeasure | message: Str {
+  unreadable         | "Type a whole number from 10 to 5000."
+}
+
+// An empty answer means no measure.
+pub fn parse_measure(typed: Str) -> Measure? {
+  if typed.is_blank() { return none }
+  milliliters = typed.trim().parse_digits(10) else fail BadMeasure.unreadable
+  measure = Measure.of(milliliters) else fail BadMeasure.unreadable
+  measure
 }

@@ -46,3 +46,14 @@ test "each time comes once and in order when the clocks change" {
     == ["Sun 01:30 CET", "Sun 03:00 CEST", "Sun 03:30 CEST"]
   expect times("sun 01:30 02:30", friday + 295 * 24h, 48h) == ["Sun 01:30 CEST", "Sun 02:30 CET"]
 }
+
+test "a measure is a whole number from 10 to 5000, or none if it's empty" {
+  expect parse_measure(each("", "  ")) is none
+  (typed, milliliters) = each(("10", 10), (" 237 ", 237), ("5000", 5000))
+  expect parse_measure(typed) is some(measure) and measure == milliliters
+}
+
+test "any other measure is refused" {
+  typed = each("0", "9", "5001", "12.5", "12,5", "cup", "-200", "2 00", "99999999999999999999")
+  expect parse_measure(typed) fails :unreadable
+}
