@@ -1,9 +1,10 @@
 // Says whether a pot will last until the gardener is back, and how much water it can take.
 import ./forecast { Forecast, loss_grows }
+import ./helper { Measure }
 import ./pot { Pot, longest_gap }
 
-// Amounts are rounded down to this many milliliters. One of those weighs a gram.
-const measure = 5
+// The gardener's amounts are rounded down to this many milliliters. One of those weighs a gram.
+const jug_mark = 5
 
 // With no trip planned, `back` is `now`. `warmer` is added to the forecast's temperatures.
 pub data Trip { now: Moment, back: Moment, warmer: Int = 0 }
@@ -133,9 +134,10 @@ pub fn judge(pot: Pot, chosen_depth: Int?, trip: Trip) -> Verdict {
   if needed < level.grams_left() + amount { :water(amount) } else { :cannot_last(amount) }
 }
 
-// All that a pot can take, in milliliters.
-pub fn amount_to_give(below_full: Int, most_held: Int) -> Int {
-  min(below_full, most_held) / measure * measure
+// All that a pot can take, in milliliters. It's in whole measures, if there's one.
+pub fn amount_to_give(below_full: Int, most_held: Int, measure: Measure? = none) -> Int {
+  step = measure else jug_mark
+  min(below_full, most_held) / step * step
 }
 
 // Coming back later never takes a pot off the list.

@@ -1,6 +1,7 @@
 // Follows one pot through a trip, by its forecast and the water that it's to be given.
 import ./advice { Gauge, Trip, amount_to_give }
 import ./forecast { Forecast, loss_grows }
+import ./helper { Measure }
 import ./pot { Pot }
 
 // What's known of a pot at `start`, before it's given anything.
@@ -10,6 +11,8 @@ pub data Dose { at: Moment, milliliters: Int }
 
 pub type Course {
   pub readonly outlook: Outlook,
+  // The helper's. A dose at the start is the gardener's, who has a marked jug.
+  pub readonly measure: Measure?,
   // It has been followed up to this time.
   pub readonly at: Moment,
   pub readonly doses: List<Dose> = [],
@@ -21,10 +24,11 @@ pub type Course {
   claim @outlook.start <= @at and every dose in @doses { @outlook.start <= dose.at <= @at }
   claim @given == total(@doses) and @outlook.missing(@at, @given) >= 0
   // No dose is more than the pot has been seen to hold, or than it has room for after those before.
-  // Each is within 5 ml of the lesser.
+  // Each is as many whole steps as fit in the lesser.
   claim every index, dose in @doses {
     limit = min(@outlook.most_held, @outlook.missing(dose.at, total(@doses[..index])))
-    0 <= dose.milliliters <= limit < dose.milliliters + 5
+    step = @step_at(dose.at)
+    0 <= dose.milliliters <= limit < dose.milliliters + step and dose.milliliters % step == 0
   }
   // Unless it's named as dry, it's above its dry point at every moment so far.
   claim if @dry_at is none {
@@ -34,6 +38,11 @@ pub type Course {
   }
 
 spec fn total(doses: [Dose]) -> Int { doses.sum(dose => dose.milliliters) }
+
+// The milliliters that a dose at that time is counted in.
+spec fn Course.step_at(self, at: Moment) -> Int {
+  if at > @outlook.start and @measure is some(measure) { measure } else { 5 }
+}
 
 // The grams that it's below full at that time, if it has been given so much by then.
 pub spec fn Outlook.missing(self, at: Moment, given: Int) -> Int {
@@ -54,10 +63,17 @@ pub spec fn Outlook.is_of(self, name: Str, pot: Pot, chosen_depth: Int?, trip: T
 }
 
 // Returns none until a watering has been seen.
-pub fn Course.new(name: Str, pot: Pot, chosen_depth: Int?, trip: Trip) -> Course? {
+pub fn Course.new(
+  name: Str,
+  pot: Pot,
+  chosen_depth: Int?,
+  measure: Measure?,
+  trip: Trip,
+) -> Course? {
   claim (result is none) == (pot.capacity.full() is none)
   claim if result is some(course) {
     course.outlook.is_of(name, pot, chosen_depth, trip)
+      and course.measure == measure
       and course.at == trip.now
       and course.doses.is_empty()
       and course.dry_at is none
@@ -71,13 +87,14 @@ pub fn Course.new(name: Str, pot: Pot, chosen_depth: Int?, trip: Trip) -> Course
     forecast: Forecast.new(pot, trip.warmer),
   }
 
-  Course { outlook, at: trip.now }
+  Course { outlook, measure, at: trip.now }
 }
 
 // Whether it would stay above its dry point until then, if it got all that it can take.
 pub fn Course.could_last(self, until: Moment) -> Bool {
   spec room = min(@outlook.missing(@at, total(@doses)), @outlook.most_held)
-  claim result == (@outlook.missing(until, total(@doses) + room - room % 5) < @outlook.gauge.depth)
+  claim result
+    == (@outlook.missing(until, total(@doses) + room - room % @step_at(@at)) < @outlook.gauge.depth)
 
   @below_full(until) - @can_take() < @outlook.gauge.depth
 }
@@ -134,7 +151,10 @@ pub fn Course.dose_at(self, at: Moment) -> Int? {
 
 fn Course.lasts(self, until: Moment) -> Bool { @below_full(until) < @outlook.gauge.depth }
 
-fn Course.can_take(self) -> Int { amount_to_give(@below_full(@at), @outlook.most_held) }
+fn Course.can_take(self) -> Int {
+  measure = if @at > @outlook.start { @measure } else { none }
+  amount_to_give(@below_full(@at), @outlook.most_held, measure)
+}
 
 // The loss is always counted from the start, so that its rounding doesn't add up.
 fn Course.below_full(self, at: Moment) -> Int {

@@ -3,6 +3,7 @@ import zone { Zone }
 import ./advice { Doubt, Trip }
 import ./choices { Choices }
 import ./course { Course }
+import ./helper { Measure }
 import ./pot { Pot }
 
 const longest_trip = 90 * 24h
@@ -15,7 +16,13 @@ pub table NoPlan | message: Str {
 pub data Doubted { name: Text, doubt: Doubt }
 
 // A course's doses are at the visits, or at `now`.
-pub data Plan { now: Moment, visits: List<Moment>, courses: List<Course>, doubted: List<Doubted> }
+pub data Plan {
+  now: Moment,
+  visits: List<Moment>,
+  measure: Measure?,
+  courses: List<Course>,
+  doubted: List<Doubted>,
+}
 
 pub fn Plan.new(pots: Map<Text, Pot>, choices: Choices, trip: Trip, local: Zone) -> Plan {
   claim succeeds == (0s < trip.back - trip.now <= 2160h)
@@ -57,7 +64,7 @@ pub fn Plan.new(pots: Map<Text, Pot>, choices: Choices, trip: Trip, local: Zone)
 
   var courses = List<Course>(), doubted = List<Doubted>()
   for name, pot in pots {
-    if Course.new(name, pot, choices.depth_of(name, pot), trip) is some(course) {
+    if Course.new(name, pot, choices.depth_of(name, pot), choices.measure, trip) is some(course) {
       courses.push(course)
     }
 
@@ -65,7 +72,7 @@ pub fn Plan.new(pots: Map<Text, Pot>, choices: Choices, trip: Trip, local: Zone)
   }
 
   visits = plan_visits(edit courses, choices.helper.between(trip.now, trip.back, local), trip)
-  Plan { now: trip.now, visits, courses, doubted }
+  Plan { now: trip.now, visits, measure: choices.measure, courses, doubted }
 }
 
 // Takes each course to `back`, and returns those of the helper's `times` at which they're to come.

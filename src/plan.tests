@@ -1,7 +1,7 @@
 import ./bench { after_a_day, after_a_soak }
 import ./choices { Depth }
 import ./forecast { Forecast }
-import ./helper
+import ./helper { Measure }
 import ./weights { moist_tomato, now, pot_of }
 
 // It's Wednesday 02:00. The tomato is 291 g below full, holds 791 ml, and dries 12 g an hour.
@@ -33,14 +33,15 @@ test "there's a plan for any trip of up to 90 days" {
   expect tomato_plan("", 90 * 24h + 1s) fails :too_long
 }
 
-// The ticket's words, an hour at a time. `missing` is the milligrams that the pot is below full.
-data Model { missing: Int, depth: Int, holds: Int, hourly: [Int; 24] }
+// The ticket's words, an hour at a time. `missing` is the milligrams that the pot is below full,
+// and `step` is the milliliters that whoever waters it counts in.
+data Model { missing: Int, depth: Int, holds: Int, hourly: [Int; 24], step: Int = 5 }
 
 fn Model.grams_missing(self) -> Int { @missing.ceil_div(1000) }
 
 fn Model.can_take(self) -> Int {
   var amount = 0
-  while amount + 5 <= @holds and amount + 5 <= @grams_missing() { amount += 5 }
+  while amount + @step <= @holds and amount + @step <= @grams_missing() { amount += @step }
   amount
 }
 
@@ -68,16 +69,28 @@ type DrawnDepth = Int where 1 <= it <= 1500
 type Hour = Int where 0 <= it <= 23
 type HoursAway = Int where 1 <= it <= 400
 type Bands = Int where -1 <= it <= 2
+type DrawnMeasure = Int where 10 <= it <= 900
 type Day = mon | tue | wed | thu | fri | sat | sun
 
-test "the plan is what the rules give when they're followed an hour at a time" (
+data Setting {
   depths: [DrawnDepth?; 3],
   days: [Day?; 3],
   hours: [Hour; 3],
   silence: Hour,
   away: HoursAway,
   bands: Bands,
-) {
+}
+
+test "the plan is what the rules give when they're followed an hour at a time" (setting: Setting) {
+  compare_with_model(setting, none)
+}
+
+test "so is the plan with a measure" (setting: Setting, measure: DrawnMeasure) {
+  compare_with_model(setting, Measure(measure))
+}
+
+fn compare_with_model(setting: Setting, measure: Measure?) {
+  Setting { depths, days, hours, silence, away, bands } = setting
   var basil = after_a_soak(30m)
   basil.water = 1100.0
   basil.wait(3h)
@@ -90,7 +103,7 @@ test "the plan is what the rules give when they're followed an hour at a time" (
 
   day_names = days.filter_map(day => day?.name)
   typed = day_names.join(" ") + hours.map(hour => " {hour}:00").join("")
-  var choices = Choices { helper: helper.parse(typed) }
+  var choices = Choices { helper: helper.parse(typed), measure }
   names: List<Text> = ["Basil", "Chili", "Tomato"]
   for index, name in names {
     choices.apply(:depth(name, depths[index].map(grams => Depth(grams)), none))
@@ -138,6 +151,7 @@ test "the plan is what the rules give when they're followed an hour at a time" (
       dry = model.dry_by(0, at, until + 1h)
       if dry <= until and dry_by[index] is none { dry_by[index] = dry }
       for hour in 0..(until - at) / 1h { model.dry_for_an_hour(at + 1h * hour) }
+      model.step = measure else 5
     }
 
     if next is some(visit) { visits.push(visit) }

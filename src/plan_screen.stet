@@ -15,7 +15,7 @@ table color_of(kind: Kind) -> Color {
 
 pub fn show(state: App, now: Moment) {
   ui.panel("Helper's plan", height: :fill, padding: (1, 0), () => {
-    ui.label("Helper can come: {state.choices.helper.text()}")
+    for line in sheet.helper_lines(state.choices) { ui.label(line) }
     ui.label("")
     plan = state.plan(now) catch reason { return ui.label(reason.message) }
     lines = lines_of(sheet.sections_of(plan, state.local))

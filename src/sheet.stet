@@ -2,7 +2,9 @@
 import unicode
 import zone { Zone }
 import ./app { App }
+import ./choices { Choices }
 import ./course { Course }
+import ./helper { Measure }
 import ./plan { Plan }
 import ./words
 
@@ -21,12 +23,14 @@ pub fn sections_of(plan: Plan, local: Zone) -> List<Section> {
   var sections: List<Section> = [
     section(:dry, "Dry anyway", dry),
     section(:check, "Check by hand", doubted),
-    section(:water, "Now", amounts(plan.courses, plan.now)),
+    section(:water, "Now", amounts(plan.courses, plan.now, none)),
   ]
 
   sections.retain(each => not each.items.is_empty())
   for at in plan.visits {
-    sections.push(section(:water, words.day_and_time(at, local), amounts(plan.courses, at)))
+    sections.push(
+      section(:water, words.day_and_time(at, local), amounts(plan.courses, at, plan.measure))
+    )
   }
 
   if plan.visits.is_empty() {
@@ -47,14 +51,23 @@ fn section(kind: Kind, title: Str, take items: List<Item>) -> Section {
   Section { kind, title, items }
 }
 
-fn amounts(courses: [Course], at: Moment) -> List<Item> {
+fn amounts(courses: [Course], at: Moment, measure: Measure?) -> List<Item> {
   courses.filter_map(course => {
-    amount = try course.dose_at(at)
-    Item {
-      pot: course.outlook.name,
-      remark: if amount > 0 { words.milliliters(amount) } else { "full" },
-    }
+    Item { pot: course.outlook.name, remark: amount_text(try course.dose_at(at), measure) }
   })
+}
+
+fn amount_text(amount: Int, measure: Measure?) -> Text {
+  size = measure else return if amount > 0 { words.milliliters(amount) } else { "full" }
+  if amount == 0 { return "no room for a measure" }
+  "{words.milliliters(amount)} ({(amount / size).with_noun("measure")})"
+}
+
+// When the helper can come, and any measure that they use.
+pub fn helper_lines(choices: Choices) -> List<Text> {
+  var lines: List<Text> = ["Helper can come: {choices.helper.text()}"]
+  if choices.measure is some(measure) { lines.push("Measure: {words.milliliters(measure)}") }
+  lines
 }
 
 // The whole sheet, as plain text.
@@ -64,7 +77,7 @@ pub fn text_of(state: App, now: Moment) -> Text {
     Helper's plan, made {words.day_and_time(now, state.local)}
     Back {words.time_and_countdown(trip.back, now, state.local)}
     Weather: {words.weather(trip.warmer)}
-    Helper can come: {state.choices.helper.text()}
+    {helper_lines(state.choices).join("\n")}
 
     """
   for Section { title, items, .. } in sections_of(state.plan(now), state.local) {

@@ -4,11 +4,12 @@ import ./weights {
   aloe_lines, fall, lemon_lines, lines_of, monday, moist_tomato, soaked_to, tomato_lines,
 }
 
-fn leaving(lines: Str, away: Str = "8d", times: Str = "") -> App {
+fn leaving(lines: Str, away: Str = "8d", times: Str = "", measure: Measure? = none) -> App {
   var state = App { local: Zone.new_utc(), typed: away }
   state.take_in(Batch { is_fresh: true, lines: copy lines.bytes }, monday)
   state.enter_return_time(monday)
   state.choices.apply(:helper(helper.parse(times)))
+  state.choices.apply(:measure(measure))
   state
 }
 
@@ -138,4 +139,55 @@ test "names are whole, in order whatever their case, and never commands" {
   printed = text_of(leaving(lines, "2d"), monday).lines()[6..9]
   expect printed.map(line => line.trim_suffix("290 ml").trim())
     == ["Aloe\u{fffd}[2J", long, "Chili"]
+}
+
+test "the helper's amounts are counted in their measure, and the gardener's aren't" {
+  expect text_of(leaving(tomato_lines(), "4d", measure: 200), monday) == """
+    Helper's plan, made Mon 11 Jan 12:00
+    Back Fri 15 Jan 12:00, in 4d 0h
+    Weather: like the last day
+    Helper can come: 18:00
+    Measure: 200 ml
+
+    Now
+      Tomato  290 ml
+
+    Wed 13 Jan 18:00
+      Tomato  600 ml (3 measures)
+
+    """
+}
+
+test "a pot gets as many measures as fit in its 648 ml of room, even if one more is closer" {
+  (measure, amount) = each(
+    (150, "600 ml (4 measures)"),
+    (600, "600 ml (1 measure)"),
+    (350, "350 ml (1 measure)"),
+    (324, "648 ml (2 measures)"),
+    (10, "640 ml (64 measures)"),
+  )
+  expect summary(leaving(tomato_lines(), "3d", measure: Measure(measure)))
+    == ["Now | Tomato 290 ml", "Wed 13 Jan 18:00 | Tomato {amount}"]
+}
+
+test "two pots share one measure" {
+  expect summary(leaving(tomato_lines() + lemon_lines(), "6d", measure: 500)) == [
+    "Now | Lemon 295 ml | Tomato 290 ml",
+    "Wed 13 Jan 18:00 | Tomato 500 ml (1 measure)",
+    "Fri 15 Jan 18:00 | Lemon 500 ml (1 measure) | Tomato 500 ml (1 measure)",
+  ]
+}
+
+test "what a measure leaves out can take another visit" {
+  expect summary(leaving(tomato_lines(), "4d 12h")).size == 2
+  expect summary(leaving(tomato_lines(), "4d 12h", measure: 350)) == [
+    "Now | Tomato 290 ml",
+    "Wed 13 Jan 18:00 | Tomato 350 ml (1 measure)",
+    "Thu 14 Jan 18:00 | Tomato 350 ml (1 measure)",
+  ]
+}
+
+test "a short trip needs no visits, whatever the measure" {
+  expect summary(leaving(tomato_lines(), "2d", measure: Measure(each(200, 5000))))
+    == ["Now | Tomato 290 ml", "No visits needed"]
 }
