@@ -99,6 +99,12 @@ pub fn Course.could_last(self, until: Moment) -> Bool {
   @below_full(until) - @can_take() < @outlook.gauge.depth
 }
 
+// Whether a measure would be too much for it then, if it got all that it can take now.
+pub fn Course.is_measure_too_large(self, at: Moment) -> Bool {
+  measure = @measure else return false
+  amount_to_give(@below_full(at) - @can_take(), @outlook.most_held, measure) == 0
+}
+
 // Gives it all that it can take, unless it would last until then without.
 pub fn Course.water_to_last(edit self, until: Moment) {
   claim @outlook == old @outlook and @at == old @at and @dry_at == old @dry_at

@@ -18,6 +18,8 @@ pub data Doubted { name: Text, doubt: Doubt }
 // A course's doses are at the visits, or at `now`.
 pub data Plan {
   now: Moment,
+  // Whether any of the helper's times is during the trip.
+  can_come: Bool,
   visits: List<Moment>,
   measure: Measure?,
   courses: List<Course>,
@@ -71,8 +73,16 @@ pub fn Plan.new(pots: Map<Text, Pot>, choices: Choices, trip: Trip, local: Zone)
     if advice.doubt(pot, trip.now) is some(doubt) { doubted.push(Doubted { name, doubt }) }
   }
 
-  visits = plan_visits(edit courses, choices.helper.between(trip.now, trip.back, local), trip)
-  Plan { now: trip.now, visits, measure: choices.measure, courses, doubted }
+  times = choices.helper.between(trip.now, trip.back, local)
+  visits = plan_visits(edit courses, times, trip)
+  Plan {
+    now: trip.now,
+    can_come: not times.is_empty(),
+    visits,
+    measure: choices.measure,
+    courses,
+    doubted,
+  }
 }
 
 // Takes each course to `back`, and returns those of the helper's `times` at which they're to come.
@@ -140,11 +150,16 @@ fn next_visit(courses: [Course], times: [Moment], back: Moment) -> Int? {
       })
   }
 
-  if times.is_empty() or could_all_last(courses, back) { return none }
-  too_late = times.find_where(at => not could_all_last(courses, at)) else times.size
-  max(too_late - 1, 0)
+  if courses.all(course => course.could_last(back)) { return none }
+  for index, at in times {
+    following = times.get(index + 1) else back
+    if courses.any(course => needs_visit(course, at, following)) { return index }
+  }
+
+  none
 }
 
-fn could_all_last(courses: [Course], until: Moment) -> Bool {
-  courses.all(course => course.could_last(until))
+// The helper isn't sent to a pot that they couldn't give anything.
+fn needs_visit(course: Course, at: Moment, following: Moment) -> Bool {
+  not course.could_last(following) and not course.is_measure_too_large(at)
 }

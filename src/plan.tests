@@ -1,15 +1,16 @@
 import ./bench { after_a_day, after_a_soak }
 import ./choices { Depth }
+import ./course { Outlook }
 import ./forecast { Forecast }
 import ./helper { Measure }
 import ./weights { moist_tomato, now, pot_of }
 
 // It's Wednesday 02:00. The tomato is 291 g below full, holds 791 ml, and dries 12 g an hour.
-fn tomato_plan(times: Str, away: Duration) -> Plan {
+fn tomato_plan(times: Str, away: Duration, measure: Measure? = none) -> Plan {
   pots = Map.of_pairs([(Text("Tomato"), pot_of(moist_tomato()))])
   Plan(
     pots,
-    Choices { helper: helper.parse(times) },
+    Choices { helper: helper.parse(times), measure },
     Trip { now, back: now + away },
     Zone.new_utc(),
   )
@@ -63,6 +64,29 @@ fn model_visit(models: [Model], times: [Moment], previous: Moment, back: Moment)
   deadline = try models.map(pot => pot.dry_by(pot.can_take(), previous, back + 1h)).min()
   if deadline > back { return none }
   times.last_where(at => previous < at < deadline) else times.first_where(at => at > previous)
+}
+
+// The visit that this pot would have by itself, put off until it has room for a measure.
+fn Model.measured_visit(
+  take self,
+  measure: Int,
+  times: [Moment],
+  previous: Moment,
+  back: Moment,
+) -> Moment? {
+  due = try model_visit([self], times, previous, back)
+  @missing -= 1000 * @can_take()
+  var at = previous
+  while at < back {
+    if at >= due and times.has(at) and measure <= @holds and measure <= @grams_missing() {
+      return at
+    }
+
+    @dry_for_an_hour(at)
+    at += 1h
+  }
+
+  none
 }
 
 type DrawnDepth = Int where 1 <= it <= 1500
@@ -134,7 +158,12 @@ fn compare_with_model(setting: Setting, measure: Measure?) {
 
   var visits = List<Moment>(), dry_by: [Moment?; 3] = [none; 3], at = start
   while at < trip.back {
-    next = model_visit(models, times, at, trip.back)
+    next = if measure is some(size) {
+      models.filter_map(model => model.measured_visit(size, times, at, trip.back)).min()
+    } else {
+      model_visit(models, times, at, trip.back)
+    }
+
     until = next else trip.back
     for index, edit model in models {
       amount: Int? = if at == start {
@@ -159,8 +188,36 @@ fn compare_with_model(setting: Setting, measure: Measure?) {
   }
 
   expect plan.visits == visits
+  expect measure is none
+    or visits.all(visit => plan.courses.any(course => (course.dose_at(visit) else 0) > 0))
   for index, course in plan.courses {
     expect course.dry_at.map(dry => dry.seconds().ceil_div(3600))
       == dry_by[index].map(dry => dry.seconds() / 3600)
   }
+}
+
+test "a pot goes dry no sooner than if the helper came every time, and gave each measure that fit" (
+  hours: [Hour; 2],
+  away: HoursAway,
+  measure: DrawnMeasure,
+) {
+  plan = tomato_plan(hours.map(hour => " {hour}:00").join(""), 1h * away, Measure(measure))
+  Outlook { gauge, most_held, forecast, .. } = plan.courses[0].outlook
+  var model = Model {
+    missing: 1000 * gauge.below_full,
+    depth: gauge.depth,
+    holds: most_held,
+    hourly: forecast.hourly,
+  }
+
+  var at = now
+  while at <= now + 1h * away and model.grams_missing() < model.depth {
+    if at == now or hours.has(at.seconds() / 3600 % 24) { model.missing -= 1000 * model.can_take() }
+    model.step = measure
+    model.dry_for_an_hour(at)
+    at += 1h
+  }
+
+  expect plan.courses[0].dry_at.map(dry => dry.seconds().ceil_div(3600))
+    == if at <= now + 1h * away { some(at.seconds() / 3600) } else { none }
 }

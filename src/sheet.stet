@@ -37,6 +37,8 @@ pub fn sections_of(plan: Plan, local: Zone) -> List<Section> {
     sections.push(
       if dry.is_empty() {
         section(:no_visits, "No visits needed", [])
+      } else if plan.can_come {
+        section(:dry, "The measure is too large for any visit to help", [])
       } else {
         section(:dry, "None of the helper's times is before the return", [])
       }

@@ -191,3 +191,30 @@ test "a short trip needs no visits, whatever the measure" {
   expect summary(leaving(tomato_lines(), "2d", measure: Measure(each(200, 5000))))
     == ["Now | Tomato 290 ml", "No visits needed"]
 }
+
+test "the helper isn't sent until there's room for a measure, even if the pot is dry by then" {
+  expect summary(leaving(tomato_lines(), "4d", measure: 700)) == [
+    "Dry anyway | Tomato Thu 14 Jan 05:46",
+    "Now | Tomato 290 ml",
+    "Thu 14 Jan 18:00 | Tomato 700 ml (1 measure)",
+  ]
+}
+
+test "a measure that's more than the pot holds is never given, and the plan says why" {
+  expect summary(leaving(tomato_lines(), measure: Measure(each(792, 5000)))) == [
+    "Dry anyway | Tomato Thu 14 Jan 05:46",
+    "Now | Tomato 290 ml",
+    "The measure is too large for any visit to help",
+  ]
+  expect summary(leaving(tomato_lines(), "4d", "sat 18:00", 5000))[2]
+    == "None of the helper's times is before the return"
+}
+
+test "a pot that's too small for the measure isn't called full, and adds no visits" {
+  basil = lines_of("Basil", fall(1000, 600) + soaked_to(900) + fall(899, 800))
+  expect summary(leaving(tomato_lines() + basil, "4d", measure: 600)) == [
+    "Dry anyway | Basil Tue 12 Jan 12:06",
+    "Now | Basil 90 ml | Tomato 290 ml",
+    "Wed 13 Jan 18:00 | Basil no room for a measure | Tomato 600 ml (1 measure)",
+  ]
+}
