@@ -20,6 +20,7 @@ pub type Screen = pots | watering_list
 pub type Question =
   | return_time
   | helper_times
+  | measure
   | dry_point(pot: Text)
   | was_it_water(pot: Text, at: Moment, grams: Int)
   | forget(pot: Text, until: Moment)
@@ -109,6 +110,11 @@ pub fn App.resume_trip(edit self, now: Moment) {
 
 pub fn App.enter_helper_times(edit self) {
   @choose(:helper(helper.parse(@typed)))
+  @question = none
+}
+
+pub fn App.enter_measure(edit self) {
+  @choose(:measure(helper.parse_measure(@typed)))
   @question = none
 }
 

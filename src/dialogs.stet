@@ -15,6 +15,7 @@ pub fn show(edit state: App, question: Question, now: Moment) {
   match question {
     :return_time => ask_return_time(edit state, now)
     :helper_times => ask_helper_times(edit state)
+    :measure => ask_measure(edit state)
     :dry_point(name) => ask_dry_point(edit state, name)
     :was_it_water(name, at, grams) => ask_if_water(edit state, name, at, grams)
     :forget(name, until) => ask_to_forget(edit state, name, until)
@@ -49,6 +50,21 @@ fn ask_helper_times(edit state: App) {
     }
 
     ui.label(schedule.text(), style: preview)
+  })
+}
+
+fn ask_measure(edit state: App) {
+  dialog(edit state, "How much does your helper's measure hold?", (edit asking) => {
+    if ui.text_input("answer", edit asking.typed, placeholder: "ml") {
+      asking.enter_measure() catch _ {}
+    }
+
+    answer = helper.parse_measure(asking.typed) catch problem {
+      return ui.label(problem.message, style: hint)
+    }
+
+    measure = answer else return ui.label("Leave it empty for no measure.")
+    ui.label(words.milliliters(measure), style: preview)
   })
 }
 

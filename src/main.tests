@@ -187,6 +187,21 @@ test "--plan prints what was chosen in the panel, needs no terminal and changes 
     """
 }
 
+test "--plan counts in the measure that was saved" {
+  before_printing("r4d\rhm200\r")
+  expect main() == 0
+  expect Stdout.out.lines()[3..] == [
+    "Helper can come: 18:00",
+    "Measure: 200 ml",
+    "",
+    "Now",
+    "  Tomato  290 ml",
+    "",
+    "Wed 3 Mar 18:00",
+    "  Tomato  600 ml (3 measures)",
+  ]
+}
+
 test "--plan reads all of a long file, and says what it skipped" {
   before_printing("r2d\r")
   filler = "# {"-".repeat(1000)}\n".repeat(2500)

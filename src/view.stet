@@ -89,6 +89,7 @@ fn watering_screen(edit state: App, now: Moment) {
 fn helper_screen(edit state: App, now: Moment) {
   plan_screen.show(state, now)
   if ui.is_pressed(:char('t'), help: "helper's times") { state.ask(:helper_times) }
+  if ui.is_pressed(:char('m'), help: "measure") { state.ask(:measure) }
   if ui.is_pressed(:char('w'), help: "list") {
     state.screen = :watering_list
     state.is_plan_open = false

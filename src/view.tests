@@ -620,6 +620,48 @@ test "the helper's times are shown and kept, and an answer that's refused change
   expect panel.app.unsaved == [:helper(Schedule {})]
 }
 
+test "m asks for the helper's measure, which their amounts are counted in and mine aren't" {
+  var panel = Panel(tomato_lines(), monday)
+  listed = panel.press("r4d\r")
+  expect panel.press("h").lines()[23].ends_with("m measure w list h close q quit")
+  screen = panel.press("m200\r")
+  expect screen.lines()[3..21].filter(line => line != "│ │") == [
+    "│ Helper can come: 18:00 │",
+    "│ Measure: 200 ml │",
+    "│ Now │",
+    "│ Tomato 290 ml │",
+    "│ Wed 13 Jan 18:00 │",
+    "│ Tomato 600 ml (3 measures) │",
+  ]
+  expect panel.press("w") == listed
+  panel.restart()
+  _ = panel.press("")
+  expect panel.press("h") == screen
+}
+
+test "the measure stays when the helper's times change" {
+  var panel = Panel(tomato_lines(), monday)
+  expect panel.press("r4d\rhm200\rt08:00 20:00\r").lines()[3..21].filter(line => line != "│ │") == [
+    "│ Helper can come: 08:00 20:00 │",
+    "│ Measure: 200 ml │",
+    "│ Now │",
+    "│ Tomato 290 ml │",
+    "│ Wed 13 Jan 20:00 │",
+    "│ Tomato 600 ml (3 measures) │",
+  ]
+}
+
+test "a measure that's refused changes nothing, and an empty answer removes it" {
+  var panel = Panel(tomato_lines(), monday)
+  plain = panel.press("r4d\rh")
+  measured = panel.press("m200\r")
+  panel.app.unsaved.clear()
+  expect panel.press("m{each("0", "9", "5001", "12.5", "cup")}\r").contains("from 10 to 5000")
+  expect panel.press("\x1b") == measured and panel.app.unsaved.is_empty()
+  expect panel.press("m\r") == plain and panel.app.unsaved == [:measure(none)]
+  expect plain.contains("│ Tomato 645 ml │") and not plain.contains("Measure")
+}
+
 test "an open plan follows the weather, the return time and the readings" {
   var panel = Panel(lines_of("Pot", moist_tomato()), monday)
   expect panel.press("hr4d\r").contains("│ Wed 13 Jan 18:00 │")
