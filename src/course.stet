@@ -101,13 +101,20 @@ pub fn Course.could_last(self, until: Moment) -> Bool {
 
 // Whether a measure would be too much for it then, if it got all that it can take now.
 pub fn Course.is_measure_too_large(self, at: Moment) -> Bool {
+  spec room = min(@outlook.missing(@at, total(@doses)), @outlook.most_held)
+  spec room_then = @outlook.missing(at, total(@doses) + room - room % @step_at(@at))
+  claim result == (@measure is some(size) and size > min(room_then, @outlook.most_held))
+
   measure = @measure else return false
-  amount_to_give(@below_full(at) - @can_take(), @outlook.most_held, measure) == 0
+  measure > min(@below_full(at) - @can_take(), @outlook.most_held)
 }
 
 // Gives it all that it can take, unless it would last until then without.
 pub fn Course.water_to_last(edit self, until: Moment) {
-  claim @outlook == old @outlook and @at == old @at and @dry_at == old @dry_at
+  claim @outlook == old @outlook
+    and @measure == old @measure
+    and @at == old @at
+    and @dry_at == old @dry_at
   claim if @outlook.missing(until, total(old @doses)) < @outlook.gauge.depth {
     @doses == old @doses
   } else {
@@ -123,7 +130,10 @@ pub fn Course.water_to_last(edit self, until: Moment) {
 pub fn Course.wait(edit self, until: Moment) {
   require until > @at
 
-  claim @outlook == old @outlook and @at == until and @doses == old @doses
+  claim @outlook == old @outlook
+    and @measure == old @measure
+    and @at == until
+    and @doses == old @doses
 
   // It's only named if it does go dry, and then keeps the first such time.
   claim if old @dry_at is none {

@@ -61,6 +61,15 @@ pub fn Plan.new(pots: Map<Text, Pot>, choices: Choices, trip: Trip, local: Zone)
       and every course in result.courses { is_given_at(course, trip.now, result.visits) }
   }
 
+  // Every amount after now is a whole number of the helper's measures, if they have one.
+  claim if succeeds {
+    result.measure == choices.measure and every course in result.courses {
+      course.measure == choices.measure and every dose in course.doses {
+        if dose.at > trip.now and choices.measure is some(size) { dose.milliliters % size == 0 }
+      }
+    }
+  }
+
   if not trip.is_planned() { fail NoPlan.no_trip }
   if trip.back - trip.now > longest_trip { fail NoPlan.too_long }
 
@@ -92,6 +101,7 @@ fn plan_visits(edit courses: List<Course>, times: [Moment], trip: Trip) -> List<
   claim courses.size == (old courses).size
   claim every index, course in courses {
     course.outlook == (old courses)[index].outlook
+      and course.measure == (old courses)[index].measure
       and course.at == trip.back
       and is_given_at(course, trip.now, result)
   }
@@ -103,6 +113,7 @@ fn plan_visits(edit courses: List<Course>, times: [Moment], trip: Trip) -> List<
   loop {
     invariant every index, course in courses {
       course.outlook == (old courses)[index].outlook
+        and course.measure == (old courses)[index].measure
         and course.at == (visits.last() else trip.now)
         and is_given_at(course, trip.now, visits)
     }
@@ -122,6 +133,7 @@ fn water_and_wait(edit courses: List<Course>, to_last: Moment, until: Moment) {
   claim every index, course in courses {
     was = (old courses)[index]
     course.outlook == was.outlook
+      and course.measure == was.measure
       and course.at == until
       and every dose in course.doses { dose.at == was.at or was.doses.has(dose) }
   }
@@ -138,16 +150,28 @@ spec fn is_given_at(course: Course, now: Moment, visits: [Moment]) -> Bool {
 
 // Which of `times` the next visit would be at, if all of the pots were watered at this one.
 fn next_visit(courses: [Course], times: [Moment], back: Moment) -> Int? {
-  claim (result is none)
-    == (times.is_empty() or every course in courses { course.could_last(back) })
+  spec is_unmeasured = every course in courses { course.measure is none }
+  claim if is_unmeasured {
+    (result is none) == (times.is_empty() or every course in courses { course.could_last(back) })
+  }
 
-  // It's the last time before any pot would be dry, or the very next if one would be by then.
-  claim if result is some(chosen) {
-    0 <= chosen < times.size
-      and (chosen == 0 or every course in courses { course.could_last(times[chosen]) })
+  // With no measure, it's the last time before any pot would be dry, or the very next if one would
+  // be by then.
+  claim if is_unmeasured and result is some(chosen) {
+    (chosen == 0 or every course in courses { course.could_last(times[chosen]) })
       and (chosen + 1 == times.size or any course in courses {
         not course.could_last(times[chosen + 1]) or not course.could_last(times[0])
       })
+  }
+
+  // With or without one, it's the first time that any pot both needs water and can be given it.
+  claim if result is some(chosen) {
+    0 <= chosen < times.size
+      and is_due(courses, times, chosen, back)
+      and every index in 0..chosen { not is_due(courses, times, index, back) }
+  } else {
+    (every course in courses { course.could_last(back) })
+      or every index in 0..times.size { not is_due(courses, times, index, back) }
   }
 
   if courses.all(course => course.could_last(back)) { return none }
@@ -157,6 +181,12 @@ fn next_visit(courses: [Course], times: [Moment], back: Moment) -> Int? {
   }
 
   none
+}
+
+spec fn is_due(courses: [Course], times: [Moment], index: Int, back: Moment) -> Bool {
+  times.get(index) is some(at) and any course in courses {
+    not course.could_last(times.get(index + 1) else back) and not course.is_measure_too_large(at)
+  }
 }
 
 // The helper isn't sent to a pot that they couldn't give anything.
