@@ -5,6 +5,7 @@ import fcntl
 import json
 import os
 import pty
+import re
 import select
 import struct
 import subprocess
@@ -62,3 +63,12 @@ sheet = subprocess.run(
 assert sheet.stderr == b"" and b"\x1b" not in sheet.stdout and b"\x07" not in sheet.stdout
 assert b"Rogue" in sheet.stdout and sheet.stdout.count(b" 18:00\n  ") >= 89, sheet.stdout
 assert Path("choices.json").read_bytes() == saved
+
+for measure in (10, 237, 5000):
+    Path("choices.json").write_text(json.dumps({**json.loads(saved), "measure": measure}))
+    sheet = subprocess.run([*command, "--plan"], capture_output=True, check=True, text=True).stdout
+    assert f"Measure: {measure:,} ml" in sheet, sheet
+    visits = sheet.partition("\nNow\n")[2].partition("\n\n")[2].replace(",", "")
+    amounts = re.findall(r"(\d+) ml \((\d+) measures?\)", visits)
+    assert len(amounts) == visits.count(" ml") and bool(amounts) == (measure < 5000), sheet
+    assert all(int(amount) == measure * int(count) > 0 for amount, count in amounts), sheet
