@@ -23,6 +23,7 @@ All of that is learned again from the file at each start, so keep the old lines.
 | `w` | Switch between the pots and the watering list |
 | `h` | Open or close the helper's plan |
 | `t` | In that plan, say when the helper can come: `08:00 20:00` or `tue sat 18:00`. Until then, it's 18:00 every day |
+| `m` | In that plan, say how many ml the helper's cup or can holds, from `10` to `5000`. Leave it empty for no measure |
 | `+` `-` | Expect weather that's 5 °C warmer or cooler than the last day's |
 | `d` | Choose the weight at which this pot is dry. Until then, it's where you usually water it |
 | `x` | Say whether its latest gain in weight was water, or something like a cane |
@@ -35,6 +36,8 @@ In the chart, green is drying, blue a watering, magenta a sudden change and cyan
 Enter a return time of up to 90 days, such as `8d`, and press `h`. The plan starts with "Now", which has the watering list's amounts, and assumes that you give them. Each visit is at the helper's last time before any pot would go dry, had all of them been watered the time before, or else at their next. It waters only the pots that wouldn't last until the visit after, or until you're back, and each gets all that it can take.
 
 Above those, "Dry anyway" says which pots still reach their dry point, and when they first do. "Check by hand" says which are in doubt, and why. One that has never been watered gets no amounts. One that's still learning gets visits by its rates so far, and is also under "Check by hand".
+
+If you give the helper's measure with `m`, each amount at a visit is as many whole measures as the pot can take, such as `600 ml (3 measures)`. "Now" and the watering list are for your own jug, and don't change. It's never rounded up, so a large measure can take more visits. A pot's visit is put off until it has room for one measure, and a pot that holds less than that gets none. If that puts a pot under "Dry anyway", try a smaller measure.
 
     tmp/main tmp/sample.csv --choices tmp/choices.json --plan > tmp/plan.txt
 
@@ -92,7 +95,7 @@ These hold for any readings, in each call that returns. They say that the panel 
 - **The amount.** It's never more than the pot holds, or than the room that it's reckoned to have, and it's within 5 ml of the lesser. What it holds is only ever what one rise left in it an hour or more later, less any emptied run-off, plus a picking as above. That rise has to be within the limits for water, without its run-off, or be one that you said was water.
 - **The list.** Every pot is on it, under the heading for its own verdict. A pot is marked for watering exactly if the forecast takes it to its dry point by your return, and a later return never unmarks it. The forecast counts every hour at the rate for its temperature, or for warmer weather at the fastest on the way up to it, so no hour is slower than in the last day's weather. An amount is offered as enough exactly if it is, by that forecast. A pot is never marked as lasting if it's seen to be off its scale, silent or unsettled for over six hours, on a stuck scale, not yet learned, or already reckoned to be at its dry point. Drawing the list is only tested.
 - **Trips.** A watering doesn't count toward the usual dry point if its pot has had one before and, when it began, the latest return time that the pot has been told of was still to come. All other waterings do count, also when they're learned from again without their run-off. Telling each pot of your return times, at once and after a restart, is only tested.
-- **The helper's plan.** There's one exactly if your return is still to come, and no more than 90 days off. Every pot that's in doubt is listed to be checked, with its reason. Every pot that has been watered is followed until you're back, and unless it's marked as dry anyway, it's above its dry point at every moment until then, by the forecast and the water that it's given now or at a visit. No amount is more than the pot holds, or than it has room for after the earlier ones, and each is within 5 ml of the lesser. Visits are after now and before your return. That they're at the right times and water the right pots, that "Now" matches the list, and the time at which a pot goes dry, are only tested, against a slow model. So is putting the plan on the screen or on paper, against examples.
+- **The helper's plan.** There's one exactly if your return is still to come, and no more than 90 days off. Every pot that's in doubt is listed to be checked, with its reason. Every pot that has been watered is followed until you're back, and unless it's marked as dry anyway, it's above its dry point at every moment until then, by the forecast and the water that it's given now or at a visit. No amount is more than the pot holds, or than it has room for after the earlier ones, and each is within 5 ml of the lesser, or within one measure if it's at a visit and there's a measure. With a measure, every amount at a visit is a whole number of them. Visits are after now and before your return. That they're at the right times and water the right pots, that "Now" matches the list, that with a measure every visit has something to give, and the time at which a pot goes dry, are only tested, against a slow model. So is putting the plan and its counts on the screen or on paper, against examples.
 - **Your choices.** Making one changes no other, except that forgetting a pot drops its own, and a return time replaces the record of any that isn't dated earlier. A save only marks choices as saved once it has succeeded. When the screen closes there's a last try, and the panel fails if that does. It changes files only to save the choices and to make their folder, and `--plan` does neither. That each key makes the right choice, and that the file reads back the same, is only tested.
 
 ## What's only tested
@@ -106,7 +109,7 @@ The proofs also stop short of these, which are tested:
 - That the whole screen is the same for a stuck scale as for a silent one, also once it's freed.
 - The diary, from which something that's put back is recognized.
 - A soaking that never takes a picked pot back past its old weight, and telling that from a hand.
-- Reading the file, return times, the helper's times, getting your word by `x` to its pot, the screens, and saving, with a failing disk, a power cut, a broken terminal and two panels at once.
+- Reading the file, return times, the helper's times and measure, getting your word by `x` to its pot, the screens, and saving, with a failing disk, a power cut, a broken terminal and two panels at once.
 - That no readings or keys make it panic.
 
 ## What's checked as it runs
