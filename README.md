@@ -82,34 +82,54 @@ A scale can't settle everything, so these get simple rules. Your word by `x` out
   - A scale that's stuck from its first hours, or has only a saucer on it, looks like a plant that uses nothing. Press `f` once it's weighing its pot.
 
 ## What's proved
-These hold for any readings, in each call that returns. They say that the panel keeps to its rules, here and in NOTES.md, and not that its guesses are right. "Noise" is the margin that it has learned for a scale.
+The proofs say that the panel keeps to its rules, here and in NOTES.md, for any readings. They don't say that its guesses are right. They also leave out three things that all of the rules rely on, which are only tested:
 
-- **A stuck scale.** A scale is taken to be stuck exactly when the rule above is met, and until its weight changes. The pot's use, rates, temperatures, noise and last weight then go back to what they were at the first of those readings, and further readings of that weight change nothing but when it was last heard. That comes before the claims below, which are about all other readings.
-- **Lifting.** A pot is lifted exactly while its scale reads 20 g or less, or under half of both its last calm weight and its weight before its latest gain. That last weight counts half as much again if the gain was a watering that more than doubled it, or turns out to have been once its run-off is emptied. So a reading under half of the least that the pot has ever weighed on its scale is always a lift. During a lift, and at the reading when the pot comes back, nothing is added to the plant's use or its drying rates, and no later measurement of drying reaches back across it. Nothing is learned after a sudden drop to under three quarters of those two weights either, until the weight comes back or falls further. A lift that leaves more on the scale is treated as any other drop.
-- **Drainage.** After a jump in weight that's beyond the noise, nothing counts as use or drying for at least an hour. The same goes for a drip, once it adds up to that much within one half-hour span. When a longer flow has died down is only tested.
-- **Drying.** Half an hour in which the pot did nothing but dry, with no long silence, is counted as use. Unless the plant may be wilting, it's also learned from, at its own temperature.
-- **Picking.** A drop that's too fast for drying, by the limits in NOTES.md, isn't counted as use, whether it's measured from the last reading or from one that's noted every five minutes. While it steadies, the pot looks as it did at that reading. If it isn't run-off or a load, the full weight and the usual dry point then move by as much, less the drying expected meanwhile. A dip just before a watering is a picking only if that watering drains short of full by half of it, and never weighs more than the dip or the shortfall. Of the dips that were noted and haven't been forgotten, one that fits the rule is never missed. Which later dips are noted or forgotten while a pot is being handled is only tested, though each is a drop that the scale showed.
-- **Run-off.** A sudden drop that fits the rule for run-off is always taken for it, and no other is. The full weight, the usual dry point and what the pot holds are then what they'd be if that much had drained away by itself.
-- **Loads.** A sudden drop that fits the rule for a can or a cat always undoes the latest rise, and no other does, nor any after your word by `x`. The full weight, the usual dry point and what the pot holds are then exactly what they were before it, less any picking that it bore out. Its lines in the diary, and a chosen dry point, are only tested.
-- **The full weight and the usual dry point** change only when a drop steadies or a rise settles, and then exactly by the rules in NOTES.md. A watering that shows no drainage never lowers the full weight, and the usual dry point is always below it, by no more than the pot holds.
-- **The amount.** It's never more than the pot holds, or than the room that it's reckoned to have, and it's within 5 ml of the lesser. What it holds is only ever what one rise left in it an hour or more later, less any emptied run-off, plus a picking as above. That rise has to be within the limits for water, without its run-off, or be one that you said was water.
-- **The list.** Every pot is on it, under the heading for its own verdict. A pot is marked for watering exactly if the forecast takes it to its dry point by your return, and a later return never unmarks it. The forecast counts every hour at the rate for its temperature, or for warmer weather at the fastest on the way up to it, so no hour is slower than in the last day's weather. An amount is offered as enough exactly if it is, by that forecast. A pot is never marked as lasting if it's seen to be off its scale, silent or unsettled for over six hours, on a stuck scale, not yet learned, or already reckoned to be at its dry point. Drawing the list is only tested.
-- **Trips.** A watering doesn't count toward the usual dry point if its pot has had one before and, when it began, the latest return time that the pot has been told of was still to come. All other waterings do count, also when they're learned from again without their run-off. Telling each pot of your return times, at once and after a restart, is only tested.
-- **The helper's plan.** There's one exactly if your return is still to come, and no more than 90 days off. Every pot that's in doubt is listed to be checked, with its reason. Every pot that has been watered is followed until you're back, and unless it's marked as dry anyway, it's above its dry point at every moment until then, by the forecast and the water that it's given now or at a visit. No amount is more than the pot holds, or than it has room for after the earlier ones, and each is within 5 ml of the lesser, or within one measure if it's at a visit and there's a measure. With a measure, every amount at a visit is a whole number of them. Visits are after now and before your return. That they're at the right times and water the right pots, that "Now" matches the list, that with a measure every visit has something to give, and the time at which a pot goes dry, are only tested, against a slow model. So is putting the plan and its counts on the screen or on paper, against examples.
-- **Your choices.** Making one changes no other, except that forgetting a pot drops its own, and a return time replaces the record of any that isn't dated earlier. A save only marks choices as saved once it has succeeded. When the screen closes there's a last try, and the panel fails if that does. It changes files only to save the choices and to make their folder, and `--plan` does neither. That each key makes the right choice, and that the file reads back the same, is only tested.
+- Reading the scales' file, and putting the answers on the screen or on paper. "Every pot" below means every pot that was read.
+- Learning a scale's "noise", which is the largest change that's taken for a wobble. One reading is only proved to widen it by no more than about a tenth. If it's learned too low, drying passes for picking. If it's high, a small top-up passes for slower drying. Either can leave a dry pot off the list.
+- Where a dry point that you chose with `d` stands, at first and after later pickings, waterings, loads and emptied run-off.
+
+### Telling changes apart
+- **A stuck scale.** A scale counts as stuck exactly when the rule above is met, and until its weight changes. The pot's use, rates, temperatures, noise and weight go back to what they were at the first stuck reading, and further readings of that weight teach nothing. The rules below are about all other readings.
+- **Lifting.** Nothing is added to the plant's use or its drying rates during a lift, when the pot comes back, or across the gap.
+  - A pot is lifted exactly while its scale reads 20 g or less, or under half of both its last calm weight and its weight before its latest gain. If that gain was a watering that more than doubled it, the second limit is three quarters.
+  - So a reading under half of the least that the pot has ever weighed is always a lift.
+  - A sudden drop to under three quarters of those weights stops the learning too, until the weight comes back or falls further. A lift that leaves more than that on the scale is treated as any other drop.
+- **Drainage.** Once the weight jumps past the last calm weight by more than the noise, nothing counts as use or drying for at least an hour. The same goes for a drip that adds that much within one half-hour span. When a longer flow has died down is only tested. A watering that follows a picking or a lift, and doesn't pass the weight before it, isn't covered.
+- **Drying.** Half an hour in which the pot did nothing but dry, with no long silence, counts as use. It also teaches the rate at its temperature, unless the pot is over a quarter deeper than its usual dry point. That's so even if you chose a deeper one.
+- **Picking.** A drop that's too fast for drying, by the limits in NOTES.md, isn't counted as use. Nor is one in small steps that add up to that within five minutes.
+  - The pot looks no thirstier while the scale steadies. The full weight and the usual dry point then fall by as much, less the drying expected meanwhile. That doesn't cover run-off, a load, or fruit that's picked while the pot is draining.
+  - A drop just before a watering is a picking exactly by the rule above, if the panel has kept track of that drop. Which drops it keeps track of while you handle a pot is only tested.
+- **Run-off.** A sudden drop is taken for run-off exactly when it fits the rule above. The full weight, the usual dry point and what the pot holds are then as if that much had drained away by itself.
+- **Loads.** A sudden drop undoes the latest rise exactly when it fits the rule for a can or a cat, and you haven't answered `x` about that rise. The full weight, the usual dry point and what the pot holds then go back to what they were. A picking just before the rise still stands.
+- **The full weight and the usual dry point** change only when a drop steadies or a rise settles, and then exactly by the rules in NOTES.md. A watering that shows no drainage never lowers the full weight. The usual dry point is always below full, by no more than the pot holds.
+- **Trips.** How dry a pot was before a watering counts toward its usual dry point, unless the watering began during a trip and wasn't the pot's first. A trip's watering can still move the dry point, by changing the full weight or what the pot holds. Telling each pot of your trips, at once and after a restart, is only tested.
+
+### Advice and choices
+- **The amount** is never more than the pot holds, or than the room that it's reckoned to have, and it's within 5 ml of the lesser. What it holds is what one watering left in it an hour or more later, allowing for emptied run-off and a picking just before. A watering here is any rise that's within the limits for water, or that you said was water.
+- **The list** has every pot, under the heading for its advice.
+  - A pot is marked for watering exactly if the forecast takes it to its dry point by your return, and a later return never unmarks it. An amount is called enough exactly if it is, by that forecast.
+  - The forecast counts every hour at the rate for its temperature. Expecting warmer weather never slows it, but may not speed it up.
+  - A pot is never marked as lasting if it's off its scale, on a stuck scale, silent or unsettled for over six hours, not yet learned, or already at its dry point.
+- **The helper's plan** is made exactly if your return is still to come, and no more than 90 days off.
+  - Every pot that's in doubt is marked to be checked, with its reason.
+  - Every pot that has been watered stays above its dry point until you're back, by the forecast and the plan's amounts, unless it's marked as dry anyway.
+  - No amount is more than the pot holds, or than the forecast gives it room for. The forecast goes on counting past the dry point, so a pot that has been dry may have less room than that.
+  - With a measure, each amount at a visit is as many whole measures as fit. Any other amount is within 5 ml of all that fits.
+  - Visits are after now and before your return.
+  - It isn't proved that the plan saves every pot that it could. These are only tested, against a slow model: that the visits are at the right times and water the right pots, that none is empty with a measure, that "Now" matches the list, and when a pot goes dry.
+- **Your choices.** Making one changes no other, except that forgetting a pot drops its own, and a return time replaces any trip that's dated as late or later. A choice counts as saved only once a save has succeeded. There's a last try when the screen closes, and it's an error if that fails. The panel changes files only to save the choices and to make their folder, and `--plan` does neither. That each key makes the right choice, and that the file reads back the same, is only tested.
 
 ## What's only tested
 Whether those rules tell a watering from a cane, and a picking from fast drying, a heft or run-off, and whether the learned weights, rates and forecast are near the truth, is tested against a simulated pot whose true water is known. None of it has met a real scale.
 
 The proofs also stop short of these, which are tested:
-- How the noise is learned. One reading is proved to widen it by no more than about a tenth.
 - The guess at the rate for a temperature that hasn't lately been seen, which is only proved to be no slower than some rate that has, or than the average.
-- Where a chosen dry point stands after later pickings, waterings, loads and emptied run-off, and that a fall in the full weight leaves the usual one where the pot was watered.
+- That a fall in the full weight leaves the usual dry point where the pot was watered.
 - That the rates keep up with a growing plant. The proofs only say that all of them fade together.
 - That the whole screen is the same for a stuck scale as for a silent one, also once it's freed.
 - The diary, from which something that's put back is recognized.
 - A soaking that never takes a picked pot back past its old weight, and telling that from a hand.
-- Reading the file, return times, the helper's times and measure, getting your word by `x` to its pot, the screens, and saving, with a failing disk, a power cut, a broken terminal and two panels at once.
+- Reading return times and the helper's times and measure, getting your word by `x` to its pot, and saving, with a failing disk, a power cut, a broken terminal and two panels at once.
 - That no readings or keys make it panic.
 
 ## What's checked as it runs
