@@ -53,3 +53,45 @@ The advice is wrong in other ways:
 - **A large measure lets a pot go dry.** Tomato with `8d` is under "Dry anyway" with a measure of 700 ml, and gets no visits with 800 ml. With 700, nothing on the sheet says that the measure is why. This is NOTES.md's second open question.
 - **Long names can't be told apart on the watering list.** At 80 columns, "Tomato Gardener's Delight 1", "2" and "3" are each "Tomato Gardener'…", with 290 ml, 690 ml and nothing.
 - **A wild first reading hides its pot.** After one reading of 65,535, all of Tomato is "off its scale". It's under "Check by hand", and needs `f`, which drops all its history.
+
+## 8 January 2027, a second look, of b2be1b7
+The code is as it was for the review above, so I looked where that didn't. I ran the built program on a terminal and with `--plan`. I tried missing and odd temperatures, scales that drift with the heat, a fan, misting, an answer to `x` that's followed by another change, and a wrong date among good lines. I also tried every pair of a soaking, a top-up, a picking, a heft, a bump, a cat, a short or long lift, a short or long silence and a stuck scale, 0, 20 and 120 minutes apart, with readings every 1, 5 and 30 minutes. Last came keys that are typed ahead or into a dialog, huge return times, a list that scrolls, and a plan for 100 pots, 90 days and 24 times a day (0.1 s). Nothing panicked or was slow.
+
+The inputs are written as above. A **silence** of 400 readings is 33 hours with no lines.
+
+### Bugs, worst first
+**1. Lines with no temperature make the panel miss a heat wave that the other lines report.**
+- Input: Base and one more such round, at 15 °C. Then at 32 °C: soaked to 4,500 and down to 3,702 by 3 g a reading, and soaked again and down to 4,302 at that pace. Enter `1d`. Leave the temperature out, as README.md allows, in either of these ways:
+  - (a) It's only on the lines at :00, :15, :30 and :45, as from a thermometer that's read less often than the scale.
+  - (b) It's on every line but those at :55.
+- Right: it's listed, since it dries 36 g an hour and has 17 hours left. The forecast repeats the latest day's temperatures (NOTES.md), and every hour of that day was reported as 32 °C. See rule 5. With every temperature, it's "Water now, and find a helper".
+- Seen: "No need to water", with no doubt and no skipped line. (a) shows "1d 8h" and "Dries 19 g/h, with no thermometer". (b) shows "1d 6h", though the same screen says that it dries "36 at 30-34°".
+
+**2. After one low reading just before a silence, what dried in the silence is taken for a picking.**
+- Input: Tomato, but only down to 4,400 after its last soaking. Then the one reading 4,000, which is a hand that hefts the pot as the scale goes off. Then a silence of 400 readings, and 3,998…3,720. Enter `1d`.
+- Right: "Water now", with under two hours left. The drop never held, and the pot came back just as light as 33 hours of drying make it. What's lost in a silence "leaves it drier" (NOTES.md), and README.md gives no such limit on rule 5. With 4,399 for the 4,000, it's "Water now, 770 ml".
+- Seen: "399 g taken off", "Dry 3,301 g", 52%, "1d 10h" and "No need to water". A night is enough: 4,300, a silence of 120 readings and 4,278…3,720 give "99 g taken off", and nearly 10 hours left.
+
+**3. Saying that a stake wasn't water also applies to the watering that follows it.**
+- Input: Tomato, on down to 3,800. Then 4,299…4,296, which is a 500 g stake. Press `x`, which asks about 496 g, and `n`. Then it's soaked to 5,000, and goes on down to 4,980. Enter `1d`.
+- Right: 500 g was put on and about 700 ml kept, so it's full at about 5,000 g and needs nothing. The answer was about the 496 g, and the soaking came later and drained.
+- Seen: "1,208 g put on", "Full 5,699 g", 8%, and "Water now, 720 ml" for a pot that has room for 20. If `3700` was typed for `d` before the stake, that becomes 4,908 g and not 4,200 g. It stays there after four more soakings and a restart, so the pot is "dry now" at 4,900 g.
+
+**4. A silence or a lift soon after the first soaking takes what dried meanwhile off the full weight.**
+- Input: 4,200…3,700, soaked to 4,500 and on down to 4,492, by when it has stopped draining. Then a silence of 400 readings, or 400 readings of 0. Then 4,091…3,700, and 4,500…4,400, which is a watering that doesn't drain. Enter `1d`.
+- Right: it's full at about 4,490 g, holds about 790 ml, and lasts over two days. That's what it shows with 4,491…4,092 for the silence. What's lost in a silence or a lift leaves a pot drier, and isn't learned from (NOTES.md).
+- Seen: the soaking "kept 391 ml", and the next watering is "801 g put on". It shows "Full 4,892 g · Dry 4,501 g", so it's "dry now" at any weight that it has ever settled at. It's offered 390 ml, and has room for 90. The lift gives nearly the same.
+
+### Gaps for the owner to decide
+These follow the rules as they're written. I saw each one.
+
+A pot that's dry, or will be before the return, is under "No need to water":
+- **One line with a wrong date.** Tomato, on down to 3,720, with the 600th line from the end dated two days late. NOTES.md says that the lines up to then are skipped, and the screen counts them. But those two days' drying also becomes "576 g taken off", and it shows two days left when it has under two hours.
+- **Two files of readings share their choices, by the pots' names.** That's so unless each has its own `--choices`. After `3700` for Tomato's `d`, open a file whose Tomato is 5 kg heavier and at its dry point of 8,700 g. It shows "Dry 3,700 g (chosen)" and 17 days left.
+- **Nothing is learned near a dry point that's chosen deep.** **Topped** is 4,488…4,213, and then four times over 4,500…4,213. After that, 4,500…4,140, and on down to 3,300 by 2 g a reading, with `3100` for `d` and a trip of `10h`. It has dried 24 g an hour for 35 hours and has 8 hours left, but shows 12 g/h and 16 hours.
+
+Others:
+- **The plan gives up on a pot that one earlier visit would save.** On a Friday at 19:30, take Topped and then 4,500…4,470, with `3700` for `d`, one `+` and `4d`. It holds 275 ml and will use 384 a day. The plan skips Saturday, and has it "Dry anyway" on Monday. With 275 ml on Saturday too, it would stay about 100 g above its dry point. This can happen when a chosen dry point is deeper than the pot has been seen to hold.
+- **The selection jumps to another pot, until an arrow key has been pressed.** With TICKET.md's Tomato and Lemon, type `3000` for Tomato's `d`. The rows change places and Lemon is selected, so a second `d` to correct it, or `x` or `f`, is about Lemon. The dialog does name it.
+- **An open panel doesn't follow its choices' file.** A second panel still says "No return time" after one is entered in the first. If the file is removed, the next save holds only the newest choice. The screen goes on showing the trip, the measure and the dry points, and doesn't say that they're no longer saved.
+- **A failed thermometer can take the weights with it.** `nan` counts as missing, but a line with `-nan`, `inf`, `None`, `null` or `N/A` is skipped whole, and counted.
