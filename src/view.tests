@@ -7,8 +7,8 @@ import ./helper { Schedule }
 import ./reading { Reading }
 import ./trips { Entry }
 import ./weights {
-  aloe_lines, fall, frozen, lemon_lines, lines_of, moist_tomato, monday, now, readings_of,
-  soaked_to, thrice, tomato, tomato_lines,
+  aloe_lines, fall, frozen, in_steps, lemon_lines, lines_of, moist_tomato, monday, now, pot_of,
+  readings_of, soaked_to, thrice, tomato, tomato_at, tomato_lines,
 }
 
 const down = "\x1b[B"
@@ -473,6 +473,40 @@ test "a slow plant on a coarse scale isn't stuck" {
   screen = panel.press("")
   expect screen.contains("Dries g/h: 0.9 at") and not screen.contains("stuck")
   expect panel.press("r24h\r").lines()[3] == "│ No need to water │"
+}
+
+fn expect_dry_tomato(weights: [Int], pickings: Size) {
+  var panel = panel_of(weights)
+  expect panel.press("").count("taken off") == pickings
+  expect panel.press("r1d\r").lines()[3..5] == ["│ Water now │", "│ Pot 800 ml dry now │"]
+}
+
+test "a dry pot is listed on a scale that counts in steps of 100 g" {
+  expect_dry_tomato(in_steps(100, tomato_at(3700)), pickings: 0)
+}
+
+test "a dry pot is listed after a coarser scale is swapped in" {
+  expect_dry_tomato(tomato() + in_steps(20, soaked_to(4500) + fall(4499, 3700)), pickings: 0)
+}
+
+test "one reading between a scale's steps doesn't turn the rest into pickings" {
+  var weights = in_steps(20, tomato_at(3700))
+  weights[tomato_at(4400).size - 1] = 4401
+  expect_dry_tomato(weights, pickings: 0)
+}
+
+test "a picking on a coarse scale is still a picking" {
+  weights = in_steps(20, tomato_at(4100) + fall(3699, 3300))
+  expect_dry_tomato(weights, pickings: 1)
+  expect pot_of(weights).events.last()?.happening == some(:removed(399))
+}
+
+test "small pickings of one size on an exact scale aren't its steps" {
+  var weights = tomato_at(4400)
+  for picking in 0..6 { weights += fall(4379 - 44 * picking, 4356 - 44 * picking) }
+  var panel = panel_of(weights)
+  expect panel.press("").count(" 20 g taken off") == 6
+  expect panel.press("").contains("Dry 3,580 g (usual)")
 }
 
 type Jitter = Int where 0 <= it <= 3

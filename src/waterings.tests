@@ -4,7 +4,7 @@ import ./advice { Trip, Verdict, judge }
 import ./bench { Bench, after_a_day, after_a_soak, dawn_of_test, is_near }
 import ./pot { Happening, Pot, Ruling }
 import ./trips { Entry }
-import ./weights { fall, moist_tomato, now, pot_of, soaked_to, thrice, tomato }
+import ./weights { fall, moist_tomato, now, pot_of, soaked_to, thrice, tomato, tomato_at }
 
 const about = 20
 
@@ -548,9 +548,6 @@ test "fruit that's picked before a hand on the saucer has settled is run-off, on
   room = (800.0 - bench.water).round().to_int() else panic("it's a small number")
   expect bench.pot().grams_below_full() is some(reckoned) and is_about(reckoned, room + 80)
 }
-
-// The tomato is soaked once more, and dries down to this weight.
-fn tomato_at(grams: Int) -> List<Int> { tomato() + soaked_to(4500) + fall(4499, grams) }
 
 test "a can or a cat that passed for water wasn't, once it's taken off again" {
   (weights, load) = each(

@@ -19,11 +19,18 @@ pub fn tomato() -> List<Int> {
   fall(4200, 3700) + thrice(soaked_to(4500) + fall(4499, 3700))
 }
 
-// The tomato is soaked again, and dries down to 4,200 g.
-pub fn moist_tomato() -> List<Int> { tomato() + soaked_to(4500) + fall(4499, 4200) }
+// The tomato is soaked once more, and dries down to this weight.
+pub fn tomato_at(grams: Int) -> List<Int> { tomato() + soaked_to(4500) + fall(4499, grams) }
+
+pub fn moist_tomato() -> List<Int> { tomato_at(4200) }
 
 // Its scale then repeats that this many times.
 pub fn frozen(repeats: Size) -> List<Int> { moist_tomato() + List.filled(repeats, 4200) }
+
+// What a scale that counts in steps of this many grams would show.
+pub fn in_steps(step: Int, weights: [Int]) -> List<Int> {
+  weights.map(grams => (grams + step / 2) / step * step)
+}
 
 pub fn readings_of(weights: [Int]) -> List<Reading> {
   List.filled_by(weights.size, index => Reading {
