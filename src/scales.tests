@@ -1,0 +1,109 @@
+// Scales that count in steps, under a pot whose true weights are known.
+import ./advice { gauge }
+import ./bench { after_a_soak, is_near }
+import ./pot { Pot }
+import ./reading { Grams }
+import ./weights { fall, in_steps, now, pot_of, soaked_to, tomato, tomato_at }
+
+type Step = Int where 1 <= it <= 100
+type Tare = Int where 0 <= it <= 99
+type Pace = Int where 1 <= it <= 4
+type Percent = Int where 0 <= it <= 99
+
+// The tomato is soaked twice more, and each time dries by `pace` grams a reading to its dry point.
+fn drying_by(pace: Pace) -> List<Int> {
+  round = soaked_to(4500) + List.filled_by(800 / pace, index => 4500 - pace * (index + 1))
+  tomato() + round + round
+}
+
+// The steps needn't fall on round numbers.
+fn shown_by(step: Step, tare: Tare, weights: [Int]) -> List<Int> {
+  in_steps(step, weights.map(grams => grams + tare)).map(grams => grams - tare)
+}
+
+fn grams_left(pot: Pot) -> Int {
+  (gauge(pot, none, now) else panic("it was watered")).grams_left()
+}
+
+fn pickings(pot: Pot) -> List<Int> {
+  pot.events.filter_map(event => if event.happening is :removed(grams) { grams } else { none })
+}
+
+// A slower rate than this would be no mere rounding.
+fn expect_as_thirsty(pot: Pot, exact: Pot, within_grams: Int) {
+  expect grams_left(pot) <= grams_left(exact) + within_grams
+  expect 4 * pot.drying.rate_at(20) >= 3 * exact.drying.rate_at(20)
+}
+
+test "whatever its steps, and despite a reading between them, a scale shows that its pot is dry" (
+  step: Step,
+  tare: Tare,
+  pace: Pace,
+  odd_at: Percent,
+  odd_by: Percent,
+) {
+  truth = drying_by(pace)
+  var weights = shown_by(step, tare, truth)
+  odd = weights.size - 1 - odd_at * (700 / pace) / 100
+  weights[odd] += odd_by * step / if truth[odd] < weights[odd] { -100 } else { 100 }
+  (pot, exact) = (pot_of(weights), pot_of(truth))
+  expect pickings(pot) == []
+  expect_as_thirsty(pot, exact, within_grams: 3 * step / 2 + pace)
+}
+
+test "whenever a coarser scale is swapped in, its pot goes on drying to its dry point" (
+  step: Step,
+  tare: Tare,
+  pace: Pace,
+  swapped_at: Percent,
+) {
+  truth = drying_by(pace)
+
+  // The new scale has at least 300 g of drying to show its steps in.
+  swap = tomato().size + swapped_at * (1300 / pace) / 100
+  (pot, exact) = (pot_of(truth[..swap] + shown_by(step, tare, truth[swap..])), pot_of(truth))
+
+  // The swap itself can pass for a picking, and so can a first step that a soaking follows.
+  expect pickings(pot).size <= 2
+  expect_as_thirsty(pot, exact, within_grams: 3 * step / 2 + pace)
+}
+
+type Jitter = Int where 0 <= it <= 3
+type Minutes = Int where 1 <= it <= 60
+
+test "a scale that flickers between its steps shows a pot's days and nights of drying" (
+  step: Step,
+  tare: Tare,
+  jitter: Jitter,
+  minutes: Minutes,
+  is_swapped_in: Bool,
+) {
+  var bench = after_a_soak(5m, jitter)
+  swap = if is_swapped_in { bench.readings.size } else { 0 }
+  bench.water = 1100.0
+  bench.interval = 1m * minutes
+  bench.wait(42h)  // It has used all but about 15 g of its 800.
+  for edit reading in bench.readings[swap..] {
+    reading.grams = Grams(shown_by(step, tare, [reading.grams])[0])
+  }
+
+  expect gauge(bench.pot(), 800, bench.now) is some(level) and level.grams_left() <= 50 + 2 * step
+}
+
+type FineStep = Int where 1 <= it <= 20
+type Fruit = Int where 60 <= it <= 150
+
+test "pickings of a few steps stay pickings, even if they all weigh the same" (
+  step: FineStep,
+  tare: Tare,
+  fruit: Fruit,
+) {
+  var weights = tomato_at(4400)
+  for _ in 0..4 {
+    picked = weights[weights.size - 1] - 1 - fruit
+    weights += fall(picked, picked - 23)
+  }
+
+  found = pickings(pot_of(shown_by(step, tare, weights)))
+  expect found.size == 4 and found.all(grams => is_near(grams, fruit, step))
+}
