@@ -29,7 +29,8 @@
 - A file that's replaced, cut or rewritten is learned from afresh. One that's missing is an error at the start, and a warning later.
 
 ### Telling changes apart
-- A change within the scale's noise, which is learned and is at least 10 g, isn't noticed.
+- A change within the scale's noise, which is learned and is at least 10 g and one and a half of its steps, isn't noticed.
+- A scale's step counts as 100 g until its weight first changes. Two drops are the same size if they're within a gram, and a pot could have dried that much if it wouldn't be sudden.
 - A drop is sudden if it's faster than three times the usual rate plus 1% of the pot's weight an hour, or 5% on its first day. Smaller steps are added up for five minutes at a time. So the less often a scale reports, the larger a picking has to be, and a very slow one counts as drying.
 - A pot that loses over half of its weight for good is shown as lifted until it's forgotten.
 - A sudden drop to under three quarters of both the pot's weight and its weight before its latest gain may be a lift off a heavy saucer. It's only a picking once what's left has dried by more than the noise. Until then nothing is learned, and the countdown goes on.

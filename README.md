@@ -74,6 +74,11 @@ A scale can't settle everything, so these get simple rules. Your word by `x` out
 - **A cane** may pass for water, and make its pot look wetter, until you correct it.
 - **Sun, on a slow scale.** With hourly readings, drying at over three times the usual rate can be taken for a picking. The pot then looks wetter than it is.
 - **A clogged pot.** Drainage that takes most of a day partly counts as held, and then as used.
+- **A coarse scale.** A scale may count in steps of up to 100 g, and one step is then drying, and not a picking. Its step is taken to be the smallest that three changes in a row have kept within, so one reading between two steps changes nothing. It's learned anew from two drops of the same size, with only equal readings between them, for long enough that the pot could have dried that much. The first of those is then no longer a picking.
+  - A weight is only known to within a step, and the countdown waits for the next. So a pot can go dry up to a step and a half before it's shown to, and be left off the list. On a 100 g scale, choose a dry point that's 150 g higher. Its rates are rough too, at a temperature that has only seen a few steps.
+  - When you swap in a coarser scale, it can seem stuck at first, and its first step or two can pass for pickings. So can a stray reading that's more than a step out. While the diary shows such a picking, the pot looks that much wetter, until its next soaking.
+  - A picking or a top-up of one step isn't noticed. Such top-ups pass for slower drying, and may leave the pot off the list. Two pickings that happen to fit the rule are taken for steps, and the pot looks thirstier.
+  - Steps of over 100 g aren't supported, and nor is a coarse scale that often shows weights between its steps. Their drying can pass for picking, and a dry pot then looks full.
 - **A stuck scale.** A drying pot that has its countdown is stuck once its scale has shown exactly the same weight for over six hours, if the rates known at the first of those readings expected it to lose over three times the scale's noise by then. Until the weight changes, it's judged as if its scale had been silent since that reading, and shows "scale seems stuck". Those hours teach nothing, the countdown goes on, and what it lost is missing water.
   - A scale that wobbles while it's stuck isn't noticed. Nor is one that frees itself before the rule is met, which takes longer for a slow plant, or if the thermometer sticks in the cold too. Those hours slow the rates, and the lost water may pass for a picking, so the pot may be left off the list.
   - A scale that goes back to its stuck weight after a lift is believed for another six hours.

@@ -22,3 +22,9 @@ test "one step of a coarse scale is within the margin" {
 test "waterings and pickings hardly widen it" {
   expect margin_after([600, -150] + List.filled(30, -1)) == 10
 }
+
+test "it takes three small changes in a row to show that a scale is finer" {
+  expect margin_after([-20, 0, -7, -13] + List.filled(60, 0)) == 30
+  expect margin_after([-20, 0, 1, -1] + List.filled(60, 0)) == 30
+  expect margin_after([-20, 0, 1, -1, -1] + List.filled(60, 0)) == 10
+}

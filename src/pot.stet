@@ -6,7 +6,7 @@ import ./dips { Dip, Dips }
 import ./drying { Drying }
 import ./full_weights { FullWeights }
 import ./history { History }
-import ./noise { Noise }
+import ./noise { Noise, coarsest_step }
 import ./reading { Celsius, Reading }
 import ./saucer { Rise, Saucer, all_follow }
 import ./trips { Entry, is_during }
@@ -184,7 +184,12 @@ pub fn Pot.record(edit self, reading: Reading) {
 
   // It's stuck as soon as the rule is met, and only then. Until that, it follows every reading.
   claim if not (old @is_stuck and (old self).is_repeated_by(reading)) {
-    believed = Pot { ..old self, plateau: @plateau, is_stuck: false }.having_followed(reading)
+    believed = Pot {
+      ..(old self).having_seen_steps(reading),
+      plateau: @plateau,
+      is_stuck: false,
+    }.having_followed(reading)
+
     @is_stuck == believed.meets_rule_for_stuck()
       and if @is_stuck {
         identical(@capacity, believed.capacity) and @lifted_at is none
@@ -203,6 +208,7 @@ pub fn Pot.record(edit self, reading: Reading) {
   }
 
   if @lifted_at is not none or reading.grams != @last.grams {
+    @notice_steps(reading)
     @plateau = none
     @is_stuck = false
     @follow(reading)
@@ -213,6 +219,37 @@ pub fn Pot.record(edit self, reading: Reading) {
     if edit @plateau is some(plateau) { plateau.extend(@last, reading) }
     @follow(reading)
     if @plateau is some(plateau) and @seems_stuck(plateau) { @go_back_to(plateau) }
+  }
+}
+
+// A scale that only ever drops by the same amount, with time to dry that much in between, is
+// counting in steps. The first of them may have been taken for a picking.
+fn Pot.notice_steps(edit self, reading: Reading) {
+  // From the second on, a step is within the noise. No other reading changes anything here.
+  claim if (old self).shows_second_step(reading) {
+    @plateau is some(plateau) and plateau.first.grams - reading.grams <= @noise.margin()
+  } else {
+    identical(self, old self)
+  }
+
+  // Only the picking that began the run is given back, which leaves the pot thirstier.
+  claim counts_nothing(old self, self)
+  claim @capacity.learned() == (old @capacity).learned()
+    .moved(if (old self).shows_second_step(reading) { (old self).picked_at_plateau() } else { 0 })
+
+  first = @plateau?.first else return
+  grams = first.grams - reading.grams
+  if grams <= @noise.margin() or grams > coarsest_step { return }
+
+  // A step such as an ounce is rounded either way.
+  if (grams + @noise.last_change()).abs() > 1 or @is_sudden_drop(first, reading) { return }
+
+  @noise.coarsen(grams)
+  if @events.last() is some(Event { at, happening: :removed(picked) }) and at == first.at {
+    as_picked = @capacity.drift
+    @capacity.shift(picked)
+    @full_weights.correct(at, as_picked, @capacity.drift)
+    _ = @events.pop()
   }
 }
 

@@ -72,11 +72,32 @@ spec fn Pot.meets_rule_for_stuck(self) -> Bool {
     and plateau.expected > 3 * @noise.margin() * 1000 * 3600
 }
 
+// A run of equal readings ends with a drop of up to 100 g that's past the noise. It began with one
+// of that size, give or take a gram, and lasted long enough for the pot to dry that much.
+spec fn Pot.shows_second_step(self, reading: Reading) -> Bool {
+  first = @plateau?.first else return false
+  grams = first.grams - reading.grams
+  @noise.margin() < grams <= 100
+    and grams - 1 <= -@noise.last_change() <= grams + 1
+    and not @is_too_fast(first, reading)
+}
+
+// The grams that the diary says were taken off as the run of equal readings began.
+spec fn Pot.picked_at_plateau(self) -> Int {
+  some(Event { at, happening: :removed(grams) }) = @events.last() else return 0
+  if @plateau?.first.at == some(at) { grams } else { 0 }
+}
+
 // A claim can't make a call that edits.
 fn Pot.having_followed(take self, reading: Reading) -> Pot {
   require reading.at > @heard_at
 
   @follow(reading)
+  self
+}
+
+fn Pot.having_seen_steps(take self, reading: Reading) -> Pot {
+  @notice_steps(reading)
   self
 }
 

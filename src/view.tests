@@ -489,6 +489,16 @@ test "a dry pot is listed after a coarser scale is swapped in" {
   expect_dry_tomato(tomato() + in_steps(20, soaked_to(4500) + fall(4499, 3700)), pickings: 0)
 }
 
+test "a new scale's first step is only a picking until its second, for a chosen dry point too" {
+  var panel = panel_of(tomato_at(4400))
+  _ = panel.press("d3650\r")
+  panel.follow(in_steps(50, fall(4399, 4330)))
+  expect panel.press("").contains("50 g taken off") and panel.press("").contains("Dry 3,600 g")
+  panel.follow(in_steps(50, fall(4329, 4320)))
+  expect not panel.press("").contains("taken off")
+  expect panel.press("").contains("Full 4,491 g · Dry 3,650 g (chosen)")
+}
+
 test "one reading between a scale's steps doesn't turn the rest into pickings" {
   var weights = in_steps(20, tomato_at(3700))
   weights[tomato_at(4400).size - 1] = 4401
