@@ -24,7 +24,12 @@ pub fn tomato_at(grams: Int) -> List<Int> { tomato() + soaked_to(4500) + fall(44
 
 pub fn moist_tomato() -> List<Int> { tomato_at(4200) }
 
-// Its scale then repeats that this many times.
+// It's soaked, and loses 3 g at each reading, which is 36 g an hour.
+pub fn in_heat_to(grams: Int) -> List<Int> {
+  soaked_to(4500) + List.filled_by((4500 - grams) / 3, step => 4497 - 3 * step)
+}
+
+// The moist tomato's scale repeats its last weight this many times.
 pub fn frozen(repeats: Size) -> List<Int> { moist_tomato() + List.filled(repeats, 4200) }
 
 // What a scale that counts in steps of this many grams would show.
