@@ -22,6 +22,40 @@ test "day and night rates are learned, from a quick, slow or noisy scale" {
   expect is_near(pot.drying.rate_at(12), 6000, 1500)
 }
 
+// How many readings in a row have no temperature. Two hours are 24 of them.
+type Skip = Int where 0 <= it <= 30
+
+test "a reading with no temperature has its pot's latest, if that's no more than two hours old" (
+  skips: [Skip; 5],
+  is_lifted: Bool,
+) {
+  var bench = after_a_day()
+  if is_lifted { bench.lift(3h) }
+  bench.wait(8h)
+
+  // The thermometer is read on the first line, and then after each skip in turn.
+  var given = List<Reading>(), meant = List<Reading>(), turn = 0, read_at = 0
+  for index, reading in bench.readings {
+    if index > read_at + skips[turn % 5] {
+      read_at = index
+      turn += 1
+    }
+
+    latest = bench.readings[read_at].celsius
+    given.push(Reading { ..reading, celsius: if index == read_at { latest } else { none } })
+    meant.push(Reading { ..reading, celsius: if index - read_at <= 24 { latest } else { none } })
+  }
+
+  pot = Bench { readings: given }.pot()
+  for hour, celsius in pot.temperatures {
+    expect celsius == meant.last_where(reading => hour_of_day(reading.at) == hour)?.celsius
+  }
+
+  if meant.all(reading => reading.celsius is not none) {
+    expect pot.drying == Bench { readings: meant }.pot().drying
+  }
+}
+
 test "a scale that counts in steps of 20 g still shows drying" {
   var bench = after_a_day()
   for edit reading in bench.readings { reading.grams = Grams(reading.grams / 20 * 20) }
