@@ -24,7 +24,7 @@
 - Blank lines, lines that begin with `#` and a heading that begins with `time` are ignored. A line isn't read until its newline is written.
 - A line is skipped, and counted on the screen, if it's damaged, weighs over a tonne, is no later than its pot's last, or is over two hours in the future.
 - So times with no offset lose the hour that's repeated when the clocks go back. And a line with a wrong, future time is believed if the file is learned afresh once that time has come, which skips its pot's lines up to then.
-- A temperature of `nan`, or outside -40 to 70 °C, counts as missing. Weights and temperatures are rounded to whole numbers.
+- A temperature of `nan`, or outside -40 to 70 °C, counts as missing. One that's reported while the pot is lifted can stand in for a missing one, and one on a skipped line can't. Weights and temperatures are rounded to whole numbers.
 - A pot's name is matched exactly, apart from the spaces around it. A scale that has only ever been empty isn't listed.
 - A file that's replaced, cut or rewritten is learned from afresh. One that's missing is an error at the start, and a warning later.
 
@@ -38,7 +38,7 @@
 - What a pot loses while it's lifted, or during a silence of over six hours, leaves it drier. It isn't counted as use or learned from.
 - What a stuck scale's pot was expected to lose is added up at the temperatures that the scale went on reporting. It's compared with the noise as that stands now, so a wobbly scale that freezes is doubted no later than a steady one.
 - A pot that only gets its countdown from stuck hours is stuck too, and loses it again. A lift ends a run of equal readings.
-- A stuck scale's temperatures are ignored too. Its pot's weight is shown as "stuck", and its chart has a gap.
+- A stuck scale's temperatures are ignored too, and don't stand in for missing ones once it's freed. Its pot's weight is shown as "stuck", and its chart has a gap.
 - A rise isn't water if it more than doubles the pot's full weight, apart from README.md's rule for a light pot. Nor is one that doesn't drain, if it goes far past a full weight at which the pot has drained, or matches the latest sudden drop that wasn't run-off. That drop has to be within a day, or an hour if it was under a tenth of the pot's weight.
 - A rise counts as water before it has settled, if it's within those limits by what it has shown so far. `x` asks about it from the start, and outranks that.
 - The 18 hours for emptying a saucer, and the 24 for taking off a load, run between the two times that the diary would give. A heft or a lift that leaves the weight unchanged isn't the first drop.

@@ -12,7 +12,7 @@ That shows twelve made-up days. Press `r`, type `2d` and press Enter. For your o
     2027-01-07 09:35,Sweet pepper,3120,21
     1799314500,Aloe,1302
 
-The time is ISO 8601 (local, if it has no offset) or Unix seconds, and the temperature may be left out. A reading every few minutes works best. A pot gets its countdown after a day of readings and one watering, and it's best to water it until it drains.
+The time is ISO 8601 (local, if it has no offset) or Unix seconds, and the temperature may be left out. A reading with none takes its pot's latest, if that's no more than two hours old. Otherwise it has none, and counts at the pot's average rate, so a thermometer that's read less often can miss a heat wave and leave a pot off the list. A reading every few minutes works best. A pot gets its countdown after a day of readings and one watering, and it's best to water it until it drains.
 
 All of that is learned again from the file at each start, so keep the old lines. A year of six pots' readings, one a minute, loads in about a second. Your choices are kept in `~/.local/state/thirsty/choices.json` (or under `$XDG_STATE_HOME`), unless you give `--choices`.
 

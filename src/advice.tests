@@ -177,6 +177,12 @@ test "a scale that sticks as a soaking settles is stuck six hours from its first
   expect gauge(pot, none, now)?.below_full == 73 and pot.drying.rate_at(20) == 12_000
 }
 
+test "a stuck scale's temperature doesn't stand in once it's freed" {
+  var pot = pot_of(frozen(73))
+  pot.record(Reading { at: now + 5m, grams: 4126 })
+  expect pot.last.celsius is none
+}
+
 test "stuck hours don't make up a pot's first day" {
   pot = pot_of(fall(4200, 4100) + soaked_to(4500) + fall(4499, 4400) + List.filled(288, 4400))
   expect doubt(pot, now) == :stuck and not pot.drying.is_learned()

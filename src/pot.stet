@@ -33,6 +33,9 @@ const least_drain_time = 1h
 // A pot can dry enough in this time to pass for a picking, if it's out in the sun.
 const long_spell = 3h
 
+// A temperature stands in for missing ones for this long.
+const time_to_reuse_celsius = 2h
+
 const events_kept = 20
 
 pub type Phase =
@@ -107,6 +110,8 @@ pub type Pot {
   pub readonly history: History = History.new(),
   // A reading of the last few minutes, from which small drops are added up while it's drying.
   recent: Reading,
+  // The latest reading that had a temperature of its own, unless the scale has been stuck since.
+  measured: Reading?,
   rulings: List<Ruling>,
   trips: List<Entry>,
   noise: Noise = Noise.new(),
@@ -151,6 +156,7 @@ pub fn Pot.new(
       and pot.saucer.rises.is_empty()
       and pot.phase.dips().is_empty()
       and pot.heard_at == first.at
+      and pot.measured == (if first.celsius is none { none } else { some(first) })
       and pot.plateau is none
       and not pot.is_stuck
       and pot.rulings == rulings
@@ -164,6 +170,7 @@ pub fn Pot.new(
     heard_at: first.at,
     phase: :draining(pour),
     recent: first,
+    measured: if first.celsius is none { none } else { first },
     rulings,
     trips,
     unladen: first.grams,
@@ -178,6 +185,33 @@ pub fn Pot.record(edit self, reading: Reading) {
   require reading.at > @heard_at
 
   claim @heard_at == reading.at
+
+  // All that's learned or forecast goes by the same temperature, which is the reading's own, or
+  // else the latest that's no more than two hours old.
+  claim identical(Pot { ..self, measured: old @measured }, (old self).having_taken_in(Reading {
+    ..reading,
+    celsius: (old self).celsius_for(reading),
+  }))
+
+  // One that stood in is no fresher for that, and a stuck scale's are ignored.
+  claim @measured
+    == if @is_stuck { none } else if reading.celsius is none { old @measured } else { reading }
+
+  fresh = if @measured is some(latest) and reading.at - latest.at <= time_to_reuse_celsius {
+    latest.celsius
+  } else {
+    none
+  }
+
+  @take_in(Reading { ..reading, celsius: reading.celsius else fresh })
+  if reading.celsius is not none { @measured = reading }
+  if @is_stuck { @measured = none }
+}
+
+fn Pot.take_in(edit self, reading: Reading) {
+  proved require reading.at > @heard_at
+
+  claim @heard_at == reading.at and @measured == old @measured
 
   // **A stuck scale.** All through a run of equal readings, it keeps what it knew at the first.
   claim keeps_plateau(old self, self, reading)

@@ -36,6 +36,12 @@ spec fn Pot.is_taking_in(self, reading: Reading) -> Bool {
   @lifted_at is none and reading.at == @heard_at and reading.grams >= @lightest
 }
 
+spec fn Pot.celsius_for(self, reading: Reading) -> Celsius? {
+  if reading.celsius is not none { return reading.celsius }
+  latest = try @measured
+  if latest.at + 2h < reading.at { none } else { latest.celsius }
+}
+
 spec fn Pot.is_repeated_by(self, reading: Reading) -> Bool {
   @lifted_at is none and reading.grams == @last.grams
 }
@@ -93,6 +99,13 @@ fn Pot.having_followed(take self, reading: Reading) -> Pot {
   require reading.at > @heard_at
 
   @follow(reading)
+  self
+}
+
+fn Pot.having_taken_in(take self, reading: Reading) -> Pot {
+  require reading.at > @heard_at
+
+  @take_in(reading)
   self
 }
 
