@@ -608,6 +608,17 @@ test "the usual dry point survives a trip, a restart and the next trip" {
   expect panel.press("").contains("Dry 3,700 g (usual)")
 }
 
+test "nine days of a trip teach how fast a pot dries, though not its usual dry point" {
+  away = List.filled(10, in_heat_to(3702)).join([]) + in_heat_to(4302)
+  var panel = panel_of(fall(4500, 4440) + soaked_to(4500) + fall(4499, 3700) + away)
+  panel.app.choices.apply(:back(Entry { at: now - 5m * (away.size - 1 + 100), back: now - 1m }))
+  panel.restart()
+  expect panel.press("").contains("Dry 4,440 g (usual)")
+  expect panel.press("d3700\r").contains("Dries g/h: 35 at")
+  expect panel.press("").contains(" 17h ")
+  expect panel.press("r1d\r").lines()[3] == "│ Water now, and find a helper or some shade │"
+}
+
 test "waterings before a trip is entered, or after it's called off, still set the dry point" {
   (at_first, before, after) = each(("", "", ""), ("r8d\rw", "r\r", ""), ("", "", "r8d\rw"))
   var panel = panel_of(moist_tomato())
