@@ -4,7 +4,9 @@ import ./advice { Trip, Verdict, judge }
 import ./bench { Bench, after_a_day, after_a_soak, dawn_of_test, is_near }
 import ./pot { Happening, Pot, Ruling }
 import ./trips { Entry }
-import ./weights { fall, moist_tomato, now, pot_of, soaked_to, thrice, tomato, tomato_at }
+import ./weights {
+  fall, moist_tomato, now, pot_of, readings_of, soaked_to, thrice, tomato, tomato_at,
+}
 
 const about = 20
 
@@ -737,4 +739,31 @@ test "however early and in whatever way a helper waters, the usual dry point sta
   }
 
   expect_learned(after_leaving(moist_tomato(), away), 4490, 3700, 790, within_grams: 5)
+}
+
+type Depth = Int where 50 <= it <= 800
+type Pace = Int where 2 <= it <= 3
+type Percent = Int where 0 <= it <= 100
+
+test "whatever drying teaches the rates with no trip saved teaches them with one" (
+  rounds: [(Depth, Pace); 8],
+  leaves: Percent,
+  returns: Percent,
+) {
+  readings = readings_of(
+    fall(4500, 4200) + rounds.flat_map(((depth, pace)) => {
+      soaked_to(4500) + List.filled_by(depth / pace, step => 4500 - pace * (step + 1))
+    })
+  )
+
+  (first, length) = (readings[0], now - readings[0].at)
+  trip = Entry { at: first.at + length * leaves / 200, back: now - length * returns / 200 }
+  var at_home = Pot.new(first) else panic("it starts on the scale")
+  var away = Pot.new(first, trips: [trip]) else panic("it starts on the scale")
+  for reading in readings[1..] {
+    (known_at_home, known_away) = (at_home.drying, away.drying)
+    at_home.record(reading)
+    away.record(reading)
+    expect at_home.drying == known_at_home or away.drying != known_away
+  }
 }
