@@ -15,7 +15,7 @@
 8. A pot whose scale is stuck, by README.md's rule, is never called safe, and its stuck hours never slow its forecast.
 9. If the helper's plan is followed, no pot reaches its dry point before I'm back, by the forecast, unless the plan names it under "Dry anyway" or "Check by hand".
 10. Nobody is told to give a pot more than it has been seen to hold, or than the forecast gives it room for then.
-11. Watering during a trip never counts as my habit, apart from a pot's first watering.
+11. Watering during a trip never counts as my habit, apart from a pot's first watering. Drying that would teach the rates with no trip saved teaches them with one too.
 12. With a measure, every amount that the helper is given is a whole number of measures.
 13. With no measure, amounts are in steps of 5 ml, and nothing in a plan depends on the rules for a measure.
 
@@ -54,7 +54,7 @@
 - The full weight is the highest of the last three waterings that drained or set a record. It's shown with ≥ until one has drained.
 - The usual dry point is the median of how far below full the pot was before its last five waterings, or the lesser of the middle two. Those during a trip are left out, apart from the pot's first. It's never further below full than the pot has been seen to hold. If a watering lowers the full weight, those distances shrink by as much, so the dry point stays where it was.
 - A chosen dry point starts at the weight that was typed. It moves with whatever is put on or taken off, and rises as the full weight sets records, apart from the pot's first watering that drains. Emptied run-off, a rise that's corrected or undone, and a fall in the full weight don't move it. If the readings don't go back to when it was typed, it's the distance below full that it was then.
-- Rates are learned in bands of 5 °C, and every two days all that has been learned counts for half, at every temperature. Nothing is learned while a pot is over a quarter deeper than its usual dry point, since it may be wilting.
+- Rates are learned in bands of 5 °C, and every two days all that has been learned counts for half, at every temperature. Nothing is learned while a pot is over a quarter deeper than both its usual dry point and the one that it would have with no trips, since it may be wilting.
 - A temperature with under two hours to its name takes the nearest cooler rate plus a third for each 5 °C, or else the nearest warmer rate. It keeps its own old rate if that's faster.
 - Warmer weather takes the fastest rate on the way up from the latest day's temperature, so it never slows a forecast.
 - The forecast repeats the latest day's temperatures, and goes on counting down while a scale is silent or its pot is lifted.

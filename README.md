@@ -100,7 +100,7 @@ The proofs say that the panel keeps to its rules, here and in NOTES.md, for any 
   - So a reading under half of the least that the pot has ever weighed is always a lift.
   - A sudden drop to under three quarters of those weights stops the learning too, until the weight comes back or falls further. A lift that leaves more than that on the scale is treated as any other drop.
 - **Drainage.** Once the weight jumps past the last calm weight by more than the noise, nothing counts as use or drying for at least an hour. The same goes for a drip that adds that much within one half-hour span. When a longer flow has died down is only tested. A watering that follows a picking or a lift, and doesn't pass the weight before it, isn't covered.
-- **Drying.** Half an hour in which the pot did nothing but dry, with no long silence, counts as use. It also teaches the rate at its temperature, unless the pot is over a quarter deeper than its usual dry point. That's so even if you chose a deeper one.
+- **Drying.** Half an hour in which the pot did nothing but dry, with no long silence, counts as use. It also teaches the rate at its temperature, unless the pot is over a quarter deeper than both its usual dry point and the one that it would have if waterings during trips counted. That's so even if you chose a deeper one.
 - **Picking.** A drop that's too fast for drying, by the limits in NOTES.md, isn't counted as use. Nor is one in small steps that add up to that within five minutes.
   - The pot looks no thirstier while the scale steadies. The full weight and the usual dry point then fall by as much, less the drying expected meanwhile. That doesn't cover run-off, a load, or fruit that's picked while the pot is draining.
   - A drop just before a watering is a picking exactly by the rule above, if the panel has kept track of that drop. Which drops it keeps track of while you handle a pot is only tested.

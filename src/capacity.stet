@@ -15,6 +15,8 @@ pub type Capacity {
   // How far below full it was before each of the latest waterings at home, or its first. These
   // shrink if the full weight falls, since the pot was no lighter then for that.
   depths: List<Int> = [],
+  // The same, for all waterings. It's what `depths` would be with no trips.
+  all_depths: List<Int> = [],
   // Until water has run out of the pot, its full weight may be more than has been seen.
   pub readonly has_overflowed: Bool = false,
   // The most grams that it has kept from one watering.
@@ -25,13 +27,26 @@ pub type Capacity {
   // The first watering gives it a full weight, a dry point below that, and an amount that it holds.
   claim (@fills.size > 0) == (@most_held > 0) and (@depths.size > 0) == (@most_held > 0)
   claim every depth in @depths { depth > 0 }
+  claim @all_depths.size <= 5 and (@all_depths.size > 0) == (@most_held > 0)
 
 // The rules for what's learned, apart from the code that follows them. Claims use this to say what
 // several steps in a row come to, as when a watering is learned from again without its run-off.
-pub spec data Learned { fills: List<Int>, depths: List<Int>, has_overflowed: Bool, most_held: Int }
+pub spec data Learned {
+  fills: List<Int>,
+  depths: List<Int>,
+  all_depths: List<Int>,
+  has_overflowed: Bool,
+  most_held: Int,
+}
 
 pub spec fn Capacity.learned(self) -> Learned {
-  Learned { fills: @fills, depths: @depths, has_overflowed: @has_overflowed, most_held: @most_held }
+  Learned {
+    fills: @fills,
+    depths: @depths,
+    all_depths: @all_depths,
+    has_overflowed: @has_overflowed,
+    most_held: @most_held,
+  }
 }
 
 // The full weight is the highest of the last three waterings that drained or set a record.
@@ -58,9 +73,20 @@ pub spec fn Learned.watered(
   Learned {
     fills,
     depths: depths.map(depth => max(depth - fall, 1)),
+    all_depths: latest(@all_depths + [full - before], 5).map(depth => max(depth - fall, 1)),
     has_overflowed: @has_overflowed or has_drained,
     most_held: max(@most_held, after - before),
   }
+}
+
+// After each watering, `all_depths` are the depths of the same pot with no trips.
+pub proof fn ignores_trips(away: Learned, home: Learned, watering: Watering) {
+  require away.fills == home.fills and away.all_depths == home.depths
+
+  spec (before, after, has_drained) = (watering.before, watering.after, watering.has_drained)
+  spec next_away = away.watered(before, after, has_drained, watering.is_on_trip)
+  spec next_home = home.watered(before, after, has_drained, false)
+  claim next_away.fills == next_home.fills and next_away.all_depths == next_home.depths
 }
 
 pub spec fn Learned.moved(self, grams: Int) -> Learned {
@@ -118,10 +144,29 @@ pub fn Capacity.usual_depth(self) -> Int? {
   // A full pot isn't dry, and a dry one is never missing more than it has been seen to hold.
   claim if result is some(depth) { 0 < depth <= @most_held }
 
-  if @depths.is_empty() { return none }
-  sorted = @depths.sorted()
-  proof middle_is_median(sorted, @depths)
-  min(sorted[(@depths.size - 1) / 2], @most_held)
+  min(try median(@depths), @most_held)
+}
+
+// What the usual depth would be if waterings during trips counted toward it.
+pub fn Capacity.depth_ignoring_trips(self) -> Int? {
+  claim (result is none) == (@full() is none)
+  claim if result is some(depth) {
+    any middle in @all_depths {
+      is_median(middle, @all_depths) and depth == min(middle, @most_held)
+    }
+  }
+
+  min(try median(@all_depths), @most_held)
+}
+
+fn median(values: [Int]) -> Int? {
+  claim (result is none) == values.is_empty()
+  claim if result is some(middle) { values.has(middle) and is_median(middle, values) }
+
+  if values.is_empty() { return none }
+  sorted = values.sorted()
+  proof middle_is_median(sorted, values)
+  sorted[(values.size - 1) / 2]
 }
 
 // Returns false if the pot couldn't have kept that much, so something was put on it.
@@ -178,8 +223,10 @@ pub fn Capacity.water(edit self, watering: Watering) {
     push_latest(edit @depths, full - watering.before, depths_kept)
   }
 
+  push_latest(edit @all_depths, full - watering.before, depths_kept)
   fall = full - (@fills.max() else panic("a first watering sets a record"))
   @depths = @depths.map(depth => max(depth - fall, 1))
+  @all_depths = @all_depths.map(depth => max(depth - fall, 1))
   if @has_overflowed or not watering.has_drained { @drift.grown += full - fall - known }
   @has_overflowed = @has_overflowed or watering.has_drained
   @most_held = max(@most_held, watering.after - watering.before)

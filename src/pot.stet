@@ -671,11 +671,13 @@ fn Pot.disturbance_from(self, before: Reading, reading: Reading) -> Disturbance 
 }
 
 // A plant that's short of water uses less, and that says nothing about its thirst after a watering.
+// A depth that it's often watered at is no such shortage, even if that's only been during trips.
 fn Pot.may_be_wilting(self) -> Bool {
   @drying.is_learned()
     and @grams_below_full() is some(depth)
     and @capacity.usual_depth() is some(usual)
-    and 4 * depth > 5 * usual
+    and @capacity.depth_ignoring_trips() is some(lately)
+    and 4 * depth > 5 * max(usual, lately)
 }
 
 fn Pot.wait_until_steady(edit self, disturbance: Disturbance, reading: Reading, was_lifted: Bool) {

@@ -159,12 +159,14 @@ spec fn Pot.dries_since_rise(self, pour: Pour, to: Reading) -> Int {
 }
 
 // A span of drying is learned from, unless the pot is over a quarter deeper than its usual dry
-// point.
+// point, and than the one that it would have with no trips.
 spec fn Pot.learns_rate(self, next: Drying, start: Reading, end: Reading) -> Bool {
   if @drying.is_learned()
       and @capacity.full() is some(full)
       and @capacity.usual_depth() is some(usual)
-      and 4 * (full - @last.grams - usual) > usual {
+      and 4 * (full - @last.grams - usual) > usual
+      and @capacity.depth_ignoring_trips() is some(with_no_trips)
+      and 4 * (full - @last.grams - with_no_trips) > with_no_trips {
     identical(next, @drying)
   } else {
     next.has_counted(
