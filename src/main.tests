@@ -220,6 +220,25 @@ test "--plan gives only the reason if there's no plan" {
   expect main() == 1 and Stdout.out.is_empty() and Log.lines == ["thirsty: {reason}"]
 }
 
+test "--plan prints no sheet if it has read no pot" {
+  before_printing("r4d\r")
+  good = lines_of("Tomato", moist_tomato(), until: Clock.now())
+  (text, skipped): (Text, List<Text>) = each(
+    ("", []),
+    (
+      good.replace(",", ";"),
+      ["thirsty: Skipped 3217 lines. Line 3217: expected time,pot,grams,celsius"],
+    ),
+    (good.replace("\n", "\r"), []),
+  )
+  Fs.write_file("scales.csv", text)
+  expect main() == 1 and Stdout.out.is_empty()
+  expect Log.lines
+    == skipped + [
+      "thirsty: No pots to plan for. It takes a file, and not a pipe, with lines of time,pot,grams,celsius",
+    ]
+}
+
 test "--plan fails if it can't read the file or print the sheet" {
   before_printing("r8d\r")
   if each(true, false) { _ = Fs.files.swap_remove("scales.csv") } else { Stdout.lost = true }

@@ -64,6 +64,11 @@ assert sheet.stderr == b"" and b"\x1b" not in sheet.stdout and b"\x07" not in sh
 assert b"Rogue" in sheet.stdout and sheet.stdout.count(b" 18:00\n  ") >= 89, sheet.stdout
 assert Path("choices.json").read_bytes() == saved
 
+piped = subprocess.run(
+    [command[0], "/dev/stdin", *command[2:], "--plan"], input=readings, capture_output=True
+)
+assert (piped.returncode, piped.stdout) == (1, b"") and b"pipe" in piped.stderr, piped.stdout
+
 for measure in (10, 237, 5000):
     Path("choices.json").write_text(json.dumps({**json.loads(saved), "measure": measure}))
     sheet = subprocess.run([*command, "--plan"], capture_output=True, check=True, text=True).stdout
