@@ -29,6 +29,9 @@ pub data Plan {
 pub fn Plan.new(pots: Map<Text, Pot>, choices: Choices, trip: Trip, local: Zone) -> Plan {
   claim succeeds == (0s < trip.back - trip.now <= 2160h)
 
+  // A plan with no visits is never just a plan with no pots.
+  claim if succeeds { result.courses.size + result.doubted.size > 0 }
+
   // Every pot that's in doubt is named. Every pot that has been watered is followed to the return,
   // so Course's claims hold for it all through the trip, and one that hasn't is in doubt.
   claim if succeeds {
