@@ -18,6 +18,7 @@
 11. Watering during a trip never counts as my habit, apart from a pot's first watering. Drying that would teach the rates with no trip saved teaches them with one too.
 12. With a measure, every amount that the helper is given is a whole number of measures.
 13. With no measure, amounts are in steps of 5 ml, and nothing in a plan depends on the rules for a measure.
+14. "No visits needed" is only ever said when there's a pot to judge.
 
 ## Other rules
 ### Readings
@@ -71,4 +72,5 @@
 - A measure is typed in digits alone, so `200 ml` and `1,000` are refused. Measures are counted from the pot's room to the gram, and not from the nearest 5 ml.
 - With a measure, a pot that wouldn't last until the next visit, but can't take one at this, is shown as "no room for a measure". If a pot won't last and the measure rules out every visit, the plan says that.
 - The plan stays open when a return time is entered. Pots are in order of name under every heading, whatever their case.
+- A file whose pots have all been forgotten, or whose scales have only been empty, has no pot to plan for. A pot that has never been watered is one, and is under "Check by hand".
 - `--plan` replaces any control characters in a name, and counts skipped lines on standard error.

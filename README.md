@@ -41,7 +41,7 @@ If you give the helper's measure with `m`, each amount at a visit is as many who
 
     tmp/main tmp/sample.csv --choices tmp/choices.json --plan > tmp/plan.txt
 
-That prints the same plan as plain text, by the choices that you made in the panel, and saves nothing. If there's no return time, or the trip is too long, it says so on standard error and exits with 1.
+That prints the same plan as plain text, by the choices that you made in the panel, and saves nothing. If there's no return time, the trip is too long or it has read no pot, it prints no sheet, says so on standard error and exits with 1. It reads no pots from a pipe.
 
 You and a helper both water early for a trip. So from when you enter a return time until it passes or you call it off, waterings don't count toward a pot's usual dry point, unless it's the pot's first. They teach everything else. A return time that's entered weeks ahead therefore leaves out those weeks too. A trip that an older version saved counts from when the panel is next opened.
 
@@ -115,7 +115,7 @@ The proofs say that the panel keeps to its rules, here and in NOTES.md, for any 
   - A pot is marked for watering exactly if the forecast takes it to its dry point by your return, and a later return never unmarks it. An amount is called enough exactly if it is, by that forecast.
   - The forecast counts every hour at the rate for its temperature. Expecting warmer weather never slows it, but may not speed it up.
   - A pot is never marked as lasting if it's off its scale, on a stuck scale, silent or unsettled for over six hours, not yet learned, or already at its dry point.
-- **The helper's plan** is made exactly if your return is still to come, and no more than 90 days off.
+- **The helper's plan** is made exactly if your return is still to come and no more than 90 days off, and there's a pot.
   - Every pot that's in doubt is marked to be checked, with its reason.
   - Every pot that has been watered stays above its dry point until you're back, by the forecast and the plan's amounts, unless it's marked as dry anyway.
   - No amount is more than the pot holds, or than the forecast gives it room for. The forecast goes on counting past the dry point, so a pot that has been dry may have less room than that.

@@ -227,7 +227,7 @@ test "--plan prints no sheet if it has read no pot" {
     ("", []),
     (
       good.replace(",", ";"),
-      ["thirsty: Skipped 3217 lines. Line 3217: expected time,pot,grams,celsius"],
+      ["thirsty: Skipped 3,217 lines. Line 3217: expected time,pot,grams,celsius"],
     ),
     (good.replace("\n", "\r"), []),
   )

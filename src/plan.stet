@@ -11,6 +11,7 @@ const longest_trip = 90 * 24h
 pub table NoPlan | message: Str {
   no_trip        | "No return time"
   too_long       | "Too long to plan"
+  no_pots        | "No pots to plan for. It takes a file, and not a pipe, with lines of time,pot,grams,celsius"
 }
 
 pub data Doubted { name: Text, doubt: Doubt }
@@ -27,7 +28,7 @@ pub data Plan {
 }
 
 pub fn Plan.new(pots: Map<Text, Pot>, choices: Choices, trip: Trip, local: Zone) -> Plan {
-  claim succeeds == (0s < trip.back - trip.now <= 2160h)
+  claim succeeds == (0s < trip.back - trip.now <= 2160h and pots.size > 0)
 
   // A plan with no visits is never just a plan with no pots.
   claim if succeeds { result.courses.size + result.doubted.size > 0 }
@@ -75,6 +76,7 @@ pub fn Plan.new(pots: Map<Text, Pot>, choices: Choices, trip: Trip, local: Zone)
 
   if not trip.is_planned() { fail NoPlan.no_trip }
   if trip.back - trip.now > longest_trip { fail NoPlan.too_long }
+  if pots.is_empty() { fail NoPlan.no_pots }
 
   var courses = List<Course>(), doubted = List<Doubted>()
   for name, pot in pots {
