@@ -295,6 +295,36 @@ test "a chosen dry point is the weight that was typed, less only what's picked s
   expect panel.press("").contains("Dry {(3650 - fruit).with_commas()} g (chosen)")
 }
 
+test "a dry point that's typed just after a picking isn't moved by it" {
+  picking = each([4100] + fall(3498, 3493), [3499])
+  var panel = panel_of(tomato_at(3900) + picking)
+  expect panel.press("d3300\r").contains("Dry 3,300 g (chosen)")
+  expect panel.press("r1d\r").lines()[3] == "│ Water now │"
+
+  panel.follow(fall(picking[picking.size - 1] - 1, 3310))
+  panel.app.must_reread = each(false, true)
+  expect panel.press("").lines()[3] == "│ Water now │"
+  expect panel.press("w").contains("Dry 3,300 g (chosen)")
+}
+
+test "a dry point that's typed just before a picking moves with it" {
+  var panel = panel_of(tomato_at(3900))
+  _ = panel.press("d3700\r")
+  panel.follow([4100] + fall(3498, 3310))
+  expect panel.press("").contains("Dry 3,300 g (chosen)")
+}
+
+test "a dry point that's typed just after a stake isn't moved by it" {
+  var panel = panel_of(tomato_at(3900) + fall(4399, 4397))
+  _ = panel.press("xn")
+  expect panel.press("d4200\r").contains("Dry 4,200 g (chosen)")
+  expect panel.press("").contains(" 16h 2")
+
+  panel.follow(fall(4396, 4360))
+  panel.app.must_reread = each(false, true)
+  expect panel.press("").contains("Dry 4,200 g (chosen)") and panel.press("").contains(" 13h 2")
+}
+
 test "a dry point keeps its distance below full if it's older than the readings, or has no time" {
   var panel = panel_of(fall(4200, 3700) + soaked_to(4500) + fall(4499, 4400))
   typed: TypedWeight? = each(none, TypedWeight { grams: 3000, at: now - 1000h })
