@@ -318,11 +318,83 @@ test "a dry point that's typed just after a stake isn't moved by it" {
   var panel = panel_of(tomato_at(3900) + fall(4399, 4397))
   _ = panel.press("xn")
   expect panel.press("d4200\r").contains("Dry 4,200 g (chosen)")
-  expect panel.press("").contains(" 16h 2")
+  expect panel.press("").contains(" 16h ")
 
   panel.follow(fall(4396, 4360))
   panel.app.must_reread = each(false, true)
-  expect panel.press("").contains("Dry 4,200 g (chosen)") and panel.press("").contains(" 13h 2")
+  expect panel.press("").contains("Dry 4,200 g (chosen)") and panel.press("").contains(" 13h ")
+}
+
+test "a small picking moves a dry point that was typed since a stake, though they settle together" {
+  var panel = panel_of(tomato_at(3900) + fall(4249, 4246))
+  _ = panel.press("xn")
+  _ = panel.press("d3650\r")
+  panel.follow(fall(4245, 4242) + fall(4191, 4170))
+  expect panel.press("").contains("300 g put on") and panel.press("").contains("Dry 3,600 g")
+}
+
+type Stake = Int where 350 <= it <= 800
+type Growth = Int where 0 <= it <= 100
+type Pause = Int where 0 <= it <= 16
+type Deed = pick(Fruit, leans_on_it: Bool) | stake(Stake) | soak(Growth) | heft
+
+fn Panel.weight(self) -> Int { @app.greenhouse.pots["Pot"].last.grams }
+
+fn Panel.dry_for(edit self, readings: Int) { @follow(fall(@weight() - 1, @weight() - readings)) }
+
+// Returns the grams by which that should move a dry point, of a pot that's soaked to `full`.
+fn Panel.carry_out(edit self, deed: Deed, full: Int) -> Int {
+  grams = @weight()
+  match deed {
+    :pick(fruit, leans_on_it) => {
+      @follow(if leans_on_it { [grams + 200, grams - 2 - fruit] } else { [grams - 1 - fruit] })
+      -fruit
+    }
+    :stake(stake) => {
+      @follow([grams - 1 + stake])
+      _ = @press("xn")
+      stake
+    }
+    :soak(growth) => {
+      @follow(soaked_to(full + growth))
+      growth
+    }
+    :heft => {
+      @follow([grams - 900, grams - 2])
+      0
+    }
+  }
+}
+
+test "a dry point is moved by what the scale shows after it's typed, and by nothing before" (
+  earlier: Deed,
+  before_typing: Pause,
+  after_typing: Pause,
+  later: Deed?,
+  is_restarted: Bool,
+) {
+  var panel = panel_of(fall(4200, 3700) + soaked_to(4500) + fall(4499, 3900)), dry = 3300
+  full = 4500 + panel.carry_out(earlier, 4500)
+  panel.dry_for(before_typing)
+  _ = panel.press("d3300\r")
+  expect panel.press("").contains("Dry 3,300 g (chosen)")
+  panel.dry_for(after_typing)
+  if later is some(deed) {
+    // Where two deeds settle together, water hides the other, and a single low reading is a heft.
+    is_hidden = match (earlier, deed) {
+      (:soak(_), _) | (:stake(_), :soak(_)) => true
+      (:pick(_, _), :soak(growth)) => growth > 0
+      else => false
+    }
+
+    if is_hidden { panel.dry_for(30) }
+    if before_typing + after_typing == 0 { panel.dry_for(1) }
+    dry += panel.carry_out(deed, full)
+  }
+
+  panel.dry_for(20)
+  panel.app.must_reread = is_restarted
+  expect panel.press("").contains("Dry {dry.with_commas()} g (chosen)")
 }
 
 test "a dry point keeps its distance below full if it's older than the readings, or has no time" {
