@@ -19,6 +19,7 @@
 12. With a measure, every amount that the helper is given is a whole number of measures.
 13. With no measure, amounts are in steps of 5 ml, and nothing in a plan depends on the rules for a measure.
 14. "No visits needed" is only ever said when there's a pot to judge.
+15. Nothing that the scale showed before I typed a dry point moves it, settled or not.
 
 ## Other rules
 ### Readings
@@ -54,7 +55,8 @@
 ### Learning and advice
 - The full weight is the highest of the last three waterings that drained or set a record. It's shown with ≥ until one has drained.
 - The usual dry point is the median of how far below full the pot was before its last five waterings, or the lesser of the middle two. Those during a trip are left out, apart from the pot's first. It's never further below full than the pot has been seen to hold. If a watering lowers the full weight, those distances shrink by as much, so the dry point stays where it was.
-- A chosen dry point starts at the weight that was typed. It moves with whatever is put on or taken off, and rises as the full weight sets records, apart from the pot's first watering that drains. Emptied run-off, a rise that's corrected or undone, and a fall in the full weight don't move it. If the readings don't go back to when it was typed, it's the distance below full that it was then.
+- A chosen dry point starts at the weight that was typed. It moves with whatever is put on or taken off afterward, and rises as the full weight sets records, apart from the pot's first watering that drains. Emptied run-off, a rise that's corrected or undone, and a fall in the full weight don't move it. If the readings don't go back to when it was typed, it's the distance below full that it was then.
+- Until a change has settled, a dry point that's typed after it is compared with the weight on the scale, and `d` gives the full weight with that change. The pot's own "Full" waits for it to settle.
 - Rates are learned in bands of 5 °C, and every two days all that has been learned counts for half, at every temperature. Nothing is learned while a pot is over a quarter deeper than both its usual dry point and the one that it would have with no trips, since it may be wilting.
 - A temperature with under two hours to its name takes the nearest cooler rate plus a third for each 5 °C, or else the nearest warmer rate. It keeps its own old rate if that's faster.
 - Warmer weather takes the fastest rate on the way up from the latest day's temperature, so it never slows a forecast.

@@ -67,6 +67,9 @@ A scale can't settle everything, so these get simple rules. Your word by `x` out
 - **An early dry point.** A pot's first watering that drains, also into a saucer that you then empty, doesn't move a dry point that you chose. It shows room that hadn't been seen. Any other watering that sets a record is taken for growth, and raises it by as much.
   - If the plant has grown since you chose it, and that only shows at the first soaking, the dry point is that much too low. The pot may then be left off the list, so choose it again.
   - Larger and larger waterings that don't drain raise it, and so does the second soaking if the first ran straight past dry compost. The pot then looks thirstier, as it does until the saucer is emptied.
+- **A dry point that's typed while a change is settling.** It's for the pot as it stands, so nothing that the scale had shown moves it. If the scale jumps again before it has settled, the two settle as one change, and only the part that came afterward moves it.
+  - Two that cancel out don't move it, and nor does a picking that water hides. A drop counts as shown as far as the scale had fallen, even if that was a heft.
+  - A gain that's followed by a drop only counts as two changes if you said with `x` that it wasn't water. Otherwise the drop may not lower the dry point, and the pot looks thirstier.
 - **A heavy saucer.** A drop of over a quarter of the weight may be the pot leaving its saucer, so it's only a picking once what's left is seen to dry.
   - A harvest that large is missed if a top-up follows before then. The pot then looks thirstier.
   - If the saucer weighs over three times the dry pot, or its run-off evaporates meanwhile, a lift shows as a picking. A long spell away then makes the pot look wetter, and seem to dry more slowly. Lift both together.

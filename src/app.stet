@@ -121,10 +121,14 @@ pub fn App.enter_measure(edit self) {
 // The typed weight, and the depth that it would give this pot.
 pub fn App.typed_dry_point(self, name: Str) -> (Depth, TypedWeight) {
   pot = @greenhouse.pots.get(name) else fail BadDryPoint.never_watered
-  full = pot.capacity.full() else fail BadDryPoint.never_watered
+  (some(settled), some(standing)) =
+    (pot.capacity.full(), pot.full_as_it_stood(pot.heard_at)) else fail BadDryPoint.never_watered
   grams =
     @typed.trim().trim_suffix("g").trim().replace(",", "").to_int() else fail BadDryPoint.unreadable
   if grams <= 0 { fail BadDryPoint.unreadable }
+
+  // A drop that hasn't settled may only be a hand, so it's no reason to refuse.
+  full = if grams < standing { standing } else { settled }
   if grams >= full { fail BadDryPoint.too_heavy }
   (Depth(full - grams), TypedWeight { grams, at: pot.heard_at })
 }

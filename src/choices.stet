@@ -105,5 +105,16 @@ pub fn Choices.depth_of(self, name: Str, pot: Pot) -> Int? {
   chosen = try @pots.get(name)
   typed = chosen.typed else return chosen.depth
   dry = pot.full_weights.dry_point(typed.grams, typed.at) else return chosen.depth
-  max((try pot.capacity.full()) - dry, 1)
+  max((try pot.full_as_it_stood(typed.at)) - dry, 1)
+}
+
+// What this pot weighs at its dry point, if one was chosen.
+pub fn Choices.dry_point_of(self, name: Str, pot: Pot) -> Int? {
+  full = if @pots.get(name)?.typed is some(typed) {
+    pot.full_as_it_stood(typed.at)
+  } else {
+    pot.capacity.full()
+  }
+
+  (try full) - try @depth_of(name, pot)
 }

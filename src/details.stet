@@ -12,9 +12,9 @@ import ./words
 const events_width = 36
 const muted = Style { dim: true }
 
-pub fn show(pot: Pot, row: Row, is_depth_chosen: Bool, trip: Trip, local: Zone) {
+pub fn show(pot: Pot, row: Row, chosen_dry_point: Int?, trip: Trip, local: Zone) {
   ui.panel(row.name, height: :fill, padding: (1, 0), () => {
-    ui.label(weights(pot, row, is_depth_chosen))
+    ui.label(weights(pot, row, chosen_dry_point))
     ui.text(rates(pot.drying))
     ui.row(height: :fill, gap: 2, () => {
       ui.canvas((edit frame) => chart.draw(edit frame, pot, row.gauge, trip))
@@ -23,12 +23,15 @@ pub fn show(pot: Pot, row: Row, is_depth_chosen: Bool, trip: Trip, local: Zone) 
   })
 }
 
-fn weights(pot: Pot, row: Row, is_depth_chosen: Bool) -> Text {
+fn weights(pot: Pot, row: Row, chosen_dry_point: Int?) -> Text {
   (some(full), some(gauge)) = (pot.capacity.full(), row.gauge)
     else return "Water it until it drains, to show the panel its full weight."
   [
     "Full {if pot.capacity.has_overflowed { "" } else { "≥ " }}{words.grams(full)}",
-    "Dry {words.grams(full - gauge.depth)} ({if is_depth_chosen { "chosen" } else { "usual" }})",
+    match chosen_dry_point {
+      some(dry) => "Dry {words.grams(dry)} (chosen)"
+      none => "Dry {words.grams(full - gauge.depth)} (usual)"
+    },
     "Holds {words.milliliters(pot.capacity.most_held)}",
     "Used {words.milliliters(max(pot.used, 0))}",
   ].join(" · ")

@@ -70,7 +70,8 @@ fn ask_measure(edit state: App) {
 
 fn ask_dry_point(edit state: App, name: Str) {
   dialog(edit state, "At what weight is {name} dry?", (edit asking) => {
-    if asking.greenhouse.pots.get(name) is some(pot) and pot.capacity.full() is some(full) {
+    if asking.greenhouse.pots.get(name) is some(pot)
+        and pot.full_as_it_stood(pot.heard_at) is some(full) {
       ui.label(
         "It weighs {words.grams(pot.last.grams)} now, and {words.grams(full)} when it's full."
       )

@@ -4,8 +4,9 @@ part pot_rules
 import ./capacity { Capacity, Learned, Watering }
 import ./dips { Dip, Dips }
 import ./drying { Drying }
-import ./full_weights { FullWeights }
+import ./full_weights { Drift, FullWeights }
 import ./history { History }
+import ./levels { Level, Levels }
 import ./noise { Noise, coarsest_step }
 import ./reading { Celsius, Reading }
 import ./saucer { Rise, Saucer, all_follow }
@@ -103,7 +104,7 @@ pub type Pot {
   pub readonly used: Int = 0,
   pub readonly drying: Drying = Drying.new(),
   pub readonly capacity: Capacity = Capacity.new(),
-  pub readonly full_weights: FullWeights = FullWeights.new(),
+  pub readonly full_weights: FullWeights,
   // The latest temperature in each hour of the day, in UTC.
   pub readonly temperatures: [Celsius?; 24] = [none; 24],
   pub readonly events: List<Event> = [],
@@ -122,6 +123,8 @@ pub type Pot {
   // only taken for a picking once what's left has been seen to.
   may_have_left: Bool = false,
   saucer: Saucer = Saucer.new(),
+  // What the scale has shown since the pot was last drying, or came back from a drop.
+  levels: Levels = Levels.new(),
   plateau: Plateau? = none,
   // The least that it has ever weighed on its scale.
   lightest: ProofOnly<Int>,
@@ -169,6 +172,7 @@ pub fn Pot.new(
     last: first,
     heard_at: first.at,
     phase: :draining(pour),
+    full_weights: FullWeights.new(first.at),
     recent: first,
     measured: if first.celsius is none { none } else { first },
     rulings,
@@ -537,8 +541,32 @@ fn Pot.follow(edit self, reading: Reading) {
   @noise.observe(reading.grams - @last.grams)
   @last = reading
   if @phase == :drying(reading) or reading.at - @recent.at >= time_to_add_up { @recent = reading }
-  if @capacity.full() is not none { @full_weights.note(reading.at, @capacity.drift) }
+  if @phase is :drying(_) {
+    @full_weights.note(reading.at, @capacity.drift, replace(edit @levels, Levels.new()))
+  } else {
+    @levels.see(@latest_level(), @noise.margin())
+  }
+
   @history.add(reading.at, @last_believed().grams)
+}
+
+fn Pot.latest_level(self) -> Level {
+  first = if @levels.latest() is some(level) and @is_still_at(level) { level.first } else { @last }
+  grams = -@sudden_loss(@last_calm(), @last)
+  is_no_water = grams < 0 or (@phase is :draining(pour) and @ruling_on(pour) == some(false))
+  is_held = @last.at - first.at >= time_to_steady and not @may_have_left
+  Level { first, last: @last, grams, is_solid: is_held and is_no_water }
+}
+
+fn Pot.is_still_at(self, level: Level) -> Bool {
+  not [level.first, level.last].any(from => @is_rise(from, @last) or @is_sudden_drop(from, @last))
+}
+
+// The full weight, with any change that the scale had shown by that time and that isn't believed
+// yet. A dry point that was typed then already allows for it.
+pub fn Pot.full_as_it_stood(self, at: Moment) -> Int? {
+  moved = -@sudden_loss(@last_believed(), @last)
+  (try @capacity.full()) + moved - @levels.part_after(at, Drift { moved }).moved
 }
 
 // How far below its full weight the pot is, as of the latest reading that can be believed. Returns
@@ -688,6 +716,7 @@ fn Pot.wait_until_steady(edit self, disturbance: Disturbance, reading: Reading, 
     @phase = :draining(Pour.new(before, reading, dips))
   } else if was_lifted or @is_rise(still, reading) or @is_sudden_drop(still, reading) {
     is_back = @sudden_loss(before, reading) <= @noise.margin()
+    if is_back { @levels = Levels.new() }
     @phase = :unsteady(Disturbance {
       before,
       still: reading,

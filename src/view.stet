@@ -122,8 +122,8 @@ fn pots_screen(edit state: App, now: Moment, screen_rows: Size) {
   name = rows[current].name
   pot = state.greenhouse.pots[name]
   if screen_rows >= rows_for_details {
-    is_depth_chosen = state.choices.depth_of(name, pot) is not none
-    details.show(pot, rows[current], is_depth_chosen, state.trip(now), state.local)
+    chosen_dry_point = state.choices.dry_point_of(name, pot)
+    details.show(pot, rows[current], chosen_dry_point, state.trip(now), state.local)
   }
 
   if question_for(name, pot) is some(question) { state.ask(question) }

@@ -333,6 +333,30 @@ test "a small picking moves a dry point that was typed since a stake, though the
   expect panel.press("").contains("300 g put on") and panel.press("").contains("Dry 3,600 g")
 }
 
+test "a dry point is typed for the full weight as it stands, before that has settled" {
+  (change, dry) = each((fall(4899, 4897), 4700), ([4100] + fall(3498, 3497), 3300))
+  var panel = panel_of(tomato_at(3900) + change)
+  expect panel.press("d{dry}").contains("791 g below full")
+  expect panel.press("\r").contains("Dry {dry.with_commas()} g (chosen)")
+}
+
+test "what came and went doesn't move a dry point, but a pruning that the scale hadn't shown does" {
+  passing: List<Int> = each([3000], [4100], [0], fall(7399, 7396), List.filled(4, 2500))
+  pruned = each(0, 200)
+  var panel = panel_of(tomato_at(3900) + passing)
+  _ = panel.press("d3600\r")
+  panel.follow([3899 - passing.size] + fall(3898 - passing.size - pruned, 3660))
+  expect panel.press("").contains("Dry {(3600 - pruned).with_commas()} g (chosen)")
+}
+
+test "a dry point stays where it was typed if the pot's only watering turns out to be a cane" {
+  var panel = panel_of(fall(4200, 3700) + fall(4199, 4170))
+  _ = panel.press("d4100\r")
+  _ = panel.press("xn")
+  panel.follow(soaked_to(5000) + fall(4999, 4900))
+  expect panel.press("").contains("Full 4,991 g · Dry 4,100 g (chosen)")
+}
+
 type Stake = Int where 350 <= it <= 800
 type Growth = Int where 0 <= it <= 100
 type Pause = Int where 0 <= it <= 16
