@@ -192,10 +192,11 @@ pub fn Pot.record(edit self, reading: Reading) {
 
   // All that's learned or forecast goes by the same temperature, which is the reading's own, or
   // else the latest that's no more than two hours old.
-  claim identical(Pot { ..self, measured: old @measured }, (old self).having_taken_in(Reading {
-    ..reading,
-    celsius: (old self).celsius_for(reading),
-  }))
+  spec meant = Reading { ..reading, celsius: (old self).celsius_for(reading) }
+  claim identical(
+    Pot { ..self, measured: old @measured },
+    (old self).having_seen_steps(meant).having_taken_in(meant),
+  )
 
   // One that stood in is no fresher for that, and a stuck scale's are ignored.
   claim @measured
@@ -207,7 +208,9 @@ pub fn Pot.record(edit self, reading: Reading) {
     none
   }
 
-  @take_in(Reading { ..reading, celsius: reading.celsius else fresh })
+  filled = Reading { ..reading, celsius: reading.celsius else fresh }
+  @notice_steps(filled)
+  @take_in(filled)
   if reading.celsius is not none { @measured = reading }
   if @is_stuck { @measured = none }
 }
@@ -222,12 +225,7 @@ fn Pot.take_in(edit self, reading: Reading) {
 
   // It's stuck as soon as the rule is met, and only then. Until that, it follows every reading.
   claim if not (old @is_stuck and (old self).is_repeated_by(reading)) {
-    believed = Pot {
-      ..(old self).having_seen_steps(reading),
-      plateau: @plateau,
-      is_stuck: false,
-    }.having_followed(reading)
-
+    believed = Pot { ..old self, plateau: @plateau, is_stuck: false }.having_followed(reading)
     @is_stuck == believed.meets_rule_for_stuck()
       and if @is_stuck {
         identical(@capacity, believed.capacity) and @lifted_at is none
@@ -246,7 +244,6 @@ fn Pot.take_in(edit self, reading: Reading) {
   }
 
   if @lifted_at is not none or reading.grams != @last.grams {
-    @notice_steps(reading)
     @plateau = none
     @is_stuck = false
     @follow(reading)
@@ -265,7 +262,7 @@ fn Pot.take_in(edit self, reading: Reading) {
 fn Pot.notice_steps(edit self, reading: Reading) {
   // From the second on, a step is within the noise. No other reading changes anything here.
   claim if (old self).shows_second_step(reading) {
-    @plateau is some(plateau) and plateau.first.grams - reading.grams <= @noise.margin()
+    @last.grams - reading.grams <= @noise.margin()
   } else {
     identical(self, old self)
   }
@@ -276,7 +273,7 @@ fn Pot.notice_steps(edit self, reading: Reading) {
     .moved(if (old self).shows_second_step(reading) { (old self).picked_at_plateau() } else { 0 })
 
   first = @plateau?.first else return
-  grams = first.grams - reading.grams
+  grams = @last.grams - reading.grams
   if grams <= @noise.margin() or grams > coarsest_step { return }
 
   // A step such as an ounce is rounded either way.
@@ -565,6 +562,8 @@ fn Pot.is_still_at(self, level: Level) -> Bool {
 // The full weight, with any change that the scale had shown by that time and that isn't believed
 // yet. A dry point that was typed then already allows for it.
 pub fn Pot.full_as_it_stood(self, at: Moment) -> Int? {
+  claim (result is none) == (@capacity.full() is none)
+
   moved = -@sudden_loss(@last_believed(), @last)
   (try @capacity.full()) + moved - @levels.part_after(at, Drift { moved }).moved
 }

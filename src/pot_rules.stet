@@ -82,7 +82,7 @@ spec fn Pot.meets_rule_for_stuck(self) -> Bool {
 // of that size, give or take a gram, and lasted long enough for the pot to dry that much.
 spec fn Pot.shows_second_step(self, reading: Reading) -> Bool {
   first = @plateau?.first else return false
-  grams = first.grams - reading.grams
+  grams = @last.grams - reading.grams
   @noise.margin() < grams <= 100
     and grams - 1 <= -@noise.last_change() <= grams + 1
     and not @is_too_fast(first, reading)
