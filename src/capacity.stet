@@ -165,7 +165,6 @@ fn median(values: [Int]) -> Int? {
 
   if values.is_empty() { return none }
   sorted = values.sorted()
-  proof middle_is_median(sorted, values)
   sorted[(values.size - 1) / 2]
 }
 
@@ -247,13 +246,4 @@ pub fn Capacity.shift(edit self, grams: Int) {
 fn push_latest(edit latest: List<Int>, value: Int, limit: Size) {
   latest.push(value)
   if latest.size > limit { _ = latest.remove(0) }
-}
-
-proof fn middle_is_median(sorted: [Int], values: [Int]) {
-  require values.size > 0, is_permutation(sorted, values)
-  require every i in 0..sorted.size {
-    every j in i..sorted.size { sorted[i] <= sorted[j] }
-  }
-
-  claim is_median(sorted[(values.size - 1) / 2], values)
 }

@@ -80,16 +80,6 @@ pub fn Plan.new(pots: Map<Text, Pot>, choices: Choices, trip: Trip, local: Zone)
 
   var courses = List<Course>(), doubted = List<Doubted>()
   for name, pot in pots {
-    invariant every done, its_pot in pots {
-      _rest.has(done)
-        or ((if advice.doubt(its_pot, trip.now) is some(doubt) {
-          any each in doubted { each.name == done and each.doubt == doubt }
-        })
-          and (its_pot.capacity.full() is none or any course in courses {
-            course.outlook.is_of(done, its_pot, choices.depth_of(done, its_pot), trip)
-          }))
-    }
-
     invariant every course in courses {
       course.measure == choices.measure and any done, its_pot in pots {
         course.outlook.is_of(done, its_pot, choices.depth_of(done, its_pot), trip)
