@@ -1,8 +1,7 @@
 # Notes
 
 ## Open questions
-- **May an amount be rounded up to a whole measure, where that's closer?** Here it never is, since rules 3 and 10 outrank it. A pot with room for 645 ml gets one measure of 350 ml, and not two.
-- **What if a pot has no room for even one measure?** Here it gets nothing, and the helper isn't sent for it until it has room, which is never if it holds less than a measure. It's then under "Dry anyway". A part of a measure would break rule 12, and a whole one rule 10.
+None.
 
 ## Rules that must always hold
 1. Lifting a pot off its scale never counts as drying, however light the pot is.

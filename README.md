@@ -56,6 +56,7 @@ A scale can't settle everything, so these get simple rules. Your word by `x` out
 - **A can or a cat.** A rise that passed for water wasn't, if the first sudden drop after it comes within 24 hours and is as large as what stayed of it. That's to within the scale's noise, allowing for drying while it settled, and whether or not it seemed to drain. The diary then has it as put on and taken off, and the full weight, the dry point and what the pot holds are as if it had never come. Only the latest rise is undone.
   - A picking that happens to match a watering undoes it. The pot then looks thirstier, and if that was its only watering, it loses its countdown.
   - A load still counts as water while it's there. It goes on counting if it stays over a day, leaves lighter or heavier than it came or in two goes, or if a watering, a picking or another load comes first. The same goes if you water the pot as you take it off, before the scale has steadied, as when you pick up the can and pour it, since that drop can't be told from a heft. The pot then seems to hold too much or looks wetter than it is, and may be left off the list. Press `x` while it's still the latest gain.
+  - A can that's put on as the pot is soaked, and taken off later, adds its weight to what the pot holds. So does a prop that takes some of the weight, and goes as the pot is soaked. With 1,500 g of either, a pot that holds 791 ml shows over 2,100, and may be offered too much or left off the list.
   - A top-up of the load's own weight, soon after it, may be taken for the load being put back. The pot then looks thirstier.
   - A load that more than doubled the pot's weight may only be undone once the pot is seen to dry again, as for a heavy saucer below.
 - **Picking just before watering.** A sudden drop that hadn't steadied when a watering began is a picking, if that watering drains and settles short of the full weight by at least half of the drop. The picking weighs the drop or the shortfall, whichever is less. Otherwise the drop is taken for a heft, and ignored.
@@ -77,7 +78,7 @@ A scale can't settle everything, so these get simple rules. Your word by `x` out
 - **A cane** may pass for water, and make its pot look wetter, until you correct it.
 - **Sun, on a slow scale.** With hourly readings, drying at over three times the usual rate can be taken for a picking. The pot then looks wetter than it is.
 - **A clogged pot.** Drainage that takes most of a day partly counts as held, and then as used.
-- **A coarse scale.** A scale may count in steps of up to 100 g, and one step is then drying, and not a picking. Its step is taken to be the smallest that three changes in a row have kept within, so one reading between two steps changes nothing. It's learned anew from two drops of the same size, with only equal readings between them, for long enough that the pot could have dried that much. The first of those is then no longer a picking.
+- **A coarse scale.** A scale may count in steps of up to 100 g, and one step is then drying, and not a picking. Three smaller changes in a row show that it's finer than was thought, so one reading between two steps changes nothing. Two drops of the same size show that it's coarser, if the weight stayed exactly the same between them for long enough that the pot could have dried that much. The first of those is then no longer a picking.
   - A weight is only known to within a step, and the countdown waits for the next. So a pot can go dry up to a step and a half before it's shown to, and be left off the list. On a 100 g scale, choose a dry point that's 150 g higher. Its rates are rough too, at a temperature that has only seen a few steps.
   - When you swap in a coarser scale, it can seem stuck at first, and its first step or two can pass for pickings. So can a stray reading that's more than a step out. While the diary shows such a picking, the pot looks that much wetter, until its next soaking.
   - A picking or a top-up of one step isn't noticed. Such top-ups pass for slower drying, and may leave the pot off the list. Two pickings that happen to fit the rule are taken for steps, and the pot looks thirstier.
@@ -93,10 +94,12 @@ A scale can't settle everything, so these get simple rules. Your word by `x` out
 The proofs say that the panel keeps to its rules, here and in NOTES.md, for any readings. They don't say that its guesses are right. They also leave out three things that all of the rules rely on, which are only tested:
 
 - Reading the scales' file, and putting the answers on the screen or on paper. "Every pot" below means every pot that was read.
-- Learning a scale's "noise", which is the largest change that's taken for a wobble. One reading is only proved to widen it by no more than about a tenth. If it's learned too low, drying passes for picking. If it's high, a small top-up passes for slower drying. Either can leave a dry pot off the list.
-- Where a dry point that you chose with `d` stands, at first and after later pickings, waterings, loads and emptied run-off.
+- Learning a scale's "noise", which is the largest change that's taken for a wobble. One reading is only proved to widen it by no more than about a tenth, unless it's a coarse scale's second step. If it's learned too low, drying passes for picking. If it's high, a small top-up passes for slower drying. Either can leave a dry pot off the list.
+- Where a dry point that you chose with `d` stands, at first, while a change settles, and after later pickings, waterings, loads and emptied run-off.
 
 ### Telling changes apart
+- **A missing temperature.** A reading with none is treated just as if it had its pot's latest, if that's no more than two hours old and the scale hasn't been stuck since. Otherwise it has none.
+- **A coarse scale.** A drop that fits the rule for a second step is taken to be within the noise, and a picking that the diary has for the first step goes back into the full weight. No other drop does that. Remembering the first step's size, when a step is learned to be finer, and that this keeps a dry pot on the list are only tested.
 - **A stuck scale.** A scale counts as stuck exactly when the rule above is met, and until its weight changes. The pot's use, rates, temperatures, noise and weight go back to what they were at the first stuck reading, and further readings of that weight teach nothing. The rules below are about all other readings.
 - **Lifting.** Nothing is added to the plant's use or its drying rates during a lift, when the pot comes back, or across the gap.
   - A pot is lifted exactly while its scale reads 20 g or less, or under half of both its last calm weight and its weight before its latest gain. If that gain was a watering that more than doubled it, the second limit is three quarters.
@@ -109,8 +112,8 @@ The proofs say that the panel keeps to its rules, here and in NOTES.md, for any 
   - A drop just before a watering is a picking exactly by the rule above, if the panel has kept track of that drop. Which drops it keeps track of while you handle a pot is only tested.
 - **Run-off.** A sudden drop is taken for run-off exactly when it fits the rule above. The full weight, the usual dry point and what the pot holds are then as if that much had drained away by itself.
 - **Loads.** A sudden drop undoes the latest rise exactly when it fits the rule for a can or a cat, and you haven't answered `x` about that rise. The full weight, the usual dry point and what the pot holds then go back to what they were. A picking just before the rise still stands.
-- **The full weight and the usual dry point** change only when a drop steadies or a rise settles, and then exactly by the rules in NOTES.md. A watering that shows no drainage never lowers the full weight. The usual dry point is always below full, by no more than the pot holds.
-- **Trips.** How dry a pot was before a watering counts toward its usual dry point, unless the watering began during a trip and wasn't the pot's first. A trip's watering can still move the dry point, by changing the full weight or what the pot holds. Telling each pot of your trips, at once and after a restart, is only tested.
+- **The full weight and the usual dry point** change only when a drop steadies, a rise settles or a coarse scale's first step is given back, and then exactly by the rules in NOTES.md. A watering that shows no drainage never lowers the full weight. The usual dry point is always below full, by no more than the pot holds.
+- **Trips.** How dry a pot was before a watering counts toward its usual dry point, unless the watering began during a trip and wasn't the pot's first. A trip's watering can still move the dry point, by changing the full weight or what the pot holds. Telling each pot of your trips, at once and after a restart, is only tested. So is that a whole history teaches no less with a trip than without.
 
 ### Advice and choices
 - **The amount** is never more than the pot holds, or than the room that it's reckoned to have, and it's within 5 ml of the lesser. What it holds is what one watering left in it an hour or more later, allowing for emptied run-off and a picking just before. A watering here is any rise that's within the limits for water, or that you said was water.

@@ -267,7 +267,7 @@ fn Pot.notice_steps(edit self, reading: Reading) {
     identical(self, old self)
   }
 
-  // Only the picking that began the run is given back, which leaves the pot thirstier.
+  // Only the picking that began the run is given back.
   claim counts_nothing(old self, self)
   claim @capacity.learned() == (old @capacity).learned()
     .moved(if (old self).shows_second_step(reading) { (old self).picked_at_plateau() } else { 0 })
