@@ -1,7 +1,7 @@
 # Notes
 
 ## Open questions
-None.
+- **May a saved trip teach the rates more than they'd learn without it?** Here it may, since a helper's shallow waterings would otherwise stop a pot from learning down to its usual dry point, against rule 11. Those better rates can end a drainage at another reading, and the two histories may then differ a little in what counts as drying.
 
 ## Rules that must always hold
 1. Lifting a pot off its scale never counts as drying, however light the pot is.

@@ -113,7 +113,7 @@ The proofs say that the panel keeps to its rules, here and in NOTES.md, for any 
 - **Run-off.** A sudden drop is taken for run-off exactly when it fits the rule above. The full weight, the usual dry point and what the pot holds are then as if that much had drained away by itself.
 - **Loads.** A sudden drop undoes the latest rise exactly when it fits the rule for a can or a cat, and you haven't answered `x` about that rise. The full weight, the usual dry point and what the pot holds then go back to what they were. A picking just before the rise still stands.
 - **The full weight and the usual dry point** change only when a drop steadies, a rise settles or a coarse scale's first step is given back, and then exactly by the rules in NOTES.md. A watering that shows no drainage never lowers the full weight. The usual dry point is always below full, by no more than the pot holds.
-- **Trips.** How dry a pot was before a watering counts toward its usual dry point, unless the watering began during a trip and wasn't the pot's first. A trip's watering can still move the dry point, by changing the full weight or what the pot holds. Telling each pot of your trips, at once and after a restart, is only tested. So is that a whole history teaches no less with a trip than without.
+- **Trips.** How dry a pot was before a watering counts toward its usual dry point, unless the watering began during a trip and wasn't the pot's first. A trip's watering can still move the dry point, by changing the full weight or what the pot holds. Telling each pot of your trips, at once and after a restart, is only tested. So is that drying which teaches with no trip saved also teaches with one, for as long as the two agree on what's drying.
 
 ### Advice and choices
 - **The amount** is never more than the pot holds, or than the room that it's reckoned to have, and it's within 5 ml of the lesser. What it holds is what one watering left in it an hour or more later, allowing for emptied run-off and a picking just before. A watering here is any rise that's within the limits for water, or that you said was water.

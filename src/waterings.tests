@@ -5,7 +5,7 @@ import ./bench { Bench, after_a_day, after_a_soak, dawn_of_test, is_near }
 import ./pot { Happening, Pot, Ruling }
 import ./trips { Entry }
 import ./weights {
-  fall, moist_tomato, now, pot_of, readings_of, soaked_to, thrice, tomato, tomato_at,
+  fall, in_heat_to, moist_tomato, now, pot_of, readings_of, soaked_to, thrice, tomato, tomato_at,
 }
 
 const about = 20
@@ -745,17 +745,19 @@ type Depth = Int where 50 <= it <= 800
 type Pace = Int where 2 <= it <= 3
 type Percent = Int where 0 <= it <= 100
 
+// After each soaking it dries that deep, by that many grams a reading.
+fn watered_at(rounds: [(Depth, Pace)]) -> List<Int> {
+  fall(4500, 4200) + rounds.flat_map(((depth, pace)) => {
+    soaked_to(4500) + List.filled_by(depth / pace, step => 4500 - pace * (step + 1))
+  })
+}
+
 test "whatever drying teaches the rates with no trip saved teaches them with one" (
   rounds: [(Depth, Pace); 8],
   leaves: Percent,
   returns: Percent,
 ) {
-  readings = readings_of(
-    fall(4500, 4200) + rounds.flat_map(((depth, pace)) => {
-      soaked_to(4500) + List.filled_by(depth / pace, step => 4500 - pace * (step + 1))
-    })
-  )
-
+  readings = readings_of(watered_at(rounds))
   (first, length) = (readings[0], now - readings[0].at)
   trip = Entry { at: first.at + length * leaves / 200, back: now - length * returns / 200 }
   var at_home = Pot.new(first) else panic("it starts on the scale")
@@ -764,6 +766,24 @@ test "whatever drying teaches the rates with no trip saved teaches them with one
     (known_at_home, known_away) = (at_home.drying, away.drying)
     at_home.record(reading)
     away.record(reading)
+
+    // A trip may teach more, and better rates can end a drainage sooner. From then on, the two pots
+    // don't agree on what was drying.
+    if known_at_home != known_away and at_home.phase != away.phase { return }
     expect at_home.drying == known_at_home or away.drying != known_away
   }
+}
+
+test "a trip's early waterings don't stop a pot from learning down to its usual dry point" {
+  early = thrice(soaked_to(4500) + fall(4499, 4440))
+  pot = after_leaving(tomato_at(3700), early + early + in_heat_to(3702))
+  expect pot.drying.rate_at(20) >= 18_000
+  expect pot_of(tomato_at(3700) + early + early + in_heat_to(3702)).drying.rate_at(20) < 14_000
+}
+
+test "a pot whose trip taught it more, so that it saw one more watering, is no slower for that" {
+  weights = watered_at([(50, 2), (312, 2), (50, 2), (312, 2), (50, 2), (312, 2), (50, 2), (387, 3)])
+  (at_home, away) = (pot_of(weights), after_leaving(weights[..1], weights[1..]))
+  expect away.events.size == at_home.events.size + 1
+  expect away.drying.rate_at(20) > at_home.drying.rate_at(20)
 }
