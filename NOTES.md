@@ -1,24 +1,18 @@
 # Notes
 
-## Open questions
-- **May a saved trip teach the rates more than they'd learn without it?** Here it may, since a helper's shallow waterings would otherwise stop a pot from learning down to its usual dry point, against rule 11. Those better rates can end a drainage at another reading, and the two histories may then differ a little in what counts as drying.
-
 ## Rules that must always hold
 1. Lifting a pot off its scale never counts as drying, however light the pot is.
-2. Water that drains straight out isn't counted as used by the plant. Run-off that I've emptied, by README.md's rule, never counts as held by the pot or used by the plant.
-3. I'm never told to give a pot more than it has been seen to hold, which is the most that one watering left in it, without drainage or emptied run-off.
+2. Water that drains straight out, or that I've emptied from the saucer by README.md's rule, never counts as used by the plant or held by the pot. Nor does a load count as held once it's taken off again, by README.md's rule.
+3. Nobody is told to give a pot more than the forecast gives it room for then, or than it has been seen to hold, which is the most that one watering left in it.
 4. Picking a tomato doesn't make a pot look thirstier, or its plant look greedier. Only where a picking can't be told from lost water, or from a load that's taken off again, may the pot look thirstier.
-5. A pot that won't last until I'm back is never left off the list, apart from the limits that README.md gives, and one that the panel can't judge is never called safe.
-6. The panel never changes my readings, and never loses a choice that I made without telling me.
-7. A load that's taken off again, by README.md's rule, never counts as water that the pot holds.
-8. A pot whose scale is stuck, by README.md's rule, is never called safe, and its stuck hours never slow its forecast.
-9. If the helper's plan is followed, no pot reaches its dry point before I'm back, by the forecast, unless the plan names it under "Dry anyway" or "Check by hand".
-10. Nobody is told to give a pot more than it has been seen to hold, or than the forecast gives it room for then.
-11. Watering during a trip never counts as my habit, apart from a pot's first watering. Drying that would teach the rates with no trip saved teaches them with one too.
-12. With a measure, every amount that the helper is given is a whole number of measures.
-13. With no measure, amounts are in steps of 5 ml, and nothing in a plan depends on the rules for a measure.
-14. "No visits needed" is only ever said when there's a pot to judge.
-15. Nothing that the scale showed before I typed a dry point moves it, settled or not.
+5. A pot that won't last until I'm back is never left off the list, apart from the limits that README.md gives.
+6. What the panel can't judge is never called safe. That includes a pot whose scale is stuck, by README.md's rule, and a file with no pot, which never gets "No visits needed".
+7. The hours in which a scale was stuck never slow its pot's forecast.
+8. If the helper's plan is followed, no pot reaches its dry point before I'm back, by the forecast, unless the plan names it under "Dry anyway" or "Check by hand".
+9. With a measure, every amount that the helper is given is a whole number of measures. Any other amount is in steps of 5 ml.
+10. Watering during a trip never counts as my habit, apart from a pot's first watering. Drying that would teach the rates with no trip saved teaches them with one too, and a trip may teach them more.
+11. Nothing that the scale showed before I typed a dry point moves it, settled or not.
+12. The panel never changes my readings, and never loses a choice that I made without telling me.
 
 ## Other rules
 ### Readings
@@ -34,12 +28,12 @@
 - A scale's step counts as 100 g until its weight first changes. Two drops are the same size if they're within a gram, and a pot could have dried that much if it wouldn't be sudden.
 - A drop is sudden if it's faster than three times the usual rate plus 1% of the pot's weight an hour, or 5% on its first day. Smaller steps are added up for five minutes at a time. So the less often a scale reports, the larger a picking has to be, and a very slow one counts as drying.
 - A pot that loses over half of its weight for good is shown as lifted until it's forgotten.
-- A sudden drop to under three quarters of both the pot's weight and its weight before its latest gain may be a lift off a heavy saucer. It's only a picking once what's left has dried by more than the noise. Until then nothing is learned, and the countdown goes on.
+- After a drop that may be a lift off a heavy saucer, what's left has been seen to dry once it has lost more than the noise. The countdown goes on meanwhile.
 - A pot whose latest believed weight is over six hours old shows "weight hasn't settled", unless it's listed for watering.
 - What a pot loses while it's lifted, or during a silence of over six hours, leaves it drier. It isn't counted as use or learned from.
 - What a stuck scale's pot was expected to lose is added up at the temperatures that the scale went on reporting. It's compared with the noise as that stands now, so a wobbly scale that freezes is doubted no later than a steady one.
 - A pot that only gets its countdown from stuck hours is stuck too, and loses it again. A lift ends a run of equal readings.
-- A stuck scale's temperatures are ignored too, and don't stand in for missing ones once it's freed. Its pot's weight is shown as "stuck", and its chart has a gap.
+- A stuck scale's temperatures are ignored. Its pot's weight is shown as "stuck", and its chart has a gap.
 - A rise isn't water if it more than doubles the pot's full weight, apart from README.md's rule for a light pot. Nor is one that doesn't drain, if it goes far past a full weight at which the pot has drained, or matches the latest sudden drop that wasn't run-off. That drop has to be within a day, or an hour if it was under a tenth of the pot's weight.
 - A rise counts as water before it has settled, if it's within those limits by what it has shown so far. `x` asks about it from the start, and outranks that.
 - The 18 hours for emptying a saucer, and the 24 for taking off a load, run between the two times that the diary would give. A heft or a lift that leaves the weight unchanged isn't the first drop.
@@ -53,16 +47,16 @@
 
 ### Learning and advice
 - The full weight is the highest of the last three waterings that drained or set a record. It's shown with ≥ until one has drained.
-- The usual dry point is the median of how far below full the pot was before its last five waterings, or the lesser of the middle two. Those during a trip are left out, apart from the pot's first. It's never further below full than the pot has been seen to hold. If a watering lowers the full weight, those distances shrink by as much, so the dry point stays where it was.
-- A chosen dry point starts at the weight that was typed. It moves with whatever is put on or taken off afterward, and rises as the full weight sets records, apart from the pot's first watering that drains. Emptied run-off, a rise that's corrected or undone, and a fall in the full weight don't move it. If the readings don't go back to when it was typed, it's the distance below full that it was then.
+- The usual dry point is the median of how far below full the pot was before its last five waterings, or the lesser of the middle two. If a watering lowers the full weight, those distances shrink by as much, so the dry point stays where it was.
+- A chosen dry point starts at the weight that was typed. It moves with whatever is put on or taken off afterward, and with the records that README.md gives. Emptied run-off, a rise that's corrected or undone, and a fall in the full weight don't move it. If the readings don't go back to when it was typed, it's the distance below full that it was then.
 - Until a change has settled, a dry point that's typed after it is compared with the weight on the scale, and `d` gives the full weight with that change. The pot's own "Full" waits for it to settle.
-- Rates are learned in bands of 5 °C, and every two days all that has been learned counts for half, at every temperature. Nothing is learned while a pot is over a quarter deeper than both its usual dry point and the one that it would have with no trips, since it may be wilting.
+- Rates are learned in bands of 5 °C, and every two days all that has been learned counts for half, at every temperature.
 - A temperature with under two hours to its name takes the nearest cooler rate plus a third for each 5 °C, or else the nearest warmer rate. It keeps its own old rate if that's faster.
-- Warmer weather takes the fastest rate on the way up from the latest day's temperature, so it never slows a forecast.
+- Warmer weather takes the fastest rate on the way up from the latest day's temperature.
 - The forecast repeats the latest day's temperatures, and goes on counting down while a scale is silent or its pot is lifted.
-- Amounts are rounded down to 5 ml, unless they're in the helper's measure. A pot that lasts with under a tenth of the trip to spare is marked "only just".
+- A pot that lasts with under a tenth of the trip to spare is marked "only just".
 - A day with no time means 23:59, and today's weekday means next week's. An empty or passed return time means no trip, and the list then has the pots that are dry now. The warmer or cooler weather stays until it's changed.
-- A trip runs from the moment that its return time is entered, up to but not including the moment that it passes, is called off or is replaced. Every trip is kept, unless the clock is put back and a return time is then entered or called off, which replaces those that are dated later.
+- A trip runs from the moment that its return time is entered, up to but not including the moment that it passes, is called off or is replaced.
 - If the choices can't be saved, the panel says so and keeps trying, and exits with 1 if they still aren't. It won't start on a choices file that it can't read.
 
 ### The helper's plan
@@ -73,5 +67,5 @@
 - A measure is typed in digits alone, so `200 ml` and `1,000` are refused. Measures are counted from the pot's room to the gram, and not from the nearest 5 ml.
 - With a measure, a pot that wouldn't last until the next visit, but can't take one at this, is shown as "no room for a measure". If a pot won't last and the measure rules out every visit, the plan says that.
 - The plan stays open when a return time is entered. Pots are in order of name under every heading, whatever their case.
-- A file whose pots have all been forgotten, or whose scales have only been empty, has no pot to plan for. A pot that has never been watered is one, and is under "Check by hand".
+- A file whose pots have all been forgotten, or whose scales have only been empty, has no pot to plan for. One whose only pot has never been watered gets its sheet, with "No visits needed" after "Check by hand".
 - `--plan` replaces any control characters in a name, and counts skipped lines on standard error.
