@@ -1,6 +1,8 @@
-import ./bench { Bench, after_a_day, after_a_soak, dawn_of_test, is_near }
 import ./reading { Celsius, Grams, Reading }
-import ./weights { fall, frozen, now, pot_of, soaked_to, tomato }
+import ./testing/bench { Bench, after_a_day, after_a_soak, dawn_of_test }
+import ./testing/checks { is_near }
+import ./testing/readings { pot_from }
+import ./testing/weights { fall, frozen, now, pot_of, soaked_to, tomato }
 
 fn verdict(bench: Bench, depth: Int?, away: Duration, warmer: Int = 0) -> Verdict {
   judge(bench.pot(), depth, Trip { now: bench.now, back: bench.now + away, warmer })
@@ -65,11 +67,11 @@ test "the countdown goes on while a scale is silent" {
 
 type Chore = soak | top_up | pick | carry_off | leave_alone
 type Hours = Int where 3 <= it <= 14
-type Jitter = Int where 0 <= it <= 4
+type RoughJitter = Int where 0 <= it <= 4
 
 test "after any chores, the advice matches what really happens" (
   chores: [(Chore, Hours); 6],
-  jitter: Jitter,
+  jitter: RoughJitter,
   away: Hours,
 ) {
   var bench = after_a_soak(10m, jitter)
@@ -157,7 +159,7 @@ test "a scale isn't stuck on a night that's too cold for its plant to drink" {
     readings.push(Reading { at: dawn_of_test + 5m * step, grams: Grams(grams), celsius })
   }
 
-  pot = Bench { readings }.pot()
+  pot = pot_from(readings)
   expect doubt(pot, pot.heard_at) is none
 }
 

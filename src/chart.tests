@@ -1,5 +1,5 @@
 import ./advice
-import ./bench { after_a_soak }
+import ./testing/bench { after_a_soak }
 
 test "the chart shows the soaking, the drying since, and the forecast down to the dry point" {
   bench = after_a_soak()

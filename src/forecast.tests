@@ -1,4 +1,5 @@
-import ./bench { Bench, dawn_of_test, is_near }
+import ./testing/bench { Bench, dawn_of_test }
+import ./testing/checks { is_near }
 
 fn learned(warmer: Int = 0) -> Forecast {
   var bench = Bench {}

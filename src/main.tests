@@ -6,7 +6,7 @@ import system { FakeDisk, FakeEnv, FakeLog, FakeStdin, FakeStdout }
 import tasks
 import unix { FakeTerminal }
 import ./trips { Entry }
-import ./weights { lines_of, moist_tomato }
+import ./testing/weights { lines_of, moist_tomato }
 
 fn disk_with_readings() -> FakeDisk {
   var disk = FakeDisk.new()

@@ -1,9 +1,9 @@
-import ./bench { after_a_day, after_a_soak }
 import ./choices { Depth }
 import ./course { Outlook }
 import ./forecast { Forecast }
 import ./helper { Measure }
-import ./weights { moist_tomato, now, pot_of }
+import ./testing/bench { after_a_day, after_a_soak }
+import ./testing/weights { moist_tomato, now, pot_of }
 
 // It's Wednesday 02:00. The tomato is 291 g below full, holds 791 ml, and dries 12 g an hour.
 fn tomato_plan(times: Str, away: Duration, measure: Measure? = none) -> Plan {
@@ -34,8 +34,8 @@ test "there's a plan for any trip of up to 90 days" {
   expect tomato_plan("", 90 * 24h + 1s) fails :too_long
 }
 
-// The ticket's words, an hour at a time. `missing` is the milligrams that the pot is below full,
-// and `step` is the milliliters that whoever waters it counts in.
+// README.md's rules for a plan, an hour at a time. `missing` is the milligrams that the pot is
+// below full, and `step` is the milliliters that whoever waters it counts in.
 data Model { missing: Int, depth: Int, holds: Int, hourly: [Int; 24], step: Int = 5 }
 
 fn Model.grams_missing(self) -> Int { @missing.ceil_div(1000) }

@@ -1,13 +1,7 @@
-import ./bench { Bench, after_a_day, after_a_soak, dawn_of_test, is_near }
 import ./reading { Grams }
-
-fn changes(pot: Pot) -> List<Int> {
-  pot.events.filter_map(event => match event.happening {
-    :added(grams) => grams
-    :removed(grams) => -grams
-    :watered(_, _) | :lifted(_) => none
-  })
-}
+import ./testing/bench { Bench, after_a_day, after_a_soak, dawn_of_test }
+import ./testing/checks { changes, is_near }
+import ./testing/readings { pot_from }
 
 fn below_full(bench: Bench) -> Int { bench.pot().grams_below_full() else panic("it was watered") }
 
@@ -46,13 +40,13 @@ test "a reading with no temperature has its pot's latest, if that's no more than
     meant.push(Reading { ..reading, celsius: if index - read_at <= 24 { latest } else { none } })
   }
 
-  pot = Bench { readings: given }.pot()
+  pot = pot_from(given)
   for hour, celsius in pot.temperatures {
     expect celsius == meant.last_where(reading => hour_of_day(reading.at) == hour)?.celsius
   }
 
   if meant.all(reading => reading.celsius is not none) {
-    expect pot.drying == Bench { readings: meant }.pot().drying
+    expect pot.drying == pot_from(meant).drying
   }
 }
 
@@ -101,7 +95,7 @@ test "whatever saucer stays behind, a lift teaches nothing and hides no thirst" 
   var bench = after_a_soak(5m, jitter: 2)
   bench.water = 1100.0
   bench.wait(30m + 1h * since_soak)
-  if is_pressed { bench.lift(5m, saucer: bench.pot().last.grams + 100) }
+  if is_pressed { bench.show(5m, grams: bench.pot().last.grams + 100) }
   before = bench.pot()
   bench.lift(1h * away, saucer: saucer)
   expect bench.pot().drying == before.drying and bench.pot().used == before.used
@@ -115,7 +109,7 @@ test "whatever saucer stays behind, a lift teaches nothing and hides no thirst" 
 test "readings that catch the pot halfway off the scale aren't drying" {
   var bench = after_a_day(10s)
   used = bench.pot().used
-  for shown in [1250, 800, 450, 450, 450, 900, 1300] { bench.lift(10s, saucer: shown) }
+  for shown in [1250, 800, 450, 450, 450, 900, 1300] { bench.show(10s, grams: shown) }
   bench.wait(5m)
   expect bench.pot().used == used and changes(bench.pot()) == []
 }
@@ -152,7 +146,7 @@ test "a pot that comes back lighter was pruned" {
 
 test "one stray reading changes nothing" {
   var bench = after_a_day()
-  bench.lift(5m, saucer: each(900, 9000))
+  bench.show(5m, grams: each(900, 9000))
   bench.wait(2h)
   expect bench.pot().events.is_empty() and bench.pot().phase is :drying(_)
 }
@@ -233,7 +227,7 @@ test "a slow drip is a watering" {
 test "picking doesn't make the pot look thirstier, even with a hand leaning on it" {
   var bench = after_a_soak(10s)
   before = below_full(bench)
-  bench.lift(10s, saucer: bench.pot().last.grams + each(0, 500))
+  bench.show(10s, grams: bench.pot().last.grams + each(0, 500))
   bench.solid -= 150.0
   for _ in 0..20 {
     bench.wait(10s)

@@ -1,9 +1,10 @@
 // Scales that count in steps, under a pot whose true weights are known.
 import ./advice { gauge }
-import ./bench { after_a_soak, is_near }
 import ./pot { Pot }
 import ./reading { Grams }
-import ./weights { fall, in_steps, now, pot_of, soaked_to, tomato, tomato_at }
+import ./testing/bench { Jitter, after_a_soak }
+import ./testing/checks { is_near, pickings }
+import ./testing/weights { fall, in_steps, now, pot_of, soaked_to, tomato, tomato_at }
 
 type Step = Int where 1 <= it <= 100
 type Tare = Int where 0 <= it <= 99
@@ -23,10 +24,6 @@ fn shown_by(step: Step, tare: Tare, weights: [Int]) -> List<Int> {
 
 fn grams_left(pot: Pot) -> Int {
   (gauge(pot, none, now) else panic("it was watered")).grams_left()
-}
-
-fn pickings(pot: Pot) -> List<Int> {
-  pot.events.filter_map(event => if event.happening is :removed(grams) { grams } else { none })
 }
 
 // A slower rate than this would be no mere rounding.
@@ -68,7 +65,6 @@ test "whenever a coarser scale is swapped in, its pot goes on drying to its dry 
   expect_as_thirsty(pot, exact, within_grams: 3 * step / 2 + pace)
 }
 
-type Jitter = Int where 0 <= it <= 3
 type Minutes = Int where 1 <= it <= 60
 
 test "a scale that flickers between its steps shows a pot's days and nights of drying" (

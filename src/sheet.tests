@@ -1,7 +1,7 @@
 import ./feed { Batch }
 import ./helper
-import ./weights {
-  aloe_lines, fall, lemon_lines, lines_of, monday, moist_tomato, soaked_to, tomato_lines,
+import ./testing/weights {
+  aloe_lines, fall, lemon_lines, lines_of, moist_tomato, monday, soaked_to, tomato_lines,
 }
 
 fn leaving(lines: Str, away: Str = "8d", times: Str = "", measure: Measure? = none) -> App {

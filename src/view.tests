@@ -1,12 +1,12 @@
 // A Session runs the view with no terminal.
 import zone { Zone }
-import ./bench { after_a_day, after_a_soak }
 import ./choices { TypedWeight }
 import ./feed { Batch }
 import ./helper { Schedule }
 import ./reading { Reading }
 import ./trips { Entry }
-import ./weights {
+import ./testing/bench { Jitter, after_a_day, after_a_soak }
+import ./testing/weights {
   aloe_lines, fall, frozen, in_heat_to, in_steps, lemon_lines, lines_of, moist_tomato, monday, now,
   pot_of, readings_of, soaked_to, thrice, tomato, tomato_at, tomato_lines,
 }
@@ -239,9 +239,7 @@ test "a pot that only just lasts says so" {
   expect panel.press("r43h\r").contains("Basil only just: dry Thu 7 Jan 22:21")
 }
 
-fn panel_of(weights: [Int]) -> Panel {
-  Panel(readings_of(weights).map(reading => "{reading.at},Pot,{reading.grams},20\n").join(""))
-}
+fn panel_of(weights: [Int]) -> Panel { Panel(lines_of("Pot", weights, until: now)) }
 
 test "an emptied saucer shows as drainage" {
   var panel = panel_of(fall(4200, 3700) + thrice(fall(4900, 4865) + fall(4464, 3700)))
@@ -673,7 +671,6 @@ test "small pickings of one size on an exact scale aren't its steps" {
   expect panel.press("").contains("Dry 3,580 g (usual)")
 }
 
-type Jitter = Int where 0 <= it <= 3
 type MinutesSince = Int where 180 <= it <= 1620
 type HoursStuck = Int where 7 <= it <= 72
 type Sequel = still_stuck | freed | lifted | soaked

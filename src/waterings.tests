@@ -1,50 +1,13 @@
 // Everyday waterings that a scale can't always settle: into a saucer, just after a picking, and of
 // a light pot.
 import ./advice { Trip, Verdict, judge }
-import ./bench { Bench, after_a_day, after_a_soak, dawn_of_test, is_near }
 import ./pot { Happening, Pot, Ruling }
 import ./trips { Entry }
-import ./weights {
+import ./testing/bench { Bench, Jitter, after_a_day, after_a_soak, dawn_of_test }
+import ./testing/checks { about, expect_diary, expect_learned, for_a_day, is_about, is_near }
+import ./testing/weights {
   fall, in_heat_to, moist_tomato, now, pot_of, readings_of, soaked_to, thrice, tomato, tomato_at,
 }
-
-const about = 20
-
-fn is_about(found: Int, truth: Int) -> Bool { is_near(found, truth, about) }
-
-fn expect_learned(pot: Pot, full: Int, dry: Int, holds: Int, within_grams: Int = about) {
-  (some(learned_full), some(depth)) =
-    (pot.capacity.full(), pot.capacity.usual_depth()) else panic("no watering was seen")
-  expect is_near(learned_full, full, within_grams)
-  expect is_near(learned_full - depth, dry, within_grams)
-  expect is_near(pot.capacity.most_held, holds, within_grams)
-}
-
-// Checks the whole diary, apart from its first `skipping` entries.
-fn expect_diary(pot: Pot, entries: [Happening], skipping: Size = 0) {
-  diary = pot.events.sorted_by(event => event.at)[skipping..].map(event => event.happening)
-  rounded = List.filled_by(diary.size, index => {
-    if entries.get(index) is some(entry) and is_like(diary[index], entry) {
-      entry
-    } else {
-      diary[index]
-    }
-  })
-
-  expect rounded == entries
-}
-
-fn is_like(found: Happening, truth: Happening) -> Bool {
-  match (found, truth) {
-    (:watered(kept, drained), :watered(true_kept, true_drained)) =>
-      is_about(kept, true_kept) and is_about(drained, true_drained)
-    (:added(grams), :added(true_grams)) | (:removed(grams), :removed(true_grams)) =>
-      is_about(grams, true_grams)
-    else => found == truth
-  }
-}
-
-fn for_a_day(pot: Pot) -> Verdict { judge(pot, none, Trip { now, back: now + 24h }) }
 
 // The gardener has said whether the rise that begins `rest` was water.
 fn ruled(first: List<Int>, rest: List<Int>, is_water: Bool) -> Pot {
@@ -156,15 +119,14 @@ test "the gardener's word on the latest gain counts at once, however lately it c
 }
 
 type Handling = neatly | in_stages | leaning_on_it | lifting_it
-type Jitter = Int where 0 <= it <= 3
 
 // Takes something other than the pot's own water off the scale. It hasn't steadied afterward.
 fn Bench.take_off(edit self, grams: Int, handling: Handling) {
   weight = (@solid + @water).round().to_int() else panic("it's a small number")
   match handling {
     :neatly => {}
-    :in_stages => @lift(@interval, saucer: weight - grams / 2)
-    :leaning_on_it => @lift(@interval, saucer: weight + 100)
+    :in_stages => @show(@interval, grams: weight - grams / 2)
+    :leaning_on_it => @show(@interval, grams: weight + 100)
     :lifting_it => @lift(@interval)
   }
 
@@ -344,7 +306,7 @@ test "however a pot is picked or hefted before a soaking, the panel learns its r
 ) {
   var bench = after_a_soak(if is_scale_quick { 1m } else { 5m }, jitter)
   weight = bench.pot().last.grams
-  if is_hefted { bench.lift(bench.interval, saucer: weight - 670) }
+  if is_hefted { bench.show(bench.interval, grams: weight - 670) }
   if picking is some((fruit, handling)) { bench.take_off(fruit, handling) }
 
   splash = (800.0 + F64(excess) - bench.water) / F64(splashes)
@@ -476,7 +438,7 @@ fn Bench.fill(edit self, way: Way, taking: Duration = 4h) {
   done = @now + taking
   match way {
     :soaked | :into_saucer(_, _) => {}
-    :hefted_first => @lift(@interval, saucer: @readings[@readings.size - 1].grams - 300)
+    :hefted_first => @show(@interval, grams: @readings[@readings.size - 1].grams - 300)
     :picked_first => @take_off(80, :neatly)
     :at_the_sink => @lift(10m)
   }
@@ -633,7 +595,7 @@ test "a load that's put on just before dusk is undone, though the drying slowed 
 test "a load on a pot's first day is undone, though noise made its drying look slow" {
   var bench = Bench { now: dawn_of_test + 5h, jitter: 2, solid: 2000.0 }
   bench.wait(4h)
-  bench.lift(5m, saucer: bench.pot().last.grams + 300)
+  bench.show(5m, grams: bench.pot().last.grams + 300)
   bench.solid += 100.0
   bench.wait(16h)
   bench.solid -= 100.0
@@ -662,7 +624,7 @@ test "whatever stands on a pot for under a day, all is as if it had never come" 
 
   bench.wait(4h)
   (before, came_at) = (bench.pot(), bench.now)
-  if lands_hard { bench.lift(5m, saucer: before.last.grams + load + 200) }
+  if lands_hard { bench.show(5m, grams: before.last.grams + load + 200) }
   bench.solid += F64(load)
   bench.wait(1h * stays)
   passed_for_water = bench.pot().events.last()?.happening is some(:watered(_, _))

@@ -1,8 +1,9 @@
 // Builds a pot from a list of weights, which are read every five minutes at 20 °C.
+import ../pot { Pot, Ruling }
+import ../reading { Grams, Reading }
+import ../trips { Entry }
 import ./bench { dawn_of_test }
-import ./pot { Pot, Ruling }
-import ./reading { Grams, Reading }
-import ./trips { Entry }
+import ./readings { lines_from, pot_from }
 
 // The last reading is made now.
 pub const now = dawn_of_test + 50h  // Wednesday 6 January, 02:00
@@ -37,19 +38,16 @@ pub fn in_steps(step: Int, weights: [Int]) -> List<Int> {
   weights.map(grams => (grams + step / 2) / step * step)
 }
 
-pub fn readings_of(weights: [Int]) -> List<Reading> {
+pub fn readings_of(weights: [Int], until: Moment = now, interval: Duration = 5m) -> List<Reading> {
   List.filled_by(weights.size, index => Reading {
-    at: now - 5m * (weights.size - 1 - index),
+    at: until - interval * (weights.size - 1 - index),
     grams: Grams(weights[index]),
     celsius: 20,
   })
 }
 
 pub fn pot_of(weights: [Int], rulings: List<Ruling> = [], trips: List<Entry> = []) -> Pot {
-  readings = readings_of(weights)
-  var pot = Pot.new(readings[0], rulings, trips) else panic("it starts on the scale")
-  for reading in readings[1..] { pot.record(reading) }
-  pot
+  pot_from(readings_of(weights), rulings, trips)
 }
 
 // The helper's plan is made at noon on Monday 11 January.
@@ -61,11 +59,7 @@ pub fn lines_of(
   until: Moment = monday,
   interval: Duration = 5m,
 ) -> Text {
-  List
-    .filled_by(weights.size, index => {
-      "{until - interval * (weights.size - 1 - index)},{name},{weights[index]},20\n"
-    })
-    .join("")
+  lines_from(name, readings_of(weights, until, interval))
 }
 
 pub fn tomato_lines() -> Text { lines_of("Tomato", moist_tomato()) }

@@ -1,7 +1,8 @@
 // A make-believe pot on a scale, which knows the truth that the panel has to work out.
 import random
-import ./pot { Pot }
-import ./reading { Celsius, Grams, Reading }
+import ../pot { Pot }
+import ../reading { Celsius, Grams, Reading }
+import ./readings { lines_from, pot_from }
 
 pub const dawn_of_test = Moment.from_seconds(1_799_020_800)  // Monday 2027-01-04 00:00 UTC
 
@@ -15,11 +16,13 @@ pub data Bench {
   solid: F64 = 1000.0,
   water: F64 = 800.0,
   used: F64 = 0.0,
-  // What the scale shows while the pot is off it.
-  saucer: Int? = none,
+  // What the scale shows while that isn't the pot's weight.
+  shown: Int? = none,
   rng: random.Rng = random.new(7),
   readings: List<Reading> = [],
 }
+
+pub type Jitter = Int where 0 <= it <= 3
 
 const capacity = 800.0
 const minutes_to_drain = 12.0
@@ -37,28 +40,26 @@ pub fn Bench.wait(edit self, duration: Duration) {
     }
 
     @now += @interval
-    weight = @saucer else ((@solid + @water).round().to_int() else panic("it's a small number"))
+    weight = @shown else ((@solid + @water).round().to_int() else panic("it's a small number"))
     grams = Grams(weight + @rng.below(2 * @jitter + 1) - @jitter)
     @readings.push(Reading { at: @now, grams, celsius: Celsius(if is_day { 27 } else { 12 }) })
   }
 }
 
-pub fn Bench.lift(edit self, duration: Duration, saucer: Int = 0) {
-  @saucer = saucer
+// The scale shows this many grams, as it does if a hand presses on the pot or hefts it.
+pub fn Bench.show(edit self, duration: Duration, grams: Int) {
+  @shown = grams
   @wait(duration)
-  @saucer = none
+  @shown = none
 }
+
+// The pot is off its scale, and a saucer of this many grams stays behind.
+pub fn Bench.lift(edit self, duration: Duration, saucer: Int = 0) { @show(duration, grams: saucer) }
 
 // What the panel makes of the readings so far.
-pub fn Bench.pot(self) -> Pot {
-  var pot = Pot.new(@readings[0]) else panic("it starts on the scale")
-  for reading in @readings[1..] { pot.record(reading) }
-  pot
-}
+pub fn Bench.pot(self) -> Pot { pot_from(@readings) }
 
-pub fn is_near(found: Int, truth: Int, within_grams: Int) -> Bool {
-  (found - truth).abs() <= within_grams
-}
+pub fn Bench.lines(self, name: Str) -> Text { lines_from(name, @readings) }
 
 // It's 02:00, and the panel has watched for a day.
 pub fn after_a_day(interval: Duration = 5m, jitter: Int = 0) -> Bench {
@@ -73,11 +74,4 @@ pub fn after_a_soak(interval: Duration = 5m, jitter: Int = 0) -> Bench {
   bench.water += 700.0
   bench.wait(24h)
   bench
-}
-
-// The readings so far, as the scale would write them.
-pub fn Bench.lines(self, name: Str) -> Text {
-  @readings
-    .map(reading => "{reading.at},{name},{reading.grams},{reading.celsius else 0}\n")
-    .join("")
 }
