@@ -1,51 +1,12 @@
-// A Session runs the view with no terminal.
-import zone { Zone }
 import ./choices { TypedWeight }
 import ./feed { Batch }
-import ./helper { Schedule }
 import ./reading { Reading }
 import ./trips { Entry }
 import ./testing/bench { Jitter, after_a_day, after_a_soak }
+import ./testing/panel { Panel, down, panel_of, three_pots }
 import ./testing/weights {
-  aloe_lines, fall, frozen, in_heat_to, in_steps, lemon_lines, lines_of, moist_tomato, monday, now,
-  pot_of, readings_of, soaked_to, thrice, tomato, tomato_at, tomato_lines,
-}
-
-const down = "\x1b[B"
-
-type Panel { lines: Text, app: App, session: ui.Session, now: Moment = now }
-
-fn Panel.new(lines: Str, at: Moment = now) -> Panel {
-  var app = App { local: Zone.new_utc(), percent_loaded: none }
-  app.take_in(Batch { is_fresh: true, lines: copy lines.bytes }, at)
-  Panel { lines, app, session: ui.Session.new((80, 24)), now: at }
-}
-
-fn Panel.render(edit self) -> tui.Frame {
-  @session.render((edit provider) => with ui.View = edit provider { show(edit @app, @now) })
-}
-
-// Returns the screen after these keys, with each run of spaces as one.
-fn Panel.press(edit self, keys: Str) -> Text {
-  _ = @render()
-  @session.send_keys(keys)
-  _ = @render()
-  if @app.must_reread {
-    @app.take_in(Batch { is_fresh: true, lines: copy @lines.bytes }, @now)
-    @app.percent_loaded = none
-  }
-
-  @render().text().lines().map(line => line.words().list().join(" ")).join("\n")
-}
-
-// The tomato is nearly dry, the basil was soaked at midnight, and the fig was never watered.
-fn three_pots() -> Panel {
-  var basil = after_a_day(), fig = after_a_day()
-  basil.wait(22h)
-  basil.water = 1100.0
-  basil.wait(2h)
-  fig.wait(24h)
-  Panel(fig.lines("Fig") + basil.lines("Basil") + after_a_soak().lines("Tomato"))
+  fall, frozen, in_heat_to, in_steps, moist_tomato, now, pot_of, readings_of, soaked_to, thrice,
+  tomato, tomato_at,
 }
 
 test "each pot has a countdown, and the first to go dry is at the top" {
@@ -87,52 +48,11 @@ test "a file with no readings says what's expected, and what was skipped" {
   expect panel.press("").contains("Skipped 1 line. Line 1: expected time,pot,grams,celsius")
 }
 
-test "entering a return time lists the pots to water, and how much" {
-  var panel = three_pots()
-  expect panel.press("r20h").contains("Wed 6 Jan 22:00, in 20h 0m")
-  expect panel.press("\r").lines()[3..11] == [
-    "│ Water now │",
-    "│ Tomato 420 ml or it's dry Wed 6 Jan 05:01 │",
-    "│ │",
-    "│ Check by hand │",
-    "│ Fig no watering seen yet │",
-    "│ │",
-    "│ No need to water │",
-    "│ Basil lasts until Thu 7 Jan 22:21 │",
-  ]
-  expect panel.press("").contains("Watering list: 420 ml for 1 pot")
-}
-
-test "a trip that's too long for a full pot says when it will be dry anyway" {
-  var panel = three_pots()
-  expect panel.press("r3d\r").lines()[3..6] == [
-    "│ Water now, and find a helper or some shade │",
-    "│ Tomato 420 ml even then, dry Thu 7 Jan 03:01 │",
-    "│ Basil full even then, dry Thu 7 Jan 22:21 │",
-  ]
-}
-
-test "a return time that's refused stays to be corrected, and Esc keeps the old one" {
-  var panel = three_pots()
-  _ = panel.press("r2d\r")
-  expect panel.press("rq\r").contains("Try 3d") and not panel.session.has_quit()
-  expect panel.press("\x1b").contains("Back Fri 8 Jan 02:00")
-  expect panel.app.unsaved == [:back(Entry { at: now, back: now + 48h })]
-}
-
 test "a trip ends when it's called off, or its time has passed" {
   var panel = three_pots()
   expect panel.press("r2d\rr\r").contains("No return time")
   panel.app.choices.back = now - 1h
   expect panel.press("").contains("No return time")
-}
-
-test "warmer weather can put a pot on the list" {
-  var panel = three_pots()
-  expect panel.press("r36h\rw").contains("1d 20h will last")
-  expect not panel.press("+").contains("will last")
-  expect panel.press("++++").contains("15 °C warmer")
-  expect panel.press("----").contains("5 °C cooler")
 }
 
 test "a chosen dry point moves the countdown, until it's cleared" {
@@ -143,43 +63,12 @@ test "a chosen dry point moves the countdown, until it's cleared" {
   expect panel.press("d\r").contains("4% 3h 1m")
 }
 
-test "a dry point that makes no sense is refused" {
-  var panel = three_pots()
-  (keys, reason) = each(
-    ("d1797", "isn't below its full weight"),
-    ("d0", "Type a weight"),
-    ("dwet", "Type a weight"),
-    (down + down + "d900", "Water it well first"),
-  )
-  expect panel.press(keys + "\r").contains(reason) and panel.app.unsaved.is_empty()
-}
-
 test "picking a tomato leaves the countdown to a chosen dry point alone" {
   var panel = three_pots()
   _ = panel.press("d1197\r")
   lines = "{now + 5m},Tomato,1225,12\n{now + 10m},Tomato,1224,12\n"
   panel.app.take_in(Batch { is_fresh: false, lines: copy lines.bytes }, now)
   expect panel.press("").contains("Tomato 1,224 g ███░░░░░░░ 29% 10h")
-}
-
-test "the selected pot shows what has been learned about it" {
-  var panel = three_pots()
-  screen = panel.press("")
-  expect screen.contains("Full 1,797 g · Dry 1,356 g (usual) · Holds 441 ml · Used 855 ml")
-  expect screen.contains("Dries g/h: 6.0 at 10-14° · 18 at 15-19° · 30 at 25-29°")
-  expect screen.contains("Tue 02:05 kept 441 ml, 162 drained")
-  expect panel.press(down + down).contains("Water it until it drains")
-}
-
-test "lifts and pickings are in the pot's diary" {
-  var fig = after_a_day()
-  fig.lift(20m)
-  fig.wait(1h)
-  fig.solid -= 90.0
-  fig.wait(1h)
-  var panel = Panel(fig.lines("Fig"))
-  expect panel.press("").contains("02:05 lifted for 20m")
-  expect panel.press("").contains("03:25 90 g taken off")
 }
 
 test "a cane that was taken for water can be put right, and back again" {
@@ -206,25 +95,6 @@ test "a cane can be put right as soon as it's in" {
   expect panel.press("").contains("kept 441 ml")
 }
 
-test "a forgotten pot leaves the list, and starts afresh at its next reading" {
-  var panel = three_pots()
-  expect panel.press("d1197\rfn").contains("Tomato")
-  expect not panel.press("fy").contains("Tomato") and panel.press("").contains("Basil")
-  panel.app.take_in(Batch { is_fresh: false, lines: copy "{now + 1m},Tomato,400,12\n".bytes }, now)
-  expect panel.press("").contains("Tomato 400 g ? no watering seen yet")
-  expect panel.app.choices.depth_of("Tomato", panel.app.greenhouse.pots["Tomato"]) is none
-}
-
-fn Panel.press_any(edit self, size: (u8, u8), steps: [u8]) {
-  @session.resize((size.0, size.1))
-  for step in steps {
-    _ = @press("")
-    events = @session.active_events()
-    if events.is_empty() { break }
-    @session.send_event(events[step % events.size])
-  }
-}
-
 test "no keys or clicks make it panic, on a screen of any size" (
   columns: u8,
   rows: u8,
@@ -234,29 +104,12 @@ test "no keys or clicks make it panic, on a screen of any size" (
   panel.press_any((columns, rows / 4), steps)
 }
 
-test "a pot that only just lasts says so" {
-  var panel = three_pots()
-  expect panel.press("r43h\r").contains("Basil only just: dry Thu 7 Jan 22:21")
-}
-
-fn panel_of(weights: [Int]) -> Panel { Panel(lines_of("Pot", weights, until: now)) }
-
 test "an emptied saucer shows as drainage" {
   var panel = panel_of(fall(4200, 3700) + thrice(fall(4900, 4865) + fall(4464, 3700)))
   screen = panel.press("")
   expect screen.contains("Full 4,488 g · Dry 3,700 g (usual) · Holds 788 ml")
   expect screen.count("kept 788 ml, 400 drained") == 3 and not screen.contains("taken off")
   expect panel.press("r24h\r").lines()[3..5] == ["│ Water now │", "│ Pot 785 ml dry now │"]
-}
-
-// Adds one of these weights to the file every five minutes, and has the panel read it.
-fn Panel.follow(edit self, weights: [Int]) {
-  for grams in weights {
-    @now += 5m
-    line = "{@now},Pot,{grams},20\n"
-    @lines.add(line)
-    @app.take_in(Batch { is_fresh: false, lines: copy line.bytes }, @now)
-  }
 }
 
 test "a dry point that's chosen while run-off stands in the saucer stays when that's emptied" {
@@ -711,11 +564,6 @@ test "whenever a scale sticks, and whatever follows, the panel shows what it wou
 
 fn watered_early() -> List<Int> { thrice(soaked_to(4500) + fall(4499, 3900)) }
 
-fn Panel.restart(edit self) {
-  @app = App { local: @app.local, choices: @app.choices, must_reread: true }
-  @session = ui.Session.new((80, 24))
-}
-
 test "the usual dry point survives a trip, a restart and the next trip" {
   var panel = panel_of(moist_tomato())
   _ = panel.press("r8d\rw")
@@ -786,113 +634,4 @@ test "a watering on a scale whose clock is fast is judged as it will be after a 
   expect panel.press("").contains("Dry 3,900 g (usual)")
   _ = panel.press("r8d\r")
   expect panel.press("w").contains("Dry 3,700 g (usual)")
-}
-
-test "h opens the helper's plan, and goes back to the screen that it covered" {
-  var panel = Panel(tomato_lines() + lemon_lines() + aloe_lines(), monday)
-  expect panel.press("").lines()[23].ends_with("h helper q quit")
-  listed = panel.press("r8d\r")
-  expect panel.press("h").lines()[3..21].filter(line => line != "│ │") == [
-    "│ Helper can come: 18:00 │",
-    "│ Check by hand │",
-    "│ Aloe no watering seen yet │",
-    "│ Now │",
-    "│ Lemon 295 ml │",
-    "│ Tomato 290 ml │",
-    "│ Wed 13 Jan 18:00 │",
-    "│ Tomato 645 ml │",
-    "│ Fri 15 Jan 18:00 │",
-    "│ Lemon 610 ml │",
-    "│ Tomato 580 ml │",
-    "│ Sun 17 Jan 18:00 │",
-    "│ Tomato 575 ml │",
-  ]
-  expect panel.press(each("h", "\x1b", "w")) == listed
-  pots = panel.press("w")
-  expect panel.press("hh") == pots
-}
-
-test "the helper's times are shown and kept, and an answer that's refused changes nothing" {
-  var panel = Panel(tomato_lines(), monday)
-  screen = panel.press("r8d\rht08:00 20:00\r")
-  expect screen.contains("Helper can come: 08:00 20:00") and screen.contains("Sat 16 Jan 08:00")
-  panel.restart()
-  _ = panel.press("")
-  expect panel.press("h") == screen
-
-  expect panel.press("t{each("tue", "25:00", "soon")}\r").contains("Try 18:00")
-  expect panel.press("\x1b") == screen and panel.app.unsaved.is_empty()
-  expect panel.press("t\r").contains("Helper can come: 18:00")
-  expect panel.app.unsaved == [:helper(Schedule {})]
-}
-
-test "m asks for the helper's measure, which their amounts are counted in and mine aren't" {
-  var panel = Panel(tomato_lines(), monday)
-  listed = panel.press("r4d\r")
-  expect panel.press("h").lines()[23].ends_with("m measure w list h close q quit")
-  screen = panel.press("m200\r")
-  expect screen.lines()[3..21].filter(line => line != "│ │") == [
-    "│ Helper can come: 18:00 │",
-    "│ Measure: 200 ml │",
-    "│ Now │",
-    "│ Tomato 290 ml │",
-    "│ Wed 13 Jan 18:00 │",
-    "│ Tomato 600 ml (3 measures) │",
-  ]
-  expect panel.press("w") == listed
-  panel.restart()
-  _ = panel.press("")
-  expect panel.press("h") == screen
-}
-
-test "the measure stays when the helper's times change" {
-  var panel = Panel(tomato_lines(), monday)
-  expect panel.press("r4d\rhm200\rt08:00 20:00\r").lines()[3..21].filter(line => line != "│ │") == [
-    "│ Helper can come: 08:00 20:00 │",
-    "│ Measure: 200 ml │",
-    "│ Now │",
-    "│ Tomato 290 ml │",
-    "│ Wed 13 Jan 20:00 │",
-    "│ Tomato 600 ml (3 measures) │",
-  ]
-}
-
-test "a measure that's refused changes nothing, and an empty answer removes it" {
-  var panel = Panel(tomato_lines(), monday)
-  plain = panel.press("r4d\rh")
-  measured = panel.press("m200\r")
-  panel.app.unsaved.clear()
-  expect panel.press("m{each("0", "9", "5001", "12.5", "cup")}\r").contains("from 10 to 5000")
-  expect panel.press("\x1b") == measured and panel.app.unsaved.is_empty()
-  expect panel.press("m\r") == plain and panel.app.unsaved == [:measure(none)]
-  expect plain.contains("│ Tomato 645 ml │") and not plain.contains("Measure")
-}
-
-test "an open plan follows the weather, the return time and the readings" {
-  var panel = Panel(lines_of("Pot", moist_tomato()), monday)
-  expect panel.press("hr4d\r").contains("│ Wed 13 Jan 18:00 │")
-  expect panel.press("+").contains("│ Tue 12 Jan 18:00 │")
-  expect panel.press("r1d\r-").contains("│ No visits needed │")
-  expect not panel.press("").contains("│ Now │")
-  panel.follow(fall(4199, 3900))
-  expect panel.press("r1d\r").contains("│ Now │\n│ Pot 590 ml │")
-}
-
-test "a long plan scrolls to its last visit, and a longer trip or none has no plan" {
-  var panel = Panel(tomato_lines() + aloe_lines(), monday)
-  last_visit = "│ Fri 9 Apr 18:00 ┃ │\n│ Tomato 575 ml ┃ │\n╰"
-  expect not panel.press("r90d\rh").contains("Fri 9 Apr")
-  expect panel.press(each("\x1b[F", down.repeat(200))).contains(last_visit)
-  expect panel.press("r91d\r").contains("│ Too long to plan │")
-  expect panel.press("r\r").contains("│ No return time │")
-}
-
-test "no keys or clicks in the helper's plan make it panic, on a screen of any size" (
-  columns: u8,
-  rows: u8,
-  steps: [u8; 12],
-) {
-  var panel = three_pots()
-  _ = panel.press("r8d\rh")
-  panel.press_any((columns, rows / 4), steps)
 }
