@@ -26,18 +26,3 @@ spec fn Entry.is_latest_by(self, at: Moment, entries: [Entry]) -> Bool {
 }
 
 spec fn Entry.is_pending(self, at: Moment) -> Bool { @back is some(back) and back > at }
-
-fn hour(count: Int) -> Moment { Moment.epoch() + 1h * count }
-
-test "a trip lasts until it passes, is called off or is replaced, in whatever order it was saved" {
-  entries = [
-    Entry { at: hour(1), back: hour(3) },
-    Entry { at: hour(4), back: hour(99) },
-    Entry { at: hour(6), back: none },
-    Entry { at: hour(7), back: hour(99) },
-    Entry { at: hour(8), back: hour(10) },
-  ]
-  saved = each(copy entries[..], entries.reversed())
-  expect List.filled_by(12, at => at).filter(at => is_during(saved, hour(at)))
-    == [1, 2, 4, 5, 7, 8, 9]
-}

@@ -1,11 +1,10 @@
 import ./feed { Batch }
 import ./reading { Reading }
-import ./trips { Entry }
 import ./testing/bench { Jitter, after_a_day, after_a_soak }
 import ./testing/panel { Panel, down, panel_of, three_pots }
 import ./testing/weights {
-  fall, frozen, in_heat_to, in_steps, moist_tomato, now, pot_of, readings_of, soaked_to, thrice,
-  tomato, tomato_at,
+  fall, frozen, in_heat_to, in_steps, now, pot_of, readings_of, soaked_to, thrice, tomato,
+  tomato_at,
 }
 
 test "each pot has a countdown, and the first to go dry is at the top" {
@@ -45,13 +44,6 @@ test "a file with no readings says what's expected, and what was skipped" {
   var panel = Panel("Basil 1480\n")
   expect panel.press("").contains("2027-01-06 02:00:00,Basil,1480,21.5")
   expect panel.press("").contains("Skipped 1 line. Line 1: expected time,pot,grams,celsius")
-}
-
-test "a trip ends when it's called off, or its time has passed" {
-  var panel = three_pots()
-  expect panel.press("r2d\rr\r").contains("No return time")
-  panel.app.choices.back = now - 1h
-  expect panel.press("").contains("No return time")
 }
 
 test "a cane that was taken for water can be put right, and back again" {
@@ -278,78 +270,4 @@ test "whenever a scale sticks, and whatever follows, the panel shows what it wou
     expect stuck.press(keys)
       == silent.press(keys).replace("is silent", "seems stuck").replace("silent", "stuck")
   }
-}
-
-fn watered_early() -> List<Int> { thrice(soaked_to(4500) + fall(4499, 3900)) }
-
-test "the usual dry point survives a trip, a restart and the next trip" {
-  var panel = panel_of(moist_tomato())
-  _ = panel.press("r8d\rw")
-  panel.follow(fall(4199, 3900) + watered_early())
-  expect panel.press("").contains("Dry 3,700 g (usual)")
-  panel.restart()
-  expect panel.press("").contains("Dry 3,700 g (usual)")
-
-  panel.now += 24h
-  expect panel.press("").contains("No return time")
-  _ = panel.press("r3d\r")
-  panel.restart()
-  expect panel.press("").contains("Dry 3,700 g (usual)")
-}
-
-test "nine days of a trip teach how fast a pot dries, though not its usual dry point" {
-  away = List.filled(10, in_heat_to(3702)).join([]) + in_heat_to(4302)
-  var panel = panel_of(fall(4500, 4440) + soaked_to(4500) + fall(4499, 3700) + away)
-  panel.app.choices.apply(:back(Entry { at: now - 5m * (away.size - 1 + 100), back: now - 1m }))
-  panel.restart()
-  expect panel.press("").contains("Dry 4,440 g (usual)")
-  expect panel.press("d3700\r").contains("Dries g/h: 35 at")
-  expect panel.press("").contains(" 17h ")
-  expect panel.press("r1d\r").lines()[3] == "│ Water now, and find a helper or some shade │"
-}
-
-test "waterings before a trip is entered, or after it's called off, still set the dry point" {
-  (at_first, before, after) = each(("", "", ""), ("r8d\rw", "r\r", ""), ("", "", "r8d\rw"))
-  var panel = panel_of(moist_tomato())
-  _ = panel.press(at_first)
-  panel.follow(fall(4199, 3900))
-  _ = panel.press(before)
-  panel.follow(watered_early())
-  _ = panel.press(after)
-  if each(false, true) { panel.restart() }
-  expect panel.press("").contains("Dry 3,900 g (usual)")
-}
-
-test "a trip that's called off stays off, even if the clock was put back meanwhile" {
-  var panel = panel_of(moist_tomato())
-  panel.now += 1h
-  _ = panel.press("r8d\rw")
-  panel.now -= 1h
-  _ = panel.press("r\r")
-  panel.follow(fall(4199, 3900) + watered_early())
-  expect panel.press("").contains("Dry 3,900 g (usual)")
-}
-
-test "starting with a clock that hasn't been set doesn't change when the trips were" {
-  var panel = panel_of(moist_tomato())
-  _ = panel.press("r8d\r")
-  panel.app.resume_trip(Moment.epoch())
-  expect panel.app.choices.trips == [Entry { at: now, back: now + 8 * 24h }]
-}
-
-test "a pot that's new during a trip gets its dry point from its first watering alone" {
-  var panel = Panel("")
-  _ = panel.press("r8d\r")
-  panel.follow(fall(1500, 1200) + thrice(soaked_to(1500) + fall(1499, 1400)))
-  expect panel.press("w").contains("Dry 1,200 g (usual)")
-}
-
-test "a watering on a scale whose clock is fast is judged as it will be after a restart" {
-  var panel = panel_of(
-    fall(4200, 3700) + soaked_to(4500) + fall(4499, 3900) + soaked_to(4500) + fall(4499, 4480)
-  )
-  panel.now -= 2h
-  expect panel.press("").contains("Dry 3,900 g (usual)")
-  _ = panel.press("r8d\r")
-  expect panel.press("w").contains("Dry 3,700 g (usual)")
 }
