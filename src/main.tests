@@ -6,7 +6,7 @@ import system { FakeDisk, FakeEnv, FakeLog, FakeStdin, FakeStdout }
 import tasks
 import unix { FakeTerminal }
 import ./trips { Entry }
-import ./testing/weights { lines_of, moist_tomato }
+import ./testing/weights { fall, lines_of, moist_tomato }
 
 fn disk_with_readings() -> FakeDisk {
   var disk = FakeDisk.new()
@@ -237,6 +237,25 @@ test "--plan prints no sheet if it has read no pot" {
     == skipped + [
       "thirsty: No pots to plan for. It takes a file, and not a pipe, with lines of time,pot,grams,celsius",
     ]
+}
+
+test "--plan has no pot to plan for if it was forgotten, or its scale has only been empty" {
+  is_forgotten = each(true, false)
+  before_printing(if is_forgotten { "fyr4d\r" } else { "r4d\r" })
+  if not is_forgotten {
+    Fs.write_file("scales.csv", lines_of("Tomato", List.filled(10, 0), until: Clock.now()))
+  }
+
+  expect main() == 1 and Stdout.out.is_empty()
+  expect Log.lines.size == 1 and Log.lines[0].starts_with("thirsty: No pots to plan for")
+}
+
+test "--plan prints a sheet for a pot that has never been watered" {
+  before_printing("r4d\r")
+  Fs.write_file("scales.csv", lines_of("Aloe", fall(1500, 1200), until: Clock.now()))
+  expect main() == 0
+  expect Stdout.out.lines()[5..]
+    == ["Check by hand", "  Aloe  no watering seen yet", "", "No visits needed"]
 }
 
 test "--plan fails if it can't read the file or print the sheet" {

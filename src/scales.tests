@@ -4,6 +4,7 @@ import ./pot { Pot }
 import ./reading { Grams }
 import ./testing/bench { Jitter, after_a_soak }
 import ./testing/checks { is_near, pickings }
+import ./testing/panel { panel_of }
 import ./testing/weights { fall, in_steps, now, pot_of, soaked_to, tomato, tomato_at }
 
 type Step = Int where 1 <= it <= 100
@@ -102,4 +103,18 @@ test "pickings of a few steps stay pickings, even if they all weigh the same" (
 
   found = pickings(pot_of(shown_by(step, tare, weights)))
   expect found.size == 4 and found.all(grams => is_near(grams, fruit, step))
+}
+
+// An ounce is 28.35 g, and the scale rounds that to a gram.
+fn in_ounces(weights: [Int]) -> List<Int> {
+  in_steps(2835, weights.map(grams => 100 * grams)).map(hundredths => (hundredths + 50) / 100)
+}
+
+test "a scale in ounces that's swapped in has steps, though they differ by a gram" {
+  var panel = panel_of(tomato() + in_ounces(soaked_to(4500) + fall(4499, 3700)))
+  screen = panel.press("")
+  expect screen.contains("│Pot 3,714 g ") and not screen.contains("taken off")
+  expect screen.contains("Full 4,491 g · Dry 3,700 g (usual)")
+  listed = panel.press("r1d\r").lines()
+  expect listed[3] == "│ Water now │" and listed[4].starts_with("│ Pot 775 ml ")
 }

@@ -3,8 +3,8 @@ import ./reading { Reading }
 import ./testing/bench { Jitter, after_a_day, after_a_soak }
 import ./testing/panel { Panel, down, panel_of, three_pots }
 import ./testing/weights {
-  fall, frozen, in_heat_to, in_steps, now, pot_of, readings_of, soaked_to, thrice, tomato,
-  tomato_at,
+  fall, frozen, in_heat_to, in_steps, moist_tomato, now, pot_of, readings_of, soaked_to, thrice,
+  tomato, tomato_at,
 }
 
 test "each pot has a countdown, and the first to go dry is at the top" {
@@ -270,4 +270,40 @@ test "whenever a scale sticks, and whatever follows, the panel shows what it wou
     expect stuck.press(keys)
       == silent.press(keys).replace("is silent", "seems stuck").replace("silent", "stuck")
   }
+}
+
+test "= makes the weather warmer, as + does" {
+  var panel = panel_of(moist_tomato())
+  at_first = panel.press("")
+  expect at_first.contains(" 1d 17h ")
+  warmer = panel.press(each("=", "+"))
+  expect warmer.contains("Weather: 5 °C warmer") and warmer.contains(" 1d 7h ")
+  expect panel.press("-") == at_first
+}
+
+test "the table says when a pot won't last, whether or not it has room" {
+  (poured, advice): (List<Int>, Text) =
+    each(([], "give 290 ml, won't last"), ([4750, 4600, 4530], "full, but won't last"))
+  var panel = panel_of(moist_tomato() + poured)
+  expect panel.press("r4d\rw").lines()[4].contains(advice)
+}
+
+fn a_gram_a_day(from: Int, to: Int) -> List<Int> {
+  fall(from, to).flat_map(grams => List.filled(288, grams))
+}
+
+test "a cactus lasts over a year" {
+  var panel = panel_of(a_gram_a_day(4200, 4190) + [4750, 4600, 4530] + a_gram_a_day(4500, 4490))
+  expect panel.press("d3700\r").lines()[4].contains(" > 1 year ")
+  expect panel.press("r8d\r").lines()[3..5] == ["│ No need to water │", "│ Pot lasts over a year │"]
+}
+
+test "a short screen has no details, but its keys still act on the pot" {
+  var panel = panel_of(moist_tomato())
+  panel.session.resize((80, 13))
+  screen = panel.press("")
+  expect screen.contains("│Pot 4,200 g ") and not screen.contains("Full")
+  expect panel.press("d").contains("It weighs 4,200 g now, and 4,491 g when it's full.")
+  panel.session.resize((80, 17))
+  expect panel.press("\x1b").contains("Full 4,491 g · Dry 3,700 g (usual) · Holds 791 ml")
 }
