@@ -12,7 +12,7 @@ import ./helper
 import ./plan { Plan }
 import ./pot { Pot, Ruling }
 import ./return_time
-import ./trips { Entry }
+import ./trips { EnteredReturn }
 
 pub type Screen = pots | watering_list
 
@@ -96,7 +96,7 @@ pub fn App.enter_return_time(edit self, now: Moment) {
 }
 
 fn App.choose_trip(edit self, back: Moment?, now: Moment) {
-  @choose(:back(Entry { at: now, back }))
+  @choose(:back(EnteredReturn { at: now, back }))
   @greenhouse.set_trips(@choices.trips)
 
   // If a scale's clock is fast, a watering that has already been learned from may be dated later.

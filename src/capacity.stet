@@ -148,7 +148,7 @@ pub fn Capacity.usual_depth(self) -> Int? {
 }
 
 // What the usual depth would be if waterings during trips counted toward it.
-pub fn Capacity.depth_ignoring_trips(self) -> Int? {
+pub fn Capacity.depth_counting_trips(self) -> Int? {
   claim (result is none) == (@full() is none)
   claim if result is some(depth) {
     any middle in @all_depths {

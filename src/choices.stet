@@ -3,7 +3,7 @@
 import json { Json }
 import ./helper { Measure, Schedule }
 import ./pot { Pot, Ruling }
-import ./trips { Entry }
+import ./trips { EnteredReturn }
 
 // The degrees by which the coming days will be warmer than the latest.
 pub type Warmer = Int where -15 <= it <= 15
@@ -26,7 +26,7 @@ pub data PotChoices {
 pub data Choices {
   back: Moment? = none,
   // Every return time so far, since a pot's waterings are learned again at each start.
-  trips: List<Entry> = [],
+  trips: List<EnteredReturn> = [],
   warmer: Warmer = 0,
   helper: Schedule = Schedule {},
   measure: Measure? = none,
@@ -37,7 +37,7 @@ pub Choices is Json { is_saved = true }
 
 // Applying a change twice does no harm, so a save that may have failed can be tried again.
 pub type Change =
-  | back(Entry)
+  | back(EnteredReturn)
   | warmer(Warmer)
   | helper(Schedule)
   | measure(Measure?)

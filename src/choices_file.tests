@@ -4,12 +4,12 @@ import tasks
 import ./choices { Depth, TypedWeight, Warmer }
 import ./helper { Measure }
 import ./pot { Ruling }
-import ./trips { Entry }
+import ./trips { EnteredReturn }
 
 with Fs, Disk, FileInfo, FileControl = FakeDisk.new()
 
 const monday = Moment.from_seconds(1_799_020_800)
-const trip = Entry { at: monday - 72h, back: monday }
+const trip = EnteredReturn { at: monday - 72h, back: monday }
 
 test "choices are read back as they were saved" {
   expect load("choices.json") == Choices {}
@@ -90,7 +90,7 @@ type Choice =
 fn change_of(choice: Choice) -> Change {
   match choice {
     :back(hour, back) =>
-      :back(Entry { at: monday + 1h * hour, back: back.map(days => monday + 24h * days) })
+      :back(EnteredReturn { at: monday + 1h * hour, back: back.map(days => monday + 24h * days) })
     :warmer(degrees) => :warmer(degrees)
     :measure(measure) => :measure(measure)
     :depth(pot, depth) =>

@@ -1,5 +1,5 @@
 import ./feed { Batch }
-import ./trips { Entry }
+import ./trips { EnteredReturn }
 import ./testing/panel { down, three_pots }
 import ./testing/weights { now }
 
@@ -8,7 +8,7 @@ test "a return time that's refused stays to be corrected, and Esc keeps the old 
   _ = panel.press("r2d\r")
   expect panel.press("rq\r").contains("Try 3d") and not panel.session.has_quit()
   expect panel.press("\x1b").contains("Back Fri 8 Jan 02:00")
-  expect panel.app.unsaved == [:back(Entry { at: now, back: now + 48h })]
+  expect panel.app.unsaved == [:back(EnteredReturn { at: now, back: now + 48h })]
 }
 
 test "a dry point that makes no sense is refused" {

@@ -8,17 +8,17 @@ import ./levels { Levels }
 pub data Drift { grown: Int = 0, moved: Int = 0 }
 
 // `lead_up` is what the scale showed of this change before it settled.
-data Entry { since: Moment, drift: Drift, lead_up: Levels }
+data Settled { since: Moment, drift: Drift, lead_up: Levels }
 
-pub type FullWeights { entries: List<Entry> }
+pub type FullWeights { entries: List<Settled> }
 
 pub fn FullWeights.new(first_at: Moment) -> FullWeights {
-  FullWeights { entries: [Entry { since: first_at, drift: Drift {}, lead_up: Levels.new() }] }
+  FullWeights { entries: [Settled { since: first_at, drift: Drift {}, lead_up: Levels.new() }] }
 }
 
 // Times have to come in order.
 pub fn FullWeights.note(edit self, at: Moment, drift: Drift, take lead_up: Levels) {
-  if @entries.last()?.drift != some(drift) { @entries.push(Entry { since: at, drift, lead_up }) }
+  if @entries.last()?.drift != some(drift) { @entries.push(Settled { since: at, drift, lead_up }) }
 }
 
 // The drift that seemed to be `was` is really `is_now`, and has been as far out since `after`.

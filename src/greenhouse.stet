@@ -3,7 +3,7 @@ import zone { Zone }
 import ./choices { PotChoices }
 import ./pot { Pot }
 import ./reading { Line, parse_line }
-import ./trips { Entry }
+import ./trips { EnteredReturn }
 
 // A reading from the future would hold back all of its pot's real ones until that time.
 const clock_error_allowed = 2h
@@ -19,19 +19,19 @@ pub type Greenhouse {
   pub readonly skipped: Skipped? = none,
   line_count: Int = 0,
   choices: Map<Text, PotChoices>,
-  trips: List<Entry>,
+  trips: List<EnteredReturn>,
 }
 
 // The choices affect what's learned, so a correction needs a new Greenhouse.
 pub fn Greenhouse.new(
   take choices: Map<Text, PotChoices> = Map(),
-  take trips: List<Entry> = [],
+  take trips: List<EnteredReturn> = [],
 ) -> Greenhouse {
   Greenhouse { choices, trips }
 }
 
 // What has been learned so far stands.
-pub fn Greenhouse.set_trips(edit self, trips: List<Entry>) {
+pub fn Greenhouse.set_trips(edit self, trips: List<EnteredReturn>) {
   @trips = trips
   for _, edit pot in @pots { pot.set_trips(trips) }
 }

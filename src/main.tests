@@ -5,7 +5,7 @@ import sockets { FakeSignals }
 import system { FakeDisk, FakeEnv, FakeLog, FakeStdin, FakeStdout }
 import tasks
 import unix { FakeTerminal }
-import ./trips { Entry }
+import ./trips { EnteredReturn }
 import ./testing/weights { fall, lines_of, moist_tomato }
 
 fn disk_with_readings() -> FakeDisk {
@@ -91,7 +91,7 @@ test "a trip that an older version saved counts from the first start" {
     expect main() == 0
   }
 
-  expect choices_file.load("shed.json").trips == [Entry { at: start, back }]
+  expect choices_file.load("shed.json").trips == [EnteredReturn { at: start, back }]
 }
 
 test "saved choices are shown at the start" {

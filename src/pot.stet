@@ -9,8 +9,8 @@ import ./history { History }
 import ./levels { Level, Levels }
 import ./noise { Noise, coarsest_step }
 import ./reading { Celsius, Reading }
-import ./saucer { Rise, Saucer, all_follow }
-import ./trips { Entry, is_during }
+import ./recent_rises { Rise, RecentRises, all_follow }
+import ./trips { EnteredReturn, is_during }
 
 // A scale that reads this many grams or fewer has nothing on it.
 const empty_scale = 20
@@ -114,15 +114,15 @@ pub type Pot {
   // The latest reading that had a temperature of its own, unless the scale has been stuck since.
   measured: Reading?,
   rulings: List<Ruling>,
-  trips: List<Entry>,
+  trips: List<EnteredReturn>,
   noise: Noise = Noise.new(),
   // Its weight before it last got heavier, or more for a light pot. A lift has to read under half
   // of this, so that a cat jumping off isn't one.
   unladen: Int,
   // It has dropped so far that the pot may be off a heavy saucer. A saucer doesn't dry, so that's
   // only taken for a picking once what's left has been seen to.
-  may_have_left: Bool = false,
-  saucer: Saucer = Saucer.new(),
+  may_be_lifted: Bool = false,
+  recent_rises: RecentRises = RecentRises.new(),
   // What the scale has shown since the pot was last drying, or came back from a drop.
   levels: Levels = Levels.new(),
   plateau: Plateau? = none,
@@ -143,7 +143,7 @@ pub type Pot {
 pub fn Pot.new(
   first: Reading,
   take rulings: List<Ruling> = [],
-  take trips: List<Entry> = [],
+  take trips: List<EnteredReturn> = [],
 ) -> Pot? {
   claim if result is some(pot) {
     pot.used == 0 and pot.capacity.most_held == 0 and pot.phase is :draining(_)
@@ -156,7 +156,7 @@ pub fn Pot.new(
       and pot.unladen == first.grams
       and pot.lightest == first.grams
       and pot.drying == Drying.new()
-      and pot.saucer.rises.is_empty()
+      and pot.recent_rises.rises.is_empty()
       and pot.phase.dips().is_empty()
       and pot.heard_at == first.at
       and pot.measured == (if first.celsius is none { none } else { some(first) })
@@ -183,7 +183,7 @@ pub fn Pot.new(
 }
 
 // This is for the waterings that have yet to settle.
-pub fn Pot.set_trips(edit self, take trips: List<Entry>) { @trips = trips }
+pub fn Pot.set_trips(edit self, take trips: List<EnteredReturn>) { @trips = trips }
 
 pub fn Pot.record(edit self, reading: Reading) {
   require reading.at > @heard_at
@@ -364,15 +364,15 @@ fn Pot.follow(edit self, reading: Reading) {
   // A sudden drop to under three quarters of its weight may be a lift off a heavy saucer. While it
   // stays that low, it's not believed and nothing is learned, until what's left has lost weight
   // too.
-  claim @may_have_left
+  claim @may_be_lifted
     == if @lifted_at is none {
       4 * reading.grams < 3 * min(old @unladen, (old self).last_calm().grams)
-        and (old @may_have_left or (old self).is_too_fast((old self).last_calm(), reading))
+        and (old @may_be_lifted or (old self).is_too_fast((old self).last_calm(), reading))
     } else {
-      old @may_have_left
+      old @may_be_lifted
     }
 
-  claim if @may_have_left and old @phase is not :drying(_) {
+  claim if @may_be_lifted and old @phase is not :drying(_) {
     counts_nothing(old self, self)
       and ((old self).has_dried_since_drop(reading) or @phase is not :drying(_))
   }
@@ -517,7 +517,7 @@ fn Pot.follow(edit self, reading: Reading) {
   claim if @lifted_at is none
       and old @lifted_at is none
       and (old self).is_at_rest(reading)
-      and (not @may_have_left or (old self).has_dried_since_drop(reading)) {
+      and (not @may_be_lifted or (old self).has_dried_since_drop(reading)) {
     @phase == :drying(reading)
   }
 
@@ -526,7 +526,7 @@ fn Pot.follow(edit self, reading: Reading) {
   if @is_off_scale(reading) { return @lift(reading.at) }
 
   @lightest = proof_only(min(@lightest, reading.grams))
-  @may_have_left = @may_be_saucer(reading)
+  @may_be_lifted = @looks_lifted_off_saucer(reading)
   was_lifted = @lifted_at is not none
   if @lifted_at.take() is some(since) { @log(since, :lifted(reading.at - since)) }
   match copy @phase {
@@ -551,7 +551,7 @@ fn Pot.latest_level(self) -> Level {
   first = if @levels.latest() is some(level) and @is_still_at(level) { level.first } else { @last }
   grams = -@sudden_loss(@last_calm(), @last)
   is_no_water = grams < 0 or (@phase is :draining(pour) and @ruling_on(pour) == some(false))
-  is_held = @last.at - first.at >= time_to_steady and not @may_have_left
+  is_held = @last.at - first.at >= time_to_steady and not @may_be_lifted
   Level { first, last: @last, grams, is_solid: is_held and is_no_water }
 }
 
@@ -652,10 +652,10 @@ fn Pot.is_off_scale(self, reading: Reading) -> Bool {
   reading.grams <= empty_scale or 2 * reading.grams < min(@unladen, @last_calm().grams)
 }
 
-fn Pot.may_be_saucer(self, reading: Reading) -> Bool {
+fn Pot.looks_lifted_off_saucer(self, reading: Reading) -> Bool {
   calm = @last_calm()
   4 * reading.grams < 3 * min(@unladen, calm.grams)
-    and (@may_have_left or @is_sudden_drop(calm, reading))
+    and (@may_be_lifted or @is_sudden_drop(calm, reading))
 }
 
 fn Pot.lift(edit self, at: Moment) {
@@ -703,7 +703,7 @@ fn Pot.may_be_wilting(self) -> Bool {
   @drying.is_learned()
     and @grams_below_full() is some(depth)
     and @capacity.usual_depth() is some(usual)
-    and @capacity.depth_ignoring_trips() is some(lately)
+    and @capacity.depth_counting_trips() is some(lately)
     and 4 * depth > 5 * max(usual, lately)
 }
 
@@ -725,7 +725,7 @@ fn Pot.wait_until_steady(edit self, disturbance: Disturbance, reading: Reading, 
   } else if reading.at - still.at >= time_to_steady {
     if rebound is some(peak) and @is_refilled(disturbance) {
       @phase = :draining(Pour { ..Pour.new(before, peak, dips), lingering: peak.grams })
-    } else if not @may_have_left or still.grams - reading.grams > @noise.margin() {
+    } else if not @may_be_lifted or still.grams - reading.grams > @noise.margin() {
       if @is_sudden_drop(before, still) { @change_suddenly(before, still, still.at) }
       @phase = :drying(reading)
     }
@@ -796,7 +796,7 @@ fn Pot.wait_until_drained(edit self, take pour: Pour, reading: Reading, was_lift
     flow = (pour.start.grams - reading.grams) * 3_600_000 / (reading.at - pour.start.at).seconds()
     if reading.at - pour.poured_at < least_drain_time or not @has_stopped(pour, reading, flow) {
       @phase = :draining(Pour { ..pour, start: reading, last_flow: flow })
-    } else if @may_have_left {
+    } else if @may_be_lifted {
       @phase = :unsteady(Disturbance { before: pour.before, still: reading })
     } else {
       @settle(pour, reading, flow)
@@ -825,7 +825,7 @@ fn Pot.settle(edit self, pour: Pour, after: Reading, flow: Int) {
 
   claim @capacity.learned() == (old self).learned_from_rise(pour, after)
   claim @unladen == (old self).unladen_after_rise(pour, after)
-  claim (old self).leaves_in_saucer(@saucer.rises, pour, after)
+  claim (old self).leaves_after_rise(@recent_rises.rises, pour, after)
 
   dried = max(grams_lost(flow, after.at - pour.began_at), @expected_loss(pour.first(), after))
   drained = pour.peak - after.grams - dried
@@ -873,7 +873,7 @@ fn Pot.settle(edit self, pour: Pour, after: Reading, flow: Int) {
     @change_suddenly(pour.before, after, pour.began_at)
   }
 
-  if may_be_water { @saucer.add(rise) }
+  if may_be_water { @recent_rises.add(rise) }
 }
 
 // The most that drying may have hidden of a rise. `dried` is the estimate since it began, which
@@ -919,7 +919,7 @@ fn Pot.is_put_back(self, before: Reading, after: Reading) -> Bool {
 fn Pot.change_suddenly(edit self, before: Reading, after: Reading, at: Moment) {
   spec lost = (old self).missing(before, after)
   claim @capacity.learned() == (old self).learned_from_drop(lost, at)
-  claim (old self).leaves_after_drop(@saucer.rises, lost)
+  claim (old self).leaves_after_drop(@recent_rises.rises, lost)
 
   spec is_run_off = (old self).run_off_source(lost, at) is not none
   spec load = (old self).load_that_left(lost, at)
@@ -931,7 +931,7 @@ fn Pot.change_suddenly(edit self, before: Reading, after: Reading, at: Moment) {
   grams = -@sudden_loss(before, after)
   if grams > 0 {
     @shift(grams, at)
-    @saucer.note_put_on(grams)
+    @recent_rises.note_put_on(grams)
   } else {
     @take_off(-grams, at)
   }
@@ -941,18 +941,18 @@ fn Pot.take_off(edit self, grams: Int, at: Moment) {
   claim @capacity.learned() == (old self).learned_from_drop(grams, at)
   claim if (old self).load_that_left(grams, at) is some(load) { identical(@capacity, load.known) }
   claim @unladen == (old self).unladen_after_drop(grams, at)
-  claim @saucer.rises.is_empty()
+  claim @recent_rises.rises.is_empty()
 
-  if @saucer.undone_by(grams, at, @noise.margin()) is some(rise) {
+  if @recent_rises.undone_by(grams, at, @noise.margin()) is some(rise) {
     @count_as_load(rise, grams, at)
-  } else if @saucer.source_of(grams, at, @noise.margin()) is some(rise) {
+  } else if @recent_rises.source_of(grams, at, @noise.margin()) is some(rise) {
     @count_as_drained(rise, grams)
   } else {
     @shift(-grams, at)
   }
 
   // Only the first drop after a watering can undo it, or be its run-off.
-  @saucer = Saucer.new()
+  @recent_rises = RecentRises.new()
 }
 
 // Goes back to what was known before the rise, which was only something that stood on the pot.

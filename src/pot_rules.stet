@@ -165,7 +165,7 @@ spec fn Pot.learns_rate(self, next: Drying, start: Reading, end: Reading) -> Boo
       and @capacity.full() is some(full)
       and @capacity.usual_depth() is some(usual)
       and 4 * (full - @last.grams - usual) > usual
-      and @capacity.depth_ignoring_trips() is some(with_no_trips)
+      and @capacity.depth_counting_trips() is some(with_no_trips)
       and 4 * (full - @last.grams - with_no_trips) > with_no_trips {
     identical(next, @drying)
   } else {
@@ -201,11 +201,11 @@ spec fn Pot.rise_that_settles(self, next: Phase) -> Pour? {
 }
 
 spec fn Pot.run_off_source(self, grams: Int, at: Moment) -> Rise? {
-  @saucer.latest_to_explain(grams, at, @noise.margin())
+  @recent_rises.latest_to_explain(grams, at, @noise.margin())
 }
 
 spec fn Pot.load_that_left(self, grams: Int, at: Moment) -> Rise? {
-  @saucer.load_that_left(grams, at, @noise.margin())
+  @recent_rises.load_that_left(grams, at, @noise.margin())
 }
 
 // What's known once `grams` have been taken off the pot, or put on if that's negative.
@@ -384,7 +384,7 @@ spec fn keeps_calm_reading(was: Pot, now: Pot, reading: Reading) -> Bool {
         and next.before == was.recent
         and was.is_too_fast(was.recent, reading)
     (:draining(pour), :unsteady(next)) =>
-      now.last_calm() == next.before and next.before == pour.before and now.may_have_left
+      now.last_calm() == next.before and next.before == pour.before and now.may_be_lifted
     (_, :draining(pour)) => now.last_calm() == pour.before and pour.before == was.last_calm()
     (_, :unsteady(next)) => now.last_calm() == next.before and next.before == was.last_calm()
   }
@@ -436,36 +436,37 @@ spec fn Pour.begins_with(self, reading: Reading) -> Bool {
 // Only the first sudden drop after a rise can be its run-off.
 spec fn keeps_rises(was: Pot, now: Pot, reading: Reading) -> Bool {
   if was.rise_that_settles(now.phase) is some(pour) {
-    return was.leaves_in_saucer(now.saucer.rises, pour, reading)
+    return was.leaves_after_rise(now.recent_rises.rises, pour, reading)
   }
 
-  (grams, _) = was.drop_that_steadies(now.phase) else return identical(now.saucer, was.saucer)
-  was.leaves_after_drop(now.saucer.rises, grams)
+  (grams, _) =
+    was.drop_that_steadies(now.phase) else return identical(now.recent_rises, was.recent_rises)
+  was.leaves_after_drop(now.recent_rises.rises, grams)
 }
 
 spec fn Pot.leaves_after_drop(self, rises: [Rise], grams: Int) -> Bool {
-  if grams >= 0 { rises.size == 0 } else { all_follow(rises, @saucer.rises, -grams) }
+  if grams >= 0 { rises.size == 0 } else { all_follow(rises, @recent_rises.rises, -grams) }
 }
 
 // Whatever may have been water is kept as it was seen, with what was known just before it.
-spec fn Pot.leaves_in_saucer(self, rises: [Rise], pour: Pour, after: Reading) -> Bool {
+spec fn Pot.leaves_after_rise(self, rises: [Rise], pour: Pour, after: Reading) -> Bool {
   found = @finding(pour, after)
   if not found.has_stayed {
-    (grams, _) = @drop_under_rise(pour, after) else return identical(rises, @saucer.rises)
+    (grams, _) = @drop_under_rise(pour, after) else return identical(rises, @recent_rises.rises)
     return @leaves_after_drop(rises, grams)
   }
 
   put_on = -@missing(pour.before, after)
-  if not found.may_be_water { return all_follow(rises, @saucer.rises, put_on) }
+  if not found.may_be_water { return all_follow(rises, @recent_rises.rises, put_on) }
   rise = rises.last() else return false
   earlier = rises[..rises.size - 1]
   keeps_earlier = if found.is_water {
     earlier.size == 0
   } else {
     (every kept in earlier {
-      any was in @saucer.rises { kept.follows(was, put_on) }
+      any was in @recent_rises.rises { kept.follows(was, put_on) }
     })
-      and every was in @saucer.rises {
+      and every was in @recent_rises.rises {
         pour.began_at - was.began_at > 18h or any kept in earlier { kept.follows(was, put_on) }
       }
   }

@@ -2,10 +2,10 @@
 // nothing about how dry they're usually allowed to get.
 
 // A return time that was entered at `at`. It's none if the trip was called off.
-pub data Entry { at: Moment, back: Moment? }
+pub data EnteredReturn { at: Moment, back: Moment? }
 
 // Each entry stands until the next, so a trip ends when it's called off or replaced, or has passed.
-pub fn is_during(entries: [Entry], at: Moment) -> Bool {
+pub fn is_during(entries: [EnteredReturn], at: Moment) -> Bool {
   // It's part of a trip only if a return time had been entered and hadn't passed.
   claim if result {
     any entry in entries { entry.is_latest_by(at, entries) and entry.is_pending(at) }
@@ -21,8 +21,8 @@ pub fn is_during(entries: [Entry], at: Moment) -> Bool {
   latest.back is some(back) and at < back
 }
 
-spec fn Entry.is_latest_by(self, at: Moment, entries: [Entry]) -> Bool {
+spec fn EnteredReturn.is_latest_by(self, at: Moment, entries: [EnteredReturn]) -> Bool {
   @at <= at and every other in entries { other.at <= @at or other.at > at }
 }
 
-spec fn Entry.is_pending(self, at: Moment) -> Bool { @back is some(back) and back > at }
+spec fn EnteredReturn.is_pending(self, at: Moment) -> Bool { @back is some(back) and back > at }

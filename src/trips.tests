@@ -10,11 +10,11 @@ fn hour(count: Int) -> Moment { Moment.epoch() + 1h * count }
 
 test "a trip lasts until it passes, is called off or is replaced, in whatever order it was saved" {
   entries = [
-    Entry { at: hour(1), back: hour(3) },
-    Entry { at: hour(4), back: hour(99) },
-    Entry { at: hour(6), back: none },
-    Entry { at: hour(7), back: hour(99) },
-    Entry { at: hour(8), back: hour(10) },
+    EnteredReturn { at: hour(1), back: hour(3) },
+    EnteredReturn { at: hour(4), back: hour(99) },
+    EnteredReturn { at: hour(6), back: none },
+    EnteredReturn { at: hour(7), back: hour(99) },
+    EnteredReturn { at: hour(8), back: hour(10) },
   ]
   saved = each(copy entries[..], entries.reversed())
   expect List.filled_by(12, at => at).filter(at => is_during(saved, hour(at)))
@@ -30,7 +30,7 @@ test "a trip ends when it's called off, or its time has passed" {
 
 // The return time is entered at the last of the `at_home` readings, and is still to come.
 fn after_leaving(at_home: [Int], away: [Int]) -> Pot {
-  pot_of(at_home + away, trips: [Entry { at: now - 5m * away.size, back: now + 1h }])
+  pot_of(at_home + away, trips: [EnteredReturn { at: now - 5m * away.size, back: now + 1h }])
 }
 
 test "early waterings during a trip teach all but the usual dry point" {
@@ -56,7 +56,7 @@ test "a watering is part of a trip by its time in the diary, however late it's j
   weights = fall(4200, 3700) + soaked_to(4500) + fall(4499, 3900) + watering
   poured_at = now - 5m * (watering.size - 1)
   (from, until, dry) = each((0s, 1s, 3700), (1s, 99h, 3900), (-1h, 0s, 3900))
-  pot = pot_of(weights, trips: [Entry { at: poured_at + from, back: poured_at + until }])
+  pot = pot_of(weights, trips: [EnteredReturn { at: poured_at + from, back: poured_at + until }])
   expect_learned(pot, 4490, dry, 790)
 }
 
@@ -98,7 +98,7 @@ test "whatever drying teaches the rates with no trip saved teaches them with one
 ) {
   readings = readings_of(watered_at(rounds))
   (first, length) = (readings[0], now - readings[0].at)
-  trip = Entry { at: first.at + length * leaves / 200, back: now - length * returns / 200 }
+  trip = EnteredReturn { at: first.at + length * leaves / 200, back: now - length * returns / 200 }
   var at_home = Pot.new(first) else panic("it starts on the scale")
   var away = Pot.new(first, trips: [trip]) else panic("it starts on the scale")
   for reading in readings[1..] {
@@ -147,7 +147,11 @@ test "the usual dry point survives a trip, a restart and the next trip" {
 test "nine days of a trip teach how fast a pot dries, though not its usual dry point" {
   away = List.filled(10, in_heat_to(3702)).join([]) + in_heat_to(4302)
   var panel = panel_of(fall(4500, 4440) + soaked_to(4500) + fall(4499, 3700) + away)
-  panel.app.choices.apply(:back(Entry { at: now - 5m * (away.size - 1 + 100), back: now - 1m }))
+  panel.app.choices.apply(:back(EnteredReturn {
+    at: now - 5m * (away.size - 1 + 100),
+    back: now - 1m,
+  }))
+
   panel.restart()
   expect panel.press("").contains("Dry 4,440 g (usual)")
   expect panel.press("d3700\r").contains("Dries g/h: 35 at")
@@ -181,7 +185,7 @@ test "starting with a clock that hasn't been set doesn't change when the trips w
   var panel = panel_of(moist_tomato())
   _ = panel.press("r8d\r")
   panel.app.resume_trip(Moment.epoch())
-  expect panel.app.choices.trips == [Entry { at: now, back: now + 8 * 24h }]
+  expect panel.app.choices.trips == [EnteredReturn { at: now, back: now + 8 * 24h }]
 }
 
 test "a pot that's new during a trip gets its dry point from its first watering alone" {

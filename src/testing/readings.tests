@@ -1,9 +1,13 @@
 // Turns readings into what the panel takes in, and into what it makes of them.
 import ../pot { Pot, Ruling }
 import ../reading { Reading }
-import ../trips { Entry }
+import ../trips { EnteredReturn }
 
-pub fn pot_from(readings: [Reading], rulings: List<Ruling> = [], trips: List<Entry> = []) -> Pot {
+pub fn pot_from(
+  readings: [Reading],
+  rulings: List<Ruling> = [],
+  trips: List<EnteredReturn> = [],
+) -> Pot {
   var pot = Pot.new(readings[0], rulings, trips) else panic("it starts on the scale")
   for reading in readings[1..] { pot.record(reading) }
   pot

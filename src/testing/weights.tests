@@ -1,7 +1,7 @@
 // Builds a pot from a list of weights, which are read every five minutes at 20 °C.
 import ../pot { Pot, Ruling }
 import ../reading { Grams, Reading }
-import ../trips { Entry }
+import ../trips { EnteredReturn }
 import ./bench { dawn_of_test }
 import ./readings { lines_from, pot_from }
 
@@ -46,7 +46,7 @@ pub fn readings_of(weights: [Int], until: Moment = now, interval: Duration = 5m)
   })
 }
 
-pub fn pot_of(weights: [Int], rulings: List<Ruling> = [], trips: List<Entry> = []) -> Pot {
+pub fn pot_of(weights: [Int], rulings: List<Ruling> = [], trips: List<EnteredReturn> = []) -> Pot {
   pot_from(readings_of(weights), rulings, trips)
 }
 

@@ -25,7 +25,7 @@ pub data Rise {
 }
 
 // These are the latest watering and the rises after it, until there's a sudden drop.
-pub type Saucer { pub readonly rises: List<Rise> = [] }
+pub type RecentRises { pub readonly rises: List<Rise> = [] }
   claim every i in 1..@rises.size { not @rises[i].is_water }
 
 // The rule for whether a sudden drop can be this rise's run-off.
@@ -39,12 +39,12 @@ pub spec fn Rise.explains(self, grams: Int, at: Moment, margin: Int) -> Bool {
     and (@is_water or known.allows(@watering.before, @watering.after - grams, false))
 }
 
-pub spec fn Saucer.latest_to_explain(self, grams: Int, at: Moment, margin: Int) -> Rise? {
+pub spec fn RecentRises.latest_to_explain(self, grams: Int, at: Moment, margin: Int) -> Rise? {
   @rises.last_where(rise => rise.explains(grams, at, margin))
 }
 
 // The rule for whether a sudden drop shows that the latest rise was only a load.
-pub spec fn Saucer.load_that_left(self, grams: Int, at: Moment, margin: Int) -> Rise? {
+pub spec fn RecentRises.load_that_left(self, grams: Int, at: Moment, margin: Int) -> Rise? {
   @rises.last_items(1).first_where(rise => {
     beyond_kept = grams - (rise.watering.after - rise.watering.before)
     rise.is_water
@@ -66,13 +66,13 @@ pub spec fn all_follow(rises: [Rise], were: [Rise], grams: Int) -> Bool {
   rises.size == were.size and every i in 0..rises.size { rises[i].follows(were[i], grams) }
 }
 
-pub fn Saucer.new() -> Saucer {
+pub fn RecentRises.new() -> RecentRises {
   claim result.rises.is_empty()
 
-  Saucer {}
+  RecentRises {}
 }
 
-pub fn Saucer.add(edit self, take rise: Rise) {
+pub fn RecentRises.add(edit self, take rise: Rise) {
   // A rise is only forgotten for a later watering, or once it's too late for its run-off.
   claim identical(
     @rises,
@@ -85,14 +85,14 @@ pub fn Saucer.add(edit self, take rise: Rise) {
   @rises.push(rise)
 }
 
-pub fn Saucer.note_put_on(edit self, grams: Int) {
+pub fn RecentRises.note_put_on(edit self, grams: Int) {
   claim all_follow(@rises, old @rises, grams)
 
   for edit rise in @rises { rise.put_on_since += grams }
 }
 
 // Returns the rise whose run-off this drop was, if any. `margin` is the scale's noise.
-pub fn Saucer.source_of(self, grams: Int, at: Moment, margin: Int) -> Rise? {
+pub fn RecentRises.source_of(self, grams: Int, at: Moment, margin: Int) -> Rise? {
   // Nothing that's picked after a top-up, a watering that drained or 18 hours is taken for water.
   claim if result is some(rise) {
     at - rise.began_at <= 18h
@@ -108,7 +108,7 @@ pub fn Saucer.source_of(self, grams: Int, at: Moment, margin: Int) -> Rise? {
 }
 
 // Returns the latest rise, if it passed for water and this drop takes all of it off again.
-pub fn Saucer.undone_by(self, grams: Int, at: Moment, margin: Int) -> Rise? {
+pub fn RecentRises.undone_by(self, grams: Int, at: Moment, margin: Int) -> Rise? {
   claim identical(result, @load_that_left(grams, at, margin))
 
   // No drop fits both rules, so it doesn't matter which is tried first.
