@@ -12,22 +12,25 @@ pub data Watering { before: Int, after: Int, has_drained: Bool, is_on_trip: Bool
 pub type Capacity {
   // Its weight after each of the latest waterings that drained, or left it heavier than ever.
   fills: List<Int> = [],
-  // How far below full it was before each of the latest waterings at home, or its first. These
-  // shrink if the full weight falls, since the pot was no lighter then for that.
-  depths: List<Int> = [],
-  // The same, for all waterings. It's what `depths` would be with no trips.
-  all_depths: List<Int> = [],
+  // These are of its first watering and those at home.
+  depths: Depths = Depths {},
+  // These are of all waterings, so they're what `depths` would be with no trips.
+  all_depths: Depths = Depths {},
   // Until water has run out of the pot, its full weight may be more than has been seen.
   pub readonly has_overflowed: Bool = false,
   // The most grams that it has kept from one watering.
   pub readonly most_held: Int = 0,
   pub readonly drift: Drift = Drift {},
 }
-  claim @most_held >= 0 and @fills.size <= 3 and @depths.size <= 5
+  claim @most_held >= 0 and @fills.size <= 3
   // The first watering gives it a full weight, a dry point below that, and an amount that it holds.
-  claim (@fills.size > 0) == (@most_held > 0) and (@depths.size > 0) == (@most_held > 0)
-  claim every depth in @depths { depth > 0 }
-  claim @all_depths.size <= 5 and (@all_depths.size > 0) == (@most_held > 0)
+  claim (@fills.size > 0) == (@most_held > 0) and (@depths.grams.size > 0) == (@most_held > 0)
+  claim (@all_depths.grams.size > 0) == (@most_held > 0)
+
+// How far below full a pot was before each of its latest waterings.
+type Depths { grams: List<Int> = [] }
+  claim @grams.size <= 5
+  claim every depth in @grams { depth > 0 }
 
 // The rules for what's learned, apart from the code that follows them. Claims use this to say what
 // several steps in a row come to, as when a watering is learned from again without its run-off.
@@ -42,8 +45,8 @@ pub spec data Learned {
 pub spec fn Capacity.learned(self) -> Learned {
   Learned {
     fills: @fills,
-    depths: @depths,
-    all_depths: @all_depths,
+    depths: @depths.grams,
+    all_depths: @all_depths.grams,
     has_overflowed: @has_overflowed,
     most_held: @most_held,
   }
@@ -80,7 +83,7 @@ pub spec fn Learned.watered(
 }
 
 // After each watering, `all_depths` are the depths of the same pot with no trips.
-pub proof fn ignores_trips(away: Learned, home: Learned, watering: Watering) {
+pub proof fn all_depths_are_as_at_home(away: Learned, home: Learned, watering: Watering) {
   require away.fills == home.fills and away.all_depths == home.depths
 
   spec (before, after, has_drained) = (watering.before, watering.after, watering.has_drained)
@@ -119,6 +122,13 @@ spec fn is_median(middle: Int, values: [Int]) -> Bool {
     and 2 * values.count(value => value > middle) <= values.size
 }
 
+// It's the median of the depths, or what the pot holds if that's less.
+spec fn is_typical(depth: Int, depths: [Int], most_held: Int) -> Bool {
+  any middle in depths {
+    is_median(middle, depths) and depth == min(middle, most_held)
+  }
+}
+
 pub fn Capacity.new() -> Capacity {
   claim result.most_held == 0 and not result.has_overflowed
 
@@ -135,28 +145,29 @@ pub fn Capacity.full(self) -> Int? {
 // How far below full the gardener usually lets it get.
 pub fn Capacity.usual_depth(self) -> Int? {
   claim (result is none) == (@full() is none)
-  claim if result is some(depth) {
-    any middle in @depths {
-      is_median(middle, @depths) and depth == min(middle, @most_held)
-    }
-  }
+  claim if result is some(depth) { is_typical(depth, @depths.grams, @most_held) }
 
   // A full pot isn't dry, and a dry one is never missing more than it has been seen to hold.
   claim if result is some(depth) { 0 < depth <= @most_held }
 
-  min(try median(@depths), @most_held)
+  @depths.typical(@most_held)
 }
 
 // What the usual depth would be if waterings during trips counted toward it.
 pub fn Capacity.depth_counting_trips(self) -> Int? {
   claim (result is none) == (@full() is none)
-  claim if result is some(depth) {
-    any middle in @all_depths {
-      is_median(middle, @all_depths) and depth == min(middle, @most_held)
-    }
-  }
+  claim if result is some(depth) { is_typical(depth, @all_depths.grams, @most_held) }
 
-  min(try median(@all_depths), @most_held)
+  @all_depths.typical(@most_held)
+}
+
+fn Depths.typical(self, most_held: Int) -> Int? { min(try median(@grams), most_held) }
+
+// Adds a watering's depth, if it has one that counts. They all shrink if that watering lowered the
+// full weight, since the pot was no lighter then for that.
+fn Depths.add(edit self, depth: Int?, fall: Int) {
+  if depth is some(counted) { push_latest(edit @grams, counted, depths_kept) }
+  @grams = @grams.map(each => max(each - fall, 1))
 }
 
 fn median(values: [Int]) -> Int? {
@@ -209,7 +220,7 @@ pub fn Capacity.water(edit self, watering: Watering) {
 
   // How early a pot is watered on a trip leaves no trace in its usual depths.
   claim if watering.is_on_trip and (old self).full() is some(was) and @full() is some(now) {
-    @depths == (old @depths).map(depth => max(depth - max(was - now, 0), 1))
+    @depths.grams == (old @depths).grams.map(grams => max(grams - max(was - now, 0), 1))
   }
 
   known = @full() else watering.after
@@ -218,14 +229,11 @@ pub fn Capacity.water(edit self, watering: Watering) {
     push_latest(edit @fills, watering.after, fills_kept)
   }
 
-  if not watering.is_on_trip or @depths.is_empty() {
-    push_latest(edit @depths, full - watering.before, depths_kept)
-  }
-
-  push_latest(edit @all_depths, full - watering.before, depths_kept)
   fall = full - (@fills.max() else panic("a first watering sets a record"))
-  @depths = @depths.map(depth => max(depth - fall, 1))
-  @all_depths = @all_depths.map(depth => max(depth - fall, 1))
+  depth = full - watering.before
+  is_habit = not watering.is_on_trip or @depths.grams.is_empty()
+  @depths.add(if is_habit { depth } else { none }, fall)
+  @all_depths.add(depth, fall)
   if @has_overflowed or not watering.has_drained { @drift.grown += full - fall - known }
   @has_overflowed = @has_overflowed or watering.has_drained
   @most_held = max(@most_held, watering.after - watering.before)
