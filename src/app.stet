@@ -3,7 +3,8 @@
 import unicode
 import zone { Zone }
 import ./advice { Doubt, Gauge, Trip, Verdict }
-import ./choices { Change, Choices, Depth, TypedWeight, Warmer }
+import ./choices { Change, Choices, Warmer }
+import ./dry_point
 import ./drying { band_degrees }
 import ./feed { Batch }
 import ./forecast { Forecast }
@@ -24,12 +25,6 @@ pub type Question =
   | dry_point(pot: Text)
   | was_it_water(pot: Text, at: Moment, grams: Int)
   | forget(pot: Text, until: Moment)
-
-pub table BadDryPoint | message: Str {
-  unreadable          | "Type a weight in grams, such as 1350."
-  never_watered       | "Water it well first, so that its full weight is known."
-  too_heavy           | "That isn't below its full weight."
-}
 
 pub data App {
   local: Zone,
@@ -118,27 +113,12 @@ pub fn App.enter_measure(edit self) {
   @question = none
 }
 
-// The typed weight, and the depth that it would give this pot.
-pub fn App.typed_dry_point(self, name: Str) -> (Depth, TypedWeight) {
-  pot = @greenhouse.pots.get(name) else fail BadDryPoint.never_watered
-  (some(settled), some(standing)) =
-    (pot.capacity.full(), pot.full_as_it_stood(pot.heard_at)) else fail BadDryPoint.never_watered
-  grams =
-    @typed.trim().trim_suffix("g").trim().replace(",", "").to_int() else fail BadDryPoint.unreadable
-  if grams <= 0 { fail BadDryPoint.unreadable }
-
-  // A drop that hasn't settled may only be a hand, so it's no reason to refuse.
-  full = if grams < standing { standing } else { settled }
-  if grams >= full { fail BadDryPoint.too_heavy }
-  (Depth(full - grams), TypedWeight { grams, at: pot.heard_at })
-}
-
 // An empty answer goes back to the depth at which the pot is usually watered.
 pub fn App.enter_dry_point(edit self, name: Str) {
   if @typed.is_blank() {
     @choose(:depth(name, none, none))
   } else {
-    (depth, typed) = @typed_dry_point(name)
+    (depth, typed) = dry_point.parse(@typed, @greenhouse.pots.get(name))
     @choose(:depth(name, depth, typed))
   }
 
@@ -183,13 +163,15 @@ pub fn App.rows(self, now: Moment) -> List<Row> {
   claim every name, pot in @greenhouse.pots {
     any row in result {
       row.name == name
-        and row.verdict == advice.judge(pot, @choices.depth_of(name, pot), @trip(now))
+        and row.verdict
+          == advice.judge(pot, dry_point.chosen_depth(@choices, name, pot), @trip(now))
     }
   }
 
   trip = @trip(now)
-  var rows =
-    @greenhouse.pots.map((name, pot) => row_for(name, pot, @choices.depth_of(name, pot), trip))
+  var rows = @greenhouse.pots.map(
+    (name, pot) => row_for(name, pot, dry_point.chosen_depth(@choices, name, pot), trip)
+  )
   rows.sort_by(row => (row.dry_in is none, row.dry_in else 0s, unicode.name_key(row.name)))
   rows
 }

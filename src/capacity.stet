@@ -1,5 +1,5 @@
 // Learns what one pot weighs when it's fully watered, and how much water it can hold.
-import ./full_weights { Drift }
+import ./drift { Drift }
 
 // Water can run straight past dry compost and leave it far from full, so one fill isn't trusted to
 // lower the full weight. It takes this many in a row.

@@ -2,7 +2,7 @@
 // from the readings.
 import json { Json }
 import ./helper { Measure, Schedule }
-import ./pot { Pot, Ruling }
+import ./pot { Ruling }
 import ./trips { EnteredReturn }
 
 // The degrees by which the coming days will be warmer than the latest.
@@ -97,24 +97,4 @@ spec fn follows(change: Change, name: Text, was: PotChoices, now: PotChoices) ->
     :forget(pot, until) if pot == name => now == PotChoices { forgotten_until: until }
     else => now == was
   }
-}
-
-// How far below full this pot's dry point is, if one was chosen. One that isn't below full any
-// more is only just.
-pub fn Choices.depth_of(self, name: Str, pot: Pot) -> Int? {
-  chosen = try @pots.get(name)
-  typed = chosen.typed else return chosen.depth
-  dry = pot.full_weights.dry_point(typed.grams, typed.at) else return chosen.depth
-  max((try pot.full_as_it_stood(typed.at)) - dry, 1)
-}
-
-// What this pot weighs at its dry point, if one was chosen.
-pub fn Choices.dry_point_of(self, name: Str, pot: Pot) -> Int? {
-  full = if @pots.get(name)?.typed is some(typed) {
-    pot.full_as_it_stood(typed.at)
-  } else {
-    pot.capacity.full()
-  }
-
-  (try full) - try @depth_of(name, pot)
 }

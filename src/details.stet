@@ -5,6 +5,7 @@ import extra/tui { Color, Style }
 import ./advice { Trip }
 import ./app { Row }
 import ./chart { color_of }
+import ./dry_point { DryPoint }
 import ./drying { Band, Drying, band_count, band_degrees }
 import ./pot { Happening, Pot }
 import ./words
@@ -12,9 +13,9 @@ import ./words
 const events_width = 36
 const muted = Style { dim: true }
 
-pub fn show(pot: Pot, row: Row, chosen_dry_point: Int?, trip: Trip, local: Zone) {
+pub fn show(pot: Pot, row: Row, chosen: DryPoint?, trip: Trip, local: Zone) {
   ui.panel(row.name, height: :fill, padding: (1, 0), () => {
-    ui.label(weights(pot, row, chosen_dry_point))
+    ui.label(weights(pot, chosen))
     ui.text(rates(pot.drying))
     ui.row(height: :fill, gap: 2, () => {
       ui.canvas((edit frame) => chart.draw(edit frame, pot, row.gauge, trip))
@@ -23,14 +24,14 @@ pub fn show(pot: Pot, row: Row, chosen_dry_point: Int?, trip: Trip, local: Zone)
   })
 }
 
-fn weights(pot: Pot, row: Row, chosen_dry_point: Int?) -> Text {
-  (some(full), some(gauge)) = (pot.capacity.full(), row.gauge)
+fn weights(pot: Pot, chosen: DryPoint?) -> Text {
+  (some(full), some(usual_depth)) = (pot.capacity.full(), pot.capacity.usual_depth())
     else return "Water it until it drains, to show the panel its full weight."
   [
     "Full {if pot.capacity.has_overflowed { "" } else { "≥ " }}{words.grams(full)}",
-    match chosen_dry_point {
-      some(dry) => "Dry {words.grams(dry)} (chosen)"
-      none => "Dry {words.grams(full - gauge.depth)} (usual)"
+    match chosen {
+      some(dry) => "Dry {words.grams(dry.grams)} (chosen)"
+      none => "Dry {words.grams(full - usual_depth)} (usual)"
     },
     "Holds {words.milliliters(pot.capacity.most_held)}",
     "Used {words.milliliters(max(pot.used, 0))}",

@@ -2,6 +2,7 @@
 import extra/term_ui as ui
 import extra/tui { Style }
 import ./app { App, Question }
+import ./dry_point
 import ./helper
 import ./pot { Ruling }
 import ./return_time
@@ -71,7 +72,7 @@ fn ask_measure(edit state: App) {
 fn ask_dry_point(edit state: App, name: Str) {
   dialog(edit state, "At what weight is {name} dry?", (edit asking) => {
     if asking.greenhouse.pots.get(name) is some(pot)
-        and pot.full_as_it_stood(pot.heard_at) is some(full) {
+        and dry_point.full_as_it_stood(pot, pot.heard_at) is some(full) {
       ui.label(
         "It weighs {words.grams(pot.last.grams)} now, and {words.grams(full)} when it's full."
       )
@@ -85,7 +86,7 @@ fn ask_dry_point(edit state: App, name: Str) {
       return ui.label("Leave it empty for where you usually water it.")
     }
 
-    (depth, _) = asking.typed_dry_point(name) catch problem {
+    (depth, _) = dry_point.parse(asking.typed, asking.greenhouse.pots.get(name)) catch problem {
       return ui.label(problem.message, style: hint)
     }
 

@@ -28,5 +28,6 @@ test "a forgotten pot leaves the list, and starts afresh at its next reading" {
   expect not panel.press("fy").contains("Tomato") and panel.press("").contains("Basil")
   panel.app.take_in(Batch { is_fresh: false, lines: copy "{now + 1m},Tomato,400,12\n".bytes }, now)
   expect panel.press("").contains("Tomato 400 g ? no watering seen yet")
-  expect panel.app.choices.depth_of("Tomato", panel.app.greenhouse.pots["Tomato"]) is none
+  expect dry_point.chosen_depth(panel.app.choices, "Tomato", panel.app.greenhouse.pots["Tomato"])
+    is none
 }

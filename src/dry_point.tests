@@ -1,5 +1,3 @@
-// Where a dry point that was chosen with `d` stands, whatever happens to its pot.
-import ./choices { TypedWeight }
 import ./feed { Batch }
 import ./testing/panel { Panel, panel_of, three_pots }
 import ./testing/weights { fall, now, soaked_to, thrice, tomato, tomato_at }
@@ -214,7 +212,7 @@ test "however a pot is watered, its dry point never sinks below the weight that 
 
   pot = panel.app.greenhouse.pots["Pot"]
   (some(full), some(depth)) =
-    (pot.capacity.full(), panel.app.choices.depth_of("Pot", pot)) else panic("it was chosen")
+    (pot.capacity.full(), chosen_depth(panel.app.choices, "Pot", pot)) else panic("it was chosen")
 
   // It goes up by as much as the plant may have grown, and by any rise too heavy to pass for water.
   put_on = pot.events.sum(event => if event.happening is :added(grams) { grams } else { 0 })

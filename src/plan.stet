@@ -3,6 +3,7 @@ import zone { Zone }
 import ./advice { Doubt, Trip }
 import ./choices { Choices }
 import ./course { Course }
+import ./dry_point
 import ./helper { Measure }
 import ./pot { Pot }
 
@@ -44,7 +45,7 @@ pub fn Plan.new(pots: Map<Text, Pot>, choices: Choices, trip: Trip, local: Zone)
           advice.doubt(pot, trip.now) is not none
         } else {
           any course in result.courses {
-            course.outlook.is_of(name, pot, choices.depth_of(name, pot), trip)
+            course.outlook.is_of(name, pot, dry_point.chosen_depth(choices, name, pot), trip)
           }
         }
     }
@@ -53,7 +54,7 @@ pub fn Plan.new(pots: Map<Text, Pot>, choices: Choices, trip: Trip, local: Zone)
   claim if succeeds {
     every course in result.courses {
       course.at == trip.back and any name, pot in pots {
-        course.outlook.is_of(name, pot, choices.depth_of(name, pot), trip)
+        course.outlook.is_of(name, pot, dry_point.chosen_depth(choices, name, pot), trip)
       }
     }
   }
@@ -82,11 +83,12 @@ pub fn Plan.new(pots: Map<Text, Pot>, choices: Choices, trip: Trip, local: Zone)
   for name, pot in pots {
     invariant every course in courses {
       course.measure == choices.measure and any done, its_pot in pots {
-        course.outlook.is_of(done, its_pot, choices.depth_of(done, its_pot), trip)
+        course.outlook.is_of(done, its_pot, dry_point.chosen_depth(choices, done, its_pot), trip)
       }
     }
 
-    if Course.new(name, pot, choices.depth_of(name, pot), choices.measure, trip) is some(course) {
+    if Course.new(name, pot, dry_point.chosen_depth(choices, name, pot), choices.measure, trip)
+        is some(course) {
       courses.push(course)
     }
 

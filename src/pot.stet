@@ -3,10 +3,9 @@ part pot_rules
 
 import ./capacity { Capacity, Learned, Watering }
 import ./dips { Dip, Dips }
+import ./drift { DriftLog, Level }
 import ./drying { Drying }
-import ./full_weights { Drift, FullWeights }
 import ./history { History }
-import ./levels { Level, Levels }
 import ./noise { Noise, coarsest_step }
 import ./reading { Celsius, Reading }
 import ./recent_rises { Rise, RecentRises, all_follow }
@@ -104,7 +103,7 @@ pub type Pot {
   pub readonly used: Int = 0,
   pub readonly drying: Drying = Drying.new(),
   pub readonly capacity: Capacity = Capacity.new(),
-  pub readonly full_weights: FullWeights,
+  pub readonly drift_log: DriftLog,
   // The latest temperature in each hour of the day, in UTC.
   pub readonly temperatures: [Celsius?; 24] = [none; 24],
   pub readonly events: List<Event> = [],
@@ -123,8 +122,6 @@ pub type Pot {
   // only taken for a picking once what's left has been seen to.
   may_be_lifted: Bool = false,
   recent_rises: RecentRises = RecentRises.new(),
-  // What the scale has shown since the pot was last drying, or came back from a drop.
-  levels: Levels = Levels.new(),
   plateau: Plateau? = none,
   // The least that it has ever weighed on its scale.
   lightest: ProofOnly<Int>,
@@ -172,7 +169,7 @@ pub fn Pot.new(
     last: first,
     heard_at: first.at,
     phase: :draining(pour),
-    full_weights: FullWeights.new(first.at),
+    drift_log: DriftLog.new(first.at),
     recent: first,
     measured: if first.celsius is none { none } else { first },
     rulings,
@@ -283,7 +280,7 @@ fn Pot.notice_steps(edit self, reading: Reading) {
   if @events.last() is some(Event { at, happening: :removed(picked) }) and at == first.at {
     as_picked = @capacity.drift
     @capacity.shift(picked)
-    @full_weights.correct(at, as_picked, @capacity.drift)
+    @drift_log.correct(at, as_picked, @capacity.drift)
     _ = @events.pop()
   }
 }
@@ -539,16 +536,17 @@ fn Pot.follow(edit self, reading: Reading) {
   @last = reading
   if @phase == :drying(reading) or reading.at - @recent.at >= time_to_add_up { @recent = reading }
   if @phase is :drying(_) {
-    @full_weights.note(reading.at, @capacity.drift, replace(edit @levels, Levels.new()))
+    @drift_log.settle(reading.at, @capacity.drift)
   } else {
-    @levels.see(@latest_level(), @noise.margin())
+    @drift_log.see(@latest_level(), @noise.margin())
   }
 
   @history.add(reading.at, @last_believed().grams)
 }
 
 fn Pot.latest_level(self) -> Level {
-  first = if @levels.latest() is some(level) and @is_still_at(level) { level.first } else { @last }
+  latest = @drift_log.unsettled.levels.last()
+  first = if latest is some(level) and @is_still_at(level) { level.first } else { @last }
   grams = -@sudden_loss(@last_calm(), @last)
   is_no_water = grams < 0 or (@phase is :draining(pour) and @ruling_on(pour) == some(false))
   is_held = @last.at - first.at >= time_to_steady and not @may_be_lifted
@@ -559,14 +557,8 @@ fn Pot.is_still_at(self, level: Level) -> Bool {
   not [level.first, level.last].any(from => @is_rise(from, @last) or @is_sudden_drop(from, @last))
 }
 
-// The full weight, with any change that the scale had shown by that time and that isn't believed
-// yet. A dry point that was typed then already allows for it.
-pub fn Pot.full_as_it_stood(self, at: Moment) -> Int? {
-  claim (result is none) == (@capacity.full() is none)
-
-  moved = -@sudden_loss(@last_believed(), @last)
-  (try @capacity.full()) + moved - @levels.part_after(at, Drift { moved }).moved
-}
+// How much heavier the scale shows it to be than is believed yet, apart from drying.
+pub fn Pot.gain_not_believed(self) -> Int { -@sudden_loss(@last_believed(), @last) }
 
 // How far below its full weight the pot is, as of the latest reading that can be believed. Returns
 // none until a watering has been seen.
@@ -715,7 +707,7 @@ fn Pot.wait_until_steady(edit self, disturbance: Disturbance, reading: Reading, 
     @phase = :draining(Pour.new(before, reading, dips))
   } else if was_lifted or @is_rise(still, reading) or @is_sudden_drop(still, reading) {
     is_back = @sudden_loss(before, reading) <= @noise.margin()
-    if is_back { @levels = Levels.new() }
+    if is_back { @drift_log.forget_unsettled() }
     @phase = :unsteady(Disturbance {
       before,
       still: reading,
@@ -957,7 +949,7 @@ fn Pot.take_off(edit self, grams: Int, at: Moment) {
 
 // Goes back to what was known before the rise, which was only something that stood on the pot.
 fn Pot.count_as_load(edit self, rise: Rise, grams: Int, taken_off_at: Moment) {
-  @full_weights.correct(rise.began_at, @capacity.drift, rise.known.drift)
+  @drift_log.correct(rise.began_at, @capacity.drift, rise.known.drift)
   @capacity = rise.known
   @events.retain(event => event.at != rise.began_at or event.happening is not :watered(_, _))
   @log(rise.began_at, :added(grams))
@@ -985,7 +977,7 @@ fn Pot.count_as_drained(edit self, rise: Rise, run_off: Int) {
 
   @water(watering, run_off, rise.began_at)
   @capacity.shift(rise.put_on_since)
-  @full_weights.correct(rise.began_at, with_run_off, @capacity.drift)
+  @drift_log.correct(rise.began_at, with_run_off, @capacity.drift)
 }
 
 // Something other than water was put on or taken off.

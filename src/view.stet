@@ -5,6 +5,7 @@ import ./advice { Gauge, Verdict }
 import ./app { App, Question, Row }
 import ./details
 import ./dialogs
+import ./dry_point
 import ./plan_screen
 import ./pot { Pot }
 import ./watering_list
@@ -122,7 +123,7 @@ fn pots_screen(edit state: App, now: Moment, screen_rows: Size) {
   name = rows[current].name
   pot = state.greenhouse.pots[name]
   if screen_rows >= rows_for_details {
-    chosen_dry_point = state.choices.dry_point_of(name, pot)
+    chosen_dry_point = dry_point.chosen(state.choices, name, pot)
     details.show(pot, rows[current], chosen_dry_point, state.trip(now), state.local)
   }
 

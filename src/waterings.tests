@@ -1,6 +1,7 @@
 // Everyday waterings that a scale can't always settle: into a saucer, just after a picking, and of
 // a light pot.
 import ./advice { Trip, Verdict, judge }
+import ./dry_point
 import ./pot { Happening, Pot, Ruling }
 import ./testing/bench { Bench, Jitter, after_a_day, after_a_soak, dawn_of_test }
 import ./testing/checks { about, expect_diary, expect_learned, for_a_day, is_about, is_near }
@@ -639,8 +640,8 @@ test "whatever stands on a pot for under a day, all is as if it had never come" 
   // an hour, whose drying is an estimate.
   within_grams = if passed_for_water { 0 } else { about + 30 }
   expect is_near(pot.capacity.full() else 0, before.capacity.full() else 0, within_grams)
-  if pot.full_weights.dry_point(2300, came_at) is some(chosen) {
-    expect is_near(chosen, 2300, within_grams)
+  if dry_point.gained_since(pot.drift_log, came_at) is some(gained) {
+    expect is_near(gained, 0, within_grams)
   }
 
   [:added(put_on), :removed(taken_off)] =
