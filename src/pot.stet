@@ -1,5 +1,6 @@
 // Follows one pot's readings, and tells slow drying apart from everything else that moves a scale.
 part pot_rules
+part pot/temperatures
 
 import ./capacity { Capacity, Learned, Watering }
 import ./dips { Dip, Dips }
@@ -32,9 +33,6 @@ const least_drain_time = 1h
 
 // A pot can dry enough in this time to pass for a picking, if it's out in the sun.
 const long_spell = 3h
-
-// A temperature stands in for missing ones for this long.
-const time_to_reuse_celsius = 2h
 
 const events_kept = 20
 
@@ -187,29 +185,19 @@ pub fn Pot.record(edit self, reading: Reading) {
 
   claim @heard_at == reading.at
 
-  // All that's learned or forecast goes by the same temperature, which is the reading's own, or
-  // else the latest that's no more than two hours old.
+  // All that's learned or forecast goes by the same temperature.
   spec meant = Reading { ..reading, celsius: (old self).celsius_for(reading) }
   claim identical(
     Pot { ..self, measured: old @measured },
     (old self).having_seen_steps(meant).having_taken_in(meant),
   )
 
-  // One that stood in is no fresher for that, and a stuck scale's are ignored.
-  claim @measured
-    == if @is_stuck { none } else if reading.celsius is none { old @measured } else { reading }
+  claim keeps_latest_temperature(old self, self, reading)
 
-  fresh = if @measured is some(latest) and reading.at - latest.at <= time_to_reuse_celsius {
-    latest.celsius
-  } else {
-    none
-  }
-
-  filled = Reading { ..reading, celsius: reading.celsius else fresh }
+  filled = @with_temperature(reading)
   @notice_steps(filled)
   @take_in(filled)
-  if reading.celsius is not none { @measured = reading }
-  if @is_stuck { @measured = none }
+  @remember_temperature(reading)
 }
 
 fn Pot.take_in(edit self, reading: Reading) {
@@ -495,14 +483,7 @@ fn Pot.follow(edit self, reading: Reading) {
   claim @heard_at == reading.at and @rulings == old @rulings and @trips == old @trips
   claim if @lifted_at is none { @last == reading }
   claim 10 * @noise.margin() <= 11 * (old @noise).margin() + 10
-  claim every hour in 0..24 {
-    @temperatures[hour]
-      == if hour == reading.at.seconds().floor_mod(86_400) / 3600 {
-        reading.celsius
-      } else {
-        old @temperatures[hour]
-      }
-  }
+  claim keeps_hourly_temperatures(old self, self, reading)
 
   claim keeps_calm_reading(old self, self, reading)
   claim keeps_dips(old self, self, reading)
@@ -627,8 +608,6 @@ pub fn Pot.latest_rise(self) -> (Moment, Int)? {
 
   none
 }
-
-pub fn hour_of_day(at: Moment) -> Int { at.seconds().floor_div(3600).floor_mod(24) }
 
 // The latest reading from before whatever is disturbing the pot now.
 fn Pot.last_calm(self) -> Reading {
@@ -1029,9 +1008,4 @@ fn Pot.log(edit self, at: Moment, happening: Happening) {
 // `rate` is in milligrams an hour. Two readings may be centuries apart, so the product is wide.
 fn grams_lost(rate: Int, duration: Duration) -> Int {
   Int(i128(rate) * i128(duration.seconds()) / 3_600_000)
-}
-
-fn mean_celsius(from: Reading, to: Reading) -> Celsius? {
-  (some(first), some(second)) = (from.celsius, to.celsius) else return to.celsius
-  Celsius((first + second) / 2)
 }

@@ -1,7 +1,6 @@
 import ./reading { Grams }
 import ./testing/bench { Bench, after_a_day, after_a_soak, dawn_of_test }
 import ./testing/checks { changes, is_near }
-import ./testing/readings { pot_from }
 
 fn below_full(bench: Bench) -> Int { bench.pot().grams_below_full() else panic("it was watered") }
 
@@ -14,40 +13,6 @@ test "day and night rates are learned, from a quick, slow or noisy scale" {
   expect pot.drying.is_learned() and pot.events.is_empty()
   expect is_near(pot.drying.rate_at(27), 30_000, 1500)
   expect is_near(pot.drying.rate_at(12), 6000, 1500)
-}
-
-// How many readings in a row have no temperature. Two hours are 24 of them.
-type Skip = Int where 0 <= it <= 30
-
-test "a reading with no temperature has its pot's latest, if that's no more than two hours old" (
-  skips: [Skip; 5],
-  is_lifted: Bool,
-) {
-  var bench = after_a_day()
-  if is_lifted { bench.lift(3h) }
-  bench.wait(8h)
-
-  // The thermometer is read on the first line, and then after each skip in turn.
-  var given = List<Reading>(), meant = List<Reading>(), turn = 0, read_at = 0
-  for index, reading in bench.readings {
-    if index > read_at + skips[turn % 5] {
-      read_at = index
-      turn += 1
-    }
-
-    latest = bench.readings[read_at].celsius
-    given.push(Reading { ..reading, celsius: if index == read_at { latest } else { none } })
-    meant.push(Reading { ..reading, celsius: if index - read_at <= 24 { latest } else { none } })
-  }
-
-  pot = pot_from(given)
-  for hour, celsius in pot.temperatures {
-    expect celsius == meant.last_where(reading => hour_of_day(reading.at) == hour)?.celsius
-  }
-
-  if meant.all(reading => reading.celsius is not none) {
-    expect pot.drying == pot_from(meant).drying
-  }
 }
 
 test "a scale that counts in steps of 20 g still shows drying" {

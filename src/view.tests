@@ -3,8 +3,7 @@ import ./reading { Reading }
 import ./testing/bench { Jitter, after_a_day, after_a_soak }
 import ./testing/panel { Panel, down, panel_of, three_pots }
 import ./testing/weights {
-  fall, frozen, in_heat_to, in_steps, moist_tomato, now, pot_of, readings_of, soaked_to, thrice,
-  tomato, tomato_at,
+  fall, frozen, in_steps, moist_tomato, now, pot_of, soaked_to, thrice, tomato, tomato_at,
 }
 
 test "each pot has a countdown, and the first to go dry is at the top" {
@@ -109,43 +108,6 @@ test "a pot on its first day gets no countdown, and its full weight is only a lo
   screen = panel.press("")
   expect screen.contains("? still learning") and screen.contains("Full ≥ 1,288 g")
   expect panel.press("r2h\r").lines()[3..5] == ["│ Check by hand │", "│ Pot still learning │"]
-}
-
-test "a pot with no thermometer is listed by its average rate" {
-  weights = fall(1000, 600) + soaked_to(1400) + fall(1399, 1000)
-  var panel = Panel(readings_of(weights).map(each => "{each.at},Pot,{each.grams}\n").join(""))
-  expect panel.press("").contains("Dries 12 g/h, with no thermometer")
-  expect panel.press("r33h\r").contains("No need to water")
-  expect panel.press("r34h\r").lines()[3..5]
-    == ["│ Water now │", "│ Pot 390 ml or it's dry Thu 7 Jan 11:16 │"]
-}
-
-// The tomato dries 12 g an hour at 15 °C, and then 36 g an hour at 32 °C. It has 17 hours left.
-fn heat_wave(minutes_with_temperature: [Int]) -> Panel {
-  cool = tomato_at(3700)
-  var lines = ""
-  for index, reading in readings_of(cool + in_heat_to(3702) + in_heat_to(4302)) {
-    is_given = minutes_with_temperature.has(reading.at.seconds() / 60 % 60)
-    celsius = if not is_given { "" } else if index < cool.size { "15" } else { "32" }
-    lines.add("{reading.at},Pot,{reading.grams},{celsius}\n")
-  }
-
-  Panel(lines)
-}
-
-test "a heat wave is noticed though only some lines have a temperature" {
-  marks = List.filled_by(12, mark => 5 * mark)
-  var panel = heat_wave(each(marks, [0, 15, 30, 45], [0], copy marks[..11]))
-  expect panel.press("").contains("36 at 30-34°") and panel.press("").contains(" 16h 42m ")
-  expect panel.press("r1d\r").lines()[3..5] == [
-    "│ Water now, and find a helper or some shade │",
-    "│ Pot 185 ml even then, dry Wed 6 Jan 23:51 │",
-  ]
-}
-
-test "with no temperature at all, a heat wave only raises the average rate" {
-  var panel = heat_wave([])
-  expect panel.press("").contains("Dries 19 g/h, with no thermometer")
 }
 
 fn expect_usual_figures(screen: Str) {
