@@ -1,8 +1,5 @@
-import ./reading { Celsius, Grams, Reading }
-import ./testing/bench { Bench, after_a_day, after_a_soak, dawn_of_test }
+import ./testing/bench { Bench, after_a_day, after_a_soak }
 import ./testing/checks { is_near }
-import ./testing/readings { pot_from }
-import ./testing/weights { fall, frozen, now, pot_of, soaked_to, tomato }
 
 fn verdict(bench: Bench, depth: Int?, away: Duration, warmer: Int = 0) -> Verdict {
   judge(bench.pot(), depth, Trip { now: bench.now, back: bench.now + away, warmer })
@@ -131,72 +128,4 @@ test "a pot that may be off a heavy saucer goes on counting down, and isn't call
   expect verdict(bench, 600, 0s) == :check(:unsettled)
   bench.lift(7h, saucer: 900)
   expect verdict(bench, 600, 0s) is :water(_)
-}
-
-test "a scale is stuck after over six hours, until its weight changes or it goes silent" {
-  expect doubt(pot_of(frozen(72)), now) is none
-  expect doubt(pot_of(frozen(73)), now + each(0s, 6h)) == :stuck
-  expect doubt(pot_of(frozen(73)), now + 6h + 1s) == :silent
-  expect doubt(pot_of(frozen(73) + [each(4199, 4201)]), now) is none
-}
-
-test "a slow plant's scale is only stuck once it should have lost three times the noise" {
-  // It loses 3 g an hour, and the noise is 10 g.
-  slowly = (fall(4200, 4100) + soaked_to(4500) + fall(4499, 4300)).flat_map(
-    grams => List.filled(if grams <= 4500 { 4 } else { 1 }, grams)
-  )
-  expect doubt(pot_of(slowly + List.filled(9 * 12, 4299)), now) is none
-  expect doubt(pot_of(slowly + List.filled(11 * 12, 4299)), now) == :stuck
-}
-
-test "a scale isn't stuck on a night that's too cold for its plant to drink" {
-  var readings = List<Reading>(), grams = 4000
-  for step in 0..5 * 288 {
-    is_day = step % 288 < 144
-    if is_day { grams -= 2 }
-    if step % 288 == 40 { grams += 288 }
-    celsius = Celsius(if is_day { 27 } else { 5 })
-    readings.push(Reading { at: dawn_of_test + 5m * step, grams: Grams(grams), celsius })
-  }
-
-  pot = pot_from(readings)
-  expect doubt(pot, pot.heard_at) is none
-}
-
-test "a scale that reports every second is seen to be stuck" {
-  var bench = after_a_soak()
-  last = bench.readings[bench.readings.size - 1]
-  for second in 1..=7 * 3600 {
-    bench.readings.push(Reading { ..last, at: last.at + 1s * second })
-  }
-
-  expect doubt(bench.pot(), last.at + 7h) == :stuck
-}
-
-test "a scale that sticks as a soaking settles is stuck six hours from its first such reading" {
-  pot = pot_of(tomato() + soaked_to(4500) + List.filled(73, 4500))
-  expect doubt(pot, now) == :stuck and pot.capacity.full() == 4500
-  expect gauge(pot, none, now)?.below_full == 73 and pot.drying.rate_at(20) == 12_000
-}
-
-test "a stuck scale's temperature doesn't stand in once it's freed" {
-  var pot = pot_of(frozen(73))
-  pot.record(Reading { at: now + 5m, grams: 4126 })
-  expect pot.last.celsius is none
-}
-
-test "stuck hours don't make up a pot's first day" {
-  pot = pot_of(fall(4200, 4100) + soaked_to(4500) + fall(4499, 4400) + List.filled(288, 4400))
-  expect doubt(pot, now) == :stuck and not pot.drying.is_learned()
-}
-
-test "a pot isn't stuck if it's lifted, unsettled or never watered, or its scale wobbles" {
-  (weights, expected): (List<Int>, Doubt?) = each(
-    (frozen(0) + List.filled(144, 300), some(Doubt.off_scale)),
-    (frozen(0) + List.filled(144, 2500), some(Doubt.unsettled)),
-    (fall(4200, 3700) + List.filled(144, 3700), some(Doubt.never_watered)),
-    (frozen(0) + List.filled_by(144, index => 4200 + index / 60 % 2), none),
-    (frozen(60) + [0] + List.filled(60, 4200), none),
-  )
-  expect doubt(pot_of(weights), now) == expected
 }

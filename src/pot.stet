@@ -1,6 +1,7 @@
 // Follows one pot's readings, and tells slow drying apart from everything else that moves a scale.
 part pot_rules
 part pot/temperatures
+part pot/stuck_scale
 
 import ./capacity { Capacity, Learned, Watering }
 import ./dips { Dip, Dips }
@@ -65,18 +66,6 @@ pub data Pour {
   last_flow: Int? = none,
   // The readings may begin just after a watering that wasn't seen.
   is_unseen: Bool = false,
-}
-
-// A run of readings of exactly the same weight, and what had been learned as of the first of them.
-data Plateau {
-  first: Reading,
-  used: Int,
-  drying: Drying,
-  noise: Noise,
-  temperatures: [Celsius?; 24],
-  // What those rates expected the pot to lose since. It's in milligrams an hour times seconds, so
-  // that a quick scale's steps aren't rounded away.
-  expected: i128 = 0,
 }
 
 pub type Happening =
@@ -189,57 +178,15 @@ pub fn Pot.record(edit self, reading: Reading) {
   spec meant = Reading { ..reading, celsius: (old self).celsius_for(reading) }
   claim identical(
     Pot { ..self, measured: old @measured },
-    (old self).having_seen_steps(meant).having_taken_in(meant),
+    (old self).having_seen_steps(meant).having_followed_unless_stuck(meant),
   )
 
   claim keeps_latest_temperature(old self, self, reading)
 
   filled = @with_temperature(reading)
   @notice_steps(filled)
-  @take_in(filled)
+  @follow_unless_stuck(filled)
   @remember_temperature(reading)
-}
-
-fn Pot.take_in(edit self, reading: Reading) {
-  proved require reading.at > @heard_at
-
-  claim @heard_at == reading.at and @measured == old @measured
-
-  // **A stuck scale.** All through a run of equal readings, it keeps what it knew at the first.
-  claim keeps_plateau(old self, self, reading)
-
-  // It's stuck as soon as the rule is met, and only then. Until that, it follows every reading.
-  claim if not (old @is_stuck and (old self).is_repeated_by(reading)) {
-    believed = Pot { ..old self, plateau: @plateau, is_stuck: false }.having_followed(reading)
-    @is_stuck == believed.meets_rule_for_stuck()
-      and if @is_stuck {
-        identical(@capacity, believed.capacity) and @lifted_at is none
-      } else {
-        identical(self, believed)
-      }
-  }
-
-  // The stuck hours then count for nothing, so the forecast is the one from before them.
-  claim if @is_stuck and not old @is_stuck {
-    @plateau is some(plateau) and plateau.is_as_known_by(self) and @phase == :drying(plateau.first)
-  }
-
-  claim if old @is_stuck and (old self).is_repeated_by(reading) {
-    identical(self, Pot { ..old self, heard_at: reading.at })
-  }
-
-  if @lifted_at is not none or reading.grams != @last.grams {
-    @plateau = none
-    @is_stuck = false
-    @follow(reading)
-  } else if @is_stuck {
-    @heard_at = reading.at
-  } else {
-    if @plateau is none { @plateau = @new_plateau() }
-    if edit @plateau is some(plateau) { plateau.extend(@last, reading) }
-    @follow(reading)
-    if @plateau is some(plateau) and @seems_stuck(plateau) { @go_back_to(plateau) }
-  }
 }
 
 // A scale that only ever drops by the same amount, with time to dry that much in between, is
@@ -271,37 +218,6 @@ fn Pot.notice_steps(edit self, reading: Reading) {
     @drift_log.correct(at, as_picked, @capacity.drift)
     _ = @events.pop()
   }
-}
-
-fn Pot.new_plateau(self) -> Plateau {
-  Plateau { first: @last, used: @used, drying: @drying, noise: @noise, temperatures: @temperatures }
-}
-
-fn Plateau.extend(edit self, from: Reading, to: Reading) {
-  @expected += i128(rate_between(@drying, from, to)) * i128((to.at - from.at).seconds())
-}
-
-fn Pot.seems_stuck(self, plateau: Plateau) -> Bool {
-  @heard_at - plateau.first.at > longest_gap
-    and @phase is :drying(_)
-    and @drying.is_learned()
-    and @capacity.full() is not none
-    and plateau.expected > i128(3 * @noise.margin()) * 3_600_000
-}
-
-// Leaves the pot as if its scale had been silent since the plateau's first reading.
-fn Pot.go_back_to(edit self, plateau: Plateau) {
-  proved require identical(@plateau, some(plateau)) and @lifted_at is none
-
-  @is_stuck = true
-  @last = plateau.first
-  @recent = plateau.first
-  @phase = :drying(plateau.first)
-  @used = plateau.used
-  @drying = plateau.drying
-  @noise = plateau.noise
-  @temperatures = plateau.temperatures
-  @history.forget_after(plateau.first.at)
 }
 
 // Takes a reading at its word.
@@ -637,7 +553,7 @@ fn Pot.lift(edit self, at: Moment) {
 }
 
 fn Pot.watch_drying(edit self, start: Reading, reading: Reading) {
-  proved require @phase == :drying(start) and @is_taking_in(reading)
+  proved require @phase == :drying(start) and @is_following(reading)
 
   if @is_rise(@last, reading) {
     @phase = :draining(Pour.new(@last, reading))
@@ -679,7 +595,7 @@ fn Pot.may_be_wilting(self) -> Bool {
 }
 
 fn Pot.wait_until_steady(edit self, disturbance: Disturbance, reading: Reading, was_lifted: Bool) {
-  proved require @phase == :unsteady(disturbance) and @is_taking_in(reading)
+  proved require @phase == :unsteady(disturbance) and @is_following(reading)
 
   Disturbance { before, still, rebound, dips } = disturbance
   if @is_rise(before, reading) {
@@ -738,7 +654,7 @@ fn Pour.new(before: Reading, reading: Reading, take dips: Dips = Dips.new()) -> 
 fn Pour.first(self) -> Reading { Reading { ..@before, at: @began_at } }
 
 fn Pot.wait_until_drained(edit self, take pour: Pour, reading: Reading, was_lifted: Bool) {
-  proved require @phase == :draining(pour) and @is_taking_in(reading)
+  proved require @phase == :draining(pour) and @is_following(reading)
 
   // What it dried while it was out of sight would be taken for a shortfall.
   if reading.at - @last.at > long_spell {

@@ -32,7 +32,7 @@ spec fn Phase.is_no_lighter_than(self, grams: Int) -> Bool {
 }
 
 // Pot.follow is partway through this reading, and has found the pot on its scale.
-spec fn Pot.is_taking_in(self, reading: Reading) -> Bool {
+spec fn Pot.is_following(self, reading: Reading) -> Bool {
   @lifted_at is none and reading.at == @heard_at and reading.grams >= @lightest
 }
 
@@ -102,10 +102,10 @@ fn Pot.having_followed(take self, reading: Reading) -> Pot {
   self
 }
 
-fn Pot.having_taken_in(take self, reading: Reading) -> Pot {
+fn Pot.having_followed_unless_stuck(take self, reading: Reading) -> Pot {
   require reading.at > @heard_at
 
-  @take_in(reading)
+  @follow_unless_stuck(reading)
   self
 }
 

@@ -1,9 +1,8 @@
 import ./feed { Batch }
-import ./reading { Reading }
-import ./testing/bench { Jitter, after_a_day, after_a_soak }
+import ./testing/bench { after_a_day, after_a_soak }
 import ./testing/panel { Panel, down, panel_of, three_pots }
 import ./testing/weights {
-  fall, frozen, in_steps, moist_tomato, now, pot_of, soaked_to, thrice, tomato, tomato_at,
+  fall, in_steps, moist_tomato, now, pot_of, soaked_to, thrice, tomato, tomato_at,
 }
 
 test "each pot has a countdown, and the first to go dry is at the top" {
@@ -110,48 +109,6 @@ test "a pot on its first day gets no countdown, and its full weight is only a lo
   expect panel.press("r2h\r").lines()[3..5] == ["│ Check by hand │", "│ Pot still learning │"]
 }
 
-fn expect_usual_figures(screen: Str) {
-  expect screen.contains("Full 4,491 g · Dry 3,700 g (usual) · Holds 791 ml")
-  expect screen.contains("Dries g/h: 12 at 20-24°")
-}
-
-test "a scale that has shown one weight for five hours is still believed" {
-  var panel = panel_of(frozen(60))
-  expect panel.press("r24h\r").lines()[3] == "│ No need to water │"
-}
-
-test "a pot whose scale is stuck isn't called safe, and its countdown goes on" {
-  (repeats, heading, line) = each(
-    (84, "│ Check by hand │", "│ Pot scale seems stuck │"),
-    (864, "│ Water now │", "│ Pot 790 ml scale seems stuck │"),
-  )
-  var panel = panel_of(frozen(repeats))
-  expect panel.press("r24h\r").lines()[3..5] == [heading, line]
-  expect panel.press("w").contains("│Pot stuck ")
-  expect_usual_figures(panel.press(""))
-}
-
-test "what a pot lost while its scale was stuck is missing water" {
-  var panel = panel_of(frozen(360) + fall(3839, 3800))
-  screen = panel.press("")
-  expect not screen.contains("taken off") and screen.contains("Used 3,1")
-  expect_usual_figures(screen)
-  expect panel.press("r24h\r").lines()[3..5]
-    == ["│ Water now │", "│ Pot 690 ml or it's dry Wed 6 Jan 10:16 │"]
-}
-
-// A scale that counts in steps of 10 g shows each of them for ten hours.
-fn creep(from: Int, to: Int) -> List<Int> {
-  List.filled_by(((from - to) / 10 + 1) * 120, index => from - index / 120 * 10)
-}
-
-test "a slow plant on a coarse scale isn't stuck" {
-  var panel = panel_of(creep(4200, 4150) + [4750, 4600, 4530] + creep(4500, 4400))
-  screen = panel.press("")
-  expect screen.contains("Dries g/h: 0.9 at") and not screen.contains("stuck")
-  expect panel.press("r24h\r").lines()[3] == "│ No need to water │"
-}
-
 fn expect_dry_tomato(weights: [Int], pickings: Size) {
   var panel = panel_of(weights)
   expect panel.press("").count("taken off") == pickings
@@ -194,44 +151,6 @@ test "small pickings of one size on an exact scale aren't its steps" {
   var panel = panel_of(weights)
   expect panel.press("").count(" 20 g taken off") == 6
   expect panel.press("").contains("Dry 3,580 g (usual)")
-}
-
-type MinutesSince = Int where 180 <= it <= 1620
-type HoursStuck = Int where 7 <= it <= 72
-type Sequel = still_stuck | freed | lifted | soaked
-
-test "whenever a scale sticks, and whatever follows, the panel shows what it would for a silence" (
-  jitter: Jitter,
-  since_soak: MinutesSince,
-  hours: HoursStuck,
-  is_thermometer_stuck: Bool,
-  sequel: Sequel,
-) {
-  var bench = after_a_soak(5m, jitter)
-  bench.water = 1100.0
-  bench.wait(1m * since_soak)
-  (start, first) = (bench.readings.size, bench.readings[bench.readings.size - 1])
-  bench.wait(1h * hours)
-  end = bench.readings.size
-  if sequel is :lifted { bench.lift(10m) }
-  if sequel is :soaked { bench.water = 1100.0 }
-  if sequel is not :still_stuck { bench.wait(3h) }
-
-  // A true reading that happens to match would be one of the stuck ones.
-  if [start - 2, end].any(index => bench.readings.get(index)?.grams == some(first.grams)) { return }
-
-  for edit reading in bench.readings[start..end] {
-    celsius = if is_thermometer_stuck { first.celsius } else { reading.celsius }
-    reading = Reading { at: reading.at, grams: first.grams, celsius }
-  }
-
-  var stuck = Panel(bench.lines("Pot"), bench.now)
-  bench.readings.remove_range(start, end)
-  var silent = Panel(bench.lines("Pot"), bench.now)
-  for keys in ["", "r6h\r"] {
-    expect stuck.press(keys)
-      == silent.press(keys).replace("is silent", "seems stuck").replace("silent", "stuck")
-  }
 }
 
 test "= makes the weather warmer, as + does" {

@@ -30,9 +30,6 @@ pub fn in_heat_to(grams: Int) -> List<Int> {
   soaked_to(4500) + List.filled_by((4500 - grams) / 3, step => 4497 - 3 * step)
 }
 
-// The moist tomato's scale repeats its last weight this many times.
-pub fn frozen(repeats: Size) -> List<Int> { moist_tomato() + List.filled(repeats, 4200) }
-
 // What a scale that counts in steps of this many grams would show.
 pub fn in_steps(step: Int, weights: [Int]) -> List<Int> {
   weights.map(grams => (grams + step / 2) / step * step)
