@@ -2,13 +2,14 @@
 part pot_rules
 part pot/temperatures
 part pot/stuck_scale
+part pot/noise
+part pot/coarse_scale
 
 import ./capacity { Capacity, Learned, Watering }
 import ./dips { Dip, Dips }
 import ./drift { DriftLog, Level }
 import ./drying { Drying }
 import ./history { History }
-import ./noise { Noise, coarsest_step }
 import ./reading { Celsius, Reading }
 import ./recent_rises { Rise, RecentRises, all_follow }
 import ./trips { EnteredReturn, is_during }
@@ -109,6 +110,8 @@ pub type Pot {
   // only taken for a picking once what's left has been seen to.
   may_be_lifted: Bool = false,
   recent_rises: RecentRises = RecentRises.new(),
+  // The first of the latest readings, if two or more in a row have been of the same weight.
+  unchanged_since: Reading? = none,
   plateau: Plateau? = none,
   // The least that it has ever weighed on its scale.
   lightest: ProofOnly<Int>,
@@ -144,6 +147,7 @@ pub fn Pot.new(
       and pot.phase.dips().is_empty()
       and pot.heard_at == first.at
       and pot.measured == (if first.celsius is none { none } else { some(first) })
+      and pot.unchanged_since is none
       and pot.plateau is none
       and not pot.is_stuck
       and pot.rulings == rulings
@@ -178,46 +182,15 @@ pub fn Pot.record(edit self, reading: Reading) {
   spec meant = Reading { ..reading, celsius: (old self).celsius_for(reading) }
   claim identical(
     Pot { ..self, measured: old @measured },
-    (old self).having_seen_steps(meant).having_followed_unless_stuck(meant),
+    (old self).having_watched_for_steps(meant).having_followed_unless_stuck(meant),
   )
 
   claim keeps_latest_temperature(old self, self, reading)
 
   filled = @with_temperature(reading)
-  @notice_steps(filled)
+  @watch_for_steps(filled)
   @follow_unless_stuck(filled)
   @remember_temperature(reading)
-}
-
-// A scale that only ever drops by the same amount, with time to dry that much in between, is
-// counting in steps. The first of them may have been taken for a picking.
-fn Pot.notice_steps(edit self, reading: Reading) {
-  // From the second on, a step is within the noise. No other reading changes anything here.
-  claim if (old self).shows_second_step(reading) {
-    @last.grams - reading.grams <= @noise.margin()
-  } else {
-    identical(self, old self)
-  }
-
-  // Only the picking that began the run is given back.
-  claim counts_nothing(old self, self)
-  claim @capacity.learned() == (old @capacity).learned()
-    .moved(if (old self).shows_second_step(reading) { (old self).picked_at_plateau() } else { 0 })
-
-  first = @plateau?.first else return
-  grams = @last.grams - reading.grams
-  if grams <= @noise.margin() or grams > coarsest_step { return }
-
-  // A step such as an ounce is rounded either way.
-  if (grams + @noise.last_change()).abs() > 1 or @is_sudden_drop(first, reading) { return }
-
-  @noise.coarsen(grams)
-  if @events.last() is some(Event { at, happening: :removed(picked) }) and at == first.at {
-    as_picked = @capacity.drift
-    @capacity.shift(picked)
-    @drift_log.correct(at, as_picked, @capacity.drift)
-    _ = @events.pop()
-  }
 }
 
 // Takes a reading at its word.
@@ -398,7 +371,7 @@ fn Pot.follow(edit self, reading: Reading) {
   // lost.
   claim @heard_at == reading.at and @rulings == old @rulings and @trips == old @trips
   claim if @lifted_at is none { @last == reading }
-  claim 10 * @noise.margin() <= 11 * (old @noise).margin() + 10
+  claim noise_widens_slowly(old self, self)
   claim keeps_hourly_temperatures(old self, self, reading)
 
   claim keeps_calm_reading(old self, self, reading)

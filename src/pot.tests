@@ -15,12 +15,6 @@ test "day and night rates are learned, from a quick, slow or noisy scale" {
   expect is_near(pot.drying.rate_at(12), 6000, 1500)
 }
 
-test "a scale that counts in steps of 20 g still shows drying" {
-  var bench = after_a_day()
-  for edit reading in bench.readings { reading.grams = Grams(reading.grams / 20 * 20) }
-  expect bench.pot().events.is_empty() and is_near(bench.pot().used, 444, 20)
-}
-
 test "lifting a pot isn't drying, with or without a saucer left behind" {
   var bench = after_a_day()
   used = bench.pot().used

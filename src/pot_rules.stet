@@ -81,17 +81,17 @@ spec fn Pot.meets_rule_for_stuck(self) -> Bool {
 // A run of equal readings ends with a drop of up to 100 g that's past the noise. It began with one
 // of that size, give or take a gram, and lasted long enough for the pot to dry that much.
 spec fn Pot.shows_second_step(self, reading: Reading) -> Bool {
-  first = @plateau?.first else return false
+  first = @unchanged_since else return false
   grams = @last.grams - reading.grams
   @noise.margin() < grams <= 100
-    and grams - 1 <= -@noise.last_change() <= grams + 1
+    and grams - 1 <= -@noise.step.latest_move() <= grams + 1
     and not @is_too_fast(first, reading)
 }
 
 // The grams that the diary says were taken off as the run of equal readings began.
-spec fn Pot.picked_at_plateau(self) -> Int {
+spec fn Pot.picked_at_first_step(self) -> Int {
   some(Event { at, happening: :removed(grams) }) = @events.last() else return 0
-  if @plateau?.first.at == some(at) { grams } else { 0 }
+  if @unchanged_since?.at == some(at) { grams } else { 0 }
 }
 
 // A claim can't make a call that edits.
@@ -109,8 +109,8 @@ fn Pot.having_followed_unless_stuck(take self, reading: Reading) -> Pot {
   self
 }
 
-fn Pot.having_seen_steps(take self, reading: Reading) -> Pot {
-  @notice_steps(reading)
+fn Pot.having_watched_for_steps(take self, reading: Reading) -> Pot {
+  @watch_for_steps(reading)
   self
 }
 

@@ -1,9 +1,7 @@
 import ./feed { Batch }
 import ./testing/bench { after_a_day, after_a_soak }
 import ./testing/panel { Panel, down, panel_of, three_pots }
-import ./testing/weights {
-  fall, in_steps, moist_tomato, now, pot_of, soaked_to, thrice, tomato, tomato_at,
-}
+import ./testing/weights { fall, moist_tomato, now, soaked_to, thrice, tomato }
 
 test "each pot has a countdown, and the first to go dry is at the top" {
   var panel = three_pots()
@@ -107,50 +105,6 @@ test "a pot on its first day gets no countdown, and its full weight is only a lo
   screen = panel.press("")
   expect screen.contains("? still learning") and screen.contains("Full ≥ 1,288 g")
   expect panel.press("r2h\r").lines()[3..5] == ["│ Check by hand │", "│ Pot still learning │"]
-}
-
-fn expect_dry_tomato(weights: [Int], pickings: Size) {
-  var panel = panel_of(weights)
-  expect panel.press("").count("taken off") == pickings
-  expect panel.press("r1d\r").lines()[3..5] == ["│ Water now │", "│ Pot 800 ml dry now │"]
-}
-
-test "a dry pot is listed on a scale that counts in steps of 100 g" {
-  expect_dry_tomato(in_steps(100, tomato_at(3700)), pickings: 0)
-}
-
-test "a dry pot is listed after a coarser scale is swapped in" {
-  expect_dry_tomato(tomato() + in_steps(20, soaked_to(4500) + fall(4499, 3700)), pickings: 0)
-}
-
-test "a new scale's first step is only a picking until its second, for a chosen dry point too" {
-  var panel = panel_of(tomato_at(4400))
-  _ = panel.press("d3650\r")
-  panel.follow(in_steps(50, fall(4399, 4330)))
-  expect panel.press("").contains("50 g taken off") and panel.press("").contains("Dry 3,600 g")
-  panel.follow(in_steps(50, fall(4329, 4320)))
-  expect not panel.press("").contains("taken off")
-  expect panel.press("").contains("Full 4,491 g · Dry 3,650 g (chosen)")
-}
-
-test "one reading between a scale's steps doesn't turn the rest into pickings" {
-  var weights = in_steps(20, tomato_at(3700))
-  weights[tomato_at(4400).size - 1] = 4401
-  expect_dry_tomato(weights, pickings: 0)
-}
-
-test "a picking on a coarse scale is still a picking" {
-  weights = in_steps(20, tomato_at(4100) + fall(3699, 3300))
-  expect_dry_tomato(weights, pickings: 1)
-  expect pot_of(weights).events.last()?.happening == some(:removed(399))
-}
-
-test "small pickings of one size on an exact scale aren't its steps" {
-  var weights = tomato_at(4400)
-  for picking in 0..6 { weights += fall(4379 - 44 * picking, 4356 - 44 * picking) }
-  var panel = panel_of(weights)
-  expect panel.press("").count(" 20 g taken off") == 6
-  expect panel.press("").contains("Dry 3,580 g (usual)")
 }
 
 test "= makes the weather warmer, as + does" {

@@ -1,13 +1,12 @@
 // Scales that count in steps, under a pot whose true weights are known.
-import ./advice { gauge }
-import ./pot { Pot }
-import ./reading { Grams }
-import ./testing/bench { Jitter, after_a_soak }
-import ./testing/checks { is_near, pickings }
-import ./testing/panel { panel_of }
-import ./testing/weights { fall, in_steps, now, pot_of, soaked_to, tomato, tomato_at }
+import ../advice { gauge }
+import ../reading { Grams }
+import ../testing/bench { Jitter, after_a_day, after_a_soak }
+import ../testing/checks { is_near, pickings }
+import ../testing/panel { panel_of }
+import ../testing/weights { fall, in_steps, now, pot_of, soaked_to, tomato, tomato_at }
 
-type Step = Int where 1 <= it <= 100
+type StepGrams = Int where 1 <= it <= 100
 type Tare = Int where 0 <= it <= 99
 type Pace = Int where 1 <= it <= 4
 type Percent = Int where 0 <= it <= 99
@@ -19,7 +18,7 @@ fn drying_by(pace: Pace) -> List<Int> {
 }
 
 // The steps needn't fall on round numbers.
-fn shown_by(step: Step, tare: Tare, weights: [Int]) -> List<Int> {
+fn shown_by(step: StepGrams, tare: Tare, weights: [Int]) -> List<Int> {
   in_steps(step, weights.map(grams => grams + tare)).map(grams => grams - tare)
 }
 
@@ -34,7 +33,7 @@ fn expect_as_thirsty(pot: Pot, exact: Pot, within_grams: Int) {
 }
 
 test "whatever its steps, and despite a reading between them, a scale shows that its pot is dry" (
-  step: Step,
+  step: StepGrams,
   tare: Tare,
   pace: Pace,
   odd_at: Percent,
@@ -50,7 +49,7 @@ test "whatever its steps, and despite a reading between them, a scale shows that
 }
 
 test "whenever a coarser scale is swapped in, its pot goes on drying to its dry point" (
-  step: Step,
+  step: StepGrams,
   tare: Tare,
   pace: Pace,
   swapped_at: Percent,
@@ -69,7 +68,7 @@ test "whenever a coarser scale is swapped in, its pot goes on drying to its dry 
 type Minutes = Int where 1 <= it <= 60
 
 test "a scale that flickers between its steps shows a pot's days and nights of drying" (
-  step: Step,
+  step: StepGrams,
   tare: Tare,
   jitter: Jitter,
   minutes: Minutes,
@@ -117,4 +116,54 @@ test "a scale in ounces that's swapped in has steps, though they differ by a gra
   expect screen.contains("Full 4,491 g · Dry 3,700 g (usual)")
   listed = panel.press("r1d\r").lines()
   expect listed[3] == "│ Water now │" and listed[4].starts_with("│ Pot 775 ml ")
+}
+
+test "a scale that counts in steps of 20 g still shows drying" {
+  var bench = after_a_day()
+  for edit reading in bench.readings { reading.grams = Grams(reading.grams / 20 * 20) }
+  expect bench.pot().events.is_empty() and is_near(bench.pot().used, 444, 20)
+}
+
+fn expect_dry_tomato(weights: [Int], picked: Size) {
+  var panel = panel_of(weights)
+  expect panel.press("").count("taken off") == picked
+  expect panel.press("r1d\r").lines()[3..5] == ["│ Water now │", "│ Pot 800 ml dry now │"]
+}
+
+test "a dry pot is listed on a scale that counts in steps of 100 g" {
+  expect_dry_tomato(in_steps(100, tomato_at(3700)), picked: 0)
+}
+
+test "a dry pot is listed after a coarser scale is swapped in" {
+  expect_dry_tomato(tomato() + in_steps(20, soaked_to(4500) + fall(4499, 3700)), picked: 0)
+}
+
+test "a new scale's first step is only a picking until its second, for a chosen dry point too" {
+  var panel = panel_of(tomato_at(4400))
+  _ = panel.press("d3650\r")
+  panel.follow(in_steps(50, fall(4399, 4330)))
+  expect panel.press("").contains("50 g taken off") and panel.press("").contains("Dry 3,600 g")
+  panel.follow(in_steps(50, fall(4329, 4320)))
+  expect not panel.press("").contains("taken off")
+  expect panel.press("").contains("Full 4,491 g · Dry 3,650 g (chosen)")
+}
+
+test "one reading between a scale's steps doesn't turn the rest into pickings" {
+  var weights = in_steps(20, tomato_at(3700))
+  weights[tomato_at(4400).size - 1] = 4401
+  expect_dry_tomato(weights, picked: 0)
+}
+
+test "a picking on a coarse scale is still a picking" {
+  weights = in_steps(20, tomato_at(4100) + fall(3699, 3300))
+  expect_dry_tomato(weights, picked: 1)
+  expect pot_of(weights).events.last()?.happening == some(:removed(399))
+}
+
+test "small pickings of one size on an exact scale aren't its steps" {
+  var weights = tomato_at(4400)
+  for picking in 0..6 { weights += fall(4379 - 44 * picking, 4356 - 44 * picking) }
+  var panel = panel_of(weights)
+  expect panel.press("").count(" 20 g taken off") == 6
+  expect panel.press("").contains("Dry 3,580 g (usual)")
 }

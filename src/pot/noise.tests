@@ -1,8 +1,8 @@
-// Returns the margin after these steps have been repeated many times.
-fn margin_after(steps: [Int]) -> Int {
+// Returns the margin after these changes have been repeated many times.
+fn margin_after(changes: [Change]) -> Int {
   var noise = Noise.new()
   for _ in 0..200 {
-    for step in steps { noise.observe(step) }
+    for change in changes { noise.observe(change) }
   }
 
   noise.margin()
