@@ -4,6 +4,7 @@ part pot/temperatures
 part pot/stuck_scale
 part pot/noise
 part pot/coarse_scale
+part pot/lifts
 
 import ./capacity { Capacity, Learned, Watering }
 import ./dips { Dip, Dips }
@@ -13,9 +14,6 @@ import ./history { History }
 import ./reading { Celsius, Reading }
 import ./recent_rises { Rise, RecentRises, all_follow }
 import ./trips { EnteredReturn, is_during }
-
-// A scale that reads this many grams or fewer has nothing on it.
-const empty_scale = 20
 
 // Drying is measured over spans at least this long, since a single step is mostly noise.
 const span = 30m
@@ -223,37 +221,18 @@ fn Pot.follow(edit self, reading: Reading) {
     }
   }
 
-  // **Lifting.** Neither going off the scale nor coming back counts.
-  claim (@lifted_at is not none)
-    == (reading.grams <= 20 or 2 * reading.grams < min(old @unladen, (old self).last_calm().grams))
-  claim if @lifted_at is not none or old @lifted_at is not none { counts_nothing(old self, self) }
-  claim if @lifted_at is not none { @last == old @last and identical(@capacity, old @capacity) }
+  claim is_lifted_by_the_rule(old self, self, reading)
+  claim lift_counts_nothing(old self, self)
+  claim lift_changes_no_weight(old self, self)
 
-  // Whatever it has learned, a scale that reads under half of the least that the pot ever weighed
-  // has had it lifted off.
-  claim if 2 * reading.grams < old @lightest { @lifted_at is not none }
-  claim @lightest
-    == if @lifted_at is none { min(old @lightest, reading.grams) } else { old @lightest }
+  claim half_of_lightest_is_a_lift(old self, self, reading)
+  claim keeps_lightest(old self, self, reading)
 
-  // A sudden drop to under three quarters of its weight may be a lift off a heavy saucer. While it
-  // stays that low, it's not believed and nothing is learned, until what's left has lost weight
-  // too.
-  claim @may_be_lifted
-    == if @lifted_at is none {
-      4 * reading.grams < 3 * min(old @unladen, (old self).last_calm().grams)
-        and (old @may_be_lifted or (old self).is_too_fast((old self).last_calm(), reading))
-    } else {
-      old @may_be_lifted
-    }
+  claim may_be_lifted_by_the_rule(old self, self, reading)
 
-  claim if @may_be_lifted and old @phase is not :drying(_) {
-    counts_nothing(old self, self)
-      and ((old self).has_dried_since_drop(reading) or @phase is not :drying(_))
-  }
+  claim possible_lift_counts_nothing(old self, self, reading)
 
-  // `unladen` is its weight before its latest gain, or half as much again if that was a watering
-  // that more than doubled it.
-  claim @unladen == (old self).unladen_after(@phase, reading)
+  claim keeps_unladen(old self, self, reading)
 
   // **Drainage.** A rise starts it, it lasts at least an hour, and none of it counts.
   claim if reading.grams > (old self).last_calm().grams + (old @noise).margin()
@@ -504,24 +483,6 @@ fn Pot.last_calm(self) -> Reading {
     :drying(_) => @last
     :unsteady(disturbance) => disturbance.before
     :draining(pour) => pour.before
-  }
-}
-
-// A saucer may stay behind on the scale, so anything under half of the pot's weight counts.
-fn Pot.is_off_scale(self, reading: Reading) -> Bool {
-  reading.grams <= empty_scale or 2 * reading.grams < min(@unladen, @last_calm().grams)
-}
-
-fn Pot.looks_lifted_off_saucer(self, reading: Reading) -> Bool {
-  calm = @last_calm()
-  4 * reading.grams < 3 * min(@unladen, calm.grams)
-    and (@may_be_lifted or @is_sudden_drop(calm, reading))
-}
-
-fn Pot.lift(edit self, at: Moment) {
-  if @lifted_at is none { @lifted_at = at }
-  if @phase is :drying(_) {
-    @phase = :unsteady(Disturbance { before: @last, still: @last })
   }
 }
 

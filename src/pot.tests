@@ -1,8 +1,6 @@
 import ./reading { Grams }
 import ./testing/bench { Bench, after_a_day, after_a_soak, dawn_of_test }
-import ./testing/checks { changes, is_near }
-
-fn below_full(bench: Bench) -> Int { bench.pot().grams_below_full() else panic("it was watered") }
+import ./testing/checks { below_full, changes, is_near }
 
 test "an empty scale isn't a pot" {
   expect Pot.new(Reading { at: dawn_of_test, grams: each(-300, 0, 20) }) is none
@@ -13,64 +11,6 @@ test "day and night rates are learned, from a quick, slow or noisy scale" {
   expect pot.drying.is_learned() and pot.events.is_empty()
   expect is_near(pot.drying.rate_at(27), 30_000, 1500)
   expect is_near(pot.drying.rate_at(12), 6000, 1500)
-}
-
-test "lifting a pot isn't drying, with or without a saucer left behind" {
-  var bench = after_a_day()
-  used = bench.pot().used
-  away = each(5m, 3h, 12h)
-  bench.lift(away, saucer: each(-40, 0, 300))
-  expect bench.pot().lifted_at is not none
-  bench.wait(10m)
-  pot = bench.pot()
-  expect pot.used == used and pot.lifted_at is none and pot.phase is :drying(_)
-  expect pot.events.map(event => event.happening) == [:lifted(away)]
-}
-
-test "lifting a pot off a saucer that's over half of its weight isn't drying, or a watering" {
-  var bench = after_a_soak()
-  bench.water = 1100.0
-  bench.wait(6h)
-  before = bench.pot()
-  bench.lift(12h, saucer: 900)
-  expect bench.pot().drying == before.drying
-  bench.wait(2h)
-  expect is_near(below_full(bench), 396, 10)
-  expect bench.pot().capacity.most_held == before.capacity.most_held
-}
-
-// The pot and its saucer weigh 1,356 g when it's watered, so this is up to 73% of that.
-type SaucerWeight = Int where 0 <= it <= 990
-type HoursSince = Int where 0 <= it <= 8
-type HoursAway = Int where 1 <= it <= 20
-
-test "whatever saucer stays behind, a lift teaches nothing and hides no thirst" (
-  saucer: SaucerWeight,
-  since_soak: HoursSince,
-  away: HoursAway,
-  is_pressed: Bool,
-  comes_back_soaked: Bool,
-) {
-  var bench = after_a_soak(5m, jitter: 2)
-  bench.water = 1100.0
-  bench.wait(30m + 1h * since_soak)
-  if is_pressed { bench.show(5m, grams: bench.pot().last.grams + 100) }
-  before = bench.pot()
-  bench.lift(1h * away, saucer: saucer)
-  expect bench.pot().drying == before.drying and bench.pot().used == before.used
-
-  if comes_back_soaked { bench.water = 1100.0 }
-  bench.wait(4h)
-  expect (F64(below_full(bench)) - (800.0 - bench.water)).abs() <= 50.0
-  expect changes(bench.pot()) == [] and bench.pot().capacity.most_held <= 620
-}
-
-test "readings that catch the pot halfway off the scale aren't drying" {
-  var bench = after_a_day(10s)
-  used = bench.pot().used
-  for shown in [1250, 800, 450, 450, 450, 900, 1300] { bench.show(10s, grams: shown) }
-  bench.wait(5m)
-  expect bench.pot().used == used and changes(bench.pot()) == []
 }
 
 test "picking a tomato is a sudden change, and not drying" {
@@ -252,15 +192,6 @@ test "drainage isn't use, even if more is picked than was poured" {
   expect bench.pot().used - used <= 19
 }
 
-test "a pot that dries while it's off the scale comes back drier, though that isn't learned from" {
-  var bench = after_a_soak()
-  before = bench.pot()
-  bench.lift(12h)
-  bench.wait(10m)
-  expect bench.pot().used == before.used and bench.pot().drying == before.drying
-  expect is_near(below_full(bench) - (before.grams_below_full() else 0), 221, 3)
-}
-
 test "a sleeping cat isn't water, and its leaving isn't a lift" {
   var bench = after_a_soak()
   before = bench.pot()
@@ -338,15 +269,6 @@ test "what dries during an outage that began just after a watering isn't taken f
   bench.water -= 288.0  // The bench takes the whole interval for night.
   bench.wait(24h)
   bench.interval = 5m
-  bench.wait(2h)
-  expect changes(bench.pot()) == [] and is_near(below_full(bench), 797, 5)
-}
-
-test "what dries during a day indoors that began just after a watering isn't taken for a picking" {
-  var bench = after_a_soak()
-  bench.water += 20.0
-  bench.wait(5m)
-  bench.lift(24h)
   bench.wait(2h)
   expect changes(bench.pot()) == [] and is_near(below_full(bench), 797, 5)
 }

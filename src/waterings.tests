@@ -5,7 +5,7 @@ import ./dry_point
 import ./pot { Happening, Pot, Ruling }
 import ./testing/bench { Bench, Jitter, after_a_day, after_a_soak, dawn_of_test }
 import ./testing/checks { about, expect_diary, expect_learned, for_a_day, is_about, is_near }
-import ./testing/weights { fall, now, pot_of, soaked_to, thrice, tomato, tomato_at }
+import ./testing/weights { fall, light_pot, now, pot_of, soaked_to, thrice, tomato, tomato_at }
 
 // The gardener has said whether the rise that begins `rest` was water.
 fn ruled(first: List<Int>, rest: List<Int>, is_water: Bool) -> Pot {
@@ -240,40 +240,9 @@ test "fruit that's picked while the pot drains is drainage, however hard it's tu
   expect_diary(pot, [:watered(490, 550)], skipping: 3)
 }
 
-test "a day out in the sun isn't a picking, though a hand pressed on the pot as it was lifted" {
-  pressed = tomato() + soaked_to(4500) + fall(4499, 4200) + [4300]
-  pot = pot_of(pressed + List.filled(96, 0) + fall(3900, 3880))
-  expect_diary(pot, [:lifted(8h)], skipping: 4)
-  expect pot.grams_below_full() == 611
-}
-
 test "a day's drying off the scale doesn't turn a heft before a soaking into a picking" {
   pot = pot_of(tomato() + [3400] + soaked_to(4500) + List.filled(288, 0) + fall(4212, 4190))
   expect pot.capacity.full() == 4491 and pot.grams_below_full() == 301
-}
-
-type Parting = cleanly | pressed | soaked | hefted_and_soaked
-type HoursOut = Int where 4 <= it <= 16
-type TimesUsual = Int where 1 <= it <= 3
-
-test "however a pot leaves and comes back, what it dried meanwhile is missing water" (
-  parting: Parting,
-  hours: HoursOut,
-  pace: TimesUsual,
-  lands_hard: Bool,
-) {
-  (leaving, left_at): (List<Int>, Int) = match parting {
-    :cleanly => ([], 4200)
-    :pressed => ([4300], 4200)
-    :soaked => (soaked_to(4500), 4500)
-    :hefted_and_soaked => ([3900] + soaked_to(4500), 4500)
-  }
-
-  back = left_at - 12 * pace * hours
-  var weights = tomato() + soaked_to(4500) + fall(4499, 4200) + leaving + List.filled(12 * hours, 0)
-  if lands_hard { weights.push(back + 600) }
-  pot = pot_of(weights + fall(back, back - 20))
-  expect pot.grams_below_full() is some(room) and is_about(room, 4491 - (back - 20))
 }
 
 type Push = Int where -1800 <= it <= 1800
@@ -321,9 +290,6 @@ test "however a pot is picked or hefted before a soaking, the panel learns its r
   expect (F64(full) - (bench.solid + 800.0)).abs() <= F64(about)
 }
 
-// It's full at about 1,390 g, and is now at its dry point of 600 g.
-fn light_pot() -> List<Int> { fall(1000, 600) + thrice(soaked_to(1400) + fall(1399, 600)) }
-
 test "a light pot is seen to be watered" {
   pot = pot_of(light_pot())
   expect_diary(pot, [:watered(790, 250), :watered(790, 250), :watered(790, 250)])
@@ -334,28 +300,6 @@ test "a light pot is seen to be watered" {
 test "a light pot that comes back soaked from a day off its scale is seen to drain" {
   pot = pot_of(fall(1000, 600) + List.filled(288, 0) + soaked_to(1400) + fall(1399, 1380))
   expect_diary(pot, [:lifted(24h), :watered(790, 250)])
-}
-
-test "lifting a light pot isn't drying" {
-  pot = pot_of(
-    light_pot()
-      + soaked_to(1400)
-      + fall(1399, 1100)
-      + List.filled(12, each(40, 350, 440))
-      + fall(1087, 1000)
-  )
-  expect_diary(pot, [:watered(790, 250), :lifted(1h)], skipping: 3)
-  expect_learned(pot, 1390, 600, 790)
-  expect pot.used <= 3200 and pot.drying.rate_at(20) == 12_000
-}
-
-test "a light pot is seen to be lifted after a soaking whose run-off was emptied" {
-  // With 500 g of run-off it's too heavy to pass for water, until the saucer is emptied.
-  run_off = each(300, 500)
-  soaked = light_pot() + fall(1400 + run_off, 1365 + run_off) + fall(1364, 1100)
-  pot = pot_of(soaked + List.filled(12, each(40, 350, 440)) + fall(1087, 1000))
-  expect_diary(pot, [:lifted(1h)], skipping: 4)
-  expect pot.drying.rate_at(20) == 12_000
 }
 
 test "a brick on a light pot isn't water, and taking it off isn't run-off" {
@@ -376,10 +320,6 @@ test "the gardener's word outranks the limits for a light pot" {
   into_saucer = fall(1800, 1765) + fall(1364, 1300)
   expect_diary(pot_of(fall(1000, 600) + into_saucer), [:added(1200), :removed(400)])
   expect_diary(ruled(fall(1000, 600), into_saucer, true), [:watered(790, 400)])
-}
-
-test "a cat that passed for a light pot's soaking doesn't leave it lifted" {
-  expect pot_of(fall(1000, 600) + [2500] + fall(2200, 2140) + fall(539, 530)).lifted_at is none
 }
 
 type DryWeight = Int where 200 <= it <= 5000

@@ -1,6 +1,7 @@
 // Looks at what the panel has made of a pot, and compares it with the truth.
 import ../advice { Trip, Verdict, judge }
 import ../pot { Happening, Pot }
+import ./bench { Bench }
 import ./weights { now }
 
 pub fn is_near(found: Int, truth: Int, within_grams: Int) -> Bool {
@@ -57,4 +58,8 @@ pub fn changes(pot: Pot) -> List<Int> {
 // The changes that were drops.
 pub fn pickings(pot: Pot) -> List<Int> {
   changes(pot).filter(grams => grams <= 0).map(grams => -grams)
+}
+
+pub fn below_full(bench: Bench) -> Int {
+  bench.pot().grams_below_full() else panic("it was watered")
 }

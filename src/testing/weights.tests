@@ -64,3 +64,6 @@ pub fn tomato_lines() -> Text { lines_of("Tomato", moist_tomato()) }
 pub fn lemon_lines() -> Text { lines_of("Lemon", moist_tomato(), interval: 10m) }
 
 pub fn aloe_lines() -> Text { lines_of("Aloe", fall(1500, 1200)) }
+
+// It's full at about 1,390 g, and is now at its dry point of 600 g.
+pub fn light_pot() -> List<Int> { fall(1000, 600) + thrice(soaked_to(1400) + fall(1399, 600)) }
