@@ -5,6 +5,8 @@ part pot/stuck_scale
 part pot/noise
 part pot/coarse_scale
 part pot/lifts
+part pot/spans
+part pot/jumps
 
 import ./capacity { Capacity, Learned, Watering }
 import ./dips { Dip, Dips }
@@ -14,16 +16,6 @@ import ./history { History }
 import ./reading { Celsius, Reading }
 import ./recent_rises { Rise, RecentRises, all_follow }
 import ./trips { EnteredReturn, is_during }
-
-// Drying is measured over spans at least this long, since a single step is mostly noise.
-const span = 30m
-
-// Small steps are added up for this long, so that a quick scale sees any drop that a slow one
-// would.
-const time_to_add_up = 5m
-
-// After a longer silence, anything may have happened, so nothing is learned from it.
-pub const longest_gap = 6h
 
 // A pot that was disturbed has to hold its weight for this long before that's believed.
 const time_to_steady = 2m
@@ -195,31 +187,10 @@ pub fn Pot.record(edit self, reading: Reading) {
 fn Pot.follow(edit self, reading: Reading) {
   proved require reading.at > @heard_at
 
-  // Use is only counted over a span in which the pot did nothing but dry. A span begins at a
-  // reading, and can't be taken up again after any other phase.
-  claim counts_nothing(old self, self)
-    or (old @phase is :drying(start)
-      and @phase == :drying(reading)
-      and @used == old @used + start.grams - reading.grams)
-  claim if @phase is :drying(start) { start == reading or @phase == old @phase }
+  claim only_a_span_counts(old self, self, reading)
+  claim span_is_never_resumed(old self, self, reading)
 
-  // And a span like that does count, once it has lasted for half an hour.
-  claim if old @phase is :drying(start)
-      and @lifted_at is none
-      and not (old self).has_risen(start, reading)
-      and not (old self).has_risen(old @last, reading)
-      and not (old self).is_too_fast(old @last, reading)
-      and not (old self).is_too_fast(old @recent, reading) {
-    if reading.at - (old @last).at > 6h {
-      @phase == :drying(reading) and counts_nothing(old self, self)
-    } else if reading.at - start.at >= 30m {
-      @phase == :drying(reading)
-        and @used == old @used + start.grams - reading.grams
-        and (old self).learns_rate(@drying, start, reading)
-    } else {
-      @phase == old @phase and counts_nothing(old self, self)
-    }
-  }
+  claim span_of_drying_counts(old self, self, reading)
 
   claim is_lifted_by_the_rule(old self, self, reading)
   claim lift_counts_nothing(old self, self)
@@ -311,10 +282,7 @@ fn Pot.follow(edit self, reading: Reading) {
     counts_nothing(old self, self) and @phase is not :drying(_)
   }
 
-  claim if @lifted_at is none and @phase is :drying(start) {
-    @recent
-      == if start == reading or reading.at - (old @recent).at >= 5m { reading } else { old @recent }
-  }
+  claim keeps_recent(old self, self, reading)
 
   // It's only measured once it has held for two minutes, so one that comes in stages counts whole.
   claim if old @phase is :drying(_) and @phase is :unsteady(next) and @lifted_at is none {
@@ -486,46 +454,8 @@ fn Pot.last_calm(self) -> Reading {
   }
 }
 
-fn Pot.watch_drying(edit self, start: Reading, reading: Reading) {
-  proved require @phase == :drying(start) and @is_following(reading)
-
-  if @is_rise(@last, reading) {
-    @phase = :draining(Pour.new(@last, reading))
-  } else if @is_rise(start, reading) {
-    // A drip is too slow to show from one reading to the next, but it shows over a span.
-    @phase = :draining(Pour.new(start, reading))
-  } else if @is_sudden_drop(@last, reading) {
-    @phase = :unsteady(@disturbance_from(@last, reading))
-  } else if @is_sudden_drop(@recent, reading) {
-    @phase = :unsteady(@disturbance_from(@recent, reading))
-  } else if reading.at - @last.at > longest_gap {
-    @phase = :drying(reading)
-  } else if reading.at - start.at >= span {
-    @used += start.grams - reading.grams
-    if not @may_be_wilting() {
-      @drying.observe(
-        start.grams - reading.grams,
-        reading.at - start.at,
-        mean_celsius(start, reading),
-      )
-    }
-
-    @phase = :drying(reading)
-  }
-}
-
 fn Pot.disturbance_from(self, before: Reading, reading: Reading) -> Disturbance {
   Disturbance { before, still: reading, dips: @with_dip(Dips.new(), before, reading) }
-}
-
-// A plant that's short of water uses less, and that says nothing about its thirst after a watering.
-// A depth that it's often watered at is no such shortage, even if that's only been during trips.
-fn Pot.may_be_wilting(self) -> Bool {
-  @drying.is_learned()
-    and @grams_below_full() is some(depth)
-    and @capacity.usual_depth() is some(usual)
-    and @capacity.depth_counting_trips() is some(lately)
-    and 4 * depth > 5 * max(usual, lately)
 }
 
 fn Pot.wait_until_steady(edit self, disturbance: Disturbance, reading: Reading, was_lifted: Bool) {
@@ -815,47 +745,7 @@ fn Pot.shift(edit self, grams: Int, at: Moment) {
   @log(at, if grams > 0 { :added(grams) } else { :removed(-grams) })
 }
 
-fn Pot.is_rise(self, from: Reading, to: Reading) -> Bool { to.grams > from.grams + @noise.margin() }
-
-// Returns true if more went than could have dried.
-fn Pot.is_sudden_drop(self, from: Reading, to: Reading) -> Bool {
-  claim result == @is_too_fast(from, to)
-
-  lost = from.grams - to.grams
-  lost > @noise.margin()
-    and lost > @noise.margin() + grams_lost(@fastest_rate(from, to), to.at - from.at)
-}
-
-// The most that it might dry in a burst of sun. Until that's known, it's 5% of its weight an hour.
-fn Pot.fastest_rate(self, from: Reading, to: Reading) -> Int {
-  one_percent = from.grams * 10
-  if not @drying.is_learned() { return 5 * one_percent }
-  usual = max(@drying.rate_at(from.celsius), @drying.rate_at(to.celsius))
-  one_percent + 3 * max(usual, @drying.average_rate())
-}
-
-// The pot went on drying meanwhile, and that part of the difference is still missing water.
-fn Pot.sudden_loss(self, from: Reading, to: Reading) -> Int {
-  from.grams - to.grams - @expected_loss(from, to)
-}
-
-fn Pot.expected_loss(self, from: Reading, to: Reading) -> Int {
-  claim result == @dries(from, to)
-  claim if from.at <= to.at { result >= 0 }
-
-  grams_lost(rate_between(@drying, from, to), to.at - from.at)
-}
-
-fn rate_between(drying: Drying, from: Reading, to: Reading) -> Int {
-  drying.rate_at(if to.at - from.at <= longest_gap { mean_celsius(from, to) } else { none })
-}
-
 fn Pot.log(edit self, at: Moment, happening: Happening) {
   if @events.size >= events_kept { _ = @events.remove(0) }
   @events.push(Event { at, happening })
-}
-
-// `rate` is in milligrams an hour. Two readings may be centuries apart, so the product is wide.
-fn grams_lost(rate: Int, duration: Duration) -> Int {
-  Int(i128(rate) * i128(duration.seconds()) / 3_600_000)
 }

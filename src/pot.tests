@@ -6,13 +6,6 @@ test "an empty scale isn't a pot" {
   expect Pot.new(Reading { at: dawn_of_test, grams: each(-300, 0, 20) }) is none
 }
 
-test "day and night rates are learned, from a quick, slow or noisy scale" {
-  pot = after_a_day(each(10s, 5m, 30m), jitter: each(0, 4)).pot()
-  expect pot.drying.is_learned() and pot.events.is_empty()
-  expect is_near(pot.drying.rate_at(27), 30_000, 1500)
-  expect is_near(pot.drying.rate_at(12), 6000, 1500)
-}
-
 test "picking a tomato is a sudden change, and not drying" {
   var bench = after_a_day(each(10s, 5m), jitter: 2)
   bench.wait(10h)
@@ -41,21 +34,6 @@ test "a pot that comes back lighter was pruned" {
   bench.solid -= 200.0
   bench.wait(10m)
   expect changes(bench.pot()) == [-200]
-}
-
-test "one stray reading changes nothing" {
-  var bench = after_a_day()
-  bench.show(5m, grams: each(900, 9000))
-  bench.wait(2h)
-  expect bench.pot().events.is_empty() and bench.pot().phase is :drying(_)
-}
-
-test "nothing is learned from a long silence" {
-  var bench = after_a_day()
-  before = bench.pot()
-  bench.interval = 12h
-  bench.wait(12h)
-  expect bench.pot().used == before.used and bench.pot().events.is_empty()
 }
 
 test "a soaking shows the full weight, and what drains isn't use" {
@@ -234,41 +212,4 @@ test "no readings make it panic" (first: Reading, steps: List<(u32, Grams, Celsi
     at = pot.heard_at + 1s * Int(seconds)
     if at > pot.heard_at { pot.record(Reading { at, grams, celsius }) }
   }
-}
-
-test "days spent wilting don't make the plant look frugal" {
-  var bench = after_a_soak()
-  bench.wait(96h)  // It runs out of water on the first of these days.
-  expect is_near(bench.pot().drying.rate_at(27), 30_000, 1500)
-}
-
-test "a picking in the cool of the night is noticed by a scale that reports hourly" {
-  var bench = after_a_day(1h)
-  bench.wait(1h)
-  bench.solid -= 100.0
-  bench.wait(2h)
-  expect changes(bench.pot()) == [-100]
-}
-
-test "a burst of sun at three times the usual rate is still drying" {
-  var bench = after_a_soak(each(5m, 1h))
-  bench.wait(7h)
-  for _ in 0..3h / bench.interval {
-    bench.water -= bench.interval.float_seconds() / 60.0
-    bench.wait(bench.interval)
-  }
-
-  expect changes(bench.pot()) == []
-}
-
-test "what dries during an outage that began just after a watering isn't taken for a picking" {
-  var bench = after_a_soak()
-  bench.water += 20.0
-  bench.wait(5m)
-  bench.interval = 24h
-  bench.water -= 288.0  // The bench takes the whole interval for night.
-  bench.wait(24h)
-  bench.interval = 5m
-  bench.wait(2h)
-  expect changes(bench.pot()) == [] and is_near(below_full(bench), 797, 5)
 }
