@@ -7,6 +7,7 @@ part pot/coarse_scale
 part pot/lifts
 part pot/spans
 part pot/jumps
+part pot/pickings
 
 import ./capacity { Capacity, Learned, Watering }
 import ./dips { Dip, Dips }
@@ -16,9 +17,6 @@ import ./history { History }
 import ./reading { Celsius, Reading }
 import ./recent_rises { Rise, RecentRises, all_follow }
 import ./trips { EnteredReturn, is_during }
-
-// A pot that was disturbed has to hold its weight for this long before that's believed.
-const time_to_steady = 2m
 
 // What's lost this soon after a watering is drainage, and so is the rest until the flow dies down.
 const least_drain_time = 1h
@@ -32,14 +30,6 @@ pub type Phase =
   | drying(start: Reading)  // The span that's being measured began at `start`.
   | unsteady(Disturbance)
   | draining(Pour)
-
-pub data Disturbance {
-  // The last calm reading, the first since the weight last jumped, and its latest jump upward.
-  before: Reading,
-  still: Reading,
-  rebound: Reading? = none,
-  dips: Dips = Dips.new(),
-}
 
 // A rise in weight that hasn't settled yet.
 pub data Pour {
@@ -225,11 +215,7 @@ fn Pot.follow(edit self, reading: Reading) {
 
   claim if old @phase is :draining(_) or @phase is :draining(_) { counts_nothing(old self, self) }
 
-  // **Learning.** The full weight, the usual dry point and what it holds change only when a drop
-  // steadies or a rise settles, and then exactly by the rules.
-  claim if (old self).drop_that_steadies(@phase) is some((grams, at)) {
-    @capacity.learned() == (old self).learned_from_drop(grams, at)
-  }
+  claim learns_from_drop(old self, self)
 
   claim if (old self).rise_that_settles(@phase) is some(pour) {
     @capacity.learned() == (old self).learned_from_rise(pour, reading)
@@ -271,48 +257,19 @@ fn Pot.follow(edit self, reading: Reading) {
       and full - rise.put_on_since <= max(rise.known.full() else 0, rise.watering.after - grams)
   }
 
-  // **Picking.** A drop that's too fast for drying doesn't count, and ends the span that it's in.
-  claim if (old self).is_too_fast(old @last, reading) {
-    counts_nothing(old self, self) and (old @phase is not :drying(_) or @phase is not :drying(_))
-  }
+  claim sudden_drop_counts_nothing(old self, self, reading)
 
-  // Nor does one that's made of small steps. They're added up for five minutes, or to the end of
-  // the span.
-  claim if (old self).is_too_fast(old @recent, reading) and old @phase is :drying(_) {
-    counts_nothing(old self, self) and @phase is not :drying(_)
-  }
+  claim small_drops_count_nothing(old self, self, reading)
 
   claim keeps_recent(old self, self, reading)
 
-  // It's only measured once it has held for two minutes, so one that comes in stages counts whole.
-  claim if old @phase is :drying(_) and @phase is :unsteady(next) and @lifted_at is none {
-    next.still == reading
-  }
+  claim drop_is_timed_from_its_reading(old self, self, reading)
 
-  claim if old @phase is :unsteady(Disturbance { still, .. }) and @lifted_at is none {
-    if old @lifted_at is not none
-        or (old self).is_too_fast(still, reading)
-        or (old self).has_risen(still, reading) {
-      @phase is :draining(_) or (@phase is :unsteady(next) and next.still == reading)
-    } else {
-      @phase is not :drying(_) or reading.at - still.at >= 2m
-    }
-  }
+  claim drop_has_to_hold(old self, self, reading)
 
-  // The pot looks no thirstier while it's handled, or for what turns out to have been taken off.
-  claim if @phase is :unsteady(_) and old @phase is not :draining(_) {
-    @grams_below_full() == (old self).grams_below_full() or @last_believed() == old @recent
-  }
+  claim handling_adds_no_thirst(old self, self)
 
-  claim if (old self).drop_that_steadies(@phase) is some((grams, at))
-      and (old self).run_off_source(grams, at) is none
-      and (old self).load_that_left(grams, at) is none {
-    counts_nothing(old self, self)
-      and @capacity.usual_depth() == (old @capacity).usual_depth()
-      and if (old @capacity).full() is some(was) {
-        @capacity.full() is some(full) and full == was - grams
-      }
-  }
+  claim picking_lowers_full_weight(old self, self)
 
   // **Keeping track.** The claims above rest on what it remembers, so none of that is made up or
   // lost.
@@ -452,55 +409,6 @@ fn Pot.last_calm(self) -> Reading {
     :unsteady(disturbance) => disturbance.before
     :draining(pour) => pour.before
   }
-}
-
-fn Pot.disturbance_from(self, before: Reading, reading: Reading) -> Disturbance {
-  Disturbance { before, still: reading, dips: @with_dip(Dips.new(), before, reading) }
-}
-
-fn Pot.wait_until_steady(edit self, disturbance: Disturbance, reading: Reading, was_lifted: Bool) {
-  proved require @phase == :unsteady(disturbance) and @is_following(reading)
-
-  Disturbance { before, still, rebound, dips } = disturbance
-  if @is_rise(before, reading) {
-    @phase = :draining(Pour.new(before, reading, dips))
-  } else if was_lifted or @is_rise(still, reading) or @is_sudden_drop(still, reading) {
-    is_back = @sudden_loss(before, reading) <= @noise.margin()
-    if is_back { @drift_log.forget_unsettled() }
-    @phase = :unsteady(Disturbance {
-      before,
-      still: reading,
-      rebound: if @is_rise(still, reading) { reading } else { rebound },
-      dips: if is_back { Dips.new() } else { @with_dip(dips, before, reading) },
-    })
-  } else if reading.at - still.at >= time_to_steady {
-    if rebound is some(peak) and @is_refilled(disturbance) {
-      @phase = :draining(Pour { ..Pour.new(before, peak, dips), lingering: peak.grams })
-    } else if not @may_be_lifted or still.grams - reading.grams > @noise.margin() {
-      if @is_sudden_drop(before, still) { @change_suddenly(before, still, still.at) }
-      @phase = :drying(reading)
-    }
-  }
-}
-
-fn Pot.with_dip(self, dips: Dips, before: Reading, reading: Reading) -> Dips {
-  require before.at <= reading.at
-
-  if not @is_sudden_drop(before, reading) { return dips }
-  dips.followed_by(Dip { at: reading.at, grams: @sudden_loss(before, reading) })
-}
-
-// If more is picked than poured, the scale never gets back to where it was. That's told from a tug
-// at the fruit by the weight that came back, which is about what the pot had room for.
-fn Pot.is_refilled(self, disturbance: Disturbance) -> Bool {
-  Disturbance { before, still, dips, .. } = disturbance
-  full = @capacity.full() else return false
-  margin = @noise.margin()
-  dips.steps.any(dip => {
-    // A quick scale looks steady while some water has yet to drain.
-    surplus = still.grams - (full - dip.grams)
-    dip.grams > before.grams - still.grams + margin and -2 * margin <= surplus <= 12 * margin
-  })
 }
 
 fn Pour.new(before: Reading, reading: Reading, take dips: Dips = Dips.new()) -> Pour {
@@ -667,45 +575,6 @@ fn Pot.is_put_back(self, before: Reading, after: Reading) -> Bool {
     and (after.grams - before.grams + dried - grams).abs() <= @noise.margin() + dried / 4
 }
 
-fn Pot.change_suddenly(edit self, before: Reading, after: Reading, at: Moment) {
-  spec lost = (old self).missing(before, after)
-  claim @capacity.learned() == (old self).learned_from_drop(lost, at)
-  claim (old self).leaves_after_drop(@recent_rises.rises, lost)
-
-  spec is_run_off = (old self).run_off_source(lost, at) is not none
-  spec load = (old self).load_that_left(lost, at)
-  claim if load is some(rise) { identical(@capacity, rise.known) }
-  claim if not is_run_off and load is none and (old @capacity).full() is some(was) {
-    @capacity.full() is some(full) and full == was - lost
-  }
-
-  grams = -@sudden_loss(before, after)
-  if grams > 0 {
-    @shift(grams, at)
-    @recent_rises.note_put_on(grams)
-  } else {
-    @take_off(-grams, at)
-  }
-}
-
-fn Pot.take_off(edit self, grams: Int, at: Moment) {
-  claim @capacity.learned() == (old self).learned_from_drop(grams, at)
-  claim if (old self).load_that_left(grams, at) is some(load) { identical(@capacity, load.known) }
-  claim @unladen == (old self).unladen_after_drop(grams, at)
-  claim @recent_rises.rises.is_empty()
-
-  if @recent_rises.undone_by(grams, at, @noise.margin()) is some(rise) {
-    @count_as_load(rise, grams, at)
-  } else if @recent_rises.source_of(grams, at, @noise.margin()) is some(rise) {
-    @count_as_drained(rise, grams)
-  } else {
-    @shift(-grams, at)
-  }
-
-  // Only the first drop after a watering can undo it, or be its run-off.
-  @recent_rises = RecentRises.new()
-}
-
 // Goes back to what was known before the rise, which was only something that stood on the pot.
 fn Pot.count_as_load(edit self, rise: Rise, grams: Int, taken_off_at: Moment) {
   @drift_log.correct(rise.began_at, @capacity.drift, rise.known.drift)
@@ -737,12 +606,6 @@ fn Pot.count_as_drained(edit self, rise: Rise, run_off: Int) {
   @water(watering, run_off, rise.began_at)
   @capacity.shift(rise.put_on_since)
   @drift_log.correct(rise.began_at, with_run_off, @capacity.drift)
-}
-
-// Something other than water was put on or taken off.
-fn Pot.shift(edit self, grams: Int, at: Moment) {
-  @capacity.shift(grams)
-  @log(at, if grams > 0 { :added(grams) } else { :removed(-grams) })
 }
 
 fn Pot.log(edit self, at: Moment, happening: Happening) {

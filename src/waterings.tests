@@ -3,13 +3,10 @@
 import ./advice { Trip, Verdict, judge }
 import ./dry_point
 import ./pot { Happening, Pot, Ruling }
-import ./testing/bench { Bench, Jitter, after_a_day, after_a_soak, dawn_of_test }
+import ./testing/bench { Bench, Excess, Handling, Jitter, after_a_day, after_a_soak, dawn_of_test }
 import ./testing/checks { about, expect_diary, expect_learned, for_a_day, is_about, is_near }
-import ./testing/weights { fall, light_pot, now, pot_of, soaked_to, thrice, tomato, tomato_at }
-
-// The gardener has said whether the rise that begins `rest` was water.
-fn ruled(first: List<Int>, rest: List<Int>, is_water: Bool) -> Pot {
-  pot_of(first + rest, [Ruling { at: now - 5m * (rest.size - 1), is_water }])
+import ./testing/weights {
+  fall, light_pot, now, pot_of, ruled, soaked_to, thrice, tomato, tomato_at,
 }
 
 test "run-off that's tipped out of the saucer isn't held" {
@@ -116,22 +113,6 @@ test "the gardener's word on the latest gain counts at once, however lately it c
   }
 }
 
-type Handling = neatly | in_stages | leaning_on_it | lifting_it
-
-// Takes something other than the pot's own water off the scale. It hasn't steadied afterward.
-fn Bench.take_off(edit self, grams: Int, handling: Handling) {
-  weight = (@solid + @water).round().to_int() else panic("it's a small number")
-  match handling {
-    :neatly => {}
-    :in_stages => @show(@interval, grams: weight - grams / 2)
-    :leaning_on_it => @show(@interval, grams: weight + 100)
-    :lifting_it => @lift(@interval)
-  }
-
-  @solid -= F64(grams)
-  @wait(@interval)
-}
-
 type RunOff = Int where 100 <= it <= 1200
 type HoursInSaucer = Int where 2 <= it <= 17
 
@@ -159,64 +140,6 @@ test "however a saucer is emptied, the panel learns what the pot really holds" (
   }
 }
 
-test "a picking just before a soaking is still a picking" {
-  picking: List<Int> = each([3600, 3500, 3400], [3400])
-  pot = pot_of(tomato() + picking + soaked_to(4200) + fall(4199, 3800))
-  expect_diary(pot, [:removed(300), :watered(790, 250)], skipping: 3)
-  expect_learned(pot, 4190, 3400, 790)
-  expect for_a_day(pot) is :lasts
-}
-
-test "a heft just before a soaking isn't a picking" {
-  pot = pot_of(tomato() + [3400] + soaked_to(4500) + fall(4499, 4100))
-  expect_diary(pot, [:watered(790, 250)], skipping: 3)
-  expect_learned(pot, 4490, 3700, 790)
-}
-
-test "a drop just before a watering that doesn't drain is ignored" {
-  pot = pot_of(tomato() + [3400] + fall(3900, 3800))
-  expect_diary(pot, [:watered(190, 0)], skipping: 3)
-  expect_learned(pot, 4490, 3700, 790)
-  expect for_a_day(pot) is :water(_)
-}
-
-test "the picking is the lesser of the drop and the shortfall, which has to be half of the drop" {
-  // It was full at 4,491 g, and the drop is 300 g. A soaking settles 9 g below where it's soaked
-  // to.
-  (shortfall, picked) = each((149, 0), (150, 150), (299, 299), (500, 300))
-  pot = pot_of(tomato() + [3399] + soaked_to(4500 - shortfall) + fall(4499 - shortfall, 3950))
-  expect pot.capacity.full() == 4491 - picked
-  expect pot.latest_rise() is some((_, kept)) and kept == 791 - shortfall + picked
-}
-
-test "a picking can outweigh the water that's kept, or all that's poured" {
-  picked = each(790, 900, 1200)
-  full = 4500 - picked
-  pot = pot_of(tomato() + [3700 - picked] + soaked_to(full) + fall(full - 1, full - 50))
-  expect_diary(pot, [:removed(picked), :watered(790, 250)], skipping: 3)
-  expect_learned(pot, 4490 - picked, 3700 - picked, 790)
-}
-
-test "a slow pour that passes close to the old weight doesn't hide the picking" {
-  pot = pot_of(tomato() + [3600, 3500, 3400, 3550, 3675] + soaked_to(4200) + fall(4199, 4100))
-  expect_diary(pot, [:removed(300), :watered(790, 250)], skipping: 3)
-}
-
-test "tugging at the fruit isn't a watering" {
-  pot = pot_of(tomato() + [each(2200, 2900, 3200), 3600, 3500] + fall(3400, 3398))
-  expect_diary(pot, [:removed(300)], skipping: 3)
-}
-
-test "a heft that was over isn't blamed for a soaking that falls short" {
-  pot = pot_of(tomato() + [3400, 3698] + soaked_to(4200) + fall(4199, 4100))
-  expect_diary(pot, [:watered(490, 250)], skipping: 3)
-}
-
-test "a rise that the gardener says wasn't water doesn't settle a drop" {
-  pot = ruled(tomato() + [3400], soaked_to(4200) + fall(4199, 4100), false)
-  expect_diary(pot, [:added(500)], skipping: 3)
-}
-
 test "a picking before a watering is noticed once its saucer is emptied" {
   pot = pot_of(tomato() + [3400] + fall(4600, 4565) + fall(4164, 3800))
   expect_diary(pot, [:removed(300), :watered(790, 400)], skipping: 3)
@@ -229,65 +152,9 @@ test "a saucer that's emptied just before the next soaking held run-off" {
   expect is_about(pot.capacity.most_held, 790)
 }
 
-test "a heft and a bump, with no water, don't make a dry pot look full" {
-  pot = pot_of(tomato() + [2500, 3900] + fall(3697, 3670))
-  expect_diary(pot, [], skipping: 3)
-  expect for_a_day(pot) is :water(_)
-}
-
 test "fruit that's picked while the pot drains is drainage, however hard it's tugged" {
   pot = pot_of(tomato() + [4750, 4600, 3300, 4210] + fall(4200, 4100))
   expect_diary(pot, [:watered(490, 550)], skipping: 3)
-}
-
-test "a day's drying off the scale doesn't turn a heft before a soaking into a picking" {
-  pot = pot_of(tomato() + [3400] + soaked_to(4500) + List.filled(288, 0) + fall(4212, 4190))
-  expect pot.capacity.full() == 4491 and pot.grams_below_full() == 301
-}
-
-type Push = Int where -1800 <= it <= 1800
-
-test "handling a pot that ends up as it was teaches nothing" (pushes: [Push; 4]) {
-  // A hand doesn't stay pressed on the pot for five minutes, or hold it steady for that long.
-  for index in 1..pushes.size {
-    (first, second) = (pushes[index - 1], pushes[index])
-    if (first > 0 and second > 0) or is_near(first, second, 40) { return }
-  }
-
-  pot = pot_of(tomato() + pushes.map(push => 3698 + push) + fall(3695, 3670))
-  expect pot.grams_below_full() is some(room) and is_about(room, 820)
-}
-
-// The largest of these outweigh the water that follows them.
-type Fruit = Int where 80 <= it <= 650
-type Excess = Int where 200 <= it <= 400
-type Splashes = Int where 1 <= it <= 3
-
-test "however a pot is picked or hefted before a soaking, the panel learns its real full weight" (
-  is_scale_quick: Bool,
-  jitter: Jitter,
-  is_hefted: Bool,
-  picking: (Fruit, Handling)?,
-  excess: Excess,
-  splashes: Splashes,
-) {
-  var bench = after_a_soak(if is_scale_quick { 1m } else { 5m }, jitter)
-  weight = bench.pot().last.grams
-  if is_hefted { bench.show(bench.interval, grams: weight - 670) }
-  if picking is some((fruit, handling)) { bench.take_off(fruit, handling) }
-
-  splash = (800.0 + F64(excess) - bench.water) / F64(splashes)
-  for _ in 0..splashes {
-    bench.water += splash
-    bench.wait(bench.interval)
-
-    // A scale that shows the old weight again can't tell the picking from a heft that's over.
-    if picking is not none and is_near(bench.pot().last.grams, weight, 30) { return }
-  }
-
-  bench.wait(4h)
-  full = bench.pot().capacity.full() else panic("it was soaked")
-  expect (F64(full) - (bench.solid + 800.0)).abs() <= F64(about)
 }
 
 test "a light pot is seen to be watered" {

@@ -75,3 +75,22 @@ pub fn after_a_soak(interval: Duration = 5m, jitter: Int = 0) -> Bench {
   bench.wait(24h)
   bench
 }
+
+pub type Handling = neatly | in_stages | leaning_on_it | lifting_it
+
+// Takes something other than the pot's own water off the scale. It hasn't steadied afterward.
+pub fn Bench.take_off(edit self, grams: Int, handling: Handling) {
+  weight = (@solid + @water).round().to_int() else panic("it's a small number")
+  match handling {
+    :neatly => {}
+    :in_stages => @show(@interval, grams: weight - grams / 2)
+    :leaning_on_it => @show(@interval, grams: weight + 100)
+    :lifting_it => @lift(@interval)
+  }
+
+  @solid -= F64(grams)
+  @wait(@interval)
+}
+
+// The grams of water that are poured past what the pot has room for.
+pub type Excess = Int where 200 <= it <= 400

@@ -67,3 +67,8 @@ pub fn aloe_lines() -> Text { lines_of("Aloe", fall(1500, 1200)) }
 
 // It's full at about 1,390 g, and is now at its dry point of 600 g.
 pub fn light_pot() -> List<Int> { fall(1000, 600) + thrice(soaked_to(1400) + fall(1399, 600)) }
+
+// The gardener has said whether the rise that begins `rest` was water.
+pub fn ruled(first: List<Int>, rest: List<Int>, is_water: Bool) -> Pot {
+  pot_of(first + rest, [Ruling { at: now - 5m * (rest.size - 1), is_water }])
+}
