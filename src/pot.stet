@@ -8,6 +8,8 @@ part pot/lifts
 part pot/spans
 part pot/jumps
 part pot/pickings
+part pot/run_off
+part pot/loads
 
 import ./capacity { Capacity, Learned, Watering }
 import ./dips { Dip, Dips }
@@ -239,23 +241,9 @@ fn Pot.follow(edit self, reading: Reading) {
       and (old self).load_that_left(grams, at) is some(load)
       and @capacity.most_held == load.known.most_held)
 
-  // **Loads.** Once one is taken off, all that's known of the pot's water is as before it came.
-  claim if (old self).drop_that_steadies(@phase) is some((grams, at))
-      and (old self).load_that_left(grams, at) is some(load) {
-    counts_nothing(old self, self) and identical(@capacity, load.known)
-  }
+  claim load_leaves_no_trace(old self, self)
 
-  // **Run-off.** It's neither held nor used, and isn't in the full weight. That's no more than the
-  // pot weighed without it, unless it had been heavier before.
-  claim if (old self).drop_that_steadies(@phase) is some((grams, at))
-      and (old self).run_off_source(grams, at) is some(rise) {
-    counts_nothing(old self, self)
-      and @capacity.most_held == max(rise.known.most_held, kept_without(rise, grams))
-      and @capacity.has_overflowed
-      and @capacity.full() is some(full)
-      and full - rise.put_on_since >= rise.watering.after - grams
-      and full - rise.put_on_since <= max(rise.known.full() else 0, rise.watering.after - grams)
-  }
+  claim run_off_is_not_held(old self, self)
 
   claim sudden_drop_counts_nothing(old self, self, reading)
 
@@ -573,39 +561,6 @@ fn Pot.is_put_back(self, before: Reading, after: Reading) -> Bool {
   time_to_put_back = if 10 * grams >= before.grams { 24h } else { 1h }
   before.at - latest.at <= time_to_put_back
     and (after.grams - before.grams + dried - grams).abs() <= @noise.margin() + dried / 4
-}
-
-// Goes back to what was known before the rise, which was only something that stood on the pot.
-fn Pot.count_as_load(edit self, rise: Rise, grams: Int, taken_off_at: Moment) {
-  @drift_log.correct(rise.began_at, @capacity.drift, rise.known.drift)
-  @capacity = rise.known
-  @events.retain(event => event.at != rise.began_at or event.happening is not :watered(_, _))
-  @log(rise.began_at, :added(grams))
-  @log(taken_off_at, :removed(grams))
-}
-
-// Goes back to what was known before the rise, and learns from it again without its run-off.
-fn Pot.count_as_drained(edit self, rise: Rise, run_off: Int) {
-  // The run-off isn't held, whatever was believed while it stood in the saucer.
-  claim @capacity.most_held == max(rise.known.most_held, kept_without(rise, run_off))
-
-  with_run_off = @capacity.drift
-  @capacity = rise.known
-  @events.retain(event => event.at != rise.began_at)
-  var watering = Watering {
-    ..rise.watering,
-    after: rise.watering.after - run_off,
-    has_drained: true,
-  }
-
-  if rise.dips.picking(watering, @capacity.full()) is some(dip) {
-    @shift(-dip.grams, dip.at)
-    watering.before -= dip.grams
-  }
-
-  @water(watering, run_off, rise.began_at)
-  @capacity.shift(rise.put_on_since)
-  @drift_log.correct(rise.began_at, with_run_off, @capacity.drift)
 }
 
 fn Pot.log(edit self, at: Moment, happening: Happening) {

@@ -81,20 +81,6 @@ test "drainage isn't use, even if more is picked than was poured" {
   expect bench.pot().used - used <= 19
 }
 
-test "a sleeping cat isn't water, and its leaving isn't a lift" {
-  var bench = after_a_soak()
-  before = bench.pot()
-  bench.solid += 4000.0
-  bench.wait(10m)
-  expect bench.pot().grams_below_full() == before.grams_below_full()
-  bench.wait(each(10m, 3h))
-  bench.solid -= 4000.0
-  bench.wait(2h)
-  pot = bench.pot()
-  expect pot.lifted_at is none and pot.capacity.most_held == before.capacity.most_held
-  expect is_near(pot.capacity.full() else 0, before.capacity.full() else 0, 3)
-}
-
 test "a pot that was propped on the bench's edge isn't watered by being put straight" {
   var bench = after_a_soak()
   before = below_full(bench)

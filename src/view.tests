@@ -1,7 +1,7 @@
 import ./feed { Batch }
 import ./testing/bench { after_a_day, after_a_soak }
 import ./testing/panel { Panel, down, panel_of, three_pots }
-import ./testing/weights { fall, moist_tomato, now, soaked_to, thrice, tomato }
+import ./testing/weights { fall, moist_tomato, now, soaked_to }
 
 test "each pot has a countdown, and the first to go dry is at the top" {
   var panel = three_pots()
@@ -73,26 +73,6 @@ test "no keys or clicks make it panic, on a screen of any size" (
 ) {
   var panel = three_pots()
   panel.press_any((columns, rows / 4), steps)
-}
-
-test "an emptied saucer shows as drainage" {
-  var panel = panel_of(fall(4200, 3700) + thrice(fall(4900, 4865) + fall(4464, 3700)))
-  screen = panel.press("")
-  expect screen.contains("Full 4,488 g · Dry 3,700 g (usual) · Holds 788 ml")
-  expect screen.count("kept 788 ml, 400 drained") == 3 and not screen.contains("taken off")
-  expect panel.press("r24h\r").lines()[3..5] == ["│ Water now │", "│ Pot 785 ml dry now │"]
-}
-
-test "a can that stood on a pot doesn't keep it off the list, unless it's said to be water" {
-  var panel = panel_of(tomato() + soaked_to(4500) + fall(4499, 3800))
-  panel.follow(fall(4599, 4576) + fall(3775, 3750))
-  screen = panel.press("")
-  expect screen.contains("Full 4,491 g · Dry 3,700 g (usual) · Holds 791 ml")
-  expect screen.contains("800 g put on") and screen.contains("800 g taken off")
-  expect panel.press("r24h\r").lines()[3..5]
-    == ["│ Water now │", "│ Pot 740 ml or it's dry Wed 6 Jan 10:16 │"]
-
-  expect panel.press("wxy").contains("Full 3,787 g") and panel.press("").contains("kept 787 ml")
 }
 
 test "a light pot gets a countdown from its first soaking" {

@@ -94,3 +94,5 @@ pub fn Bench.take_off(edit self, grams: Int, handling: Handling) {
 
 // The grams of water that are poured past what the pot has room for.
 pub type Excess = Int where 200 <= it <= 400
+
+pub type RunOff = Int where 100 <= it <= 1200
