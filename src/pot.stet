@@ -10,6 +10,8 @@ part pot/jumps
 part pot/pickings
 part pot/run_off
 part pot/loads
+part pot/drainage
+part pot/waterings
 
 import ./capacity { Capacity, Learned, Watering }
 import ./dips { Dip, Dips }
@@ -20,36 +22,12 @@ import ./reading { Celsius, Reading }
 import ./recent_rises { Rise, RecentRises, all_follow }
 import ./trips { EnteredReturn, is_during }
 
-// What's lost this soon after a watering is drainage, and so is the rest until the flow dies down.
-const least_drain_time = 1h
-
-// A pot can dry enough in this time to pass for a picking, if it's out in the sun.
-const long_spell = 3h
-
 const events_kept = 20
 
 pub type Phase =
   | drying(start: Reading)  // The span that's being measured began at `start`.
   | unsteady(Disturbance)
   | draining(Pour)
-
-// A rise in weight that hasn't settled yet.
-pub data Pour {
-  before: Reading,
-  dips: Dips,
-  began_at: Moment,
-  // The last time that the weight rose, or that the pot was put back on its scale.
-  poured_at: Moment,
-  peak: Int,
-  // The most that it weighed once a hand would have let go. Water takes longer than that to leave.
-  lingering: Int = 0,
-  // The flow is measured over spans too. This one began at `start`, and `last_flow` is the
-  // milligrams an hour that were lost in the one before.
-  start: Reading,
-  last_flow: Int? = none,
-  // The readings may begin just after a watering that wasn't seen.
-  is_unseen: Bool = false,
-}
 
 pub type Happening =
   | watered(kept: Int, drained: Int)
@@ -197,49 +175,21 @@ fn Pot.follow(edit self, reading: Reading) {
 
   claim keeps_unladen(old self, self, reading)
 
-  // **Drainage.** A rise starts it, it lasts at least an hour, and none of it counts.
-  claim if reading.grams > (old self).last_calm().grams + (old @noise).margin()
-      and reading.grams > (old @last).grams + (old @noise).margin()
-      and @lifted_at is none {
-    @phase is :draining(pour) and pour.poured_at == reading.at
-  }
+  claim rise_starts_drainage(old self, self, reading)
 
-  // So does a drip, once it adds up over a span.
-  claim if old @phase is :drying(start)
-      and (old self).has_risen(start, reading)
-      and @lifted_at is none {
-    @phase is :draining(pour) and pour.poured_at == reading.at
-  }
+  claim drip_starts_drainage(old self, self, reading)
 
-  claim if old @phase is :draining(pour) and reading.at - pour.poured_at < 1h {
-    @phase is :draining(next) and (next.poured_at == pour.poured_at or next.poured_at == reading.at)
-  }
+  claim drainage_lasts_an_hour(old self, self, reading)
 
-  claim if old @phase is :draining(_) or @phase is :draining(_) { counts_nothing(old self, self) }
+  claim drainage_counts_nothing(old self, self)
 
   claim learns_from_drop(old self, self)
 
-  claim if (old self).rise_that_settles(@phase) is some(pour) {
-    @capacity.learned() == (old self).learned_from_rise(pour, reading)
-  }
+  claim learns_from_rise(old self, self, reading)
 
-  claim if (old self).drop_that_steadies(@phase) is none
-      and (old self).rise_that_settles(@phase) is none {
-    identical(@capacity, old @capacity)
-  }
+  claim learns_from_nothing_else(old self, self)
 
-  // **Holding.** What it can hold only ever changes to what a watering left in it once its drainage
-  // was over, or once its run-off was emptied, or back to what it was before a load.
-  claim @capacity.most_held == (old @capacity).most_held
-    or ((old self).rise_that_settles(@phase) is some(pour)
-      and reading.at - pour.poured_at >= 1h
-      and (old self).is_left_by_watering(@capacity.most_held, pour, reading))
-    or ((old self).drop_taken(@phase, reading) is some((grams, at))
-      and (old self).run_off_source(grams, at) is some(rise)
-      and @capacity.most_held == max(rise.known.most_held, kept_without(rise, grams)))
-    or ((old self).drop_taken(@phase, reading) is some((grams, at))
-      and (old self).load_that_left(grams, at) is some(load)
-      and @capacity.most_held == load.known.most_held)
+  claim holds_what_a_watering_left(old self, self, reading)
 
   claim load_leaves_no_trace(old self, self)
 
@@ -366,10 +316,6 @@ pub fn Pot.last_believed(self) -> Reading {
   @last_calm()
 }
 
-fn Pot.ruling_on(self, pour: Pour) -> Bool? {
-  @rulings.last_where(each => each.at == pour.began_at)?.is_water
-}
-
 // It may yet drain, but the wider limits for a soaking wait until that shows.
 fn Pot.looks_like_water(self, pour: Pour) -> Bool {
   has_drained = pour.peak - @last.grams > 2 * @noise.margin() + @expected_loss(pour.first(), @last)
@@ -397,170 +343,6 @@ fn Pot.last_calm(self) -> Reading {
     :unsteady(disturbance) => disturbance.before
     :draining(pour) => pour.before
   }
-}
-
-fn Pour.new(before: Reading, reading: Reading, take dips: Dips = Dips.new()) -> Pour {
-  Pour {
-    before,
-    dips,
-    began_at: reading.at,
-    poured_at: reading.at,
-    peak: reading.grams,
-    start: reading,
-  }
-}
-
-// Drainage is measured from here, since whatever dried before the rise was already gone.
-fn Pour.first(self) -> Reading { Reading { ..@before, at: @began_at } }
-
-fn Pot.wait_until_drained(edit self, take pour: Pour, reading: Reading, was_lifted: Bool) {
-  proved require @phase == :draining(pour) and @is_following(reading)
-
-  // What it dried while it was out of sight would be taken for a shortfall.
-  if reading.at - @last.at > long_spell {
-    pour.dips = Dips.new()
-    @phase = :draining(pour)
-  }
-
-  if was_lifted or @is_rise(@last, reading) or @is_rise(pour.start, reading) {
-    // If nothing has lingered, the rise so far may only have been the hand that picked.
-    if pour.lingering <= pour.before.grams + @noise.margin() {
-      pour.dips = @with_dip(pour.dips, pour.before, @last)
-    }
-
-    peak = max(pour.peak, reading.grams)
-    @phase =
-      :draining(Pour { ..pour, poured_at: reading.at, peak, start: reading, last_flow: none })
-    return
-  }
-
-  if reading.at - pour.poured_at >= time_to_steady and reading.grams > pour.lingering {
-    pour.lingering = reading.grams
-    @phase = :draining(pour)
-  }
-
-  if reading.at - pour.start.at >= span {
-    flow = (pour.start.grams - reading.grams) * 3_600_000 / (reading.at - pour.start.at).seconds()
-    if reading.at - pour.poured_at < least_drain_time or not @has_stopped(pour, reading, flow) {
-      @phase = :draining(Pour { ..pour, start: reading, last_flow: flow })
-    } else if @may_be_lifted {
-      @phase = :unsteady(Disturbance { before: pour.before, still: reading })
-    } else {
-      @settle(pour, reading, flow)
-      @phase = :drying(reading)
-    }
-  }
-}
-
-// Drainage keeps slowing down. So it's over once the loss is about what drying accounts for, or has
-// leveled off at a pace that drying could keep up.
-fn Pot.has_stopped(self, pour: Pour, reading: Reading, flow: Int) -> Bool {
-  lost = pour.start.grams - reading.grams
-  if 2 * lost <= 3 * @expected_loss(pour.start, reading) + @noise.margin() { return true }
-  pour.last_flow is some(last_flow)
-    and 10 * flow >= 9 * last_flow
-    and not @is_sudden_drop(pour.start, reading)
-}
-
-// Decides what a rise was, now that its drainage is over. What still flows out is drying.
-fn Pot.settle(edit self, pour: Pour, after: Reading, flow: Int) {
-  proved require @phase == :draining(pour)
-    and after.at == @heard_at
-    and after.at - pour.start.at >= 30m
-  proved require flow
-    == (pour.start.grams - after.grams) * 3_600_000 / (after.at - pour.start.at).seconds()
-
-  claim @capacity.learned() == (old self).learned_from_rise(pour, after)
-  claim @unladen == (old self).unladen_after_rise(pour, after)
-  claim (old self).leaves_after_rise(@recent_rises.rises, pour, after)
-
-  dried = max(grams_lost(flow, after.at - pour.began_at), @expected_loss(pour.first(), after))
-  drained = pour.peak - after.grams - dried
-  has_drained = drained > 2 * @noise.margin()
-  is_on_trip = is_during(@trips, pour.began_at)
-  seen = Watering { before: pour.before.grams, after: after.grams, has_drained, is_on_trip }
-  ruling = @ruling_on(pour)
-  may_be_water = ruling else (has_drained or not @is_put_back(pour.before, after))
-  is_water = ruling else (may_be_water and @capacity.could_be_water(seen))
-
-  // A heft and a bump can look like a picking and a soaking, but nothing stays or trickles away.
-  was_poured =
-    @is_rise(pour.before, after) or pour.lingering - after.grams - dried > @noise.margin()
-  picking = if is_water and was_poured { pour.dips.picking(seen, @capacity.full()) } else { none }
-  watering = Watering { ..seen, before: seen.before - (picking?.grams else 0) }
-  spec found = @finding(pour, after)
-  prove found.dried == dried
-  prove found.has_drained == has_drained
-  prove found.may_be_water == may_be_water and found.is_water == is_water
-  prove found.picking == picking
-  prove found.before == watering.before
-  if watering.after <= watering.before + @noise.margin() {
-    // Nothing stayed. If the pot ended up lighter, the rise was a hand that picked something.
-    if @hid_a_drop(pour, after, dried) { @change_suddenly(pour.before, after, pour.began_at) }
-    return
-  }
-
-  if picking is some(dip) { @take_off(dip.grams, dip.at) }
-  prove @capacity.learned() == (old self).learned_before_rise(pour, after)
-  prove @missing(pour.before, after) == (old self).missing(pour.before, after)
-  rise = Rise {
-    began_at: pour.began_at,
-    watering,
-    dried: @most_dried(pour, after, dried),
-    dips: pour.dips,
-    known: @capacity,
-    is_water,
-    is_ruled_on: ruling is not none,
-  }
-
-  @unladen = watering.before
-  if is_water {
-    @water(watering, if has_drained { drained } else { 0 }, pour.began_at)
-  } else {
-    @change_suddenly(pour.before, after, pour.began_at)
-  }
-
-  if may_be_water { @recent_rises.add(rise) }
-}
-
-// The most that drying may have hidden of a rise. `dried` is the estimate since it began, which
-// falls short if the sun went down meanwhile. On a pot's first day it rests on two noisy readings.
-fn Pot.most_dried(self, pour: Pour, after: Reading, dried: Int) -> Int {
-  at_first = @expected_loss(pour.first(), Reading { ..pour.before, at: after.at })
-  error = if @drying.is_learned() { 0 } else { @noise.margin() }
-  @expected_loss(pour.before, pour.first()) + max(dried, at_first) + error
-}
-
-// `dried` is what it has lost to drying since the rise began.
-fn Pot.hid_a_drop(self, pour: Pour, after: Reading, dried: Int) -> Bool {
-  if pour.is_unseen { return false }
-  if after.at - pour.before.at > long_spell and not @is_sudden_drop(pour.before, after) {
-    return false
-  }
-
-  pour.before.grams - after.grams
-    > @noise.margin() + 2 * max(dried, @expected_loss(pour.before, after))
-}
-
-fn Pot.water(edit self, watering: Watering, drained: Int, at: Moment) {
-  // A light pot's saucer can be much of its dry weight, so only a quarter of that has to go.
-  if watering.after > 2 * watering.before { @unladen = max(@unladen, watering.before * 3 / 2) }
-
-  @capacity.water(watering)
-  @log(at, :watered(watering.after - watering.before, drained))
-}
-
-// A rise soon after a sudden drop of the same size is the same thing being put back. Small ones
-// often match by chance, as a picking and a top-up may, so they're given less time.
-fn Pot.is_put_back(self, before: Reading, after: Reading) -> Bool {
-  claim result == @matches_latest_drop(before, after)
-
-  latest = @events.last_where(event => event.happening is not :lifted(_)) else return false
-  :removed(grams) = latest.happening else return false
-  dried = @expected_loss(before, after)
-  time_to_put_back = if 10 * grams >= before.grams { 24h } else { 1h }
-  before.at - latest.at <= time_to_put_back
-    and (after.grams - before.grams + dried - grams).abs() <= @noise.margin() + dried / 4
 }
 
 fn Pot.log(edit self, at: Moment, happening: Happening) {

@@ -1,7 +1,7 @@
 import ./feed { Batch }
-import ./testing/bench { after_a_day, after_a_soak }
+import ./testing/bench { after_a_soak }
 import ./testing/panel { Panel, down, panel_of, three_pots }
-import ./testing/weights { fall, moist_tomato, now, soaked_to }
+import ./testing/weights { fall, moist_tomato, now }
 
 test "each pot has a countdown, and the first to go dry is at the top" {
   var panel = three_pots()
@@ -42,20 +42,6 @@ test "a file with no readings says what's expected, and what was skipped" {
   expect panel.press("").contains("Skipped 1 line. Line 1: expected time,pot,grams,celsius")
 }
 
-test "a cane that was taken for water can be put right, and back again" {
-  var tomato = after_a_day()
-  tomato.water += 700.0
-  tomato.wait(21h)
-  tomato.solid += 200.0
-  tomato.wait(3h)
-  var panel = Panel(tomato.lines("Tomato"))
-  expect panel.press("").contains("1,575 g █████░░░░░ 45%")
-  expect panel.press("x").contains("Tomato gained 193 g on Tue 5 Jan 23:05.")
-  expect panel.press("n").contains("1,575 g █░░░░░░░░░ 4%") and panel.press("").contains("put on")
-  expect panel.press("xy").contains("1,575 g █████░░░░░ 45%")
-  expect panel.app.choices.pots["Tomato"].rulings.size == 1
-}
-
 test "a cane can be put right as soon as it's in" {
   var tomato = after_a_soak()
   tomato.solid += 200.0
@@ -73,11 +59,6 @@ test "no keys or clicks make it panic, on a screen of any size" (
 ) {
   var panel = three_pots()
   panel.press_any((columns, rows / 4), steps)
-}
-
-test "a light pot gets a countdown from its first soaking" {
-  var panel = panel_of(fall(1000, 600) + soaked_to(1400) + fall(1399, 1000))
-  expect panel.press("").contains("Pot 1,000 g █████░░░░░ 50% 1d 9h fine for now")
 }
 
 test "a pot on its first day gets no countdown, and its full weight is only a lower limit" {

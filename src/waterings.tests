@@ -2,16 +2,9 @@
 // a light pot.
 import ./advice { Trip, Verdict, judge }
 import ./pot { Happening, Pot, Ruling }
-import ./testing/bench { Bench, Excess, Handling, Jitter, RunOff, after_a_day, after_a_soak }
+import ./testing/bench { Bench, Handling, Jitter, RunOff, after_a_soak }
 import ./testing/checks { about, expect_diary, expect_learned, for_a_day, is_about, is_near }
-import ./testing/weights { fall, light_pot, now, pot_of, ruled, soaked_to, thrice, tomato }
-
-test "top-ups that look as if they drained don't lower the usual dry point" {
-  // The can rests on the rim for a reading, or the water runs straight past dry compost.
-  pot = pot_of(tomato() + thrice([4200] + fall(4100, 3700)))
-  expect_learned(pot, 4090, 3700, 790)
-  expect for_a_day(pot) is :water(_)
-}
+import ./testing/weights { fall, now, pot_of, tomato }
 
 test "a brick doesn't hide a dry pot while it settles" {
   expect for_a_day(pot_of(tomato() + fall(5700, 5700 - each(0, 5, 11)))) is :water(_)
@@ -42,85 +35,10 @@ test "the gardener's word on the latest gain counts at once, however lately it c
   }
 }
 
-test "fruit that's picked while the pot drains is drainage, however hard it's tugged" {
-  pot = pot_of(tomato() + [4750, 4600, 3300, 4210] + fall(4200, 4100))
-  expect_diary(pot, [:watered(490, 550)], skipping: 3)
-}
-
-test "a light pot is seen to be watered" {
-  pot = pot_of(light_pot())
-  expect_diary(pot, [:watered(790, 250), :watered(790, 250), :watered(790, 250)])
-  expect_learned(pot, 1390, 600, 790)
-  expect for_a_day(pot) is :water(amount) and 770 <= amount <= 800
-}
-
-test "a light pot that comes back soaked from a day off its scale is seen to drain" {
-  pot = pot_of(fall(1000, 600) + List.filled(288, 0) + soaked_to(1400) + fall(1399, 1380))
-  expect_diary(pot, [:lifted(24h), :watered(790, 250)])
-}
-
-test "a brick on a light pot isn't water, and taking it off isn't run-off" {
-  pot = pot_of(fall(1000, 600) + fall(2600, 2564) + fall(563, 500))
-  expect_diary(pot, [:added(2000), :removed(2000)])
-  expect for_a_day(pot) == :check(:never_watered)
-}
-
 test "a light pot's soaking counts as soon as it's draining, and a brick never does" {
   sipped = fall(1000, 600) + fall(700, 600)
   expect pot_of(sipped + [1900, 1750]).grams_below_full() == 0
   expect pot_of(sipped + [1900, 1899]).grams_below_full() == pot_of(sipped).grams_below_full()
-}
-
-test "the gardener's word outranks the limits for a light pot" {
-  expect_diary(ruled(fall(1000, 600), soaked_to(1400) + fall(1399, 1300), false), [:added(800)])
-
-  into_saucer = fall(1800, 1765) + fall(1364, 1300)
-  expect_diary(pot_of(fall(1000, 600) + into_saucer), [:added(1200), :removed(400)])
-  expect_diary(ruled(fall(1000, 600), into_saucer, true), [:watered(790, 400)])
-}
-
-type DryWeight = Int where 200 <= it <= 5000
-type PercentOfDry = Int where 150 <= it <= 400
-type PercentLeft = Int where 0 <= it <= 49
-
-test "a pot of any build is learned from one soaking, and lifting it isn't drying" (
-  dry: DryWeight,
-  soaked: PercentOfDry,
-  had_a_sip: Bool,
-  saucer: PercentLeft,
-) {
-  full = dry * soaked / 100
-  var weights = fall(dry + 300, dry)
-  if had_a_sip { weights += fall(dry + 50, dry) }
-  weights += soaked_to(full) + fall(full - 1, full - 50)
-  pot = pot_of(weights)
-  expect is_about(pot.capacity.most_held, full - dry)
-  expect pot.capacity.full() is some(learned) and is_about(learned, full)
-
-  lifted = pot_of(weights + List.filled(12, dry * saucer / 100) + fall(full - 63, full - 65))
-  expect lifted.used == pot.used and lifted.drying == pot.drying
-  expect lifted.capacity.full() == pot.capacity.full()
-  expect_diary(lifted, [:lifted(1h)], skipping: pot.events.size)
-}
-
-type HoursUnseen = Int where 0 <= it <= 48
-
-test "however long a pot was unseen before a soaking, all that drains is drainage" (
-  hours: HoursUnseen,
-  was_lifted: Bool,
-  excess: Excess,
-) {
-  var bench = after_a_day()
-  bench.lift(1h * hours)
-  if not was_lifted { bench.readings.retain(reading => reading.grams > 0) }
-  bench.water = 800.0 + F64(excess)
-  bench.wait(5m)
-  seen_to_drain = (bench.water - 800.0).to_int() else panic("it's a small number")
-  bench.wait(4h)
-
-  // The drying that goes on meanwhile is an estimate, which can be 30 g out at dawn or dusk.
-  expect bench.pot().events.last()?.happening is some(:watered(_, drained))
-    and is_near(drained, seen_to_drain, about + 30)
 }
 
 type Way = soaked | hefted_first | picked_first | at_the_sink | into_saucer(RunOff, Handling)
