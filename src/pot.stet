@@ -1,17 +1,18 @@
 // Follows one pot's readings, and tells slow drying apart from everything else that moves a scale.
+//
+// This file has the pot's state, and the path that a reading takes through it. Each rule is a part
+// in pot/, which has its claims and then its code. pot_rules.stet has the terms that claims use.
 part pot_rules
-part pot/temperatures
-part pot/stuck_scale
-part pot/noise
-part pot/coarse_scale
-part pot/lifts
-part pot/spans
-part pot/jumps
-part pot/pickings
-part pot/run_off
-part pot/loads
-part pot/drainage
-part pot/waterings
+
+// The scale
+part pot/temperatures, pot/noise, pot/coarse_scale, pot/stuck_scale
+
+// What moves it
+part pot/jumps, pot/spans, pot/lifts, pot/pickings, pot/drainage, pot/waterings
+part pot/run_off, pot/loads
+
+// What the rest of the panel asks
+part pot/unsettled, pot/diary
 
 import ./capacity { Capacity, Learned, Watering }
 import ./dips { Dip, Dips }
@@ -22,20 +23,10 @@ import ./reading { Celsius, Reading }
 import ./recent_rises { Rise, RecentRises, all_follow }
 import ./trips { EnteredReturn, is_during }
 
-const events_kept = 20
-
 pub type Phase =
   | drying(start: Reading)  // The span that's being measured began at `start`.
   | unsteady(Disturbance)
   | draining(Pour)
-
-pub type Happening =
-  | watered(kept: Int, drained: Int)
-  | added(grams: Int)
-  | removed(grams: Int)
-  | lifted(Duration)
-
-pub data Event { at: Moment, happening: Happening }
 
 // The gardener's word on whether the rise that began at that time was water.
 pub data Ruling { at: Moment, is_water: Bool }
@@ -153,82 +144,60 @@ pub fn Pot.record(edit self, reading: Reading) {
   @remember_temperature(reading)
 }
 
-// Takes a reading at its word.
+// Takes a reading at its word. Each claim is spelled out in the part that has its rule.
 fn Pot.follow(edit self, reading: Reading) {
   proved require reading.at > @heard_at
 
+  // Spans of drying
   claim only_a_span_counts(old self, self, reading)
   claim span_is_never_resumed(old self, self, reading)
-
   claim span_of_drying_counts(old self, self, reading)
+  claim keeps_recent(old self, self, reading)
 
+  // Lifts
   claim is_lifted_by_the_rule(old self, self, reading)
   claim lift_counts_nothing(old self, self)
   claim lift_changes_no_weight(old self, self)
-
   claim half_of_lightest_is_a_lift(old self, self, reading)
   claim keeps_lightest(old self, self, reading)
-
   claim may_be_lifted_by_the_rule(old self, self, reading)
-
   claim possible_lift_counts_nothing(old self, self, reading)
-
   claim keeps_unladen(old self, self, reading)
 
+  // Drainage
   claim rise_starts_drainage(old self, self, reading)
-
   claim drip_starts_drainage(old self, self, reading)
-
   claim drainage_lasts_an_hour(old self, self, reading)
-
   claim drainage_counts_nothing(old self, self)
 
-  claim learns_from_drop(old self, self)
-
+  // Waterings, loads and run-off
   claim learns_from_rise(old self, self, reading)
-
   claim learns_from_nothing_else(old self, self)
-
   claim holds_what_a_watering_left(old self, self, reading)
-
   claim load_leaves_no_trace(old self, self)
-
   claim run_off_is_not_held(old self, self)
 
+  // Pickings
+  claim learns_from_drop(old self, self)
   claim sudden_drop_counts_nothing(old self, self, reading)
-
   claim small_drops_count_nothing(old self, self, reading)
-
-  claim keeps_recent(old self, self, reading)
-
   claim drop_is_timed_from_its_reading(old self, self, reading)
-
   claim drop_has_to_hold(old self, self, reading)
-
   claim handling_adds_no_thirst(old self, self)
-
   claim picking_lowers_full_weight(old self, self)
 
-  // **Keeping track.** The claims above rest on what it remembers, so none of that is made up or
-  // lost.
+  // Those rest on what it remembers, so none of that is made up or lost.
   claim @heard_at == reading.at and @rulings == old @rulings and @trips == old @trips
   claim if @lifted_at is none { @last == reading }
   claim noise_widens_slowly(old self, self)
   claim keeps_hourly_temperatures(old self, self, reading)
-
   claim keeps_calm_reading(old self, self, reading)
   claim keeps_dips(old self, self, reading)
   claim keeps_peak(old @phase, @phase, reading)
   claim keeps_rises(old self, self, reading)
 
-  // A pot that holds its weight is calm again in two minutes, or an hour after a watering, unless
-  // that may only be its saucer.
-  claim if @lifted_at is none
-      and old @lifted_at is none
-      and (old self).is_at_rest(reading)
-      and (not @may_be_lifted or (old self).has_dried_since_drop(reading)) {
-    @phase == :drying(reading)
-  }
+  // No change stays unsettled once it's over.
+  claim calms_down(old self, self, reading)
 
   @heard_at = reading.at
   @temperatures[hour_of_day(reading.at)] = reading.celsius
@@ -254,98 +223,4 @@ fn Pot.follow(edit self, reading: Reading) {
   }
 
   @history.add(reading.at, @last_believed().grams)
-}
-
-fn Pot.latest_level(self) -> Level {
-  latest = @drift_log.unsettled.levels.last()
-  first = if latest is some(level) and @is_still_at(level) { level.first } else { @last }
-  grams = -@sudden_loss(@last_calm(), @last)
-  is_no_water = grams < 0 or (@phase is :draining(pour) and @ruling_on(pour) == some(false))
-  is_held = @last.at - first.at >= time_to_steady and not @may_be_lifted
-  Level { first, last: @last, grams, is_solid: is_held and is_no_water }
-}
-
-fn Pot.is_still_at(self, level: Level) -> Bool {
-  not [level.first, level.last].any(from => @is_rise(from, @last) or @is_sudden_drop(from, @last))
-}
-
-// How much heavier the scale shows it to be than is believed yet, apart from drying.
-pub fn Pot.gain_not_believed(self) -> Int { -@sudden_loss(@last_believed(), @last) }
-
-// How far below its full weight the pot is, as of the latest reading that can be believed. Returns
-// none until a watering has been seen.
-pub fn Pot.grams_below_full(self) -> Int? {
-  claim result == @capacity.full().map(full => max(full - @last_believed().grams, 0))
-
-  max((try @capacity.full()) - @last_believed().grams, 0)
-}
-
-// Water counts as soon as it's poured, so that the gardener doesn't water the same pot twice.
-pub fn Pot.last_believed(self) -> Reading {
-  claim if @phase is :drying(_) { result == @last }
-  claim if @phase is :unsteady(disturbance) { result == disturbance.before }
-
-  // A gain is only believed before it has settled if the gardener says that it's water, or else if
-  // it could be, by what it has shown so far.
-  claim if @phase is :draining(pour) {
-    could_be_water = @capacity.learned().allows(
-      pour.before.grams,
-      @last.grams,
-      pour.peak - @last.grams > @dries_since_rise(pour, @last) + 2 * @noise.margin(),
-    )
-    is_water = @word_on(pour) else (could_be_water and not @matches_latest_drop(pour.before, @last))
-    result == if @last.grams > pour.before.grams and is_water { @last } else { pour.before }
-  }
-
-  // A weight that just sits there is never believed far past a full weight at which it has drained.
-  claim if @phase is :draining(pour)
-      and pour.began_at <= @last.at
-      and @word_on(pour) is none
-      and @capacity.has_overflowed
-      and @capacity.full() is some(full)
-      and pour.peak - @last.grams <= @noise.margin() {
-    result.grams <= max(full, pour.before.grams) + @capacity.most_held / 2
-  }
-
-  if @phase is :draining(pour)
-      and @last.grams > pour.before.grams
-      and (@ruling_on(pour) else @looks_like_water(pour)) {
-    return @last
-  }
-
-  @last_calm()
-}
-
-// It may yet drain, but the wider limits for a soaking wait until that shows.
-fn Pot.looks_like_water(self, pour: Pour) -> Bool {
-  has_drained = pour.peak - @last.grams > 2 * @noise.margin() + @expected_loss(pour.first(), @last)
-  watering = Watering { before: pour.before.grams, after: @last.grams, has_drained }
-  not @is_put_back(pour.before, @last) and @capacity.could_be_water(watering)
-}
-
-// Returns when the latest rise began, and how many grams of it have stayed.
-pub fn Pot.latest_rise(self) -> (Moment, Int)? {
-  if @phase is :draining(pour) and @is_rise(pour.before, @last) {
-    return (pour.began_at, @last.grams - pour.before.grams)
-  }
-
-  for event in @events.sorted_by(each => each.at).reversed() {
-    if event.happening is :watered(grams, _) | :added(grams) { return (event.at, grams) }
-  }
-
-  none
-}
-
-// The latest reading from before whatever is disturbing the pot now.
-fn Pot.last_calm(self) -> Reading {
-  match @phase {
-    :drying(_) => @last
-    :unsteady(disturbance) => disturbance.before
-    :draining(pour) => pour.before
-  }
-}
-
-fn Pot.log(edit self, at: Moment, happening: Happening) {
-  if @events.size >= events_kept { _ = @events.remove(0) }
-  @events.push(Event { at, happening })
 }

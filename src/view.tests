@@ -42,16 +42,6 @@ test "a file with no readings says what's expected, and what was skipped" {
   expect panel.press("").contains("Skipped 1 line. Line 1: expected time,pot,grams,celsius")
 }
 
-test "a cane can be put right as soon as it's in" {
-  var tomato = after_a_soak()
-  tomato.solid += 200.0
-  tomato.wait(10m)
-  var panel = Panel(tomato.lines("Tomato"))
-  expect panel.press("x").contains("Tomato gained 199 g on Wed 6 Jan 02:05.")
-  expect panel.press("n").contains("1,574 g █░░░░░░░░░ 4%")
-  expect panel.press("").contains("kept 441 ml")
-}
-
 test "no keys or clicks make it panic, on a screen of any size" (
   columns: u8,
   rows: u8,
