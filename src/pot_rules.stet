@@ -1,6 +1,8 @@
 // The terms in which Pot's claims are stated. They're written from README.md and NOTES.md,
-// with their own numbers, so that a slip in pot.stet can't change them too. None of this is built.
+// with their own numbers, so that a slip in the code can't change them too. None of this is built.
 part of pot
+
+// ## The pot's state
 
 // The readings that it remembers were made in order, and by that time.
 spec fn Phase.is_in_order(self, latest: Moment) -> Bool {
@@ -36,62 +38,8 @@ spec fn Pot.is_following(self, reading: Reading) -> Bool {
   @lifted_at is none and reading.at == @heard_at and reading.grams >= @lightest
 }
 
-spec fn Pot.celsius_for(self, reading: Reading) -> Celsius? {
-  if reading.celsius is not none { return reading.celsius }
-  latest = try @measured
-  if latest.at + 2h < reading.at { none } else { latest.celsius }
-}
-
-spec fn Pot.is_repeated_by(self, reading: Reading) -> Bool {
-  @lifted_at is none and reading.grams == @last.grams
-}
-
-spec fn Plateau.is_as_known_by(self, pot: Pot) -> Bool {
-  @first == pot.last
-    and @used == pot.used
-    and identical(@drying, pot.drying)
-    and identical(@noise, pot.noise)
-    and @temperatures == pot.temperatures
-}
-
-// Each step of a plateau is expected to lose what it would by the rates at its first reading.
-spec fn keeps_plateau(was: Pot, now: Pot, reading: Reading) -> Bool {
-  if not was.is_repeated_by(reading) { return now.plateau is none }
-  if was.is_stuck { return identical(now.plateau, was.plateau) }
-  plateau = now.plateau else return false
-  time = reading.at - was.last.at
-  celsius = if time > 6h { none } else { celsius_between(was.last, reading) }
-  step = plateau.drying.rate_at(celsius) * time.seconds()
-  earlier = was.plateau else return plateau.is_as_known_by(was) and plateau.expected == step
-  identical(plateau, Plateau { ..earlier, expected: plateau.expected })
-    and plateau.expected == earlier.expected + step
-}
-
-// It's drying and has its countdown. Its weight has been the same for over six hours, in which it
-// should have lost over three times the noise.
-spec fn Pot.meets_rule_for_stuck(self) -> Bool {
-  @phase is :drying(_)
-    and @drying.is_learned()
-    and @capacity.learned().full() is not none
-    and @plateau is some(plateau)
-    and @heard_at - plateau.first.at > 6h
-    and plateau.expected > 3 * @noise.margin() * 1000 * 3600
-}
-
-// A run of equal readings ends with a drop of up to 100 g that's past the noise. It began with one
-// of that size, give or take a gram, and lasted long enough for the pot to dry that much.
-spec fn Pot.shows_second_step(self, reading: Reading) -> Bool {
-  first = @unchanged_since else return false
-  grams = @last.grams - reading.grams
-  @noise.margin() < grams <= 100
-    and grams - 1 <= -@noise.step.latest_move() <= grams + 1
-    and not @is_too_fast(first, reading)
-}
-
-// The grams that the diary says were taken off as the run of equal readings began.
-spec fn Pot.picked_at_first_step(self) -> Int {
-  some(Event { at, happening: :removed(grams) }) = @events.last() else return 0
-  if @unchanged_since?.at == some(at) { grams } else { 0 }
+spec fn counts_nothing(before: Pot, after: Pot) -> Bool {
+  after.used == before.used and identical(after.drying, before.drying)
 }
 
 // A claim can't make a call that edits.
@@ -114,9 +62,78 @@ fn Pot.having_watched_for_steps(take self, reading: Reading) -> Pot {
   self
 }
 
-spec fn counts_nothing(before: Pot, after: Pot) -> Bool {
-  after.used == before.used and identical(after.drying, before.drying)
+// ## Temperatures
+
+spec fn Pot.celsius_for(self, reading: Reading) -> Celsius? {
+  if reading.celsius is not none { return reading.celsius }
+  latest = try @measured
+  if latest.at + 2h < reading.at { none } else { latest.celsius }
 }
+
+spec fn celsius_between(from: Reading, to: Reading) -> Celsius? {
+  match (from.celsius, to.celsius) {
+    (some(first), some(second)) => Celsius((first + second) / 2)
+    else => to.celsius
+  }
+}
+
+// ## A coarse scale
+
+spec fn Pot.is_repeated_by(self, reading: Reading) -> Bool {
+  @lifted_at is none and reading.grams == @last.grams
+}
+
+// A run of equal readings ends with a drop of up to 100 g that's past the noise. It began with one
+// of that size, give or take a gram, and lasted long enough for the pot to dry that much.
+spec fn Pot.shows_second_step(self, reading: Reading) -> Bool {
+  first = @unchanged_since else return false
+  grams = @last.grams - reading.grams
+  @noise.margin() < grams <= 100
+    and grams - 1 <= -@noise.step.latest_move() <= grams + 1
+    and not @is_too_fast(first, reading)
+}
+
+// The grams that the diary says were taken off as the run of equal readings began.
+spec fn Pot.picked_at_first_step(self) -> Int {
+  some(Event { at, happening: :removed(grams) }) = @events.last() else return 0
+  if @unchanged_since?.at == some(at) { grams } else { 0 }
+}
+
+// ## A stuck scale
+
+spec fn Plateau.is_as_known_by(self, pot: Pot) -> Bool {
+  @first == pot.last
+    and @used == pot.used
+    and identical(@drying, pot.drying)
+    and identical(@noise, pot.noise)
+    and @temperatures == pot.temperatures
+}
+
+// Each reading of a plateau is expected to lose what it would by the rates at its first reading.
+spec fn keeps_plateau(was: Pot, now: Pot, reading: Reading) -> Bool {
+  if not was.is_repeated_by(reading) { return now.plateau is none }
+  if was.is_stuck { return identical(now.plateau, was.plateau) }
+  plateau = now.plateau else return false
+  time = reading.at - was.last.at
+  celsius = if time > 6h { none } else { celsius_between(was.last, reading) }
+  loss = plateau.drying.rate_at(celsius) * time.seconds()
+  earlier = was.plateau else return plateau.is_as_known_by(was) and plateau.expected == loss
+  identical(plateau, Plateau { ..earlier, expected: plateau.expected })
+    and plateau.expected == earlier.expected + loss
+}
+
+// It's drying and has its countdown. Its weight has been the same for over six hours, in which it
+// should have lost over three times the noise.
+spec fn Pot.meets_rule_for_stuck(self) -> Bool {
+  @phase is :drying(_)
+    and @drying.is_learned()
+    and @capacity.learned().full() is not none
+    and @plateau is some(plateau)
+    and @heard_at - plateau.first.at > 6h
+    and plateau.expected > 3 * @noise.margin() * 1000 * 3600
+}
+
+// ## Jumps, and spans of drying
 
 spec fn Pot.has_risen(self, from: Reading, to: Reading) -> Bool {
   to.grams - from.grams > @noise.margin()
@@ -137,25 +154,15 @@ spec fn Pot.is_too_fast(self, from: Reading, to: Reading) -> Bool {
   3_600_000 * beyond_noise > hourly_milligrams * (to.at - from.at).seconds()
 }
 
-spec fn Pot.has_dried_since_drop(self, reading: Reading) -> Bool {
-  @phase is :unsteady(Disturbance { still, .. }) and still.grams - reading.grams > @noise.margin()
-}
-
-spec fn celsius_between(from: Reading, to: Reading) -> Celsius? {
-  match (from.celsius, to.celsius) {
-    (some(first), some(second)) => Celsius((first + second) / 2)
-    else => to.celsius
-  }
-}
-
 // The grams that it dries between two readings, at the rate that has been learned.
 spec fn Pot.dries(self, from: Reading, to: Reading) -> Int {
   celsius = if to.at - from.at > 6h { none } else { celsius_between(from, to) }
   @drying.rate_at(celsius) * (to.at - from.at).seconds() / 3_600_000
 }
 
-spec fn Pot.dries_since_rise(self, pour: Pour, to: Reading) -> Int {
-  @dries(Reading { ..pour.before, at: pour.began_at }, to)
+// The grams that went between two readings, and that drying doesn't account for.
+spec fn Pot.missing(self, from: Reading, to: Reading) -> Int {
+  from.grams - to.grams - @dries(from, to)
 }
 
 // A span of drying is learned from, unless the pot is over a quarter deeper than its usual dry
@@ -178,10 +185,36 @@ spec fn Pot.learns_rate(self, next: Drying, start: Reading, end: Reading) -> Boo
   }
 }
 
-// The grams that went between two readings, and that drying doesn't account for.
-spec fn Pot.missing(self, from: Reading, to: Reading) -> Int {
-  from.grams - to.grams - @dries(from, to)
+// ## Lifts
+
+spec fn Pot.has_dried_since_drop(self, reading: Reading) -> Bool {
+  @phase is :unsteady(Disturbance { still, .. }) and still.grams - reading.grams > @noise.margin()
 }
+
+spec fn Pot.unladen_after(self, next: Phase, reading: Reading) -> Int {
+  if @rise_that_settles(next) is some(pour) { return @unladen_after_rise(pour, reading) }
+  (grams, at) = @drop_that_steadies(next) else return @unladen
+  @unladen_after_drop(grams, at)
+}
+
+spec fn Pot.unladen_after_rise(self, pour: Pour, after: Reading) -> Int {
+  Finding { has_stayed, is_water, before, .. } = @finding(pour, after)
+  if has_stayed {
+    return if is_water and after.grams > 2 * before { 3 * before / 2 } else { before }
+  }
+
+  (grams, at) = @drop_under_rise(pour, after) else return @unladen
+  @unladen_after_drop(grams, at)
+}
+
+// A rise may only turn out to have been a light pot's soaking once its run-off is emptied.
+spec fn Pot.unladen_after_drop(self, grams: Int, at: Moment) -> Int {
+  rise = @run_off_source(grams, at) else return @unladen
+  before = rise.watering.before - picked_before(rise, grams)
+  if kept_without(rise, grams) > before { max(@unladen, 3 * before / 2) } else { @unladen }
+}
+
+// ## Pickings, run-off and loads
 
 // The grams that were taken off and when, if the scale steadies after a sudden drop at this
 // reading.
@@ -194,10 +227,28 @@ spec fn Pot.drop_that_steadies(self, next: Phase) -> (Int, Moment)? {
   }
 }
 
-// Its dips are forgotten if the pot was out of sight for over three hours until this reading.
-spec fn Pot.rise_that_settles(self, next: Phase) -> Pour? {
-  (:draining(pour), :drying(reading)) = (@phase, next) else return none
-  if reading.at - @last.at > 3h { Pour { ..pour, dips: Dips.new() } } else { pour }
+// The grams that were taken off and when, if a rise turns out to have hidden that.
+spec fn Pot.drop_under_rise(self, pour: Pour, after: Reading) -> (Int, Moment)? {
+  found = @finding(pour, after)
+  if found.has_stayed {
+    dip = try found.picking
+    return (dip.grams, dip.at)
+  }
+
+  dried = max(found.dried, @dries(pour.before, after))
+  is_lighter = pour.before.grams - after.grams > @noise.margin() + 2 * dried
+  may_have_dried = after.at - pour.before.at > 3h and not @is_too_fast(pour.before, after)
+  if is_lighter and not may_have_dried and not pour.is_unseen {
+    (@missing(pour.before, after), pour.began_at)
+  } else {
+    none
+  }
+}
+
+// The drop that this reading settles, whether it steadied by itself or was under a rise.
+spec fn Pot.drop_taken(self, next: Phase, reading: Reading) -> (Int, Moment)? {
+  pour = @rise_that_settles(next) else return @drop_that_steadies(next)
+  @drop_under_rise(pour, reading)
 }
 
 spec fn Pot.run_off_source(self, grams: Int, at: Moment) -> Rise? {
@@ -230,6 +281,18 @@ spec fn picked_before(rise: Rise, run_off: Int) -> Int {
 // The grams that a rise left in the pot, now that its run-off is known.
 spec fn kept_without(rise: Rise, run_off: Int) -> Int {
   rise.watering.after - run_off - (rise.watering.before - picked_before(rise, run_off))
+}
+
+// ## Drainage and waterings
+
+// Its dips are forgotten if the pot was out of sight for over three hours until this reading.
+spec fn Pot.rise_that_settles(self, next: Phase) -> Pour? {
+  (:draining(pour), :drying(reading)) = (@phase, next) else return none
+  if reading.at - @last.at > 3h { Pour { ..pour, dips: Dips.new() } } else { pour }
+}
+
+spec fn Pot.dries_since_rise(self, pour: Pour, to: Reading) -> Int {
+  @dries(Reading { ..pour.before, at: pour.began_at }, to)
 }
 
 // Whether the gardener has said that this rise was water.
@@ -290,30 +353,6 @@ spec fn Pot.matches_latest_drop(self, before: Reading, after: Reading) -> Bool {
     and (grams + @missing(before, after)).abs() <= @noise.margin() + @dries(before, after) / 4
 }
 
-// The grams that were taken off and when, if a rise turns out to have hidden that.
-spec fn Pot.drop_under_rise(self, pour: Pour, after: Reading) -> (Int, Moment)? {
-  found = @finding(pour, after)
-  if found.has_stayed {
-    dip = try found.picking
-    return (dip.grams, dip.at)
-  }
-
-  dried = max(found.dried, @dries(pour.before, after))
-  is_lighter = pour.before.grams - after.grams > @noise.margin() + 2 * dried
-  may_have_dried = after.at - pour.before.at > 3h and not @is_too_fast(pour.before, after)
-  if is_lighter and not may_have_dried and not pour.is_unseen {
-    (@missing(pour.before, after), pour.began_at)
-  } else {
-    none
-  }
-}
-
-// The drop that this reading settles, whether it steadied by itself or was under a rise.
-spec fn Pot.drop_taken(self, next: Phase, reading: Reading) -> (Int, Moment)? {
-  pour = @rise_that_settles(next) else return @drop_that_steadies(next)
-  @drop_under_rise(pour, reading)
-}
-
 // What's known once a rise has settled, before anything is learned from what stayed of it.
 spec fn Pot.learned_before_rise(self, pour: Pour, after: Reading) -> Learned {
   (grams, at) = @drop_under_rise(pour, after) else return @capacity.learned()
@@ -348,31 +387,10 @@ spec fn Pot.is_left_by_watering(self, grams: Int, pour: Pour, after: Reading) ->
         and any dip in pour.dips.steps { picked <= dip.grams <= 2 * picked }))
 }
 
-spec fn Pot.unladen_after(self, next: Phase, reading: Reading) -> Int {
-  if @rise_that_settles(next) is some(pour) { return @unladen_after_rise(pour, reading) }
-  (grams, at) = @drop_that_steadies(next) else return @unladen
-  @unladen_after_drop(grams, at)
-}
-
-spec fn Pot.unladen_after_rise(self, pour: Pour, after: Reading) -> Int {
-  Finding { has_stayed, is_water, before, .. } = @finding(pour, after)
-  if has_stayed {
-    return if is_water and after.grams > 2 * before { 3 * before / 2 } else { before }
-  }
-
-  (grams, at) = @drop_under_rise(pour, after) else return @unladen
-  @unladen_after_drop(grams, at)
-}
-
-// A rise may only turn out to have been a light pot's soaking once its run-off is emptied.
-spec fn Pot.unladen_after_drop(self, grams: Int, at: Moment) -> Int {
-  rise = @run_off_source(grams, at) else return @unladen
-  before = rise.watering.before - picked_before(rise, grams)
-  if kept_without(rise, grams) > before { max(@unladen, 3 * before / 2) } else { @unladen }
-}
+// ## What's remembered of a change
 
 // A change is measured from the last reading before it. A drip is measured from the start of its
-// span, and a drop in small steps from a few minutes back.
+// span, and a gradual drop from a few minutes back.
 spec fn keeps_calm_reading(was: Pot, now: Pot, reading: Reading) -> Bool {
   match (was.phase, now.phase) {
     (_, :drying(_)) => now.last_calm() == reading

@@ -1,10 +1,10 @@
 // Measures what the plant uses, over spans in which nothing else moves the scale.
 part of pot
 
-// Drying is measured over spans at least this long, since a single step is mostly noise.
+// Drying is measured over spans at least this long, since a single change is mostly noise.
 const span = 30m
 
-// Small steps are added up for this long, so that a quick scale sees any drop that a slow one
+// Small drops are added up for this long, so that a quick scale sees any drop that a slow one
 // would.
 const time_to_add_up = 5m
 

@@ -10,7 +10,7 @@ data Plateau {
   noise: Noise,
   temperatures: [Celsius?; 24],
   // What those rates expected the pot to lose since. It's in milligrams an hour times seconds, so
-  // that a quick scale's steps aren't rounded away.
+  // that a quick scale's small losses aren't rounded away.
   expected: i128 = 0,
 }
 
