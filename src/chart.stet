@@ -4,12 +4,12 @@ import ./advice { Gauge, Trip }
 import ./forecast { Forecast }
 import ./history { hour_number }
 import ./pot { Happening, Pot }
+import ./styles { muted }
 
 const eighths: [Str; 8] = ["▁", "▂", "▃", "▄", "▅", "▆", "▇", "█"]
 const label_width = 5
 const hours_wanted = 96
 const forecast_color = Color.numbered(244)
-const muted = Style { dim: true }
 
 // Each column stands for this many hours, and one of them is now.
 data Axis { columns: Int, now_column: Int, hours: Int }

@@ -8,10 +8,10 @@ import ./chart { color_of }
 import ./dry_point { DryPoint }
 import ./drying { Band, Drying, band_count, band_degrees }
 import ./pot { Happening, Pot }
+import ./styles { muted }
 import ./words
 
 const events_width = 36
-const muted = Style { dim: true }
 
 pub fn show(pot: Pot, row: Row, chosen: DryPoint?, trip: Trip, local: Zone) {
   ui.panel(row.name, height: :fill, padding: (1, 0), () => {

@@ -1,6 +1,8 @@
 import ./helper { Schedule }
 import ./testing/panel { Panel, down, three_pots }
-import ./testing/weights { aloe_lines, fall, lemon_lines, moist_tomato, monday, tomato_lines }
+import ./testing/weights {
+  aloe_lines, fall, lemon_lines, lines_of, moist_tomato, monday, tomato_lines,
+}
 
 test "h opens the helper's plan, and goes back to the screen that it covered" {
   var panel = Panel(tomato_lines() + lemon_lines() + aloe_lines(), monday)
@@ -83,7 +85,7 @@ test "a measure that's refused changes nothing, and an empty answer removes it" 
 }
 
 test "an open plan follows the weather, the return time and the readings" {
-  var panel = Panel(weights.lines_of("Pot", moist_tomato()), monday)
+  var panel = Panel(lines_of("Pot", moist_tomato()), monday)
   expect panel.press("hr4d\r").contains("│ Wed 13 Jan 18:00 │")
   expect panel.press("+").contains("│ Tue 12 Jan 18:00 │")
   expect panel.press("r1d\r-").contains("│ No visits needed │")

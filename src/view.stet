@@ -8,13 +8,12 @@ import ./dialogs
 import ./dry_point
 import ./plan_screen
 import ./pot { Pot }
+import ./styles { alarming, muted }
 import ./watering_list
 import ./words
 
 const bar_width = 10
 const rows_for_details = 14
-const muted = Style { dim: true }
-const alarming = Style { color: :red, bold: true }
 
 const pot_columns = [
   ui.TableColumn { title: "Pot", width: :percent(21) },

@@ -4,6 +4,7 @@ import extra/term_ui as ui
 import extra/tui { Color, Style }
 import ./advice { Trip, Verdict }
 import ./app { Row }
+import ./headed_list { Line }
 import ./words
 
 pub table Section | title: Str                                   | color: Color {
@@ -20,55 +21,46 @@ pub table section_of(verdict: Verdict) -> Section {
   :lasts          => :lasts
 }
 
-type Line = heading(Section) | pot(Row) | gap
-
 // Only a pot that's judged to last is under "No need to water".
 claim every verdict: Verdict { (section_of(verdict) == :lasts) == (verdict is :lasts) }
 
-fn lines_of(rows: [Row]) -> List<Line> {
+fn lines_of(rows: [Row]) -> List<Line<Row>> {
   // Every pot is there, and follows its own heading or another pot of that section.
-  claim every row in rows { result.has(:pot(row)) }
+  claim every row in rows { result.has(:item(row)) }
   claim is_under_headings(result)
 
-  var lines = List<Line>()
+  var lines = List<Line<Row>>()
   for done, section in Section.all {
-    invariant every row in rows { Int(section_of(row.verdict)) >= done or lines.has(:pot(row)) }
+    invariant every row in rows {
+      Int(section_of(row.verdict)) >= done or lines.has(:item(row))
+    }
 
     members = rows.filter(row => section_of(row.verdict) == section)
     if members.is_empty() { continue }
-    if not lines.is_empty() { lines.push(:gap) }
-    lines.push(:heading(section))
-    lines += members.map(row => Line.pot(row))
+    headed_list.add_section(edit lines, section.title, section.color, members)
   }
 
   lines
 }
 
-spec fn is_under_headings(lines: [Line]) -> Bool {
+spec fn is_under_headings(lines: [Line<Row>]) -> Bool {
   every at, line in lines {
-    if line is :pot(row) {
-      at > 0 and section_at(lines[at - 1]) == some(section_of(row.verdict))
-    }
+    if line is :item(row) { at > 0 and is_in(lines[at - 1], section_of(row.verdict)) }
   }
 }
 
-spec fn section_at(line: Line) -> Section? {
+spec fn is_in(line: Line<Row>, section: Section) -> Bool {
   match line {
-    :heading(section) => section
-    :pot(row) => section_of(row.verdict)
-    :gap => none
+    :heading(text, color) => text == section.title and color == section.color
+    :item(row) => section_of(row.verdict) == section
+    :gap => false
   }
 }
 
 pub fn show(rows: [Row], trip: Trip, local: Zone) {
   lines = lines_of(rows)
   ui.panel(title(rows), height: :fill, padding: (1, 0), () => {
-    ui.scroll_list("list", lines.size, index => match lines[index] {
-      :heading(section) =>
-        ui.label(section.title, style: Style { color: section.color, bold: true })
-      :pot(row) => pot_line(row, trip, local)
-      :gap => ui.label("")
-    })
+    headed_list.show("list", lines, row => pot_columns(row, trip, local))
   })
 }
 
@@ -78,18 +70,16 @@ fn title(rows: [Row]) -> Text {
   "Watering list: {words.milliliters(amounts.sum())} for {amounts.size.with_noun("pot", "pots")}"
 }
 
-fn pot_line(row: Row, trip: Trip, local: Zone) {
+fn pot_columns(row: Row, trip: Trip, local: Zone) {
   amount = match row.verdict {
     :cannot_last(0) => "full"
     :water(given) | :cannot_last(given) => words.milliliters(given)
     :check(_) | :lasts => ""
   }
 
-  ui.row(gap: 2, padding: (2, 0), () => {
-    ui.label(row.name, width: :percent(26))
-    ui.label(amount, style: Style { bold: true }, align: :right, width: :fixed(9))
-    ui.label(remark(row, trip, local), width: :fill)
-  })
+  ui.label(row.name, width: :percent(26))
+  ui.label(amount, style: Style { bold: true }, align: :right, width: :fixed(9))
+  ui.label(remark(row, trip, local), width: :fill)
 }
 
 // A date would be a guess for a pot that's in doubt, so the doubt is given in its place.
