@@ -12,6 +12,9 @@ const width = 60
 const hint = Style { color: :yellow }
 const preview = Style { color: :green }
 
+// The words around an answer that's typed.
+data Prompt { title: Text, note: Text? = none, placeholder: Text, if_blank: Text }
+
 pub fn show(edit state: App, question: Question, now: Moment) {
   match question {
     :return_time => ask_return_time(edit state, now)
@@ -24,73 +27,101 @@ pub fn show(edit state: App, question: Question, now: Moment) {
 }
 
 fn ask_return_time(edit state: App, now: Moment) {
-  dialog(edit state, "When will you be back?", (edit asking) => {
-    if ui.text_input("answer", edit asking.typed, placeholder: "3d, fri 18:00 or 2027-01-12") {
-      // The reason for a refusal is already on the screen.
-      asking.enter_return_time(now) catch _ {}
-    }
+  prompt = Prompt {
+    title: "When will you be back?",
+    placeholder: "3d, fri 18:00 or 2027-01-12",
+    if_blank: "Leave it empty if you're staying home.",
+  }
 
-    if asking.typed.is_blank() { return ui.label("Leave it empty if you're staying home.") }
-    back = return_time.parse(asking.typed, now, asking.local) catch problem {
-      return ui.label(problem.message, style: hint)
-    }
-
-    ui.label(words.time_and_countdown(back, now, asking.local), style: preview)
-  })
+  ask_to_type(
+    edit state,
+    prompt,
+    (edit asking) => asking.enter_return_time(now),
+    asking => {
+      words.time_and_countdown(
+        return_time.parse(asking.typed, now, asking.local),
+        now,
+        asking.local,
+      )
+    },
+  )
 }
 
 fn ask_helper_times(edit state: App) {
-  dialog(edit state, "When can your helper come?", (edit asking) => {
-    if ui.text_input("answer", edit asking.typed, placeholder: "08:00 20:00 or tue sat 18:00") {
-      asking.enter_helper_times() catch _ {}
-    }
+  prompt = Prompt {
+    title: "When can your helper come?",
+    placeholder: "08:00 20:00 or tue sat 18:00",
+    if_blank: "Leave it empty for 18:00 every day.",
+  }
 
-    if asking.typed.is_blank() { return ui.label("Leave it empty for 18:00 every day.") }
-    schedule = helper.parse(asking.typed) catch problem {
-      return ui.label(problem.message, style: hint)
-    }
-
-    ui.label(schedule.text(), style: preview)
-  })
+  ask_to_type(
+    edit state,
+    prompt,
+    (edit asking) => asking.enter_helper_times(),
+    asking => { helper.parse(asking.typed).text() },
+  )
 }
 
 fn ask_measure(edit state: App) {
-  dialog(edit state, "How much does your helper's measure hold?", (edit asking) => {
-    if ui.text_input("answer", edit asking.typed, placeholder: "ml") {
-      asking.enter_measure() catch _ {}
-    }
+  prompt = Prompt {
+    title: "How much does your helper's measure hold?",
+    placeholder: "ml",
+    if_blank: "Leave it empty for no measure.",
+  }
 
-    answer = helper.parse_measure(asking.typed) catch problem {
-      return ui.label(problem.message, style: hint)
-    }
-
-    measure = answer else return ui.label("Leave it empty for no measure.")
-    ui.label(words.milliliters(measure), style: preview)
-  })
+  ask_to_type(
+    edit state,
+    prompt,
+    (edit asking) => asking.enter_measure(),
+    asking => {
+      words.milliliters(helper.parse_measure(asking.typed) else panic("the answer isn't blank"))
+    },
+  )
 }
 
 fn ask_dry_point(edit state: App, name: Str) {
-  dialog(edit state, "At what weight is {name} dry?", (edit asking) => {
-    if asking.greenhouse.pots.get(name) is some(pot)
-        and dry_point.full_as_it_stood(pot, pot.heard_at) is some(full) {
-      ui.label(
-        "It weighs {words.grams(pot.last.grams)} now, and {words.grams(full)} when it's full."
-      )
+  prompt = Prompt {
+    title: "At what weight is {name} dry?",
+    note: weights_of(state, name),
+    placeholder: "grams",
+    if_blank: "Leave it empty for where you usually water it.",
+  }
+
+  ask_to_type(
+    edit state,
+    prompt,
+    (edit asking) => asking.enter_dry_point(name),
+    asking => {
+      (depth, _) = dry_point.parse(asking.typed, asking.greenhouse.pots.get(name))
+      "{words.grams(depth)} below full"
+    },
+  )
+}
+
+fn weights_of(state: App, name: Str) -> Text? {
+  pot = try state.greenhouse.pots.get(name)
+  full = try dry_point.full_as_it_stood(pot, pot.heard_at)
+  "It weighs {words.grams(pot.last.grams)} now, and {words.grams(full)} when it's full."
+}
+
+// `enter` takes the answer, and `describe` says what one that isn't blank would mean. Both fail
+// with the reason if it's refused.
+fn ask_to_type<E: Shown>(
+  edit state: App,
+  prompt: Prompt,
+  enter: fn(edit App) fails E,
+  describe: fn(App) -> Text fails E,
+) {
+  dialog(edit state, prompt.title, (edit asking) => {
+    if prompt.note is some(note) { ui.label(note) }
+    if ui.text_input("answer", edit asking.typed, placeholder: prompt.placeholder) {
+      // The reason for a refusal is already on the screen.
+      enter(edit asking) catch _ {}
     }
 
-    if ui.text_input("answer", edit asking.typed, placeholder: "grams") {
-      asking.enter_dry_point(name) catch _ {}
-    }
-
-    if asking.typed.is_blank() {
-      return ui.label("Leave it empty for where you usually water it.")
-    }
-
-    (depth, _) = dry_point.parse(asking.typed, asking.greenhouse.pots.get(name)) catch problem {
-      return ui.label(problem.message, style: hint)
-    }
-
-    ui.label("{words.grams(depth)} below full", style: preview)
+    if asking.typed.is_blank() { return ui.label(prompt.if_blank) }
+    meaning = describe(asking) catch problem { return ui.label("{problem}", style: hint) }
+    ui.label(meaning, style: preview)
   })
 }
 

@@ -13,6 +13,10 @@ pub table BadDryPoint | message: Str {
   too_heavy           | "That isn't below its full weight."
 }
 
+pub BadDryPoint is Shown {
+  fn text(self) -> Text { @message }
+}
+
 // The typed weight, and the depth that it would give this pot.
 pub fn parse(typed: Str, found: read Pot?) -> (Depth, TypedWeight) {
   pot = found else fail BadDryPoint.never_watered

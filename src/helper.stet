@@ -18,6 +18,10 @@ pub table BadSchedule | message: Str {
   unreadable          | "Try 18:00, 08:00 20:00 or tue sat 18:00."
 }
 
+pub BadSchedule is Shown {
+  fn text(self) -> Text { @message }
+}
+
 // An empty answer gives the default.
 pub fn parse(typed: Str) -> Schedule {
   if typed.is_blank() { return Schedule {} }
@@ -69,6 +73,10 @@ pub type Measure = Int where 10 <= it <= 5000
 
 pub table BadMeasure | message: Str {
   unreadable         | "Type a whole number from 10 to 5000."
+}
+
+pub BadMeasure is Shown {
+  fn text(self) -> Text { @message }
 }
 
 // An empty answer means no measure.

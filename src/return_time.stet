@@ -15,6 +15,10 @@ pub table BadTime | message: Str {
   too_far         | "That's past the end of the calendar."
 }
 
+pub BadTime is Shown {
+  fn text(self) -> Text { @message }
+}
+
 pub fn parse(typed: Str, now: Moment, local: Zone) -> Moment {
   claim if succeeds { result > now }
 
