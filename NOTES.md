@@ -18,19 +18,19 @@
 ### Readings
 - Blank lines, lines that begin with `#` and a heading that begins with `time` are ignored. A line isn't read until its newline is written.
 - A line is skipped, and counted on the screen, if it's damaged, weighs over a tonne, is no later than its pot's last, or is over two hours in the future.
-- So times with no offset lose the hour that's repeated when the clocks go back. And a line with a wrong, future time is believed if the file is learned afresh once that time has come, which skips its pot's lines up to then.
-- A temperature of `nan`, or outside -40 to 70 °C, counts as missing. One that's reported while the pot is lifted can stand in for a missing one, and one on a skipped line can't. Weights and temperatures are rounded to whole numbers.
+- So times with no offset lose the hour that's repeated when the clocks go back.
+- A temperature outside -40 to 70 °C counts as missing. One that's reported while the pot is lifted can stand in for a missing one, and one on a skipped line can't. Weights and temperatures are rounded to whole numbers.
 - A pot's name is matched exactly, apart from the spaces around it. A scale that has only ever been empty isn't listed.
 - A file that's replaced, cut or rewritten is learned from afresh. One that's missing is an error at the start, and a warning later.
 
 ### Telling changes apart
-- A change within the scale's noise, which is learned and is at least 10 g and one and a half of its steps, isn't noticed.
+- A scale's noise is at least 10 g, and one and a half of its steps.
 - A scale's step counts as 100 g until its weight first changes. Two drops are the same size if they're within a gram, and a pot could have dried that much if it wouldn't be sudden.
-- A drop is sudden if it's faster than three times the usual rate plus 1% of the pot's weight an hour, or 5% on its first day. Smaller steps are added up for five minutes at a time. So the less often a scale reports, the larger a picking has to be, and a very slow one counts as drying.
+- A drop is sudden if it's faster than three times the usual rate plus 1% of the pot's weight an hour, or 5% on its first day. Smaller drops are added up for five minutes at a time. So the less often a scale reports, the larger a picking has to be, and a very slow one counts as drying.
 - A pot that loses over half of its weight for good is shown as lifted until it's forgotten.
 - After a drop that may be a lift off a heavy saucer, what's left has been seen to dry once it has lost more than the noise. The countdown goes on meanwhile.
 - A pot whose latest believed weight is over six hours old shows "weight hasn't settled", unless it's listed for watering.
-- What a pot loses while it's lifted, or during a silence of over six hours, leaves it drier. It isn't counted as use or learned from.
+- What a pot loses during a silence of over six hours isn't counted as use or learned from.
 - What a stuck scale's pot was expected to lose is added up at the temperatures that the scale went on reporting. It's compared with the noise as that stands now, so a wobbly scale that freezes is doubted no later than a steady one.
 - A pot that only gets its countdown from stuck hours is stuck too, and loses it again. A lift ends a run of equal readings.
 - A stuck scale's temperatures are ignored. Its pot's weight is shown as "stuck", and its chart has a gap.
@@ -48,7 +48,7 @@
 ### Learning and advice
 - The full weight is the highest of the last three waterings that drained or set a record. It's shown with ≥ until one has drained.
 - The usual dry point is the median of how far below full the pot was before its last five waterings, or the lesser of the middle two. If a watering lowers the full weight, those distances shrink by as much, so the dry point stays where it was.
-- A chosen dry point starts at the weight that was typed. It moves with whatever is put on or taken off afterward, and with the records that README.md gives. Emptied run-off, a rise that's corrected or undone, and a fall in the full weight don't move it. If the readings don't go back to when it was typed, it's the distance below full that it was then.
+- A chosen dry point starts at the weight that was typed. It moves with whatever is put on or taken off afterward, and with growth, by README.md's rule. Emptied run-off, a rise that's corrected or undone, and a fall in the full weight don't move it. If the readings don't go back to when it was typed, it's the distance below full that it was then.
 - Until a change has settled, a dry point that's typed after it is compared with the weight on the scale, and `d` gives the full weight with that change. The pot's own "Full" waits for it to settle.
 - Rates are learned in bands of 5 °C, and every two days all that has been learned counts for half, at every temperature.
 - A temperature with under two hours to its name takes the nearest cooler rate plus a third for each 5 °C, or else the nearest warmer rate. It keeps its own old rate if that's faster.
